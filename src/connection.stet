@@ -3,8 +3,9 @@ import net
 import shared_state
 import tasks
 import server/listener
+import ./address
 import ./exchange { Shared }
-import ./protocol { Done, Fetch, Goodbye, GoodbyeReason, max_line_size }
+import ./protocol { Done, Fetch, Goodbye, GoodbyeReason, Refused, max_line_size }
 
 pub const options: listener.Options = listener.Options {
   files_per_connection: 0,
@@ -27,8 +28,17 @@ pub fn serve(edit connection: listener.Connection) {
 
     match message {
       :audit(call) => {
+        :web(home) = address.resolve(none, call.home) else {
+          connection.send(protocol.encode(:refused(Refused {
+            audit: call.audit,
+            reason: :bad_home,
+          })))
+
+          continue
+        }
+
         request = shared_state.change(Shared, (state, _) => state.ask(call.audit))
-        connection.send(protocol.encode(:fetch(Fetch { request, url: call.home })))
+        connection.send(protocol.encode(:fetch(Fetch { request, url: home.url })))
       }
       :page(response) => {
         audit =

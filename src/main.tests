@@ -12,10 +12,18 @@ fn send(caller: Str, line: Str) -> List<Text> {
 
 test "an audit asks its caller for the home page" with scenarios {
   with_server(() => {
-    expect send("office", `{"type":"audit","audit":"art","home":"https://art.edu/"}`)
+    expect send("office", `{"type":"audit","audit":"art","home":"HTTPS://Art.edu"}`)
       == [`{"type":"fetch","request":1,"url":"https://art.edu/"}`]
     expect send("office", `{"type":"page","request":1,"status":200}`)
       == [`{"type":"done","audit":"art","status":200}`]
+  })
+}
+
+test "a home that isn't a web address is refused" with scenarios {
+  with_server(() => {
+    home = each("art.edu", "ftp://art.edu/", "https://")
+    expect send("office", `{"type":"audit","audit":"art","home":"` + home + `"}`)
+      == [`{"type":"refused","audit":"art","reason":"bad_home"}`]
   })
 }
 

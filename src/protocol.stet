@@ -15,11 +15,15 @@ pub data Call { audit: AuditName, home: Text }
 // The HTTP response that the caller got for a request.
 pub data Response { request: Int, status: Int }
 
-pub type FromServer = fetch(Fetch) | done(Done) | error(Goodbye)
+pub type FromServer = fetch(Fetch) | done(Done) | refused(Refused) | error(Goodbye)
 pub FromServer is Json { tag = :member("type") }
 
 pub data Fetch { request: Int, url: Text }
 pub data Done { audit: AuditName, status: Int }
+
+// An audit that wasn't started.
+pub data Refused { audit: AuditName, reason: Refusal }
+pub type Refusal = bad_home
 
 // The last message on a connection that the server closes.
 pub data Goodbye { reason: GoodbyeReason, detail: Text? = none }
