@@ -1,0 +1,52 @@
+// Finds the links and the named sections in a page of HTML.
+import html
+import ./address
+
+// The hrefs are kept as they were written. That's how a report names them, and a resolved link can
+// be hundreds of times larger.
+pub data Page {
+  base: Text?,        // where relative links start from, unless the page's <base> is unusable
+  hrefs: List<Text>,  // in the page's order, without repeats
+  sections: Set<Text>,
+}
+
+pub fn parse(url: Str, source: Str) -> Page {
+  var hrefs = Set<Text>(), sections = Set<Text>(), base_href: Text? = none, open_templates = 0
+  for token in html.tokenizer(source) {
+    match token {
+      :start(tag) => {
+        // What's in a template isn't part of the page until a script puts it there.
+        if open_templates == 0 {
+          if tag.get("id") is some(id) { sections.add(id) }
+          if tag.name == "a" and tag.get("name") is some(name) { sections.add(name) }
+          if tag.get("href") is some(href) {
+            if tag.name is "a" | "area" { hrefs.add(href) }
+            if tag.name == "base" and base_href is none { base_href = href }
+          }
+        }
+
+        if tag.name == "template" { open_templates += 1 }
+      }
+      :end(name) => if name == "template" and open_templates > 0 { open_templates -= 1 }
+      :text(_) | :comment(_) => {}
+    }
+  }
+
+  Page { base: base_of(url, base_href else ""), hrefs: hrefs.into_list(), sections }
+}
+
+fn base_of(url: Str, base_href: Str) -> Text? {
+  match address.resolve(url, base_href) {
+    :web(base) => base.url
+    :malformed => url
+    :not_web | :unsupported => none
+  }
+}
+
+// Whether a browser finds a place on the page for this fragment.
+pub fn Page.has_section(self, fragment: Str) -> Bool {
+  // What follows ":~:" tells the browser which text to highlight, and isn't part of the name.
+  (name, _) = fragment.cut_text(":~:")
+  if name.is_empty() or name.equals_no_case_ascii("top") or @sections.has(name) { return true }
+  name.percent_decode() is some(decoded) and @sections.has(decoded)
+}
