@@ -1,0 +1,75 @@
+// What a caller's answer says about an address, and what can be wrong with a link.
+import json { Json }
+import ./address { Address }
+import ./page { Page }
+
+// A link is broken only if a visitor would be let down by it. Anything in doubt is unchecked.
+pub table Reason      | is_broken: Bool {
+  http_error          | true
+  unreachable         | true
+  bad_address         | true
+  bad_redirect        | true
+  redirect_loop       | true
+  too_many_redirects  | true
+  missing_section     | true
+  timeout             | false
+  unclear_status      | false
+  declined            | false
+  unsupported_address | false
+  unknown_section     | false
+  out_of_pages        | false
+  out_of_time         | false
+}
+
+pub Reason is Json
+
+// `status` is the HTTP status that showed it, if one did.
+pub data Problem { reason: Reason, status: Int? = none }
+
+pub type Answer =
+  | page(Frozen<Page>)
+  | file  // It exists, but isn't HTML.
+  | redirect(Address)
+  | problem(Problem)
+
+// Why a caller got no HTTP response.
+pub type Failure = timeout | unreachable | declined
+
+pub fn of_failure(failure: Failure) -> Answer {
+  reason: Reason = match failure {
+    :timeout => :timeout
+    :unreachable => :unreachable
+    :declined => :declined
+  }
+
+  :problem(Problem { reason })
+}
+
+pub fn of_response(url: Str, status: Int, location: Text?, html: Text?) -> Answer {
+  match status {
+    200..=299 => if html is some(source) {
+      :page(Frozen.of(page.parse(url, source)))
+    } else {
+      :file
+    }
+    301 | 302 | 303 | 307 | 308 => of_redirect(url, status, location)
+    else => :problem(Problem { reason: reason_for(status), status })
+  }
+}
+
+fn of_redirect(url: Str, status: Int, location: Text?) -> Answer {
+  target = location else return :problem(Problem { reason: :bad_redirect, status })
+  match address.resolve(url, target) {
+    :web(next) => :redirect(next)
+    :malformed => :problem(Problem { reason: :bad_redirect, status })
+    :not_web | :unsupported => :problem(Problem { reason: :unsupported_address, status })
+  }
+}
+
+// A page that needs a sign-in, turns robots away or is busy for now may well work for a visitor.
+table reason_for(status: Int) -> Reason {
+  408 or 504               => :timeout
+  401 or 403 or 407 or 429 => :unclear_status
+  400..=500                => :http_error
+  else                     => :unclear_status
+}
