@@ -1,0 +1,28 @@
+// Which pages belong to a department, and so have their own links checked. Departments often share
+// a host, so a site is a folder and everything below it, over either http or https.
+
+const page_extensions: List<Text> = [
+  "htm", "html", "shtml", "xhtml", "php", "asp", "aspx", "jsp", "cfm", "cgi",
+]
+
+// Each folder is a host and a path that ends in a slash.
+pub type Site { folders: List<Text> = [] }
+
+// Adds the folder that the page at `url` heads. That's /art/ for /art, /art/ and /art/index.html.
+pub fn Site.add_folder_of(edit self, url: Str) {
+  place = host_and_path(url)
+  (parent, name) = place.cut_last('/')
+  (_, extension) = (name else "").cut_last('.')
+  is_in_parent = name == "" or page_extensions.has((extension else "").lower_ascii())
+  @folders.push_unique("{if is_in_parent { parent } else { place }}/")
+}
+
+pub fn Site.has(self, url: Str) -> Bool {
+  place = "{host_and_path(url)}/"
+  @folders.any(folder => place.starts_with(folder))
+}
+
+fn host_and_path(url: Str) -> Str {
+  (address, _) = url.cut('?')
+  address.trim_prefix("https://").trim_prefix("http://")
+}
