@@ -6,15 +6,19 @@ const page_extensions: List<Text> = [
 ]
 
 // Each folder is a host and a path that ends in a slash.
-pub type Site { folders: List<Text> = [] }
+pub type Site { folders: List<Text> }
 
-// Adds the folder that the page at `url` heads. That's /art/ for /art, /art/ and /art/index.html.
-pub fn Site.add_folder_of(edit self, url: Str) {
+pub fn Site.new(url: Str) -> Site { Site { folders: [folder_of(url)] } }
+
+pub fn Site.add_folder_of(edit self, url: Str) { @folders.push_unique(folder_of(url)) }
+
+// The folder that the page at `url` heads. That's /art/ for /art, /art/ and /art/index.html.
+fn folder_of(url: Str) -> Text {
   place = host_and_path(url)
   (parent, name) = place.cut_last('/')
   (_, extension) = (name else "").cut_last('.')
   is_in_parent = name == "" or page_extensions.has((extension else "").lower_ascii())
-  @folders.push_unique("{if is_in_parent { parent } else { place }}/")
+  "{if is_in_parent { parent } else { place }}/"
 }
 
 pub fn Site.has(self, url: Str) -> Bool {

@@ -1,8 +1,4 @@
-fn is_on_site(home: Str, url: Str) -> Bool {
-  var site = Site {}
-  site.add_folder_of(home)
-  site.has(url)
-}
+fn is_on_site(home: Str, url: Str) -> Bool { Site(home).has(url) }
 
 test is_on_site {
   "https://uni.edu/art/", "https://uni.edu/art/staff/ann.html"       => true

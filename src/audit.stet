@@ -1,0 +1,200 @@
+// One audit's crawl. It never waits: its owner calls `step` for what to do next, and gives it the
+// answers that it needs, in any order.
+import json { Json }
+import ./address { Address }
+import ./answer { Answer, Problem, Reason }
+import ./clicks { ClickMap }
+import ./page { Page }
+import ./site { Site }
+import ./trace { Trace }
+
+// `pages` counts every URL that the audit needs, including redirects and other sites' pages. Links
+// are checked on the pages that are fewer than `clicks` clicks from home.
+pub data Budget { pages: Size, clicks: Size }
+
+// A link that's broken or unchecked.
+pub data Finding {
+  page: Text,
+  href: Text,
+  trail: List<Text>,  // the URL that it names, and then each one that it's redirected to
+  problem: Problem,
+  path: List<Text>,  // the pages from home to `page`
+}
+
+pub type Outcome = complete | out_of_pages | out_of_clicks | out_of_time | no_home
+pub Outcome is Json
+
+pub data Ending { outcome: Outcome, home_problem: Problem? = none }
+
+pub type Step =
+  | need(Text)  // The answer for this URL has to be passed to `learn`.
+  | found(Finding)
+  | working  // There's nothing to tell yet.
+  | waiting  // Nothing more can happen before the next `learn`.
+  | ended(Ending)
+
+// A page's number in the ClickMap, and the position of one of its hrefs.
+data Link { page: Size, index: Size }
+type Check = home | link(Link)
+
+pub type Audit {
+  home: Text,
+  site: Site,
+  is_site_given: Bool,
+  budget: Budget,
+  answers: Map<Text, Answer> = Map(),
+  waiting: Map<Text, List<Check>> = Map(),  // the URLs that are needed, and what each holds up
+
+  // The site's pages, in the order of their numbers, and whether their links have been queued.
+  pages: Map<Text, Bool> = Map(),
+  clicks: ClickMap = ClickMap(),
+  to_check: Deque<Check>,
+  to_report: Deque<Link> = Deque(),
+  ending: Ending = Ending { outcome: :complete },
+}
+
+// Unless `site_url` is given, the site is the folder of `home` and that of where it redirects to.
+pub fn Audit.new(home: Str, site_url: Text?, budget: Budget) -> Audit {
+  site = Site(site_url else home)
+  Audit { home, site, is_site_given: site_url is not none, budget, to_check: Deque.of([:home]) }
+}
+
+// How much of `Budget.pages` has been spent.
+pub fn Audit.pages_needed(self) -> Int { @answers.size + @waiting.size }
+
+// Does nothing unless the audit is waiting for this URL.
+pub fn Audit.learn(edit self, url: Str, take answer: Answer) {
+  held_up = @waiting.swap_remove(url) else return
+  @answers[url] = answer
+  for check in held_up { @to_check.push_back(check) }
+}
+
+// Does one link's worth of work. Checks come before reports, so that a report's path takes in
+// everything that the audit has learned.
+pub fn Audit.step(edit self) -> Step {
+  if @to_check.pop_front() is some(check) {
+    return match check {
+      :home => @check_home()
+      :link(link) => @check_link(link)
+    }
+  }
+
+  if @to_report.pop_front() is some(link) { return :found(@finding_for(link)) }
+  if @waiting.is_empty() { :ended(@final_ending()) } else { :waiting }
+}
+
+fn Audit.check_home(edit self) -> Step {
+  found = trace.follow(@answers, Address { url: @home })
+  match found.verdict {
+    :unanswered => {
+      if @wait_for(found.url, :home) is some(step) { return step }
+      @ending = Ending { outcome: :no_home, home_problem: Problem { reason: :out_of_pages } }
+    }
+    :problem(problem) => @ending = Ending { outcome: :no_home, home_problem: problem }
+    :works if not @is_page(found.url) => @ending = Ending { outcome: :no_home }
+    :works => {
+      if not @is_site_given { @site.add_folder_of(found.url) }
+      @pages[found.url] = false
+      @queue_links(0)
+    }
+  }
+
+  :working
+}
+
+fn Audit.check_link(edit self, link: Link) -> Step {
+  match @target_of(link) {
+    :not_web => {}
+    :malformed | :unsupported => @to_report.push_back(link)
+    :web(start) => {
+      found = trace.follow(@answers, start)
+      if found.verdict is :unanswered {
+        if @wait_for(found.url, :link(link)) is some(step) { return step }
+        @ending.outcome = :out_of_pages
+      }
+
+      // A link to a missing section still leads to its page.
+      if @is_page(found.url) { @add_click(link.page, found.url) }
+      if found.verdict is not :works { @to_report.push_back(link) }
+    }
+  }
+
+  :working
+}
+
+// Holds a check until the URL is answered. Returns none if the budget has no room for that URL.
+fn Audit.wait_for(edit self, url: Str, check: Check) -> Step? {
+  if edit @waiting.get(url) is some(held_up) {
+    held_up.push(check)
+    return :working
+  }
+
+  if @pages_needed() >= @budget.pages { return none }
+  @waiting[url] = [check]
+  :need(url)
+}
+
+fn Audit.add_click(edit self, from: Size, url: Str) {
+  if @pages.position(url) is some(known) {
+    for closer in @clicks.add_link(from, known) { @queue_links(closer) }
+  } else if @site.has(url) {
+    @pages[url] = false
+    @queue_links(@clicks.add_page(from))
+  }
+}
+
+// Queues a page's links, the first time that it's near enough to home.
+fn Audit.queue_links(edit self, page: Size) {
+  if @pages.value_at(page) or @clicks.clicks_to(page) >= @budget.clicks { return }
+  @pages.value_at(page) = true
+  for index in 0..@contents(page).hrefs.size { @to_check.push_back(:link(Link { page, index })) }
+}
+
+// Traces the link again, since a queue of whole findings could be far larger than their pages.
+fn Audit.finding_for(self, link: Link) -> Finding {
+  var trail = List<Text>()
+  problem = match @target_of(link) {
+    :malformed => Problem { reason: :bad_address }
+    :unsupported => Problem { reason: :unsupported_address }
+    :not_web => panic("such a link is never reported")
+    :web(start) => {
+      found = trace.follow(@answers, start)
+      trail = found.via + [found.url]
+      match found.verdict {
+        :problem(cause) => cause
+        :unanswered => Problem { reason: :out_of_pages }
+        :works => panic("an answer never changes")
+      }
+    }
+  }
+
+  Finding {
+    page: @pages.key_at(link.page),
+    href: @contents(link.page).hrefs[link.index],
+    trail,
+    problem,
+    path: @clicks.path_to(link.page).map(page => copy @pages.key_at(page)),
+  }
+}
+
+fn Audit.final_ending(self) -> Ending {
+  if @ending.outcome is not :complete { return @ending }
+  for page in 0..@pages.size {
+    is_cut_off = not @pages.value_at(page) and not @contents(page).hrefs.is_empty()
+    if is_cut_off { return Ending { outcome: :out_of_clicks } }
+  }
+
+  @ending
+}
+
+fn Audit.target_of(self, link: Link) -> address.Target {
+  contents = @contents(link.page)
+  address.resolve(contents.base, contents.hrefs[link.index])
+}
+
+fn Audit.is_page(self, url: Str) -> Bool { @answers.get(url) is some(:page(_)) }
+
+fn Audit.contents(self, page: Size) -> read Page {
+  :page(contents) = @answers[@pages.key_at(page)] else panic("only HTML pages get a number")
+  contents.value
+}

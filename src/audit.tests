@@ -1,0 +1,104 @@
+import ./answer
+
+const art = "https://uni.edu/art/"
+const roomy = Budget { pages: 100, clicks: 10 }
+
+fn linking(path: Str, hrefs: Str) -> Answer {
+  answer.of_response(art + path, 200, none, hrefs.words().map(href => "<a href='{href}'>").join(""))
+}
+
+fn redirect(to: Str) -> Answer { answer.of_response(art, 302, to, none) }
+
+fn not_found() -> Answer { answer.of_response(art, 404, none, none) }
+
+// Runs the audit until it waits or ends, and describes what it did. URLs are relative to `art`.
+fn Audit.run(edit self) -> List<Text> {
+  var said = List<Text>()
+  loop {
+    match @step() {
+      :need(url) => said.push("need {url}".replace(art, "./"))
+      :found(finding) => {
+        expect finding.path.last() == finding.page
+        line = "{finding.path.join(" > ")} has {finding.href}: {finding.problem.reason.name}"
+        said.push(line.replace(art, "./"))
+      }
+      :working => {}
+      :waiting => return said
+      :ended(ending) => return said + [copy ending.outcome.name]
+    }
+  }
+}
+
+fn Audit.after(edit self, path: Str, answer: Answer) -> List<Text> {
+  @learn(art + path, answer)
+  @run()
+}
+
+fn started(budget: Budget) -> Audit {
+  var audit = Audit(art, none, budget)
+  expect audit.run() == ["need ./"]
+  audit
+}
+
+test "a broken link is reported at once, on each page that has it" {
+  var audit = started(roomy)
+  expect audit.after("", linking("", "a gone a#x mailto:b http://"))
+    == ["need ./a", "need ./gone", "./ has http://: bad_address"]
+  expect audit.after("gone", not_found()) == ["./ has gone: http_error"]
+  expect audit.after("a", linking("a", "gone ./"))
+    == ["./ has a#x: missing_section", "./ > ./a has gone: http_error", "complete"]
+}
+
+test "another site's page is checked, but its links aren't" {
+  var audit = started(roomy)
+  expect audit.after("", linking("", "/law/#fees")) == ["need https://uni.edu/law/"]
+  audit.learn("https://uni.edu/law/", linking("", "gone"))
+  expect audit.run() == ["./ has /law/#fees: missing_section", "complete"]
+}
+
+test "a slow answer holds up nothing else, and its shortcut is used from then on" {
+  var audit = started(roomy)
+  _ = audit.after("", linking("", "slow a"))
+  _ = audit.after("a", linking("a", "b"))
+  _ = audit.after("b", linking("b", "x y"))
+  expect audit.after("x", not_found()) == ["./ > ./a > ./b has x: http_error"]
+
+  audit.learn(art + "y", not_found())
+  expect audit.after("slow", redirect("b")) == ["./ > ./b has y: http_error", "complete"]
+}
+
+test "an endless calendar ends with either budget" {
+  (budget, last_words) = each(
+    (Budget { pages: 3, clicks: 10 }, "./ > ./1 > ./2 has 3: out_of_pages, out_of_pages"),
+    (Budget { pages: 100, clicks: 2 }, "out_of_clicks"),
+  )
+  var audit = started(budget)
+  expect audit.after("", linking("", "1")) == ["need ./1"]
+  expect audit.after("1", linking("1", "2")) == ["need ./2"]
+  expect audit.after("2", linking("2", "3")).join(", ") == last_words
+}
+
+test "a page that was too deep is read once a shortcut to it turns up" {
+  var audit = started(Budget { pages: 100, clicks: 2 })
+  _ = audit.after("", linking("", "slow a"))
+  _ = audit.after("a", linking("a", "b"))
+  expect audit.after("b", linking("b", "c")) == []
+  expect audit.after("slow", redirect("b")) == ["need ./c"]
+  expect audit.after("c", :file) == ["complete"]
+}
+
+test "a home page that can't be read ends the audit, and isn't a broken link" {
+  var audit = started(Budget { pages: 1, clicks: 1 })
+  expect audit.after("", each(not_found(), :file, redirect("./"), redirect("a"))) == ["no_home"]
+}
+
+test "a site takes in where its home has moved to, unless the caller named it" {
+  is_named = each(false, true)
+  var audit = Audit(art, if is_named { art } else { none }, roomy)
+  _ = audit.run()
+  _ = audit.after("", redirect("https://art.edu/"))
+  audit.learn("https://art.edu/", linking("", "https://art.edu/a"))
+  _ = audit.run()
+  audit.learn("https://art.edu/a", linking("", "b"))
+  expect audit.run() == [if is_named { "complete" } else { "need ./b" }]
+}
