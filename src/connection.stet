@@ -1,51 +1,54 @@
 // Reads and writes one caller's connection.
+import json
 import net
-import shared_state
 import tasks
 import server/listener
-import ./address
-import ./exchange { Shared }
-import ./protocol { Done, Fetch, Goodbye, GoodbyeReason, Refused, max_line_size }
+import ./exchange
+import ./protocol { Goodbye, GoodbyeReason, max_line_size }
+import ./session { Session }
 
 pub const options: listener.Options = listener.Options {
   files_per_connection: 0,
+  memory_per_connection: 1 << 20,
   shutdown_timeout: 4s,
-  limits: tasks.Limits { cpu: :per_slice(10s), memory: 8 * max_line_size },
+  limits: tasks.Limits { cpu: :per_slice(10s), memory: 2 << 30 },  // It holds the caller's crawls.
 }
 
 pub fn serve(edit connection: listener.Connection) {
+  var session = Session()
   loop {
+    is_busy = session.advance()
+
+    // A caller may be writing a large page, and not reading, just as there's a lot to tell it.
+    connection.send_while_reading(session.take_output(), 4 * max_line_size)
     connection.mark_idle()
-    line = connection.read_line(max_line_size)
+    if listener.is_draining() { fail listener.EndReason.draining }
+
+    event = connection.wait_for_more_input_or(
+      exchange.doorbell(session.caller),
+      if is_busy { 0s } else { forever },
+      () => session.has_news(),
+    )
+    if event is not :input { continue }
 
     // A bad line closes the connection, since the caller may be speaking some other protocol.
-    message = protocol.decode(line) catch e {
-      return connection.send(protocol.encode(:error(Goodbye {
-        reason: :bad_message,
-        detail: "{e}",
-      })))
+    handle_lines(edit connection, edit session) catch json.Error(e) {
+      goodbye = protocol.encode(:error(Goodbye { reason: :bad_message, detail: "{e}" }))
+      return connection.send(session.take_output() + goodbye)
     }
+  }
+}
 
-    match message {
-      :audit(call) => {
-        :web(home) = address.resolve(none, call.home) else {
-          connection.send(protocol.encode(:refused(Refused {
-            audit: call.audit,
-            reason: :bad_home,
-          })))
+// Handles each whole line that has arrived, and leaves the rest of the input buffered.
+fn handle_lines(edit connection: listener.Connection, edit session: Session) {
+  loop {
+    end = connection.buffered().find_or_end('\n')
+    if end > max_line_size { fail listener.EndReason.too_long }
+    if end == connection.buffered_size() { return }
 
-          continue
-        }
-
-        request = shared_state.change(Shared, (state, _) => state.ask(call.audit))
-        connection.send(protocol.encode(:fetch(Fetch { request, url: home.url })))
-      }
-      :page(response) => {
-        audit =
-          shared_state.change(Shared, (state, _) => state.settle(response.request)) else continue
-        connection.send(protocol.encode(:done(Done { audit, status: response.status })))
-      }
-    }
+    session.handle(protocol.decode(connection.buffered()[..end]))
+    connection.skip(end + 1)
+    _ = tasks.yield_now()
   }
 }
 

@@ -1,4 +1,6 @@
 // These tests run the real main on a simulated network and clock, and play its callers.
+import json
+import tasks
 import server/scenarios { checkpoint, send_sigterm, write_bytes }
 
 fn with_server(scenario: fn()) {
@@ -6,30 +8,121 @@ fn with_server(scenario: fn()) {
 }
 
 // Sends a line on the named connection, and returns the lines that arrive within a second.
-fn send(caller: Str, line: Str) -> List<Text> {
-  write_bytes(caller, "{line}\n", 1s).bytes().utf8_lossy().lines().map(each => copy each)
+fn send(caller: Str, line: Str) -> List<Text> { exchange_text(caller, "{line}\n") }
+
+fn receive(caller: Str) -> List<Text> { exchange_text(caller, "") }
+
+fn exchange_text(caller: Str, text: Str) -> List<Text> {
+  write_bytes(caller, text, 1s).bytes().utf8_lossy().lines().map(each => copy each)
 }
 
-test "an audit asks its caller for the home page" with scenarios {
-  with_server(() => {
-    expect send("office", `{"type":"audit","audit":"art","home":"HTTPS://Art.edu"}`)
-      == [`{"type":"fetch","request":1,"url":"https://art.edu/"}`]
-    expect send("office", `{"type":"page","request":1,"status":200}`)
-      == [`{"type":"done","audit":"art","status":200}`]
+// The audit's home is https://NAME.edu/.
+fn audit(name: Str) -> Text {
+  "\{\"type\":\"audit\",\"audit\":\"{name}\",\"home\":\"https://{name}.edu/\"}"
+}
+
+fn page(request: Int, hrefs: Str) -> Text {
+  html = hrefs.words().map(href => "<a href='{href}'>").join("")
+  json.object()
+    .put("type", "page")
+    .put("request", request)
+    .put("status", 200)
+    .put("html", html)
+    .finish()
+}
+
+fn status(request: Int, code: Int) -> Text {
+  json.object().put("type", "page").put("request", request).put("status", code).finish()
+}
+
+// Shortens each line to its main values, such as "fetch 1 art.edu/" or "done art complete".
+fn gist(lines: [Text]) -> List<Text> {
+  lines.map(line => {
+    message = json.parse(line)
+    var words = List<Text>()
+    for name in ["type", "request", "url", "audit", "href", "outcome", "reason"] {
+      if message.at(name).as_text() is some(text) { words.push(text.replace("https://", "")) }
+      if message.at(name).as_int() is some(number) { words.push("{number}") }
+    }
+
+    words.join(" ")
   })
 }
 
-test "a home that isn't a web address is refused" with scenarios {
+test "an audit asks for pages, and streams what's wrong with their links" with scenarios {
   with_server(() => {
-    home = each("art.edu", "ftp://art.edu/", "https://")
-    expect send("office", `{"type":"audit","audit":"art","home":"` + home + `"}`)
-      == [`{"type":"refused","audit":"art","reason":"bad_home"}`]
+    expect send("office", `{"type":"audit","audit":"art","home":"HTTPS://Art.edu"}`)
+      == [`{"type":"fetch","request":1,"url":"https://art.edu/"}`]
+    expect gist(send("office", page(1, "staff //slow.org")))
+      == ["fetch 2 art.edu/staff", "fetch 3 slow.org/"]
+    expect gist(send("office", page(2, "old"))) == ["fetch 4 art.edu/old"]
+    expect gist(send("office", `{"type":"page","request":4,"status":301,"location":"/new"}`))
+      == ["fetch 5 art.edu/new"]
+    expect send("office", status(5, 404)) == [
+      `{"type":"broken","audit":"art","page":"https://art.edu/staff","href":"old",`
+        + `"reason":"http_error","status":404,"trail":["https://art.edu/old","https://art.edu/new"],`
+        + `"path":["https://art.edu/","https://art.edu/staff"]}`,
+    ]
+    expect send("office", `{"type":"failed","request":3,"reason":"timeout"}`) == [
+      `{"type":"unchecked","audit":"art","page":"https://art.edu/","href":"//slow.org",`
+        + `"reason":"timeout","trail":["https://slow.org/"],"path":["https://art.edu/"]}`,
+      `{"type":"done","audit":"art","outcome":"complete","pages":5,"broken":1,"unchecked":1}`,
+    ]
+  })
+}
+
+test "a missing home page ends the audit, and says why" with scenarios {
+  with_server(() => {
+    _ = send("office", audit("art"))
+    expect send("office", status(1, 404)) == [
+      `{"type":"done","audit":"art","outcome":"no_home","reason":"http_error","status":404,`
+        + `"pages":1,"broken":0,"unchecked":0}`,
+    ]
+  })
+}
+
+test "a page is requested once for audits on different connections" with scenarios {
+  with_server(() => {
+    _ = send("a", audit("art"))
+    _ = send("b", audit("law"))
+    expect gist(send("a", page(1, "//lib.edu"))) == ["fetch 2 lib.edu/"]
+    expect send("b", page(1, "//lib.edu //art.edu")) == []
+
+    // Only the caller that was asked can answer.
+    expect send("b", page(2, "")) == []
+    expect gist(send("a", status(2, 404)))
+      == ["broken art //lib.edu http_error", "done art complete"]
+    expect gist(receive("b")) == ["broken law //lib.edu http_error", "done law complete"]
+  })
+}
+
+test "callers that start the same audit at once get one request between them" with scenarios {
+  with_server(() => {
+    replies = simulate(only: [], () => tasks.map_index(3, i => send("caller-{i}", audit("art"))))
+    expect gist(replies.flat_map(lines => lines)) == ["fetch 1 art.edu/"]
+  })
+}
+
+test "a refused call leaves the connection's other audits running" with scenarios {
+  with_server(() => {
+    _ = send("office", audit("art"))
+    (fields, refusal) = each(
+      (`"audit":"art","home":"https://law.edu/"`, "art name_in_use"),
+      (`"audit":"law","home":"law.edu"`, "law bad_home"),
+      (`"audit":"law","home":"ftp://law.edu/"`, "law bad_home"),
+      (`"audit":"law","home":"https://"`, "law bad_home"),
+      (`"audit":"law","home":"https://law.edu/","site":"/"`, "law bad_site"),
+      (`"audit":"law","home":"https://law.edu/","max_pages":0`, "law bad_budget"),
+      (`"audit":"law","home":"https://law.edu/","max_clicks":101`, "law bad_budget"),
+    )
+    expect gist(send("office", `{"type":"audit",` + fields + "}")) == ["refused {refusal}"]
+    expect gist(send("office", page(1, ""))) == ["done art complete"]
   })
 }
 
 test "a line that isn't a message closes the connection" with scenarios {
   with_server(() => {
-    line = each("hello", `{"type":"audit","audit":"art"}`, `{"type":"fetch"}`, "")
+    line = each("hello", `{"type":"audit","audit":"art"}`, `{"type":"fetch"}`, status(1, 7), "")
     reply = write_bytes("office", "{line}\n", 1s)
     expect reply.bytes().starts_with(`{"type":"error","reason":"bad_message","detail":`)
     expect reply.is_closed()
@@ -38,11 +131,11 @@ test "a line that isn't a message closes the connection" with scenarios {
 
 test "a shutdown doesn't wait for a running audit, and tells its caller" with scenarios {
   with_server(() => {
-    _ = send("office", `{"type":"audit","audit":"art","home":"https://art.edu/"}`)
+    _ = send("office", audit("art"))
     since = checkpoint()
     send_sigterm()
     expect since.exit_codes() == [0]
     expect checkpoint().at - since.at < 1000
-    expect write_bytes("office", "", 1s).contains(`{"type":"error","reason":"shutting_down"}`)
+    expect gist(receive("office")) == ["error shutting_down"]
   })
 }

@@ -1,33 +1,78 @@
 // The messages on a connection. Each is a JSON object on a line of its own, and its "type" says
 // which it is.
 import json { Json }
+import ./answer { Failure, Reason }
+import ./audit { Finding, Outcome }
 
 pub const max_line_size = 8 << 20
 
 // The caller's name for one of its audits.
 pub type AuditName = Text where 1 <= it.size <= 200
 
-pub type FromCaller = audit(Call) | page(Response)
+pub type FromCaller = audit(Call) | page(Response) | failed(NoResponse)
 pub FromCaller is Json { tag = :member("type") }
 
-pub data Call { audit: AuditName, home: Text }
+// The budget's ranges are checked later, so that a wrong one refuses just this audit.
+pub data Call {
+  audit: AuditName,
+  home: Text,
+  site: Text? = none,
+  max_pages: Int = 5000,
+  max_clicks: Int = 20,
+}
+
+pub type Status = Int where 100 <= it <= 999
 
 // The HTTP response that the caller got for a request.
-pub data Response { request: Int, status: Int }
+pub data Response { request: Int, status: Status, location: Text? = none, html: Text? = none }
+pub data NoResponse { request: Int, reason: Failure }
 
-pub type FromServer = fetch(Fetch) | done(Done) | refused(Refused) | error(Goodbye)
+pub type FromServer =
+  | fetch(Fetch)
+  | broken(Report)
+  | unchecked(Report)
+  | done(Done)
+  | refused(Refused)
+  | error(Goodbye)
+
 pub FromServer is Json { tag = :member("type") }
 
 pub data Fetch { request: Int, url: Text }
-pub data Done { audit: AuditName, status: Int }
+
+pub data Report {
+  audit: AuditName,
+  page: Text,
+  href: Text,
+  reason: Reason,
+  status: Int?,
+  trail: List<Text>,
+  path: List<Text>,
+}
+
+// `reason` and `status` say what was wrong with the home page.
+pub data Done {
+  audit: AuditName,
+  outcome: Outcome,
+  reason: Reason?,
+  status: Int?,
+  pages: Int,
+  broken: Int,
+  unchecked: Int,
+}
 
 // An audit that wasn't started.
 pub data Refused { audit: AuditName, reason: Refusal }
-pub type Refusal = bad_home
+pub type Refusal = bad_home | bad_site | bad_budget | name_in_use | too_many_audits
 
 // The last message on a connection that the server closes.
 pub data Goodbye { reason: GoodbyeReason, detail: Text? = none }
 pub type GoodbyeReason = bad_message | too_long | idle | full | shutting_down
+
+pub fn report(audit: AuditName, take finding: Finding) -> FromServer {
+  Finding { page, href, trail, problem, path } = take finding
+  body = Report { audit, page, href, reason: problem.reason, status: problem.status, trail, path }
+  if problem.reason.is_broken { :broken(body) } else { :unchecked(body) }
+}
 
 // This is strict, so that a misspelled field doesn't go unnoticed.
 pub fn decode(line: [u8]) -> FromCaller { json.decode_strict<FromCaller>(line) }

@@ -1,0 +1,151 @@
+// One caller's audits and outstanding requests. The crawls belong to the caller's own task, and
+// only advance as fast as it reads what they find.
+import shared_state
+import tasks
+import ./address
+import ./answer { Answer }
+import ./audit { Audit, Budget, Ending, Finding }
+import ./exchange { AuditId, CallerId, Shared }
+import ./protocol { AuditName, Call, Done, Fetch, FromCaller, FromServer, Refusal, Refused }
+
+const max_audits = 256
+const max_pages = 100_000
+const max_clicks = 100
+
+// What one audit may do before the others get a turn, and the output is sent.
+const steps_per_turn = 1000
+const output_per_turn = 16 << 10
+
+data Run { name: AuditName, audit: Audit, broken: Int = 0, unchecked: Int = 0 }
+
+pub type Session {
+  pub readonly caller: CallerId,
+  runs: Map<AuditId, Run> = Map(),
+  requests: Map<Int, Text> = Map(),
+  last_request: Int = 0,
+  output: Text = "",
+}
+
+pub fn Session.new() -> Session {
+  Session { caller: shared_state.change(Shared, (state, _) => state.add_caller()) }
+}
+
+pub fn Session.take_output(edit self) -> Text { replace(edit @output, "") }
+
+fn Session.say(edit self, message: FromServer) { @output.add(protocol.encode(message)) }
+
+pub fn Session.handle(edit self, message: FromCaller) {
+  match message {
+    :audit(call) => @start(call) catch reason {
+      @say(:refused(Refused { audit: call.audit, reason }))
+    }
+    :page(response) => @settle(
+      response.request,
+      url => answer.of_response(url, response.status, response.location, response.html),
+    )
+    :failed(failure) => @settle(failure.request, _ => answer.of_failure(failure.reason))
+  }
+}
+
+fn Session.start(edit self, call: Call) fails Refusal {
+  if @runs.any((_, run) => run.name == call.audit) { fail :name_in_use }
+  if @runs.size >= max_audits { fail :too_many_audits }
+  if not (1 <= call.max_pages <= max_pages and 1 <= call.max_clicks <= max_clicks) {
+    fail :bad_budget
+  }
+
+  home = absolute_url(call.home) else fail :bad_home
+  var site: Text? = none
+  if call.site is some(given) { site = absolute_url(given) else fail :bad_site }
+
+  budget = Budget { pages: call.max_pages, clicks: call.max_clicks }
+  id = shared_state.change(Shared, (state, _) => state.add_audit(@caller))
+  @runs[id] = Run { name: call.audit, audit: Audit(home, site, budget) }
+}
+
+fn absolute_url(text: Str) -> Text? {
+  if address.resolve(none, text) is :web(found) { found.url } else { none }
+}
+
+// An answer is ignored unless its request is outstanding on this connection.
+fn Session.settle(edit self, request: Int, answer_for: fn(Str) -> Answer) {
+  url = @requests.swap_remove(request) else return
+  given = answer_for(url)
+  shared_state.change(Shared, (state, tx) => state.settle(edit tx, url, given))
+}
+
+// Whether the exchange has something for `advance` to collect.
+pub fn Session.has_news(self) -> Bool {
+  shared_state.read(Shared, state => state.has_deliveries(@caller))
+}
+
+// Gives each audit a turn, and returns whether any has more to do at once.
+pub fn Session.advance(edit self) -> Bool {
+  for delivery in take shared_state.change(Shared, (state, _) => state.take_deliveries(@caller)) {
+    if edit @runs.get(delivery.audit) is some(run) {
+      run.audit.learn(delivery.url, delivery.answer)
+    }
+  }
+
+  var is_busy = false
+  for id in @runs.keys() {
+    if @take_turn(id) { is_busy = true }
+    _ = tasks.yield_now()
+  }
+
+  for url in shared_state.change(Shared, (state, _) => state.take_requests(@caller)) {
+    @last_request += 1
+    @requests[@last_request] = url
+    @say(:fetch(Fetch { request: @last_request, url }))
+  }
+
+  is_busy
+}
+
+// Returns whether the audit was stopped with more to do.
+fn Session.take_turn(edit self, id: AuditId) -> Bool {
+  output_limit = @output.size + output_per_turn
+  var needed = List<Text>(), is_busy = true
+  for _ in 0..steps_per_turn {
+    match @runs[id].audit.step() {
+      :need(url) => needed.push(url)
+      :found(finding) => @report(id, finding)
+      :working => {}
+      :waiting => is_busy = false
+      :ended(ending) => {
+        @finish(id, ending)
+        return false
+      }
+    }
+
+    if not is_busy or @output.size >= output_limit { break }
+  }
+
+  if not needed.is_empty() {
+    shared_state.change(Shared, (state, tx) => {
+      for url in needed { state.need(edit tx, id, url) }
+    })
+  }
+
+  is_busy
+}
+
+fn Session.report(edit self, id: AuditId, take finding: Finding) {
+  edit run = @runs[id]
+  if finding.problem.reason.is_broken { run.broken += 1 } else { run.unchecked += 1 }
+  @say(protocol.report(run.name, finding))
+}
+
+fn Session.finish(edit self, id: AuditId, ending: Ending) {
+  run = @runs.swap_remove(id) else panic("only a running audit finishes")
+  shared_state.change(Shared, (state, _) => state.remove_audit(id))
+  @say(:done(Done {
+    audit: run.name,
+    outcome: ending.outcome,
+    reason: ending.home_problem?.reason,
+    status: ending.home_problem?.status,
+    pages: run.audit.pages_needed(),
+    broken: run.broken,
+    unchecked: run.unchecked,
+  }))
+}
