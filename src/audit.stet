@@ -21,7 +21,7 @@ pub data Finding {
   path: List<Text>,  // the pages from home to `page`
 }
 
-pub type Outcome = complete | out_of_pages | out_of_clicks | out_of_time | no_home
+pub type Outcome = complete | out_of_pages | out_of_clicks | out_of_time | no_home | canceled
 pub Outcome is Json
 
 pub data Ending { outcome: Outcome, home_problem: Problem? = none }

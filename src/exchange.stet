@@ -16,7 +16,11 @@ data Entry { audits: List<AuditId>, answer: Answer? = none }
 
 data Member { caller: CallerId, urls: Queue<Text> = Queue() }
 
-data Inbox { deliveries: Queue<Delivery> = Queue(), to_request: KeyQueue<Text> = KeyQueue() }
+data Inbox {
+  deliveries: Queue<Delivery> = Queue(),
+  to_request: KeyQueue<Text> = KeyQueue(),
+  requested: KeyQueue<Text> = KeyQueue(),  // taken, and not yet settled
+}
 
 pub type Exchange {
   entries: Table<Text, Entry> = Table(),
@@ -36,6 +40,7 @@ fn Member.visit_tables(edit self, edit visitor: Visitor) { @urls.visit(edit visi
 fn Inbox.visit_tables(edit self, edit visitor: Visitor) {
   @deliveries.visit(edit visitor)
   @to_request.visit(edit visitor)
+  @requested.visit(edit visitor)
 }
 
 pub fn new() -> SharedState<Exchange> { shared_state.new(Exchange {}, Exchange.visit_tables) }
@@ -51,6 +56,15 @@ pub fn Exchange.add_caller(edit self) -> CallerId {
   CallerId(@last_id)
 }
 
+// Ends the caller's audits, and passes the requests that it hasn't answered to other callers.
+pub fn Exchange.remove_caller(edit self, edit tx: Tx, caller: CallerId) {
+  inbox = @inboxes.get(caller) else return
+  unanswered = inbox.requested.keys() + inbox.to_request.keys()
+  for audit in @members.keys_where((_, member) => member.caller == caller) { @remove_audit(audit) }
+  @inboxes.remove(caller)
+  for url in unanswered { @assign(edit tx, url) }
+}
+
 pub fn Exchange.add_audit(edit self, caller: CallerId) -> AuditId {
   @last_id += 1
   @members.put(AuditId(@last_id), Member { caller })
@@ -62,17 +76,26 @@ pub fn Exchange.need(edit self, edit tx: Tx, audit: AuditId, url: Str) {
   @members.at_to_edit(audit).urls.push_back(url)
   if not @entries.has(url) {
     @entries.put(url, Entry { audits: [audit] })
-    caller = @members.at(audit).caller
-    @inboxes.at_to_edit(caller).to_request.push_back(url)
-    return tx.wake_all(doorbell(caller))
+    return @assign(edit tx, url)
   }
 
   @entries.at_to_edit(url).audits.push(audit)
   if @entries.at(url).answer is some(answer) { @deliver(edit tx, Delivery { audit, url, answer }) }
 }
 
-// Records the answer to a request that `take_requests` gave out.
-pub fn Exchange.settle(edit self, edit tx: Tx, url: Str, answer: Answer) {
+// Gives the request to the caller whose audit has waited longest, or drops it if none is waiting.
+fn Exchange.assign(edit self, edit tx: Tx, url: Str) {
+  audit = @entries.at(url).audits.first() else return @entries.remove(url)
+  caller = @members.at(audit).caller
+  @inboxes.at_to_edit(caller).to_request.push_back(url)
+  tx.wake_all(doorbell(caller))
+}
+
+// Records the answer to a request that `take_requests` gave the caller.
+pub fn Exchange.settle(edit self, edit tx: Tx, caller: CallerId, url: Str, answer: Answer) {
+  @inboxes.at_to_edit(caller).requested.remove(url)
+  if @entries.at(url).audits.is_empty() { return @entries.remove(url) }
+
   @entries.at_to_edit(url).answer = answer
   for audit in copy @entries.at(url).audits { @deliver(edit tx, Delivery { audit, url, answer }) }
 }
@@ -83,18 +106,23 @@ fn Exchange.deliver(edit self, edit tx: Tx, take delivery: Delivery) {
   tx.wake_all(doorbell(caller))
 }
 
-// The audit must have had all of its answers.
+// Its outstanding requests stay open, since the caller is still fetching them.
 pub fn Exchange.remove_audit(edit self, audit: AuditId) {
   member = copy @members.at(audit)
   @members.remove(audit)
   member.urls.each(url => {
-    @entries.at_to_edit(url).audits.retain(other => other != audit)
-    if @entries.at(url).audits.is_empty() { @entries.remove(url) }
+    edit entry = @entries.at_to_edit(url)
+    entry.audits.retain(other => other != audit)
+    if entry.audits.is_empty() and entry.answer is not none { @entries.remove(url) }
   })
 }
 
 pub fn Exchange.has_deliveries(self, caller: CallerId) -> Bool {
   not @inboxes.at(caller).deliveries.is_empty()
+}
+
+pub fn Exchange.has_requests(self, caller: CallerId) -> Bool {
+  not @inboxes.at(caller).to_request.is_empty()
 }
 
 pub fn Exchange.take_deliveries(edit self, caller: CallerId) -> List<Delivery> {
@@ -104,10 +132,17 @@ pub fn Exchange.take_deliveries(edit self, caller: CallerId) -> List<Delivery> {
   taken
 }
 
-// Returns the URLs that the caller is now to be asked for.
-pub fn Exchange.take_requests(edit self, caller: CallerId) -> List<Text> {
+// Returns the URLs that the caller is now to be asked for. It's only asked for what it still needs.
+pub fn Exchange.take_requests(edit self, edit tx: Tx, caller: CallerId) -> List<Text> {
   var taken = List<Text>()
-  edit inbox = @inboxes.at_to_edit(caller)
-  while inbox.to_request.pop_front() is some(url) { taken.push(url) }
+  while @inboxes.at_to_edit(caller).to_request.pop_front() is some(url) {
+    if @entries.at(url).audits.any(audit => @members.at(audit).caller == caller) {
+      @inboxes.at_to_edit(caller).requested.push_back(url)
+      taken.push(url)
+    } else {
+      @assign(edit tx, url)
+    }
+  }
+
   taken
 }

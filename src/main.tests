@@ -1,7 +1,7 @@
 // These tests run the real main on a simulated network and clock, and play its callers.
 import json
 import tasks
-import server/scenarios { checkpoint, send_sigterm, write_bytes }
+import server/scenarios { checkpoint, close, send_sigterm, write_bytes }
 
 fn with_server(scenario: fn()) {
   scenarios.run(main, settings: ["--listen", "127.0.0.1:8090"], scenario)
@@ -19,6 +19,10 @@ fn exchange_text(caller: Str, text: Str) -> List<Text> {
 // The audit's home is https://NAME.edu/.
 fn audit(name: Str) -> Text {
   "\{\"type\":\"audit\",\"audit\":\"{name}\",\"home\":\"https://{name}.edu/\"}"
+}
+
+fn cancel(name: Str) -> Text {
+  json.object().put("type", "cancel").put("audit", name).finish()
 }
 
 fn page(request: Int, hrefs: Str) -> Text {
@@ -100,6 +104,36 @@ test "callers that start the same audit at once get one request between them" wi
   with_server(() => {
     replies = simulate(only: [], () => tasks.map_index(3, i => send("caller-{i}", audit("art"))))
     expect gist(replies.flat_map(lines => lines)) == ["fetch 1 art.edu/"]
+  })
+}
+
+test "what a caller leaves unanswered is asked of another that needs it" with scenarios {
+  with_server(() => {
+    _ = send("a", audit("art"))
+    expect send("b", audit("art")) == []
+    close("a")
+    expect gist(receive("b")) == ["fetch 1 art.edu/"]
+    expect gist(send("b", page(1, ""))) == ["done art complete"]
+  })
+}
+
+test "a canceled audit ends at once, and its request still serves the others" with scenarios {
+  with_server(() => {
+    _ = send("a", audit("art"))
+    _ = send("b", audit("art"))
+    expect gist(send("a", cancel("art"))) == ["done art canceled"]
+    expect send("a", cancel("art")) == [] and receive("b") == []
+    expect send("a", page(1, "news")) == []
+    expect gist(receive("b")) == ["fetch 1 art.edu/news"]
+  })
+}
+
+test "an answer that no audit is left to need is dropped" with scenarios {
+  with_server(() => {
+    _ = send("a", audit("art"))
+    _ = send("a", cancel("art"))
+    expect send("a", status(1, 404)) == []
+    expect gist(send("a", audit("art"))) == ["fetch 2 art.edu/"]
   })
 }
 

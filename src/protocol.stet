@@ -9,7 +9,7 @@ pub const max_line_size = 8 << 20
 // The caller's name for one of its audits.
 pub type AuditName = Text where 1 <= it.size <= 200
 
-pub type FromCaller = audit(Call) | page(Response) | failed(NoResponse)
+pub type FromCaller = audit(Call) | cancel(Cancel) | page(Response) | failed(NoResponse)
 pub FromCaller is Json { tag = :member("type") }
 
 // The budget's ranges are checked later, so that a wrong one refuses just this audit.
@@ -20,6 +20,8 @@ pub data Call {
   max_pages: Int = 5000,
   max_clicks: Int = 20,
 }
+
+pub data Cancel { audit: AuditName }
 
 pub type Status = Int where 100 <= it <= 999
 

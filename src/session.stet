@@ -18,12 +18,17 @@ const output_per_turn = 16 << 10
 
 data Run { name: AuditName, audit: Audit, broken: Int = 0, unchecked: Int = 0 }
 
-pub type Session {
+// However the connection ends, even in a panic, its Session is dropped and that runs the cleanup.
+pub unique type Session {
   pub readonly caller: CallerId,
   runs: Map<AuditId, Run> = Map(),
   requests: Map<Int, Text> = Map(),
   last_request: Int = 0,
   output: Text = "",
+} cleanup leave(caller)
+
+fn leave(caller: CallerId) {
+  shared_state.change(Shared, (state, tx) => state.remove_caller(edit tx, caller))
 }
 
 pub fn Session.new() -> Session {
@@ -39,6 +44,9 @@ pub fn Session.handle(edit self, message: FromCaller) {
     :audit(call) => @start(call) catch reason {
       @say(:refused(Refused { audit: call.audit, reason }))
     }
+    :cancel(cancel) => if @id_of(cancel.audit) is some(id) {
+      @finish(id, Ending { outcome: :canceled })
+    }
     :page(response) => @settle(
       response.request,
       url => answer.of_response(url, response.status, response.location, response.html),
@@ -48,7 +56,7 @@ pub fn Session.handle(edit self, message: FromCaller) {
 }
 
 fn Session.start(edit self, call: Call) fails Refusal {
-  if @runs.any((_, run) => run.name == call.audit) { fail :name_in_use }
+  if @id_of(call.audit) is not none { fail :name_in_use }
   if @runs.size >= max_audits { fail :too_many_audits }
   if not (1 <= call.max_pages <= max_pages and 1 <= call.max_clicks <= max_clicks) {
     fail :bad_budget
@@ -63,6 +71,10 @@ fn Session.start(edit self, call: Call) fails Refusal {
   @runs[id] = Run { name: call.audit, audit: Audit(home, site, budget) }
 }
 
+fn Session.id_of(self, name: Str) -> AuditId? {
+  @runs.keys().first_where(id => @runs[id].name == name)
+}
+
 fn absolute_url(text: Str) -> Text? {
   if address.resolve(none, text) is :web(found) { found.url } else { none }
 }
@@ -71,12 +83,12 @@ fn absolute_url(text: Str) -> Text? {
 fn Session.settle(edit self, request: Int, answer_for: fn(Str) -> Answer) {
   url = @requests.swap_remove(request) else return
   given = answer_for(url)
-  shared_state.change(Shared, (state, tx) => state.settle(edit tx, url, given))
+  shared_state.change(Shared, (state, tx) => state.settle(edit tx, @caller, url, given))
 }
 
 // Whether the exchange has something for `advance` to collect.
 pub fn Session.has_news(self) -> Bool {
-  shared_state.read(Shared, state => state.has_deliveries(@caller))
+  shared_state.read(Shared, state => state.has_deliveries(@caller) or state.has_requests(@caller))
 }
 
 // Gives each audit a turn, and returns whether any has more to do at once.
@@ -93,7 +105,7 @@ pub fn Session.advance(edit self) -> Bool {
     _ = tasks.yield_now()
   }
 
-  for url in shared_state.change(Shared, (state, _) => state.take_requests(@caller)) {
+  for url in shared_state.change(Shared, (state, tx) => state.take_requests(edit tx, @caller)) {
     @last_request += 1
     @requests[@last_request] = url
     @say(:fetch(Fetch { request: @last_request, url }))
