@@ -2,7 +2,7 @@
 
 ## Open questions
 - **Who may call?** The spec has one web office and no sign-in, so every connection is trusted alike, and a page that one caller fetched is used in the others' audits. If the callers don't trust each other, each needs a server of its own.
-- **How old may a shared answer be?** The spec says that running audits request a page once, so an answer is kept for as long as any running audit has needed it, and no longer. Audits that keep overlapping can therefore pass an old answer along.
+- **How old may a shared answer be?** The spec says that running audits request a page once, so an audit uses any answer that another one used while both were running. Audits that keep overlapping can therefore pass an old answer along, even a timeout. One that starts after all of an answer's users have ended asks again.
 
 ## Rules that must always hold
 1. A page that several running audits need is requested once.

@@ -7,12 +7,16 @@ import ./answer { Answer }
 pub shared port Shared = SharedState<Exchange>
 
 pub type CallerId = distinct Int
-pub type AuditId = distinct Int
+pub type AuditId = distinct Int  // A later audit has a greater one.
 
 pub data Delivery { audit: AuditId, url: Text, answer: Answer }
 
 // `audits` are the running ones that have needed this URL.
 data Entry { audits: List<AuditId>, answer: Answer? = none }
+
+// An answer whose audits have all ended. The ones that ran alongside them may yet come to the same
+// page, so it's kept for those. A later audit may be there to check a repair, so it asks again.
+data Spare { answer: Answer, last_sharer: AuditId }
 
 data Member { caller: CallerId, urls: Queue<Text> = Queue() }
 
@@ -24,14 +28,20 @@ data Inbox {
 
 pub type Exchange {
   entries: Table<Text, Entry> = Table(),
+  spares: Table<Text, Spare> = Table(),
+  spare_order: KeyQueue<Text> = KeyQueue(),  // by `last_sharer`
   members: Table<AuditId, Member> = Table(),
+  member_order: KeyQueue<AuditId> = KeyQueue(),  // oldest first
   inboxes: Table<CallerId, Inbox> = Table(),
   last_id: Int = 0,
 }
 
 fn Exchange.visit_tables(edit self, edit visitor: Visitor) {
   @entries.visit(edit visitor)
+  @spares.visit(edit visitor)
+  @spare_order.visit(edit visitor)
   @members.visit_with_rows(edit visitor, Member.visit_tables)
+  @member_order.visit(edit visitor)
   @inboxes.visit_with_rows(edit visitor, Inbox.visit_tables)
 }
 
@@ -68,19 +78,36 @@ pub fn Exchange.remove_caller(edit self, edit tx: Tx, caller: CallerId) {
 pub fn Exchange.add_audit(edit self, caller: CallerId) -> AuditId {
   @last_id += 1
   @members.put(AuditId(@last_id), Member { caller })
+  @member_order.push_back(AuditId(@last_id))
   AuditId(@last_id)
 }
 
 // Arranges for the URL's answer to be delivered to the audit, which mustn't have needed it before.
 pub fn Exchange.need(edit self, edit tx: Tx, audit: AuditId, url: Str) {
   @members.at_to_edit(audit).urls.push_back(url)
-  if not @entries.has(url) {
-    @entries.put(url, Entry { audits: [audit] })
-    return @assign(edit tx, url)
+  is_new = not @entries.has(url)
+  if is_new {
+    @entries.put(url, Entry { audits: [], answer: @take_spare(url, audit) })
   }
 
   @entries.at_to_edit(url).audits.push(audit)
-  if @entries.at(url).answer is some(answer) { @deliver(edit tx, Delivery { audit, url, answer }) }
+  if @entries.at(url).answer is some(answer) {
+    @deliver(edit tx, Delivery { audit, url, answer })
+  } else if is_new {
+    @assign(edit tx, url)
+  }
+}
+
+// Removes the URL's spare answer, and returns it if this audit may use it.
+fn Exchange.take_spare(edit self, url: Str, audit: AuditId) -> Answer? {
+  spare = copy (try @spares.get(url))
+  @drop_spare(url)
+  if audit <= spare.last_sharer { spare.answer } else { none }
+}
+
+fn Exchange.drop_spare(edit self, url: Str) {
+  @spares.remove(url)
+  @spare_order.remove(url)
 }
 
 // Gives the request to the caller whose audit has waited longest, or drops it if none is waiting.
@@ -110,11 +137,21 @@ fn Exchange.deliver(edit self, edit tx: Tx, take delivery: Delivery) {
 pub fn Exchange.remove_audit(edit self, audit: AuditId) {
   member = copy @members.at(audit)
   @members.remove(audit)
+  @member_order.remove(audit)
   member.urls.each(url => {
     edit entry = @entries.at_to_edit(url)
     entry.audits.retain(other => other != audit)
-    if entry.audits.is_empty() and entry.answer is not none { @entries.remove(url) }
+    if entry.audits.is_empty() and entry.answer is some(answer) {
+      @spares.put(url, Spare { answer, last_sharer: AuditId(@last_id) })
+      @spare_order.push_back(url)
+      @entries.remove(url)
+    }
   })
+
+  while @spare_order.first() is some(url) {
+    if @member_order.first() is some(oldest) and oldest <= @spares.at(url).last_sharer { break }
+    @drop_spare(url)
+  }
 }
 
 pub fn Exchange.has_deliveries(self, caller: CallerId) -> Bool {

@@ -100,6 +100,21 @@ test "a page is requested once for audits on different connections" with scenari
   })
 }
 
+test "an audit uses the answers of one that ran beside it, but a later one asks again"
+    with scenarios {
+  with_server(() => {
+    _ = send("a", audit("art"))
+    _ = send("b", audit("law"))
+    _ = send("a", page(1, "//lib.edu"))
+    expect gist(send("a", status(2, 404)))
+      == ["broken art //lib.edu http_error", "done art complete"]
+
+    expect gist(send("a", audit("art"))) == ["fetch 3 art.edu/"]
+    expect gist(send("b", page(1, "//lib.edu")))
+      == ["broken law //lib.edu http_error", "done law complete"]
+  })
+}
+
 test "callers that start the same audit at once get one request between them" with scenarios {
   with_server(() => {
     replies = simulate(only: [], () => tasks.map_index(3, i => send("caller-{i}", audit("art"))))

@@ -1,0 +1,25 @@
+fn Exchange.is_empty(self) -> Bool {
+  @entries.is_empty()
+    and @spares.is_empty()
+    and @spare_order.is_empty()
+    and @members.is_empty()
+    and @member_order.is_empty()
+    and @inboxes.is_empty()
+}
+
+test "a spare answer goes when the last audit that may use it does" {
+  var state = Exchange {}, tx = Tx.for_test()
+  caller = state.add_caller()
+  (first, beside) = (state.add_audit(caller), state.add_audit(caller))
+  state.need(edit tx, first, "https://art.edu/")
+  expect state.take_requests(edit tx, caller) == ["https://art.edu/"]
+  state.settle(edit tx, caller, "https://art.edu/", :file)
+  state.remove_audit(first)
+  _ = state.add_audit(caller)
+  expect state.spares.size() == 1
+
+  state.remove_audit(beside)
+  expect state.spares.is_empty()
+  state.remove_caller(edit tx, caller)
+  expect state.is_empty()
+}
