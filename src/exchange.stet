@@ -2,16 +2,24 @@
 // the answer. Each caller has an inbox here, which its own connection empties.
 import shared_state { KeyQueue, Queue, SharedState, Table, Tx, Visitor }
 import tasks
+import ./address
 import ./answer { Answer }
+import ./host { Host }
 
 pub shared port Shared = SharedState<Exchange>
 
 pub type CallerId = distinct Int
 pub type AuditId = distinct Int  // A later audit has a greater one.
 
+pub type RequestCount = Int where 1 <= it <= 1000
+
+// How many requests may be outstanding at once.
+pub data Limits { per_host: RequestCount, per_caller: RequestCount }
+
 pub data Delivery { audit: AuditId, url: Text, answer: Answer }
 
-// `audits` are the running ones that have needed this URL.
+// `audits` are the running ones that have needed this URL. Until there's an answer, the URL is
+// either in its host's line, or else outstanding there and in one caller's inbox.
 data Entry { audits: List<AuditId>, answer: Answer? = none }
 
 // An answer whose audits have all ended. The ones that ran alongside them may yet come to the same
@@ -27,11 +35,13 @@ data Inbox {
 }
 
 pub type Exchange {
+  limits: Limits,
   entries: Table<Text, Entry> = Table(),
   spares: Table<Text, Spare> = Table(),
   spare_order: KeyQueue<Text> = KeyQueue(),  // by `last_sharer`
   members: Table<AuditId, Member> = Table(),
   member_order: KeyQueue<AuditId> = KeyQueue(),  // oldest first
+  hosts: Table<Text, Host> = Table(),
   inboxes: Table<CallerId, Inbox> = Table(),
   last_id: Int = 0,
 }
@@ -42,6 +52,7 @@ fn Exchange.visit_tables(edit self, edit visitor: Visitor) {
   @spare_order.visit(edit visitor)
   @members.visit_with_rows(edit visitor, Member.visit_tables)
   @member_order.visit(edit visitor)
+  @hosts.visit_with_rows(edit visitor, Host.visit_tables)
   @inboxes.visit_with_rows(edit visitor, Inbox.visit_tables)
 }
 
@@ -53,7 +64,9 @@ fn Inbox.visit_tables(edit self, edit visitor: Visitor) {
   @requested.visit(edit visitor)
 }
 
-pub fn new() -> SharedState<Exchange> { shared_state.new(Exchange {}, Exchange.visit_tables) }
+pub fn new(limits: Limits) -> SharedState<Exchange> {
+  shared_state.new(Exchange { limits }, Exchange.visit_tables)
+}
 
 const inbox_changed = tasks.Notify.new()
 
@@ -72,7 +85,7 @@ pub fn Exchange.remove_caller(edit self, edit tx: Tx, caller: CallerId) {
   unanswered = inbox.requested.keys() + inbox.to_request.keys()
   for audit in @members.keys_where((_, member) => member.caller == caller) { @remove_audit(audit) }
   @inboxes.remove(caller)
-  for url in unanswered { @assign(edit tx, url) }
+  for url in unanswered { @reassign(edit tx, url) }
 }
 
 pub fn Exchange.add_audit(edit self, caller: CallerId) -> AuditId {
@@ -94,7 +107,9 @@ pub fn Exchange.need(edit self, edit tx: Tx, audit: AuditId, url: Str) {
   if @entries.at(url).answer is some(answer) {
     @deliver(edit tx, Delivery { audit, url, answer })
   } else if is_new {
-    @assign(edit tx, url)
+    host = address.host_of(url)
+    @hosts.get_or_insert(host, Host(@limits.per_host)).join_line(url)
+    if @hosts.at_to_edit(host).admit() is some(admitted) { @assign(edit tx, admitted) }
   }
 }
 
@@ -110,17 +125,33 @@ fn Exchange.drop_spare(edit self, url: Str) {
   @spare_order.remove(url)
 }
 
-// Gives the request to the caller whose audit has waited longest, or drops it if none is waiting.
+// Gives a request that its host has admitted to the caller whose audit has waited longest.
 fn Exchange.assign(edit self, edit tx: Tx, url: Str) {
-  audit = @entries.at(url).audits.first() else return @entries.remove(url)
+  audit = @entries.at(url).audits.first() else panic("a URL leaves the line with its last audit")
   caller = @members.at(audit).caller
   @inboxes.at_to_edit(caller).to_request.push_back(url)
   tx.wake_all(doorbell(caller))
 }
 
+// Passes on a request that its caller won't answer, or drops it if no audit is waiting.
+fn Exchange.reassign(edit self, edit tx: Tx, url: Str) {
+  if not @entries.at(url).audits.is_empty() { return @assign(edit tx, url) }
+  @entries.remove(url)
+  @release(edit tx, url)
+}
+
+// Gives the request's place at its host to the next in line.
+fn Exchange.release(edit self, edit tx: Tx, url: Str) {
+  host = address.host_of(url)
+  @hosts.at_to_edit(host).release(url)
+  if @hosts.at_to_edit(host).admit() is some(admitted) { @assign(edit tx, admitted) }
+  if @hosts.at(host).is_idle() { @hosts.remove(host) }
+}
+
 // Records the answer to a request that `take_requests` gave the caller.
 pub fn Exchange.settle(edit self, edit tx: Tx, caller: CallerId, url: Str, answer: Answer) {
   @inboxes.at_to_edit(caller).requested.remove(url)
+  @release(edit tx, url)
   if @entries.at(url).audits.is_empty() { return @entries.remove(url) }
 
   @entries.at_to_edit(url).answer = answer
@@ -139,13 +170,8 @@ pub fn Exchange.remove_audit(edit self, audit: AuditId) {
   @members.remove(audit)
   @member_order.remove(audit)
   member.urls.each(url => {
-    edit entry = @entries.at_to_edit(url)
-    entry.audits.retain(other => other != audit)
-    if entry.audits.is_empty() and entry.answer is some(answer) {
-      @spares.put(url, Spare { answer, last_sharer: AuditId(@last_id) })
-      @spare_order.push_back(url)
-      @entries.remove(url)
-    }
+    @entries.at_to_edit(url).audits.retain(other => other != audit)
+    if @entries.at(url).audits.is_empty() { @retire(url) }
   })
 
   while @spare_order.first() is some(url) {
@@ -154,12 +180,25 @@ pub fn Exchange.remove_audit(edit self, audit: AuditId) {
   }
 }
 
+// Puts away the entry of a URL that no running audit has needed, unless its request is outstanding.
+fn Exchange.retire(edit self, url: Str) {
+  if @entries.at(url).answer is some(answer) {
+    @spares.put(url, Spare { answer, last_sharer: AuditId(@last_id) })
+    @spare_order.push_back(url)
+    @entries.remove(url)
+  } else if @hosts.at_to_edit(address.host_of(url)).leave_line(url) {
+    @entries.remove(url)
+  }
+}
+
 pub fn Exchange.has_deliveries(self, caller: CallerId) -> Bool {
   not @inboxes.at(caller).deliveries.is_empty()
 }
 
+// Whether the caller has a request to take, and room for it.
 pub fn Exchange.has_requests(self, caller: CallerId) -> Bool {
-  not @inboxes.at(caller).to_request.is_empty()
+  inbox = @inboxes.at(caller)
+  not inbox.to_request.is_empty() and inbox.requested.size() < @limits.per_caller
 }
 
 pub fn Exchange.take_deliveries(edit self, caller: CallerId) -> List<Delivery> {
@@ -172,12 +211,12 @@ pub fn Exchange.take_deliveries(edit self, caller: CallerId) -> List<Delivery> {
 // Returns the URLs that the caller is now to be asked for. It's only asked for what it still needs.
 pub fn Exchange.take_requests(edit self, edit tx: Tx, caller: CallerId) -> List<Text> {
   var taken = List<Text>()
-  while @inboxes.at_to_edit(caller).to_request.pop_front() is some(url) {
+  while @has_requests(caller) and @inboxes.at_to_edit(caller).to_request.pop_front() is some(url) {
     if @entries.at(url).audits.any(audit => @members.at(audit).caller == caller) {
       @inboxes.at_to_edit(caller).requested.push_back(url)
       taken.push(url)
     } else {
-      @assign(edit tx, url)
+      @reassign(edit tx, url)
     }
   }
 

@@ -4,11 +4,12 @@ fn Exchange.is_empty(self) -> Bool {
     and @spare_order.is_empty()
     and @members.is_empty()
     and @member_order.is_empty()
+    and @hosts.is_empty()
     and @inboxes.is_empty()
 }
 
 test "a spare answer goes when the last audit that may use it does" {
-  var state = Exchange {}, tx = Tx.for_test()
+  var state = Exchange { limits: Limits { per_host: 2, per_caller: 3 } }, tx = Tx.for_test()
   caller = state.add_caller()
   (first, beside) = (state.add_audit(caller), state.add_audit(caller))
   state.need(edit tx, first, "https://art.edu/")

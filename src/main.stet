@@ -1,4 +1,4 @@
-// link-audit --listen HOST:PORT
+// link-audit --listen HOST:PORT [--per-host N] [--per-caller N]
 //
 // Audits web sites for broken links, and asks its callers to fetch the pages. README.md describes
 // the protocol.
@@ -8,16 +8,18 @@ import net
 import tasks
 import server/listener
 import ./connection
-import ./exchange { Shared }
+import ./exchange { Limits, RequestCount, Shared }
 
 data Options is cli.Cli {
-  listen: net.Address,  // where callers connect
+  listen: net.Address,            // where callers connect
+  per_host: RequestCount = 4,     // how many requests may be outstanding for one host
+  per_caller: RequestCount = 32,  // how many may be outstanding on one connection
 }
 
 // The exit code is 2 for a bad option, and 1 for any other failure.
 fn main() {
-  Options { listen: address } = cli.read<Options>("link-audit")
-  with Shared = exchange.new() {
+  Options { listen: address, per_host, per_caller } = cli.read<Options>("link-audit")
+  with Shared = exchange.new(Limits { per_host, per_caller }) {
     has_listened = listener.serve(
       address.host,
       address.port,

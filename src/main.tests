@@ -4,7 +4,11 @@ import tasks
 import server/scenarios { checkpoint, close, send_sigterm, write_bytes }
 
 fn with_server(scenario: fn()) {
-  scenarios.run(main, settings: ["--listen", "127.0.0.1:8090"], scenario)
+  scenarios.run(
+    main,
+    settings: ["--listen", "127.0.0.1:8090", "--per-host", "2", "--per-caller", "4"],
+    scenario,
+  )
 }
 
 // Sends a line on the named connection, and returns the lines that arrive within a second.
@@ -149,6 +153,53 @@ test "an answer that no audit is left to need is dropped" with scenarios {
     _ = send("a", cancel("art"))
     expect send("a", status(1, 404)) == []
     expect gist(send("a", audit("art"))) == ["fetch 2 art.edu/"]
+  })
+}
+
+test "a host's limit covers all callers, schemes and ports, and holds up no other host"
+    with scenarios {
+  with_server(() => {
+    _ = send("a", audit("art"))
+    _ = send("b", audit("law"))
+    expect gist(send("a", page(1, "//lib.edu/1 http://LIB.edu:81/2 //lib.edu./3 //gym.edu")))
+      == ["fetch 2 lib.edu/1", "fetch 3 http://lib.edu:81/2", "fetch 4 gym.edu/"]
+    expect send("b", page(1, "//lib.edu/4")) == []
+
+    expect gist(send("a", status(3, 200))) == ["fetch 5 lib.edu./3"]
+    expect send("a", status(3, 200)) == [] and receive("b") == []  // A repeat frees nothing.
+    expect send("a", status(2, 200)) == []
+    expect gist(receive("b")) == ["fetch 2 lib.edu/4"]
+  })
+}
+
+test "callers that need one host at once stay within its limit" with scenarios {
+  with_server(() => {
+    for i in 0..3 { _ = send("caller-{i}", audit("site{i}")) }
+    replies = simulate(
+      only: [],
+      () => tasks.map_index(3, i => send("caller-{i}", page(1, "//lib.edu/{i}"))),
+    )
+    expect replies.sum(lines => lines.size) == 2
+  })
+}
+
+test "a caller is asked for only so many pages at a time" with scenarios {
+  with_server(() => {
+    _ = send("a", audit("art"))
+    expect send("a", page(1, "//a.org //b.org //c.org //d.org //e.org //f.org")).size == 4
+    expect gist(send("a", status(4, 200))) == ["fetch 6 e.org/"]
+  })
+}
+
+test "a canceled audit's requests keep their places, but its waiting ones are dropped"
+    with scenarios {
+  with_server(() => {
+    _ = send("a", audit("art"))
+    _ = send("a", page(1, "//law.edu/1 //law.edu/2 //law.edu/3"))
+    _ = send("a", cancel("art"))
+    expect send("b", audit("law")) == []
+    expect send("a", status(2, 200)) == []
+    expect gist(receive("b")) == ["fetch 1 law.edu/"]
   })
 }
 
