@@ -14,28 +14,26 @@ pub const options: listener.Options = listener.Options {
   limits: tasks.Limits { cpu: :per_slice(10s), memory: 2 << 30 },  // It holds the caller's crawls.
 }
 
-pub fn serve(edit connection: listener.Connection) {
-  var session = Session()
+pub fn serve(edit connection: listener.Connection, timeout: Duration) {
+  var session = Session(timeout)
   loop {
-    is_busy = session.advance()
-
-    // A caller may be writing a large page, and not reading, just as there's a lot to tell it.
-    connection.send_while_reading(session.take_output(), 4 * max_line_size)
-    connection.mark_idle()
-    if listener.is_draining() { fail listener.EndReason.draining }
-
-    event = connection.wait_for_more_input_or(
-      exchange.doorbell(session.caller),
-      if is_busy { 0s } else { forever },
-      () => session.has_news(),
-    )
-    if event is not :input { continue }
-
     // A bad line closes the connection, since the caller may be speaking some other protocol.
     handle_lines(edit connection, edit session) catch json.Error(e) {
       goodbye = protocol.encode(:error(Goodbye { reason: :bad_message, detail: "{e}" }))
       return connection.send(session.take_output() + goodbye)
     }
+
+    is_busy = session.advance()
+    has_more_input = send_output(edit connection, session.take_output())
+    connection.mark_idle()
+    if listener.is_draining() { fail listener.EndReason.draining }
+
+    deadline = if is_busy or has_more_input { Clock.monotonic() } else { session.next_deadline() }
+    _ = connection.wait_for_more_input_or(
+      exchange.doorbell(session.caller),
+      deadline.map(time => time - Clock.monotonic()) else forever,
+      () => session.has_news(),
+    )
   }
 }
 
@@ -50,6 +48,18 @@ fn handle_lines(edit connection: listener.Connection, edit session: Session) {
     connection.skip(end + 1)
     _ = tasks.yield_now()
   }
+}
+
+// Goes on reading, since the caller may be stuck writing a large page, and returns whether anything
+// came. The time limit is on the whole write: other audits may be waiting for this caller's
+// requests to expire, and that can't happen meanwhile.
+fn send_output(edit connection: listener.Connection, output: Str) -> Bool {
+  size_before = connection.buffered_size()
+  tasks.limit_waits(
+    options.write_timeout,
+    () => connection.send_while_reading(output, 4 * max_line_size),
+  )
+  connection.buffered_size() > size_before
 }
 
 pub fn send_goodbye(socket: net.Conn, ending: listener.EndReason) {

@@ -1,4 +1,4 @@
-// link-audit --listen HOST:PORT [--per-host N] [--per-caller N]
+// link-audit --listen HOST:PORT [--per-host N] [--per-caller N] [--timeout DURATION]
 //
 // Audits web sites for broken links, and asks its callers to fetch the pages. README.md describes
 // the protocol.
@@ -10,22 +10,25 @@ import server/listener
 import ./connection
 import ./exchange { Limits, RequestCount, Shared }
 
+type Timeout = Duration where 1ms <= it <= 1h
+
 data Options is cli.Cli {
   listen: net.Address,            // where callers connect
   per_host: RequestCount = 4,     // how many requests may be outstanding for one host
   per_caller: RequestCount = 32,  // how many may be outstanding on one connection
+  timeout: Timeout = 30s,         // how long a caller has to answer a request
 }
 
 // The exit code is 2 for a bad option, and 1 for any other failure.
 fn main() {
-  Options { listen: address, per_host, per_caller } = cli.read<Options>("link-audit")
+  Options { listen: address, per_host, per_caller, timeout } = cli.read<Options>("link-audit")
   with Shared = exchange.new(Limits { per_host, per_caller }) {
     has_listened = listener.serve(
       address.host,
       address.port,
       connection.options,
       port => Console.line("listening on {address.line_with_port(port)}"),
-      caller => connection.serve(edit caller),
+      caller => connection.serve(edit caller, timeout),
       connection.send_goodbye,
     )
     if not has_listened { tasks.quit(1) }

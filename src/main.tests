@@ -1,7 +1,7 @@
 // These tests run the real main on a simulated network and clock, and play its callers.
 import json
 import tasks
-import server/scenarios { checkpoint, close, send_sigterm, write_bytes }
+import server/scenarios { checkpoint, close, send_sigterm, wait, write_bytes }
 
 fn with_server(scenario: fn()) {
   scenarios.run(
@@ -200,6 +200,53 @@ test "a canceled audit's requests keep their places, but its waiting ones are dr
     expect send("b", audit("law")) == []
     expect send("a", status(2, 200)) == []
     expect gist(receive("b")) == ["fetch 1 law.edu/"]
+  })
+}
+
+test "a request that isn't answered in time is unchecked for every audit, and frees its host"
+    with scenarios {
+  with_server(() => {
+    _ = send("a", audit("art"))
+    _ = send("b", audit("law"))
+    _ = send("a", page(1, "//lib.edu/1 //lib.edu/2 //lib.edu/3"))
+    _ = send("b", page(1, "//lib.edu/1"))
+    wait(27s)
+    expect receive("a") == []
+    wait(2s)
+    expect gist(receive("a")) == [
+      "expired 2",
+      "expired 3",
+      "unchecked art //lib.edu/1 timeout",
+      "unchecked art //lib.edu/2 timeout",
+      "fetch 4 lib.edu/3",
+    ]
+    expect gist(receive("b")) == ["unchecked law //lib.edu/1 timeout", "done law complete"]
+
+    expect send("a", status(2, 404)) == []
+    expect gist(send("a", status(4, 200))) == ["done art complete"]
+  })
+}
+
+test "half a line doesn't keep a request from expiring" with scenarios {
+  with_server(() => {
+    _ = send("a", audit("art"))
+    _ = exchange_text("a", `{"type":"page",`)
+    wait(29s)
+    expect gist(receive("a")) == ["expired 1", "done art no_home timeout"]
+  })
+}
+
+test "a caller that stops reading is dropped, and another takes over its requests" with scenarios {
+  with_server(() => {
+    _ = send("a", audit("art"))
+    _ = send("b", audit("law"))
+    sections = List.filled_by(1000, i => "//law.edu#{i}").join(" ")
+    expect gist(send("a", page(1, "//lib.edu {sections}"))) == ["fetch 2 lib.edu/"]
+
+    // This gives the first caller a thousand broken links, which it never reads.
+    expect send("b", page(1, "//lib.edu")) == []
+    wait(61s)
+    expect gist(receive("b")) == ["fetch 2 lib.edu/"]
   })
 }
 

@@ -31,6 +31,7 @@ pub data NoResponse { request: Int, reason: Failure }
 
 pub type FromServer =
   | fetch(Fetch)
+  | expired(Expired)
   | broken(Report)
   | unchecked(Report)
   | done(Done)
@@ -40,6 +41,9 @@ pub type FromServer =
 pub FromServer is Json { tag = :member("type") }
 
 pub data Fetch { request: Int, url: Text }
+
+// The server has stopped waiting for this request.
+pub data Expired { request: Int }
 
 pub data Report {
   audit: AuditName,

@@ -6,7 +6,9 @@ import ./address
 import ./answer { Answer }
 import ./audit { Audit, Budget, Ending, Finding }
 import ./exchange { AuditId, CallerId, Shared }
-import ./protocol { AuditName, Call, Done, Fetch, FromCaller, FromServer, Refusal, Refused }
+import ./protocol {
+  AuditName, Call, Done, Expired, Fetch, FromCaller, FromServer, Refusal, Refused,
+}
 
 const max_audits = 256
 const max_pages = 100_000
@@ -17,12 +19,14 @@ const steps_per_turn = 1000
 const output_per_turn = 16 << 10
 
 data Run { name: AuditName, audit: Audit, broken: Int = 0, unchecked: Int = 0 }
+data Request { url: Text, deadline: MonotonicTime }
 
 // However the connection ends, even in a panic, its Session is dropped and that runs the cleanup.
 pub unique type Session {
   pub readonly caller: CallerId,
+  timeout: Duration,
   runs: Map<AuditId, Run> = Map(),
-  requests: Map<Int, Text> = Map(),
+  requests: Map<Int, Request> = Map(),
   last_request: Int = 0,
   output: Text = "",
 } cleanup leave(caller)
@@ -31,8 +35,8 @@ fn leave(caller: CallerId) {
   shared_state.change(Shared, (state, tx) => state.remove_caller(edit tx, caller))
 }
 
-pub fn Session.new() -> Session {
-  Session { caller: shared_state.change(Shared, (state, _) => state.add_caller()) }
+pub fn Session.new(timeout: Duration) -> Session {
+  Session { caller: shared_state.change(Shared, (state, _) => state.add_caller()), timeout }
 }
 
 pub fn Session.take_output(edit self) -> Text { replace(edit @output, "") }
@@ -81,7 +85,7 @@ fn absolute_url(text: Str) -> Text? {
 
 // An answer is ignored unless its request is outstanding on this connection.
 fn Session.settle(edit self, request: Int, answer_for: fn(Str) -> Answer) {
-  url = @requests.swap_remove(request) else return
+  url = @requests.swap_remove(request)?.url else return
   given = answer_for(url)
   shared_state.change(Shared, (state, tx) => state.settle(edit tx, @caller, url, given))
 }
@@ -91,8 +95,21 @@ pub fn Session.has_news(self) -> Bool {
   shared_state.read(Shared, state => state.has_deliveries(@caller) or state.has_requests(@caller))
 }
 
+// When `advance` next has to be called, even if nothing arrives.
+pub fn Session.next_deadline(self) -> MonotonicTime? {
+  @requests.map((_, request) => request.deadline).min()
+}
+
+fn Session.expire_requests(edit self, now: MonotonicTime) {
+  for request in @requests.filter((_, each) => each.deadline <= now).keys().sorted() {
+    @say(:expired(Expired { request }))
+    @settle(request, _ => answer.of_failure(:timeout))
+  }
+}
+
 // Gives each audit a turn, and returns whether any has more to do at once.
 pub fn Session.advance(edit self) -> Bool {
+  @expire_requests(Clock.monotonic())
   for delivery in take shared_state.change(Shared, (state, _) => state.take_deliveries(@caller)) {
     if edit @runs.get(delivery.audit) is some(run) {
       run.audit.learn(delivery.url, delivery.answer)
@@ -107,7 +124,7 @@ pub fn Session.advance(edit self) -> Bool {
 
   for url in shared_state.change(Shared, (state, tx) => state.take_requests(edit tx, @caller)) {
     @last_request += 1
-    @requests[@last_request] = url
+    @requests[@last_request] = Request { url, deadline: Clock.monotonic() + @timeout }
     @say(:fetch(Fetch { request: @last_request, url }))
   }
 
