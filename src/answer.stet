@@ -19,6 +19,7 @@ pub table Reason      | is_broken: Bool {
   unknown_section     | false
   out_of_pages        | false
   out_of_time         | false
+  out_of_memory       | false
 }
 
 pub Reason is Json

@@ -21,8 +21,23 @@ pub data Finding {
   path: List<Text>,  // the pages from home to `page`
 }
 
-pub type Outcome = complete | out_of_pages | out_of_clicks | out_of_time | no_home | canceled
+pub type Outcome =
+  | complete
+  | out_of_pages
+  | out_of_clicks
+  | out_of_time
+  | out_of_memory
+  | no_home
+  | canceled
+
 pub Outcome is Json
+
+// Why an audit may need no more pages.
+pub table Cutoff | reason: Reason | outcome: Outcome {
+  pages          | :out_of_pages  | :out_of_pages
+  time           | :out_of_time   | :out_of_time
+  memory         | :out_of_memory | :out_of_memory
+}
 
 pub data Ending { outcome: Outcome, home_problem: Problem? = none }
 
@@ -50,6 +65,7 @@ pub type Audit {
   clicks: ClickMap = ClickMap(),
   to_check: Deque<Check>,
   to_report: Deque<Link> = Deque(),
+  stopped_by: Cutoff? = none,
   ending: Ending = Ending { outcome: :complete },
 }
 
@@ -67,6 +83,20 @@ pub fn Audit.learn(edit self, url: Str, take answer: Answer) {
   held_up = @waiting.swap_remove(url) else return
   @answers[url] = answer
   for check in held_up { @to_check.push_back(check) }
+}
+
+// Gives up on the answers that haven't come. The audit then reports what it can, and ends.
+pub fn Audit.stop(edit self, cutoff: Cutoff) {
+  if @stopped_by is not none { return }
+  @stopped_by = cutoff
+  for url in @waiting.keys() {
+    @ending.outcome = cutoff.outcome
+    @learn(url, :problem(Problem { reason: cutoff.reason }))
+  }
+}
+
+fn Audit.cutoff(self) -> Cutoff? {
+  if @stopped_by is none and @pages_needed() >= @budget.pages { :pages } else { @stopped_by }
 }
 
 // Does one link's worth of work. Checks come before reports, so that a report's path takes in
@@ -87,8 +117,8 @@ fn Audit.check_home(edit self) -> Step {
   found = trace.follow(@answers, Address { url: @home })
   match found.verdict {
     :unanswered => {
-      if @wait_for(found.url, :home) is some(step) { return step }
-      @ending = Ending { outcome: :no_home, home_problem: Problem { reason: :out_of_pages } }
+      cutoff = @refusal_of(found.url) else return @wait_for(found.url, :home)
+      @ending = Ending { outcome: :no_home, home_problem: Problem { reason: cutoff.reason } }
     }
     :problem(problem) => @ending = Ending { outcome: :no_home, home_problem: problem }
     :works if not @is_page(found.url) => @ending = Ending { outcome: :no_home }
@@ -109,8 +139,8 @@ fn Audit.check_link(edit self, link: Link) -> Step {
     :web(start) => {
       found = trace.follow(@answers, start)
       if found.verdict is :unanswered {
-        if @wait_for(found.url, :link(link)) is some(step) { return step }
-        @ending.outcome = :out_of_pages
+        cutoff = @refusal_of(found.url) else return @wait_for(found.url, :link(link))
+        @ending.outcome = cutoff.outcome
       }
 
       // A link to a missing section still leads to its page.
@@ -122,14 +152,18 @@ fn Audit.check_link(edit self, link: Link) -> Step {
   :working
 }
 
-// Holds a check until the URL is answered. Returns none if the budget has no room for that URL.
-fn Audit.wait_for(edit self, url: Str, check: Check) -> Step? {
+// Why the audit can't wait for this unanswered URL, if it can't.
+fn Audit.refusal_of(self, url: Str) -> Cutoff? {
+  if @waiting.has(url) { none } else { @cutoff() }
+}
+
+// Holds a check until the URL is answered.
+fn Audit.wait_for(edit self, url: Str, check: Check) -> Step {
   if edit @waiting.get(url) is some(held_up) {
     held_up.push(check)
     return :working
   }
 
-  if @pages_needed() >= @budget.pages { return none }
   @waiting[url] = [check]
   :need(url)
 }
@@ -162,7 +196,7 @@ fn Audit.finding_for(self, link: Link) -> Finding {
       trail = found.via + [found.url]
       match found.verdict {
         :problem(cause) => cause
-        :unanswered => Problem { reason: :out_of_pages }
+        :unanswered => Problem { reason: @cutoff()?.reason else panic("a cutoff is for good") }
         :works => panic("an answer never changes")
       }
     }

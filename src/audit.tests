@@ -87,6 +87,19 @@ test "a page that was too deep is read once a shortcut to it turns up" {
   expect audit.after("c", :file) == ["complete"]
 }
 
+test "a stopped audit reports what it was waiting for, and needs nothing more" {
+  var audit = started(roomy)
+  _ = audit.after("", linking("", "slow a"))
+  audit.learn(art + "a", linking("a", "b #x"))
+  audit.stop(:time)
+  expect audit.after("slow", not_found()) == [
+    "./ has slow: out_of_time",
+    "./ > ./a has b: out_of_time",
+    "./ > ./a has #x: missing_section",
+    "out_of_time",
+  ]
+}
+
 test "a home page that can't be read ends the audit, and isn't a broken link" {
   var audit = started(Budget { pages: 1, clicks: 1 })
   expect audit.after("", each(not_found(), :file, redirect("./"), redirect("a"))) == ["no_home"]

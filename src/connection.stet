@@ -29,11 +29,12 @@ pub fn serve(edit connection: listener.Connection, timeout: Duration) {
     if listener.is_draining() { fail listener.EndReason.draining }
 
     deadline = if is_busy or has_more_input { Clock.monotonic() } else { session.next_deadline() }
-    _ = connection.wait_for_more_input_or(
+    event = connection.wait_for_more_input_or(
       exchange.doorbell(session.caller),
-      deadline.map(time => time - Clock.monotonic()) else forever,
+      deadline.map(time => time - Clock.monotonic()) else options.idle_timeout,
       () => session.has_news(),
     )
+    if deadline is none and event is :timed_out { fail listener.EndReason.idle }
   }
 }
 

@@ -164,9 +164,9 @@ fn Exchange.deliver(edit self, edit tx: Tx, take delivery: Delivery) {
   tx.wake_all(doorbell(caller))
 }
 
-// Its outstanding requests stay open, since the caller is still fetching them.
+// Its outstanding requests stay open, since the caller is still fetching them. It's safe to repeat.
 pub fn Exchange.remove_audit(edit self, audit: AuditId) {
-  member = copy @members.at(audit)
+  member = copy (@members.get(audit) else return)
   @members.remove(audit)
   @member_order.remove(audit)
   member.urls.each(url => {
@@ -178,6 +178,10 @@ pub fn Exchange.remove_audit(edit self, audit: AuditId) {
     if @member_order.first() is some(oldest) and oldest <= @spares.at(url).last_sharer { break }
     @drop_spare(url)
   }
+}
+
+pub fn Exchange.drop_all_spares(edit self) {
+  while @spare_order.first() is some(url) { @drop_spare(url) }
 }
 
 // Puts away the entry of a URL that no running audit has needed, unless its request is outstanding.

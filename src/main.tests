@@ -227,6 +227,32 @@ test "a request that isn't answered in time is unchecked for every audit, and fr
   })
 }
 
+test "an audit ends when its time is up, and the ones that share its pages go on" with scenarios {
+  with_server(() => {
+    _ = send("a", `{"type":"audit","audit":"quick","home":"https://art.edu/","max_seconds":10}`)
+    _ = send("b", audit("law"))
+    expect gist(send("a", page(1, "slow"))) == ["fetch 2 art.edu/slow"]
+    expect send("b", page(1, "//art.edu/slow")) == []
+    wait(7s)
+    expect receive("a") == []
+    expect gist(receive("a")) == ["unchecked quick slow out_of_time", "done quick out_of_time"]
+
+    expect send("a", status(2, 404)) == []
+    expect gist(receive("b")) == ["broken law //art.edu/slow http_error", "done law complete"]
+  })
+}
+
+test "a caller with nothing running is dropped after a minute" with scenarios {
+  with_server(() => {
+    _ = send("a", audit("art"))
+    _ = send("a", page(1, ""))
+    wait(58s)
+    expect receive("a") == []
+    wait(1s)
+    expect gist(receive("a")) == ["error idle"]
+  })
+}
+
 test "half a line doesn't keep a request from expiring" with scenarios {
   with_server(() => {
     _ = send("a", audit("art"))
@@ -261,6 +287,7 @@ test "a refused call leaves the connection's other audits running" with scenario
       (`"audit":"law","home":"https://law.edu/","site":"/"`, "law bad_site"),
       (`"audit":"law","home":"https://law.edu/","max_pages":0`, "law bad_budget"),
       (`"audit":"law","home":"https://law.edu/","max_clicks":101`, "law bad_budget"),
+      (`"audit":"law","home":"https://law.edu/","max_seconds":0`, "law bad_budget"),
     )
     expect gist(send("office", `{"type":"audit",` + fields + "}")) == ["refused {refusal}"]
     expect gist(send("office", page(1, ""))) == ["done art complete"]

@@ -19,6 +19,7 @@ pub data Call {
   site: Text? = none,
   max_pages: Int = 5000,
   max_clicks: Int = 20,
+  max_seconds: Int = 3600,
 }
 
 pub data Cancel { audit: AuditName }

@@ -2,9 +2,10 @@
 // only advance as fast as it reads what they find.
 import shared_state
 import tasks
+import server/config
 import ./address
-import ./answer { Answer }
-import ./audit { Audit, Budget, Ending, Finding }
+import ./answer { Answer, Problem }
+import ./audit { Audit, Budget, Cutoff, Ending, Finding }
 import ./exchange { AuditId, CallerId, Shared }
 import ./protocol {
   AuditName, Call, Done, Expired, Fetch, FromCaller, FromServer, Refusal, Refused,
@@ -13,12 +14,20 @@ import ./protocol {
 const max_audits = 256
 const max_pages = 100_000
 const max_clicks = 100
+const max_seconds = 24 * 60 * 60
 
 // What one audit may do before the others get a turn, and the output is sent.
 const steps_per_turn = 1000
 const output_per_turn = 16 << 10
 
-data Run { name: AuditName, audit: Audit, broken: Int = 0, unchecked: Int = 0 }
+data Run {
+  name: AuditName,
+  audit: Audit,
+  deadline: MonotonicTime,
+  broken: Int = 0,
+  unchecked: Int = 0,
+}
+
 data Request { url: Text, deadline: MonotonicTime }
 
 // However the connection ends, even in a panic, its Session is dropped and that runs the cleanup.
@@ -62,9 +71,9 @@ pub fn Session.handle(edit self, message: FromCaller) {
 fn Session.start(edit self, call: Call) fails Refusal {
   if @id_of(call.audit) is not none { fail :name_in_use }
   if @runs.size >= max_audits { fail :too_many_audits }
-  if not (1 <= call.max_pages <= max_pages and 1 <= call.max_clicks <= max_clicks) {
-    fail :bad_budget
-  }
+  if not 1 <= call.max_pages <= max_pages { fail :bad_budget }
+  if not 1 <= call.max_clicks <= max_clicks { fail :bad_budget }
+  if not 1 <= call.max_seconds <= max_seconds { fail :bad_budget }
 
   home = absolute_url(call.home) else fail :bad_home
   var site: Text? = none
@@ -72,7 +81,8 @@ fn Session.start(edit self, call: Call) fails Refusal {
 
   budget = Budget { pages: call.max_pages, clicks: call.max_clicks }
   id = shared_state.change(Shared, (state, _) => state.add_audit(@caller))
-  @runs[id] = Run { name: call.audit, audit: Audit(home, site, budget) }
+  deadline = Clock.monotonic() + Duration.from_seconds(call.max_seconds)
+  @runs[id] = Run { name: call.audit, audit: Audit(home, site, budget), deadline }
 }
 
 fn Session.id_of(self, name: Str) -> AuditId? {
@@ -86,7 +96,8 @@ fn absolute_url(text: Str) -> Text? {
 // An answer is ignored unless its request is outstanding on this connection.
 fn Session.settle(edit self, request: Int, answer_for: fn(Str) -> Answer) {
   url = @requests.swap_remove(request)?.url else return
-  given = answer_for(url)
+  var given = answer_for(url)
+  if given is :page(_) and not has_memory() { given = :problem(Problem { reason: :out_of_memory }) }
   shared_state.change(Shared, (state, tx) => state.settle(edit tx, @caller, url, given))
 }
 
@@ -95,9 +106,9 @@ pub fn Session.has_news(self) -> Bool {
   shared_state.read(Shared, state => state.has_deliveries(@caller) or state.has_requests(@caller))
 }
 
-// When `advance` next has to be called, even if nothing arrives.
+// When `advance` next has to be called, even if nothing arrives. It's none for an idle session.
 pub fn Session.next_deadline(self) -> MonotonicTime? {
-  @requests.map((_, request) => request.deadline).min()
+  (@requests.map((_, request) => request.deadline) + @runs.map((_, run) => run.deadline)).min()
 }
 
 fn Session.expire_requests(edit self, now: MonotonicTime) {
@@ -133,6 +144,8 @@ pub fn Session.advance(edit self) -> Bool {
 
 // Returns whether the audit was stopped with more to do.
 fn Session.take_turn(edit self, id: AuditId) -> Bool {
+  if Clock.monotonic() >= @runs[id].deadline { @stop(id, :time) }
+
   output_limit = @output.size + output_per_turn
   var needed = List<Text>(), is_busy = true
   for _ in 0..steps_per_turn {
@@ -150,13 +163,30 @@ fn Session.take_turn(edit self, id: AuditId) -> Bool {
     if not is_busy or @output.size >= output_limit { break }
   }
 
-  if not needed.is_empty() {
-    shared_state.change(Shared, (state, tx) => {
-      for url in needed { state.need(edit tx, id, url) }
-    })
+  if needed.is_empty() { return is_busy }
+  if not has_memory() {
+    @stop(id, :memory)
+    return true
   }
 
+  shared_state.change(Shared, (state, tx) => {
+    for url in needed { state.need(edit tx, id, url) }
+  })
+
   is_busy
+}
+
+// Whether the server has room for more pages. Spare answers give way first.
+fn has_memory() -> Bool {
+  if config.has_memory_for_growth() { return true }
+  shared_state.change(Shared, (state, _) => state.drop_all_spares())
+  config.has_memory_for_growth()
+}
+
+// The audit leaves the exchange at once, so that nothing is requested for it while it winds up.
+fn Session.stop(edit self, id: AuditId, cutoff: Cutoff) {
+  @runs[id].audit.stop(cutoff)
+  shared_state.change(Shared, (state, _) => state.remove_audit(id))
 }
 
 fn Session.report(edit self, id: AuditId, take finding: Finding) {
