@@ -1,4 +1,6 @@
+import random
 import ./answer
+import ./small_web { home_of, place_at, url_of }
 
 const art = "https://uni.edu/art/"
 const roomy = Budget { pages: 100, clicks: 10 }
@@ -114,4 +116,34 @@ test "a site takes in where its home has moved to, unless the caller named it" {
   _ = audit.run()
   audit.learn("https://art.edu/a", linking("", "b"))
   expect audit.run() == [if is_named { "complete" } else { "need ./b" }]
+}
+
+test "each path is the shortest that the answers so far allow, in whatever order they come" (
+  seed: u64,
+) {
+  var rng = random.new(seed), known = Set<Int>(), needed = List<Text>()
+  web = small_web.generate(edit rng)
+  var audit = Audit(url_of(home_of(0)), none, roomy)
+  loop {
+    match audit.step() {
+      :need(url) => needed.push(url)
+      :found(finding) => {
+        expect finding.path.size == web.limited_to(known).clicks(0)[place_at(finding.page)] + 1
+      }
+      :working => {}
+      :waiting => for _ in 0..rng.between(1, needed.size) {
+        url = needed.swap_remove(rng.below(needed.size))
+        place = place_at(url)
+        known.add(place)
+        audit.learn(url, match web.places[place] {
+          :html(links, has_section) =>
+            answer.of_response(url, 200, none, small_web.html_of(place, links, has_section))
+          :moved(to) => redirect(url_of(to))
+          :gone => not_found()
+          :slow => answer.of_failure(:timeout)
+        })
+      }
+      :ended(_) => break
+    }
+  }
 }

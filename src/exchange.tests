@@ -1,11 +1,11 @@
-fn Exchange.is_empty(self) -> Bool {
-  @entries.is_empty()
-    and @spares.is_empty()
-    and @spare_order.is_empty()
-    and @members.is_empty()
-    and @member_order.is_empty()
-    and @hosts.is_empty()
-    and @inboxes.is_empty()
+pub fn is_empty(state: Exchange) -> Bool {
+  state.entries.is_empty()
+    and state.spares.is_empty()
+    and state.spare_order.is_empty()
+    and state.members.is_empty()
+    and state.member_order.is_empty()
+    and state.hosts.is_empty()
+    and state.inboxes.is_empty()
 }
 
 test "a spare answer goes when the last audit that may use it does" {
@@ -22,5 +22,5 @@ test "a spare answer goes when the last audit that may use it does" {
   state.remove_audit(beside)
   expect state.spares.is_empty()
   state.remove_caller(edit tx, caller)
-  expect state.is_empty()
+  expect is_empty(state)
 }

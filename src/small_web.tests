@@ -1,0 +1,127 @@
+// Random small webs, and a plain model of what an audit should find in them. The model works on
+// numbers, and calls nothing of the server's.
+import random
+
+pub const site_count = 3
+const places_per_site = 6
+pub const place_count = site_count * places_per_site
+
+// Every page that has a section calls it "fees".
+pub data Link { to: Int, is_to_section: Bool }
+pub type Place = html(links: List<Link>, has_section: Bool) | moved(to: Int) | gone | slow
+pub data Web { places: List<Place> }
+
+pub fn home_of(site: Int) -> Int { site * places_per_site }
+
+pub fn site_of(place: Int) -> Int { place / places_per_site }
+
+// The first two sites share a host.
+pub fn host_of(place: Int) -> Text {
+  if site_of(place) < 2 { "uni.edu" } else { "lib.edu" }
+}
+
+pub fn url_of(place: Int) -> Text { "https://{host_of(place)}/site{site_of(place)}/{place}.html" }
+
+pub fn place_at(url: Str) -> Int {
+  List.filled_by(place_count, url_of).find(url) else panic("{url} isn't on this web")
+}
+
+pub fn href_of(from: Int, link: Link) -> Text {
+  url = if site_of(from) == site_of(link.to) { "{link.to}.html" } else { url_of(link.to) }
+  if link.is_to_section { "{url}#fees" } else { url }
+}
+
+pub fn html_of(place: Int, links: [Link], has_section: Bool) -> Text {
+  anchors = links.map(link => "<a href='{href_of(place, link)}'>more</a>").join(" ")
+  if has_section { "<h2 id=fees>Fees</h2>{anchors}" } else { anchors }
+}
+
+pub fn generate(edit rng: random.Rng) -> Web {
+  var places = List<Place>()
+  for place in 0..place_count {
+    kind = if place == home_of(site_of(place)) { 9 } else { rng.below(10) }
+    places.push(match kind {
+      0 | 1 | 2 => :moved(near(edit rng, place))
+      3 => :gone
+      4 => :slow
+      else => {
+        var links = List<Link>()
+        for _ in 0..rng.between(1, 4) {
+          links.push(Link { to: near(edit rng, place), is_to_section: rng.chance(0.3) })
+        }
+
+        :html(links, rng.chance(0.5))
+      }
+    })
+  }
+
+  Web { places }
+}
+
+fn near(edit rng: random.Rng, place: Int) -> Int {
+  if rng.chance(0.25) { return rng.below(place_count) }
+  home_of(site_of(place)) + rng.below(places_per_site)
+}
+
+// The same web, to someone who has only heard of these places.
+pub fn Web.limited_to(self, known: Set<Int>) -> Web {
+  Web { places: List.filled_by(place_count, at => if known.has(at) { @places[at] } else { :slow }) }
+}
+
+// Where a visitor ends up. It's none in a loop.
+fn Web.landing(self, start: Int) -> Int? {
+  var place = start
+  for _ in 0..=place_count {
+    :moved(to) = @places[place] else return place
+    place = to
+  }
+
+  none
+}
+
+fn Web.links_on(self, place: Int) -> List<Link> {
+  if @places[place] is :html(links, _) { links } else { [] }
+}
+
+pub fn Web.can_click(self, from: Int, to: Int) -> Bool {
+  @links_on(from).any(link => @landing(link.to) == to)
+}
+
+// The fewest clicks to each of a site's pages, without leaving the site.
+pub fn Web.clicks(self, site: Int) -> Map<Int, Int> {
+  var clicks = Map.of_pairs([(home_of(site), 0)])
+  for round in 0..place_count {
+    for from in clicks.filter((_, count) => count == round).keys() {
+      for to in home_of(site)..home_of(site + 1) {
+        if @places[to] is :html(_, _) and @can_click(from, to) and not clicks.has(to) {
+          clicks[to] = round + 1
+        }
+      }
+    }
+  }
+
+  clicks
+}
+
+// What an audit should report, each as "KIND PAGE HREF REASON".
+pub fn Web.reports(self, site: Int, max_clicks: Int) -> Set<Text> {
+  var reports = Set<Text>()
+  for page, clicks in @clicks(site) {
+    if clicks >= max_clicks { continue }
+    for link in @links_on(page) {
+      (kind, reason) = @fault_in(link) else continue
+      reports.add("{kind} {url_of(page)} {href_of(page, link)} {reason}")
+    }
+  }
+
+  reports
+}
+
+fn Web.fault_in(self, link: Link) -> (Text, Text)? {
+  match @places[@landing(link.to) else return ("broken", "redirect_loop")] {
+    :gone => ("broken", "http_error")
+    :slow => ("unchecked", "timeout")
+    :html(_, false) if link.is_to_section => ("broken", "missing_section")
+    else => none
+  }
+}
