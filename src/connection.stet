@@ -11,7 +11,10 @@ pub const options: listener.Options = listener.Options {
   files_per_connection: 0,
   memory_per_connection: 1 << 20,
   shutdown_timeout: 4s,
-  limits: tasks.Limits { cpu: :per_slice(10s), memory: 2 << 30 },  // It holds the caller's crawls.
+
+  // A connection holds its caller's crawls, which `upkeep.make_room` keeps within the process's
+  // memory.
+  limits: tasks.Limits { cpu: :per_slice(10s) },
 }
 
 pub fn serve(edit connection: listener.Connection, timeout: Duration) {

@@ -8,6 +8,12 @@ import ./host { Host }
 
 pub shared port Shared = SharedState<Exchange>
 
+// A change takes time and memory for each row that it touches, and an audit can have a great many.
+// So the methods that clear up do this much at a time, and say whether to call them again.
+const batch_size = 500
+
+pub type Progress = more_to_do | finished
+
 pub type CallerId = distinct Int
 pub type AuditId = distinct Int  // A later audit has a greater one.
 
@@ -79,13 +85,21 @@ pub fn Exchange.add_caller(edit self) -> CallerId {
   CallerId(@last_id)
 }
 
-// Ends the caller's audits, and passes the requests that it hasn't answered to other callers.
-pub fn Exchange.remove_caller(edit self, edit tx: Tx, caller: CallerId) {
-  inbox = @inboxes.get(caller) else return
-  unanswered = inbox.requested.keys() + inbox.to_request.keys()
-  for audit in @members.keys_where((_, member) => member.caller == caller) { @remove_audit(audit) }
-  @inboxes.remove(caller)
-  for url in unanswered { @reassign(edit tx, url) }
+pub fn Exchange.audits_of(self, caller: CallerId) -> List<AuditId> {
+  @members.keys_where((_, member) => member.caller == caller)
+}
+
+// Passes the requests that the caller hasn't answered to other callers. Remove its audits first.
+pub fn Exchange.remove_caller(edit self, edit tx: Tx, caller: CallerId) -> Progress {
+  for _ in 0..batch_size {
+    edit inbox = @inboxes.get_to_edit(caller) else return :finished
+    match inbox.requested.pop_front() else inbox.to_request.pop_front() {
+      some(url) => @reassign(edit tx, url)
+      none => @inboxes.remove(caller)
+    }
+  }
+
+  :more_to_do
 }
 
 pub fn Exchange.add_audit(edit self, caller: CallerId) -> AuditId {
@@ -165,30 +179,42 @@ fn Exchange.deliver(edit self, edit tx: Tx, take delivery: Delivery) {
 }
 
 // Its outstanding requests stay open, since the caller is still fetching them. It's safe to repeat.
-pub fn Exchange.remove_audit(edit self, audit: AuditId) {
-  member = copy (@members.get(audit) else return)
-  @members.remove(audit)
-  @member_order.remove(audit)
-  member.urls.each(url => {
-    @entries.at_to_edit(url).audits.retain(other => other != audit)
-    if @entries.at(url).audits.is_empty() { @retire(url) }
-  })
+pub fn Exchange.remove_audit(edit self, audit: AuditId, keeps_spares: Bool) -> Progress {
+  for _ in 0..batch_size {
+    edit member = @members.get_to_edit(audit) else return :finished
+    url = member.urls.pop_front() else {
+      @members.remove(audit)
+      @member_order.remove(audit)
+      return :finished
+    }
 
-  while @spare_order.first() is some(url) {
-    if @member_order.first() is some(oldest) and oldest <= @spares.at(url).last_sharer { break }
-    @drop_spare(url)
+    @entries.at_to_edit(url).audits.retain(other => other != audit)
+    if @entries.at(url).audits.is_empty() { @retire(url, keeps_spares) }
   }
+
+  :more_to_do
 }
 
-pub fn Exchange.drop_all_spares(edit self) {
-  while @spare_order.first() is some(url) { @drop_spare(url) }
+// Drops the spare answers that no running audit may use, or all of them unless `keeps_usable`.
+pub fn Exchange.drop_spares(edit self, keeps_usable: Bool) -> Progress {
+  for _ in 0..batch_size {
+    url = @spare_order.first() else return :finished
+    is_usable = @member_order.first() is some(oldest) and oldest <= @spares.at(url).last_sharer
+    if is_usable and keeps_usable { return :finished }
+    @drop_spare(url)
+  }
+
+  :more_to_do
 }
 
 // Puts away the entry of a URL that no running audit has needed, unless its request is outstanding.
-fn Exchange.retire(edit self, url: Str) {
+fn Exchange.retire(edit self, url: Str, keeps_spares: Bool) {
   if @entries.at(url).answer is some(answer) {
-    @spares.put(url, Spare { answer, last_sharer: AuditId(@last_id) })
-    @spare_order.push_back(url)
+    if keeps_spares {
+      @spares.put(url, Spare { answer, last_sharer: AuditId(@last_id) })
+      @spare_order.push_back(url)
+    }
+
     @entries.remove(url)
   } else if @hosts.at_to_edit(address.host_of(url)).leave_line(url) {
     @entries.remove(url)
@@ -215,7 +241,9 @@ pub fn Exchange.take_deliveries(edit self, caller: CallerId) -> List<Delivery> {
 // Returns the URLs that the caller is now to be asked for. It's only asked for what it still needs.
 pub fn Exchange.take_requests(edit self, edit tx: Tx, caller: CallerId) -> List<Text> {
   var taken = List<Text>()
-  while @has_requests(caller) and @inboxes.at_to_edit(caller).to_request.pop_front() is some(url) {
+  for _ in 0..batch_size {
+    if not @has_requests(caller) { break }
+    url = @inboxes.at_to_edit(caller).to_request.pop_front() else panic("it has a request")
     if @entries.at(url).audits.any(audit => @members.at(audit).caller == caller) {
       @inboxes.at_to_edit(caller).requested.push_back(url)
       taken.push(url)

@@ -15,12 +15,14 @@ test "a spare answer goes when the last audit that may use it does" {
   state.need(edit tx, first, "https://art.edu/")
   expect state.take_requests(edit tx, caller) == ["https://art.edu/"]
   state.settle(edit tx, caller, "https://art.edu/", :file)
-  state.remove_audit(first)
-  _ = state.add_audit(caller)
+  expect state.remove_audit(first, true) == :finished
+  later = state.add_audit(caller)
+  expect state.drop_spares(true) == :finished
   expect state.spares.size() == 1
 
-  state.remove_audit(beside)
+  expect state.remove_audit(beside, true) == :finished and state.drop_spares(true) == :finished
   expect state.spares.is_empty()
-  state.remove_caller(edit tx, caller)
+  expect state.remove_audit(later, true) == :finished
+  expect state.remove_caller(edit tx, caller) == :finished
   expect is_empty(state)
 }

@@ -2,7 +2,6 @@
 // only advance as fast as it reads what they find.
 import shared_state
 import tasks
-import server/config
 import ./address
 import ./answer { Answer, Problem }
 import ./audit { Audit, Budget, Cutoff, Ending, Finding }
@@ -10,6 +9,7 @@ import ./exchange { AuditId, CallerId, Shared }
 import ./protocol {
   AuditName, Call, Done, Expired, Fetch, FromCaller, FromServer, Refusal, Refused,
 }
+import ./upkeep
 
 const max_audits = 256
 const max_pages = 100_000
@@ -38,11 +38,7 @@ pub unique type Session {
   requests: Map<Int, Request> = Map(),
   last_request: Int = 0,
   output: Text = "",
-} cleanup leave(caller)
-
-fn leave(caller: CallerId) {
-  shared_state.change(Shared, (state, tx) => state.remove_caller(edit tx, caller))
-}
+} cleanup upkeep.remove_caller(caller)
 
 pub fn Session.new(timeout: Duration) -> Session {
   Session { caller: shared_state.change(Shared, (state, _) => state.add_caller()), timeout }
@@ -97,7 +93,10 @@ fn absolute_url(text: Str) -> Text? {
 fn Session.settle(edit self, request: Int, answer_for: fn(Str) -> Answer) {
   url = @requests.swap_remove(request)?.url else return
   var given = answer_for(url)
-  if given is :page(_) and not has_memory() { given = :problem(Problem { reason: :out_of_memory }) }
+  if given is :page(_) and not upkeep.make_room() {
+    given = :problem(Problem { reason: :out_of_memory })
+  }
+
   shared_state.change(Shared, (state, tx) => state.settle(edit tx, @caller, url, given))
 }
 
@@ -164,7 +163,7 @@ fn Session.take_turn(edit self, id: AuditId) -> Bool {
   }
 
   if needed.is_empty() { return is_busy }
-  if not has_memory() {
+  if not upkeep.make_room() {
     @stop(id, :memory)
     return true
   }
@@ -176,17 +175,10 @@ fn Session.take_turn(edit self, id: AuditId) -> Bool {
   is_busy
 }
 
-// Whether the server has room for more pages. Spare answers give way first.
-fn has_memory() -> Bool {
-  if config.has_memory_for_growth() { return true }
-  shared_state.change(Shared, (state, _) => state.drop_all_spares())
-  config.has_memory_for_growth()
-}
-
 // The audit leaves the exchange at once, so that nothing is requested for it while it winds up.
 fn Session.stop(edit self, id: AuditId, cutoff: Cutoff) {
   @runs[id].audit.stop(cutoff)
-  shared_state.change(Shared, (state, _) => state.remove_audit(id))
+  upkeep.remove_audit(id)
 }
 
 fn Session.report(edit self, id: AuditId, take finding: Finding) {
@@ -197,7 +189,7 @@ fn Session.report(edit self, id: AuditId, take finding: Finding) {
 
 fn Session.finish(edit self, id: AuditId, ending: Ending) {
   run = @runs.swap_remove(id) else panic("only a running audit finishes")
-  shared_state.change(Shared, (state, _) => state.remove_audit(id))
+  upkeep.remove_audit(id)
   @say(:done(Done {
     audit: run.name,
     outcome: ending.outcome,

@@ -2,6 +2,7 @@
 // compared with the model in small_web.tests.
 import json
 import random
+import runtime
 import ./exchange { Limits }
 import ./protocol { Cancel, NoResponse, Response }
 import ./small_web { Web, home_of, place_at, url_of }
@@ -158,4 +159,35 @@ test "audits that run together agree with the model, and leave nothing behind" (
 ) with Shared = exchange.new(limits) {
   play(seed, has_quitters)
   expect shared_state.read(Shared, state => exchange.is_empty(state))
+}
+
+// Starts an audit, and answers its home page with a link to each of this many hosts.
+fn session_with_links(count: Int) -> Session {
+  var session = Session(30s)
+  session.handle(:audit(Call { audit: "art", home: "https://art.edu/" }))
+  _ = session.advance()
+  html = List.filled_by(count, i => "<a href='//host{i}.org'>").join("")
+  session.handle(:page(Response { request: 1, status: 200, html }))
+  while session.advance() {}
+  _ = session.take_output()
+  session
+}
+
+test "a caller with more than a batch of requests leaves nothing behind"
+    with Shared = exchange.new(limits) {
+  session = session_with_links(1200)
+  _ = take session
+  expect shared_state.read(Shared, state => exchange.is_empty(state))
+}
+
+test "an audit that needs a page while memory is short is stopped, and says so"
+    with Shared = exchange.new(limits) {
+  var session = session_with_links(1)
+  session.handle(:page(Response { request: 2, status: 301, location: "/moved" }))
+  runtime.simulate_memory_shortage(true)
+  while session.advance() {}
+  [report, done] =
+    session.take_output().lines().map(line => json.decode<FromServer>(line)) else panic("two lines")
+  expect report is :unchecked(protocol.Report { reason: :out_of_memory, .. })
+  expect done is :done(Done { outcome: :out_of_memory, .. })
 }
