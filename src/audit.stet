@@ -81,6 +81,7 @@ pub fn Audit.pages_needed(self) -> Int { @answers.size + @waiting.size }
 // Does nothing unless the audit is waiting for this URL.
 pub fn Audit.learn(edit self, url: Str, take answer: Answer) {
   held_up = @waiting.swap_remove(url) else return
+  if answer is :problem(Problem { reason: :out_of_memory, .. }) { @ending.outcome = :out_of_memory }
   @answers[url] = answer
   for check in held_up { @to_check.push_back(check) }
 }

@@ -1,19 +1,144 @@
 // Runs the built server, for what a simulation can't show: real sockets, speed and memory.
 import exec
+import json
 import net
 import settings
+import streams
+import tasks
 
-fn main() {
+const departments = 40
+const pages_each = 250
+const max_line_size = 8 << 20
+
+// What a caller was told. `last` is the line that ended its audit or its connection.
+data Heard { urls: List<Text> = [], broken: Int = 0, unchecked: Int = 0, last: Text = "" }
+
+fn call(port: net.Port, host: Str) -> net.Conn {
+  socket = net.connect("127.0.0.1", port)
+  line = json.object()
+    .put("type", "audit")
+    .put("audit", "a")
+    .put("home", "https://{host}/0")
+    .put("site", "https://{host}/")
+    .put("max_pages", 100_000)
+    .finish()
+  socket.add("{line}\n")
+  socket
+}
+
+// Answers each request with the HTML that `web` gives for its URL, or else with a 404.
+fn play_caller(socket: net.Conn, web: fn(Str) -> Text?) -> Heard {
+  var heard = Heard {}, lines = streams.LineReader.new_fail_fast(1 << 20)
+  while heard.last.is_empty() and socket.next_line(edit lines) {
+    message = json.parse(lines.line())
+    match message.at("type").text() {
+      "fetch" => {
+        url = message.at("url").text()
+        socket.add(page_line(message.at("request").int(), web(url)) + "\n")
+        heard.urls.push(url)
+      }
+      "broken" => heard.broken += 1
+      "unchecked" => heard.unchecked += 1
+      else => heard.last = lines.line().utf8_lossy()
+    }
+  }
+
+  heard
+}
+
+fn page_line(request: Int, html: Text?) -> Text {
+  start = json.object().put("type", "page").put("request", request)
+  if html is some(source) { return start.put("status", 200).put("html", source).finish() }
+  start.put("status", 404).finish()
+}
+
+fn links_to(hrefs: [Text]) -> Text { hrefs.map(href => "<a href='{href}'>").join("") }
+
+// Pages are numbered from the home page's 0, and each links to the five below it in a tree.
+fn number_in(url: Str) -> Int? { (try url.cut_last('/').1).to_int() }
+
+fn children_of(page: Int) -> List<Int> { List.filled_by(5, i => 5 * page + i + 1) }
+
+// Every page also links to its twin in each department, and to one page that's gone.
+fn university(url: Str) -> Text? {
+  page = try number_in(url)
+  children = children_of(page).filter(child => child < pages_each).map(child => "{child}")
+  twins = List.filled_by(departments, i => "//dept{i}.edu/{page}")
+  links_to(children + twins + ["//uni.edu/gone"])
+}
+
+fn endless_site(url: Str) -> Text? {
+  links_to(children_of(try number_in(url)).map(child => "{child}"))
+}
+
+fn check(holds: Bool, what: Str) {
+  if not holds { panic("expected {what}") }
+}
+
+fn departments_share_their_pages(port: net.Port) {
+  sockets = List.filled_by(departments, i => call(port, "dept{i}.edu"))
+  var results = List.filled(departments, Heard {})
+  tasks.each(edit results, (i, heard) => heard = play_caller(sockets[i], university))
+
+  urls = results.flat_map(heard => heard.urls)
+  check(urls.size == departments * pages_each + 1, "as many requests as there are URLs")
+  check(Set.of(urls).size == urls.size, "no URL to be requested twice")
+  for heard in results {
+    check(heard.last.contains(`"outcome":"complete"`), "a complete audit, and not {heard.last}")
+    check(heard.broken == pages_each and heard.unchecked == 0, "a broken link on each page")
+  }
+}
+
+fn an_endless_site_spends_the_largest_budget(port: net.Port) {
+  heard = play_caller(call(port, "endless.edu"), endless_site)
+  check(heard.last.contains(`"outcome":"out_of_pages"`), "a spent budget, and not {heard.last}")
+  check(heard.urls.size == 100_000, "exactly the budget's requests")
+  check(heard.broken == 0 and heard.unchecked == 400_001, "the other links to be unchecked")
+}
+
+fn a_line_can_be_as_long_as_the_limit(port: net.Port) {
+  links = links_to(List.filled_by(100_000, i => "#{i}"))
+  html = links.pad_end(max_line_size - page_line(1, "").size)
+  largest = play_caller(call(port, "large.edu"), _ => html)
+  check(largest.broken == 100_000, "each of the largest page's links to be checked")
+
+  too_large = play_caller(call(port, "larger.edu"), _ => html + " ")
+  check(too_large.last.contains(`"reason":"too_long"`), "a refusal, and not {too_large.last}")
+}
+
+fn a_full_server_stops_an_audit_and_recovers(port: net.Port) {
+  filler = links_to(List.filled_by(200, i => "mailto:{i}".pad_end(100, 'x')))
+  heard = play_caller(call(port, "endless.edu"), url => filler + try endless_site(url))
+  check(heard.last.contains(`"outcome":"out_of_memory"`), "a stopped audit, and not {heard.last}")
+
+  _ = tasks.sleep(200ms)  // The server's count of its memory lags a little.
+  after = play_caller(call(port, "endless.edu"), _ => "")
+  check(after.last.contains(`"outcome":"complete"`), "a complete audit, and not {after.last}")
+}
+
+fn with_server<E>(memory: Setting, scenario: fn(net.Port) fails E) {
   program = Env.get("PROGRAM") else panic("PROGRAM isn't set")
   port = settings.port("PORT") else panic("PORT isn't set")
   command = exec.any_program(program, ["--listen", "127.0.0.1:{port}"])
-  :started(server) = exec.start(command, exec.Start { output: :pipe, error: :inherit })
-    else panic("the server didn't start")
+  start = exec.Start {
+    output: :pipe,
+    error: :inherit,
+    settings: [exec.EnvVar { name: "STET_MEMORY", value: memory }],
+  }
+
+  :started(server) = exec.start(command, start) else panic("the server didn't start")
   if Exec.stream(server, :output)?.next() is none { panic("the server didn't start") }
 
-  socket = net.connect("127.0.0.1", port)
-  socket.add(concat([`{"type":"audit","audit":"art","home":"https://art.edu/"}`, "\n"]))
-  if not (socket.next() else []).contains("https://art.edu/") { panic("no request came") }
+  scenario(port)
+  check(exec.stop(server, :term, 10s) is :exited(0), "the server to stop cleanly")
+}
 
-  if exec.stop(server, :term, 10s) is not :exited(0) { panic("the server didn't stop cleanly") }
+fn main() {
+  with_server("2G", port => {
+    departments_share_their_pages(port)
+    an_endless_site_spends_the_largest_budget(port)
+    a_line_can_be_as_long_as_the_limit(port)
+  })
+
+  with_server("200M", a_full_server_stops_an_audit_and_recovers)
 }
