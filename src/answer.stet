@@ -33,10 +33,16 @@ pub type Answer =
   | redirect(Address)
   | problem(Problem)
 
+pub spec fn is_timeout(answer: Answer) -> Bool {
+  answer is :problem(problem) and problem.reason is :timeout
+}
+
 // Why a caller got no HTTP response.
 pub type Failure = timeout | unreachable | declined
 
 pub fn of_failure(failure: Failure) -> Answer {
+  claim if failure is :timeout { is_timeout(result) }
+
   reason: Reason = match failure {
     :timeout => :timeout
     :unreachable => :unreachable
@@ -47,6 +53,8 @@ pub fn of_failure(failure: Failure) -> Answer {
 }
 
 pub fn of_response(url: Str, status: Int, location: Text?, html: Text?) -> Answer {
+  claim if status == 408 or status == 504 { is_timeout(result) }
+
   match status {
     200..=299 => if html is some(source) {
       :page(Frozen.of(page.parse(url, source)))

@@ -76,6 +76,13 @@ pub data Goodbye { reason: GoodbyeReason, detail: Text? = none }
 pub type GoodbyeReason = bad_message | too_long | idle | full | shutting_down
 
 pub fn report(audit: AuditName, take finding: Finding) -> FromServer {
+  claim if old finding.problem.reason is :timeout { result is :unchecked(_) }
+  claim if result is :broken(sent) {
+    sent.page == old finding.page
+      and sent.href == old finding.href
+      and sent.path == old finding.path
+  }
+
   Finding { page, href, trail, problem, path } = take finding
   body = Report { audit, page, href, reason: problem.reason, status: problem.status, trail, path }
   if problem.reason.is_broken { :broken(body) } else { :unchecked(body) }

@@ -14,9 +14,41 @@ pub type Verdict =
   | works
   | problem(Problem)
 
+pub spec fn redirects_to(answers: Map<Text, Answer>, from: Text, to: Text) -> Bool {
+  answers.get(from) is some(:redirect(next)) and next.url == to
+}
+
+// Whether the URLs in `via` lead from `start` to `end`, one redirect at a time.
+pub spec fn is_trail(answers: Map<Text, Answer>, start: Text, via: [Text], end: Text) -> Bool {
+  if via.size == 0 { return start == end }
+  via[0] == start
+    and (every at in 1..via.size { redirects_to(answers, via[at - 1], via[at]) })
+    and redirects_to(answers, via[via.size - 1], end)
+}
+
 pub fn follow(answers: Map<Text, Answer>, start: Address) -> Trace {
+  claim terminates
+  claim result.via.size <= 20 and is_trail(answers, start.url, result.via, result.url)
+  claim (result.verdict is :unanswered) == not answers.has(result.url)
+
+  // What went wrong at the end of the trail, such as a timeout, is passed on as it is.
+  claim if answers.get(result.url) is some(:problem(problem)) {
+    result.verdict == :problem(problem)
+  }
+
+  // A link never works because of a redirect alone, and a loop is only blamed if there is one.
+  claim if result.verdict is :works { answers.get(result.url) is some(:page(_) | :file) }
+  claim if answers.get(result.url) is some(:redirect(_)) {
+    result.verdict
+        == because(if result.via.has(result.url) { :redirect_loop } else { :too_many_redirects })
+      and (result.via.has(result.url) or result.via.size == 20)
+  }
+
   var via = List<Text>(), url = start.url, section = start.section else ""
   loop {
+    invariant via.size <= max_redirects and is_trail(answers, start.url, via, url)
+    decreases max_redirects - via.size
+
     answer = answers.get(url) else return Trace { via, url, verdict: :unanswered }
     verdict: Verdict = match answer {
       :page(page) => verdict_on_page(page, section)
