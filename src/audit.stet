@@ -68,9 +68,29 @@ pub type Audit {
   stopped_by: Cutoff? = none,
   ending: Ending = Ending { outcome: :complete },
 }
+  claim @answers.size + @waiting.size <= @budget.pages
+  claim every url, _ in @waiting { not @answers.has(url) }
+  claim every method { @budget == old @budget }
+
+spec fn Audit.has_needed(self, url: Text) -> Bool { @answers.has(url) or @waiting.has(url) }
+
+// Whether the finding's page was answered with HTML that has the link, and a timeout at the end of
+// its trail is reported as one.
+spec fn Audit.bears_out(self, finding: Finding) -> Bool {
+  @answers.get(finding.page) is some(:page(contents))
+    and contents.hrefs.has(finding.href)
+    and finding.path.last() == finding.page
+    and if finding.trail.last() is some(end)
+        and @answers.get(end) is some(last)
+        and answer.is_timeout(last) {
+          finding.problem.reason is :timeout
+        }
+}
 
 // Unless `site_url` is given, the site is the folder of `home` and that of where it redirects to.
 pub fn Audit.new(home: Str, site_url: Text?, budget: Budget) -> Audit {
+  claim result.budget == budget and result.pages_needed() == 0
+
   site = Site(site_url else home)
   Audit { home, site, is_site_given: site_url is not none, budget, to_check: Deque.of([:home]) }
 }
@@ -80,6 +100,9 @@ pub fn Audit.pages_needed(self) -> Int { @answers.size + @waiting.size }
 
 // Does nothing unless the audit is waiting for this URL.
 pub fn Audit.learn(edit self, url: Str, take answer: Answer) {
+  claim @pages_needed() == old @pages_needed() and @stopped_by == old @stopped_by
+  claim every other: Text { @has_needed(other) == (old self).has_needed(other) }
+
   held_up = @waiting.swap_remove(url) else return
   if answer is :problem(Problem { reason: :out_of_memory, .. }) { @ending.outcome = :out_of_memory }
   @answers[url] = answer
@@ -88,6 +111,9 @@ pub fn Audit.learn(edit self, url: Str, take answer: Answer) {
 
 // Gives up on the answers that haven't come. The audit then reports what it can, and ends.
 pub fn Audit.stop(edit self, cutoff: Cutoff) {
+  claim @pages_needed() == old @pages_needed() and @stopped_by is not none
+  claim every url: Text { @has_needed(url) == (old self).has_needed(url) }
+
   if @stopped_by is not none { return }
   @stopped_by = cutoff
   for url in @waiting.keys() {
@@ -103,6 +129,19 @@ fn Audit.cutoff(self) -> Cutoff? {
 // Does one link's worth of work. Checks come before reports, so that a report's path takes in
 // everything that the audit has learned.
 pub fn Audit.step(edit self) -> Step {
+  // Each need is for a new URL and is counted, and a stopped audit has none.
+  claim @pages_needed() == old @pages_needed() + if result is :need(_) { 1 } else { 0 }
+  claim if result is :need(url) {
+    @has_needed(url) and not (old self).has_needed(url) and @stopped_by is none
+  }
+
+  claim every url: Text {
+    if (old self).has_needed(url) { @has_needed(url) }
+  }
+
+  claim @stopped_by == old @stopped_by
+  claim if result is :found(finding) { @bears_out(finding) }
+
   if @to_check.pop_front() is some(check) {
     return match check {
       :home => @check_home()
@@ -160,6 +199,8 @@ fn Audit.refusal_of(self, url: Str) -> Cutoff? {
 
 // Holds a check until the URL is answered.
 fn Audit.wait_for(edit self, url: Str, check: Check) -> Step {
+  proved require not @answers.has(url) and @refusal_of(url) is none
+
   if edit @waiting.get(url) is some(held_up) {
     held_up.push(check)
     return :working
@@ -187,6 +228,8 @@ fn Audit.queue_links(edit self, page: Size) {
 
 // Traces the link again, since a queue of whole findings could be far larger than their pages.
 fn Audit.finding_for(self, link: Link) -> Finding {
+  claim @bears_out(result)
+
   var trail = List<Text>()
   problem = match @target_of(link) {
     :malformed => Problem { reason: :bad_address }
