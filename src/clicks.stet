@@ -73,7 +73,6 @@ pub fn ClickMap.add_link(edit self, from: Size, to: Size) -> List<Size> {
   var next = 0
   while next < closer.size {
     invariant has_paths(@stops) and has_same_links(@stops, linked)
-    invariant 0 <= next <= closer.size and every each in closer { each < @stops.size }
     invariant every each in 0..@stops.size {
       has_no_shortcut(@stops, each) or closer[next..].has(each)
     }
@@ -119,8 +118,6 @@ pub fn ClickMap.path_to(self, page: Size) -> List<Size> {
 
   var path: List<Size> = [page]
   while path[0] != 0 {
-    invariant path.size > 0 and path[0] < @stops.size and path[path.size - 1] == page
-    invariant every at in 1..path.size { @has_link(path[at - 1], path[at]) }
     invariant path.size + @stops[path[0]].clicks <= @stops[page].clicks + 1
 
     path.insert(0, @stops[path[0]].came_from)

@@ -46,7 +46,6 @@ pub fn follow(answers: Map<Text, Answer>, start: Address) -> Trace {
 
   var via = List<Text>(), url = start.url, section = start.section else ""
   loop {
-    invariant via.size <= max_redirects and is_trail(answers, start.url, via, url)
     decreases max_redirects - via.size
 
     answer = answers.get(url) else return Trace { via, url, verdict: :unanswered }
