@@ -79,6 +79,18 @@ test "an audit asks for pages, and streams what's wrong with their links" with s
   })
 }
 
+test "a host that can't be reached is broken, and what wasn't tried is unchecked" with scenarios {
+  with_server(() => {
+    _ = send("office", audit("art"))
+    expect gist(send("office", page(1, "//gone.org //shy.org //münchen.de")))
+      == ["unchecked art //münchen.de unsupported_address", "fetch 2 gone.org/", "fetch 3 shy.org/"]
+    expect gist(send("office", `{"type":"failed","request":2,"reason":"unreachable"}`))
+      == ["broken art //gone.org unreachable"]
+    expect gist(send("office", `{"type":"failed","request":3,"reason":"declined"}`))
+      == ["unchecked art //shy.org declined", "done art complete"]
+  })
+}
+
 test "a missing home page ends the audit, and says why" with scenarios {
   with_server(() => {
     _ = send("office", audit("art"))

@@ -180,14 +180,31 @@ test "a caller with more than a batch of requests leaves nothing behind"
   expect shared_state.read(Shared, state => exchange.is_empty(state))
 }
 
-test "an audit that needs a page while memory is short is stopped, and says so"
+test "an audit that needs or gets a page while memory is short says so"
     with Shared = exchange.new(limits) {
   var session = session_with_links(1)
-  session.handle(:page(Response { request: 2, status: 301, location: "/moved" }))
   runtime.simulate_memory_shortage(true)
+  session.handle(
+    :page(
+      each(
+        Response { request: 2, status: 301, location: "/moved" },
+        Response { request: 2, status: 200, html: "" },
+      )
+    )
+  )
   while session.advance() {}
   [report, done] =
     session.take_output().lines().map(line => json.decode<FromServer>(line)) else panic("two lines")
   expect report is :unchecked(protocol.Report { reason: :out_of_memory, .. })
   expect done is :done(Done { outcome: :out_of_memory, .. })
+}
+
+test "a caller can run only so many audits at once" with Shared = exchange.new(limits) {
+  var session = Session(30s)
+  for i in 0..=256 {
+    session.handle(:audit(Call { audit: "{i}", home: "https://art.edu/" }))
+  }
+
+  expect session.take_output()
+    == `{"type":"refused","audit":"256","reason":"too_many_audits"}` + "\n"
 }
