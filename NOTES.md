@@ -11,4 +11,18 @@
 4. A timeout is reported as unchecked, and never as broken.
 5. Every broken link names a page that really contains it.
 6. The click path to a broken link starts at the home page, can really be clicked, and is the shortest that the audit knows.
-7. An audit that says it's complete has reported each broken link on its site, once.
+7. An audit that says it's complete has reported each broken link on the pages that it could read, once for each page.
+
+## Other rules
+- A link is the `href` of an `<a>` or an `<area>`, outside any `<template>`. Images, scripts, frames and `<meta>` refreshes aren't checked, and links such as mailto: are passed over without a report.
+- An href that's written twice on a page is reported once.
+- URLs are the same page if they differ only in fragment, user, default port, dot segments, or the case of their scheme and host. Percent escapes and queries are compared as written. A user and password are never passed on.
+- A host's limit goes by its name, whatever the scheme or port. Its requests go out in the order that they were needed.
+- A site takes in both http and https. Click paths stay inside it, and name each page by where its redirects end.
+- A report isn't corrected if a shorter path turns up later.
+- A section's name is case-sensitive. `#` and `#top` always exist.
+- A request goes to a caller that needs it. If that caller disconnects, or takes over a minute to read one batch of messages and is dropped, its audits end and its open requests go to other callers.
+- An answer to a request that isn't outstanding on that connection is ignored, and so is a cancel of an audit that isn't running.
+- A message with an unknown field is a `bad_message`.
+- A connection with no audit and no request is closed after a minute of silence.
+- An audit that wants another page while the server is using 60% of its memory limit ends as `out_of_memory`. Answers of ended audits are dropped first, so those pages may be requested again.

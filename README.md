@@ -1,5 +1,93 @@
 # Link audits by callback
 
-A server that audits web sites for broken links. It never fetches anything, but asks its caller for each page.
+A TCP server that audits departments' web sites for broken links. It never fetches anything: each audit is a call, and the server asks its caller for the pages. It finds the links, resolves them, follows redirects and checks that named sections exist. Broken links stream back as they're found, each with the shortest known click path from the home page. Running audits share their answers, on any connection, so a page is requested once.
 
-    stet run -- --listen 127.0.0.1:7400
+    stet build
+    tmp/main --listen 127.0.0.1:7400
+
+| Option | Default | |
+|-|-|-|
+| `--per-host N` | 4 | requests outstanding for one host, over all callers |
+| `--per-caller N` | 32 | requests outstanding on one connection |
+| `--timeout TIME` | 30s | how long a caller has to answer a request |
+
+There's no sign-in, so listen only where every caller is trusted. Nothing is saved. `STET_MEMORY=2G` limits the server's memory, and 40 audits that each need the same 80,000 pages take about 1 GB.
+
+To play the caller by hand, in bash:
+
+    exec 3<>/dev/tcp/127.0.0.1/7400
+    echo '{"type":"audit","audit":"art","home":"https://uni.edu/art/"}' >&3
+    head -n 1 <&3
+    echo '{"type":"page","request":1,"status":200,"html":"<a href=../law/#fees>Fees</a>"}' >&3
+    head -n 1 <&3
+    echo '{"type":"page","request":2,"status":200,"html":"<h2 id=costs>Costs</h2>"}' >&3
+    head -n 2 <&3
+
+That prints:
+
+    {"type":"fetch","request":1,"url":"https://uni.edu/art/"}
+    {"type":"fetch","request":2,"url":"https://uni.edu/law/"}
+    {"type":"broken","audit":"art","page":"https://uni.edu/art/","href":"../law/#fees","reason":"missing_section","trail":["https://uni.edu/law/"],"path":["https://uni.edu/art/"]}
+    {"type":"done","audit":"art","outcome":"complete","pages":2,"broken":1,"unchecked":0}
+
+## The protocol
+Each message is a JSON object on one line of UTF-8, and `type` says which it is. A caller's line may have 8 MiB. It can run 256 audits at once, and answer requests in any order. A `?` marks a field that may be left out.
+
+| The caller sends | Fields | |
+|-|-|-|
+| `audit` | `audit`, `home`, `site?`, `max_pages?`, `max_clicks?`, `max_seconds?` | Starts an audit. `audit` is your name for it, of 1 to 200 bytes. |
+| `page` | `request`, `status`, `location?`, `html?` | The HTTP response to a `fetch`. Don't follow redirects, but pass on the Location header. Include `html` only if the body is HTML. |
+| `failed` | `request`, `reason` | There's no response. The reason is `timeout`, `unreachable` (no such host, a refused connection, a bad certificate) or `declined` (robots.txt, too large to send, trouble at your own end). |
+| `cancel` | `audit` | Ends an audit at once. |
+
+| The server sends | Fields | |
+|-|-|-|
+| `fetch` | `request`, `url` | Answer it even if your audit has since ended, as another may need it. |
+| `expired` | `request` | The answer took too long, and counts as a timeout. Stop fetching, since the host's next request may now go out. |
+| `broken`, `unchecked` | `audit`, `page`, `href`, `reason`, `status?`, `trail`, `path` | `page` has a link written as `href`. `trail` is the URL that it names, and then each redirect's target. `path` is the pages from home to `page`. |
+| `done` | `audit`, `outcome`, `reason?`, `status?`, `pages`, `broken`, `unchecked` | The audit's last message, with its counts. |
+| `refused` | `audit`, `reason` | The call started nothing: `bad_home`, `bad_site`, `bad_budget`, `name_in_use` or `too_many_audits`. |
+| `error` | `reason`, `detail?` | The connection closes: `bad_message`, `too_long`, `idle`, `full` or `shutting_down`. |
+
+**The site** is the pages whose links are checked. Other pages are only checked for being there, and for their sections. It's the folder that `home` heads, which is /art/ for /art, /art/ and /art/index.html, and likewise the folder that `home` redirects to. If that's wrong, as for a home at /art/welcome, give the folder's URL as `site`.
+
+| Budget | Default | At most | |
+|-|-|-|-|
+| `max_pages` | 5,000 | 100,000 | URLs that the audit needs, including redirects, other sites' pages and shared answers |
+| `max_clicks` | 20 | 100 | how far from home it goes. A page that far away is checked, but its links aren't. |
+| `max_seconds` | 3,600 | 86,400 | how long it waits for pages. It then reports the links still open as unchecked. |
+
+**An outcome** is `complete` if every link on the site's pages that could be read has been tried. Otherwise it's `out_of_pages`, `out_of_clicks`, `out_of_time`, `out_of_memory` (the server's), `canceled` or `no_home`. With `no_home`, `reason` says what was wrong with the home page, and is left out if that just isn't HTML.
+
+| A broken link's reason | |
+|-|-|
+| `http_error` | A status from 400 to 500, apart from those below |
+| `unreachable` | The caller said so |
+| `missing_section` | The page has no such `id` or `<a name>` |
+| `redirect_loop`, `too_many_redirects`, `bad_redirect` | A redirect comes back on itself, is the 21st, or has no usable Location |
+| `bad_address` | The href isn't a valid address |
+
+| An unchecked link's reason | |
+|-|-|
+| `timeout` | The caller said so or didn't answer, or the status was 408 or 504 |
+| `unclear_status` | 401, 403, 407, 429, or any other that's no success, redirect or clear error, such as 503 |
+| `declined` | The caller said so |
+| `unknown_section` | A fragment of a file that isn't HTML, or one for scripts, such as `#/map` |
+| `unsupported_address` | An address over 8 KiB or with a host that isn't ASCII, or a redirect off the web |
+| `out_of_pages`, `out_of_time`, `out_of_memory` | The audit couldn't get that far |
+
+## What's proved
+- An audit never needs more URLs than its budget of pages, never needs one twice, and needs none once it has been stopped. The budgets of clicks and time are only tested.
+- Following a link's redirects always ends, after 20 at most, and each one followed is a redirect that the audit was given.
+- A caller's `timeout`, a 408 and a 504 count as timeouts, and a link whose trail ends in one is reported as unchecked. That an unanswered request expires is only tested.
+- A report's `href` is among the links that were found on its `page`, and its path ends there. Finding the links in HTML, and resolving them, are only tested.
+- Each path from the map of clicks starts at home and follows links in that map, and no path in it is shorter. That the audit puts the right links in the map is only tested.
+- A host's line lets a request out only while fewer than its limit are outstanding. That every request goes through its host's line is only tested.
+
+## What's only tested
+Everything else, including that a shared page is requested once, and that a complete audit has reported every broken link. Several callers audit random webs in random orders, cancel and disconnect, and are compared with a plain model. The protocol, timeouts and shutdown are tested on a simulated network, and test/run.stet runs the built server with 40 departments, the largest budget, the longest line and too little memory.
+
+## The code
+- **address**, **page**, **answer** and **trace** judge one link, and **site**, **clicks** and **audit** crawl one site. None of them waits or does any input or output.
+- **exchange** is the state that connections share, with **host** for each host's line, and **upkeep** to clear it up.
+- **session** runs one caller's audits, **protocol** has the messages, and **connection** reads and writes them.

@@ -1,4 +1,4 @@
-// link-audit --listen HOST:PORT [--per-host N] [--per-caller N] [--timeout DURATION]
+// link-audit --listen HOST:PORT [--per-host N] [--per-caller N] [--timeout TIME]
 //
 // Audits web sites for broken links, and asks its callers to fetch the pages. README.md describes
 // the protocol.
