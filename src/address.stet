@@ -1,9 +1,19 @@
-// Turns an href or a Location header into the address that a browser would go to.
+// Turns an href or a Location header into the address that a browser would go to, by the
+// WHATWG URL Standard. A stricter parser would call links broken that visitors can follow.
 import url as rfc3986
+import ./authority
 
 const max_href_size = 8192
 
 const scheme_bytes = ascii_set_where(c => c is 'a'..='z' | 'A'..='Z' | '0'..='9' | '+' | '-' | '.')
+const ignored_at_ends = ascii_set_where(c => c <= ' ')
+
+// Percent escapes stay as they are, as in a browser. Some servers redirect from one spelling to
+// another, which would look like a loop if the two were merged.
+const kept_in_path =
+  ascii_set_where(c => ' ' < c < 0x7f and c is not '"' | '<' | '>' | '`' | '{' | '}')
+
+const kept_in_query = ascii_set_where(c => ' ' < c < 0x7f and c is not '"' | '<' | '>' | '\'')
 
 // `url` is what gets requested. It has no fragment, user or default port, and its scheme and host
 // are in lower case. `section` is the fragment, as it was written.
@@ -15,7 +25,8 @@ pub type Target =
   | malformed    // A browser couldn't follow it either.
   | unsupported  // A browser might follow it, but it's too long, or its host isn't ASCII.
 
-// `base` is the URL that a relative href starts from, if there's a usable one.
+// `base` is the URL that a relative href starts from, if there's a usable one. It has to be one
+// that this function gave.
 pub fn resolve(base: Str?, href: Str) -> Target {
   cleaned = without_layout(href)
   (written, section) = cleaned.cut('#')
@@ -23,11 +34,19 @@ pub fn resolve(base: Str?, href: Str) -> Target {
   if scheme is some(name) and name != "http" and name != "https" { return :not_web }
   if href.size > max_href_size { return :unsupported }
 
-  reference = with_mended_slashes(written, scheme, base)
-  if not host_part(reference).is_ascii() { return :unsupported }
-  start = if scheme_of(reference) is none { base else return :unsupported } else { reference[..] }
-  absolute = rfc3986.resolve(start, reference) else return :malformed
-  url = normalized(absolute) else return :malformed
+  // Browsers read a backslash before the query as a slash. They also take "http:a" for a relative
+  // link, on a page with the same scheme.
+  (place, query) = written[if scheme is some(name) { name.size + 1 } else { 0 }..].cut('?')
+  mended = place.replace(`\`, "/")
+  base_scheme = if base is some(start) { scheme_of(start) } else { none }
+  may_be_relative = scheme is none or base is none or scheme == base_scheme
+  url = if may_be_relative and not mended.starts_with("//") {
+    relative_url(base else return :unsupported, mended, query)
+  } else {
+    absolute_url(scheme else base_scheme else return :unsupported, mended, query) catch fault {
+      return if fault is :malformed { :malformed } else { :unsupported }
+    }
+  }
 
   // Relative links can make a URL longer at every click.
   if url.size > max_href_size { return :unsupported }
@@ -36,12 +55,14 @@ pub fn resolve(base: Str?, href: Str) -> Target {
 
 // The name that a URL from `resolve` counts under, for the limit on each host's requests.
 pub fn host_of(url: Str) -> Text {
-  rfc3986.parse(url)?.normalized_host() else panic("a resolved URL has a host")
+  place = origin_of(url).trim_prefix("https://").trim_prefix("http://")
+  (name, _) = if place.ends_with("]") { (place, none) } else { place.cut_last(':') }
+  if name == "." { name } else { name.trim_suffix(".") }
 }
 
-// Browsers ignore spaces around an href, and tabs and line breaks anywhere in it.
+// Browsers ignore spaces and controls around an href, and tabs and line breaks anywhere in it.
 fn without_layout(href: Str) -> Text {
-  href.trim().replace("\t", "").replace("\n", "").replace("\r", "")
+  href.trim_chars(ignored_at_ends).replace("\t", "").replace("\n", "").replace("\r", "")
 }
 
 fn scheme_of(reference: Str) -> Text? {
@@ -50,42 +71,31 @@ fn scheme_of(reference: Str) -> Text? {
   reference[..end].lower_ascii()
 }
 
-// Browsers read a backslash in a path as a slash, and forgive the wrong number of slashes before a
-// host. They also take "http:a" for a relative link, on a page with the same scheme.
-fn with_mended_slashes(reference: Str, scheme: Text?, base: Str?) -> Text {
-  query_start = reference.find_or_end('?')
-  mended = reference[..query_start].replace(`\`, "/") + reference[query_start..]
-  rest = if scheme is some(name) { mended[name.size + 1..] } else { mended[..] }
-  is_relative = scheme is none or (base is some(url) and scheme_of(url) == scheme)
-  if is_relative and not rest.starts_with("//") {
-    // "./" keeps a colon in the first segment from being read as the end of a scheme.
-    return if first_segment(rest).has(':') { "./{rest}" } else { rest }
-  }
-
-  authority = "//{rest[rest.skip(0, "/")..]}"
-  if scheme is some(name) { "{name}:{authority}" } else { authority }
+// All of a resolved URL that comes before its path.
+fn origin_of(url: Str) -> Str {
+  host_start = url.skip(url.find_or_end('/'), "/")
+  url[..host_start + url[host_start..].find_or_end('/')]
 }
 
-fn host_part(reference: Str) -> Str {
-  (before, after) = reference.cut_text("//")
-  rest = after else return ""
-  if before is not "" | "http:" | "https:" { return "" }
-  first_segment(rest)
+// Browsers forgive the wrong number of slashes before a host.
+fn absolute_url(scheme: Str, place: Str, query: Str?) -> Text fails authority.Fault {
+  (written, path) = place.trim_start_chars("/").cut('/')
+  host = authority.normalized(written, if scheme == "https" { 443 } else { 80 })
+  joined("{scheme}://{host}", "/{path else ""}", query)
 }
 
-fn first_segment(text: Str) -> Str { text[..min(text.find_or_end('/'), text.find_or_end('?'))] }
+fn relative_url(base: Str, path: Str, query: Str?) -> Text {
+  origin = origin_of(base)
+  (base_path, base_query) = base[origin.size..].cut('?')
+  if path.is_empty() { return joined(origin, base_path, query else base_query) }
+  if path.starts_with("/") { return joined(origin, path, query) }
 
-// Percent escapes stay as they are, as in a browser. Some servers redirect from one spelling to
-// another, which would look like a loop if the two were merged.
-fn normalized(absolute: Str) -> Text? {
-  parts = try rfc3986.parse(absolute)
-  scheme = try parts.normalized_scheme()
-  if parts.normalized_host() is none { return none }
+  (folder, _) = base_path.cut_last('/')
+  joined(origin, "{folder}/{path}", query)
+}
 
-  var url = "{scheme}://{(try parts.raw_host).lower_ascii()}"
-  default_port = if scheme == "https" { 443 } else { 80 }
-  if parts.port is some(port) and port != default_port { url.add(":{port}") }
-  url.add(if parts.path.is_empty() { "/" } else { parts.path })
-  if parts.query is some(query) { url.add("?{query}") }
+fn joined(origin: Str, path: Str, query: Str?) -> Text {
+  var url = origin + rfc3986.remove_dot_segments(path).percent_encode(kept_in_path)
+  if query is some(given) { url.add("?{given.percent_encode(kept_in_query)}") }
   url
 }

@@ -42,6 +42,31 @@ test from_staff_page {
   "https://münchen.de/"          => "unsupported"
 }
 
+// A strict parser refuses these, or asks for a different URL than a browser does.
+test from_staff_page {
+  "/50%-off"                    => "https://uni.edu/50%-off"
+  "\u{2}../a\u{c}b\u{7f}\u{1f}" => "https://uni.edu/art/a%0Cb%7F"
+  `/a b|{c}?it's|{d}\`          => `https://uni.edu/a%20b|%7Bc%7D?it%27s|{d}\`
+  "//ann lee@é@uni.edu:000443"  => "https://uni.edu/"
+  "//%55ni%2eedu"               => "https://uni.edu/"
+  "//www.uni.edu,"              => "https://www.uni.edu,/"
+  "//uni..edu"                  => "https://uni..edu/"
+  "//127.1"                     => "https://127.0.0.1/"
+  "//0x7F.010.0.1."             => "https://127.8.0.1/"
+  "//[0:0::00A]"                => "https://[::a]/"
+  "//[::ffff:1.2.3.4]"          => "https://[::ffff:102:304]/"
+  "//m%C3%BCnchen.de"           => "unsupported"
+}
+
+test "a host that no browser accepts is malformed" {
+  host = each("1.2.3.256", "1.2.3.4.5", "web.1", "08", "[1.2.3.4]", "[::1", "a%2fb", "ann@", "a:b")
+  expect from_staff_page("//{host}") == "malformed"
+}
+
+test "a link to the page itself keeps even an empty query" {
+  expect resolve("https://uni.edu/a?", "") == :web(Address { url: "https://uni.edu/a?" })
+}
+
 test "an address that's too long is unsupported, and not malformed" {
   expect from_staff_page("a".repeat(max_href_size - 1)) == "unsupported"
   expect from_staff_page("#" + "a".repeat(max_href_size)) == "unsupported"
@@ -50,12 +75,14 @@ test "an address that's too long is unsupported, and not malformed" {
 
 test "only an absolute address resolves without a base" {
   expect resolve(none, "http://uni.edu") == :web(Address { url: "http://uni.edu/" })
-  expect resolve(none, each("/art/", "//uni.edu/", "")) == :unsupported
+  expect resolve(none, each("/art/", "//uni.edu/", "", "https:ann.html")) == :unsupported
 }
 
 test host_of {
   "https://uni.edu/a"     => "uni.edu"
   "http://uni.edu.:8080/" => "uni.edu"
+  "http://[::1]/a:b"      => "[::1]"
+  "http://[::1]:81/"      => "[::1]"
 }
 
 table Piece | text: Str {
