@@ -21,7 +21,7 @@
 - A host's limit goes by its name, whatever the scheme or port. Its requests go out in the order that they were needed.
 - A site takes in both http and https. Click paths stay inside it, and name each page by where its redirects end.
 - A report isn't corrected if a shorter path turns up later.
-- A section's name is case-sensitive. `#` and `#top` always exist.
+- A section's name is case-sensitive, and is matched as in a browser, so `#café` finds both `café` and `caf%C3%A9`. `#` and `#top` always exist.
 - A request goes to a caller that needs it. If that caller disconnects, or takes over a minute to read one batch of messages and is dropped, its audits end and its open requests go to other callers.
 - An answer to a request that isn't outstanding on that connection is ignored, and so is a cancel of an audit that isn't running.
 - A message with an unknown field is a `bad_message`.

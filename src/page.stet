@@ -2,6 +2,8 @@
 import html
 import ./address
 
+const kept_in_fragment = ascii_set_where(c => ' ' < c < 0x7f and c is not '"' | '<' | '>' | '`')
+
 // The hrefs are kept as they were written. That's how a report names them, and a resolved link can
 // be hundreds of times larger.
 pub data Page {
@@ -43,10 +45,12 @@ fn base_of(url: Str, base_href: Str) -> Text? {
   }
 }
 
-// Whether a browser finds a place on the page for this fragment.
+// Whether a browser finds a place on the page for this fragment. It looks for the name with its
+// odd characters escaped, and then with its escapes decoded.
 pub fn Page.has_section(self, fragment: Str) -> Bool {
   // What follows ":~:" tells the browser which text to highlight, and isn't part of the name.
   (name, _) = fragment.cut_text(":~:")
-  if name.is_empty() or name.equals_no_case_ascii("top") or @sections.has(name) { return true }
-  name.percent_decode() is some(decoded) and @sections.has(decoded)
+  if name.is_empty() or @sections.has(name.percent_encode(kept_in_fragment)) { return true }
+  decoded = name.percent_decode_lenient().utf8_lossy()
+  @sections.has(decoded) or decoded.equals_no_case_ascii("top")
 }

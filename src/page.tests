@@ -23,7 +23,7 @@ test base_in {
 
 fn is_section(fragment: Str) -> Bool {
   source = `<h2 id="Fees"><a name="old"><p id="café 1"><p id="a%20b"><input name="query">`
-  parse("https://uni.edu/", source + `<!-- <p id="gone"> -->`).has_section(fragment)
+  parse("https://uni.edu/", source + `<p id="5% é"><!-- <p id="gone"> -->`).has_section(fragment)
 }
 
 test is_section {
@@ -33,6 +33,9 @@ test is_section {
   "caf%C3%A9%201"    => true
   "café 1"           => true
   "a%20b"            => true
+  "a b"              => true
+  "5%%20%C3%A9"      => true
+  "%74op"            => true
   "query"            => false
   "gone"             => false
   ""                 => true

@@ -137,12 +137,35 @@ async function compareLinks(baseHref, count) {
   }
 }
 
+const namePieces = ["a", "A", "op", "t", "%74", "é", "%C3%A9", "%C3", "\ufffd", " ", "%20", "%", "`", "+"];
+
+// This is how the HTML Standard finds "the indicated part" of a document.
+function hasSection(ids, href) {
+  const fragment = parsed(href, home).hash.slice(1);
+  const bytes = fragment.replace(/%([0-9a-f]{2})/gi, (_, hex) => String.fromCharCode(`0x${hex}`));
+  const decoded = Buffer.from(bytes, "latin1").toString("utf8");
+  return fragment === "" || ids.has(fragment) || ids.has(decoded) || /^top$/i.test(decoded);
+}
+
+async function compareSections() {
+  const ids = new Set(times(100, () => some(namePieces, 3)));
+  const hrefs = new Set(times(1000, () => `#${some(namePieces, 3)}`));
+  const tags = [...ids].map((id) => `<p id=${attribute(id)}>`).join("");
+  const said = await audit(tags + [...hrefs].map((href) => `<a href=${attribute(href)}>`).join(""));
+  for (const href of hrefs) {
+    const server = said.get(href) ?? "nothing";
+    const browser = hasSection(ids, href) ? "nothing" : `broken missing_section ${home}`;
+    if (server !== browser) differences.push({ href, server, browser });
+  }
+}
+
 const options = ["--listen", `127.0.0.1:${process.env.PORT}`, "--per-host", "32"];
 const server = spawn(process.env.PROGRAM, options, { stdio: ["ignore", "pipe", "inherit"] });
 try {
   await once(server.stdout, "data");
   for (const baseHref of ["", "http://law.edu:81/a/b/?c"]) await compareLinks(baseHref, 40000);
   for (const baseHref of times(400, generatedHref)) await compareLinks(baseHref, 50);
+  for (let page = 0; page < 20; page++) await compareSections();
 } finally {
   server.kill();
 }
