@@ -1,6 +1,6 @@
 import random
 import ./answer
-import ./small_web { home_of, place_at, url_of }
+import ./small_web { Scope, home_of, place_at, url_of }
 
 const art = "https://uni.edu/art/"
 const roomy = Budget { pages: 100, clicks: 10 }
@@ -135,7 +135,8 @@ test "each path is the shortest that the answers so far allow, in whatever order
     match audit.step() {
       :need(url) => needed.push(url)
       :found(finding) => {
-        expect finding.path.size == web.limited_to(known).clicks(0)[place_at(finding.page)] + 1
+        expect finding.path.size
+          == web.limited_to(known).clicks(Scope { site: 0 })[place_at(finding.page)] + 1
       }
       :working => {}
       :waiting => for _ in 0..rng.between(1, needed.size) {

@@ -5,7 +5,7 @@ import random
 import runtime
 import ./exchange { Limits }
 import ./protocol { Cancel, NoResponse, Response }
-import ./small_web { Web, home_of, place_at, url_of }
+import ./small_web { Scope, Web, home_of, place_at, url_of }
 
 const limits = Limits { per_host: 2, per_caller: 3 }
 const caller_count = 3
@@ -14,7 +14,7 @@ const audit_count = 5
 // An audit's name is its position in `World.audits`.
 data Audited {
   caller: Int,
-  site: Int,
+  scope: Scope,
   call: Call,
   reports: Set<Text> = Set(),
   is_over: Bool = false,
@@ -32,15 +32,17 @@ type World {
 
 fn World.start_audit(edit self, edit rng: random.Rng) {
   (caller, site) = (rng.below(caller_count), rng.below(small_web.site_count))
+  scope = Scope { site, is_site_given: rng.chance(0.3) }
   call = Call {
     audit: "{@audits.size}",
     home: url_of(home_of(site)),
+    site: if scope.is_site_given { url_of(home_of(site)) } else { none },
     max_pages: if rng.chance(0.3) { rng.between(1, 8) } else { small_web.place_count },
     max_clicks: if rng.chance(0.3) { rng.between(1, 3) } else { 20 },
   }
 
   @sessions[caller].handle(:audit(call))
-  @audits.push(Audited { caller, site, call })
+  @audits.push(Audited { caller, scope, call })
 }
 
 fn World.answer(edit self, position: Int) {
@@ -96,7 +98,7 @@ fn World.check_report(edit self, kind: Str, report: protocol.Report) {
   edit audited = @audits[report.audit.to_int() else panic("no such audit")]
   expect not audited.is_over
   path = report.path.map(url => place_at(url))
-  expect path.first() == home_of(audited.site) and report.path.last() == report.page
+  expect path.first() == @web.home_page(audited.scope.site) and report.path.last() == report.page
   expect path.size <= audited.call.max_clicks
   for at in 1..path.size { expect @web.can_click(path[at - 1], path[at]) }
 
@@ -105,7 +107,7 @@ fn World.check_report(edit self, kind: Str, report: protocol.Report) {
   if report.reason is :out_of_pages {
     expect kind == "unchecked" and audited.call.max_pages < small_web.place_count
   } else {
-    expect @web.reports(audited.site, audited.call.max_clicks).has(line)
+    expect @web.reports(audited.scope, audited.call.max_clicks).has(line)
   }
 }
 
@@ -115,15 +117,19 @@ fn World.check_done(edit self, done: Done) {
   expect done.pages <= audited.call.max_pages
   expect done.broken == audited.reports.count(line => line.starts_with("broken"))
   expect done.broken + done.unchecked == audited.reports.size
+  expect (done.outcome is :no_home | :canceled) or @web.home_page(audited.scope.site) is not none
   match done.outcome {
-    :complete => expect audited.reports == @web.reports(audited.site, small_web.place_count)
+    :complete => expect audited.reports == @web.reports(audited.scope, small_web.place_count)
     :out_of_clicks => {
-      expect audited.reports == @web.reports(audited.site, audited.call.max_clicks)
-      expect @web.clicks(audited.site).any((_, clicks) => clicks == audited.call.max_clicks)
+      expect audited.reports == @web.reports(audited.scope, audited.call.max_clicks)
+      expect @web.clicks(audited.scope).any((_, clicks) => clicks == audited.call.max_clicks)
     }
     :out_of_pages => expect done.pages == audited.call.max_pages
     :canceled => {}
-    :out_of_time | :out_of_memory | :no_home => panic("unexpected: {done.outcome}")
+    :no_home if done.reason == :out_of_pages => expect done.pages == audited.call.max_pages
+    :no_home =>
+      expect done.reason is some(reason) and @web.home_fault(audited.scope.site) == reason.name
+    :out_of_time | :out_of_memory => panic("unexpected: {done.outcome}")
   }
 }
 

@@ -11,6 +11,9 @@ pub data Link { to: Int, is_to_section: Bool }
 pub type Place = html(links: List<Link>, has_section: Bool) | moved(to: Int) | gone | slow
 pub data Web { places: List<Place> }
 
+// What an audit is to cover. Unless its site is given, that takes in where its home redirects to.
+pub data Scope { site: Int, is_site_given: Bool = false }
+
 pub fn home_of(site: Int) -> Int { site * places_per_site }
 
 pub fn site_of(place: Int) -> Int { place / places_per_site }
@@ -39,7 +42,10 @@ pub fn html_of(place: Int, links: [Link], has_section: Bool) -> Text {
 pub fn generate(edit rng: random.Rng) -> Web {
   var places = List<Place>()
   for place in 0..place_count {
-    kind = if place == home_of(site_of(place)) { 9 } else { rng.below(10) }
+    var kind = rng.below(10)
+
+    // A home that doesn't redirect is usually a page, or few audits would get anywhere.
+    if place == home_of(site_of(place)) and kind > 2 and rng.chance(0.7) { kind = 9 }
     places.push(match kind {
       0 | 1 | 2 => :moved(near(edit rng, place))
       3 => :gone
@@ -87,13 +93,30 @@ pub fn Web.can_click(self, from: Int, to: Int) -> Bool {
   @links_on(from).any(link => @landing(link.to) == to)
 }
 
+// The page that a site's home address leads to, if any.
+pub fn Web.home_page(self, site: Int) -> Int? {
+  place = try @landing(home_of(site))
+  if @places[place] is :html(_, _) { place } else { none }
+}
+
+// Why a site has no home page.
+pub fn Web.home_fault(self, site: Int) -> Text? {
+  (try @fault_in(Link { to: home_of(site), is_to_section: false })).1
+}
+
 // The fewest clicks to each of a site's pages, without leaving the site.
-pub fn Web.clicks(self, site: Int) -> Map<Int, Int> {
-  var clicks = Map.of_pairs([(home_of(site), 0)])
+pub fn Web.clicks(self, scope: Scope) -> Map<Int, Int> {
+  home = @home_page(scope.site) else return Map()
+  var clicks = Map.of_pairs([(home, 0)])
   for round in 0..place_count {
     for from in clicks.filter((_, count) => count == round).keys() {
-      for to in home_of(site)..home_of(site + 1) {
-        if @places[to] is :html(_, _) and @can_click(from, to) and not clicks.has(to) {
+      for to in 0..place_count {
+        is_in_site =
+          site_of(to) == scope.site or (site_of(to) == site_of(home) and not scope.is_site_given)
+        if is_in_site
+            and @places[to] is :html(_, _)
+            and not clicks.has(to)
+            and @can_click(from, to) {
           clicks[to] = round + 1
         }
       }
@@ -104,9 +127,9 @@ pub fn Web.clicks(self, site: Int) -> Map<Int, Int> {
 }
 
 // What an audit should report, each as "KIND PAGE HREF REASON".
-pub fn Web.reports(self, site: Int, max_clicks: Int) -> Set<Text> {
+pub fn Web.reports(self, scope: Scope, max_clicks: Int) -> Set<Text> {
   var reports = Set<Text>()
-  for page, clicks in @clicks(site) {
+  for page, clicks in @clicks(scope) {
     if clicks >= max_clicks { continue }
     for link in @links_on(page) {
       (kind, reason) = @fault_in(link) else continue
