@@ -1,9 +1,11 @@
 import random
 import ./answer
-import ./small_web { Scope, home_of, place_at, url_of }
+import ./small_web { Place, Scope, home_of, place_at, url_of }
 
 const art = "https://uni.edu/art/"
 const roomy = Budget { pages: 100, clicks: 10 }
+
+pub fn needed_urls(audit: Audit) -> List<Text> { audit.answers.keys() + audit.waiting.keys() }
 
 fn linking(path: Str, hrefs: Str) -> Answer {
   answer.of_response(art + path, 200, none, hrefs.words().map(href => "<a href='{href}'>").join(""))
@@ -128,7 +130,7 @@ test "a site takes in where its home has moved to, unless the caller named it" {
 test "each path is the shortest that the answers so far allow, in whatever order they come" (
   seed: u64,
 ) {
-  var rng = random.new(seed), known = Set<Int>(), needed = List<Text>()
+  var rng = random.new(seed), known = Map<Int, Place>(), needed = List<Text>()
   web = small_web.generate(edit rng)
   var audit = Audit(url_of(home_of(0)), none, roomy)
   loop {
@@ -136,19 +138,20 @@ test "each path is the shortest that the answers so far allow, in whatever order
       :need(url) => needed.push(url)
       :found(finding) => {
         expect finding.path.size
-          == web.limited_to(known).clicks(Scope { site: 0 })[place_at(finding.page)] + 1
+          == small_web.known_from(known).clicks(Scope { site: 0 })[place_at(finding.page)] + 1
       }
       :working => {}
       :waiting => for _ in 0..rng.between(1, needed.size) {
         url = needed.swap_remove(rng.below(needed.size))
         place = place_at(url)
-        known.add(place)
+        known[place] = web.places[place]
         audit.learn(url, match web.places[place] {
           :html(links, has_section) =>
             answer.of_response(url, 200, none, small_web.html_of(place, links, has_section))
           :moved(to) => redirect(url_of(to))
           :gone => not_found()
           :slow => answer.of_failure(:timeout)
+          :unknown => panic("a generated web has no such place")
         })
       }
       :ended(_) => break

@@ -1,24 +1,19 @@
-// Several callers audit a random web at once, and act in a random order. What they're told is
-// compared with the model in small_web.tests.
+// Several callers audit a random web as it changes, and act in a random order. What they're asked
+// and told is compared with the models in sharing.tests and small_web.tests.
 import json
 import random
 import runtime
 import ./exchange { Limits }
-import ./protocol { Cancel, NoResponse, Response }
+import ./protocol { Cancel, NoResponse, Report, Response }
+import ./sharing { Sharing }
 import ./small_web { Scope, Web, home_of, place_at, url_of }
 
 const limits = Limits { per_host: 2, per_caller: 3 }
 const caller_count = 3
-const audit_count = 5
+const audit_count = 6
 
 // An audit's name is its position in `World.audits`.
-data Audited {
-  caller: Int,
-  scope: Scope,
-  call: Call,
-  reports: Set<Text> = Set(),
-  is_over: Bool = false,
-}
+data Audited { caller: Int, scope: Scope, call: Call, reports: Set<Text> = Set() }
 
 data Fetching { caller: Int, request: Int, place: Int }
 
@@ -27,7 +22,8 @@ type World {
   sessions: List<Session>,
   audits: List<Audited> = [],
   fetching: List<Fetching> = [],
-  requested: Set<Int> = Set(),
+  requested: Set<Int> = Set(),  // since the last audit started
+  sharing: Sharing = Sharing(),
 }
 
 fn World.start_audit(edit self, edit rng: random.Rng) {
@@ -43,6 +39,8 @@ fn World.start_audit(edit self, edit rng: random.Rng) {
 
   @sessions[caller].handle(:audit(call))
   @audits.push(Audited { caller, scope, call })
+  @sharing.start()
+  @requested.clear()
 }
 
 fn World.answer(edit self, position: Int) {
@@ -53,11 +51,14 @@ fn World.answer(edit self, position: Int) {
     :moved(to) => :page(Response { request, status: 302, location: url_of(to) })
     :gone => :page(Response { request, status: 404 })
     :slow => :failed(NoResponse { request, reason: :timeout })
+    :unknown => panic("a generated web has no such place")
   })
+
+  @sharing.settle(place, @web.places[place])
 }
 
 // When an audit is abandoned, an outstanding request may be lost or left with nobody to need it.
-// That's the only excuse for requesting a page again.
+// Until another audit starts, that's the only excuse for requesting a page again.
 fn World.excuse_outstanding(edit self) {
   for each in @fetching { @requested.swap_remove(each.place) }
 }
@@ -67,103 +68,156 @@ fn World.replace_caller(edit self, caller: Int) {
   @sessions[caller] = Session(30s)
   @excuse_outstanding()
   @fetching.retain(each => each.caller != caller)
-  for edit audited in @audits {
-    if audited.caller == caller { audited.is_over = true }
+  for number, audited in @audits {
+    if audited.caller == caller and @sharing.is_running(number) { @sharing.end(number) }
   }
+}
+
+fn World.cancel(edit self, number: Int) {
+  Audited { caller, call, .. } = copy @audits[number]
+  @sessions[caller].handle(:cancel(Cancel { audit: call.audit }))
+  @excuse_outstanding()
+  @check_output(caller, @sessions[caller].take_output())
+  expect not @sharing.is_running(number)
 }
 
 fn World.advance(edit self, caller: Int) {
+  turns = @sessions[caller].runs.keys()
   _ = @sessions[caller].advance()
-  for line in @sessions[caller].take_output().lines() {
-    match json.decode<FromServer>(line) {
-      :fetch(fetch) =>
-        @check_fetch(Fetching { caller, request: fetch.request, place: place_at(fetch.url) })
+  @check_output(caller, @sessions[caller].take_output(), turns)
+}
+
+// An audit's reports come from what it knew before its turn, and the requests from what the audits
+// needed in their turns.
+fn World.check_output(edit self, caller: Int, output: Str, turns: List<AuditId> = []) {
+  messages = output.lines().map(line => json.decode<FromServer>(line))
+  for message in messages {
+    match message {
+      :fetch(_) => {}
       :broken(report) => @check_report("broken", report)
       :unchecked(report) => @check_report("unchecked", report)
       :done(done) => @check_done(done)
-      :expired(_) | :refused(_) | :error(_) => panic("unexpected: {line}")
+      :expired(_) | :refused(_) | :error(_) => panic("unexpected: {output}")
     }
   }
-}
 
-fn World.check_fetch(edit self, fetch: Fetching) {
-  expect @requested.add(fetch.place) and @fetching.all(each => each.place != fetch.place)
-  @fetching.push(fetch)
-  host = small_web.host_of(fetch.place)
-  expect @fetching.count(each => small_web.host_of(each.place) == host) <= limits.per_host
-  expect @fetching.count(each => each.caller == fetch.caller) <= limits.per_caller
-}
-
-fn World.check_report(edit self, kind: Str, report: protocol.Report) {
-  edit audited = @audits[report.audit.to_int() else panic("no such audit")]
-  expect not audited.is_over
-  path = report.path.map(url => place_at(url))
-  expect path.first() == @web.home_page(audited.scope.site) and report.path.last() == report.page
-  expect path.size <= audited.call.max_clicks
-  for at in 1..path.size { expect @web.can_click(path[at - 1], path[at]) }
-
-  line = "{kind} {report.page} {report.href} {report.reason.name}"
-  expect audited.reports.add(line)
-  if report.reason is :out_of_pages {
-    expect kind == "unchecked" and audited.call.max_pages < small_web.place_count
-  } else {
-    expect @web.reports(audited.scope, audited.call.max_clicks).has(line)
+  for id in turns {
+    run = copy @sessions[caller].runs.get(id) else continue
+    for url in audit.needed_urls(run.audit) { @sharing.need(number_of(run.name), place_at(url)) }
   }
+
+  for message in messages {
+    if message is :fetch(fetch) { @check_fetch(caller, fetch) }
+    if message is :unchecked(report) { @check_blame(number_of(report.audit), report.reason.name) }
+  }
+}
+
+fn number_of(name: Str) -> Int { name.to_int() else panic("no such audit") }
+
+fn World.check_fetch(edit self, caller: Int, fetch: Fetch) {
+  place = place_at(fetch.url)
+  expect @requested.add(place) and @fetching.all(each => each.place != place)
+  expect @sharing.waiting_for(place).any(number => @audits[number].caller == caller)
+  @fetching.push(Fetching { caller, request: fetch.request, place })
+  host = small_web.host_of(place)
+  expect @fetching.count(each => small_web.host_of(each.place) == host) <= limits.per_host
+  expect @fetching.count(each => each.caller == caller) <= limits.per_caller
+}
+
+// The model has one word for whichever budget is spent.
+fn in_model_words(word: Str) -> Str {
+  if word == "out_of_pages" { "cut_off" } else { word }
+}
+
+fn World.check_blame(self, number: Int, word: Str) {
+  if word == "out_of_pages" {
+    expect @sharing.needs_of(number).size == @audits[number].call.max_pages
+  }
+}
+
+fn World.check_report(edit self, kind: Str, report: Report) {
+  number = number_of(report.audit)
+  expect @sharing.is_running(number)
+  seen = @sharing.web_seen_by(number)
+  Audited { scope, call, .. } = copy @audits[number]
+
+  path = report.path.map(url => place_at(url))
+  expect path.first() == seen.home_page(scope.site) and report.path.last() == report.page
+  expect path.size <= call.max_clicks and path.size == seen.clicks(scope)[place_at(report.page)] + 1
+  for at in 1..path.size { expect seen.can_click(path[at - 1], path[at]) }
+
+  reason = in_model_words(report.reason.name)
+  line = "{kind} {report.page} {report.href} {reason} {report.trail}"
+  expect seen.reports(scope, call.max_clicks).has(line) and @audits[number].reports.add(line)
 }
 
 fn World.check_done(edit self, done: Done) {
-  edit audited = @audits[done.audit.to_int() else panic("no such audit")]
-  expect not replace(edit audited.is_over, true)
-  expect done.pages <= audited.call.max_pages
-  expect done.broken == audited.reports.count(line => line.starts_with("broken"))
-  expect done.broken + done.unchecked == audited.reports.size
-  expect (done.outcome is :no_home | :canceled) or @web.home_page(audited.scope.site) is not none
-  match done.outcome {
-    :complete => expect audited.reports == @web.reports(audited.scope, small_web.place_count)
-    :out_of_clicks => {
-      expect audited.reports == @web.reports(audited.scope, audited.call.max_clicks)
-      expect @web.clicks(audited.scope).any((_, clicks) => clicks == audited.call.max_clicks)
-    }
-    :out_of_pages => expect done.pages == audited.call.max_pages
-    :canceled => {}
-    :no_home if done.reason == :out_of_pages => expect done.pages == audited.call.max_pages
-    :no_home =>
-      expect done.reason is some(reason) and @web.home_fault(audited.scope.site) == reason.name
-    :out_of_time | :out_of_memory => panic("unexpected: {done.outcome}")
-  }
+  number = number_of(done.audit)
+  expect @sharing.is_running(number)
+  @sharing.end(number)
+  seen = @sharing.web_seen_by(number)
+  Audited { scope, call, reports, .. } = @audits[number]
+
+  needs = @sharing.needs_of(number)
+  expect done.pages == needs.size <= call.max_pages
+  expect seen.wanted(scope, call.max_clicks).has_all(needs)
+  expect done.broken == reports.count(line => line.starts_with("broken"))
+  expect done.broken + done.unchecked == reports.size
+  if done.outcome is :canceled { return }
+
+  words = [done.outcome.name, done.reason?.name else ""]
+  expect words.map(word => copy in_model_words(word)).join(" ").trim()
+    == seen.outcome(scope, call.max_clicks)
+  for word in words { @check_blame(number, word) }
+  expect reports == seen.reports(scope, call.max_clicks)
 }
 
-fn play(seed: u64, has_quitters: Bool) {
+fn World.is_over(self) -> Bool {
+  @audits.size == audit_count and every number in 0..audit_count { not @sharing.is_running(number) }
+}
+
+// How many of every 60 turns start an audit. With none, they all start together.
+table Pace | starts: Int {
+  together | 0
+  quick    | 6
+  slow     | 1
+}
+
+fn play(seed: u64, pace: Pace, has_quitters: Bool) {
   var rng = random.new(seed)
   var world = World {
     web: small_web.generate(edit rng),
     sessions: List.filled_by(caller_count, _ => Session(30s)),
   }
 
-  for _ in 0..audit_count { world.start_audit(edit rng) }
-  for _ in 0..2000 {
-    if world.audits.all(audited => audited.is_over) { break }
+  for _ in 0..if pace is :together { audit_count } else { 1 } { world.start_audit(edit rng) }
+  for _ in 0..4000 {
+    if world.is_over() { break }
+    if world.audits.size < audit_count and rng.below(60) < pace.starts {
+      world.start_audit(edit rng)
+    }
+
     match rng.below(60) {
       0 if has_quitters => world.replace_caller(rng.below(caller_count))
-      1 if has_quitters => {
-        audited = copy world.audits[rng.below(audit_count)]
-        world.sessions[audited.caller].handle(:cancel(Cancel { audit: audited.call.audit }))
-        world.excuse_outstanding()
-        world.advance(audited.caller)
-      }
+      1 if has_quitters => world.cancel(rng.below(world.audits.size))
       2..=25 if not world.fetching.is_empty() => world.answer(rng.below(world.fetching.size))
+      26..=29 => {
+        place = rng.below(small_web.place_count)
+        world.web.places[place] = small_web.generate_place(edit rng, place)
+      }
       else => world.advance(rng.below(caller_count))
     }
   }
 
-  expect world.audits.all(audited => audited.is_over)
+  expect world.is_over()
 }
 
 test "audits that run together agree with the model, and leave nothing behind" (
   seed: u64,
+  pace: Pace,
   has_quitters: Bool,
 ) with Shared = exchange.new(limits) {
-  play(seed, has_quitters)
+  play(seed, pace, has_quitters)
   expect shared_state.read(Shared, state => exchange.is_empty(state))
 }
 
@@ -201,7 +255,7 @@ test "an audit that needs or gets a page while memory is short says so"
   while session.advance() {}
   [report, done] =
     session.take_output().lines().map(line => json.decode<FromServer>(line)) else panic("two lines")
-  expect report is :unchecked(protocol.Report { reason: :out_of_memory, .. })
+  expect report is :unchecked(Report { reason: :out_of_memory, .. })
   expect done is :done(Done { outcome: :out_of_memory, .. })
 }
 

@@ -8,7 +8,14 @@ pub const place_count = site_count * places_per_site
 
 // Every page that has a section calls it "fees".
 pub data Link { to: Int, is_to_section: Bool }
-pub type Place = html(links: List<Link>, has_section: Bool) | moved(to: Int) | gone | slow
+
+pub type Place =
+  | html(links: List<Link>, has_section: Bool)
+  | moved(to: Int)
+  | gone
+  | slow
+  | unknown  // An audit has had no answer for it.
+
 pub data Web { places: List<Place> }
 
 // What an audit is to cover. Unless its site is given, that takes in where its home redirects to.
@@ -40,28 +47,27 @@ pub fn html_of(place: Int, links: [Link], has_section: Bool) -> Text {
 }
 
 pub fn generate(edit rng: random.Rng) -> Web {
-  var places = List<Place>()
-  for place in 0..place_count {
-    var kind = rng.below(10)
+  Web { places: List.filled_by(place_count, place => generate_place(edit rng, place)) }
+}
 
-    // A home that doesn't redirect is usually a page, or few audits would get anywhere.
-    if place == home_of(site_of(place)) and kind > 2 and rng.chance(0.7) { kind = 9 }
-    places.push(match kind {
-      0 | 1 | 2 => :moved(near(edit rng, place))
-      3 => :gone
-      4 => :slow
-      else => {
-        var links = List<Link>()
-        for _ in 0..rng.between(1, 4) {
-          links.push(Link { to: near(edit rng, place), is_to_section: rng.chance(0.3) })
-        }
+pub fn generate_place(edit rng: random.Rng, place: Int) -> Place {
+  var kind = rng.below(10)
 
-        :html(links, rng.chance(0.5))
+  // A home that doesn't redirect is usually a page, or few audits would get anywhere.
+  if place == home_of(site_of(place)) and kind > 2 and rng.chance(0.7) { kind = 9 }
+  match kind {
+    0 | 1 | 2 => :moved(near(edit rng, place))
+    3 => :gone
+    4 => :slow
+    else => {
+      var links = List<Link>()
+      for _ in 0..rng.between(1, 4) {
+        links.push(Link { to: near(edit rng, place), is_to_section: rng.chance(0.3) })
       }
-    })
-  }
 
-  Web { places }
+      :html(links, rng.chance(0.5))
+    }
+  }
 }
 
 fn near(edit rng: random.Rng, place: Int) -> Int {
@@ -69,20 +75,26 @@ fn near(edit rng: random.Rng, place: Int) -> Int {
   home_of(site_of(place)) + rng.below(places_per_site)
 }
 
-// The same web, to someone who has only heard of these places.
-pub fn Web.limited_to(self, known: Set<Int>) -> Web {
-  Web { places: List.filled_by(place_count, at => if known.has(at) { @places[at] } else { :slow }) }
+// The web, to someone who has only had these answers.
+pub fn known_from(answers: Map<Int, Place>) -> Web {
+  Web { places: List.filled_by(place_count, at => answers.get(at) else :unknown) }
+}
+
+// The places that a visitor passes through, up to the first that's repeated.
+fn Web.trail(self, start: Int) -> List<Int> {
+  var trail = List<Int>(), place = start
+  while @places[place] is :moved(to) and not trail.has(place) {
+    trail.push(place)
+    place = to
+  }
+
+  trail + [place]
 }
 
 // Where a visitor ends up. It's none in a loop.
 fn Web.landing(self, start: Int) -> Int? {
-  var place = start
-  for _ in 0..=place_count {
-    :moved(to) = @places[place] else return place
-    place = to
-  }
-
-  none
+  place = try @trail(start).last()
+  if @places[place] is :moved(_) { none } else { place }
 }
 
 fn Web.links_on(self, place: Int) -> List<Link> {
@@ -100,7 +112,7 @@ pub fn Web.home_page(self, site: Int) -> Int? {
 }
 
 // Why a site has no home page.
-pub fn Web.home_fault(self, site: Int) -> Text? {
+fn Web.home_fault(self, site: Int) -> Text? {
   (try @fault_in(Link { to: home_of(site), is_to_section: false })).1
 }
 
@@ -126,24 +138,41 @@ pub fn Web.clicks(self, scope: Scope) -> Map<Int, Int> {
   clicks
 }
 
-// What an audit should report, each as "KIND PAGE HREF REASON".
+fn Web.links_to_check(self, scope: Scope, max_clicks: Int) -> List<(Int, Link)> {
+  pages = @clicks(scope).filter((_, clicks) => clicks < max_clicks).keys()
+  pages.flat_map(page => @links_on(page).map(link => (page, link)))
+}
+
+// What an audit should report, each as "KIND PAGE HREF REASON TRAIL".
 pub fn Web.reports(self, scope: Scope, max_clicks: Int) -> Set<Text> {
   var reports = Set<Text>()
-  for page, clicks in @clicks(scope) {
-    if clicks >= max_clicks { continue }
-    for link in @links_on(page) {
-      (kind, reason) = @fault_in(link) else continue
-      reports.add("{kind} {url_of(page)} {href_of(page, link)} {reason}")
-    }
+  for (page, link) in @links_to_check(scope, max_clicks) {
+    (kind, reason) = @fault_in(link) else continue
+    trail = @trail(link.to).map(url_of)
+    reports.add("{kind} {url_of(page)} {href_of(page, link)} {reason} {trail}")
   }
 
   reports
+}
+
+// The places that an audit has a reason to ask for.
+pub fn Web.wanted(self, scope: Scope, max_clicks: Int) -> Set<Int> {
+  starts = @links_to_check(scope, max_clicks).map(((_, link)) => link.to) + [home_of(scope.site)]
+  Set.of(starts.flat_map(start => @trail(start)))
+}
+
+// How an audit that knows just this much should end.
+pub fn Web.outcome(self, scope: Scope, max_clicks: Int) -> Text {
+  if @home_fault(scope.site) is some(reason) { return "no_home {reason}" }
+  if @wanted(scope, max_clicks).any(place => @places[place] is :unknown) { return "cut_off" }
+  if @clicks(scope).any((_, clicks) => clicks >= max_clicks) { "out_of_clicks" } else { "complete" }
 }
 
 fn Web.fault_in(self, link: Link) -> (Text, Text)? {
   match @places[@landing(link.to) else return ("broken", "redirect_loop")] {
     :gone => ("broken", "http_error")
     :slow => ("unchecked", "timeout")
+    :unknown => ("unchecked", "cut_off")
     :html(_, false) if link.is_to_section => ("broken", "missing_section")
     else => none
   }
