@@ -9,19 +9,27 @@ import ./sharing { Sharing }
 import ./small_web { Scope, Web, home_of, place_at, url_of }
 
 const limits = Limits { per_host: 2, per_caller: 3 }
+const request_timeout = 30s
 const caller_count = 3
 const audit_count = 6
 
 // An audit's name is its position in `World.audits`.
-data Audited { caller: Int, scope: Scope, call: Call, reports: Set<Text> = Set() }
+data Audited {
+  caller: Int,
+  scope: Scope,
+  call: Call,
+  deadline: MonotonicTime,
+  reports: Set<Text> = Set(),
+}
 
-data Fetching { caller: Int, request: Int, place: Int }
+data Fetching { caller: Int, request: Int, place: Int, deadline: MonotonicTime }
 
 type World {
   web: Web,
   sessions: List<Session>,
   audits: List<Audited> = [],
   fetching: List<Fetching> = [],
+  expired: List<Fetching> = [],
   requested: Set<Int> = Set(),  // since the last audit started
   sharing: Sharing = Sharing(),
 }
@@ -35,16 +43,18 @@ fn World.start_audit(edit self, edit rng: random.Rng) {
     site: if scope.is_site_given { url_of(home_of(site)) } else { none },
     max_pages: if rng.chance(0.3) { rng.between(1, 8) } else { small_web.place_count },
     max_clicks: if rng.chance(0.3) { rng.between(1, 3) } else { 20 },
+    max_seconds: if rng.chance(0.3) { rng.between(1, 60) } else { 86_400 },
   }
 
   @sessions[caller].handle(:audit(call))
-  @audits.push(Audited { caller, scope, call })
+  deadline = Clock.monotonic() + Duration.from_seconds(call.max_seconds)
+  @audits.push(Audited { caller, scope, call, deadline })
   @sharing.start()
   @requested.clear()
 }
 
 fn World.answer(edit self, position: Int) {
-  Fetching { caller, request, place } = @fetching.swap_remove(position)
+  Fetching { caller, request, place, .. } = @fetching.swap_remove(position)
   @sessions[caller].handle(match @web.places[place] {
     :html(links, has_section) =>
       :page(Response { request, status: 200, html: small_web.html_of(place, links, has_section) })
@@ -57,6 +67,12 @@ fn World.answer(edit self, position: Int) {
   @sharing.settle(place, @web.places[place])
 }
 
+// This must change nothing.
+fn World.answer_late(edit self, position: Int) {
+  Fetching { caller, request, .. } = @expired.swap_remove(position)
+  @sessions[caller].handle(:page(Response { request, status: 404 }))
+}
+
 // When an audit is abandoned, an outstanding request may be lost or left with nobody to need it.
 // Until another audit starts, that's the only excuse for requesting a page again.
 fn World.excuse_outstanding(edit self) {
@@ -65,9 +81,10 @@ fn World.excuse_outstanding(edit self) {
 
 // The caller disconnects, and a new one takes its place.
 fn World.replace_caller(edit self, caller: Int) {
-  @sessions[caller] = Session(30s)
+  @sessions[caller] = Session(request_timeout)
   @excuse_outstanding()
   @fetching.retain(each => each.caller != caller)
+  @expired.retain(each => each.caller != caller)
   for number, audited in @audits {
     if audited.caller == caller and @sharing.is_running(number) { @sharing.end(number) }
   }
@@ -85,6 +102,13 @@ fn World.advance(edit self, caller: Int) {
   turns = @sessions[caller].runs.keys()
   _ = @sessions[caller].advance()
   @check_output(caller, @sessions[caller].take_output(), turns)
+
+  // Nothing of this caller's outlasts its time.
+  now = Clock.monotonic()
+  expect @fetching.all(each => each.caller != caller or now < each.deadline)
+  for number, audited in @audits {
+    if audited.caller == caller and @sharing.is_running(number) { expect now < audited.deadline }
+  }
 }
 
 // An audit's reports come from what it knew before its turn, and the requests from what the audits
@@ -97,7 +121,8 @@ fn World.check_output(edit self, caller: Int, output: Str, turns: List<AuditId> 
       :broken(report) => @check_report("broken", report)
       :unchecked(report) => @check_report("unchecked", report)
       :done(done) => @check_done(done)
-      :expired(_) | :refused(_) | :error(_) => panic("unexpected: {output}")
+      :expired(expired) => @check_expiry(caller, expired.request)
+      :refused(_) | :error(_) => panic("unexpected: {output}")
     }
   }
 
@@ -118,21 +143,30 @@ fn World.check_fetch(edit self, caller: Int, fetch: Fetch) {
   place = place_at(fetch.url)
   expect @requested.add(place) and @fetching.all(each => each.place != place)
   expect @sharing.waiting_for(place).any(number => @audits[number].caller == caller)
-  @fetching.push(Fetching { caller, request: fetch.request, place })
+  deadline = Clock.monotonic() + request_timeout
+  @fetching.push(Fetching { caller, request: fetch.request, place, deadline })
   host = small_web.host_of(place)
   expect @fetching.count(each => small_web.host_of(each.place) == host) <= limits.per_host
   expect @fetching.count(each => each.caller == caller) <= limits.per_caller
 }
 
+fn World.check_expiry(edit self, caller: Int, request: Int) {
+  position = @fetching.find_where(each => each.caller == caller and each.request == request)
+  fetch = @fetching.swap_remove(position else panic("only an outstanding request expires"))
+  expect Clock.monotonic() >= fetch.deadline
+  @sharing.settle(fetch.place, :slow)
+  @expired.push(fetch)
+}
+
 // The model has one word for whichever budget is spent.
 fn in_model_words(word: Str) -> Str {
-  if word == "out_of_pages" { "cut_off" } else { word }
+  if word is "out_of_pages" | "out_of_time" { "cut_off" } else { word }
 }
 
 fn World.check_blame(self, number: Int, word: Str) {
-  if word == "out_of_pages" {
-    expect @sharing.needs_of(number).size == @audits[number].call.max_pages
-  }
+  Audited { call, deadline, .. } = @audits[number]
+  if word == "out_of_pages" { expect @sharing.needs_of(number).size == call.max_pages }
+  if word == "out_of_time" { expect Clock.monotonic() >= deadline }
 }
 
 fn World.check_report(edit self, kind: Str, report: Report) {
@@ -155,6 +189,7 @@ fn World.check_done(edit self, done: Done) {
   number = number_of(done.audit)
   expect @sharing.is_running(number)
   @sharing.end(number)
+  if Clock.monotonic() >= @audits[number].deadline { @excuse_outstanding() }
   seen = @sharing.web_seen_by(number)
   Audited { scope, call, reports, .. } = @audits[number]
 
@@ -183,11 +218,11 @@ table Pace | starts: Int {
   slow     | 1
 }
 
-fn play(seed: u64, pace: Pace, has_quitters: Bool) {
+fn play(seed: u64, pace: Pace, has_quitters: Bool, has_delays: Bool) {
   var rng = random.new(seed)
   var world = World {
     web: small_web.generate(edit rng),
-    sessions: List.filled_by(caller_count, _ => Session(30s)),
+    sessions: List.filled_by(caller_count, _ => Session(request_timeout)),
   }
 
   for _ in 0..if pace is :together { audit_count } else { 1 } { world.start_audit(edit rng) }
@@ -205,6 +240,8 @@ fn play(seed: u64, pace: Pace, has_quitters: Bool) {
         place = rng.below(small_web.place_count)
         world.web.places[place] = small_web.generate_place(edit rng, place)
       }
+      30..=33 if has_delays => _ = tasks.sleep(Duration.from_seconds(rng.between(1, 15)))
+      34..=36 if not world.expired.is_empty() => world.answer_late(rng.below(world.expired.size))
       else => world.advance(rng.below(caller_count))
     }
   }
@@ -212,12 +249,13 @@ fn play(seed: u64, pace: Pace, has_quitters: Bool) {
   expect world.is_over()
 }
 
-test "audits that run together agree with the model, and leave nothing behind" (
+test "audits that overlap in any way agree with the model, and leave nothing behind" (
   seed: u64,
   pace: Pace,
   has_quitters: Bool,
+  has_delays: Bool,
 ) with Shared = exchange.new(limits) {
-  play(seed, pace, has_quitters)
+  play(seed, pace, has_quitters, has_delays)
   expect shared_state.read(Shared, state => exchange.is_empty(state))
 }
 
