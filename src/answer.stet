@@ -37,11 +37,23 @@ pub spec fn is_timeout(answer: Answer) -> Bool {
   answer is :problem(problem) and problem.reason is :timeout
 }
 
+// README.md's reasons for calling a link broken. Claims use this list, and so check the table
+// above.
+pub spec fn is_failing(reason: Reason) -> Bool {
+  reason is :http_error | :unreachable | :bad_address | :bad_redirect | :redirect_loop
+    | :too_many_redirects | :missing_section
+}
+
+pub spec fn is_failure(answer: Answer) -> Bool {
+  answer is :problem(problem) and is_failing(problem.reason)
+}
+
 // Why a caller got no HTTP response.
 pub type Failure = timeout | unreachable | declined
 
 pub fn of_failure(failure: Failure) -> Answer {
   claim if failure is :timeout { is_timeout(result) }
+  claim is_failure(result) == (failure is :unreachable)
 
   reason: Reason = match failure {
     :timeout => :timeout
@@ -54,6 +66,25 @@ pub fn of_failure(failure: Failure) -> Answer {
 
 pub fn of_response(url: Str, status: Int, location: Text?, html: Text?) -> Answer {
   claim if status == 408 or status == 504 { is_timeout(result) }
+
+  // Only a clear error, or a redirect to no valid address, counts against a link.
+  spec is_error = 400 <= status <= 500 and status is not 401 | 403 | 407 | 408 | 429
+  spec is_redirect = status is 301 | 302 | 303 | 307 | 308
+  claim is_failure(result)
+    == (is_error
+      or (is_redirect
+        and (location is not some(target) or address.resolve(url, target) is :malformed)))
+
+  // A page and a redirect are what the caller sent.
+  claim if result is :page(found) {
+    200 <= status <= 299
+      and html is some(source)
+      and identical(found.value, page.parse(url, source))
+  }
+
+  claim if result is :redirect(next) {
+    is_redirect and location is some(target) and address.resolve(url, target) == :web(next)
+  }
 
   match status {
     200..=299 => if html is some(source) {

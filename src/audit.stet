@@ -87,6 +87,21 @@ spec fn Audit.bears_out(self, finding: Finding) -> Bool {
         }
 }
 
+// Whether the finding is about the address that its href names on its page, and is for a broken
+// link just if that address is invalid or lets a visitor down.
+spec fn Audit.judges_fairly(self, finding: Finding) -> Bool {
+  some(:page(contents)) = @answers.get(finding.page) else return false
+  is_broken = answer.is_failing(finding.problem.reason)
+  match address.resolve(contents.base, finding.href) {
+    :not_web => false
+    :malformed => is_broken and finding.trail.is_empty()
+    :unsupported => not is_broken and finding.trail.is_empty()
+    :web(start) => finding.trail.last() is some(end)
+      and trace.is_trail(@answers, start.url, finding.trail[..finding.trail.size - 1], end)
+      and is_broken == trace.lets_down(@answers, start.url, start.section else "", 20)
+  }
+}
+
 // Unless `site_url` is given, the site is the folder of `home` and that of where it redirects to.
 pub fn Audit.new(home: Str, site_url: Text?, budget: Budget) -> Audit {
   claim result.budget == budget and result.pages_needed() == 0
@@ -102,6 +117,16 @@ pub fn Audit.pages_needed(self) -> Int { @answers.size + @waiting.size }
 pub fn Audit.learn(edit self, url: Str, take answer: Answer) {
   claim @pages_needed() == old @pages_needed() and @stopped_by == old @stopped_by
   claim every other: Text { @has_needed(other) == (old self).has_needed(other) }
+  claim every other: Text {
+    identical(
+      @answers.get(other),
+      if other == url and (old @waiting).has(url) {
+        some(old answer)
+      } else {
+        (old @answers).get(other)
+      },
+    )
+  }
 
   held_up = @waiting.swap_remove(url) else return
   if answer is :problem(Problem { reason: :out_of_memory, .. }) { @ending.outcome = :out_of_memory }
@@ -113,6 +138,12 @@ pub fn Audit.learn(edit self, url: Str, take answer: Answer) {
 pub fn Audit.stop(edit self, cutoff: Cutoff) {
   claim @pages_needed() == old @pages_needed() and @stopped_by is not none
   claim every url: Text { @has_needed(url) == (old self).has_needed(url) }
+
+  // Giving up on an answer never makes a link broken.
+  claim every url, given in @answers {
+    identical((old @answers).get(url), some(given))
+      or (given is :problem(_) and not answer.is_failure(given))
+  }
 
   if @stopped_by is not none { return }
   @stopped_by = cutoff
@@ -139,8 +170,8 @@ pub fn Audit.step(edit self) -> Step {
     if (old self).has_needed(url) { @has_needed(url) }
   }
 
-  claim @stopped_by == old @stopped_by
-  claim if result is :found(finding) { @bears_out(finding) }
+  claim @stopped_by == old @stopped_by and identical(@answers, old @answers)
+  claim if result is :found(finding) { @bears_out(finding) and @judges_fairly(finding) }
 
   if @to_check.pop_front() is some(check) {
     return match check {
@@ -228,7 +259,7 @@ fn Audit.queue_links(edit self, page: Size) {
 
 // Traces the link again, since a queue of whole findings could be far larger than their pages.
 fn Audit.finding_for(self, link: Link) -> Finding {
-  claim @bears_out(result)
+  claim @bears_out(result) and @judges_fairly(result)
 
   var trail = List<Text>()
   problem = match @target_of(link) {

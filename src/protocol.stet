@@ -1,7 +1,7 @@
 // The messages on a connection. Each is a JSON object on a line of its own, and its "type" says
 // which it is.
 import json { Json }
-import ./answer { Failure, Reason }
+import ./answer { Failure, Reason, is_failing }
 import ./audit { Finding, Outcome }
 
 pub const max_line_size = 8 << 20
@@ -77,11 +77,14 @@ pub type GoodbyeReason = bad_message | too_long | idle | full | shutting_down
 
 pub fn report(audit: AuditName, take finding: Finding) -> FromServer {
   claim if old finding.problem.reason is :timeout { result is :unchecked(_) }
-  claim if result is :broken(sent) {
-    sent.page == old finding.page
-      and sent.href == old finding.href
-      and sent.path == old finding.path
-  }
+  claim (result is :broken(_)) == is_failing(old finding.problem.reason)
+  claim result is :broken(sent) | :unchecked(sent)
+    and sent.audit == audit
+    and sent.page == old finding.page
+    and sent.href == old finding.href
+    and sent.reason == old finding.problem.reason
+    and sent.trail == old finding.trail
+    and sent.path == old finding.path
 
   Finding { page, href, trail, problem, path } = take finding
   body = Report { audit, page, href, reason: problem.reason, status: problem.status, trail, path }

@@ -1,6 +1,6 @@
 // Follows a link through the answers that have come so far, and says whether it works.
 import ./address { Address }
-import ./answer { Answer, Problem, Reason }
+import ./answer { Answer, Problem, Reason, is_failing }
 import ./page { Page }
 
 // Browsers give up after this many too.
@@ -26,6 +26,22 @@ pub spec fn is_trail(answers: Map<Text, Answer>, start: Text, via: [Text], end: 
     and redirects_to(answers, via[via.size - 1], end)
 }
 
+// Whether the answers show that a visitor who goes to this URL and section is let down: by an
+// error, by a page without the section, or by more redirects than `hops`.
+pub spec fn lets_down(answers: Map<Text, Answer>, url: Text, section: Text, hops: Int) -> Bool {
+  decreases hops
+
+  match answers.get(url) {
+    none | some(:file) => false
+    some(:page(page)) => section.size <= Size.max_items()
+      and not page.has_section(section)
+      and not (section.starts_with("/") or section.starts_with("!"))
+    some(:problem(problem)) => is_failing(problem.reason)
+    some(:redirect(next)) =>
+      hops <= 0 or lets_down(answers, next.url, next.section else section, hops - 1)
+  }
+}
+
 pub fn follow(answers: Map<Text, Answer>, start: Address) -> Trace {
   claim terminates
   claim result.via.size <= 20 and is_trail(answers, start.url, result.via, result.url)
@@ -44,9 +60,19 @@ pub fn follow(answers: Map<Text, Answer>, start: Address) -> Trace {
       and (result.via.has(result.url) or result.via.size == 20)
   }
 
+  // A link is called broken if it lets a visitor down, and only then.
+  claim (result.verdict is :problem(problem) and is_failing(problem.reason))
+    == lets_down(answers, start.url, start.section else "", 20)
+
   var via = List<Text>(), url = start.url, section = start.section else ""
   loop {
     decreases max_redirects - via.size
+    invariant lets_down(answers, start.url, start.section else "", 20)
+      == lets_down(answers, url, section, 20 - via.size)
+
+    if via.has(url) {
+      proof a_loop_lets_down(answers, start.url, via, url, url, section, 20 - via.size)
+    }
 
     answer = answers.get(url) else return Trace { via, url, verdict: :unanswered }
     verdict: Verdict = match answer {
@@ -66,6 +92,25 @@ pub fn follow(answers: Map<Text, Answer>, start: Address) -> Trace {
     }
 
     return Trace { via, url, verdict }
+  }
+}
+
+// Once a trail has come back on itself, no number of redirects gets a visitor out of it.
+proof fn a_loop_lets_down(
+  answers: Map<Text, Answer>,
+  start: Text,
+  via: [Text],
+  end: Text,
+  url: Text,
+  section: Text,
+  hops: Int,
+) {
+  require is_trail(answers, start, via, end) and via.has(end) and via.has(url)
+  claim lets_down(answers, url, section, hops)
+  decreases hops
+
+  if hops > 0 and answers.get(url) is some(:redirect(next)) {
+    a_loop_lets_down(answers, start, via, end, next.url, next.section else section, hops - 1)
   }
 }
 
