@@ -70,7 +70,36 @@ pub type Audit {
 }
   claim @answers.size + @waiting.size <= @budget.pages
   claim every url, _ in @waiting { not @answers.has(url) }
-  claim every method { @budget == old @budget }
+  claim every method { @budget == old @budget and @home == old @home }
+
+  // The click map starts where home leads, and has only links that are really on its pages.
+  claim @clicks.size() == max(@pages.size, 1)
+  claim @pages.is_empty()
+    or (trace.landing(@answers, @home, 20) == @pages.key_at(0) and @answers.has(@pages.key_at(0)))
+  claim every from: Size, to: Size {
+    if @clicks.has_link(from, to) {
+      from < @pages.size
+        and to < @pages.size
+        and can_click(@answers, @pages.key_at(from), @pages.key_at(to))
+    }
+  }
+
+// Whether the page at `from` has a link that leads to the page at `to`, after any redirects.
+spec fn can_click(answers: Map<Text, Answer>, from: Text, to: Text) -> Bool {
+  answers.get(from) is some(:page(contents))
+    and answers.get(to) is some(:page(_))
+    and any href in contents.hrefs {
+      address.resolve(contents.base, href) is :web(start)
+        and trace.landing(answers, start.url, 20) == to
+    }
+}
+
+// Whether a visitor who goes to the home address can click through these pages.
+spec fn Audit.is_click_path(self, path: [Text]) -> Bool {
+  path.size > 0
+    and trace.landing(@answers, @home, 20) == path[0]
+    and every at in 1..path.size { can_click(@answers, path[at - 1], path[at]) }
+}
 
 spec fn Audit.has_needed(self, url: Text) -> Bool { @answers.has(url) or @waiting.has(url) }
 
@@ -104,7 +133,7 @@ spec fn Audit.judges_fairly(self, finding: Finding) -> Bool {
 
 // Unless `site_url` is given, the site is the folder of `home` and that of where it redirects to.
 pub fn Audit.new(home: Str, site_url: Text?, budget: Budget) -> Audit {
-  claim result.budget == budget and result.pages_needed() == 0
+  claim result.home == home and result.budget == budget and result.pages_needed() == 0
 
   site = Site(site_url else home)
   Audit { home, site, is_site_given: site_url is not none, budget, to_check: Deque.of([:home]) }
@@ -131,6 +160,14 @@ pub fn Audit.learn(edit self, url: Str, take answer: Answer) {
   held_up = @waiting.swap_remove(url) else return
   if answer is :problem(Problem { reason: :out_of_memory, .. }) { @ending.outcome = :out_of_memory }
   @answers[url] = answer
+  prove every start: Text {
+    if trace.landing(old @answers, start, 20) is some(end) and (old @answers).has(end) {
+      trace.landing(@answers, start, 20) == end
+    }
+  } by {
+    trace.landing_stays(old @answers, @answers, start, 20)
+  }
+
   for check in held_up { @to_check.push_back(check) }
 }
 
@@ -171,7 +208,9 @@ pub fn Audit.step(edit self) -> Step {
   }
 
   claim @stopped_by == old @stopped_by and identical(@answers, old @answers)
-  claim if result is :found(finding) { @bears_out(finding) and @judges_fairly(finding) }
+  claim if result is :found(finding) {
+    @bears_out(finding) and @judges_fairly(finding) and @is_click_path(finding.path)
+  }
 
   if @to_check.pop_front() is some(check) {
     return match check {
@@ -242,6 +281,8 @@ fn Audit.wait_for(edit self, url: Str, check: Check) -> Step {
 }
 
 fn Audit.add_click(edit self, from: Size, url: Str) {
+  proved require from < @pages.size and can_click(@answers, @pages.key_at(from), url)
+
   if @pages.position(url) is some(known) {
     for closer in @clicks.add_link(from, known) { @queue_links(closer) }
   } else if @site.has(url) {
@@ -259,7 +300,7 @@ fn Audit.queue_links(edit self, page: Size) {
 
 // Traces the link again, since a queue of whole findings could be far larger than their pages.
 fn Audit.finding_for(self, link: Link) -> Finding {
-  claim @bears_out(result) and @judges_fairly(result)
+  claim @bears_out(result) and @judges_fairly(result) and @is_click_path(result.path)
 
   var trail = List<Text>()
   problem = match @target_of(link) {

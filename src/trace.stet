@@ -26,6 +26,39 @@ pub spec fn is_trail(answers: Map<Text, Answer>, start: Text, via: [Text], end: 
     and redirects_to(answers, via[via.size - 1], end)
 }
 
+// The first URL on the way from this one that isn't known to redirect. It's none if that's more
+// than `hops` redirects away.
+pub spec fn landing(answers: Map<Text, Answer>, url: Text, hops: Int) -> Text? {
+  decreases hops
+
+  some(:redirect(next)) = answers.get(url) else return url
+  if hops <= 0 { none } else { landing(answers, next.url, hops - 1) }
+}
+
+// Whether `later` is `earlier`, with perhaps more answers.
+pub spec fn extends(later: Map<Text, Answer>, earlier: Map<Text, Answer>) -> Bool {
+  every url, _ in earlier { identical(later.get(url), earlier.get(url)) }
+}
+
+// More answers can only move a landing that had no answer.
+pub proof fn landing_stays(
+  earlier: Map<Text, Answer>,
+  later: Map<Text, Answer>,
+  url: Text,
+  hops: Int,
+) {
+  require extends(later, earlier)
+  claim if landing(earlier, url, hops) is not some(end) or earlier.has(end) or not later.has(end) {
+    landing(later, url, hops) == landing(earlier, url, hops)
+  }
+
+  decreases hops
+
+  if hops > 0 and earlier.get(url) is some(:redirect(next)) {
+    landing_stays(earlier, later, next.url, hops - 1)
+  }
+}
+
 // Whether the answers show that a visitor who goes to this URL and section is let down: by an
 // error, by a page without the section, or by more redirects than `hops`.
 pub spec fn lets_down(answers: Map<Text, Answer>, url: Text, section: Text, hops: Int) -> Bool {
@@ -60,6 +93,10 @@ pub fn follow(answers: Map<Text, Answer>, start: Address) -> Trace {
       and (result.via.has(result.url) or result.via.size == 20)
   }
 
+  claim if answers.get(result.url) is not some(:redirect(_)) {
+    landing(answers, start.url, 20) == result.url
+  }
+
   // A link is called broken if it lets a visitor down, and only then.
   claim (result.verdict is :problem(problem) and is_failing(problem.reason))
     == lets_down(answers, start.url, start.section else "", 20)
@@ -67,6 +104,7 @@ pub fn follow(answers: Map<Text, Answer>, start: Address) -> Trace {
   var via = List<Text>(), url = start.url, section = start.section else ""
   loop {
     decreases max_redirects - via.size
+    invariant landing(answers, start.url, 20) == landing(answers, url, 20 - via.size)
     invariant lets_down(answers, start.url, start.section else "", 20)
       == lets_down(answers, url, section, 20 - via.size)
 
