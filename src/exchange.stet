@@ -2,9 +2,9 @@
 // the answer. Each caller has an inbox here, which its own connection empties.
 import shared_state { KeyQueue, Queue, SharedState, Table, Tx, Visitor }
 import tasks
-import ./address
 import ./answer { Answer }
-import ./host { Host }
+import ./hosts { Hosts }
+import ./inboxes { AuditId, CallerId, Delivery, Inboxes }
 
 pub shared port Shared = SharedState<Exchange>
 
@@ -14,15 +14,10 @@ const batch_size = 500
 
 pub type Progress = more_to_do | finished
 
-pub type CallerId = distinct Int
-pub type AuditId = distinct Int  // A later audit has a greater one.
-
 pub type RequestCount = Int where 1 <= it <= 1000
 
 // How many requests may be outstanding at once.
 pub data Limits { per_host: RequestCount, per_caller: RequestCount }
-
-pub data Delivery { audit: AuditId, url: Text, answer: Answer }
 
 // `audits` are the running ones that have needed this URL. Until there's an answer, the URL is
 // either in its host's line, or else outstanding there and in one caller's inbox.
@@ -34,12 +29,6 @@ data Spare { answer: Answer, last_sharer: AuditId }
 
 data Member { caller: CallerId, urls: Queue<Text> = Queue() }
 
-data Inbox {
-  deliveries: Queue<Delivery> = Queue(),
-  to_request: KeyQueue<Text> = KeyQueue(),
-  requested: KeyQueue<Text> = KeyQueue(),  // taken, and not yet settled
-}
-
 pub type Exchange {
   limits: Limits,
   entries: Table<Text, Entry> = Table(),
@@ -47,9 +36,52 @@ pub type Exchange {
   spare_order: KeyQueue<Text> = KeyQueue(),  // by `last_sharer`
   members: Table<AuditId, Member> = Table(),
   member_order: KeyQueue<AuditId> = KeyQueue(),  // oldest first
-  hosts: Table<Text, Host> = Table(),
-  inboxes: Table<CallerId, Inbox> = Table(),
+  hosts: Hosts,
+  inboxes: Inboxes = Inboxes(),
   last_id: Int = 0,
+}
+  claim every method { @limits == old @limits }
+  claim @hosts.limit == @limits.per_host
+
+  // A URL has no place at its host unless it has an entry that's still to be answered.
+  claim every url: Text {
+    if @hosts.place_of(url) is not :absent {
+      @entries.get(url) is some(entry) and entry.answer is none
+    }
+  }
+
+  // Each request in an inbox counts against its host's limit, and is in no other inbox.
+  claim every caller: CallerId, url: Text {
+    if @inboxes.stage_of(caller, url) is not :absent { @hosts.place_of(url) is :admitted }
+  }
+
+  claim every a: CallerId, b: CallerId, url: Text {
+    if @inboxes.stage_of(a, url) is not :absent and @inboxes.stage_of(b, url) is not :absent {
+      a == b
+    }
+  }
+
+// Whether the URL's host has admitted it, and no caller has it.
+spec fn Exchange.is_unassigned(self, url: Text) -> Bool {
+  @hosts.place_of(url) is :admitted
+    and every caller: CallerId { @inboxes.stage_of(caller, url) is :absent }
+}
+
+// Whether `take_requests` has given the caller this URL, and the request is still outstanding.
+pub spec fn Exchange.is_asking(self, caller: CallerId, url: Text) -> Bool {
+  @inboxes.stage_of(caller, url) is :requested
+}
+
+// Take any requests that are outstanding for one host, with any callers. They're within its limit.
+pub proof fn host_limit_holds(state: Exchange, host: Text, requests: [(CallerId, Text)]) {
+  require requests.all_distinct(request => request)
+  require every (caller, url) in requests {
+    state.is_asking(caller, url) and hosts.name_for(url) == host
+  }
+
+  claim requests.size <= state.limits.per_host
+
+  hosts.admits_few(state.hosts, host, requests.map(request => request.1))
 }
 
 fn Exchange.visit_tables(edit self, edit visitor: Visitor) {
@@ -58,20 +90,20 @@ fn Exchange.visit_tables(edit self, edit visitor: Visitor) {
   @spare_order.visit(edit visitor)
   @members.visit_with_rows(edit visitor, Member.visit_tables)
   @member_order.visit(edit visitor)
-  @hosts.visit_with_rows(edit visitor, Host.visit_tables)
-  @inboxes.visit_with_rows(edit visitor, Inbox.visit_tables)
+  @hosts.visit_tables(edit visitor)
+  @inboxes.visit_tables(edit visitor)
 }
 
 fn Member.visit_tables(edit self, edit visitor: Visitor) { @urls.visit(edit visitor) }
 
-fn Inbox.visit_tables(edit self, edit visitor: Visitor) {
-  @deliveries.visit(edit visitor)
-  @to_request.visit(edit visitor)
-  @requested.visit(edit visitor)
+fn Exchange.new(limits: Limits) -> Exchange {
+  claim result.limits == limits
+
+  Exchange { limits, hosts: Hosts(limits.per_host) }
 }
 
 pub fn new(limits: Limits) -> SharedState<Exchange> {
-  shared_state.new(Exchange { limits }, Exchange.visit_tables)
+  shared_state.new(Exchange(limits), Exchange.visit_tables)
 }
 
 const inbox_changed = tasks.Notify.new()
@@ -81,7 +113,7 @@ pub fn doorbell(caller: CallerId) -> tasks.Notify { inbox_changed.derive(Int(cal
 
 pub fn Exchange.add_caller(edit self) -> CallerId {
   @last_id += 1
-  @inboxes.put(CallerId(@last_id), Inbox {})
+  @inboxes.open(CallerId(@last_id))
   CallerId(@last_id)
 }
 
@@ -92,11 +124,8 @@ pub fn Exchange.audits_of(self, caller: CallerId) -> List<AuditId> {
 // Passes the requests that the caller hasn't answered to other callers. Remove its audits first.
 pub fn Exchange.remove_caller(edit self, edit tx: Tx, caller: CallerId) -> Progress {
   for _ in 0..batch_size {
-    edit inbox = @inboxes.get_to_edit(caller) else return :finished
-    match inbox.requested.pop_front() else inbox.to_request.pop_front() {
-      some(url) => @reassign(edit tx, url)
-      none => @inboxes.remove(caller)
-    }
+    url = @inboxes.wind_down(caller) else return :finished
+    @reassign(edit tx, url)
   }
 
   :more_to_do
@@ -120,10 +149,8 @@ pub fn Exchange.need(edit self, edit tx: Tx, audit: AuditId, url: Str) {
   @entries.at_to_edit(url).audits.push(audit)
   if @entries.at(url).answer is some(answer) {
     @deliver(edit tx, Delivery { audit, url, answer })
-  } else if is_new {
-    host = address.host_of(url)
-    @hosts.get_or_insert(host, Host(@limits.per_host)).join_line(url)
-    if @hosts.at_to_edit(host).admit() is some(admitted) { @assign(edit tx, admitted) }
+  } else if is_new and @hosts.join_line(url) is some(admitted) {
+    @assign(edit tx, admitted)
   }
 }
 
@@ -141,30 +168,33 @@ fn Exchange.drop_spare(edit self, url: Str) {
 
 // Gives a request that its host has admitted to the caller whose audit has waited longest.
 fn Exchange.assign(edit self, edit tx: Tx, url: Str) {
+  proved require @is_unassigned(url)
+
   audit = @entries.at(url).audits.first() else panic("a URL leaves the line with its last audit")
   caller = @members.at(audit).caller
-  @inboxes.at_to_edit(caller).to_request.push_back(url)
+  @inboxes.add_request(caller, url)
   tx.wake_all(doorbell(caller))
 }
 
 // Passes on a request that its caller won't answer, or drops it if no audit is waiting.
 fn Exchange.reassign(edit self, edit tx: Tx, url: Str) {
+  proved require @is_unassigned(url)
+
   if not @entries.at(url).audits.is_empty() { return @assign(edit tx, url) }
-  @entries.remove(url)
   @release(edit tx, url)
+  @entries.remove(url)
 }
 
 // Gives the request's place at its host to the next in line.
 fn Exchange.release(edit self, edit tx: Tx, url: Str) {
-  host = address.host_of(url)
-  @hosts.at_to_edit(host).release(url)
-  if @hosts.at_to_edit(host).admit() is some(admitted) { @assign(edit tx, admitted) }
-  if @hosts.at(host).is_idle() { @hosts.remove(host) }
+  proved require @is_unassigned(url)
+
+  if @hosts.release(url) is some(admitted) { @assign(edit tx, admitted) }
 }
 
 // Records the answer to a request that `take_requests` gave the caller.
 pub fn Exchange.settle(edit self, edit tx: Tx, caller: CallerId, url: Str, answer: Answer) {
-  @inboxes.at_to_edit(caller).requested.remove(url)
+  @inboxes.mark_settled(caller, url)
   @release(edit tx, url)
   if @entries.at(url).audits.is_empty() { return @entries.remove(url) }
 
@@ -174,7 +204,7 @@ pub fn Exchange.settle(edit self, edit tx: Tx, caller: CallerId, url: Str, answe
 
 fn Exchange.deliver(edit self, edit tx: Tx, take delivery: Delivery) {
   caller = @members.at(delivery.audit).caller
-  @inboxes.at_to_edit(caller).deliveries.push_back(delivery)
+  @inboxes.add_delivery(caller, delivery)
   tx.wake_all(doorbell(caller))
 }
 
@@ -216,26 +246,20 @@ fn Exchange.retire(edit self, url: Str, keeps_spares: Bool) {
     }
 
     @entries.remove(url)
-  } else if @hosts.at_to_edit(address.host_of(url)).leave_line(url) {
+  } else if @hosts.leave_line(url) {
     @entries.remove(url)
   }
 }
 
-pub fn Exchange.has_deliveries(self, caller: CallerId) -> Bool {
-  not @inboxes.at(caller).deliveries.is_empty()
-}
+pub fn Exchange.has_deliveries(self, caller: CallerId) -> Bool { @inboxes.has_deliveries(caller) }
 
 // Whether the caller has a request to take, and room for it.
 pub fn Exchange.has_requests(self, caller: CallerId) -> Bool {
-  inbox = @inboxes.at(caller)
-  not inbox.to_request.is_empty() and inbox.requested.size() < @limits.per_caller
+  @inboxes.has_requests(caller, @limits.per_caller)
 }
 
 pub fn Exchange.take_deliveries(edit self, caller: CallerId) -> List<Delivery> {
-  var taken = List<Delivery>()
-  edit inbox = @inboxes.at_to_edit(caller)
-  while inbox.deliveries.pop_front() is some(delivery) { taken.push(delivery) }
-  taken
+  @inboxes.take_deliveries(caller)
 }
 
 // Returns the URLs that the caller is now to be asked for. It's only asked for what it still needs.
@@ -243,9 +267,9 @@ pub fn Exchange.take_requests(edit self, edit tx: Tx, caller: CallerId) -> List<
   var taken = List<Text>()
   for _ in 0..batch_size {
     if not @has_requests(caller) { break }
-    url = @inboxes.at_to_edit(caller).to_request.pop_front() else panic("it has a request")
+    url = @inboxes.pop_request(caller)
     if @entries.at(url).audits.any(audit => @members.at(audit).caller == caller) {
-      @inboxes.at_to_edit(caller).requested.push_back(url)
+      @inboxes.mark_requested(caller, url)
       taken.push(url)
     } else {
       @reassign(edit tx, url)

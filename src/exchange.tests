@@ -9,7 +9,7 @@ pub fn is_empty(state: Exchange) -> Bool {
 }
 
 test "a spare answer goes when the last audit that may use it does" {
-  var state = Exchange { limits: Limits { per_host: 2, per_caller: 3 } }, tx = Tx.for_test()
+  var state = Exchange(Limits { per_host: 2, per_caller: 3 }), tx = Tx.for_test()
   caller = state.add_caller()
   (first, beside) = (state.add_audit(caller), state.add_audit(caller))
   state.need(edit tx, first, "https://art.edu/")

@@ -1,15 +1,32 @@
 // One host's requests: a limited number that are outstanding, and the rest waiting in line.
 import shared_state { KeyQueue, Visitor }
+import ./lines
 
-pub type Host { limit: Size, outstanding: Set<Text> = Set(), waiting: KeyQueue<Text> = KeyQueue() }
+pub type Host {
+  pub readonly limit: Size,
+  pub readonly outstanding: Set<Text> = Set(),
+  pub readonly waiting: KeyQueue<Text> = KeyQueue(),
+}
   claim @outstanding.size <= @limit
   claim every method { @limit == old @limit }
 
 pub fn Host.new(limit: Size) -> Host { Host { limit } }
 
-pub fn Host.visit_tables(edit self, edit visitor: Visitor) { @waiting.visit(edit visitor) }
+pub fn Host.visit_tables(edit self, edit visitor: Visitor) {
+  claim identical(@outstanding, old @outstanding)
+  claim every url: Text { @waiting.has(url) == (old @waiting).has(url) }
 
-pub fn Host.join_line(edit self, url: Str) { @waiting.push_back(url) }
+  @waiting.visit(edit visitor)
+}
+
+pub fn Host.join_line(edit self, url: Str) {
+  claim identical(@outstanding, old @outstanding)
+  claim every other: Text {
+    @waiting.has(other) == (other == url or (old @waiting).has(other))
+  }
+
+  @waiting.push_back(url)
+}
 
 // Returns false, and does nothing, if the URL isn't waiting.
 pub fn Host.leave_line(edit self, url: Str) -> Bool {
@@ -21,10 +38,17 @@ pub fn Host.leave_line(edit self, url: Str) -> Bool {
 // Returns the URL that has waited longest, if there's room for it, and counts it as outstanding.
 pub fn Host.admit(edit self) -> Text? {
   claim if result is some(url) { old @outstanding.size < @limit and @outstanding.has(url) }
-  claim every url in old @outstanding { @outstanding.has(url) }
+  claim if result is some(url) { (old @waiting).has(url) }
+  claim every url: Text {
+    @outstanding.has(url) == (url == result or (old @outstanding).has(url))
+  }
+
+  claim every url: Text {
+    @waiting.has(url) == (url != result and (old @waiting).has(url))
+  }
 
   if @outstanding.size >= @limit { return none }
-  url = try @waiting.pop_front()
+  url = try lines.pop_front(edit @waiting)
   @outstanding.add(url)
   url
 }

@@ -5,7 +5,8 @@ import tasks
 import ./address
 import ./answer { Answer, Problem }
 import ./audit { Audit, Budget, Cutoff, Ending, Finding }
-import ./exchange { AuditId, CallerId, Shared }
+import ./exchange { Shared }
+import ./inboxes { AuditId, CallerId }
 import ./protocol {
   AuditName, Call, Done, Expired, Fetch, FromCaller, FromServer, Refusal, Refused,
 }

@@ -5,7 +5,8 @@ import shared_state { Tx }
 import tasks
 import server/config
 import server/listener
-import ./exchange { AuditId, CallerId, Exchange, Progress, Shared }
+import ./exchange { Exchange, Progress, Shared }
+import ./inboxes { AuditId, CallerId }
 
 pub fn remove_caller(caller: CallerId) {
   if listener.is_draining() { return }  // The whole exchange is about to go.
