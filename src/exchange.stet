@@ -61,6 +61,46 @@ pub type Exchange {
     }
   }
 
+  // A page is requested once. `take_requests` only gives out a URL that isn't outstanding or
+  // answered, and these say how it can come to be neither again. An answer lasts while any audit
+  // needs it, and a request until it's answered, unless its caller leaves or no audit needs it.
+  claim every pub method { @keeps_answers_of(old self) }
+  claim every pub method except [settle, remove_caller] { @keeps_requests_of(old self) }
+  claim every pub method except [remove_audit] { @keeps_needs_of(old self) }
+
+  // No request is outstanding but those that `take_requests` has returned.
+  claim every pub method except [take_requests] { (old self).keeps_requests_of(self) }
+
+// Whether the audit has needed this URL, and hasn't been removed since.
+pub spec fn Exchange.is_needed_by(self, audit: AuditId, url: Text) -> Bool {
+  @entries.get(url) is some(entry) and entry.audits.has(audit)
+}
+
+pub spec fn Exchange.answer_for(self, url: Text) -> Answer? {
+  entry = @entries.get(url) else return none
+  entry.answer
+}
+
+spec fn Exchange.keeps_needs_of(self, before: Exchange) -> Bool {
+  every audit: AuditId, url: Text {
+    if before.is_needed_by(audit, url) { @is_needed_by(audit, url) }
+  }
+}
+
+spec fn Exchange.keeps_answers_of(self, before: Exchange) -> Bool {
+  every audit: AuditId, url: Text {
+    if @is_needed_by(audit, url) and before.answer_for(url) is not none {
+      identical(@answer_for(url), before.answer_for(url))
+    }
+  }
+}
+
+spec fn Exchange.keeps_requests_of(self, before: Exchange) -> Bool {
+  every caller: CallerId, url: Text {
+    if before.is_asking(caller, url) { @is_asking(caller, url) }
+  }
+}
+
 // Whether the URL's host has admitted it, and no caller has it.
 spec fn Exchange.is_unassigned(self, url: Text) -> Bool {
   @hosts.place_of(url) is :admitted
@@ -123,7 +163,17 @@ pub fn Exchange.audits_of(self, caller: CallerId) -> List<AuditId> {
 
 // Passes the requests that the caller hasn't answered to other callers. Remove its audits first.
 pub fn Exchange.remove_caller(edit self, edit tx: Tx, caller: CallerId) -> Progress {
+  claim every other: CallerId, url: Text {
+    if other != caller and (old self).is_asking(other, url) { @is_asking(other, url) }
+  }
+
   for _ in 0..batch_size {
+    invariant @keeps_needs_of(old self) and (old self).keeps_requests_of(self)
+    invariant every url: Text { identical(@answer_for(url), (old self).answer_for(url)) }
+    invariant every other: CallerId, url: Text {
+      if other != caller and (old self).is_asking(other, url) { @is_asking(other, url) }
+    }
+
     url = @inboxes.wind_down(caller) else return :finished
     @reassign(edit tx, url)
   }
@@ -140,6 +190,8 @@ pub fn Exchange.add_audit(edit self, caller: CallerId) -> AuditId {
 
 // Arranges for the URL's answer to be delivered to the audit, which mustn't have needed it before.
 pub fn Exchange.need(edit self, edit tx: Tx, audit: AuditId, url: Str) {
+  claim @is_needed_by(audit, url)
+
   @members.at_to_edit(audit).urls.push_back(url)
   is_new = not @entries.has(url)
   if is_new {
@@ -169,6 +221,7 @@ fn Exchange.drop_spare(edit self, url: Str) {
 // Gives a request that its host has admitted to the caller whose audit has waited longest.
 fn Exchange.assign(edit self, edit tx: Tx, url: Str) {
   proved require @is_unassigned(url)
+  claim identical(@entries, old @entries)
 
   audit = @entries.at(url).audits.first() else panic("a URL leaves the line with its last audit")
   caller = @members.at(audit).caller
@@ -179,6 +232,10 @@ fn Exchange.assign(edit self, edit tx: Tx, url: Str) {
 // Passes on a request that its caller won't answer, or drops it if no audit is waiting.
 fn Exchange.reassign(edit self, edit tx: Tx, url: Str) {
   proved require @is_unassigned(url)
+  claim @keeps_needs_of(old self)
+    and @keeps_requests_of(old self)
+    and (old self).keeps_requests_of(self)
+  claim every other: Text { identical(@answer_for(other), (old self).answer_for(other)) }
 
   if not @entries.at(url).audits.is_empty() { return @assign(edit tx, url) }
   @release(edit tx, url)
@@ -188,12 +245,21 @@ fn Exchange.reassign(edit self, edit tx: Tx, url: Str) {
 // Gives the request's place at its host to the next in line.
 fn Exchange.release(edit self, edit tx: Tx, url: Str) {
   proved require @is_unassigned(url)
+  claim identical(@entries, old @entries)
 
   if @hosts.release(url) is some(admitted) { @assign(edit tx, admitted) }
 }
 
 // Records the answer to a request that `take_requests` gave the caller.
 pub fn Exchange.settle(edit self, edit tx: Tx, caller: CallerId, url: Str, answer: Answer) {
+  claim every audit: AuditId {
+    if @is_needed_by(audit, url) { identical(@answer_for(url), some(answer)) }
+  }
+
+  claim every each: CallerId, other: Text {
+    if other != url and (old self).is_asking(each, other) { @is_asking(each, other) }
+  }
+
   @inboxes.mark_settled(caller, url)
   @release(edit tx, url)
   if @entries.at(url).audits.is_empty() { return @entries.remove(url) }
@@ -210,6 +276,10 @@ fn Exchange.deliver(edit self, edit tx: Tx, take delivery: Delivery) {
 
 // Its outstanding requests stay open, since the caller is still fetching them. It's safe to repeat.
 pub fn Exchange.remove_audit(edit self, audit: AuditId, keeps_spares: Bool) -> Progress {
+  claim every other: AuditId, url: Text {
+    if other != audit and (old self).is_needed_by(other, url) { @is_needed_by(other, url) }
+  }
+
   for _ in 0..batch_size {
     edit member = @members.get_to_edit(audit) else return :finished
     url = member.urls.pop_front() else {
@@ -264,8 +334,32 @@ pub fn Exchange.take_deliveries(edit self, caller: CallerId) -> List<Delivery> {
 
 // Returns the URLs that the caller is now to be asked for. It's only asked for what it still needs.
 pub fn Exchange.take_requests(edit self, edit tx: Tx, caller: CallerId) -> List<Text> {
+  claim result.all_distinct(url => url)
+  claim every url in result {
+    (old self).answer_for(url) is none
+      and every each: CallerId { not (old self).is_asking(each, url) }
+  }
+
+  claim every each: CallerId, url: Text {
+    @is_asking(each, url)
+      == ((old self).is_asking(each, url) or (each == caller and result.has(url)))
+  }
+
   var taken = List<Text>()
   for _ in 0..batch_size {
+    invariant @keeps_needs_of(old self)
+    invariant every url: Text { identical(@answer_for(url), (old self).answer_for(url)) }
+    invariant taken.all_distinct(url => url)
+    invariant every url in taken {
+      (old self).answer_for(url) is none
+        and every each: CallerId { not (old self).is_asking(each, url) }
+    }
+
+    invariant every each: CallerId, url: Text {
+      @is_asking(each, url)
+        == ((old self).is_asking(each, url) or (each == caller and taken.has(url)))
+    }
+
     if not @has_requests(caller) { break }
     url = @inboxes.pop_request(caller)
     if @entries.at(url).audits.any(audit => @members.at(audit).caller == caller) {
