@@ -9,6 +9,11 @@ import tasks
 import server/listener
 import ./connection
 import ./exchange { Limits, RequestCount, Shared }
+import ./session
+
+// Callers are asked for pages in just one place, which has claims of its own.
+claim never uses session.Session.send_fetch except [session.Session.send_requests]
+claim never uses exchange.Exchange.take_requests except [session.Session.send_requests]
 
 type Timeout = Duration where 1ms <= it <= 1h
 

@@ -5,7 +5,7 @@ import tasks
 import ./address
 import ./answer { Answer, Problem }
 import ./audit { Audit, Budget, Cutoff, Ending, Finding }
-import ./exchange { Shared }
+import ./exchange { Exchange, Shared }
 import ./inboxes { AuditId, CallerId }
 import ./protocol {
   AuditName, Call, Done, Expired, Fetch, FromCaller, FromServer, Refusal, Refused,
@@ -47,7 +47,11 @@ pub fn Session.new(timeout: Duration) -> Session {
 
 pub fn Session.take_output(edit self) -> Text { replace(edit @output, "") }
 
-fn Session.say(edit self, message: FromServer) { @output.add(protocol.encode(message)) }
+fn Session.say(edit self, message: FromServer) {
+  proved require message is not :fetch(_)  // Only `send_fetch` sends one.
+
+  @output.add(protocol.encode(message))
+}
 
 pub fn Session.handle(edit self, message: FromCaller) {
   match message {
@@ -92,6 +96,10 @@ fn absolute_url(text: Str) -> Text? {
 
 // An answer is ignored unless its request is outstanding on this connection.
 fn Session.settle(edit self, request: Int, answer_for: fn(Str) -> Answer) {
+  claim before Exchange.settle(_, _, caller, url, _) {
+    caller == old @caller and (old @requests).get(request)?.url == url
+  }
+
   url = @requests.swap_remove(request)?.url else return
   var given = answer_for(url)
   if given is :page(_) and not upkeep.make_room() {
@@ -133,13 +141,38 @@ pub fn Session.advance(edit self) -> Bool {
     _ = tasks.yield_now()
   }
 
-  for url in shared_state.change(Shared, (state, tx) => state.take_requests(edit tx, @caller)) {
-    @last_request += 1
-    @requests[@last_request] = Request { url, deadline: Clock.monotonic() + @timeout }
-    @say(:fetch(Fetch { request: @last_request, url }))
+  @send_requests()
+  is_busy
+}
+
+// The caller is sent just the requests that the exchange gives it, each once. So what's proved of
+// the exchange's requests holds of the ones that callers get.
+fn Session.send_requests(edit self) {
+  claim take_requests.calls.size == 1
+  claim before Session.send_fetch(_, url) {
+    last take_requests(caller) returned urls
+      and caller == old @caller
+      and urls.get(Session.send_fetch.calls.size) == url
   }
 
-  is_busy
+  claim last take_requests returned urls and Session.send_fetch.calls.size == urls.size
+
+  for url in take_requests(@caller) { @send_fetch(url) }
+}
+
+fn take_requests(caller: CallerId) -> List<Text> {
+  claim any Exchange.take_requests(_, _, taker) returned urls { taker == caller and urls == result }
+
+  shared_state.change(Shared, (state, tx) => state.take_requests(edit tx, caller))
+}
+
+fn Session.send_fetch(edit self, url: Str) {
+  claim @last_request == old @last_request + 1 and @requests.get(@last_request)?.url == url
+  claim @output == old @output + protocol.encode(:fetch(Fetch { request: @last_request, url }))
+
+  @last_request += 1
+  @requests[@last_request] = Request { url, deadline: Clock.monotonic() + @timeout }
+  @output.add(protocol.encode(:fetch(Fetch { request: @last_request, url })))
 }
 
 // Returns whether the audit was stopped with more to do.
