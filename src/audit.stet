@@ -84,6 +84,20 @@ pub type Audit {
     }
   }
 
+  // Links are only checked on pages that are within the budget of clicks.
+  claim every page in 0..@pages.size {
+    if @pages.value_at(page) { @clicks.clicks_to(page) < @budget.clicks }
+  }
+  claim every check in @to_check { is_queued(@pages, check) }
+  claim every _, held_up in @waiting {
+    every check in held_up { is_queued(@pages, check) }
+  }
+  claim every link in @to_report { is_queued(@pages, :link(link)) }
+
+spec fn is_queued(pages: Map<Text, Bool>, check: Check) -> Bool {
+  check is not :link(link) or (link.page < pages.size and pages.value_at(link.page))
+}
+
 // Whether the page at `from` has a link that leads to the page at `to`, after any redirects.
 spec fn can_click(answers: Map<Text, Answer>, from: Text, to: Text) -> Bool {
   answers.get(from) is some(:page(contents))
@@ -212,6 +226,11 @@ pub fn Audit.step(edit self) -> Step {
     @bears_out(finding) and @judges_fairly(finding) and @is_click_path(finding.path)
   }
 
+  claim if result is :found(finding) { finding.path.size <= @budget.clicks }
+  claim before Audit.check_link(audit, link) {
+    audit.clicks.clicks_to(link.page) < audit.budget.clicks
+  }
+
   if @to_check.pop_front() is some(check) {
     return match check {
       :home => @check_home()
@@ -224,6 +243,8 @@ pub fn Audit.step(edit self) -> Step {
 }
 
 fn Audit.check_home(edit self) -> Step {
+  require @pages.is_empty()
+
   found = trace.follow(@answers, Address { url: @home })
   match found.verdict {
     :unanswered => {
@@ -243,6 +264,8 @@ fn Audit.check_home(edit self) -> Step {
 }
 
 fn Audit.check_link(edit self, link: Link) -> Step {
+  proved require is_queued(@pages, :link(link))
+
   match @target_of(link) {
     :not_web => {}
     :malformed | :unsupported => @to_report.push_back(link)
@@ -269,7 +292,7 @@ fn Audit.refusal_of(self, url: Str) -> Cutoff? {
 
 // Holds a check until the URL is answered.
 fn Audit.wait_for(edit self, url: Str, check: Check) -> Step {
-  proved require not @answers.has(url) and @refusal_of(url) is none
+  proved require not @answers.has(url) and @refusal_of(url) is none and is_queued(@pages, check)
 
   if edit @waiting.get(url) is some(held_up) {
     held_up.push(check)
@@ -282,6 +305,8 @@ fn Audit.wait_for(edit self, url: Str, check: Check) -> Step {
 
 fn Audit.add_click(edit self, from: Size, url: Str) {
   proved require from < @pages.size and can_click(@answers, @pages.key_at(from), url)
+  proved require @pages.value_at(from)
+  claim from < @pages.size and @pages.value_at(from)
 
   if @pages.position(url) is some(known) {
     for closer in @clicks.add_link(from, known) { @queue_links(closer) }
@@ -301,6 +326,7 @@ fn Audit.queue_links(edit self, page: Size) {
 // Traces the link again, since a queue of whole findings could be far larger than their pages.
 fn Audit.finding_for(self, link: Link) -> Finding {
   claim @bears_out(result) and @judges_fairly(result) and @is_click_path(result.path)
+  claim result.path.size <= @clicks.clicks_to(link.page) + 1
 
   var trail = List<Text>()
   problem = match @target_of(link) {

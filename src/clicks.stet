@@ -47,6 +47,8 @@ pub fn ClickMap.clicks_to(self, page: Size) -> Size { @stops[page].clicks }
 pub fn ClickMap.add_page(edit self, from: Size) -> Size {
   require from < @stops.size
   claim result == old @stops.size and @stops.size == result + 1
+  claim @clicks_to(result) == (old self).clicks_to(from) + 1
+  claim every page in 0..result { @clicks_to(page) == (old self).clicks_to(page) }
   claim every a: Size, b: Size {
     @has_link(a, b) == ((old self).has_link(a, b) or (a == from and b == result))
   }
@@ -61,6 +63,11 @@ pub fn ClickMap.add_page(edit self, from: Size) -> Size {
 pub fn ClickMap.add_link(edit self, from: Size, to: Size) -> List<Size> {
   require from < @stops.size and to < @stops.size
   claim @stops.size == old @stops.size
+  claim every page in 0..@stops.size {
+    @clicks_to(page) == (old self).clicks_to(page)
+      or (@clicks_to(page) < (old self).clicks_to(page) and result.has(page))
+  }
+
   claim every a: Size, b: Size {
     @has_link(a, b) == ((old self).has_link(a, b) or (a == from and b == to))
   }
@@ -77,6 +84,11 @@ pub fn ClickMap.add_link(edit self, from: Size, to: Size) -> List<Size> {
       has_no_shortcut(@stops, each) or closer[next..].has(each)
     }
 
+    invariant every each in 0..@stops.size {
+      @stops[each].clicks == linked[each].clicks
+        or (@stops[each].clicks < linked[each].clicks and closer.has(each))
+    }
+
     page = closer[next]
     targets = copy @stops[page].links
     for at, target in targets {
@@ -84,6 +96,11 @@ pub fn ClickMap.add_link(edit self, from: Size, to: Size) -> List<Size> {
       invariant next < closer.size and every each in closer { each < @stops.size }
       invariant every each in 0..@stops.size {
         each == page or has_no_shortcut(@stops, each) or closer[next + 1..].has(each)
+      }
+
+      invariant every each in 0..@stops.size {
+        @stops[each].clicks == linked[each].clicks
+          or (@stops[each].clicks < linked[each].clicks and closer.has(each))
       }
 
       invariant every done in targets[..at] { @stops[done].clicks <= @stops[page].clicks + 1 }
