@@ -69,6 +69,7 @@ pub type Audit {
   to_report: Deque<Link> = Deque(),
   stopped_by: Cutoff? = none,
   ending: Ending = Ending { outcome: :complete },
+  reported_broken: ProofOnly<List<(Text, Text)>> = proof_only([]),  // each with its page and href
 }
   claim @answers.size + @waiting.size <= @budget.pages
   claim every url, _ in @waiting { not @answers.has(url) }
@@ -95,6 +96,16 @@ pub type Audit {
     every check in held_up { is_queued(@pages, check) }
   }
   claim every link in @to_report { is_queued(@pages, :link(link)) }
+
+  // No link is forgotten, and nor is the home page.
+  claim every url, _ in @pages { @answers.get(url) is some(:page(_)) }
+  claim every link: Link {
+    if is_queued(@pages, :link(link)) { @to_check.items().has(:link(link)) or @has_seen_to(link) }
+  }
+  claim if @pages.is_empty() and @ending.outcome is :complete {
+    @to_check.items().has(:home) or any _, held_up in @waiting { held_up.has(:home) }
+  }
+  claim every pub method except [step] { @reported_broken == old @reported_broken }
 
 // Unless `site_url` is given, the site is the folder of `home` and that of where it redirects to.
 pub fn Audit.new(home: Str, site_url: Text?, budget: Budget) -> Audit {
@@ -130,10 +141,24 @@ pub fn Audit.learn(edit self, url: Str, take answer: Answer) {
       trace.landing(@answers, start, 20) == end
     }
   } by {
-    trace.landing_stays(old @answers, @answers, start, 20)
+    trace.verdict_stays(old @answers, @answers, start, "", 20)
   }
 
-  for check in held_up { @to_check.push_back(check) }
+  prove every page: Text, index: Int {
+    if (old @answers).has(page)
+        and (fate_of(old @answers, page, index) is not :awaits(awaited)
+          or (awaited != url and not (old @answers).has(awaited))) {
+      fate_of(@answers, page, index) == fate_of(old @answers, page, index)
+    }
+  } by {
+    fate_stays(old @answers, @answers, page, index)
+  }
+
+  for at, check in held_up {
+    invariant @to_check.items() == (old @to_check).items() + held_up[..at]
+
+    @to_check.push_back(check)
+  }
 }
 
 // Gives up on the answers that haven't come. The audit then reports what it can, and ends.
@@ -182,19 +207,63 @@ pub fn Audit.step(edit self) -> Step {
     audit.clicks.clicks_to(link.page) < audit.budget.clicks
   }
 
-  if @to_check.pop_front() is some(check) {
-    return match check {
-      :home => @check_home()
-      :link(link) => @check_link(link)
+  // A complete audit has had a home page, and has covered every page that's linked from there.
+  claim if result is :ended(ending) and ending.outcome is :complete {
+    not @pages.is_empty() and every path: List<Text> {
+      if @is_site_path(path) { @has_covered(path[path.size - 1]) }
     }
   }
 
-  if @to_report.pop_front() is some(link) { return :found(@finding_for(link)) }
-  if @waiting.is_empty() { :ended(@final_ending()) } else { :waiting }
+  claim @reported_broken
+    == old @reported_broken
+      + if result is :found(finding) and answer.is_failing(finding.problem.reason) {
+        [(finding.page, finding.href)]
+      } else {
+        []
+      }
+
+  if @to_check.first() is some(check) {
+    step = match check {
+      :home => @check_home()
+      :link(link) => @check_link(link)
+    }
+
+    _ = @to_check.pop_front()
+    return step
+  }
+
+  if @to_report.first() is some(link) {
+    finding = @finding_for(link)
+    @reported_broken = proof_only(
+      @reported_broken
+        + if answer.is_failing(finding.problem.reason) {
+          [(finding.page, finding.href)]
+        } else {
+          []
+        }
+    )
+    _ = @to_report.pop_front()
+    return :found(finding)
+  }
+
+  if not @waiting.is_empty() { return :waiting }
+  ending = @final_ending()
+  prove every path: List<Text> {
+    if ending.outcome is :complete and @is_site_path(path) { @has_covered(path[path.size - 1]) }
+  } by {
+    path_is_mapped(self, path)
+    page_is_covered(self, path[path.size - 1])
+  }
+
+  :ended(ending)
 }
 
 fn Audit.check_home(edit self) -> Step {
   require @pages.is_empty()
+  claim (old @to_check).items().is_prefix_of(@to_check.items())
+  claim not @pages.is_empty()
+    or @ending.outcome is not :complete
+    or any _, held_up in @waiting { held_up.has(:home) }
 
   found = trace.follow(@answers, Address { url: @home })
   match found.verdict {
@@ -216,12 +285,21 @@ fn Audit.check_home(edit self) -> Step {
 
 fn Audit.check_link(edit self, link: Link) -> Step {
   proved require is_queued(@pages, :link(link))
+  claim (old @to_check).items().is_prefix_of(@to_check.items()) and @has_seen_to(link)
 
   match @target_of(link) {
     :not_web => {}
     :malformed | :unsupported => @to_report.push_back(link)
     :web(start) => {
       found = trace.follow(@answers, start)
+      spec fate = fate_of(@answers, @pages.key_at(link.page), link.index)
+      spec to = if @answers.get(found.url) is some(:page(_)) { some(found.url) } else { none }
+      prove match fate {
+        :awaits(url) => url == found.url and found.verdict is :unanswered
+        :broken(_, target) => target == to and found.verdict is :problem(_)
+        :other(target) => target == to
+      }
+
       if found.verdict is :unanswered {
         cutoff = @refusal_of(found.url) else return @wait_for(found.url, :link(link))
         @ending.outcome = cutoff.outcome
@@ -257,7 +335,10 @@ fn Audit.wait_for(edit self, url: Str, check: Check) -> Step {
 fn Audit.add_click(edit self, from: Size, url: Str) {
   proved require from < @pages.size and can_click(@answers, @pages.key_at(from), url)
   proved require @pages.value_at(from)
-  claim from < @pages.size and @pages.value_at(from)
+  claim from < @pages.size and @pages.value_at(from) and @has_mapped(from, url)
+  claim @pages.key_at(from) == (old @pages).key_at(from)
+  claim (old @to_check).items().is_prefix_of(@to_check.items())
+  claim identical(self, Audit { ..old self, pages: @pages, clicks: @clicks, to_check: @to_check })
 
   if @pages.position(url) is some(known) {
     for closer in @clicks.add_link(from, known) { @queue_links(closer) }
@@ -269,14 +350,53 @@ fn Audit.add_click(edit self, from: Size, url: Str) {
 
 // Queues a page's links, the first time that it's near enough to home.
 fn Audit.queue_links(edit self, page: Size) {
+  claim (old @to_check).items().is_prefix_of(@to_check.items())
+  claim identical(self, Audit { ..old self, pages: @pages, to_check: @to_check })
+  claim @pages.size == old @pages.size
+  claim every url: Text { @pages.position(url) == (old @pages).position(url) }
+  claim every other in 0..@pages.size {
+    @pages.key_at(other) == (old @pages).key_at(other)
+      and @pages.value_at(other)
+        == ((old @pages).value_at(other)
+          or (other == page and @clicks.clicks_to(page) < @budget.clicks))
+  }
+
   if @pages.value_at(page) or @clicks.clicks_to(page) >= @budget.clicks { return }
+  link_count = @contents(page).hrefs.size
   @pages.value_at(page) = true
-  for index in 0..@contents(page).hrefs.size { @to_check.push_back(:link(Link { page, index })) }
+  for index in 0..link_count {
+    invariant (old @to_check).items().is_prefix_of(@to_check.items())
+    invariant every done in 0..index { @to_check.items().has(:link(Link { page, index: done })) }
+
+    @to_check.push_back(:link(Link { page, index }))
+  }
+
+  prove every other in 0..@pages.size { @pages.key_at(other) == (old @pages).key_at(other) }
+  prove every url: Text { @pages.position(url) == (old @pages).position(url) }
+  prove every link: Link {
+    if link.page == page and link.index >= link_count {
+      fate_of(@answers, @pages.key_at(page), link.index) == :other(none)
+    }
+  }
+
+  prove every link: Link {
+    if link.page == page and link.index < link_count { @to_check.items().has(:link(link)) }
+  }
+
+  prove every check in (old @to_check).items() { @to_check.items().has(check) }
+  prove every link: Link {
+    if link.page < @pages.size and (old self).has_seen_to(link) { @has_seen_to(link) }
+  }
 }
 
 // Traces the link again, since a queue of whole findings could be far larger than their pages.
 fn Audit.finding_for(self, link: Link) -> Finding {
   claim @bears_out(result) and @judges_fairly(result) and @is_click_path(result.path)
+  claim result.page == @pages.key_at(link.page)
+  claim if fate_of(@answers, result.page, link.index) is :broken(href, _) {
+    result.href == href and answer.is_failing(result.problem.reason)
+  }
+
   claim result.path.size <= @clicks.clicks_to(link.page) + 1
 
   var trail = List<Text>()
@@ -305,6 +425,10 @@ fn Audit.finding_for(self, link: Link) -> Finding {
 }
 
 fn Audit.final_ending(self) -> Ending {
+  claim if result.outcome is :complete {
+    @ending.outcome is :complete and every page in 0..@pages.size { @has_queued_links_of(page) }
+  }
+
   if @ending.outcome is not :complete { return @ending }
   for page in 0..@pages.size {
     is_cut_off = not @pages.value_at(page) and not @contents(page).hrefs.is_empty()

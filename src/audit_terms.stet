@@ -8,11 +8,7 @@ spec fn is_queued(pages: Map<Text, Bool>, check: Check) -> Bool {
 // Whether the page at `from` has a link that leads to the page at `to`, after any redirects.
 spec fn can_click(answers: Map<Text, Answer>, from: Text, to: Text) -> Bool {
   answers.get(from) is some(:page(contents))
-    and answers.get(to) is some(:page(_))
-    and any href in contents.hrefs {
-      address.resolve(contents.base, href) is :web(start)
-        and trace.landing(answers, start.url, 20) == to
-    }
+    and any index in 0..contents.hrefs.size { fate_of(answers, from, index).leads_to(to) }
 }
 
 // Whether a visitor who goes to the home address can click through these pages.
@@ -49,5 +45,151 @@ spec fn Audit.judges_fairly(self, finding: Finding) -> Bool {
     :web(start) => finding.trail.last() is some(end)
       and trace.is_trail(@answers, start.url, finding.trail[..finding.trail.size - 1], end)
       and is_broken == trace.lets_down(@answers, start.url, start.section else "", 20)
+  }
+}
+
+// What the answers so far say of a link. `to` is the HTML page that it leads to, if any.
+spec type Fate = awaits(Text) | broken(href: Text, to: Text?) | other(to: Text?)
+
+spec fn Fate.leads_to(self, page: Text) -> Bool {
+  self is :broken(_, to) | :other(to) and to == page
+}
+
+// The fate of the link at this position on this page.
+spec fn fate_of(answers: Map<Text, Answer>, page: Text, index: Int) -> Fate {
+  opaque
+
+  claim if result is :awaits(url) { not answers.has(url) }
+
+  some(:page(contents)) = answers.get(page) else return :other(none)
+  href = contents.hrefs.get(index) else return :other(none)
+  match address.resolve(contents.base, href) {
+    :not_web | :unsupported => :other(none)
+    :malformed => :broken(href, none)
+    :web(start) => {
+      end = trace.landing(answers, start.url, 20)
+      if end is some(url) and not answers.has(url) { return :awaits(url) }
+      to = if end is some(url) and answers.get(url) is some(:page(_)) { end } else { none }
+      if trace.lets_down(answers, start.url, start.section else "", 20) {
+        :broken(href, to)
+      } else {
+        :other(to)
+      }
+    }
+  }
+}
+
+proof fn fate_stays(earlier: Map<Text, Answer>, later: Map<Text, Answer>, page: Text, index: Int) {
+  require trace.extends(later, earlier)
+  claim if earlier.has(page)
+      and (fate_of(earlier, page, index) is not :awaits(url) or not later.has(url)) {
+    fate_of(later, page, index) == fate_of(earlier, page, index)
+  }
+
+  if earlier.get(page) is some(:page(contents))
+      and contents.hrefs.get(index) is some(href)
+      and address.resolve(contents.base, href) is :web(start) {
+    trace.verdict_stays(earlier, later, start.url, start.section else "", 20)
+  }
+}
+
+// Whether the audit has done all that it can for this link, until more answers come.
+spec fn Audit.has_seen_to(self, link: Link) -> Bool {
+  page = @pages.key_at(link.page)
+  match fate_of(@answers, page, link.index) {
+    :awaits(url) => if @waiting.get(url) is some(held_up) {
+      held_up.has(:link(link))
+    } else {
+      (@stopped_by is not none or @answers.size + @waiting.size >= @budget.pages)
+        and @ending.outcome is not :complete
+    }
+    :broken(href, to) => (@to_report.items().has(link) or @reported_broken.has((page, href)))
+      and @has_mapped(link.page, to)
+    :other(to) => @has_mapped(link.page, to)
+  }
+}
+
+// Whether the click map has this link, if it's to a page of the site.
+spec fn Audit.has_mapped(self, from: Int, to: Text?) -> Bool {
+  to is not some(url)
+    or not is_on_site(@site, url)
+    or (@pages.position(url) is some(number) and @clicks.has_link(from, number))
+}
+
+spec fn is_on_site(site: Site, url: Text) -> Bool {
+  opaque
+
+  url.size <= Size.max_items() and site.has(url)
+}
+
+// Whether the page's links have been queued, if it has any.
+spec fn Audit.has_queued_links_of(self, page: Int) -> Bool {
+  @pages.value_at(page)
+    or (@answers.get(@pages.key_at(page)) is some(:page(contents)) and contents.hrefs.is_empty())
+}
+
+// Whether this is a click path that stays inside the site.
+spec fn Audit.is_site_path(self, path: [Text]) -> Bool {
+  @is_click_path(path) and every at in 1..path.size { is_on_site(@site, path[at]) }
+}
+
+// Whether each of the page's links has been followed to its end, and the broken ones reported.
+spec fn Audit.has_covered(self, page: Text) -> Bool {
+  @answers.get(page) is some(:page(contents)) and every index in 0..contents.hrefs.size {
+    match fate_of(@answers, page, index) {
+      :awaits(_) => false
+      :broken(href, _) => @reported_broken.has((page, href))
+      :other(_) => true
+    }
+  }
+}
+
+// With nothing left to check, the map has each path through the pages whose links were queued.
+proof fn path_is_mapped(audit: Audit, path: [Text]) {
+  require audit.to_check.is_empty() and not audit.pages.is_empty() and audit.is_site_path(path)
+  require every page in 0..audit.pages.size {
+    if audit.clicks.clicks_to(page) < path.size - 1 { audit.has_queued_links_of(page) }
+  }
+
+  claim audit.pages.position(path[path.size - 1]) is some(page)
+    and audit.clicks.clicks_to(page) < path.size
+
+  if path.size > 1 {
+    path_is_mapped(audit, path[..path.size - 1])
+    from = path[path.size - 2]
+    to = path[path.size - 1]
+    if audit.pages.position(from) is some(page)
+        and audit.answers.get(from) is some(:page(contents)) {
+      prove audit.pages.key_at(page) == from and audit.pages.value_at(page)
+      prove every index in 0..contents.hrefs.size {
+        if fate_of(audit.answers, from, index).leads_to(to) { audit.has_mapped(page, to) }
+      } by {
+        prove audit.has_seen_to(Link { page, index })
+      }
+
+      prove audit.has_mapped(page, to)
+      prove audit.pages.position(to) is some(next) and audit.clicks.has_link(page, next)
+    }
+  }
+}
+
+// Once an audit has nothing left to do, it has covered each page that it has read.
+proof fn page_is_covered(audit: Audit, url: Text) {
+  require audit.to_check.is_empty() and audit.to_report.is_empty() and audit.waiting.is_empty()
+  require audit.ending.outcome is :complete
+  require audit.pages.position(url) is some(page) and audit.has_queued_links_of(page)
+  claim audit.has_covered(url)
+
+  if audit.pages.position(url) is some(page) and audit.answers.get(url) is some(:page(contents)) {
+    prove audit.pages.key_at(page) == url
+    prove every index in 0..contents.hrefs.size {
+      match fate_of(audit.answers, url, index) {
+        :awaits(_) => false
+        :broken(href, _) => audit.reported_broken.has((url, href))
+        :other(_) => true
+      }
+    } by {
+      prove audit.has_seen_to(Link { page, index })
+    }
   }
 }

@@ -40,25 +40,6 @@ pub spec fn extends(later: Map<Text, Answer>, earlier: Map<Text, Answer>) -> Boo
   every url, _ in earlier { identical(later.get(url), earlier.get(url)) }
 }
 
-// More answers can only move a landing that had no answer.
-pub proof fn landing_stays(
-  earlier: Map<Text, Answer>,
-  later: Map<Text, Answer>,
-  url: Text,
-  hops: Int,
-) {
-  require extends(later, earlier)
-  claim if landing(earlier, url, hops) is not some(end) or earlier.has(end) or not later.has(end) {
-    landing(later, url, hops) == landing(earlier, url, hops)
-  }
-
-  decreases hops
-
-  if hops > 0 and earlier.get(url) is some(:redirect(next)) {
-    landing_stays(earlier, later, next.url, hops - 1)
-  }
-}
-
 // Whether the answers show that a visitor who goes to this URL and section is let down: by an
 // error, by a page without the section, or by more redirects than `hops`.
 pub spec fn lets_down(answers: Map<Text, Answer>, url: Text, section: Text, hops: Int) -> Bool {
@@ -72,6 +53,27 @@ pub spec fn lets_down(answers: Map<Text, Answer>, url: Text, section: Text, hops
     some(:problem(problem)) => is_failing(problem.reason)
     some(:redirect(next)) =>
       hops <= 0 or lets_down(answers, next.url, next.section else section, hops - 1)
+  }
+}
+
+// More answers change nothing for a link, unless one is for where it had got to.
+pub proof fn verdict_stays(
+  earlier: Map<Text, Answer>,
+  later: Map<Text, Answer>,
+  url: Text,
+  section: Text,
+  hops: Int,
+) {
+  require extends(later, earlier)
+  claim if landing(earlier, url, hops) is not some(end) or earlier.has(end) or not later.has(end) {
+    landing(later, url, hops) == landing(earlier, url, hops)
+      and lets_down(later, url, section, hops) == lets_down(earlier, url, section, hops)
+  }
+
+  decreases hops
+
+  if hops > 0 and earlier.get(url) is some(:redirect(next)) {
+    verdict_stays(earlier, later, next.url, next.section else section, hops - 1)
   }
 }
 
@@ -93,9 +95,8 @@ pub fn follow(answers: Map<Text, Answer>, start: Address) -> Trace {
       and (result.via.has(result.url) or result.via.size == 20)
   }
 
-  claim if answers.get(result.url) is not some(:redirect(_)) {
-    landing(answers, start.url, 20) == result.url
-  }
+  claim landing(answers, start.url, 20)
+    == if answers.get(result.url) is some(:redirect(_)) { none } else { some(result.url) }
 
   // A link is called broken if it lets a visitor down, and only then.
   claim (result.verdict is :problem(problem) and is_failing(problem.reason))
@@ -144,7 +145,7 @@ proof fn a_loop_lets_down(
   hops: Int,
 ) {
   require is_trail(answers, start, via, end) and via.has(end) and via.has(url)
-  claim lets_down(answers, url, section, hops)
+  claim lets_down(answers, url, section, hops) and landing(answers, url, hops) is none
   decreases hops
 
   if hops > 0 and answers.get(url) is some(:redirect(next)) {
