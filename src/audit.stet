@@ -97,6 +97,12 @@ pub type Audit {
   }
   claim every link in @to_report { is_queued(@pages, :link(link)) }
 
+  // Every page within that budget has had its links queued. That starts out true, and only the
+  // private methods see it otherwise.
+  claim every pub method {
+    if (old self).has_queued_near_pages() { @has_queued_near_pages() }
+  }
+
   // No link is forgotten, and nor is the home page.
   claim every url, _ in @pages { @answers.get(url) is some(:page(_)) }
   claim every link: Link {
@@ -110,6 +116,7 @@ pub type Audit {
 // Unless `site_url` is given, the site is the folder of `home` and that of where it redirects to.
 pub fn Audit.new(home: Str, site_url: Text?, budget: Budget) -> Audit {
   claim result.home == home and result.budget == budget and result.pages_needed() == 0
+  claim result.has_queued_near_pages() and result.reported_broken.is_empty()
 
   site = Site(site_url else home)
   Audit { home, site, is_site_given: site_url is not none, budget, to_check: Deque.of([:home]) }
@@ -202,6 +209,10 @@ pub fn Audit.step(edit self) -> Step {
     @bears_out(finding) and @judges_fairly(finding) and @is_click_path(finding.path)
   }
 
+  claim if result is :found(finding) and (old self).has_queued_near_pages() {
+    @is_shortest(finding.path.size, finding.page)
+  }
+
   claim if result is :found(finding) { finding.path.size <= @budget.clicks }
   claim before Audit.check_link(audit, link) {
     audit.clicks.clicks_to(link.page) < audit.budget.clicks
@@ -243,6 +254,17 @@ pub fn Audit.step(edit self) -> Step {
         }
     )
     _ = @to_report.pop_front()
+    prove every other: List<Text> {
+      if @has_queued_near_pages()
+          and @is_site_path(other)
+          and other[other.size - 1] == finding.page
+          and other.size <= @budget.clicks {
+        finding.path.size <= other.size
+      }
+    } by {
+      path_is_mapped(self, other)
+    }
+
     return :found(finding)
   }
 
@@ -260,6 +282,7 @@ pub fn Audit.step(edit self) -> Step {
 
 fn Audit.check_home(edit self) -> Step {
   require @pages.is_empty()
+  claim @has_queued_near_pages()
   claim (old @to_check).items().is_prefix_of(@to_check.items())
   claim not @pages.is_empty()
     or @ending.outcome is not :complete
@@ -285,6 +308,7 @@ fn Audit.check_home(edit self) -> Step {
 
 fn Audit.check_link(edit self, link: Link) -> Step {
   proved require is_queued(@pages, :link(link))
+  claim if (old self).has_queued_near_pages() { @has_queued_near_pages() }
   claim (old @to_check).items().is_prefix_of(@to_check.items()) and @has_seen_to(link)
 
   match @target_of(link) {
@@ -335,13 +359,23 @@ fn Audit.wait_for(edit self, url: Str, check: Check) -> Step {
 fn Audit.add_click(edit self, from: Size, url: Str) {
   proved require from < @pages.size and can_click(@answers, @pages.key_at(from), url)
   proved require @pages.value_at(from)
+  claim if (old self).has_queued_near_pages() { @has_queued_near_pages() }
   claim from < @pages.size and @pages.value_at(from) and @has_mapped(from, url)
   claim @pages.key_at(from) == (old @pages).key_at(from)
   claim (old @to_check).items().is_prefix_of(@to_check.items())
   claim identical(self, Audit { ..old self, pages: @pages, clicks: @clicks, to_check: @to_check })
 
   if @pages.position(url) is some(known) {
-    for closer in @clicks.add_link(from, known) { @queue_links(closer) }
+    closer = @clicks.add_link(from, known)
+    for at, page in closer {
+      invariant every each in 0..@pages.size {
+        if (old self).has_queued_near_pages() and @clicks.clicks_to(each) < @budget.clicks {
+          @pages.value_at(each) or closer[at..].has(each)
+        }
+      }
+
+      @queue_links(page)
+    }
   } else if @site.has(url) {
     @pages[url] = false
     @queue_links(@clicks.add_page(from))

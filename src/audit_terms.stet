@@ -133,6 +133,19 @@ spec fn Audit.is_site_path(self, path: [Text]) -> Bool {
   @is_click_path(path) and every at in 1..path.size { is_on_site(@site, path[at]) }
 }
 
+// Whether no way of clicking to the page, by the answers so far, has fewer pages than this.
+spec fn Audit.is_shortest(self, size: Int, page: Text) -> Bool {
+  every other: List<Text> {
+    if @is_site_path(other) and other[other.size - 1] == page { size <= other.size }
+  }
+}
+
+spec fn Audit.has_queued_near_pages(self) -> Bool {
+  every page in 0..@pages.size {
+    if @clicks.clicks_to(page) < @budget.clicks { @pages.value_at(page) }
+  }
+}
+
 // Whether each of the page's links has been followed to its end, and the broken ones reported.
 spec fn Audit.has_covered(self, page: Text) -> Bool {
   @answers.get(page) is some(:page(contents)) and every index in 0..contents.hrefs.size {
