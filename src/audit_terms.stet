@@ -173,15 +173,11 @@ proof fn path_is_mapped(audit: Audit, path: [Text]) {
     to = path[path.size - 1]
     if audit.pages.position(from) is some(page)
         and audit.answers.get(from) is some(:page(contents)) {
-      prove audit.pages.key_at(page) == from and audit.pages.value_at(page)
       prove every index in 0..contents.hrefs.size {
         if fate_of(audit.answers, from, index).leads_to(to) { audit.has_mapped(page, to) }
       } by {
         prove audit.has_seen_to(Link { page, index })
       }
-
-      prove audit.has_mapped(page, to)
-      prove audit.pages.position(to) is some(next) and audit.clicks.has_link(page, next)
     }
   }
 }
@@ -194,7 +190,6 @@ proof fn page_is_covered(audit: Audit, url: Text) {
   claim audit.has_covered(url)
 
   if audit.pages.position(url) is some(page) and audit.answers.get(url) is some(:page(contents)) {
-    prove audit.pages.key_at(page) == url
     prove every index in 0..contents.hrefs.size {
       match fate_of(audit.answers, url, index) {
         :awaits(_) => false

@@ -93,14 +93,8 @@ pub fn ClickMap.add_link(edit self, from: Size, to: Size) -> List<Size> {
     targets = copy @stops[page].links
     for at, target in targets {
       invariant has_paths(@stops) and has_same_links(@stops, linked)
-      invariant next < closer.size and every each in closer { each < @stops.size }
       invariant every each in 0..@stops.size {
         each == page or has_no_shortcut(@stops, each) or closer[next + 1..].has(each)
-      }
-
-      invariant every each in 0..@stops.size {
-        @stops[each].clicks == linked[each].clicks
-          or (@stops[each].clicks < linked[each].clicks and closer.has(each))
       }
 
       invariant every done in targets[..at] { @stops[done].clicks <= @stops[page].clicks + 1 }

@@ -347,7 +347,6 @@ pub fn Exchange.take_requests(edit self, edit tx: Tx, caller: CallerId) -> List<
 
   var taken = List<Text>()
   for _ in 0..batch_size {
-    invariant @keeps_needs_of(old self)
     invariant every url: Text { identical(@answer_for(url), (old self).answer_for(url)) }
     invariant taken.all_distinct(url => url)
     invariant every url in taken {
