@@ -1,6 +1,6 @@
 // One audit's crawl. It never waits: its owner calls `step` for what to do next, and gives it the
 // answers that it needs, in any order.
-part audit_terms
+part audit_terms, audit_lemmas
 
 import json { Json }
 import ./address { Address }
@@ -143,23 +143,7 @@ pub fn Audit.learn(edit self, url: Str, take answer: Answer) {
   held_up = @waiting.swap_remove(url) else return
   if answer is :problem(Problem { reason: :out_of_memory, .. }) { @ending.outcome = :out_of_memory }
   @answers[url] = answer
-  prove every start: Text {
-    if trace.landing(old @answers, start, 20) is some(end) and (old @answers).has(end) {
-      trace.landing(@answers, start, 20) == end
-    }
-  } by {
-    trace.verdict_stays(old @answers, @answers, start, "", 20)
-  }
-
-  prove every page: Text, index: Int {
-    if (old @answers).has(page)
-        and (fate_of(old @answers, page, index) is not :awaits(awaited)
-          or (awaited != url and not (old @answers).has(awaited))) {
-      fate_of(@answers, page, index) == fate_of(old @answers, page, index)
-    }
-  } by {
-    fate_stays(old @answers, @answers, page, index)
-  }
+  proof other_fates_stay(old @answers, @answers, @home, url)
 
   for at, check in held_up {
     invariant @to_check.items() == (old @to_check).items() + held_up[..at]
@@ -205,6 +189,8 @@ pub fn Audit.step(edit self) -> Step {
   }
 
   claim @stopped_by == old @stopped_by and identical(@answers, old @answers)
+
+  // A finding is true of its page, and its path is real, shortest and within the budget.
   claim if result is :found(finding) {
     @bears_out(finding) and @judges_fairly(finding) and @is_click_path(finding.path)
   }
@@ -214,25 +200,17 @@ pub fn Audit.step(edit self) -> Step {
   }
 
   claim if result is :found(finding) { finding.path.size <= @budget.clicks }
+
   claim before Audit.check_link(audit, link) {
     audit.clicks.clicks_to(link.page) < audit.budget.clicks
   }
 
-  // A complete audit has had a home page, and has covered every page that's linked from there.
-  claim if result is :ended(ending) and ending.outcome is :complete {
-    not @pages.is_empty() and every path: List<Text> {
-      if @is_site_path(path) { @has_covered(path[path.size - 1]) }
-    }
-  }
+  claim if result is :ended(ending) and ending.outcome is :complete { @has_covered_site() }
 
   claim @reported_broken
-    == old @reported_broken
-      + if result is :found(finding) and answer.is_failing(finding.problem.reason) {
-        [(finding.page, finding.href)]
-      } else {
-        []
-      }
+    == old @reported_broken + if result is :found(finding) { if_broken(finding) } else { [] }
 
+  // A check or a report leaves its queue last, so that the type's claims hold while it's worked on.
   if @to_check.first() is some(check) {
     step = match check {
       :home => @check_home()
@@ -245,36 +223,16 @@ pub fn Audit.step(edit self) -> Step {
 
   if @to_report.first() is some(link) {
     finding = @finding_for(link)
-    @reported_broken = proof_only(
-      @reported_broken
-        + if answer.is_failing(finding.problem.reason) {
-          [(finding.page, finding.href)]
-        } else {
-          []
-        }
-    )
+    @reported_broken = proof_only(@reported_broken + if_broken(finding))
     _ = @to_report.pop_front()
-    prove every other: List<Text> {
-      if @has_queued_near_pages()
-          and @is_site_path(other)
-          and other[other.size - 1] == finding.page
-          and other.size <= @budget.clicks {
-        finding.path.size <= other.size
-      }
-    } by {
-      path_is_mapped(self, other)
-    }
-
+    proof no_path_is_shorter(self, link.page)
     return :found(finding)
   }
 
   if not @waiting.is_empty() { return :waiting }
   ending = @final_ending()
-  prove every path: List<Text> {
-    if ending.outcome is :complete and @is_site_path(path) { @has_covered(path[path.size - 1]) }
-  } by {
-    path_is_mapped(self, path)
-    page_is_covered(self, path[path.size - 1])
+  if ending.outcome is :complete {
+    proof site_is_covered(self)
   }
 
   :ended(ending)
@@ -405,8 +363,7 @@ fn Audit.queue_links(edit self, page: Size) {
     @to_check.push_back(:link(Link { page, index }))
   }
 
-  prove every other in 0..@pages.size { @pages.key_at(other) == (old @pages).key_at(other) }
-  prove every url: Text { @pages.position(url) == (old @pages).position(url) }
+  // The page's links are all in the queue, and nothing has changed for any other link.
   prove every link: Link {
     if link.page == page and link.index >= link_count {
       fate_of(@answers, @pages.key_at(page), link.index) == :other(none)

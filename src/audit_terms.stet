@@ -79,20 +79,6 @@ spec fn fate_of(answers: Map<Text, Answer>, page: Text, index: Int) -> Fate {
   }
 }
 
-proof fn fate_stays(earlier: Map<Text, Answer>, later: Map<Text, Answer>, page: Text, index: Int) {
-  require trace.extends(later, earlier)
-  claim if earlier.has(page)
-      and (fate_of(earlier, page, index) is not :awaits(url) or not later.has(url)) {
-    fate_of(later, page, index) == fate_of(earlier, page, index)
-  }
-
-  if earlier.get(page) is some(:page(contents))
-      and contents.hrefs.get(index) is some(href)
-      and address.resolve(contents.base, href) is :web(start) {
-    trace.verdict_stays(earlier, later, start.url, start.section else "", 20)
-  }
-}
-
 // Whether the audit has done all that it can for this link, until more answers come.
 spec fn Audit.has_seen_to(self, link: Link) -> Bool {
   page = @pages.key_at(link.page)
@@ -157,47 +143,14 @@ spec fn Audit.has_covered(self, page: Text) -> Bool {
   }
 }
 
-// With nothing left to check, the map has each path through the pages whose links were queued.
-proof fn path_is_mapped(audit: Audit, path: [Text]) {
-  require audit.to_check.is_empty() and not audit.pages.is_empty() and audit.is_site_path(path)
-  require every page in 0..audit.pages.size {
-    if audit.clicks.clicks_to(page) < path.size - 1 { audit.has_queued_links_of(page) }
-  }
-
-  claim audit.pages.position(path[path.size - 1]) is some(page)
-    and audit.clicks.clicks_to(page) < path.size
-
-  if path.size > 1 {
-    path_is_mapped(audit, path[..path.size - 1])
-    from = path[path.size - 2]
-    to = path[path.size - 1]
-    if audit.pages.position(from) is some(page)
-        and audit.answers.get(from) is some(:page(contents)) {
-      prove every index in 0..contents.hrefs.size {
-        if fate_of(audit.answers, from, index).leads_to(to) { audit.has_mapped(page, to) }
-      } by {
-        prove audit.has_seen_to(Link { page, index })
-      }
-    }
+// Whether the audit has had a home page, and has covered every page that's linked from there.
+spec fn Audit.has_covered_site(self) -> Bool {
+  not @pages.is_empty() and every path: List<Text> {
+    if @is_site_path(path) { @has_covered(path[path.size - 1]) }
   }
 }
 
-// Once an audit has nothing left to do, it has covered each page that it has read.
-proof fn page_is_covered(audit: Audit, url: Text) {
-  require audit.to_check.is_empty() and audit.to_report.is_empty() and audit.waiting.is_empty()
-  require audit.ending.outcome is :complete
-  require audit.pages.position(url) is some(page) and audit.has_queued_links_of(page)
-  claim audit.has_covered(url)
-
-  if audit.pages.position(url) is some(page) and audit.answers.get(url) is some(:page(contents)) {
-    prove every index in 0..contents.hrefs.size {
-      match fate_of(audit.answers, url, index) {
-        :awaits(_) => false
-        :broken(href, _) => audit.reported_broken.has((url, href))
-        :other(_) => true
-      }
-    } by {
-      prove audit.has_seen_to(Link { page, index })
-    }
-  }
+// What a finding adds to `Audit.reported_broken`.
+spec fn if_broken(finding: Finding) -> [(Text, Text)] {
+  if answer.is_failing(finding.problem.reason) { [(finding.page, finding.href)] } else { [] }
 }

@@ -63,7 +63,7 @@ pub type Exchange {
 
   // A page is requested once. `take_requests` only gives out a URL that isn't outstanding or
   // answered, and these say how it can come to be neither again. An answer lasts while any audit
-  // needs it, and a request until it's answered, unless its caller leaves or no audit needs it.
+  // needs it, and a request until it's settled or its caller leaves.
   claim every pub method { @keeps_answers_of(old self) }
   claim every pub method except [settle, remove_caller] { @keeps_requests_of(old self) }
   claim every pub method except [remove_audit] { @keeps_needs_of(old self) }
