@@ -3,6 +3,7 @@
 ## Open questions
 - **Who may call?** The spec has one web office and no sign-in, so every connection is trusted alike, and a page that one caller fetched is used in the others' audits. If the callers don't trust each other, each needs a server of its own.
 - **How old may a shared answer be?** The spec says that running audits request a page once, so an audit uses any answer that another one used while both were running. Audits that keep overlapping can therefore pass an old answer along, even a timeout. One that starts after all of an answer's users have ended asks again.
+- **How much of a browser should an audit play?** The protocol carries no cookies, scripts or character set. So a redirect loop that a cookie would end, and a section that a script adds, are called broken. A query's accented letters are sent as UTF-8, where a browser would use an older page's own encoding. A redirect with no Location is broken, though a browser shows its body.
 
 ## Rules that must always hold
 1. A page that several running audits need is requested once.
@@ -12,6 +13,7 @@
 5. Every broken link names a page that really contains it.
 6. The click path to a broken link starts at the home page, can really be clicked, and is the shortest that the audit knows.
 7. An audit that says it's complete has reported each broken link on the pages that it could read, once for each page.
+8. A link is never called broken if a browser that got the same answers could follow it, but for the last open question above.
 
 ## Other rules
 - A link is the `href` of an `<a>` or an `<area>`, outside any `<template>`. Images, scripts, frames and `<meta>` refreshes aren't checked, and links such as mailto: are passed over without a report.

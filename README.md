@@ -77,17 +77,41 @@ Each message is a JSON object on one line of UTF-8, and `type` says which it is.
 | `out_of_pages`, `out_of_time`, `out_of_memory` | The audit couldn't get that far |
 
 ## What's proved
-- An audit never needs more URLs than its budget of pages, never needs one twice, and needs none once it has been stopped. The budgets of clicks and time are only tested.
-- Following a link's redirects always ends, after 20 at most, and each one followed is a redirect that the audit was given.
+These hold of every call that returns. None of them says that a page is ever requested, or that an audit ever ends, so that's only tested.
+
+**Requests**
+- While any audit needs a page, it's never requested when a request for it is outstanding on any connection, or once it has been answered. Only a caller that leaves without answering can cause a second request. Reusing the answers of audits that have ended is only tested.
+- The requests that are outstanding for one host, over all callers, never exceed its limit. Reading the host's name from a URL, and the limit for each caller, are only tested.
+- The `fetch` messages that a caller is sent are just those requests, each once, and an answer is filed under the URL of its request. That it then reaches each audit that needs it is only tested.
+
+**Budgets**
+- An audit never needs more URLs than its budget of pages, never needs one twice, and needs none once it has been stopped.
+- It only checks links on pages that are within its budget of clicks. Stopping it when its time is up is only tested.
+- Following a link's redirects always ends, after 20 at most.
+
+**Reports,** by the answers that the audit was given
+- A report's `href` is among the links that were found on its `page`. Its `trail` starts at the address that the href names there, and each step is a redirect.
+- It says `broken` just if that address is invalid, or ends in a clear error, an unreachable host, a bad redirect, a missing section, a loop or a 21st redirect.
 - A caller's `timeout`, a 408 and a 504 count as timeouts, and a link whose trail ends in one is reported as unchecked. That an unanswered request expires is only tested.
-- A report's `href` is among the links that were found on its `page`, and its path ends there. Finding the links in HTML, and resolving them, are only tested.
-- Each path from the map of clicks starts at home and follows links in that map, and no path in it is shorter. That the audit puts the right links in the map is only tested.
-- A host's line lets a request out only while fewer than its limit are outstanding. That every request goes through its host's line is only tested.
+- Its `path` starts where home leads and ends at `page`, and each page in it has a link that leads to the next. No path through the site's known pages is shorter.
+- An audit only ends as `complete` once it has followed every link on the site's pages that can be reached from home, and has found each broken one. That each is sent to the caller, and just once, is only tested.
+
+The proofs about reports take four jobs as given, which are only tested: finding a page's links and sections in its HTML, resolving an href, matching a fragment to a section, and deciding which URLs are in the site.
+
+## What's checked at run time
+The proofs rely on these checks, each of which would close one connection if a bug broke it.
+- Only a request that's outstanding on a connection is settled there.
+- The first URL in a library's queue is in that queue.
+- An audit takes up its home page once, and a link that it's about to report hasn't turned out to work.
 
 ## What's only tested
-Everything else, including that a shared page is requested once, and that a complete audit has reported every broken link. Several callers audit random webs in random orders, cancel and disconnect, and are compared with a plain model. The protocol, timeouts and shutdown are tested on a simulated network, and test/run.stet runs the built server with 40 departments, the largest budget, the longest line and too little memory.
+Everything else.
+- Several callers audit random webs in random orders. Audits start at any time, run out of time, and are canceled or disconnected. Requests expire, homes redirect and pages change. Each request, report and outcome is compared with a plain model.
+- test/browser.sh has the built server audit about 100,000 generated links and fragments, and compares them with Node's URL parser, which follows the browsers' standard. It's skipped on a machine without `nodejs`.
+- The protocol, timeouts and shutdown are tested on a simulated network.
+- test/run.stet runs the built server with 40 departments, the largest budget, the longest line and too little memory.
 
 ## The code
-- **address**, **page**, **answer** and **trace** judge one link, and **site**, **clicks** and **audit** crawl one site. None of them waits or does any input or output.
-- **exchange** is the state that connections share, with **host** for each host's line, and **upkeep** to clear it up.
+- **address**, **authority**, **page**, **answer** and **trace** judge one link, and **site**, **clicks** and **audit** crawl one site. None of them waits or does any input or output. **audit_terms** and **audit_lemmas** are for the audit's proofs.
+- **exchange** is the state that connections share, with **hosts** and **host** for the hosts' lines, **inboxes** for what each caller is to collect, and **upkeep** to clear it up. **lines** wraps a library's queue for the proofs.
 - **session** runs one caller's audits, **protocol** has the messages, and **connection** reads and writes them.
