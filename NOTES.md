@@ -13,7 +13,7 @@
 5. Every broken link names a page that really contains it.
 6. The click path to a broken link starts at the home page, can really be clicked, and is the shortest that the audit knows.
 7. An audit that says it's complete has reported each broken link on the pages that it could read, once for each page.
-8. A link is never called broken if a browser that got the same answers could follow it, but for the last open question above.
+8. A link that a browser can follow is never called broken, apart from the cases in the question about browsers above.
 
 ## Other rules
 - A link is the `href` of an `<a>` or an `<area>`, outside any `<template>`. Images, scripts, frames and `<meta>` refreshes aren't checked, and links such as mailto: are passed over without a report.

@@ -80,7 +80,7 @@ Each message is a JSON object on one line of UTF-8, and `type` says which it is.
 These hold of every call that returns. None of them says that a page is ever requested, or that an audit ever ends, so that's only tested.
 
 **Requests**
-- While any audit needs a page, it's never requested when a request for it is outstanding on any connection, or once it has been answered. Only a caller that leaves without answering can cause a second request. Reusing the answers of audits that have ended is only tested.
+- While any audit needs a page, it's never requested when a request for it is outstanding on any connection, or once it has been answered. Only a caller that leaves without answering can cause a second request. That a connection tells the shared state what its audits need and when they end is only tested, and so is reusing the answers of audits that have ended.
 - The requests that are outstanding for one host, over all callers, never exceed its limit. Reading the host's name from a URL, and the limit for each caller, are only tested.
 - The `fetch` messages that a caller is sent are just those requests, each once, and an answer is filed under the URL of its request. That it then reaches each audit that needs it is only tested.
 
