@@ -116,6 +116,21 @@ test "a home page that can't be read ends the audit, and isn't a broken link" {
   expect audit.after("", each(not_found(), :file, redirect("./"), redirect("a"))) == ["no_home"]
 }
 
+test "a home page is audited whatever section its redirect names" {
+  var audit = started(roomy)
+  _ = audit.after("", redirect(each("welcome#main", "welcome#/start")))
+  expect audit.after("welcome", linking("welcome", "gone")) == ["need ./gone"]
+  expect audit.after("gone", not_found()) == ["./welcome has gone: http_error", "complete"]
+}
+
+test "a home that just isn't HTML has no other fault, even if its redirect names a section" {
+  var audit = started(roomy)
+  _ = audit.after("", redirect("guide.pdf#page=2"))
+  audit.learn(art + "guide.pdf", :file)
+  _ = audit.run()
+  expect audit.step() is :ended(Ending { outcome: :no_home, home_problem: none })
+}
+
 test "a site takes in where its home has moved to, unless the caller named it" {
   is_named = each(false, true)
   var audit = Audit(art, if is_named { art } else { none }, roomy)
