@@ -113,6 +113,11 @@ pub type Audit {
   }
   claim every pub method except [step] { @reported_broken == old @reported_broken }
 
+  // An audit never gives up on a home page that it has been given.
+  claim every pub method {
+    if @ending.outcome is :no_home and old @ending.outcome is not :no_home { not @has_home_page() }
+  }
+
 // Unless `site_url` is given, the site is the folder of `home` and that of where it redirects to.
 pub fn Audit.new(home: Str, site_url: Text?, budget: Budget) -> Audit {
   claim result.home == home and result.budget == budget and result.pages_needed() == 0
@@ -206,6 +211,7 @@ pub fn Audit.step(edit self) -> Step {
   }
 
   claim if result is :ended(ending) and ending.outcome is :complete { @has_covered_site() }
+  claim if result is :ended(ending) and ending.outcome is :no_home { @ending.outcome is :no_home }
 
   claim @reported_broken
     == old @reported_broken + if result is :found(finding) { if_broken(finding) } else { [] }
@@ -240,6 +246,7 @@ pub fn Audit.step(edit self) -> Step {
 
 fn Audit.check_home(edit self) -> Step {
   require @pages.is_empty()
+  claim if @has_home_page() { not @pages.is_empty() and @ending == old @ending }
   claim @has_queued_near_pages()
   claim (old @to_check).items().is_prefix_of(@to_check.items())
   claim not @pages.is_empty()

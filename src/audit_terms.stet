@@ -11,6 +11,11 @@ spec fn can_click(answers: Map<Text, Answer>, from: Text, to: Text) -> Bool {
     and any index in 0..contents.hrefs.size { fate_of(answers, from, index).leads_to(to) }
 }
 
+// Whether the answers so far lead from the home address to a page of HTML.
+spec fn Audit.has_home_page(self) -> Bool {
+  trace.landing(@answers, @home, 20) is some(url) and @answers.get(url) is some(:page(_))
+}
+
 // Whether a visitor who goes to the home address can click through these pages.
 spec fn Audit.is_click_path(self, path: [Text]) -> Bool {
   path.size > 0
