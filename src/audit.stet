@@ -253,21 +253,25 @@ fn Audit.check_home(edit self) -> Step {
     or @ending.outcome is not :complete
     or any _, held_up in @waiting { held_up.has(:home) }
 
+  // A redirect may name a section, but all that matters of a home page is that it's there.
   found = trace.follow(@answers, Address { url: @home })
-  match found.verdict {
-    :unanswered => {
-      cutoff = @refusal_of(found.url) else return @wait_for(found.url, :home)
-      @ending = Ending { outcome: :no_home, home_problem: Problem { reason: cutoff.reason } }
-    }
-    :problem(problem) => @ending = Ending { outcome: :no_home, home_problem: problem }
-    :works if not @is_page(found.url) => @ending = Ending { outcome: :no_home }
-    :works => {
-      if not @is_site_given { @site.add_folder_of(found.url) }
-      @pages[found.url] = false
-      @queue_links(0)
-    }
+  if @is_page(found.url) {
+    if not @is_site_given { @site.add_folder_of(found.url) }
+    @pages[found.url] = false
+    @queue_links(0)
+    return :working
   }
 
+  home_problem: Problem? = match found.verdict {
+    :unanswered => {
+      cutoff = @refusal_of(found.url) else return @wait_for(found.url, :home)
+      Problem { reason: cutoff.reason }
+    }
+    :problem(problem) if @answers[found.url] is not :file => problem
+    else => none
+  }
+
+  @ending = Ending { outcome: :no_home, home_problem }
   :working
 }
 
