@@ -297,6 +297,20 @@ test "an audit that needs or gets a page while memory is short says so"
   expect done is :done(Done { outcome: :out_of_memory, .. })
 }
 
+test "an audit that starts once memory has recovered isn't told that it's short"
+    with Shared = exchange.new(limits) {
+  var early = session_with_links(2), late = Session(30s)
+  runtime.simulate_memory_shortage(true)
+  early.handle(:page(Response { request: 2, status: 200, html: "" }))
+  while early.advance() {}
+  runtime.simulate_memory_shortage(false)
+
+  late.handle(:audit(Call { audit: "law", home: "https://host0.org/" }))
+  for _ in 0..2 { _ = late.advance() }
+  expect late.take_output() == `{"type":"fetch","request":1,"url":"https://host0.org/"}` + "\n"
+  expect early.take_output().contains(`"outcome":"out_of_memory"`)
+}
+
 test "a caller can run only so many audits at once" with Shared = exchange.new(limits) {
   var session = Session(30s)
   for i in 0..=256 {
