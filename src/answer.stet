@@ -48,6 +48,11 @@ pub spec fn is_failure(answer: Answer) -> Bool {
   answer is :problem(problem) and is_failing(problem.reason)
 }
 
+// Whether this only says that an audit had to do without the real answer.
+pub spec fn is_stand_in(answer: Answer) -> Bool {
+  answer is :problem(problem) and problem.reason is :out_of_pages | :out_of_time | :out_of_memory
+}
+
 // Why a caller got no HTTP response.
 pub type Failure = timeout | unreachable | declined
 

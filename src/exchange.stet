@@ -2,7 +2,7 @@
 // the answer. Each caller has an inbox here, which its own connection empties.
 import shared_state { KeyQueue, Queue, SharedState, Table, Tx, Visitor }
 import tasks
-import ./answer { Answer }
+import ./answer { Answer, is_stand_in }
 import ./hosts { Hosts }
 import ./inboxes { AuditId, CallerId, Delivery, Inboxes }
 
@@ -252,6 +252,7 @@ fn Exchange.release(edit self, edit tx: Tx, url: Str) {
 
 // Records the answer to a request that `take_requests` gave the caller.
 pub fn Exchange.settle(edit self, edit tx: Tx, caller: CallerId, url: Str, answer: Answer) {
+  proved require not is_stand_in(answer)  // Other audits will share it, and they may have room.
   claim every audit: AuditId {
     if @is_needed_by(audit, url) { identical(@answer_for(url), some(answer)) }
   }
