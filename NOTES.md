@@ -28,4 +28,4 @@
 - An answer to a request that isn't outstanding on that connection is ignored, and so is a cancel of an audit that isn't running.
 - A message with an unknown field is a `bad_message`.
 - A connection with no audit and no request is closed after a minute of silence.
-- An audit that wants another page while the server is using 60% of its memory limit ends as `out_of_memory`. Answers of ended audits are dropped first, so those pages may be requested again.
+- An audit that wants or gets another page while the server is using 60% of its memory limit ends as `out_of_memory`. Answers of ended audits are dropped first, so those pages may be requested again.

@@ -146,7 +146,6 @@ pub fn Audit.learn(edit self, url: Str, take answer: Answer) {
   }
 
   held_up = @waiting.swap_remove(url) else return
-  if answer is :problem(Problem { reason: :out_of_memory, .. }) { @ending.outcome = :out_of_memory }
   @answers[url] = answer
   proof other_fates_stay(old @answers, @answers, @home, url)
 

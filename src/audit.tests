@@ -107,8 +107,8 @@ test "a stopped audit reports what it was waiting for, and needs nothing more" {
 test "an audit isn't complete if the server had no room for one of its pages" {
   var audit = started(roomy)
   _ = audit.after("", linking("", "a"))
-  expect audit.after("a", :problem(Problem { reason: :out_of_memory }))
-    == ["./ has a: out_of_memory", "out_of_memory"]
+  audit.stop(:memory)
+  expect audit.run() == ["./ has a: out_of_memory", "out_of_memory"]
 }
 
 test "a home page that can't be read ends the audit, and isn't a broken link" {

@@ -3,7 +3,7 @@
 import shared_state
 import tasks
 import ./address
-import ./answer { Answer, Problem }
+import ./answer { Answer }
 import ./audit { Audit, Budget, Cutoff, Ending, Finding }
 import ./exchange { Exchange, Shared }
 import ./inboxes { AuditId, CallerId }
@@ -61,11 +61,11 @@ pub fn Session.handle(edit self, message: FromCaller) {
     :cancel(cancel) => if @id_of(cancel.audit) is some(id) {
       @finish(id, Ending { outcome: :canceled })
     }
-    :page(response) => @settle(
-      response.request,
-      url => answer.of_response(url, response.status, response.location, response.html),
-    )
-    :failed(failure) => @settle(failure.request, _ => answer.of_failure(failure.reason))
+    :page(response) => if @requests.get(response.request)?.url is some(url) {
+      given = answer.of_response(url, response.status, response.location, response.html)
+      @settle(response.request, given)
+    }
+    :failed(failure) => @settle(failure.request, answer.of_failure(failure.reason))
   }
 }
 
@@ -95,17 +95,13 @@ fn absolute_url(text: Str) -> Text? {
 }
 
 // An answer is ignored unless its request is outstanding on this connection.
-fn Session.settle(edit self, request: Int, answer_for: fn(Str) -> Answer) {
+fn Session.settle(edit self, request: Int, given: Answer) {
+  proved require not answer.is_stand_in(given)
   claim before Exchange.settle(_, _, caller, url, _) {
     caller == old @caller and (old @requests).get(request)?.url == url
   }
 
   url = @requests.swap_remove(request)?.url else return
-  var given = answer_for(url)
-  if given is :page(_) and not upkeep.make_room() {
-    given = :problem(Problem { reason: :out_of_memory })
-  }
-
   shared_state.change(Shared, (state, tx) => state.settle(edit tx, @caller, url, given))
 }
 
@@ -122,18 +118,14 @@ pub fn Session.next_deadline(self) -> MonotonicTime? {
 fn Session.expire_requests(edit self, now: MonotonicTime) {
   for request in @requests.filter((_, each) => each.deadline <= now).keys().sorted() {
     @say(:expired(Expired { request }))
-    @settle(request, _ => answer.of_failure(:timeout))
+    @settle(request, answer.of_failure(:timeout))
   }
 }
 
 // Gives each audit a turn, and returns whether any has more to do at once.
 pub fn Session.advance(edit self) -> Bool {
   @expire_requests(Clock.monotonic())
-  for delivery in take shared_state.change(Shared, (state, _) => state.take_deliveries(@caller)) {
-    if edit @runs.get(delivery.audit) is some(run) {
-      run.audit.learn(delivery.url, delivery.answer)
-    }
-  }
+  @collect_answers()
 
   var is_busy = false
   for id in @runs.keys() {
@@ -143,6 +135,20 @@ pub fn Session.advance(edit self) -> Bool {
 
   @send_requests()
   is_busy
+}
+
+// An audit that has no room for a page is stopped, which frees the pages that only it was holding.
+fn Session.collect_answers(edit self) {
+  deliveries = shared_state.change(Shared, (state, _) => state.take_deliveries(@caller))
+  has_room = deliveries.all(delivery => delivery.answer is not :page(_)) or upkeep.make_room()
+  for delivery in take deliveries {
+    if not @runs.has(delivery.audit) { continue }
+    if delivery.answer is :page(_) and not has_room {
+      @stop(delivery.audit, :memory)
+    } else {
+      @runs[delivery.audit].audit.learn(delivery.url, delivery.answer)
+    }
+  }
 }
 
 // The caller is sent just the requests that the exchange gives it, each once. So what's proved of
