@@ -10,6 +10,7 @@ test hrefs_in {
   `<textarea><a href="a"></textarea>`                              => ""
   `<template><template></template><a href=a></template><a href=b>` => "b"
   `</template><a href="a"><a href="b`                              => "a"
+  `<svg><template/></svg><a href=a>`                               => "a"
 }
 
 fn base_in(source: Str) -> Text? { parse("https://uni.edu/art/", source).base }
@@ -19,6 +20,7 @@ test base_in {
   `<base target="_top"><base href="../law/"><base href="/">` => "https://uni.edu/law/"
   `<base href="http://">`          => "https://uni.edu/art/"
   `<base href="file:///C:/site/">` => none
+  `<svg><base href="/"></svg>`     => "https://uni.edu/art/"
 }
 
 fn is_section(fragment: Str) -> Bool {
