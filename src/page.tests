@@ -46,3 +46,13 @@ test is_section {
   "Fees:~:text=cost" => true
   "%"                => false
 }
+
+test "an empty SVG element changes nothing on the page, whatever it's called" {
+  names = "template base script style title textarea iframe noscript plaintext svg foreignObject"
+  name = each(names.words().list())
+  picture = "<svg>{each("<{name} href='/x/'/>", "<{name} href='/x/'></{name}>")}</svg>"
+  parts: List<Text> = ["<a href=a>", "<template>", "<a href=b>", "</template>", "<a href=c id=d>"]
+  at = each(0..=parts.size)
+  source = parts[..at].join("") + picture + parts[at..].join("")
+  expect parse("https://uni.edu/art/", source) == parse("https://uni.edu/art/", parts.join(""))
+}
