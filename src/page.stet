@@ -23,11 +23,13 @@ pub fn parse(url: Str, source: Str) -> Page {
           if tag.name == "a" and tag.get("name") is some(name) { sections.add(name) }
           if tag.get("href") is some(href) {
             if tag.name is "a" | "area" { hrefs.add(href) }
-            if tag.name == "base" and base_href is none { base_href = href }
+            if tag.name == "base" and not tag.foreign and base_href is none { base_href = href }
           }
         }
 
-        if tag.name == "template" { open_templates += 1 }
+        // A closing slash ends an element in SVG or MathML, and means nothing in HTML.
+        is_ended = tag.foreign and tag.is_self_closing
+        if tag.name == "template" and not is_ended { open_templates += 1 }
       }
       :end(name) => if name == "template" and open_templates > 0 { open_templates -= 1 }
       :text(_) | :comment(_) => {}
