@@ -203,6 +203,16 @@ test "a caller is asked for only so many pages at a time" with scenarios {
   })
 }
 
+test "a caller that's busy with slow hosts keeps nobody from another host" with scenarios {
+  with_server(() => {
+    _ = send("a", audit("art"))
+    slow = "//a.org //b.org //c.org //d.org"
+    expect send("a", page(1, "{slow} //law.edu/1 //law.edu/2 //gym.edu")).size == 4
+    expect gist(send("b", audit("law"))) == ["fetch 1 law.edu/"]
+    expect gist(send("b", audit("gym"))) == ["fetch 2 gym.edu/"]
+  })
+}
+
 test "a canceled audit's requests keep their places, but its waiting ones are dropped"
     with scenarios {
   with_server(() => {
