@@ -8,7 +8,6 @@ import ./protocol { Cancel, NoResponse, Report, Response }
 import ./sharing { Sharing }
 import ./small_web { Scope, Web, home_of, place_at, url_of }
 
-const limits = Limits { per_host: 2, per_caller: 3 }
 const request_timeout = 30s
 const caller_count = 3
 const audit_count = 6
@@ -25,6 +24,7 @@ data Audited {
 data Fetching { caller: Int, request: Int, place: Int, deadline: MonotonicTime }
 
 type World {
+  limits: Limits,
   web: Web,
   sessions: List<Session>,
   audits: List<Audited> = [],
@@ -145,9 +145,30 @@ fn World.check_fetch(edit self, caller: Int, fetch: Fetch) {
   expect @sharing.waiting_for(place).any(number => @audits[number].caller == caller)
   deadline = Clock.monotonic() + request_timeout
   @fetching.push(Fetching { caller, request: fetch.request, place, deadline })
-  host = small_web.host_of(place)
-  expect @fetching.count(each => small_web.host_of(each.place) == host) <= limits.per_host
-  expect @fetching.count(each => each.caller == caller) <= limits.per_caller
+  expect @load_at_host_of(place) <= @limits.per_host and @load_of(caller) <= @limits.per_caller
+}
+
+fn World.load_at_host_of(self, place: Int) -> Int {
+  @fetching.count(each => small_web.host_of(each.place) == small_web.host_of(place))
+}
+
+fn World.load_of(self, caller: Int) -> Int { @fetching.count(each => each.caller == caller) }
+
+// Once the server has caught up, only a limit that's been reached may keep a request from going
+// out.
+fn World.catch_up(edit self) {
+  loop {
+    for caller in 0..caller_count { @advance(caller) }
+    if not @sessions.any(session => session.has_news()) { break }
+  }
+
+  for place in 0..small_web.place_count {
+    if @fetching.any(each => each.place == place) { continue }
+    for number in @sharing.waiting_for(place) {
+      expect @load_at_host_of(place) == @limits.per_host
+        or @load_of(@audits[number].caller) == @limits.per_caller
+    }
+  }
 }
 
 fn World.check_expiry(edit self, caller: Int, request: Int) {
@@ -218,9 +239,12 @@ table Pace | starts: Int {
   slow     | 1
 }
 
-fn play(seed: u64, pace: Pace, has_quitters: Bool, has_delays: Bool) {
+type SmallLimit = Int where 1 <= it <= 3
+
+fn play(seed: u64, limits: Limits, pace: Pace, has_quitters: Bool, has_delays: Bool) {
   var rng = random.new(seed)
   var world = World {
+    limits,
     web: small_web.generate(edit rng),
     sessions: List.filled_by(caller_count, _ => Session(request_timeout)),
   }
@@ -242,6 +266,7 @@ fn play(seed: u64, pace: Pace, has_quitters: Bool, has_delays: Bool) {
       }
       30..=33 if has_delays => _ = tasks.sleep(Duration.from_seconds(rng.between(1, 15)))
       34..=36 if not world.expired.is_empty() => world.answer_late(rng.below(world.expired.size))
+      37..=40 => world.catch_up()
       else => world.advance(rng.below(caller_count))
     }
   }
@@ -251,13 +276,17 @@ fn play(seed: u64, pace: Pace, has_quitters: Bool, has_delays: Bool) {
 
 test "audits that overlap in any way agree with the model, and leave nothing behind" (
   seed: u64,
+  per_host: SmallLimit,
+  per_caller: SmallLimit,
   pace: Pace,
   has_quitters: Bool,
   has_delays: Bool,
-) with Shared = exchange.new(limits) {
-  play(seed, pace, has_quitters, has_delays)
+) with Shared = exchange.new(Limits { per_host, per_caller }) {
+  play(seed, Limits { per_host, per_caller }, pace, has_quitters, has_delays)
   expect shared_state.read(Shared, state => exchange.is_empty(state))
 }
+
+const fixed_limits = Limits { per_host: 2, per_caller: 3 }
 
 // Starts an audit, and answers its home page with a link to each of this many hosts.
 fn session_with_links(count: Int) -> Session {
@@ -272,14 +301,14 @@ fn session_with_links(count: Int) -> Session {
 }
 
 test "a caller with more than a batch of requests leaves nothing behind"
-    with Shared = exchange.new(limits) {
+    with Shared = exchange.new(fixed_limits) {
   session = session_with_links(1200)
   _ = take session
   expect shared_state.read(Shared, state => exchange.is_empty(state))
 }
 
 test "an audit that needs or gets a page while memory is short says so"
-    with Shared = exchange.new(limits) {
+    with Shared = exchange.new(fixed_limits) {
   var session = session_with_links(1)
   runtime.simulate_memory_shortage(true)
   session.handle(
@@ -298,7 +327,7 @@ test "an audit that needs or gets a page while memory is short says so"
 }
 
 test "an audit that starts once memory has recovered isn't told that it's short"
-    with Shared = exchange.new(limits) {
+    with Shared = exchange.new(fixed_limits) {
   var early = session_with_links(2), late = Session(30s)
   runtime.simulate_memory_shortage(true)
   early.handle(:page(Response { request: 2, status: 200, html: "" }))
@@ -311,7 +340,7 @@ test "an audit that starts once memory has recovered isn't told that it's short"
   expect early.take_output().contains(`"outcome":"out_of_memory"`)
 }
 
-test "a caller can run only so many audits at once" with Shared = exchange.new(limits) {
+test "a caller can run only so many audits at once" with Shared = exchange.new(fixed_limits) {
   var session = Session(30s)
   for i in 0..=256 {
     session.handle(:audit(Call { audit: "{i}", home: "https://art.edu/" }))
