@@ -14,13 +14,14 @@
 6. The click path to a broken link starts at the home page, can really be clicked, and is the shortest that the audit knows.
 7. An audit that says it's complete has reported each broken link on the pages that it could read, once for each page.
 8. A link that a browser can follow is never called broken, apart from the cases in the question about browsers above.
+9. A request only waits while its host is at its limit, or every connection that needs it is.
 
 ## Other rules
 - A link is the `href` of an `<a>` or an `<area>`, outside any `<template>`. Images, scripts, frames and `<meta>` refreshes aren't checked, and links such as mailto: are passed over without a report.
 - An href that's written twice on a page is reported once.
 - URLs are the same page if they differ only in fragment, user, default port, dot segments, or the case of their scheme and host. Percent escapes and queries are compared as written. A user and password are never passed on.
 - An address is read as the WHATWG URL Standard has browsers read it, so `127.1` is the host `127.0.0.1`, and a stray `%` is requested as it stands. A `home` or a `site` needs its `//`.
-- A host's limit goes by its name, whatever the scheme or port. Its requests go out in the order that they were needed.
+- A host's limit goes by its name, whatever the scheme or port. Connections take turns at it, and each one's requests there go out in the order that they were needed.
 - A site takes in both http and https. Click paths stay inside it, and name each page by where its redirects end.
 - A report isn't corrected if a shorter path turns up later.
 - A section's name is case-sensitive, and is matched as in a browser, so `#café` finds both `café` and `caf%C3%A9`. `#` and `#top` always exist.

@@ -11,7 +11,7 @@ A TCP server that audits departments' web sites for broken links. It never fetch
 | `--per-caller N` | 32 | requests outstanding on one connection |
 | `--timeout TIME` | 30s | how long a caller has to answer a request |
 
-There's no sign-in, so listen only where every caller is trusted. Nothing is saved. `STET_MEMORY=2G` limits the server's memory, and 40 audits that each need the same 80,000 pages take about 1 GB.
+There's no sign-in, so listen only where every caller is trusted. Nothing is saved. `STET_MEMORY=4G` limits the server's memory, and 40 callers that all need the same 80,000 pages at once take about 2 GB.
 
 To play the caller by hand, in bash:
 
@@ -101,17 +101,17 @@ The proofs about reports take four jobs as given, which are only tested: finding
 ## What's checked at run time
 The proofs rely on these checks, each of which would close one connection if a bug broke it.
 - Only a request that's outstanding on a connection is settled there.
-- The first URL in a library's queue is in that queue.
+- The first URL in a library's queue is in that queue, and the one whose turn has come at a host is still waiting there.
 - An audit takes up its home page once, and a link that it's about to report hasn't turned out to work.
 
 ## What's only tested
 Everything else.
-- Several callers audit random webs in random orders. Audits start at any time, run out of time, and are canceled or disconnected. Requests expire, homes redirect and pages change. Each request, report and outcome is compared with a plain model.
+- Several callers audit random webs in random orders. Audits start at any time, run out of time, and are canceled or disconnected. Requests expire, homes redirect and pages change. Each request, report and outcome is compared with a plain model, and no request may wait unless a limit holds it back.
 - test/browser.sh has the built server audit about 100,000 generated links and fragments, and compares them with Node's URL parser, which follows the browsers' standard. It's skipped on a machine without `nodejs`.
 - The protocol, timeouts and shutdown are tested on a simulated network.
 - test/run.stet runs the built server with 40 departments, the largest budget, the longest line and too little memory.
 
 ## The code
 - **address**, **authority**, **page**, **answer** and **trace** judge one link, and **site**, **clicks** and **audit** crawl one site. None of them waits or does any input or output. **audit_terms** and **audit_lemmas** are for the audit's proofs.
-- **exchange** is the state that connections share, with **hosts** and **host** for the hosts' lines, **inboxes** for what each caller is to collect, and **upkeep** to clear it up. **lines** wraps a library's queue for the proofs.
+- **exchange** is the state that connections share, with **hosts**, **host** and **rota** for the hosts' lines, **inboxes** for what each caller is to collect, and **upkeep** to clear it up. **lines** wraps a library's queue for the proofs.
 - **session** runs one caller's audits, **protocol** has the messages, and **connection** reads and writes them.

@@ -20,7 +20,7 @@ pub type RequestCount = Int where 1 <= it <= 1000
 pub data Limits { per_host: RequestCount, per_caller: RequestCount }
 
 // `audits` are the running ones that have needed this URL. Until there's an answer, the URL is
-// either in its host's line, or else outstanding there and in one caller's inbox.
+// either waiting at its host, or else outstanding there and in one caller's inbox.
 data Entry { audits: List<AuditId>, answer: Answer? = none }
 
 // An answer whose audits have all ended. The ones that ran alongside them may yet come to the same
@@ -101,6 +101,16 @@ spec fn Exchange.keeps_requests_of(self, before: Exchange) -> Bool {
   }
 }
 
+// Whether entries and outstanding requests are as `before`, and no new URL has a place at its host.
+spec fn Exchange.has_only_admitted(self, before: Exchange) -> Bool {
+  identical(@entries, before.entries)
+    and @keeps_requests_of(before)
+    and before.keeps_requests_of(self)
+    and every url: Text {
+      if before.hosts.place_of(url) is :absent { @hosts.place_of(url) is :absent }
+    }
+}
+
 // Whether the URL's host has admitted it, and no caller has it.
 spec fn Exchange.is_unassigned(self, url: Text) -> Bool {
   @hosts.place_of(url) is :admitted
@@ -174,8 +184,12 @@ pub fn Exchange.remove_caller(edit self, edit tx: Tx, caller: CallerId) -> Progr
       if other != caller and (old self).is_asking(other, url) { @is_asking(other, url) }
     }
 
-    url = @inboxes.wind_down(caller) else return :finished
-    @reassign(edit tx, url)
+    url = @inboxes.wind_down(caller) else {
+      @hosts.remove_caller(caller)
+      return :finished
+    }
+
+    @reassign(edit tx, caller, url)
   }
 
   :more_to_do
@@ -193,16 +207,16 @@ pub fn Exchange.need(edit self, edit tx: Tx, audit: AuditId, url: Str) {
   claim @is_needed_by(audit, url)
 
   @members.at_to_edit(audit).urls.push_back(url)
-  is_new = not @entries.has(url)
-  if is_new {
+  if not @entries.has(url) {
     @entries.put(url, Entry { audits: [], answer: @take_spare(url, audit) })
   }
 
   @entries.at_to_edit(url).audits.push(audit)
   if @entries.at(url).answer is some(answer) {
     @deliver(edit tx, Delivery { audit, url, answer })
-  } else if is_new and @hosts.join_line(url) is some(admitted) {
-    @assign(edit tx, admitted)
+  } else {
+    @hosts.join_line(@members.at(audit).caller, url)
+    @offer_place(edit tx, hosts.host_of(url))
   }
 }
 
@@ -218,36 +232,57 @@ fn Exchange.drop_spare(edit self, url: Str) {
   @spare_order.remove(url)
 }
 
-// Gives a request that its host has admitted to the caller whose audit has waited longest.
-fn Exchange.assign(edit self, edit tx: Tx, url: Str) {
-  proved require @is_unassigned(url)
-  claim identical(@entries, old @entries)
+// Makes one request of the named host, if it has room and so has a caller that's waiting there. A
+// caller without room is passed over, or it would hold a place that others could be using.
+fn Exchange.offer_place(edit self, edit tx: Tx, host: Str) {
+  claim @has_only_admitted(old self)
 
-  audit = @entries.at(url).audits.first() else panic("a URL leaves the line with its last audit")
-  caller = @members.at(audit).caller
+  caller = @hosts.next_caller(host, each => @has_room(each)) else return
+  url = @hosts.admit(host, caller) else return
   @inboxes.add_request(caller, url)
   tx.wake_all(doorbell(caller))
 }
 
-// Passes on a request that its caller won't answer, or drops it if no audit is waiting.
-fn Exchange.reassign(edit self, edit tx: Tx, url: Str) {
+fn Exchange.has_room(self, caller: CallerId) -> Bool {
+  @inboxes.has_room(caller, @limits.per_caller)
+}
+
+// Uses the room that a request has left, with its caller and at its host. The caller's comes first,
+// so that one host can't keep it from its others.
+fn Exchange.fill_room(edit self, edit tx: Tx, caller: CallerId, url: Str) {
+  claim @has_only_admitted(old self)
+
+  while @has_room(caller) {
+    invariant @has_only_admitted(old self)
+
+    host = @hosts.next_open_to(caller) else break
+    @offer_place(edit tx, host)
+  }
+
+  @offer_place(edit tx, hosts.host_of(url))
+}
+
+// Puts a request that its caller won't answer back in line, or drops it if no audit is waiting.
+fn Exchange.reassign(edit self, edit tx: Tx, caller: CallerId, url: Str) {
   proved require @is_unassigned(url)
   claim @keeps_needs_of(old self)
     and @keeps_requests_of(old self)
     and (old self).keeps_requests_of(self)
   claim every other: Text { identical(@answer_for(other), (old self).answer_for(other)) }
 
-  if not @entries.at(url).audits.is_empty() { return @assign(edit tx, url) }
-  @release(edit tx, url)
-  @entries.remove(url)
+  @hosts.release(url)
+  if @entries.at(url).audits.is_empty() {
+    @entries.remove(url)
+  } else {
+    for audit in @entries.at(url).audits { @hosts.join_line(@members.at(audit).caller, url) }
+  }
+
+  @fill_room(edit tx, caller, url)
 }
 
-// Gives the request's place at its host to the next in line.
-fn Exchange.release(edit self, edit tx: Tx, url: Str) {
-  proved require @is_unassigned(url)
-  claim identical(@entries, old @entries)
-
-  if @hosts.release(url) is some(admitted) { @assign(edit tx, admitted) }
+// Whether any of the caller's audits needs the URL, which has an entry.
+fn Exchange.is_wanted_by(self, caller: CallerId, url: Str) -> Bool {
+  @entries.at(url).audits.any(audit => @members.at(audit).caller == caller)
 }
 
 // Records the answer to a request that `take_requests` gave the caller.
@@ -262,7 +297,8 @@ pub fn Exchange.settle(edit self, edit tx: Tx, caller: CallerId, url: Str, answe
   }
 
   @inboxes.mark_settled(caller, url)
-  @release(edit tx, url)
+  @hosts.release(url)
+  @fill_room(edit tx, caller, url)
   if @entries.at(url).audits.is_empty() { return @entries.remove(url) }
 
   @entries.at_to_edit(url).answer = answer
@@ -289,7 +325,12 @@ pub fn Exchange.remove_audit(edit self, audit: AuditId, keeps_spares: Bool) -> P
       return :finished
     }
 
+    caller = member.caller
     @entries.at_to_edit(url).audits.retain(other => other != audit)
+    if @entries.at(url).answer is none and not @is_wanted_by(caller, url) {
+      @hosts.excuse(caller, url)
+    }
+
     if @entries.at(url).audits.is_empty() { @retire(url, keeps_spares) }
   }
 
@@ -324,10 +365,7 @@ fn Exchange.retire(edit self, url: Str, keeps_spares: Bool) {
 
 pub fn Exchange.has_deliveries(self, caller: CallerId) -> Bool { @inboxes.has_deliveries(caller) }
 
-// Whether the caller has a request to take, and room for it.
-pub fn Exchange.has_requests(self, caller: CallerId) -> Bool {
-  @inboxes.has_requests(caller, @limits.per_caller)
-}
+pub fn Exchange.has_requests(self, caller: CallerId) -> Bool { @inboxes.has_requests(caller) }
 
 pub fn Exchange.take_deliveries(edit self, caller: CallerId) -> List<Delivery> {
   @inboxes.take_deliveries(caller)
@@ -362,11 +400,11 @@ pub fn Exchange.take_requests(edit self, edit tx: Tx, caller: CallerId) -> List<
 
     if not @has_requests(caller) { break }
     url = @inboxes.pop_request(caller)
-    if @entries.at(url).audits.any(audit => @members.at(audit).caller == caller) {
+    if @is_wanted_by(caller, url) {
       @inboxes.mark_requested(caller, url)
       taken.push(url)
     } else {
-      @reassign(edit tx, url)
+      @reassign(edit tx, caller, url)
     }
   }
 

@@ -1,11 +1,13 @@
 // One host's requests: a limited number that are outstanding, and the rest waiting in line.
-import shared_state { KeyQueue, Visitor }
-import ./lines
+import shared_state { Table, Visitor }
+import ./inboxes { CallerId }
+import ./rota { Rota }
 
 pub type Host {
   pub readonly limit: Size,
   pub readonly outstanding: Set<Text> = Set(),
-  pub readonly waiting: KeyQueue<Text> = KeyQueue(),
+  pub readonly waiting: Table<Text, ()> = Table(),
+  pub readonly rota: Rota = Rota(),  // the order for the waiting ones
 }
   claim @outstanding.size <= @limit
   claim every method { @limit == old @limit }
@@ -17,26 +19,43 @@ pub fn Host.visit_tables(edit self, edit visitor: Visitor) {
   claim every url: Text { @waiting.has(url) == (old @waiting).has(url) }
 
   @waiting.visit(edit visitor)
+  @rota.visit_tables(edit visitor)
 }
 
-pub fn Host.join_line(edit self, url: Str) {
+pub fn Host.join_line(edit self, caller: CallerId, url: Str) {
   claim identical(@outstanding, old @outstanding)
   claim every other: Text {
     @waiting.has(other) == (other == url or (old @waiting).has(other))
   }
 
-  @waiting.push_back(url)
+  @waiting.put(url, ())
+  @rota.add(caller, url)
+}
+
+// The URL goes on waiting, but isn't to be given to this caller.
+pub fn Host.excuse(edit self, caller: CallerId, url: Str) {
+  claim identical(@outstanding, old @outstanding) and identical(@waiting, old @waiting)
+
+  @rota.remove(caller, url)
 }
 
 // Returns false, and does nothing, if the URL isn't waiting.
 pub fn Host.leave_line(edit self, url: Str) -> Bool {
+  claim identical(@outstanding, old @outstanding) and result == (old @waiting).has(url)
+  claim every other: Text {
+    @waiting.has(other) == (other != url and (old @waiting).has(other))
+  }
+
   was_waiting = @waiting.has(url)
   @waiting.remove(url)
+  @rota.remove_from_all(url)
   was_waiting
 }
 
-// Returns the URL that has waited longest, if there's room for it, and counts it as outstanding.
-pub fn Host.admit(edit self) -> Text? {
+pub fn Host.has_room(self) -> Bool { @outstanding.size < @limit }
+
+// Returns the first URL in the caller's line, if there's room for it, and counts it as outstanding.
+pub fn Host.admit(edit self, caller: CallerId) -> Text? {
   claim if result is some(url) { old @outstanding.size < @limit and @outstanding.has(url) }
   claim if result is some(url) { (old @waiting).has(url) }
   claim every url: Text {
@@ -47,8 +66,10 @@ pub fn Host.admit(edit self) -> Text? {
     @waiting.has(url) == (url != result and (old @waiting).has(url))
   }
 
-  if @outstanding.size >= @limit { return none }
-  url = try lines.pop_front(edit @waiting)
+  if not @has_room() { return none }
+  url = @rota.serve(caller)
+  if not @waiting.has(url) { panic("the rota has only waiting URLs") }
+  @waiting.remove(url)
   @outstanding.add(url)
   url
 }

@@ -1,9 +1,17 @@
 // Every host's line. A URL waits in its host's line until it's admitted, and may then be requested.
-import shared_state { Table, Visitor }
+import shared_state { KeyQueue, Table, Visitor }
 import ./address
 import ./host { Host }
+import ./inboxes { CallerId }
 
-pub type Hosts { pub readonly limit: Size, by_name: Table<Text, Host> = Table() }
+pub type Hosts {
+  pub readonly limit: Size,
+  by_name: Table<Text, Host> = Table(),
+
+  // The hosts where each caller has a line, in turn. One may stay here until its turn comes, after
+  // that line has gone.
+  rounds: Table<CallerId, KeyQueue<Text>> = Table(),
+}
   claim every method { @limit == old @limit }
   claim every name: Text {
     if @by_name.get(name) is some(host) { host.limit == @limit }
@@ -31,6 +39,28 @@ pub spec fn Hosts.place_of(self, url: Text) -> Place {
   }
 }
 
+pub spec fn Hosts.has_places_of(self, other: Hosts) -> Bool {
+  every url: Text { @place_of(url) == other.place_of(url) }
+}
+
+// Whether these are the places of `before`, but for this one.
+pub spec fn Hosts.has_moved(self, before: Hosts, url: Text, place: Place) -> Bool {
+  every other: Text {
+    @place_of(other) == if other == url { place } else { before.place_of(other) }
+  }
+}
+
+// Whether this URL has no place, and no other has gained or lost an admission or joined a line.
+// That the others keep their places in line is only tested, since a proof can't tell that an empty
+// Table has no keys.
+pub spec fn Hosts.has_dropped(self, before: Hosts, url: Text) -> Bool {
+  @place_of(url) is :absent and every other: Text {
+    other == url
+      or @place_of(other) == before.place_of(other)
+      or (@place_of(other) is :absent and before.place_of(other) is :waiting)
+  }
+}
+
 // This is `address.host_of`, which proofs needn't look into.
 pub spec fn name_for(url: Text) -> Text? {
   opaque
@@ -40,7 +70,7 @@ pub spec fn name_for(url: Text) -> Text? {
   none
 }
 
-fn host_of(url: Str) -> Text {
+pub fn host_of(url: Str) -> Text {
   claim name_for(url) == result
 
   address.host_of(url)
@@ -52,65 +82,110 @@ pub fn Hosts.new(limit: Size) -> Hosts {
   Hosts { limit }
 }
 
-pub fn Hosts.is_empty(self) -> Bool { @by_name.is_empty() }
+pub fn Hosts.is_empty(self) -> Bool { @by_name.is_empty() and @rounds.is_empty() }
 
 pub fn Hosts.visit_tables(edit self, edit visitor: Visitor) {
-  claim every url: Text { @place_of(url) == (old self).place_of(url) }
+  claim @has_places_of(old self)
 
+  @rounds.visit_with_rows(edit visitor, visit_round)
   @by_name.visit_with_rows(edit visitor, Host.visit_tables)
-}
-
-// Puts the URL in its host's line, and returns any URL that's admitted there.
-pub fn Hosts.join_line(edit self, url: Str) -> Text? {
-  proved require @place_of(url) is :absent
-  claim if result is some(next) { next == url or (old self).place_of(next) is :waiting }
-  claim every other: Text {
-    @place_of(other)
-      == if other == result {
-        :admitted
-      } else if other == url {
-        :waiting
-      } else {
-        (old self).place_of(other)
-      }
+  prove every name: Text { @by_name.has(name) == (old @by_name).has(name) }
+  prove every name: Text {
+    if @by_name.get(name) is some(host) and (old @by_name).get(name) is some(before) {
+      identical(host.outstanding, before.outstanding)
+    }
   }
 
-  edit host = @by_name.get_or_insert(host_of(url), Host(@limit))
-  host.join_line(url)
-  host.admit()
+  prove every name: Text, url: Text {
+    if @by_name.get(name) is some(host) and (old @by_name).get(name) is some(before) {
+      host.waiting.has(url) == before.waiting.has(url)
+    }
+  }
+}
+
+fn visit_round(edit round: KeyQueue<Text>, edit visitor: Visitor) { round.visit(edit visitor) }
+
+// Puts the URL in the caller's line at its host, unless it has been admitted.
+pub fn Hosts.join_line(edit self, caller: CallerId, url: Str) {
+  claim @has_moved(
+    old self,
+    url,
+    if (old self).place_of(url) is :admitted { :admitted } else { :waiting },
+  )
+
+  name = host_of(url)
+  edit host = @by_name.get_or_insert(name, Host(@limit))
+  if host.outstanding.has(url) { return }
+  host.join_line(caller, url)
+  @rounds.get_or_insert(caller, KeyQueue()).push_back(name)
+}
+
+// Takes a URL that's waiting or admitted out of this caller's line, if it's there.
+pub fn Hosts.excuse(edit self, caller: CallerId, url: Str) {
+  claim @has_places_of(old self)
+
+  @by_name.at_to_edit(host_of(url)).excuse(caller, url)
 }
 
 // Returns false, and does nothing, if the URL isn't waiting.
 pub fn Hosts.leave_line(edit self, url: Str) -> Bool {
   claim result == ((old self).place_of(url) is :waiting)
-  claim every other: Text {
-    @place_of(other) == if other == url and result { :absent } else { (old self).place_of(other) }
-  }
+  claim if result { @has_dropped(old self, url) } else { @has_places_of(old self) }
 
-  @by_name.at_to_edit(host_of(url)).leave_line(url)
+  name = host_of(url)
+  edit host = @by_name.at_to_edit(name)
+  if not host.leave_line(url) { return false }
+  if host.is_idle() { @by_name.remove(name) }
+  true
 }
 
-// Gives an admitted URL's place to the next in line, and returns that one.
-pub fn Hosts.release(edit self, url: Str) -> Text? {
-  proved require @place_of(url) is :admitted
-  claim if result is some(next) { (old self).place_of(next) is :waiting }
-  claim every other: Text {
-    (@place_of(other) is :admitted)
-      == (other == result or (other != url and (old self).place_of(other) is :admitted))
+// Whose turn it is at the named host, of the callers that have room.
+pub fn Hosts.next_caller(self, name: Str, has_room: fn(CallerId) -> Bool) -> CallerId? {
+  (try @by_name.get(name)).rota.next_caller(has_room)
+}
+
+// Moves on to the next host that has room and a line for this caller, and returns its name.
+pub fn Hosts.next_open_to(edit self, caller: CallerId) -> Text? {
+  claim @has_places_of(old self)
+
+  edit round = try @rounds.get_to_edit(caller)
+  for _ in 0..round.size() {
+    name = round.pop_front() else panic("a round shrinks by one host at most")
+    host = @by_name.get(name) else continue
+    if not host.rota.has_line_for(caller) { continue }
+    round.push_back(name)
+    if host.has_room() { return name }
   }
 
-  // That the others keep their places in line is only tested. A proof can't tell that an empty
-  // KeyQueue has no keys.
-  claim every other: Text {
-    if @place_of(other) is :waiting { (old self).place_of(other) is :waiting }
+  none
+}
+
+// Admits the first URL in the caller's line at the named host, if that host has room.
+pub fn Hosts.admit(edit self, name: Str, caller: CallerId) -> Text? {
+  claim if result is some(url) {
+    (old self).place_of(url) is :waiting and @has_moved(old self, url, :admitted)
+  } else {
+    @has_places_of(old self)
   }
+
+  @by_name.at_to_edit(name).admit(caller)
+}
+
+pub fn Hosts.release(edit self, url: Str) {
+  proved require @place_of(url) is :admitted
+  claim @has_dropped(old self, url)
 
   name = host_of(url)
   edit host = @by_name.at_to_edit(name)
   host.release(url)
-  next = host.admit()
   if host.is_idle() { @by_name.remove(name) }
-  next
+}
+
+// The caller has to have no lines left.
+pub fn Hosts.remove_caller(edit self, caller: CallerId) {
+  claim @has_places_of(old self)
+
+  @rounds.remove(caller)
 }
 
 // No host has more URLs admitted than the limit.

@@ -108,10 +108,14 @@ pub fn Inboxes.add_request(edit self, caller: CallerId, url: Str) {
   @by_caller.at_to_edit(caller).to_request.push_back(url)
 }
 
-// Whether the caller has a request to take, and fewer than `limit` outstanding.
-pub fn Inboxes.has_requests(self, caller: CallerId, limit: Size) -> Bool {
+// Whether the caller has fewer than `limit` requests, counting those that it has yet to take.
+pub fn Inboxes.has_room(self, caller: CallerId, limit: Size) -> Bool {
   inbox = @by_caller.at(caller)
-  not inbox.to_request.is_empty() and inbox.requested.size() < limit
+  inbox.to_request.size() + inbox.requested.size() < limit
+}
+
+pub fn Inboxes.has_requests(self, caller: CallerId) -> Bool {
+  not @by_caller.at(caller).to_request.is_empty()
 }
 
 pub fn Inboxes.pop_request(edit self, caller: CallerId) -> Text {

@@ -213,6 +213,27 @@ test "a caller that's busy with slow hosts keeps nobody from another host" with 
   })
 }
 
+test "callers take turns at a host, however long one's line is" with scenarios {
+  with_server(() => {
+    _ = send("a", audit("art"))
+    expect send("a", page(1, List.filled_by(9, i => "//law.edu/{i}").join(" "))).size == 2
+    expect send("b", audit("law")) == []
+    expect gist(send("a", status(2, 200))) == ["fetch 4 law.edu/2"]
+    expect send("a", status(3, 200)) == []
+    expect gist(receive("b")) == ["fetch 1 law.edu/"]
+  })
+}
+
+test "a caller's hosts take turns, however long one's line is" with scenarios {
+  with_server(() => {
+    _ = send("a", audit("art"))
+    long_line = List.filled_by(9, i => "//lib.edu/{i}").join(" ")
+    expect send("a", page(1, "{long_line} //a.org //b.org //c.org")).size == 4
+    expect gist(send("a", status(2, 200))) == ["fetch 6 lib.edu/2"]
+    expect gist(send("a", status(3, 200))) == ["fetch 7 c.org/"]
+  })
+}
+
 test "a canceled audit's requests keep their places, but its waiting ones are dropped"
     with scenarios {
   with_server(() => {
