@@ -82,7 +82,7 @@ These hold of every call that returns. None of them says that a page is ever req
 **Requests**
 - While any audit needs a page, it's never requested when a request for it is outstanding on any connection, or once it has been answered. Only a caller that leaves without answering can cause a second request. That a connection tells the shared state what its audits need and when they end is only tested, and so is reusing the answers of audits that have ended.
 - The requests that are outstanding for one host, over all callers, never exceed its limit. Reading the host's name from a URL, and the limit for each caller, are only tested.
-- The `fetch` messages that a caller is sent are just those requests, each once, and an answer is filed under the URL of its request. That it then reaches each audit that needs it is only tested.
+- The `fetch` messages that a caller is sent are just those requests, each once, and an answer is filed under the URL of its request. One audit's lack of pages, time or memory is never filed as an answer. That an answer reaches each audit that needs it is only tested.
 
 **Budgets**
 - An audit never needs more URLs than its budget of pages, never needs one twice, and needs none once it has been stopped.
@@ -92,11 +92,12 @@ These hold of every call that returns. None of them says that a page is ever req
 **Reports,** by the answers that the audit was given
 - A report's `href` is among the links that were found on its `page`. Its `trail` starts at the address that the href names there, and each step is a redirect.
 - It says `broken` just if that address is invalid, or ends in a clear error, an unreachable host, a bad redirect, a missing section, a loop or a 21st redirect.
-- A caller's `timeout`, a 408 and a 504 count as timeouts, and a link whose trail ends in one is reported as unchecked. That an unanswered request expires is only tested.
+- A caller's `timeout`, a 408 and a 504 count as timeouts, and a report whose trail ends in one says `unchecked`. That an unanswered request expires is only tested.
 - Its `path` starts where home leads and ends at `page`, and each page in it has a link that leads to the next. No path through the site's known pages is shorter.
-- An audit only ends as `complete` once it has followed every link on the site's pages that can be reached from home, and has found each broken one. That each is sent to the caller, and just once, is only tested.
+- An audit only ends as `complete` once it has followed every link on the site's pages that can be reached from home, and has a report for each that's broken or has timed out. That each is sent to the caller, and just once, is only tested.
+- An audit never gives up as `no_home` on a home address that leads to a page of HTML.
 
-The proofs about reports take four jobs as given, which are only tested: finding a page's links and sections in its HTML, resolving an href, matching a fragment to a section, and deciding which URLs are in the site.
+The proofs about reports take four jobs as given, which are only tested: finding a page's links and sections in its HTML, resolving an href, matching a fragment to a section, and deciding which URLs are in the site. Apart from a timeout's, a report's exact `reason` and `status` are only tested too, and so is that an audit doesn't say `out_of_pages`, `out_of_clicks` or the like without cause.
 
 ## What's checked at run time
 The proofs rely on these checks, each of which would close one connection if a bug broke it.

@@ -69,7 +69,7 @@ pub type Audit {
   to_report: Deque<Link> = Deque(),
   stopped_by: Cutoff? = none,
   ending: Ending = Ending { outcome: :complete },
-  reported_broken: ProofOnly<List<(Text, Text)>> = proof_only([]),  // each with its page and href
+  reported: ProofOnly<List<(Text, Text, Bool)>> = proof_only([]),  // by `record_of`
 }
   claim @answers.size + @waiting.size <= @budget.pages
   claim every url, _ in @waiting { not @answers.has(url) }
@@ -111,7 +111,7 @@ pub type Audit {
   claim if @pages.is_empty() and @ending.outcome is :complete {
     @to_check.items().has(:home) or any _, held_up in @waiting { held_up.has(:home) }
   }
-  claim every pub method except [step] { @reported_broken == old @reported_broken }
+  claim every pub method except [step] { @reported == old @reported }
 
   // An audit never gives up on a home page that it has been given.
   claim every pub method {
@@ -121,7 +121,7 @@ pub type Audit {
 // Unless `site_url` is given, the site is the folder of `home` and that of where it redirects to.
 pub fn Audit.new(home: Str, site_url: Text?, budget: Budget) -> Audit {
   claim result.home == home and result.budget == budget and result.pages_needed() == 0
-  claim result.has_queued_near_pages() and result.reported_broken.is_empty()
+  claim result.has_queued_near_pages() and result.reported.is_empty()
 
   site = Site(site_url else home)
   Audit { home, site, is_site_given: site_url is not none, budget, to_check: Deque.of([:home]) }
@@ -212,8 +212,8 @@ pub fn Audit.step(edit self) -> Step {
   claim if result is :ended(ending) and ending.outcome is :complete { @has_covered_site() }
   claim if result is :ended(ending) and ending.outcome is :no_home { @ending.outcome is :no_home }
 
-  claim @reported_broken
-    == old @reported_broken + if result is :found(finding) { if_broken(finding) } else { [] }
+  claim @reported
+    == old @reported + if result is :found(finding) { [record_of(finding)] } else { [] }
 
   // A check or a report leaves its queue last, so that the type's claims hold while it's worked on.
   if @to_check.first() is some(check) {
@@ -228,7 +228,7 @@ pub fn Audit.step(edit self) -> Step {
 
   if @to_report.first() is some(link) {
     finding = @finding_for(link)
-    @reported_broken = proof_only(@reported_broken + if_broken(finding))
+    @reported = proof_only(@reported + [record_of(finding)])
     _ = @to_report.pop_front()
     proof no_path_is_shorter(self, link.page)
     return :found(finding)
@@ -288,7 +288,7 @@ fn Audit.check_link(edit self, link: Link) -> Step {
       spec to = if @answers.get(found.url) is some(:page(_)) { some(found.url) } else { none }
       prove match fate {
         :awaits(url) => url == found.url and found.verdict is :unanswered
-        :broken(_, target) => target == to and found.verdict is :problem(_)
+        :to_report(_, _, target) => target == to and found.verdict is :problem(_)
         :other(target) => target == to
       }
 
@@ -394,8 +394,8 @@ fn Audit.queue_links(edit self, page: Size) {
 fn Audit.finding_for(self, link: Link) -> Finding {
   claim @bears_out(result) and @judges_fairly(result) and @is_click_path(result.path)
   claim result.page == @pages.key_at(link.page)
-  claim if fate_of(@answers, result.page, link.index) is :broken(href, _) {
-    result.href == href and answer.is_failing(result.problem.reason)
+  claim if fate_of(@answers, result.page, link.index) is :to_report(href, is_broken, _) {
+    record_of(result) == (result.page, href, is_broken)
   }
 
   claim result.path.size <= @clicks.clicks_to(link.page) + 1

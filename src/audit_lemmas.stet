@@ -76,7 +76,7 @@ proof fn page_is_covered(audit: Audit, url: Text) {
     prove every index in 0..contents.hrefs.size {
       match fate_of(audit.answers, url, index) {
         :awaits(_) => false
-        :broken(href, _) => audit.reported_broken.has((url, href))
+        :to_report(href, is_broken, _) => audit.reported.has((url, href, is_broken))
         :other(_) => true
       }
     } by {

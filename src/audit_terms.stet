@@ -53,11 +53,12 @@ spec fn Audit.judges_fairly(self, finding: Finding) -> Bool {
   }
 }
 
-// What the answers so far say of a link. `to` is the HTML page that it leads to, if any.
-spec type Fate = awaits(Text) | broken(href: Text, to: Text?) | other(to: Text?)
+// What the answers so far say of a link. One that's broken or has timed out is to be reported. `to`
+// is the HTML page that it leads to, if any.
+spec type Fate = awaits(Text) | to_report(href: Text, is_broken: Bool, to: Text?) | other(to: Text?)
 
 spec fn Fate.leads_to(self, page: Text) -> Bool {
-  self is :broken(_, to) | :other(to) and to == page
+  self is :to_report(_, _, to) | :other(to) and to == page
 }
 
 // The fate of the link at this position on this page.
@@ -70,13 +71,15 @@ spec fn fate_of(answers: Map<Text, Answer>, page: Text, index: Int) -> Fate {
   href = contents.hrefs.get(index) else return :other(none)
   match address.resolve(contents.base, href) {
     :not_web | :unsupported => :other(none)
-    :malformed => :broken(href, none)
+    :malformed => :to_report(href, true, none)
     :web(start) => {
       end = trace.landing(answers, start.url, 20)
       if end is some(url) and not answers.has(url) { return :awaits(url) }
       to = if end is some(url) and answers.get(url) is some(:page(_)) { end } else { none }
       if trace.lets_down(answers, start.url, start.section else "", 20) {
-        :broken(href, to)
+        :to_report(href, true, to)
+      } else if end is some(url) and answers.get(url) is some(last) and answer.is_timeout(last) {
+        :to_report(href, false, to)
       } else {
         :other(to)
       }
@@ -94,7 +97,8 @@ spec fn Audit.has_seen_to(self, link: Link) -> Bool {
       (@stopped_by is not none or @answers.size + @waiting.size >= @budget.pages)
         and @ending.outcome is not :complete
     }
-    :broken(href, to) => (@to_report.items().has(link) or @reported_broken.has((page, href)))
+    :to_report(href, is_broken, to) => (@to_report.items().has(link)
+        or @reported.has((page, href, is_broken)))
       and @has_mapped(link.page, to)
     :other(to) => @has_mapped(link.page, to)
   }
@@ -137,12 +141,13 @@ spec fn Audit.has_queued_near_pages(self) -> Bool {
   }
 }
 
-// Whether each of the page's links has been followed to its end, and the broken ones reported.
+// Whether each of the page's links has been followed to its end, and reported if it's broken or has
+// timed out.
 spec fn Audit.has_covered(self, page: Text) -> Bool {
   @answers.get(page) is some(:page(contents)) and every index in 0..contents.hrefs.size {
     match fate_of(@answers, page, index) {
       :awaits(_) => false
-      :broken(href, _) => @reported_broken.has((page, href))
+      :to_report(href, is_broken, _) => @reported.has((page, href, is_broken))
       :other(_) => true
     }
   }
@@ -155,7 +160,7 @@ spec fn Audit.has_covered_site(self) -> Bool {
   }
 }
 
-// What a finding adds to `Audit.reported_broken`.
-spec fn if_broken(finding: Finding) -> [(Text, Text)] {
-  if answer.is_failing(finding.problem.reason) { [(finding.page, finding.href)] } else { [] }
+// What `Audit.reported` keeps of a finding: its page, its href and whether it says broken.
+spec fn record_of(finding: Finding) -> (Text, Text, Bool) {
+  (finding.page, finding.href, answer.is_failing(finding.problem.reason))
 }
