@@ -1,9 +1,12 @@
 # Notes
 
 ## Open questions
-- **Who may call?** The spec has one web office and no sign-in, so every connection is trusted alike, and a page that one caller fetched is used in the others' audits. If the callers don't trust each other, each needs a server of its own.
-- **How old may a shared answer be?** The spec says that running audits request a page once, so an audit uses any answer that another one used while both were running. Audits that keep overlapping can therefore pass an old answer along, even a timeout. One that starts after all of an answer's users have ended asks again.
-- **How much of a browser should an audit play?** The protocol carries no cookies, scripts or character set. So a redirect loop that a cookie would end, and a section that a script adds, are called broken. A query's accented letters are sent as UTF-8, where a browser would use an older page's own encoding. A redirect with no Location is broken, though a browser shows its body.
+- **Who may call?** The spec has one web office and no sign-in, so every connection is trusted alike, and a page that one caller fetched is used in the others' audits. If the callers don't trust each other, each needs a server of its own. A page's links can also name private addresses such as `localhost`, which a caller has to decline if it mustn't fetch them.
+- **How old may a shared answer be?** The spec says that running audits request a page once, so an audit uses any answer that another one used while both were running. Audits that keep overlapping can therefore pass an old answer along, even a timeout. One that starts after all of an answer's users have ended asks again. So a department that mends a link and audits again, while another's audit is still running, can be told of a link that its page no longer has. The alternative is for a call to ask for fresh pages of its own site, which requests them twice.
+- **Should one caller's failure count for all?** A `declined` or an expired request is shared like any answer. So a caller that's stuck can end another's audit as `no_home`, if it was asked for that home page first. The alternative is to ask the next caller, which requests the page twice.
+- **Should `complete` be said of a site that was hardly entered?** An audit is `complete` with nothing broken if its home redirects to a sign-in page, is a frameset or a `<meta>` refresh, or is at /art/welcome with no `site` given. Pages that are linked under `www.` and a home that isn't are different sites too. The only sign is a low count of `pages`. The alternative is an outcome of its own, or a count of the site's pages.
+- **What else is a link?** An SVG's `xlink:href` isn't checked. Nor are `file:///C:/…` and `htp://…`, which are passed over like mailto:, though they work for no visitor.
+- **How much of a browser should an audit play?** The protocol carries no cookies, scripts or character set. So a redirect loop that a cookie would end, and a section that a script adds, are called broken. A query's accented letters are sent as UTF-8, where a browser would use an older page's own encoding. A redirect with no Location is broken, though a browser shows its body. HTML is read as tags and not as a tree, so after an `<svg>` that's never closed, an `<a>` in a script's text can be taken for a link.
 
 ## Rules that must always hold
 1. A page that several running audits need is requested once.
