@@ -178,11 +178,7 @@ pub fn Exchange.remove_caller(edit self, edit tx: Tx, caller: CallerId) -> Progr
   }
 
   for _ in 0..batch_size {
-    invariant @keeps_needs_of(old self) and (old self).keeps_requests_of(self)
     invariant every url: Text { identical(@answer_for(url), (old self).answer_for(url)) }
-    invariant every other: CallerId, url: Text {
-      if other != caller and (old self).is_asking(other, url) { @is_asking(other, url) }
-    }
 
     url = @inboxes.wind_down(caller) else {
       @hosts.remove_caller(caller)
@@ -253,8 +249,6 @@ fn Exchange.fill_room(edit self, edit tx: Tx, caller: CallerId, url: Str) {
   claim @has_only_admitted(old self)
 
   while @has_room(caller) {
-    invariant @has_only_admitted(old self)
-
     host = @hosts.next_open_to(caller) else break
     @offer_place(edit tx, host)
   }

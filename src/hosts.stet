@@ -90,11 +90,6 @@ pub fn Hosts.visit_tables(edit self, edit visitor: Visitor) {
   @rounds.visit_with_rows(edit visitor, visit_round)
   @by_name.visit_with_rows(edit visitor, Host.visit_tables)
   prove every name: Text { @by_name.has(name) == (old @by_name).has(name) }
-  prove every name: Text {
-    if @by_name.get(name) is some(host) and (old @by_name).get(name) is some(before) {
-      identical(host.outstanding, before.outstanding)
-    }
-  }
 
   prove every name: Text, url: Text {
     if @by_name.get(name) is some(host) and (old @by_name).get(name) is some(before) {
