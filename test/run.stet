@@ -11,8 +11,16 @@ const pages_each = 250
 const max_line_size = 8 << 20
 
 // What a caller was told. `last` is the line that ended its audit or its connection.
-data Heard { urls: List<Text> = [], broken: Int = 0, unchecked: Int = 0, last: Text = "" }
+data Heard {
+  urls: List<Text> = [],
+  broken: Int = 0,
+  unchecked: Int = 0,
+  last: Text = "",
+  started_at: MonotonicTime? = none,
+  ended_at: MonotonicTime? = none,
+}
 
+// The call is sent twice, so that the second one's refusal shows when the audit has started.
 fn call(port: net.Port, host: Str) -> net.Conn {
   socket = net.connect("127.0.0.1", port)
   line = json.object()
@@ -22,7 +30,7 @@ fn call(port: net.Port, host: Str) -> net.Conn {
     .put("site", "https://{host}/")
     .put("max_pages", 100_000)
     .finish()
-  socket.add("{line}\n")
+  socket.add("{line}\n{line}\n")
   socket
 }
 
@@ -39,10 +47,13 @@ fn play_caller(socket: net.Conn, web: fn(Str) -> Text?) -> Heard {
       }
       "broken" => heard.broken += 1
       "unchecked" => heard.unchecked += 1
+      "refused" if message.at("reason").text() == "name_in_use" =>
+        heard.started_at = Clock.monotonic()
       else => heard.last = lines.line().utf8_lossy()
     }
   }
 
+  heard.ended_at = Clock.monotonic()
   heard
 }
 
@@ -79,6 +90,10 @@ fn departments_share_their_pages(port: net.Port) {
   sockets = List.filled_by(departments, i => call(port, "dept{i}.edu"))
   var results = List.filled(departments, Heard {})
   tasks.each(edit results, (i, heard) => heard = play_caller(sockets[i], university))
+
+  starts = results.map(heard => heard.started_at else panic("an audit didn't start"))
+  ends = results.filter_map(heard => heard.ended_at)
+  check(starts.all(start => ends.all(end => start < end)), "the audits to run side by side")
 
   urls = results.flat_map(heard => heard.urls)
   check(urls.size == departments * pages_each + 1, "as many requests as there are URLs")
