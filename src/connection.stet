@@ -12,6 +12,9 @@ pub const options: listener.Options = listener.Options {
   memory_per_connection: 1 << 20,
   shutdown_timeout: 4s,
 
+  // An audit only shares with the ones that run beside it, so it mustn't wait for them to end.
+  queues_new_callers: false,
+
   // A connection holds its caller's crawls, which `upkeep.make_room` keeps within the process's
   // memory.
   limits: tasks.Limits { cpu: :per_slice(10s) },
