@@ -76,6 +76,14 @@ Each message is a JSON object on one line of UTF-8, and `type` says which it is.
 | `unsupported_address` | An address over 8 KiB or with a host that isn't ASCII, or a redirect off the web |
 | `out_of_pages`, `out_of_time`, `out_of_memory` | The audit couldn't get that far |
 
+## Limits
+- All callers are trusted alike, and a page that one fetched is used in the others' audits. Links can name private addresses such as `localhost`, and it's for the caller to decline those.
+- One caller's failure counts for all. A `declined` or an expired request is shared like any answer, so a caller that's stuck can end another's audit as `no_home`.
+- `www.` makes a different host, and so a different site.
+- An SVG's `xlink:href`, an `<iframe>`, images and scripts aren't checked.
+- An audit plays no cookies, scripts or character sets. So a redirect loop that a cookie would end, and a section that a script adds, are called broken. A query's accented letters are sent as UTF-8, where a browser would use an older page's own encoding.
+- A redirect with no Location is broken, though a browser shows its body.
+
 ## What's proved
 These hold of every call that returns. None of them says that a page is ever requested, or that an audit ever ends, so that's only tested.
 
