@@ -43,6 +43,20 @@ fn status(request: Int, code: Int) -> Text {
   json.object().put("type", "page").put("request", request).put("status", code).finish()
 }
 
+// `html` is put in the JSON as it's given, so it can have escapes.
+fn page_of(request: Int, html: Str) -> Text {
+  `{"type":"page","status":200,"request":` + "{request},\"html\":\"{html}\"}"
+}
+
+// The audit's home is https://uni.edu/FOLDER/.
+fn department(folder: Str) -> Text {
+  json.object()
+    .put("type", "audit")
+    .put("audit", folder)
+    .put("home", "https://uni.edu/{folder}/")
+    .finish()
+}
+
 // Shortens each line to its main values, such as "fetch 1 art.edu/" or "done art complete".
 fn gist(lines: [Text]) -> List<Text> {
   lines.map(line => {
@@ -343,6 +357,18 @@ test "a line that isn't a message closes the connection" with scenarios {
     reply = write_bytes("office", "{line}\n", 1s)
     expect reply.bytes().starts_with(`{"type":"error","reason":"bad_message","detail":`)
     expect reply.is_closed()
+  })
+}
+
+test "half a surrogate pair in a page ends no audit" with scenarios {
+  with_server(() => {
+    _ = send("office", department("art"))
+    _ = send("office", department("law"))
+    expect gist(send("office", page_of(1, `<p>caf\udce9</p><a href=gone>x</a>`)))
+      == ["fetch 3 uni.edu/art/gone"]
+    expect gist(send("office", page_of(2, "<p>Law"))) == ["done law complete"]
+    expect gist(send("office", status(3, 404)))
+      == ["broken art gone http_error", "done art complete"]
   })
 }
 
