@@ -30,6 +30,6 @@ None.
 - A request that had to wait for an earlier one of the same URL then joins the back of its line.
 - A request goes to a caller that needs it. If that caller disconnects, or takes over a minute to read one batch of messages and is dropped, its audits end and its open requests go to other callers.
 - An answer to a request that isn't outstanding on that connection is ignored, and so is a cancel of an audit that isn't running.
-- A message with an unknown field is a `bad_message`.
+- A message with an unknown field is a `bad_message`, and so is one with half of a surrogate pair anywhere but in `html` or `location`.
 - A connection with no audit and no request is closed after a minute of silence.
 - An audit that wants or gets another page while the server is using 60% of its memory limit ends as `out_of_memory`. Answers of ended audits are dropped first, so those pages may be requested again.

@@ -36,7 +36,7 @@ Each message is a JSON object on one line of UTF-8, and `type` says which it is.
 | The caller sends | Fields | |
 |-|-|-|
 | `audit` | `audit`, `home`, `site?`, `max_pages?`, `max_clicks?`, `max_seconds?` | Starts an audit. `audit` is your name for it, of 1 to 200 bytes. |
-| `page` | `request`, `status`, `location?`, `html?` | The HTTP response to a `fetch`. Don't follow redirects, but pass on the Location header. Include `html` only if the body is HTML. |
+| `page` | `request`, `status`, `location?`, `html?` | The HTTP response to a `fetch`. Don't follow redirects, but pass on the Location header. Include `html` only if the body is HTML. In either, half of a surrogate pair reads as U+FFFD. |
 | `failed` | `request`, `reason` | There's no response. The reason is `timeout`, `unreachable` (no such host, a refused connection, a bad certificate) or `declined` (robots.txt, too large to send, trouble at your own end). |
 | `cancel` | `audit` | Ends an audit at once. |
 

@@ -92,6 +92,14 @@ pub fn report(audit: AuditName, take finding: Finding) -> FromServer {
 }
 
 // This is strict, so that a misspelled field doesn't go unnoticed.
-pub fn decode(line: [u8]) -> FromCaller { json.decode_strict<FromCaller>(line) }
+pub fn decode(line: [u8]) -> FromCaller {
+  // A page's only texts are what the caller found on the web, so there half a surrogate pair reads
+  // as U+FFFD. `parse` refuses everything else that `make_strict` would mend.
+  if json.has_lone_surrogate(line) and json.parse(line).at("type").as_text() == "page" {
+    return json.decode_strict<FromCaller>(json.make_strict(line, :null))
+  }
+
+  json.decode_strict<FromCaller>(line)
+}
 
 pub fn encode(message: FromServer) -> Text { json.encode(message) + "\n" }
