@@ -372,6 +372,16 @@ test "half a surrogate pair in a page ends no audit" with scenarios {
   })
 }
 
+test "a script's text is no link, even after an SVG that wasn't closed" with scenarios {
+  with_server(() => {
+    _ = send("office", department("art"))
+    html = `<div><svg><path d=\"M0 0\"></div><script>s=\"<a href=nope>\"</script><a href=gone>x</a>`
+    expect gist(send("office", page_of(1, html))) == ["fetch 2 uni.edu/art/gone"]
+    expect gist(send("office", status(2, 404)))
+      == ["broken art gone http_error", "done art complete"]
+  })
+}
+
 test "a shutdown doesn't wait for a running audit, and tells its caller" with scenarios {
   with_server(() => {
     _ = send("office", audit("art"))
