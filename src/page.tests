@@ -56,3 +56,58 @@ test "an empty SVG element changes nothing on the page, whatever it's called" {
   source = parts[..at].join("") + picture + parts[at..].join("")
   expect parse("https://uni.edu/art/", source) == parse("https://uni.edu/art/", parts.join(""))
 }
+
+// What's before and after a picture, where a browser ends the picture with what's after it.
+const surroundings: List<(Text, Text)> = [
+  ("<div>", "</div>"),
+  ("<span>", "</span>"),
+  ("<my-icon>", "</MY-ICON>"),
+  ("<a href=z>", "</a>"),
+  ("<button><i>", "</button>"),
+  ("<b><div>", "</b>"),
+  ("<h1>", "</h2>"),
+  ("<ul><li>", "</li>"),
+  ("<ul><li>x<li>", "</ul>"),
+  ("<div><div></div><p>x<br>", "</div>"),
+  ("<table><tr><td>", "</td>"),
+  ("<table><tr><td><div>", "</table>"),
+  ("<template><table><tr><td>", "</template>"),
+  ("<svg><foreignObject><div>", "</div></foreignObject><title/></svg>"),
+]
+
+test "a picture that's left open ends with the element around it, as if it had been closed" {
+  (before, after) = each(surroundings)
+  root = each("svg", "math")
+  (opened, closed) =
+    each(("", ""), ("<g><path d=M0>", "</path></g>"), ("<template>", "</template>"))
+  rest = each(
+    ["script", "style", "title", "textarea"].map(name => "<{name}><a href=no></{name}>")
+      + ["<base href=/law/>", "<![CDATA[><a href=b>]]>", "<template/><a href=no></template>"]
+  )
+
+  // The picture's own template would take this end tag.
+  if opened == "<template>" and after == "</template>" { return }
+  start = "{before}<{root}>{opened}"
+  end = "{after}{rest}<a href=a id=c>"
+  page = parse("https://uni.edu/art/", start + end)
+  expect page == parse("https://uni.edu/art/", "{start}{closed}</{root}>{end}")
+  expect page.hrefs.has("a") and not page.hrefs.has("no")
+}
+
+// Outside a picture, this title would take in the rest of the page.
+test "a picture goes on past an end tag that a browser doesn't end it with" {
+  start = each(
+    "<svg></div>",
+    "<div></div><svg></div>",
+    "<img><svg></img>",
+    "<body><form><svg></form></body>",
+    "<a><svg><a></a>",
+    "<svg><svg></svg>",
+    "<span><div><svg></span>",
+    "<li><ul><svg></li>",
+    "<div><table><tr><td><svg></div>",
+    "<div><svg><foreignObject><div></div></div></foreignObject>",
+    "<div><svg><![CDATA[></div>]]>",
+  )
+  expect hrefs_in("{start}<title/></svg><a href=a>") == "a"
+}
