@@ -83,6 +83,7 @@ Each message is a JSON object on one line of UTF-8, and `type` says which it is.
 - An SVG's `xlink:href`, an `<iframe>`, images and scripts aren't checked.
 - An audit plays no cookies, scripts or character sets. So a redirect loop that a cookie would end, and a section that a script adds, are called broken. A query's accented letters are sent as UTF-8, where a browser would use an older page's own encoding.
 - A redirect with no Location is broken, though a browser shows its body.
+- An `<svg>` or `<math>` that isn't closed ends with the element around it, as in a browser. But no tree is built, so elements that a browser adds, closes or reopens by itself aren't followed, as with the `<b>` in `<p><b></p><svg></b>`, or HTML that's left open in a `<foreignObject>`. Where such HTML decides whether a picture has ended, an `<a>` in a script's text can be taken for a link, or later links be missed.
 
 ## What's proved
 These hold of every call that returns. None of them says that a page is ever requested, or that an audit ever ends, so that's only tested.
@@ -121,6 +122,6 @@ Everything else.
 - test/run.stet runs the built server with 40 departments, the largest budget, the longest line and too little memory.
 
 ## The code
-- **address**, **authority**, **page**, **answer** and **trace** judge one link, and **site**, **clicks** and **audit** crawl one site. None of them waits or does any input or output. **audit_terms** and **audit_lemmas** are for the audit's proofs.
+- **address**, **authority**, **page**, **nesting**, **answer** and **trace** judge one link, and **site**, **clicks** and **audit** crawl one site. None of them waits or does any input or output. **audit_terms** and **audit_lemmas** are for the audit's proofs.
 - **exchange** is the state that connections share, with **hosts**, **host** and **rota** for the hosts' lines, **inboxes** for what each caller is to collect, and **upkeep** to clear it up. **lines** wraps a library's queue for the proofs.
 - **session** runs one caller's audits, **protocol** has the messages, and **connection** reads and writes them.

@@ -1,6 +1,7 @@
 // Finds the links and the named sections in a page of HTML.
-import html
+import html { Tag }
 import ./address
+import ./nesting { Nesting }
 
 const kept_in_fragment = ascii_set_where(c => ' ' < c < 0x7f and c is not '"' | '<' | '>' | '`')
 
@@ -13,30 +14,45 @@ pub data Page {
 }
 
 pub fn parse(url: Str, source: Str) -> Page {
-  var hrefs = Set<Text>(), sections = Set<Text>(), base_href: Text? = none, open_templates = 0
-  for token in html.tokenizer(source) {
-    match token {
+  var hrefs = Set<Text>(), sections = Set<Text>(), base_href: Text? = none
+  each_element(source, (tag, is_foreign) => {
+    if tag.get("id") is some(id) { sections.add(id) }
+    if tag.name == "a" and tag.get("name") is some(name) { sections.add(name) }
+    if tag.get("href") is some(href) {
+      if tag.name is "a" | "area" { hrefs.add(href) }
+      if tag.name == "base" and not is_foreign and base_href is none { base_href = href }
+    }
+  })
+
+  Page { base: base_of(url, base_href else ""), hrefs: hrefs.into_list(), sections }
+}
+
+// Calls `visit` with each element's start tag, and whether the element is SVG's or MathML's. The
+// tokenizer can't tell where those end, so it starts afresh after each, and only ever reads HTML.
+fn each_element(source: Str, visit: fn(Tag, Bool)) {
+  var nesting = Nesting(), rest = source, tokens = html.tokenizer(source)
+  loop {
+    if nesting.is_in_foreign() and rest[tokens.position..].starts_with("<![CDATA[") {
+      rest = rest[tokens.position..].cut_text("]]>").1 else return
+      tokens = html.tokenizer(rest)
+      continue
+    }
+
+    match tokens.next() else return {
       :start(tag) => {
         // What's in a template isn't part of the page until a script puts it there.
-        if open_templates == 0 {
-          if tag.get("id") is some(id) { sections.add(id) }
-          if tag.name == "a" and tag.get("name") is some(name) { sections.add(name) }
-          if tag.get("href") is some(href) {
-            if tag.name is "a" | "area" { hrefs.add(href) }
-            if tag.name == "base" and not tag.foreign and base_href is none { base_href = href }
-          }
+        is_on_page = not nesting.is_inside("template")
+        is_foreign = nesting.start(tag)
+        if is_on_page { visit(tag, is_foreign) }
+        if is_foreign {
+          rest = rest[tokens.position..]
+          tokens = html.tokenizer(rest)
         }
-
-        // A closing slash ends an element in SVG or MathML, and means nothing in HTML.
-        is_ended = tag.foreign and tag.is_self_closing
-        if tag.name == "template" and not is_ended { open_templates += 1 }
       }
-      :end(name) => if name == "template" and open_templates > 0 { open_templates -= 1 }
+      :end(name) => nesting.end(name)
       :text(_) | :comment(_) => {}
     }
   }
-
-  Page { base: base_of(url, base_href else ""), hrefs: hrefs.into_list(), sections }
 }
 
 fn base_of(url: Str, base_href: Str) -> Text? {

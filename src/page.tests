@@ -1,16 +1,19 @@
 fn hrefs_in(source: Str) -> Text { parse("https://uni.edu/art/", source).hrefs.join(" ") }
 
 test hrefs_in {
-  `<a href="a">A</a> <A HREF=b> <area href='c'>`                   => "a b c"
-  `<a href="b"><a href="a"><a href="b">`                           => "b a"
-  `<a href="?a=1&amp;b=2&copy=3">`                                 => "?a=1&b=2&copy=3"
-  `<a href="a" href="b"><a data-href="c"><link href="d">`          => "a"
-  `<!-- <a href="a"> --> &lt;a href="b"&gt;`                       => ""
-  `<script>write('<a href="a">')</script><a href="b">`             => "b"
-  `<textarea><a href="a"></textarea>`                              => ""
-  `<template><template></template><a href=a></template><a href=b>` => "b"
-  `</template><a href="a"><a href="b`                              => "a"
-  `<svg><template/></svg><a href=a>`                               => "a"
+  `<a href="a">A</a> <A HREF=b> <area href='c'>`                     => "a b c"
+  `<a href="b"><a href="a"><a href="b">`                             => "b a"
+  `<a href="?a=1&amp;b=2&copy=3">`                                   => "?a=1&b=2&copy=3"
+  `<a href="a" href="b"><a data-href="c"><link href="d">`            => "a"
+  `<!-- <a href="a"> --> &lt;a href="b"&gt;`                         => ""
+  `<script>write('<a href="a">')</script><a href="b">`               => "b"
+  `<textarea><a href="a"></textarea>`                                => ""
+  `<template><template></template><a href=a></template><a href=b>`   => "b"
+  `</template><a href="a"><a href="b`                                => "a"
+  `<svg><desc><style><a href=a></style></desc><mi><style><a href=b>` => "b"
+  `<math><mi><style><a href=a></style></mi><desc><style><a href=b>`  => "b"
+  `<svg><![CDATA[><a href=a>]]><a href=b><![CDATA[><a href=c>`       => "b"
+  `<svg><template/></svg><a href=a>`                                 => "a"
 }
 
 fn base_in(source: Str) -> Text? { parse("https://uni.edu/art/", source).base }

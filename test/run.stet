@@ -121,6 +121,13 @@ fn a_line_can_be_as_long_as_the_limit(port: net.Port) {
   check(too_large.last.contains(`"reason":"too_long"`), "a refusal, and not {too_large.last}")
 }
 
+// Each end tag has an element to close, far below, but a browser ignores it.
+fn deep_nesting_takes_no_longer_than_other_html(port: net.Port) {
+  html = "<span><div>" + "<i>".repeat(1_000_000) + "</span>".repeat(700_000) + links_to(["#a"])
+  heard = play_caller(call(port, "deep.edu"), _ => html)
+  check(heard.broken == 1, "the link after a million open elements to be checked")
+}
+
 fn a_full_server_stops_an_audit_and_recovers(port: net.Port) {
   filler = links_to(List.filled_by(200, i => "mailto:{i}".pad_end(100, 'x')))
   heard = play_caller(call(port, "endless.edu"), url => filler + try endless_site(url))
@@ -153,6 +160,7 @@ fn main() {
     departments_share_their_pages(port)
     an_endless_site_spends_the_largest_budget(port)
     a_line_can_be_as_long_as_the_limit(port)
+    deep_nesting_takes_no_longer_than_other_html(port)
   })
 
   with_server("200M", a_full_server_stops_an_audit_and_recovers)
