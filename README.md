@@ -91,6 +91,7 @@ These hold of every call that returns. None of them says that a page is ever req
 **Requests**
 - While any audit needs a page, it's never requested when a request for it is outstanding on any connection, or once it has been answered. Only a caller that leaves without answering can cause a second request. That a connection tells the shared state what its audits need and when they end is only tested, and so is reusing the answers of audits that have ended.
 - The requests that are outstanding for one host, over all callers, never exceed its limit. Reading the host's name from a URL, and the limit for each caller, are only tested.
+- When a URL leaves a host's line, or its request ends, every other URL there stays waiting or outstanding as it was. Whose turn comes next is only tested.
 - The `fetch` messages that a caller is sent are just those requests, each once, and an answer is filed under the URL of its request. One audit's lack of pages, time or memory is never filed as an answer. That an answer reaches each audit that needs it is only tested.
 
 **Budgets**

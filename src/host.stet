@@ -82,4 +82,11 @@ pub fn Host.release(edit self, url: Str) {
   @outstanding.swap_remove(url)
 }
 
-pub fn Host.is_idle(self) -> Bool { @outstanding.is_empty() and @waiting.is_empty() }
+pub fn Host.is_idle(self) -> Bool {
+  claim every url: Text {
+    if result { not @outstanding.has(url) and not @waiting.has(url) }
+  }
+
+  // A proof can't tell from a Table's size that it has no keys, so an empty one is searched too.
+  @outstanding.is_empty() and @waiting.is_empty() and not @waiting.any((_, _) => true)
+}

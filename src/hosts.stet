@@ -50,17 +50,6 @@ pub spec fn Hosts.has_moved(self, before: Hosts, url: Text, place: Place) -> Boo
   }
 }
 
-// Whether this URL has no place, and no other has gained or lost an admission or joined a line.
-// That the others keep their places in line is only tested, since a proof can't tell that an empty
-// Table has no keys.
-pub spec fn Hosts.has_dropped(self, before: Hosts, url: Text) -> Bool {
-  @place_of(url) is :absent and every other: Text {
-    other == url
-      or @place_of(other) == before.place_of(other)
-      or (@place_of(other) is :absent and before.place_of(other) is :waiting)
-  }
-}
-
 // This is `address.host_of`, which proofs needn't look into.
 pub spec fn name_for(url: Text) -> Text? {
   opaque
@@ -125,7 +114,7 @@ pub fn Hosts.excuse(edit self, caller: CallerId, url: Str) {
 // Returns false, and does nothing, if the URL isn't waiting.
 pub fn Hosts.leave_line(edit self, url: Str) -> Bool {
   claim result == ((old self).place_of(url) is :waiting)
-  claim if result { @has_dropped(old self, url) } else { @has_places_of(old self) }
+  claim if result { @has_moved(old self, url, :absent) } else { @has_places_of(old self) }
 
   name = host_of(url)
   edit host = @by_name.at_to_edit(name)
@@ -168,7 +157,7 @@ pub fn Hosts.admit(edit self, name: Str, caller: CallerId) -> Text? {
 
 pub fn Hosts.release(edit self, url: Str) {
   proved require @place_of(url) is :admitted
-  claim @has_dropped(old self, url)
+  claim @has_moved(old self, url, :absent)
 
   name = host_of(url)
   edit host = @by_name.at_to_edit(name)

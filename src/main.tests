@@ -260,6 +260,15 @@ test "a canceled audit's requests keep their places, but its waiting ones are dr
   })
 }
 
+test "a canceled audit's page leaves the line at its host, and the others stay" with scenarios {
+  scenarios.run(main, settings: ["--listen", "127.0.0.1:8090", "--per-caller", "1"], () => {
+    expect gist(send("a", audit("other"))) == ["fetch 1 other.edu/"]
+    expect send("a", department("art")) == [] and send("a", department("law")) == []
+    expect gist(send("a", cancel("art"))) == ["done art canceled"]
+    expect gist(send("a", page(1, ""))) == ["done other complete", "fetch 2 uni.edu/law/"]
+  })
+}
+
 test "a request that isn't answered in time is unchecked for every audit, and frees its host"
     with scenarios {
   with_server(() => {
