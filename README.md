@@ -65,7 +65,7 @@ Each message is a JSON object on one line of UTF-8, and `type` says which it is.
 | `unreachable` | The caller said so |
 | `missing_section` | The page has no such `id` or `<a name>` |
 | `redirect_loop`, `too_many_redirects`, `bad_redirect` | A redirect comes back on itself, is the 21st, or has no usable Location |
-| `bad_address` | The href isn't a valid address |
+| `bad_address` | The href isn't a valid address, or names `file:` or a drive such as `C:\` |
 
 | An unchecked link's reason | |
 |-|-|
@@ -73,8 +73,10 @@ Each message is a JSON object on one line of UTF-8, and `type` says which it is.
 | `unclear_status` | 401, 403, 407, 429, or any other that's no success, redirect or clear error, such as 503 |
 | `declined` | The caller said so |
 | `unknown_section` | A fragment of a file that isn't HTML, or one for scripts, such as `#/map` |
-| `unsupported_address` | An address over 8 KiB or with a host that isn't ASCII, or a redirect off the web |
+| `unsupported_address` | An address with another scheme, such as `ftp:` or `htp:`, one over 8 KiB or with a host that isn't ASCII, or a redirect off the web |
 | `out_of_pages`, `out_of_time`, `out_of_memory` | The audit couldn't get that far |
+
+Links to `mailto:`, `tel:`, `sms:`, `javascript:` and `data:` are passed over without a report.
 
 ## Limits
 - All callers are trusted alike, and a page that one fetched is used in the others' audits. Links can name private addresses such as `localhost`, and it's for the caller to decline those.
@@ -101,7 +103,7 @@ These hold of every call that returns. None of them says that a page is ever req
 
 **Reports,** by the answers that the audit was given
 - A report's `href` is among the links that were found on its `page`. Its `trail` starts at the address that the href names there, and each step is a redirect.
-- It says `broken` just if that address is invalid, or ends in a clear error, an unreachable host, a bad redirect, a missing section, a loop or a 21st redirect.
+- It says `broken` just if that address is invalid or a local file's, or ends in a clear error, an unreachable host, a bad redirect, a missing section, a loop or a 21st redirect.
 - A caller's `timeout`, a 408 and a 504 count as timeouts, and a report whose trail ends in one says `unchecked`. That an unanswered request expires is only tested.
 - Its `path` starts where home leads and ends at `page`, and each page in it has a link that leads to the next. No path through the site's known pages is shorter.
 - An audit only ends as `complete` once it has followed every link on the site's pages that can be reached from home, and has a report for each that's broken or has timed out. That each is sent to the caller, and just once, is only tested.

@@ -21,9 +21,10 @@ pub data Address { url: Text, section: Text? = none }
 
 pub type Target =
   | web(Address)
-  | not_web      // such as mailto: or javascript:
+  | not_web      // such as mailto: or javascript:, which name no page
+  | local_file   // file: or a drive letter, which only the page's author can reach
   | malformed    // A browser couldn't follow it either.
-  | unsupported  // A browser might follow it, but it's too long, or its host isn't ASCII.
+  | unsupported  // It has some other scheme, is too long, or has a host that isn't ASCII.
 
 // `base` is the URL that a relative href starts from, if there's a usable one. It has to be one
 // that this function gave.
@@ -31,7 +32,7 @@ pub fn resolve(base: Str?, href: Str) -> Target {
   cleaned = without_layout(href)
   (written, section) = cleaned.cut('#')
   scheme = scheme_of(written)
-  if scheme is some(name) and name != "http" and name != "https" { return :not_web }
+  if scheme is some(name) and name != "http" and name != "https" { return off_the_web(name) }
   if href.size > max_href_size { return :unsupported }
 
   // Browsers read a backslash before the query as a slash. They also take "http:a" for a relative
@@ -51,6 +52,13 @@ pub fn resolve(base: Str?, href: Str) -> Target {
   // Relative links can make a URL longer at every click.
   if url.size > max_href_size { return :unsupported }
   :web(Address { url, section: section.map(text => copy text) })
+}
+
+fn off_the_web(scheme: Str) -> Target {
+  match scheme {
+    "mailto" | "tel" | "sms" | "javascript" | "data" => :not_web
+    else => if scheme == "file" or scheme.size == 1 { :local_file } else { :unsupported }
+  }
 }
 
 // The name that a URL from `resolve` counts under, for the limit on each host's requests.

@@ -3,6 +3,7 @@ fn from_staff_page(href: Str) -> Text {
     :web(Address { url, section: some(section) }) => "{url} at {section}"
     :web(address) => address.url
     :not_web => "not web"
+    :local_file => "local file"
     :malformed => "malformed"
     :unsupported => "unsupported"
   }
@@ -40,6 +41,19 @@ test from_staff_page {
   "http://uni edu/"              => "malformed"
   "http://uni.edu:99999/"        => "malformed"
   "https://münchen.de/"          => "unsupported"
+}
+
+test from_staff_page {
+  "TEL:+1 555 0100"          => "not web"
+  "sms:5550100"              => "not web"
+  "data:,hello"              => "not web"
+  "File:cv.pdf"              => "local file"
+  "file://server/cv.pdf#top" => "local file"
+  `C:\cv.pdf`                => "local file"
+  " d:/cv.pdf"               => "local file"
+  "htp://uni.edu/"           => "unsupported"
+  "files://uni.edu/"         => "unsupported"
+  "www.uni.edu:80/"          => "unsupported"
 }
 
 // A strict parser refuses these, or asks for a different URL than a browser does.

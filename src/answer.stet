@@ -107,7 +107,8 @@ fn of_redirect(url: Str, status: Int, location: Text?) -> Answer {
   match address.resolve(url, target) {
     :web(next) => :redirect(next)
     :malformed => :problem(Problem { reason: :bad_redirect, status })
-    :not_web | :unsupported => :problem(Problem { reason: :unsupported_address, status })
+    :not_web | :local_file | :unsupported =>
+      :problem(Problem { reason: :unsupported_address, status })
   }
 }
 

@@ -18,6 +18,9 @@ test summary {
   302, none         => "broken: bad_redirect"
   307, "http://"    => "broken: bad_redirect"
   303, "mailto:a@b" => "unchecked: unsupported_address"
+  302, "file:///a"  => "unchecked: unsupported_address"
+  302, `C:\a`       => "unchecked: unsupported_address"
+  302, "htp://a"    => "unchecked: unsupported_address"
   304, "new/"       => "unchecked: unclear_status"
   403, none         => "unchecked: unclear_status"
   404, none         => "broken: http_error"

@@ -281,7 +281,7 @@ fn Audit.check_link(edit self, link: Link) -> Step {
 
   match @target_of(link) {
     :not_web => {}
-    :malformed | :unsupported => @to_report.push_back(link)
+    :malformed | :local_file | :unsupported => @to_report.push_back(link)
     :web(start) => {
       found = trace.follow(@answers, start)
       spec fate = fate_of(@answers, @pages.key_at(link.page), link.index)
@@ -402,7 +402,7 @@ fn Audit.finding_for(self, link: Link) -> Finding {
 
   var trail = List<Text>()
   problem = match @target_of(link) {
-    :malformed => Problem { reason: :bad_address }
+    :malformed | :local_file => Problem { reason: :bad_address }
     :unsupported => Problem { reason: :unsupported_address }
     :not_web => panic("such a link is never reported")
     :web(start) => {

@@ -39,13 +39,13 @@ spec fn Audit.bears_out(self, finding: Finding) -> Bool {
 }
 
 // Whether the finding is about the address that its href names on its page, and is for a broken
-// link just if that address is invalid or lets a visitor down.
+// link just if that address is invalid, is a local file's or lets a visitor down.
 spec fn Audit.judges_fairly(self, finding: Finding) -> Bool {
   some(:page(contents)) = @answers.get(finding.page) else return false
   is_broken = answer.is_failing(finding.problem.reason)
   match address.resolve(contents.base, finding.href) {
     :not_web => false
-    :malformed => is_broken and finding.trail.is_empty()
+    :malformed | :local_file => is_broken and finding.trail.is_empty()
     :unsupported => not is_broken and finding.trail.is_empty()
     :web(start) => finding.trail.last() is some(end)
       and trace.is_trail(@answers, start.url, finding.trail[..finding.trail.size - 1], end)
@@ -71,7 +71,7 @@ spec fn fate_of(answers: Map<Text, Answer>, page: Text, index: Int) -> Fate {
   href = contents.hrefs.get(index) else return :other(none)
   match address.resolve(contents.base, href) {
     :not_web | :unsupported => :other(none)
-    :malformed => :to_report(href, true, none)
+    :malformed | :local_file => :to_report(href, true, none)
     :web(start) => {
       end = trace.landing(answers, start.url, 20)
       if end is some(url) and not answers.has(url) { return :awaits(url) }

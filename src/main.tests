@@ -105,6 +105,23 @@ test "a host that can't be reached is broken, and what wasn't tried is unchecked
   })
 }
 
+test "a link to a file is broken, and one with an unknown scheme is unchecked" with scenarios {
+  with_server(() => {
+    _ = send("office", department("art"))
+    hrefs = `FILE:///C:/cv.pdf C:\cv.pdf htp://uni.edu/law/ ftp://uni.edu/pub`
+    lines = send("office", page(1, "{hrefs} mailto:art@uni.edu javascript://"))
+    expect gist(lines) == [
+      "broken art FILE:///C:/cv.pdf bad_address",
+      `broken art C:\cv.pdf bad_address`,
+      "unchecked art htp://uni.edu/law/ unsupported_address",
+      "unchecked art ftp://uni.edu/pub unsupported_address",
+      "done art complete",
+    ]
+    expect lines[..4].all(line => line.contains(`"trail":[]`))
+    expect lines[4].ends_with(`"broken":2,"unchecked":2}`)
+  })
+}
+
 test "a missing home page ends the audit, and says why" with scenarios {
   with_server(() => {
     _ = send("office", audit("art"))

@@ -59,7 +59,7 @@ fn base_of(url: Str, base_href: Str) -> Text? {
   match address.resolve(url, base_href) {
     :web(base) => base.url
     :malformed => url
-    :not_web | :unsupported => none
+    :not_web | :local_file | :unsupported => none
   }
 }
 

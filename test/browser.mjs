@@ -31,6 +31,7 @@ const ipv6Pieces = [":", ":", "::", "0", "0:0:", "1:2:3:", "00A", "ffff:", "1234
 const pathPieces = [
   "/", "/", "//", "\\", ".", "..", "../", "./", "%2e", "%2E%2e", "a", "B.html", "é", "😀", "%", "%41",
   "%zz", " ", "\t", "\n", ":", "@", ";", "?", "?", "#", "http:", "https:", "mailto:", "\u00a0",
+  "File:", "TEL:",
 ];
 
 function generatedHref() {
@@ -68,15 +69,19 @@ function requestedUrl(url) {
   return bare.href;
 }
 
+function offTheWeb(scheme) {
+  if (/^(mailto|tel|sms|javascript|data)$/i.test(scheme)) return "nothing";
+  return /^(file|[a-z])$/i.test(scheme) ? "broken bad_address" : "unchecked unsupported_address";
+}
+
 // What the server should say of a link, or null if it leads to the home page.
 function expected(href, base) {
-  const url = parsed(href, base);
-  if (url === null) {
-    const scheme = /^[\0- ]*([a-z][a-z0-9+.-]*):/i.exec(unbroken(href))?.[1];
-    return scheme === undefined || /^https?$/i.test(scheme) ? "broken bad_address" : "nothing";
-  }
+  const scheme = /^[\0- ]*([a-z][a-z0-9+.-]*):/i.exec(unbroken(href))?.[1];
+  if (scheme !== undefined && !/^https?$/i.test(scheme)) return offTheWeb(scheme);
 
-  if (!isWeb(url)) return "nothing";
+  const url = parsed(href, base);
+  if (url === null) return "broken bad_address";
+  if (!isWeb(url)) return "unchecked unsupported_address";
   return requestedUrl(url) === home ? null : `broken http_error ${requestedUrl(url)}`;
 }
 
