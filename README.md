@@ -49,6 +49,8 @@ Each message is a JSON object on one line of UTF-8, and `type` says which it is.
 | `refused` | `audit`, `reason` | The call started nothing: `bad_home`, `bad_site`, `bad_budget`, `name_in_use` or `too_many_audits`. |
 | `error` | `reason`, `detail?` | The connection closes: `bad_message`, `too_long`, `idle`, `full` or `shutting_down`. |
 
+**A link** is the `href` of an `<a>` or an `<area>`, the `src` of a `<frame>`, or the address in a `<meta http-equiv="refresh">`. Each is one click, and a report's `href` is just the address, as it's written.
+
 **The site** is the pages whose links are checked. Other pages are only checked for being there, and for their sections. It's the folder that `home` heads, which is /art/ for /art, /art/ and /art/index.html, and likewise the folder that `home` redirects to. If that's wrong, as for a home at /art/welcome, give the folder's URL as `site`.
 
 | Budget | Default | At most | |
@@ -84,6 +86,7 @@ Links to `mailto:`, `tel:`, `sms:`, `javascript:` and `data:` are passed over wi
 - `www.` makes a different host, and so a different site.
 - An SVG's `xlink:href`, an `<iframe>`, images and scripts aren't checked.
 - An audit plays no cookies, scripts or character sets. So a redirect loop that a cookie would end, and a section that a script adds, are called broken. A query's accented letters are sent as UTF-8, where a browser would use an older page's own encoding.
+- A refresh starts from its page's `<base>` like any link, though a browser ignores a `<base>` that comes after it.
 - A redirect with no Location is broken, though a browser shows its body.
 - An `<svg>` or `<math>` that isn't closed ends with the element around it, as in a browser. But no tree is built, so elements that a browser adds, closes or reopens by itself aren't followed, as with the `<b>` in `<p><b></p><svg></b>`, or HTML that's left open in a `<foreignObject>`. Where such HTML decides whether a picture has ended, an `<a>` in a script's text can be taken for a link, or later links be missed.
 
@@ -125,6 +128,6 @@ Everything else.
 - test/run.stet runs the built server with 40 departments, the largest budget, the longest line and too little memory.
 
 ## The code
-- **address**, **authority**, **page**, **nesting**, **answer** and **trace** judge one link, and **site**, **clicks** and **audit** crawl one site. None of them waits or does any input or output. **audit_terms** and **audit_lemmas** are for the audit's proofs.
+- **address**, **authority**, **page**, **nesting**, **refresh**, **answer** and **trace** judge one link, and **site**, **clicks** and **audit** crawl one site. None of them waits or does any input or output. **audit_terms** and **audit_lemmas** are for the audit's proofs.
 - **exchange** is the state that connections share, with **hosts**, **host** and **rota** for the hosts' lines, **inboxes** for what each caller is to collect, and **upkeep** to clear it up. **lines** wraps a library's queue for the proofs.
 - **session** runs one caller's audits, **protocol** has the messages, and **connection** reads and writes them.

@@ -122,6 +122,36 @@ test "a link to a file is broken, and one with an unknown scheme is unchecked" w
   })
 }
 
+const refresh_to_new = `<meta http-equiv=\"Refresh\" content=\"0; URL='new/'\">`
+
+test "a refresh and a frame are links of one click each" with scenarios {
+  with_server(() => {
+    _ = send("office", department("art"))
+    expect gist(send("office", page_of(1, refresh_to_new))) == ["fetch 2 uni.edu/art/new/"]
+    expect gist(send("office", page_of(2, "<frameset><frame src=menu.html></frameset>")))
+      == ["fetch 3 uni.edu/art/new/menu.html"]
+    expect gist(
+      send("office", page_of(3, "<meta http-equiv=refresh content=30><a href=gone>x</a>"))
+    ) == ["fetch 4 uni.edu/art/new/gone"]
+
+    lines = send("office", status(4, 404))
+    expect gist(lines) == ["broken art gone http_error", "done art complete"]
+    expect lines[0].replace("https://uni.edu", "")
+      .ends_with(`"path":["/art/","/art/new/","/art/new/menu.html"]}`)
+    expect lines[1].contains(`"pages":4,`)
+  })
+}
+
+test "a refresh that leads nowhere is reported by its address" with scenarios {
+  with_server(() => {
+    _ = send("office", department("art"))
+    _ = send("office", page_of(1, refresh_to_new))
+    lines = send("office", status(2, 404))
+    expect gist(lines) == ["broken art new/ http_error", "done art complete"]
+    expect lines[0].contains(`"page":"https://uni.edu/art/",`)
+  })
+}
+
 test "a missing home page ends the audit, and says why" with scenarios {
   with_server(() => {
     _ = send("office", audit("art"))

@@ -2,6 +2,7 @@
 import html { Tag }
 import ./address
 import ./nesting { Nesting }
+import ./refresh
 
 const kept_in_fragment = ascii_set_where(c => ' ' < c < 0x7f and c is not '"' | '<' | '>' | '`')
 
@@ -18,13 +19,22 @@ pub fn parse(url: Str, source: Str) -> Page {
   each_element(source, (tag, is_foreign) => {
     if tag.get("id") is some(id) { sections.add(id) }
     if tag.name == "a" and tag.get("name") is some(name) { sections.add(name) }
-    if tag.get("href") is some(href) {
-      if tag.name is "a" | "area" { hrefs.add(href) }
-      if tag.name == "base" and not is_foreign and base_href is none { base_href = href }
-    }
+    if link_of(tag, is_foreign) is some(href) { hrefs.add(href) }
+    if tag.name == "base" and not is_foreign and base_href is none { base_href = tag.get("href") }
   })
 
   Page { base: base_of(url, base_href else ""), hrefs: hrefs.into_list(), sections }
+}
+
+// The address that an element takes a visitor to, as it's written.
+fn link_of(tag: Tag, is_foreign: Bool) -> Str? {
+  match tag.name {
+    "a" | "area" => tag.get("href")
+    "frame" if not is_foreign and tag.get("src") is some(src) and not src.is_blank() => src
+    "meta" if tag.get("http-equiv") is some(header) and header.equals_no_case_ascii("refresh") =>
+      refresh.address_in(try tag.get("content"))
+    else => none
+  }
 }
 
 // Calls `visit` with each element's start tag, and whether the element is SVG's or MathML's. The

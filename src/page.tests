@@ -16,6 +16,15 @@ test hrefs_in {
   `<svg><template/></svg><a href=a>`                                 => "a"
 }
 
+test hrefs_in {
+  `<frameset><frame src=a><FRAME SRC="b"><frame><frame src=""><frame href=c>` => "a b"
+  `<iframe src=a></iframe><img src=b><svg><frame src=c /><a xlink:href=d>`    => ""
+  `<meta content="0;url=a?b&amp;c" HTTP-EQUIV=REFRESH><a href="a?b&c">`       => "a?b&c"
+  `<meta name=refresh content="0;a"><meta http-equiv=expires content="0;b">`  => ""
+  `<meta http-equiv=refresh><meta http-equiv=refresh content=30>`             => ""
+  `<template><meta http-equiv=refresh content="0;a"><frame src=b></template>` => ""
+}
+
 fn base_in(source: Str) -> Text? { parse("https://uni.edu/art/", source).base }
 
 test base_in {
