@@ -23,6 +23,7 @@ None.
 - An address is read as the WHATWG URL Standard has browsers read it, so `127.1` is the host `127.0.0.1`, and a stray `%` is requested as it stands. A `home` or a `site` needs its `//`.
 - A host's limit goes by its name, whatever the scheme or port. Connections take turns at it, and each one's requests there go out in the order that they were needed.
 - A site takes in both http and https. Click paths stay inside it, and name each page by where its redirects end.
+- `site_pages` leaves out a page that's `max_clicks` away, even one with no links. It counts a page whose links were still being checked when the audit was stopped or canceled.
 - A report isn't corrected if a shorter path turns up later.
 - A section's name is case-sensitive, and is matched as in a browser, so `#café` finds both `café` and `caf%C3%A9`. `#` and `#top` always exist.
 - A plain audit uses any answer that another one used while both were running, even a timeout. One that starts after all of a page's users have ended asks again.

@@ -28,7 +28,7 @@ That prints:
     {"type":"fetch","request":1,"url":"https://uni.edu/art/"}
     {"type":"fetch","request":2,"url":"https://uni.edu/law/"}
     {"type":"broken","audit":"art","page":"https://uni.edu/art/","href":"../law/#fees","reason":"missing_section","trail":["https://uni.edu/law/"],"path":["https://uni.edu/art/"]}
-    {"type":"done","audit":"art","outcome":"complete","pages":2,"broken":1,"unchecked":0}
+    {"type":"done","audit":"art","outcome":"complete","pages":2,"site_pages":1,"broken":1,"unchecked":0}
 
 ## The protocol
 Each message is a JSON object on one line of UTF-8, and `type` says which it is. A caller's line may have 8 MiB. It can run 256 audits at once, and answer requests in any order. A `?` marks a field that may be left out.
@@ -45,7 +45,7 @@ Each message is a JSON object on one line of UTF-8, and `type` says which it is.
 | `fetch` | `request`, `url` | Answer it even if your audit has since ended, as another may need it. |
 | `expired` | `request` | The answer took too long, and counts as a timeout. Stop fetching, since the host's next request may now go out. |
 | `broken`, `unchecked` | `audit`, `page`, `href`, `reason`, `status?`, `trail`, `path` | `page` has a link written as `href`. `trail` is the URL that it names, and then each redirect's target. `path` is the pages from home to `page`. |
-| `done` | `audit`, `outcome`, `reason?`, `status?`, `pages`, `broken`, `unchecked` | The audit's last message, with its counts. |
+| `done` | `audit`, `outcome`, `reason?`, `status?`, `pages`, `site_pages`, `broken`, `unchecked` | The audit's last message, with its counts. `pages` is the URLs that it needed, and `site_pages` the pages whose links it checked. |
 | `refused` | `audit`, `reason` | The call started nothing: `bad_home`, `bad_site`, `bad_budget`, `name_in_use` or `too_many_audits`. |
 | `error` | `reason`, `detail?` | The connection closes: `bad_message`, `too_long`, `idle`, `full` or `shutting_down`. |
 
@@ -60,6 +60,8 @@ Each message is a JSON object on one line of UTF-8, and `type` says which it is.
 | `max_seconds` | 3,600 | 86,400 | how long it waits for pages. It then reports the links still open as unchecked. |
 
 **An outcome** is `complete` if every link on the site's pages that could be read has been tried. Otherwise it's `out_of_pages`, `out_of_clicks`, `out_of_time`, `out_of_memory` (the server's), `canceled` or `no_home`. With `no_home`, `reason` says what was wrong with the home page, and is left out if that just isn't HTML.
+
+**A low `site_pages`** means that the site was hardly entered, so `complete` with nothing broken is no all-clear. Its home may redirect to a sign-in page, or have a menu that only a script makes. Or its pages may be outside the site: under `www.` when the home isn't, on the host that a refresh or a frame leads to, or beside a home such as /art/welcome with no `site` given.
 
 | A broken link's reason | |
 |-|-|

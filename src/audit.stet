@@ -130,6 +130,9 @@ pub fn Audit.new(home: Str, site_url: Text?, budget: Budget) -> Audit {
 // How much of `Budget.pages` has been spent.
 pub fn Audit.pages_needed(self) -> Int { @answers.size + @waiting.size }
 
+// How many pages have had their links checked, or queued for that.
+pub fn Audit.site_pages(self) -> Int { @pages.count((_, has_queued) => has_queued) }
+
 // Does nothing unless the audit is waiting for this URL.
 pub fn Audit.learn(edit self, url: Str, take answer: Answer) {
   claim @pages_needed() == old @pages_needed() and @stopped_by == old @stopped_by

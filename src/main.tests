@@ -88,7 +88,8 @@ test "an audit asks for pages, and streams what's wrong with their links" with s
     expect send("office", `{"type":"failed","request":3,"reason":"timeout"}`) == [
       `{"type":"unchecked","audit":"art","page":"https://art.edu/","href":"//slow.org",`
         + `"reason":"timeout","trail":["https://slow.org/"],"path":["https://art.edu/"]}`,
-      `{"type":"done","audit":"art","outcome":"complete","pages":5,"broken":1,"unchecked":1}`,
+      `{"type":"done","audit":"art","outcome":"complete","pages":5,"site_pages":2,`
+        + `"broken":1,"unchecked":1}`,
     ]
   })
 }
@@ -138,7 +139,7 @@ test "a refresh and a frame are links of one click each" with scenarios {
     expect gist(lines) == ["broken art gone http_error", "done art complete"]
     expect lines[0].replace("https://uni.edu", "")
       .ends_with(`"path":["/art/","/art/new/","/art/new/menu.html"]}`)
-    expect lines[1].contains(`"pages":4,`)
+    expect lines[1].contains(`"pages":4,"site_pages":3,`)
   })
 }
 
@@ -152,12 +153,26 @@ test "a refresh that leads nowhere is reported by its address" with scenarios {
   })
 }
 
+test "an audit that only reaches a sign-in page counts one page of the site" with scenarios {
+  with_server(() => {
+    _ = send("office", department("art"))
+    _ = send(
+      "office",
+      `{"type":"page","request":1,"status":302,"location":"https://sso.uni.edu/login"}`,
+    )
+    expect send("office", page(2, "")) == [
+      `{"type":"done","audit":"art","outcome":"complete","pages":2,"site_pages":1,`
+        + `"broken":0,"unchecked":0}`,
+    ]
+  })
+}
+
 test "a missing home page ends the audit, and says why" with scenarios {
   with_server(() => {
     _ = send("office", audit("art"))
     expect send("office", status(1, 404)) == [
       `{"type":"done","audit":"art","outcome":"no_home","reason":"http_error","status":404,`
-        + `"pages":1,"broken":0,"unchecked":0}`,
+        + `"pages":1,"site_pages":0,"broken":0,"unchecked":0}`,
     ]
   })
 }

@@ -63,6 +63,7 @@ pub data Done {
   reason: Reason?,
   status: Int?,
   pages: Int,
+  site_pages: Int,
   broken: Int,
   unchecked: Int,
 }

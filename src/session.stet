@@ -236,6 +236,7 @@ fn Session.finish(edit self, id: AuditId, ending: Ending) {
     reason: ending.home_problem?.reason,
     status: ending.home_problem?.status,
     pages: run.audit.pages_needed(),
+    site_pages: run.audit.site_pages(),
     broken: run.broken,
     unchecked: run.unchecked,
   }))

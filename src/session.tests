@@ -219,8 +219,11 @@ fn World.check_done(edit self, done: Done) {
   expect seen.wanted(scope, call.max_clicks).has_all(needs)
   expect done.broken == reports.count(line => line.starts_with("broken"))
   expect done.broken + done.unchecked == reports.size
+  site_pages = seen.pages_to_check(scope, call.max_clicks).size
+  expect done.site_pages <= site_pages
   if done.outcome is :canceled { return }
 
+  expect done.site_pages == site_pages
   words = [done.outcome.name, done.reason?.name else ""]
   expect words.map(word => copy in_model_words(word)).join(" ").trim()
     == seen.outcome(scope, call.max_clicks)

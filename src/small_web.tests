@@ -138,8 +138,12 @@ pub fn Web.clicks(self, scope: Scope) -> Map<Int, Int> {
   clicks
 }
 
+pub fn Web.pages_to_check(self, scope: Scope, max_clicks: Int) -> List<Int> {
+  @clicks(scope).filter((_, clicks) => clicks < max_clicks).keys()
+}
+
 fn Web.links_to_check(self, scope: Scope, max_clicks: Int) -> List<(Int, Link)> {
-  pages = @clicks(scope).filter((_, clicks) => clicks < max_clicks).keys()
+  pages = @pages_to_check(scope, max_clicks)
   pages.flat_map(page => @links_on(page).map(link => (page, link)))
 }
 
