@@ -35,7 +35,7 @@ Each message is a JSON object on one line of UTF-8, and `type` says which it is.
 
 | The caller sends | Fields | |
 |-|-|-|
-| `audit` | `audit`, `home`, `site?`, `max_pages?`, `max_clicks?`, `max_seconds?` | Starts an audit. `audit` is your name for it, of 1 to 200 bytes. |
+| `audit` | `audit`, `home`, `site?`, `fresh?`, `max_pages?`, `max_clicks?`, `max_seconds?` | Starts an audit. `audit` is your name for it, of 1 to 200 bytes. |
 | `page` | `request`, `status`, `location?`, `html?` | The HTTP response to a `fetch`. Don't follow redirects, but pass on the Location header. Include `html` only if the body is HTML. In either, half of a surrogate pair reads as U+FFFD. |
 | `failed` | `request`, `reason` | There's no response. The reason is `timeout`, `unreachable` (no such host, a refused connection, a bad certificate) or `declined` (robots.txt, too large to send, trouble at your own end). |
 | `cancel` | `audit` | Ends an audit at once. |
@@ -48,6 +48,8 @@ Each message is a JSON object on one line of UTF-8, and `type` says which it is.
 | `done` | `audit`, `outcome`, `reason?`, `status?`, `pages`, `site_pages`, `broken`, `unchecked` | The audit's last message, with its counts. `pages` is the URLs that it needed, and `site_pages` the pages whose links it checked. |
 | `refused` | `audit`, `reason` | The call started nothing: `bad_home`, `bad_site`, `bad_budget`, `name_in_use` or `too_many_audits`. |
 | `error` | `reason`, `detail?` | The connection closes: `bad_message`, `too_long`, `idle`, `full` or `shutting_down`. |
+
+**To check a repair,** call with `"fresh":true`. A plain audit may be given the page as another running audit got it, however long ago. A fresh one uses no answer, not even a timeout, whose request went out before its call. If such a request is still outstanding, the new one goes out when that has ended. Other audits keep the answers that they have, and those that come to the page later get the newest.
 
 **A link** is the `href` of an `<a>` or an `<area>`, the `src` of a `<frame>`, or the address in a `<meta http-equiv="refresh">`. Each is one click, and a report's `href` is just the address, as it's written.
 
@@ -131,5 +133,5 @@ Everything else.
 
 ## The code
 - **address**, **authority**, **page**, **nesting**, **refresh**, **answer** and **trace** judge one link, and **site**, **clicks** and **audit** crawl one site. None of them waits or does any input or output. **audit_terms** and **audit_lemmas** are for the audit's proofs.
-- **exchange** is the state that connections share, with **hosts**, **host** and **rota** for the hosts' lines, **inboxes** for what each caller is to collect, and **upkeep** to clear it up. **lines** wraps a library's queue for the proofs.
+- **exchange** is the state that connections share, with **answer_store** for the answers, **hosts**, **host** and **rota** for the hosts' lines, **inboxes** for what each caller is to collect, and **upkeep** to clear it up. **lines** wraps a library's queue for the proofs.
 - **session** runs one caller's audits, **protocol** has the messages, and **connection** reads and writes them.

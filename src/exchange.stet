@@ -3,6 +3,7 @@
 import shared_state { KeyQueue, Queue, SharedState, Table, Tx, Visitor }
 import tasks
 import ./answer { Answer, is_stand_in }
+import ./answer_store { AnswerStore, Dated, Reader }
 import ./hosts { Hosts }
 import ./inboxes { AuditId, CallerId, Delivery, Inboxes }
 
@@ -19,21 +20,16 @@ pub type RequestCount = Int where 1 <= it <= 1000
 // How many requests may be outstanding at once.
 pub data Limits { per_host: RequestCount, per_caller: RequestCount }
 
-// `audits` are the running ones that have needed this URL. Until there's an answer, the URL is
-// either waiting at its host, or else outstanding there and in one caller's inbox.
-data Entry { audits: List<AuditId>, answer: Answer? = none }
+// The audits that are waiting for a URL. It's either in line at its host, or else admitted there
+// and in one caller's inbox. `asked_after` dates its request, once that has gone out.
+data Wait { readers: List<Reader> = [], asked_after: AuditId? = none }
 
-// An answer whose audits have all ended. The ones that ran alongside them may yet come to the same
-// page, so it's kept for those. A later audit may be there to check a repair, so it asks again.
-data Spare { answer: Answer, last_sharer: AuditId }
-
-data Member { caller: CallerId, urls: Queue<Text> = Queue() }
+data Member { caller: CallerId, is_fresh: Bool, urls: Queue<Text> = Queue() }
 
 pub type Exchange {
   limits: Limits,
-  entries: Table<Text, Entry> = Table(),
-  spares: Table<Text, Spare> = Table(),
-  spare_order: KeyQueue<Text> = KeyQueue(),  // by `last_sharer`
+  answers: AnswerStore = AnswerStore(),
+  waits: Table<Text, Wait> = Table(),
   members: Table<AuditId, Member> = Table(),
   member_order: KeyQueue<AuditId> = KeyQueue(),  // oldest first
   hosts: Hosts,
@@ -43,11 +39,9 @@ pub type Exchange {
   claim every method { @limits == old @limits }
   claim @hosts.limit == @limits.per_host
 
-  // A URL has no place at its host unless it has an entry that's still to be answered.
+  // A URL has no place at its host unless it has a Wait.
   claim every url: Text {
-    if @hosts.place_of(url) is not :absent {
-      @entries.get(url) is some(entry) and entry.answer is none
-    }
+    if @hosts.place_of(url) is not :absent { @waits.has(url) }
   }
 
   // Each request in an inbox counts against its host's limit, and is in no other inbox.
@@ -73,12 +67,8 @@ pub type Exchange {
 
 // Whether the audit has needed this URL, and hasn't been removed since.
 pub spec fn Exchange.is_needed_by(self, audit: AuditId, url: Text) -> Bool {
-  @entries.get(url) is some(entry) and entry.audits.has(audit)
-}
-
-pub spec fn Exchange.answer_for(self, url: Text) -> Answer? {
-  entry = @entries.get(url) else return none
-  entry.answer
+  @answers.is_used_by(audit, url)
+    or (@waits.get(url) is some(wait) and wait.readers.any(reader => reader.audit == audit))
 }
 
 spec fn Exchange.keeps_needs_of(self, before: Exchange) -> Bool {
@@ -89,8 +79,8 @@ spec fn Exchange.keeps_needs_of(self, before: Exchange) -> Bool {
 
 spec fn Exchange.keeps_answers_of(self, before: Exchange) -> Bool {
   every audit: AuditId, url: Text {
-    if @is_needed_by(audit, url) and before.answer_for(url) is not none {
-      identical(@answer_for(url), before.answer_for(url))
+    if @is_needed_by(audit, url) and before.answers.newest(url) is not none {
+      identical(@answers.newest(url), before.answers.newest(url))
     }
   }
 }
@@ -101,9 +91,11 @@ spec fn Exchange.keeps_requests_of(self, before: Exchange) -> Bool {
   }
 }
 
-// Whether entries and outstanding requests are as `before`, and no new URL has a place at its host.
+// Whether answers, waits and outstanding requests are as `before`, and no new URL has a place at
+// its host.
 spec fn Exchange.has_only_admitted(self, before: Exchange) -> Bool {
-  identical(@entries, before.entries)
+  identical(@answers, before.answers)
+    and identical(@waits, before.waits)
     and @keeps_requests_of(before)
     and before.keeps_requests_of(self)
     and every url: Text {
@@ -135,9 +127,8 @@ pub proof fn host_limit_holds(state: Exchange, host: Text, requests: [(CallerId,
 }
 
 fn Exchange.visit_tables(edit self, edit visitor: Visitor) {
-  @entries.visit(edit visitor)
-  @spares.visit(edit visitor)
-  @spare_order.visit(edit visitor)
+  @answers.visit_tables(edit visitor)
+  @waits.visit(edit visitor)
   @members.visit_with_rows(edit visitor, Member.visit_tables)
   @member_order.visit(edit visitor)
   @hosts.visit_tables(edit visitor)
@@ -178,22 +169,24 @@ pub fn Exchange.remove_caller(edit self, edit tx: Tx, caller: CallerId) -> Progr
   }
 
   for _ in 0..batch_size {
-    invariant every url: Text { identical(@answer_for(url), (old self).answer_for(url)) }
+    invariant every url: Text {
+      identical(@answers.newest(url), (old self).answers.newest(url))
+    }
 
     url = @inboxes.wind_down(caller) else {
       @hosts.remove_caller(caller)
       return :finished
     }
 
-    @reassign(edit tx, caller, url)
+    @end_request(edit tx, caller, url)
   }
 
   :more_to_do
 }
 
-pub fn Exchange.add_audit(edit self, caller: CallerId) -> AuditId {
+pub fn Exchange.add_audit(edit self, caller: CallerId, is_fresh: Bool) -> AuditId {
   @last_id += 1
-  @members.put(AuditId(@last_id), Member { caller })
+  @members.put(AuditId(@last_id), Member { caller, is_fresh })
   @member_order.push_back(AuditId(@last_id))
   AuditId(@last_id)
 }
@@ -202,31 +195,27 @@ pub fn Exchange.add_audit(edit self, caller: CallerId) -> AuditId {
 pub fn Exchange.need(edit self, edit tx: Tx, audit: AuditId, url: Str) {
   claim @is_needed_by(audit, url)
 
-  @members.at_to_edit(audit).urls.push_back(url)
-  if not @entries.has(url) {
-    @entries.put(url, Entry { audits: [], answer: @take_spare(url, audit) })
+  edit member = @members.at_to_edit(audit)
+  member.urls.push_back(url)
+  @serve(edit tx, Reader { audit, is_fresh: member.is_fresh }, url)
+  if @waits.has(url) { @offer_place(edit tx, hosts.host_of(url)) }
+}
+
+// Delivers the URL's answer if the reader may use it and no newer one is on its way. Otherwise the
+// reader waits, and is served again when the request ends.
+fn Exchange.serve(edit self, edit tx: Tx, reader: Reader, url: Str) {
+  caller = @members.at(reader.audit).caller
+  if @date_of_request(url) is none and @answers.lend(reader, url) is some(answer) {
+    @inboxes.add_delivery(caller, Delivery { audit: reader.audit, url, answer })
+    return tx.wake_all(doorbell(caller))
   }
 
-  @entries.at_to_edit(url).audits.push(audit)
-  if @entries.at(url).answer is some(answer) {
-    @deliver(edit tx, Delivery { audit, url, answer })
-  } else {
-    @hosts.join_line(@members.at(audit).caller, url)
-    @offer_place(edit tx, hosts.host_of(url))
-  }
+  @waits.get_or_insert(url, Wait {}).readers.push(reader)
+  @hosts.join_line(caller, url)
 }
 
-// Removes the URL's spare answer, and returns it if this audit may use it.
-fn Exchange.take_spare(edit self, url: Str, audit: AuditId) -> Answer? {
-  spare = copy (try @spares.get(url))
-  @drop_spare(url)
-  if audit <= spare.last_sharer { spare.answer } else { none }
-}
-
-fn Exchange.drop_spare(edit self, url: Str) {
-  @spares.remove(url)
-  @spare_order.remove(url)
-}
+// It's none unless a request for the URL is outstanding.
+fn Exchange.date_of_request(self, url: Str) -> AuditId? { (try @waits.get(url)).asked_after }
 
 // Makes one request of the named host, if it has room and so has a caller that's waiting there. A
 // caller without room is passed over, or it would hold a place that others could be using.
@@ -256,34 +245,28 @@ fn Exchange.fill_room(edit self, edit tx: Tx, caller: CallerId, url: Str) {
   @offer_place(edit tx, hosts.host_of(url))
 }
 
-// Puts a request that its caller won't answer back in line, or drops it if no audit is waiting.
-fn Exchange.reassign(edit self, edit tx: Tx, caller: CallerId, url: Str) {
+// Frees the place of a request that its caller no longer has, whether or not it was answered. The
+// URL goes back in line if that leaves any audit waiting.
+fn Exchange.end_request(edit self, edit tx: Tx, caller: CallerId, url: Str) {
   proved require @is_unassigned(url)
-  claim @keeps_needs_of(old self)
-    and @keeps_requests_of(old self)
-    and (old self).keeps_requests_of(self)
-  claim every other: Text { identical(@answer_for(other), (old self).answer_for(other)) }
 
+  readers = copy @waits.at(url).readers
+  @waits.remove(url)
   @hosts.release(url)
-  if @entries.at(url).audits.is_empty() {
-    @entries.remove(url)
-  } else {
-    for audit in @entries.at(url).audits { @hosts.join_line(@members.at(audit).caller, url) }
-  }
-
+  for reader in readers { @serve(edit tx, reader, url) }
   @fill_room(edit tx, caller, url)
 }
 
-// Whether any of the caller's audits needs the URL, which has an entry.
+// Whether any of the caller's audits is among those that wait for the URL.
 fn Exchange.is_wanted_by(self, caller: CallerId, url: Str) -> Bool {
-  @entries.at(url).audits.any(audit => @members.at(audit).caller == caller)
+  @waits.at(url).readers.any(reader => @members.at(reader.audit).caller == caller)
 }
 
 // Records the answer to a request that `take_requests` gave the caller.
 pub fn Exchange.settle(edit self, edit tx: Tx, caller: CallerId, url: Str, answer: Answer) {
   proved require not is_stand_in(answer)  // Other audits will share it, and they may have room.
   claim every audit: AuditId {
-    if @is_needed_by(audit, url) { identical(@answer_for(url), some(answer)) }
+    if @is_needed_by(audit, url) { @answers.newest(url) is not none }
   }
 
   claim every each: CallerId, other: Text {
@@ -291,18 +274,10 @@ pub fn Exchange.settle(edit self, edit tx: Tx, caller: CallerId, url: Str, answe
   }
 
   @inboxes.mark_settled(caller, url)
-  @hosts.release(url)
-  @fill_room(edit tx, caller, url)
-  if @entries.at(url).audits.is_empty() { return @entries.remove(url) }
-
-  @entries.at_to_edit(url).answer = answer
-  for audit in copy @entries.at(url).audits { @deliver(edit tx, Delivery { audit, url, answer }) }
-}
-
-fn Exchange.deliver(edit self, edit tx: Tx, take delivery: Delivery) {
-  caller = @members.at(delivery.audit).caller
-  @inboxes.add_delivery(caller, delivery)
-  tx.wake_all(doorbell(caller))
+  asked_after = @date_of_request(url) else panic("an outstanding request has a date")
+  is_awaited = @waits.at(url).readers.any(reader => reader.accepts(asked_after))
+  @answers.put(url, Dated { answer, asked_after }, is_awaited)
+  @end_request(edit tx, caller, url)
 }
 
 // Its outstanding requests stay open, since the caller is still fetching them. It's safe to repeat.
@@ -320,41 +295,28 @@ pub fn Exchange.remove_audit(edit self, audit: AuditId, keeps_spares: Bool) -> P
     }
 
     caller = member.caller
-    @entries.at_to_edit(url).audits.retain(other => other != audit)
-    if @entries.at(url).answer is none and not @is_wanted_by(caller, url) {
-      @hosts.excuse(caller, url)
-    }
-
-    if @entries.at(url).audits.is_empty() { @retire(url, keeps_spares) }
+    @answers.release(audit, url, if keeps_spares { AuditId(@last_id) } else { none })
+    if @waits.has(url) { @stop_waiting(audit, caller, url) }
   }
 
   :more_to_do
+}
+
+// The URL leaves its host's line with the last audit to wait for it.
+fn Exchange.stop_waiting(edit self, audit: AuditId, caller: CallerId, url: Str) {
+  @waits.at_to_edit(url).readers.retain(reader => reader.audit != audit)
+  if not @is_wanted_by(caller, url) { @hosts.excuse(caller, url) }
+  if @waits.at(url).readers.is_empty() and @hosts.leave_line(url) { @waits.remove(url) }
 }
 
 // Drops the spare answers that no running audit may use, or all of them unless `keeps_usable`.
 pub fn Exchange.drop_spares(edit self, keeps_usable: Bool) -> Progress {
+  oldest_audit = if keeps_usable { @member_order.first() } else { none }
   for _ in 0..batch_size {
-    url = @spare_order.first() else return :finished
-    is_usable = @member_order.first() is some(oldest) and oldest <= @spares.at(url).last_sharer
-    if is_usable and keeps_usable { return :finished }
-    @drop_spare(url)
+    if not @answers.drop_oldest_spare(oldest_audit) { return :finished }
   }
 
   :more_to_do
-}
-
-// Puts away the entry of a URL that no running audit has needed, unless its request is outstanding.
-fn Exchange.retire(edit self, url: Str, keeps_spares: Bool) {
-  if @entries.at(url).answer is some(answer) {
-    if keeps_spares {
-      @spares.put(url, Spare { answer, last_sharer: AuditId(@last_id) })
-      @spare_order.push_back(url)
-    }
-
-    @entries.remove(url)
-  } else if @hosts.leave_line(url) {
-    @entries.remove(url)
-  }
 }
 
 pub fn Exchange.has_deliveries(self, caller: CallerId) -> Bool { @inboxes.has_deliveries(caller) }
@@ -369,7 +331,7 @@ pub fn Exchange.take_deliveries(edit self, caller: CallerId) -> List<Delivery> {
 pub fn Exchange.take_requests(edit self, edit tx: Tx, caller: CallerId) -> List<Text> {
   claim result.all_distinct(url => url)
   claim every url in result {
-    (old self).answer_for(url) is none
+    (old self).answers.newest(url) is none
       and every each: CallerId { not (old self).is_asking(each, url) }
   }
 
@@ -380,10 +342,13 @@ pub fn Exchange.take_requests(edit self, edit tx: Tx, caller: CallerId) -> List<
 
   var taken = List<Text>()
   for _ in 0..batch_size {
-    invariant every url: Text { identical(@answer_for(url), (old self).answer_for(url)) }
+    invariant every url: Text {
+      identical(@answers.newest(url), (old self).answers.newest(url))
+    }
+
     invariant taken.all_distinct(url => url)
     invariant every url in taken {
-      (old self).answer_for(url) is none
+      (old self).answers.newest(url) is none
         and every each: CallerId { not (old self).is_asking(each, url) }
     }
 
@@ -396,9 +361,10 @@ pub fn Exchange.take_requests(edit self, edit tx: Tx, caller: CallerId) -> List<
     url = @inboxes.pop_request(caller)
     if @is_wanted_by(caller, url) {
       @inboxes.mark_requested(caller, url)
+      @waits.at_to_edit(url).asked_after = AuditId(@last_id)
       taken.push(url)
     } else {
-      @reassign(edit tx, caller, url)
+      @end_request(edit tx, caller, url)
     }
   }
 

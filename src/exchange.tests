@@ -1,7 +1,6 @@
 pub fn is_empty(state: Exchange) -> Bool {
-  state.entries.is_empty()
-    and state.spares.is_empty()
-    and state.spare_order.is_empty()
+  answer_store.is_empty(state.answers)
+    and state.waits.is_empty()
     and state.members.is_empty()
     and state.member_order.is_empty()
     and state.hosts.is_empty()
@@ -11,17 +10,17 @@ pub fn is_empty(state: Exchange) -> Bool {
 test "a spare answer goes when the last audit that may use it does" {
   var state = Exchange(Limits { per_host: 2, per_caller: 3 }), tx = Tx.for_test()
   caller = state.add_caller()
-  (first, beside) = (state.add_audit(caller), state.add_audit(caller))
+  (first, beside) = (state.add_audit(caller, false), state.add_audit(caller, false))
   state.need(edit tx, first, "https://art.edu/")
   expect state.take_requests(edit tx, caller) == ["https://art.edu/"]
   state.settle(edit tx, caller, "https://art.edu/", :file)
   expect state.remove_audit(first, true) == :finished
-  later = state.add_audit(caller)
+  later = state.add_audit(caller, false)
   expect state.drop_spares(true) == :finished
-  expect state.spares.size() == 1
+  expect answer_store.spare_count(state.answers) == 1
 
   expect state.remove_audit(beside, true) == :finished and state.drop_spares(true) == :finished
-  expect state.spares.is_empty()
+  expect answer_store.spare_count(state.answers) == 0
   expect state.remove_audit(later, true) == :finished
   expect state.remove_caller(edit tx, caller) == :finished
   expect is_empty(state)

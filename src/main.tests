@@ -57,6 +57,15 @@ fn department(folder: Str) -> Text {
     .finish()
 }
 
+fn art_again(name: Str, fresh: Bool) -> Text {
+  json.object()
+    .put("type", "audit")
+    .put("audit", name)
+    .put("home", "https://uni.edu/art/")
+    .put("fresh", fresh)
+    .finish()
+}
+
 // Shortens each line to its main values, such as "fetch 1 art.edu/" or "done art complete".
 fn gist(lines: [Text]) -> List<Text> {
   lines.map(line => {
@@ -204,6 +213,66 @@ test "an audit uses the answers of one that ran beside it, but a later one asks 
     expect gist(send("a", audit("art"))) == ["fetch 3 art.edu/"]
     expect gist(send("b", page(1, "//lib.edu")))
       == ["broken law //lib.edu http_error", "done law complete"]
+  })
+}
+
+// The audit of /law/ is left running, and has an answer for /art/ that links to `typo`.
+fn hold_old_art_page() {
+  _ = send("law", department("law"))
+  expect gist(send("law", page(1, "/art/ slow")))
+    == ["fetch 2 uni.edu/art/", "fetch 3 uni.edu/law/slow"]
+  expect send("law", page(2, "typo")) == []
+}
+
+test "a fresh audit sees a repair that another's old page hides, and so do later ones"
+    with scenarios {
+  with_server(() => {
+    hold_old_art_page()
+    expect gist(send("art", department("art"))) == ["fetch 1 uni.edu/art/typo"]
+    expect gist(send("art", status(1, 404))) == ["broken art typo http_error", "done art complete"]
+
+    expect gist(send("art", art_again("art", fresh: true))) == ["fetch 2 uni.edu/art/"]
+    all_clear = `{"type":"done","audit":"art","outcome":"complete","pages":1,"site_pages":1,`
+      + `"broken":0,"unchecked":0}`
+    expect send("art", page_of(2, "<p>Art")) == [all_clear]
+    expect send("art", art_again("art", fresh: false)) == [all_clear]
+  })
+}
+
+test "fresh audits wait for an earlier request to end, and then share one" with scenarios {
+  with_server(() => {
+    _ = send("a", art_again("one", fresh: false))
+    expect send("a", art_again("two", fresh: true)) == []
+    expect send("a", art_again("three", fresh: true)) == []
+    if each(true, false) {
+      expect gist(send("a", page(1, "typo")))
+        == ["fetch 2 uni.edu/art/", "fetch 3 uni.edu/art/typo"]
+      expect gist(send("a", status(3, 404))) == ["broken one typo http_error", "done one complete"]
+    } else {
+      wait(28s)
+      lines = receive("a")
+      expect gist(lines) == ["expired 1", "done one no_home timeout", "fetch 2 uni.edu/art/"]
+      expect lines[1].contains(`"site_pages":0`)
+    }
+
+    expect gist(send("a", page_of(2, "<p>Art"))).sorted()
+      == ["done three complete", "done two complete"]
+  })
+}
+
+test "a plain audit waits for a newer answer, and has the old one if that never comes"
+    with scenarios {
+  with_server(() => {
+    hold_old_art_page()
+    _ = send("a", art_again("fresh", fresh: true))
+    expect send("b", department("art")) == []
+    if each(true, false) {
+      _ = send("a", page(1, ""))
+      expect gist(receive("b")) == ["done art complete"]
+    } else {
+      close("a")
+      expect gist(receive("b")) == ["fetch 1 uni.edu/art/typo"]
+    }
   })
 }
 

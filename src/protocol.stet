@@ -17,6 +17,7 @@ pub data Call {
   audit: AuditName,
   home: Text,
   site: Text? = none,
+  fresh: Bool = false,
   max_pages: Int = 5000,
   max_clicks: Int = 20,
   max_seconds: Int = 3600,

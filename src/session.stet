@@ -81,7 +81,7 @@ fn Session.start(edit self, call: Call) fails Refusal {
   if call.site is some(given) { site = absolute_url(given) else fail :bad_site }
 
   budget = Budget { pages: call.max_pages, clicks: call.max_clicks }
-  id = shared_state.change(Shared, (state, _) => state.add_audit(@caller))
+  id = shared_state.change(Shared, (state, _) => state.add_audit(@caller, call.fresh))
   deadline = Clock.monotonic() + Duration.from_seconds(call.max_seconds)
   @runs[id] = Run { name: call.audit, audit: Audit(home, site, budget), deadline }
 }
