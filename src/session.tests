@@ -41,6 +41,7 @@ fn World.start_audit(edit self, edit rng: random.Rng) {
     audit: "{@audits.size}",
     home: url_of(home_of(site)),
     site: if scope.is_site_given { url_of(home_of(site)) } else { none },
+    fresh: rng.chance(0.4),
     max_pages: if rng.chance(0.3) { rng.between(1, 8) } else { small_web.place_count },
     max_clicks: if rng.chance(0.3) { rng.between(1, 3) } else { 20 },
     max_seconds: if rng.chance(0.3) { rng.between(1, 60) } else { 86_400 },
@@ -49,7 +50,7 @@ fn World.start_audit(edit self, edit rng: random.Rng) {
   @sessions[caller].handle(:audit(call))
   deadline = Clock.monotonic() + Duration.from_seconds(call.max_seconds)
   @audits.push(Audited { caller, scope, call, deadline })
-  @sharing.start()
+  @sharing.start(call.fresh)
   @requested.clear()
 }
 
@@ -83,11 +84,13 @@ fn World.excuse_outstanding(edit self) {
 fn World.replace_caller(edit self, caller: Int) {
   @sessions[caller] = Session(request_timeout)
   @excuse_outstanding()
-  @fetching.retain(each => each.caller != caller)
   @expired.retain(each => each.caller != caller)
   for number, audited in @audits {
     if audited.caller == caller and @sharing.is_running(number) { @sharing.end(number) }
   }
+
+  for each in @fetching.filter(each => each.caller == caller) { @sharing.lose(each.place) }
+  @fetching.retain(each => each.caller != caller)
 }
 
 fn World.cancel(edit self, number: Int) {
@@ -143,6 +146,7 @@ fn World.check_fetch(edit self, caller: Int, fetch: Fetch) {
   place = place_at(fetch.url)
   expect @requested.add(place) and @fetching.all(each => each.place != place)
   expect @sharing.waiting_for(place).any(number => @audits[number].caller == caller)
+  @sharing.request(place)
   deadline = Clock.monotonic() + request_timeout
   @fetching.push(Fetching { caller, request: fetch.request, place, deadline })
   expect @load_at_host_of(place) <= @limits.per_host and @load_of(caller) <= @limits.per_caller
