@@ -25,3 +25,22 @@ test "a spare answer goes when the last audit that may use it does" {
   expect state.remove_caller(edit tx, caller) == :finished
   expect is_empty(state)
 }
+
+test "a spare answer gives way to a newer one, even if its fresh audit has gone" {
+  var state = Exchange(Limits { per_host: 2, per_caller: 3 }), tx = Tx.for_test()
+  (caller, url) = (state.add_caller(), "https://art.edu/")
+  (first, beside) = (state.add_audit(caller, false), state.add_audit(caller, false))
+  state.need(edit tx, first, url)
+  expect state.take_requests(edit tx, caller) == [url]
+  state.settle(edit tx, caller, url, answer.of_failure(:timeout))
+  expect state.remove_audit(first, true) == :finished
+
+  fresh = state.add_audit(caller, true)
+  state.need(edit tx, fresh, url)
+  expect state.take_requests(edit tx, caller) == [url]
+  expect state.remove_audit(fresh, true) == :finished
+  state.settle(edit tx, caller, url, :file)
+
+  state.need(edit tx, beside, url)
+  expect state.take_deliveries(caller).last() == Delivery { audit: beside, url, answer: :file }
+}
