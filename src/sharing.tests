@@ -52,7 +52,8 @@ fn Sharing.is_too_old(self, date: Int, audit: Int) -> Bool {
 
 // The running audits that need this place, and have no answer to use.
 pub fn Sharing.waiting_for(self, place: Int) -> List<Int> {
-  @needs.filter(need => need.1 == place)
+  @needs
+    .filter(need => need.1 == place)
     .map(need => need.0)
     .filter(audit => @is_running(audit) and not @members[audit].answers.has(place))
 }

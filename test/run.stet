@@ -138,6 +138,46 @@ fn a_full_server_stops_an_audit_and_recovers(port: net.Port) {
   check(after.last.contains(`"outcome":"complete"`), "a complete audit, and not {after.last}")
 }
 
+fn call_line(name: Str, home: Str) -> Text {
+  json.object().put("type", "audit").put("audit", name).put("home", home).finish() + "\n"
+}
+
+// Runs audits of uni.edu, where `page` gives the HTML for each request's number. An audit of
+// other.edu runs beside them, and is answered once they've ended. Returns each one's outcome.
+fn outcomes_beside_another(port: net.Port, audits: Int, page: fn(Int) -> Text) -> List<Text> {
+  socket = net.connect("127.0.0.1", port)
+  socket.add(call_line("other", "https://other.edu/"))
+  for i in 0..audits { socket.add(call_line("{i}", "https://uni.edu/art/")) }
+
+  var outcomes = List<Text>(), lines = streams.LineReader.new_fail_fast(1 << 20)
+  while outcomes.size <= audits and socket.next_line(edit lines) {
+    message = json.parse(lines.line())
+    match message.at("type").text() {
+      "fetch" => {
+        request = message.at("request").int()
+        if request > 1 { socket.add(page_line(request, page(request)) + "\n") }
+      }
+      "done" => {
+        outcomes.push(message.at("outcome").text())
+        if outcomes.size == audits { socket.add(page_line(1, "<p>Other") + "\n") }
+      }
+      else => {}
+    }
+  }
+
+  check(outcomes.size > audits, "the connection to stay open until each audit had ended")
+  outcomes
+}
+
+fn many_links(request: Int) -> Text {
+  List.filled_by(400_000, i => "<a href={request}-{i}>").join("")
+}
+
+fn large_pages_end_only_their_own_audit(port: net.Port) {
+  outcomes = outcomes_beside_another(port, 1, many_links)
+  check(outcomes == ["out_of_memory", "complete"], "one stopped audit, and not {outcomes}")
+}
+
 fn with_server<E>(memory: Setting, scenario: fn(net.Port) fails E) {
   program = Env.get("PROGRAM") else panic("PROGRAM isn't set")
   port = settings.port("PORT") else panic("PORT isn't set")
@@ -164,4 +204,5 @@ fn main() {
   })
 
   with_server("200M", a_full_server_stops_an_audit_and_recovers)
+  with_server("200M", large_pages_end_only_their_own_audit)
 }
