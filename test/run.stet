@@ -169,13 +169,38 @@ fn outcomes_beside_another(port: net.Port, audits: Int, page: fn(Int) -> Text) -
   outcomes
 }
 
-fn many_links(request: Int) -> Text {
-  List.filled_by(400_000, i => "<a href={request}-{i}>").join("")
+fn numbered(count: Int, piece: fn(Int) -> Text) -> Text { List.filled_by(count, piece).join("") }
+
+// The ways that under 8 MiB of HTML can fill memory: as it's read, once it's kept, and as each of
+// several audits queues its links.
+table Bulk     | audits: Int {
+  links        | 1
+  shared_links | 30
+  sections     | 1
+  attributes   | 1
+  nesting      | 1
+  names        | 1
 }
 
-fn large_pages_end_only_their_own_audit(port: net.Port) {
-  outcomes = outcomes_beside_another(port, 1, many_links)
-  check(outcomes == ["out_of_memory", "complete"], "one stopped audit, and not {outcomes}")
+// Each page has links that no other has, so there's always another.
+fn bulky_page(bulk: Bulk, request: Int) -> Text {
+  "<a href={request}>" + match bulk {
+    :links | :shared_links => numbered(399_999, i => "<a href={request}-{i}>")
+    :sections => numbered(550_000, i => "<br id={i}>")
+    :attributes => "<p" + numbered(1_150_000, i => " {i}") + ">"
+    :nesting => "<i>".repeat(2_700_000)
+    :names => numbered(900_000, i => "<a{i}>")
+  }
+}
+
+fn large_pages_end_only_their_own_audits(port: net.Port) {
+  for bulk in Bulk.all {
+    outcomes = outcomes_beside_another(port, bulk.audits, request => bulky_page(bulk, request))
+    check(
+      outcomes == List<Text>.filled(bulk.audits, "out_of_memory") + ["complete"],
+      "{bulk.name} to stop just their own audits, and not {outcomes}",
+    )
+  }
 }
 
 fn with_server<E>(memory: Setting, scenario: fn(net.Port) fails E) {
@@ -204,5 +229,5 @@ fn main() {
   })
 
   with_server("200M", a_full_server_stops_an_audit_and_recovers)
-  with_server("200M", large_pages_end_only_their_own_audit)
+  with_server("200M", large_pages_end_only_their_own_audits)
 }
