@@ -33,4 +33,5 @@ None.
 - An answer to a request that isn't outstanding on that connection is ignored, and so is a cancel of an audit that isn't running.
 - A message with an unknown field is a `bad_message`, and so is one with half of a surrogate pair anywhere but in `html` or `location`.
 - A connection with no audit and no request is closed after a minute of silence.
-- An audit that wants or gets another page while the server is using 60% of its memory limit ends as `out_of_memory`. Answers of ended audits are dropped first, so those pages may be requested again.
+- An audit that wants or gets another page while the server is using 60% of its memory limit ends as `out_of_memory`, even if that's its home page. So does each audit that's waiting for a page that there's no room to read, and that answer isn't kept. Answers of ended audits are dropped first, so those pages may be requested again.
+- An audit with over a thousand links in hand ends as `out_of_memory` at once, and doesn't report the rest, if queuing them could take the server to 68% of its limit.

@@ -91,6 +91,7 @@ Links to `mailto:`, `tel:`, `sms:`, `javascript:` and `data:` are passed over wi
 - An SVG's `xlink:href`, an `<iframe>`, images and scripts aren't checked.
 - An audit plays no cookies, scripts or character sets. So a redirect loop that a cookie would end, and a section that a script adds, are called broken. A query's accented letters are sent as UTF-8, where a browser would use an older page's own encoding.
 - A refresh starts from its page's `<base>` like any link, though a browser ignores a `<base>` that comes after it.
+- Pages that don't fit in memory end the audits that need them, and leave the connection open. But the lines that are arriving need room too, at up to four times their size, so a `STET_MEMORY` that's too small for those can still lose a connection.
 - A redirect with no Location is broken, though a browser shows its body.
 - An `<svg>` or `<math>` that isn't closed ends with the element around it, as in a browser. But no tree is built, so elements that a browser adds, closes or reopens by itself aren't followed, as with the `<b>` in `<p><b></p><svg></b>`, or HTML that's left open in a `<foreignObject>`. Where such HTML decides whether a picture has ended, an `<a>` in a script's text can be taken for a link, or later links be missed.
 
@@ -129,7 +130,7 @@ Everything else.
 - Several callers audit random webs in random orders. Audits start at any time, run out of time, and are canceled or disconnected. Requests expire, homes redirect and pages change. Each request, report and outcome is compared with a plain model, and no request may wait unless a limit holds it back.
 - test/browser.sh has the built server audit about 100,000 generated links and fragments, and compares them with Node's URL parser, which follows the browsers' standard. It's skipped on a machine without `nodejs`.
 - The protocol, timeouts and shutdown are tested on a simulated network.
-- test/run.stet runs the built server with 40 departments, the largest budget, the longest line and too little memory.
+- test/run.stet runs the built server with 40 departments, the largest budget, the longest line, and too little memory for many small pages or a few huge ones.
 
 ## The code
 - **address**, **authority**, **page**, **nesting**, **refresh**, **answer** and **trace** judge one link, and **site**, **clicks** and **audit** crawl one site. None of them waits or does any input or output. **audit_terms** and **audit_lemmas** are for the audit's proofs.

@@ -79,6 +79,8 @@ pub fn AnswerStore.release(edit self, audit: AuditId, url: Str, last_sharer: Aud
   @entries.remove(url)
 }
 
+pub fn AnswerStore.has_spares(self) -> Bool { not @spares.is_empty() }
+
 // Drops the oldest spare answer unless the audit `kept_for` may use it, and returns whether it did.
 pub fn AnswerStore.drop_oldest_spare(edit self, kept_for: AuditId?) -> Bool {
   url = @spare_order.first() else return false

@@ -273,7 +273,12 @@ fn Audit.check_home(edit self) -> Step {
     else => none
   }
 
-  @ending = Ending { outcome: :no_home, home_problem }
+  @ending = if home_problem?.reason == :out_of_memory {
+    Ending { outcome: :out_of_memory }  // The fault is the server's, and not the home page's.
+  } else {
+    Ending { outcome: :no_home, home_problem }
+  }
+
   :working
 }
 

@@ -204,14 +204,18 @@ pub fn Exchange.need(edit self, edit tx: Tx, audit: AuditId, url: Str) {
 // Delivers the URL's answer if the reader may use it and no newer one is on its way. Otherwise the
 // reader waits, and is served again when the request ends.
 fn Exchange.serve(edit self, edit tx: Tx, reader: Reader, url: Str) {
-  caller = @members.at(reader.audit).caller
   if @date_of_request(url) is none and @answers.lend(reader, url) is some(answer) {
-    @inboxes.add_delivery(caller, Delivery { audit: reader.audit, url, answer })
-    return tx.wake_all(doorbell(caller))
+    return @deliver(edit tx, Delivery { audit: reader.audit, url, answer })
   }
 
   @waits.get_or_insert(url, Wait {}).readers.push(reader)
-  @hosts.join_line(caller, url)
+  @hosts.join_line(@members.at(reader.audit).caller, url)
+}
+
+fn Exchange.deliver(edit self, edit tx: Tx, take delivery: Delivery) {
+  caller = @members.at(delivery.audit).caller
+  @inboxes.add_delivery(caller, delivery)
+  tx.wake_all(doorbell(caller))
 }
 
 // It's none unless a request for the URL is outstanding.
@@ -280,6 +284,19 @@ pub fn Exchange.settle(edit self, edit tx: Tx, caller: CallerId, url: Str, answe
   @end_request(edit tx, caller, url)
 }
 
+// Ends a request whose answer the server has no room for. The audits that would have used it are
+// told so, and have to stop.
+pub fn Exchange.discard(edit self, edit tx: Tx, caller: CallerId, url: Str) {
+  @inboxes.mark_settled(caller, url)
+  asked_after = @date_of_request(url) else panic("an outstanding request has a date")
+  for reader in @waits.at(url).readers.filter(reader => reader.accepts(asked_after)) {
+    @deliver(edit tx, Delivery { audit: reader.audit, url, answer: none })
+  }
+
+  @waits.at_to_edit(url).readers.retain(reader => not reader.accepts(asked_after))
+  @end_request(edit tx, caller, url)
+}
+
 // Its outstanding requests stay open, since the caller is still fetching them. It's safe to repeat.
 pub fn Exchange.remove_audit(edit self, audit: AuditId, keeps_spares: Bool) -> Progress {
   claim every other: AuditId, url: Text {
@@ -318,6 +335,8 @@ pub fn Exchange.drop_spares(edit self, keeps_usable: Bool) -> Progress {
 
   :more_to_do
 }
+
+pub fn Exchange.has_spares(self) -> Bool { @answers.has_spares() }
 
 pub fn Exchange.has_deliveries(self, caller: CallerId) -> Bool { @inboxes.has_deliveries(caller) }
 

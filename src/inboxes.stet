@@ -7,7 +7,8 @@ import ./lines
 pub type CallerId = distinct Int
 pub type AuditId = distinct Int  // A later audit has a greater one.
 
-pub data Delivery { audit: AuditId, url: Text, answer: Answer }
+// There's no answer if the server had no room for it.
+pub data Delivery { audit: AuditId, url: Text, answer: Answer? }
 
 data Inbox {
   deliveries: Queue<Delivery> = Queue(),

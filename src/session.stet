@@ -8,7 +8,7 @@ import ./audit { Audit, Budget, Cutoff, Ending, Finding }
 import ./exchange { Exchange, Shared }
 import ./inboxes { AuditId, CallerId }
 import ./protocol {
-  AuditName, Call, Done, Expired, Fetch, FromCaller, FromServer, Refusal, Refused,
+  AuditName, Call, Done, Expired, Fetch, FromCaller, FromServer, Refusal, Refused, Response,
 }
 import ./upkeep
 
@@ -21,12 +21,17 @@ const max_seconds = 24 * 60 * 60
 const steps_per_turn = 1000
 const output_per_turn = 16 << 10
 
+// The most bytes that a link takes in an audit's queues, which is while one doubles in size.
+const queued_link_size = 72
+
 data Run {
   name: AuditName,
   audit: Audit,
   deadline: MonotonicTime,
   broken: Int = 0,
   unchecked: Int = 0,
+  // the links on the pages that it has been given since it last had nothing to do
+  backlog: Int = 0,
 }
 
 data Request { url: Text, deadline: MonotonicTime }
@@ -62,8 +67,7 @@ pub fn Session.handle(edit self, message: FromCaller) {
       @finish(id, Ending { outcome: :canceled })
     }
     :page(response) => if @requests.get(response.request)?.url is some(url) {
-      given = answer.of_response(url, response.status, response.location, response.html)
-      @settle(response.request, given)
+      @read_response(url, response)
     }
     :failed(failure) => @settle(failure.request, answer.of_failure(failure.reason))
   }
@@ -94,15 +98,41 @@ fn absolute_url(text: Str) -> Text? {
   if address.resolve(none, text) is :web(found) { found.url } else { none }
 }
 
-// An answer is ignored unless its request is outstanding on this connection.
-fn Session.settle(edit self, request: Int, given: Answer) {
-  proved require not answer.is_stand_in(given)
+// Reading a page can take many times its size, so that's done where running out of memory stops
+// nothing else.
+fn Session.read_response(edit self, url: Str, response: Response) {
+  Response { request, status, location, html } = response
+  loop {
+    given = tasks.isolated(() => answer.of_response(url, status, location, html)) catch report {
+      match report.reason {
+        :memory if upkeep.drop_spares() => continue
+        :memory => break
+        :canceled | :shutdown => return  // The connection is about to close.
+        :panic | :cpu => panic("a page couldn't be read")
+      }
+    }
+
+    if given is not :page(_) or upkeep.make_room() { return @settle(request, given) }
+    break
+  }
+
+  // The page has been freed by now. Near the memory limit, the exchange would refuse the change.
+  @settle(request, none)
+}
+
+// An answer is ignored unless its request is outstanding on this connection. `given` is none if
+// there's no room for it.
+fn Session.settle(edit self, request: Int, given: Answer?) {
+  proved require given is not some(real) or not answer.is_stand_in(real)
   claim before Exchange.settle(_, _, caller, url, _) {
     caller == old @caller and (old @requests).get(request)?.url == url
   }
 
   url = @requests.swap_remove(request)?.url else return
-  shared_state.change(Shared, (state, tx) => state.settle(edit tx, @caller, url, given))
+  shared_state.change(Shared, (state, tx) => match given {
+    some(real) => state.settle(edit tx, @caller, url, real)
+    none => state.discard(edit tx, @caller, url)
+  })
 }
 
 // Whether the exchange has something for `advance` to collect.
@@ -140,13 +170,15 @@ pub fn Session.advance(edit self) -> Bool {
 // An audit that has no room for a page is stopped, which frees the pages that only it was holding.
 fn Session.collect_answers(edit self) {
   deliveries = shared_state.change(Shared, (state, _) => state.take_deliveries(@caller))
-  has_room = deliveries.all(delivery => delivery.answer is not :page(_)) or upkeep.make_room()
+  has_room = deliveries.all(delivery => delivery.answer is not some(:page(_))) or upkeep.make_room()
   for delivery in take deliveries {
     if not @runs.has(delivery.audit) { continue }
-    if delivery.answer is :page(_) and not has_room {
-      @stop(delivery.audit, :memory)
+    if delivery.answer is some(given) and (has_room or given is not :page(_)) {
+      edit run = @runs[delivery.audit]
+      if given is :page(contents) { run.backlog += contents.hrefs.size }
+      run.audit.learn(delivery.url, given)
     } else {
-      @runs[delivery.audit].audit.learn(delivery.url, delivery.answer)
+      @stop(delivery.audit, :memory)
     }
   }
 }
@@ -185,6 +217,13 @@ fn Session.send_fetch(edit self, url: Str) {
 fn Session.take_turn(edit self, id: AuditId) -> Bool {
   if Clock.monotonic() >= @runs[id].deadline { @stop(id, :time) }
 
+  // Even a stopped audit queues its links, to report them. With no room for that, it just ends.
+  backlog = @runs[id].backlog
+  if backlog > steps_per_turn and not upkeep.make_room_to_queue(backlog * queued_link_size) {
+    @finish(id, Ending { outcome: :out_of_memory })
+    return false
+  }
+
   output_limit = @output.size + output_per_turn
   var needed = List<Text>(), is_busy = true
   for _ in 0..steps_per_turn {
@@ -192,7 +231,10 @@ fn Session.take_turn(edit self, id: AuditId) -> Bool {
       :need(url) => needed.push(url)
       :found(finding) => @report(id, finding)
       :working => {}
-      :waiting => is_busy = false
+      :waiting => {
+        is_busy = false
+        @runs[id].backlog = 0
+      }
       :ended(ending) => {
         @finish(id, ending)
         return false

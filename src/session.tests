@@ -347,6 +347,40 @@ test "an audit that starts once memory has recovered isn't told that it's short"
   expect early.take_output().contains(`"outcome":"out_of_memory"`)
 }
 
+test "an audit with no room for its home page doesn't blame that page"
+    with Shared = exchange.new(fixed_limits) {
+  var session = Session(30s)
+  session.handle(:audit(Call { audit: "art", home: "https://art.edu/" }))
+  _ = session.advance()
+  _ = session.take_output()
+  runtime.simulate_memory_shortage(true)
+  session.handle(:page(Response { request: 1, status: 200, html: "" }))
+  _ = session.advance()
+  expect json.decode<FromServer>(session.take_output())
+    is :done(Done { outcome: :out_of_memory, reason: none, .. })
+}
+
+test "a page that there's no room for stops the audits that would have used it, and no others"
+    with Shared = exchange.new(fixed_limits) {
+  var sessions = List.filled_by(3, _ => Session(30s))
+  for at, edit session in sessions {
+    session.handle(:audit(Call { audit: "art", home: "https://art.edu/", fresh: at == 2 }))
+    _ = session.advance()
+    _ = session.take_output()
+  }
+
+  sessions[0].settle(1, none)
+  for edit session in sessions { _ = session.advance() }
+  for edit session in sessions[..2] {
+    expect json.decode<FromServer>(session.take_output())
+      is :done(Done { outcome: :out_of_memory, reason: none, .. })
+  }
+
+  expect sessions[2].take_output() == `{"type":"fetch","request":1,"url":"https://art.edu/"}` + "\n"
+  sessions.clear()
+  expect shared_state.read(Shared, state => exchange.is_empty(state))
+}
+
 test "a caller can run only so many audits at once" with Shared = exchange.new(fixed_limits) {
   var session = Session(30s)
   for i in 0..=256 {

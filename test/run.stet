@@ -173,13 +173,13 @@ fn numbered(count: Int, piece: fn(Int) -> Text) -> Text { List.filled_by(count, 
 
 // The ways that under 8 MiB of HTML can fill memory: as it's read, once it's kept, and as each of
 // several audits queues its links.
-table Bulk     | audits: Int {
-  links        | 1
-  shared_links | 30
-  sections     | 1
-  attributes   | 1
-  nesting      | 1
-  names        | 1
+table Bulk     | audits: Int | memory: Setting {
+  links        | 1           | "200M"
+  shared_links | 30          | "200M"
+  sections     | 1           | "200M"
+  attributes   | 1           | "100M"
+  nesting      | 1           | "100M"
+  names        | 1           | "100M"
 }
 
 // Each page has links that no other has, so there's always another.
@@ -193,14 +193,12 @@ fn bulky_page(bulk: Bulk, request: Int) -> Text {
   }
 }
 
-fn large_pages_end_only_their_own_audits(port: net.Port) {
-  for bulk in Bulk.all {
-    outcomes = outcomes_beside_another(port, bulk.audits, request => bulky_page(bulk, request))
-    check(
-      outcomes == List<Text>.filled(bulk.audits, "out_of_memory") + ["complete"],
-      "{bulk.name} to stop just their own audits, and not {outcomes}",
-    )
-  }
+fn large_pages_end_only_their_own_audits(port: net.Port, bulk: Bulk) {
+  outcomes = outcomes_beside_another(port, bulk.audits, request => bulky_page(bulk, request))
+  check(
+    outcomes == List<Text>.filled(bulk.audits, "out_of_memory") + ["complete"],
+    "{bulk.name} to stop just their own audits, and not {outcomes}",
+  )
 }
 
 fn with_server<E>(memory: Setting, scenario: fn(net.Port) fails E) {
@@ -229,5 +227,7 @@ fn main() {
   })
 
   with_server("200M", a_full_server_stops_an_audit_and_recovers)
-  with_server("200M", large_pages_end_only_their_own_audits)
+  for bulk in Bulk.all {
+    with_server(bulk.memory, port => large_pages_end_only_their_own_audits(port, bulk))
+  }
 }
