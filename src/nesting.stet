@@ -5,26 +5,31 @@ import html { Tag }
 
 type Language = html | svg | math
 
-// A few foreign elements hold HTML, such as SVG's <foreignObject>.
-data Element { name: Text, language: Language, holds_html: Bool }
+data Element {
+  name: Size,       // its position in `Nesting.innermost`
+  namesake: Size?,  // the depth of the next element out that has this name
+  language: Language,
+  holds_html: Bool,  // A few foreign elements do, such as SVG's <foreignObject>.
+}
 
-// The lists of depths keep an end tag's cost the same however many elements are open.
+// The depths keep an end tag's cost the same however many elements are open.
 pub type Nesting {
   open: List<Element> = [],
-  depths: Map<Text, List<Size>> = Map(),       // of the open elements with each name
-  walls: List<List<Size>> = [[], [], [], []],  // of those that stop an end tag of each reach
+  innermost: Map<Text, Size?> = Map.of_pairs([("template", none)]),  // each name's deepest element
+  walls: List<List<Size>> = [[], [], [], []],  // the elements that stop an end tag of each reach
 }
 
 pub fn Nesting.new() -> Nesting { Nesting {} }
 
-pub fn Nesting.is_inside(self, name: Str) -> Bool { @depth_of(name) is not none }
+// Every tag asks this, so "template" is the first name, and needs no search.
+pub fn Nesting.is_in_template(self) -> Bool { @innermost.value_at(0) is not none }
 
 // Whether the innermost open element is foreign.
 pub fn Nesting.is_in_foreign(self) -> Bool { @open.last()?.language is some(:svg | :math) }
 
 // Takes in a start tag, and returns whether its element is foreign.
 pub fn Nesting.start(edit self, tag: Tag) -> Bool {
-  if html.is_breakout_tag(tag) { @leave_foreign_content() }
+  if @is_in_foreign() and html.is_breakout_tag(tag) { @leave_foreign_content() }
 
   language: Language = match tag.name {
     _ if @open.last() is some(parent) and not parent.holds_html => parent.language
@@ -33,17 +38,19 @@ pub fn Nesting.start(edit self, tag: Tag) -> Bool {
     else => :html
   }
 
-  if stays_open(tag, language) {
-    @push(Element { name: family_of(tag.name), language, holds_html: holds_html(tag, language) })
-  }
-
+  if stays_open(tag, language) { @push(tag, language) }
   language is not :html
 }
 
 pub fn Nesting.end(edit self, name: Str) {
   if name is "p" | "br" { @leave_foreign_content() }
 
-  depth = @depth_of(name) else return
+  family = family_of(name)
+  if @open.last() is some(last) and @innermost.key_at(last.name) == family {
+    return @close_from(@open.size - 1)
+  }
+
+  some(some(depth)) = @innermost.get(family) else return
   if @open[depth].language is not :html or name == "template" { return @close_from(depth) }
   if @walls[reach_of(name)].last() is some(wall) and wall > depth { return }
 
@@ -55,25 +62,25 @@ pub fn Nesting.end(edit self, name: Str) {
   @close_from(depth)
 }
 
-fn Nesting.depth_of(self, name: Str) -> Size? { (try @depths.get(family_of(name))).last() }
-
 fn Nesting.leave_foreign_content(edit self) {
   while @open.last()?.holds_html == false { @close_from(@open.size - 1) }
 }
 
-fn Nesting.push(edit self, take element: Element) {
-  strength = match element.language {
-    :html => strength_of(element.name)
-    :svg | :math => if element.holds_html { strength_of("object") } else { 0 }
+fn Nesting.push(edit self, tag: Tag, language: Language) {
+  has_html = holds_html(tag, language)
+  strength = match language {
+    :html => strength_of(tag.name)
+    :svg | :math => if has_html { strength_of("object") } else { 0 }
   }
 
   for reach in 0..strength { @walls[reach].push(@open.size) }
-  @depths.get_or_insert(element.name, []).push(@open.size)
-  @open.push(element)
+  name = @innermost.position_or_insert(family_of(tag.name), none)
+  namesake = replace(edit @innermost.value_at(name), @open.size)
+  @open.push(Element { name, namesake, language, holds_html: has_html })
 }
 
 fn Nesting.close_from(edit self, depth: Size) {
-  for element in @open[depth..] { _ = @depths[element.name].pop() }
+  for element in reverse @open[depth..] { @innermost.value_at(element.name) = element.namesake }
   @open.truncate(depth)
   for edit wall in @walls {
     while wall.last() is some(last) and last >= depth { _ = wall.pop() }

@@ -51,7 +51,7 @@ fn each_element(source: Str, visit: fn(Tag, Bool)) {
     match tokens.next() else return {
       :start(tag) => {
         // What's in a template isn't part of the page until a script puts it there.
-        is_on_page = not nesting.is_inside("template")
+        is_on_page = not nesting.is_in_template()
         is_foreign = nesting.start(tag)
         if is_on_page { visit(tag, is_foreign) }
         if is_foreign {
