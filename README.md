@@ -99,7 +99,8 @@ Links to `mailto:`, `tel:`, `sms:`, `javascript:` and `data:` are passed over wi
 These hold of every call that returns. None of them says that a page is ever requested, or that an audit ever ends, so that's only tested.
 
 **Requests**
-- While any audit needs a page, it's never requested when a request for it is outstanding on any connection, or once it has been answered. Only a caller that leaves without answering can cause a second request. That a connection tells the shared state what its audits need and when they end is only tested, and so is reusing the answers of audits that have ended.
+- A page is never requested while a request for it is outstanding on any connection. Nor is it once it has been answered, while an audit that uses the answer is running, except for a fresh audit that was called after that request went out. An answer is used by each audit that was waiting for it and isn't such a fresh one. A request can also end with no answer, if its caller leaves or the server has no room for the page. That a connection tells the shared state what its audits need and when they end is only tested, and so is reusing the answers of audits that have ended.
+- A fresh audit is never given an answer, or a failure, whose request was given out before that audit was added to the shared state. That a call's `fresh` gets there is only tested, and so is which answer a plain audit gets when a newer one is on its way.
 - The requests that are outstanding for one host, over all callers, never exceed its limit. Reading the host's name from a URL, and the limit for each caller, are only tested.
 - When a URL leaves a host's line, or its request ends, every other URL there stays waiting or outstanding as it was. Whose turn comes next is only tested.
 - The `fetch` messages that a caller is sent are just those requests, each once, and an answer is filed under the URL of its request. One audit's lack of pages, time or memory is never filed as an answer. That an answer reaches each audit that needs it is only tested.
@@ -117,22 +118,22 @@ These hold of every call that returns. None of them says that a page is ever req
 - An audit only ends as `complete` once it has followed every link on the site's pages that can be reached from home, and has a report for each that's broken or has timed out. That each is sent to the caller, and just once, is only tested.
 - An audit never gives up as `no_home` on a home address that leads to a page of HTML.
 
-The proofs about reports take four jobs as given, which are only tested: finding a page's links and sections in its HTML, resolving an href, matching a fragment to a section, and deciding which URLs are in the site. Apart from a timeout's, a report's exact `reason` and `status` are only tested too, and so is that an audit doesn't say `out_of_pages`, `out_of_clicks` or the like without cause.
+The proofs about reports take four jobs as given, which are only tested: finding a page's links and sections in its HTML, resolving an href, matching a fragment to a section, and deciding which URLs are in the site. Apart from a timeout's, a report's exact `reason` and `status` are only tested too, and so are the counts in `done`, and that an audit doesn't say `out_of_pages`, `out_of_clicks` or the like without cause.
 
 ## What's checked at run time
 The proofs rely on these checks, each of which would close one connection if a bug broke it.
-- Only a request that's outstanding on a connection is settled there.
+- Only a request that's outstanding on a connection is settled there, and it has a record of when it went out.
 - The first URL in a library's queue is in that queue, and the one whose turn has come at a host is still waiting there.
 - An audit takes up its home page once, and a link that it's about to report hasn't turned out to work.
 
 ## What's only tested
 Everything else.
-- Several callers audit random webs in random orders. Audits start at any time, run out of time, and are canceled or disconnected. Requests expire, homes redirect and pages change. Each request, report and outcome is compared with a plain model, and no request may wait unless a limit holds it back.
+- Several callers audit random webs in random orders. Audits are fresh or plain, start at any time, run out of time, and are canceled or disconnected. Requests expire, homes redirect and pages change. Each request, report and outcome is compared with a plain model, and no request may wait unless a limit holds it back.
 - test/browser.sh has the built server audit about 100,000 generated links and fragments, and compares them with Node's URL parser, which follows the browsers' standard. It's skipped on a machine without `nodejs`.
 - The protocol, timeouts and shutdown are tested on a simulated network.
 - test/run.stet runs the built server with 40 departments, the largest budget, the longest line, and too little memory for many small pages or a few huge ones.
 
 ## The code
 - **address**, **authority**, **page**, **nesting**, **refresh**, **answer** and **trace** judge one link, and **site**, **clicks** and **audit** crawl one site. None of them waits or does any input or output. **audit_terms** and **audit_lemmas** are for the audit's proofs.
-- **exchange** is the state that connections share, with **answer_store** for the answers, **hosts**, **host** and **rota** for the hosts' lines, **inboxes** for what each caller is to collect, and **upkeep** to clear it up. **lines** wraps a library's queue for the proofs.
+- **exchange** is the state that connections share, with **answer_store** for the answers, **hosts**, **host** and **rota** for the hosts' lines, **inboxes** for what each caller is to collect, and **upkeep** to clear it up. **exchange_terms** is for its proofs, and **lines** wraps a library's queue for the proofs.
 - **session** runs one caller's audits, **protocol** has the messages, and **connection** reads and writes them.

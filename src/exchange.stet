@@ -1,9 +1,11 @@
 // The state that all connections share: which audits need each URL, who has been asked for it, and
 // the answer. Each caller has an inbox here, which its own connection empties.
+part exchange_terms
+
 import shared_state { KeyQueue, Queue, SharedState, Table, Tx, Visitor }
 import tasks
 import ./answer { Answer, is_stand_in }
-import ./answer_store { AnswerStore, Dated, Reader }
+import ./answer_store { AnswerStore, Dated, Reader, is_too_old }
 import ./hosts { Hosts }
 import ./inboxes { AuditId, CallerId, Delivery, Inboxes }
 
@@ -55,59 +57,33 @@ pub type Exchange {
     }
   }
 
-  // A page is requested once. `take_requests` only gives out a URL that isn't outstanding or
-  // answered, and these say how it can come to be neither again. An answer lasts while any audit
-  // needs it, and a request until it's settled or its caller leaves.
-  claim every pub method { @keeps_answers_of(old self) }
-  claim every pub method except [settle, remove_caller] { @keeps_requests_of(old self) }
-  claim every pub method except [remove_audit] { @keeps_needs_of(old self) }
+  // A URL only has a date while its request is outstanding.
+  claim every caller: CallerId, url: Text {
+    if @date_of_request(url) is not none {
+      @hosts.place_of(url) is :admitted and @inboxes.stage_of(caller, url) is not :to_request
+    }
+  }
+
+  // Only a fresh audit waits for a new request of a URL that has an answer.
+  claim every url: Text, reader: Reader {
+    if @is_waiting(reader, url) and @date_of_request(url) is none { @has_nothing_for(reader, url) }
+  }
+
+  // A page is requested once. `take_requests` only gives out a URL that isn't outstanding and that
+  // some audit has no answer for, and these say how it can come to be so again. An answer lasts
+  // while any audit uses it, and a request until it ends or its caller leaves.
+  claim every pub method except [remove_audit] { @answers.keeps_users_of(old @answers) }
+  claim every pub method except [remove_audit, discard] { @keeps_needs_of(old self) }
+  claim every pub method except [settle, discard, remove_caller] { @keeps_requests_of(old self) }
 
   // No request is outstanding but those that `take_requests` has returned.
   claim every pub method except [take_requests] { (old self).keeps_requests_of(self) }
 
-// Whether the audit has needed this URL, and hasn't been removed since.
-pub spec fn Exchange.is_needed_by(self, audit: AuditId, url: Text) -> Bool {
-  @answers.is_used_by(audit, url)
-    or (@waits.get(url) is some(wait) and wait.readers.any(reader => reader.audit == audit))
-}
-
-spec fn Exchange.keeps_needs_of(self, before: Exchange) -> Bool {
-  every audit: AuditId, url: Text {
-    if before.is_needed_by(audit, url) { @is_needed_by(audit, url) }
-  }
-}
-
-spec fn Exchange.keeps_answers_of(self, before: Exchange) -> Bool {
-  every audit: AuditId, url: Text {
-    if @is_needed_by(audit, url) and before.answers.newest(url) is not none {
-      identical(@answers.newest(url), before.answers.newest(url))
-    }
-  }
-}
-
-spec fn Exchange.keeps_requests_of(self, before: Exchange) -> Bool {
-  every caller: CallerId, url: Text {
-    if before.is_asking(caller, url) { @is_asking(caller, url) }
-  }
-}
-
-// Whether answers, waits and outstanding requests are as `before`, and no new URL has a place at
-// its host.
-spec fn Exchange.has_only_admitted(self, before: Exchange) -> Bool {
-  identical(@answers, before.answers)
-    and identical(@waits, before.waits)
-    and @keeps_requests_of(before)
-    and before.keeps_requests_of(self)
-    and every url: Text {
-      if before.hosts.place_of(url) is :absent { @hosts.place_of(url) is :absent }
-    }
-}
-
-// Whether the URL's host has admitted it, and no caller has it.
-spec fn Exchange.is_unassigned(self, url: Text) -> Bool {
-  @hosts.place_of(url) is :admitted
-    and every caller: CallerId { @inboxes.stage_of(caller, url) is :absent }
-}
+  // Dates are true. `take_requests` dates a request by the last id, `settle` gives that date to its
+  // answer, and each later audit has a greater id. `deliver` keeps old answers from fresh audits.
+  claim every method { @last_id >= old @last_id }
+  claim every pub method except [take_requests] { @has_only_dates_of(old self) }
+  claim every pub method except [settle] { @answers.has_only_answers_of(old @answers) }
 
 // Whether `take_requests` has given the caller this URL, and the request is still outstanding.
 pub spec fn Exchange.is_asking(self, caller: CallerId, url: Text) -> Bool {
@@ -169,9 +145,8 @@ pub fn Exchange.remove_caller(edit self, edit tx: Tx, caller: CallerId) -> Progr
   }
 
   for _ in 0..batch_size {
-    invariant every url: Text {
-      identical(@answers.newest(url), (old self).answers.newest(url))
-    }
+    invariant @answers.keeps_users_of(old @answers) and @answers.has_only_answers_of(old @answers)
+    invariant @keeps_needs_of(old self) and @has_only_dates_of(old self)
 
     url = @inboxes.wind_down(caller) else {
       @hosts.remove_caller(caller)
@@ -185,6 +160,8 @@ pub fn Exchange.remove_caller(edit self, edit tx: Tx, caller: CallerId) -> Progr
 }
 
 pub fn Exchange.add_audit(edit self, caller: CallerId, is_fresh: Bool) -> AuditId {
+  claim Int(result) > old @last_id and Int(result) == @last_id
+
   @last_id += 1
   @members.put(AuditId(@last_id), Member { caller, is_fresh })
   @member_order.push_back(AuditId(@last_id))
@@ -193,7 +170,8 @@ pub fn Exchange.add_audit(edit self, caller: CallerId, is_fresh: Bool) -> AuditI
 
 // Arranges for the URL's answer to be delivered to the audit, which mustn't have needed it before.
 pub fn Exchange.need(edit self, edit tx: Tx, audit: AuditId, url: Str) {
-  claim @is_needed_by(audit, url)
+  claim (old @members).get(audit) is some(member)
+    and @is_needed_by(Reader { audit, is_fresh: member.is_fresh }, url)
 
   edit member = @members.at_to_edit(audit)
   member.urls.push_back(url)
@@ -204,17 +182,33 @@ pub fn Exchange.need(edit self, edit tx: Tx, audit: AuditId, url: Str) {
 // Delivers the URL's answer if the reader may use it and no newer one is on its way. Otherwise the
 // reader waits, and is served again when the request ends.
 fn Exchange.serve(edit self, edit tx: Tx, reader: Reader, url: Str) {
+  claim @has_only_served(old self, url) and @is_needed_by(reader, url)
+  claim @date_of_request(url) == (old self).date_of_request(url)
+  claim every other: Reader {
+    if (old self).is_waiting(other, url) { @is_waiting(other, url) }
+  }
+
+  claim if (old @answers).holds(url) { @answers.holds(url) }
+
   if @date_of_request(url) is none and @answers.lend(reader, url) is some(answer) {
-    return @deliver(edit tx, Delivery { audit: reader.audit, url, answer })
+    return @deliver(edit tx, reader, url, answer)
   }
 
   @waits.get_or_insert(url, Wait {}).readers.push(reader)
   @hosts.join_line(@members.at(reader.audit).caller, url)
 }
 
-fn Exchange.deliver(edit self, edit tx: Tx, take delivery: Delivery) {
-  caller = @members.at(delivery.audit).caller
-  @inboxes.add_delivery(caller, delivery)
+// A fresh audit is never given an answer whose request went out before its call.
+fn Exchange.deliver(edit self, edit tx: Tx, reader: Reader, url: Str, answer: Answer?) {
+  proved require answer is none
+    or (@answers.newest(url) is some(kept)
+      and identical(answer, some(kept.answer))
+      and not is_too_old(kept.asked_after, reader))
+  claim identical(self, Exchange { ..old self, inboxes: @inboxes })
+  claim @inboxes.has_stages_of(old @inboxes)
+
+  caller = @members.at(reader.audit).caller
+  @inboxes.add_delivery(caller, Delivery { audit: reader.audit, url, answer })
   tx.wake_all(doorbell(caller))
 }
 
@@ -253,11 +247,20 @@ fn Exchange.fill_room(edit self, edit tx: Tx, caller: CallerId, url: Str) {
 // URL goes back in line if that leaves any audit waiting.
 fn Exchange.end_request(edit self, edit tx: Tx, caller: CallerId, url: Str) {
   proved require @is_unassigned(url)
+  claim @has_only_served(old self, url) and @date_of_request(url) is none
+  claim @keeps_needs_of(old self) and if (old @answers).holds(url) { @answers.holds(url) }
 
   readers = copy @waits.at(url).readers
   @waits.remove(url)
   @hosts.release(url)
-  for reader in readers { @serve(edit tx, reader, url) }
+  for at, reader in readers {
+    invariant @has_only_served(old self, url) and @date_of_request(url) is none
+    invariant if (old @answers).holds(url) { @answers.holds(url) }
+    invariant every served in readers[..at] { @is_needed_by(served, url) }
+
+    @serve(edit tx, reader, url)
+  }
+
   @fill_room(edit tx, caller, url)
 }
 
@@ -269,8 +272,21 @@ fn Exchange.is_wanted_by(self, caller: CallerId, url: Str) -> Bool {
 // Records the answer to a request that `take_requests` gave the caller.
 pub fn Exchange.settle(edit self, edit tx: Tx, caller: CallerId, url: Str, answer: Answer) {
   proved require not is_stand_in(answer)  // Other audits will share it, and they may have room.
-  claim every audit: AuditId {
-    if @is_needed_by(audit, url) { @answers.newest(url) is not none }
+  claim if @answers.newest(url) is some(kept) {
+    identical(kept.answer, answer) and kept.asked_after == (old self).date_of_request(url)
+  }
+
+  claim every other: Text {
+    other == url
+      or @answers.newest(other) is none
+      or identical(@answers.newest(other), (old @answers).newest(other))
+  }
+
+  // Each audit that was waiting now uses the answer, unless it's too old for that one.
+  claim every reader: Reader {
+    if (old self).is_waiting(reader, url) and (old self).date_of_request(url) is some(date) {
+      is_too_old(date, reader) or @answers.is_used_by(reader.audit, url)
+    }
   }
 
   claim every each: CallerId, other: Text {
@@ -287,10 +303,23 @@ pub fn Exchange.settle(edit self, edit tx: Tx, caller: CallerId, url: Str, answe
 // Ends a request whose answer the server has no room for. The audits that would have used it are
 // told so, and have to stop.
 pub fn Exchange.discard(edit self, edit tx: Tx, caller: CallerId, url: Str) {
+  claim every reader: Reader, other: Text {
+    if (old self).is_waiting(reader, other) {
+      @is_needed_by(reader, other)
+        or (other == url
+          and (old self).date_of_request(url) is some(date)
+          and not is_too_old(date, reader))
+    }
+  }
+
+  claim every each: CallerId, other: Text {
+    if other != url and (old self).is_asking(each, other) { @is_asking(each, other) }
+  }
+
   @inboxes.mark_settled(caller, url)
   asked_after = @date_of_request(url) else panic("an outstanding request has a date")
   for reader in @waits.at(url).readers.filter(reader => reader.accepts(asked_after)) {
-    @deliver(edit tx, Delivery { audit: reader.audit, url, answer: none })
+    @deliver(edit tx, reader, url, none)
   }
 
   @waits.at_to_edit(url).readers.retain(reader => not reader.accepts(asked_after))
@@ -300,7 +329,11 @@ pub fn Exchange.discard(edit self, edit tx: Tx, caller: CallerId, url: Str) {
 // Its outstanding requests stay open, since the caller is still fetching them. It's safe to repeat.
 pub fn Exchange.remove_audit(edit self, audit: AuditId, keeps_spares: Bool) -> Progress {
   claim every other: AuditId, url: Text {
-    if other != audit and (old self).is_needed_by(other, url) { @is_needed_by(other, url) }
+    if other != audit and (old @answers).is_used_by(other, url) { @answers.is_used_by(other, url) }
+  }
+
+  claim every other: Reader, url: Text {
+    if other.audit != audit and (old self).is_waiting(other, url) { @is_waiting(other, url) }
   }
 
   for _ in 0..batch_size {
@@ -350,8 +383,15 @@ pub fn Exchange.take_deliveries(edit self, caller: CallerId) -> List<Delivery> {
 pub fn Exchange.take_requests(edit self, edit tx: Tx, caller: CallerId) -> List<Text> {
   claim result.all_distinct(url => url)
   claim every url in result {
-    (old self).answers.newest(url) is none
-      and every each: CallerId { not (old self).is_asking(each, url) }
+    @has_cause_to_request(url) and every each: CallerId { not (old self).is_asking(each, url) }
+  }
+
+  claim every url: Text {
+    if result.has(url) {
+      @date_of_request(url) == AuditId(old @last_id)
+    } else {
+      @date_of_request(url) is none or @date_of_request(url) == (old self).date_of_request(url)
+    }
   }
 
   claim every each: CallerId, url: Text {
@@ -361,14 +401,19 @@ pub fn Exchange.take_requests(edit self, edit tx: Tx, caller: CallerId) -> List<
 
   var taken = List<Text>()
   for _ in 0..batch_size {
-    invariant every url: Text {
-      identical(@answers.newest(url), (old self).answers.newest(url))
-    }
-
+    invariant @answers.keeps_users_of(old @answers) and @answers.has_only_answers_of(old @answers)
+    invariant @keeps_needs_of(old self) and @last_id == old @last_id
     invariant taken.all_distinct(url => url)
     invariant every url in taken {
-      (old self).answers.newest(url) is none
-        and every each: CallerId { not (old self).is_asking(each, url) }
+      @has_cause_to_request(url) and every each: CallerId { not (old self).is_asking(each, url) }
+    }
+
+    invariant every url: Text {
+      if taken.has(url) {
+        @date_of_request(url) == AuditId(old @last_id)
+      } else {
+        @date_of_request(url) is none or @date_of_request(url) == (old self).date_of_request(url)
+      }
     }
 
     invariant every each: CallerId, url: Text {
@@ -377,15 +422,42 @@ pub fn Exchange.take_requests(edit self, edit tx: Tx, caller: CallerId) -> List<
     }
 
     if not @has_requests(caller) { break }
-    url = @inboxes.pop_request(caller)
-    if @is_wanted_by(caller, url) {
-      @inboxes.mark_requested(caller, url)
-      @waits.at_to_edit(url).asked_after = AuditId(@last_id)
-      taken.push(url)
-    } else {
-      @end_request(edit tx, caller, url)
-    }
+    if @take_request(edit tx, caller) is some(url) { taken.push(url) }
   }
 
   taken
+}
+
+// Dates the caller's next request and returns its URL, unless that caller no longer needs it.
+fn Exchange.take_request(edit self, edit tx: Tx, caller: CallerId) -> Text? {
+  claim @answers.keeps_users_of(old @answers) and @answers.has_only_answers_of(old @answers)
+  claim @keeps_needs_of(old self) and @last_id == old @last_id
+  claim if result is some(url) {
+    @has_cause_to_request(url) and every each: CallerId { not (old self).is_asking(each, url) }
+  }
+
+  claim every url: Text {
+    if (old self).is_asking(caller, url) and (old self).has_cause_to_request(url) {
+      @has_cause_to_request(url)
+    }
+  }
+
+  claim every url: Text {
+    @date_of_request(url)
+      == if url == result { some(AuditId(@last_id)) } else { (old self).date_of_request(url) }
+  }
+
+  claim every each: CallerId, url: Text {
+    @is_asking(each, url) == ((old self).is_asking(each, url) or (each == caller and url == result))
+  }
+
+  url = @inboxes.pop_request(caller)
+  if not @is_wanted_by(caller, url) {
+    @end_request(edit tx, caller, url)
+    return none
+  }
+
+  @inboxes.mark_requested(caller, url)
+  @waits.at_to_edit(url).asked_after = AuditId(@last_id)
+  url
 }

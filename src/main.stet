@@ -9,11 +9,15 @@ import tasks
 import server/listener
 import ./connection
 import ./exchange { Limits, RequestCount, Shared }
+import ./inboxes
 import ./session
 
 // Callers are asked for pages in just one place, which has claims of its own.
 claim never uses session.Session.send_fetch except [session.Session.send_requests]
 claim never uses exchange.Exchange.take_requests except [session.Session.send_requests]
+
+// Likewise, audits are given answers in just one place.
+claim never uses inboxes.Inboxes.add_delivery except [exchange.Exchange.deliver]
 
 type Timeout = Duration where 1ms <= it <= 1h
 

@@ -128,6 +128,10 @@ fn Session.settle(edit self, request: Int, given: Answer?) {
     caller == old @caller and (old @requests).get(request)?.url == url
   }
 
+  claim before Exchange.discard(_, _, caller, url) {
+    caller == old @caller and (old @requests).get(request)?.url == url
+  }
+
   url = @requests.swap_remove(request)?.url else return
   shared_state.change(Shared, (state, tx) => match given {
     some(real) => state.settle(edit tx, @caller, url, real)
