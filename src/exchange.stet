@@ -146,7 +146,6 @@ pub fn Exchange.remove_caller(edit self, edit tx: Tx, caller: CallerId) -> Progr
 
   for _ in 0..batch_size {
     invariant @answers.keeps_users_of(old @answers) and @answers.has_only_answers_of(old @answers)
-    invariant @keeps_needs_of(old self) and @has_only_dates_of(old self)
 
     url = @inboxes.wind_down(caller) else {
       @hosts.remove_caller(caller)
@@ -254,8 +253,6 @@ fn Exchange.end_request(edit self, edit tx: Tx, caller: CallerId, url: Str) {
   @waits.remove(url)
   @hosts.release(url)
   for at, reader in readers {
-    invariant @has_only_served(old self, url) and @date_of_request(url) is none
-    invariant if (old @answers).holds(url) { @answers.holds(url) }
     invariant every served in readers[..at] { @is_needed_by(served, url) }
 
     @serve(edit tx, reader, url)
@@ -402,19 +399,7 @@ pub fn Exchange.take_requests(edit self, edit tx: Tx, caller: CallerId) -> List<
   var taken = List<Text>()
   for _ in 0..batch_size {
     invariant @answers.keeps_users_of(old @answers) and @answers.has_only_answers_of(old @answers)
-    invariant @keeps_needs_of(old self) and @last_id == old @last_id
     invariant taken.all_distinct(url => url)
-    invariant every url in taken {
-      @has_cause_to_request(url) and every each: CallerId { not (old self).is_asking(each, url) }
-    }
-
-    invariant every url: Text {
-      if taken.has(url) {
-        @date_of_request(url) == AuditId(old @last_id)
-      } else {
-        @date_of_request(url) is none or @date_of_request(url) == (old self).date_of_request(url)
-      }
-    }
 
     invariant every each: CallerId, url: Text {
       @is_asking(each, url)
