@@ -172,10 +172,11 @@ fn outcomes_beside_another(port: net.Port, audits: Int, page: fn(Int) -> Text) -
 fn numbered(count: Int, piece: fn(Int) -> Text) -> Text { List.filled_by(count, piece).join("") }
 
 // The ways that under 8 MiB of HTML can fill memory: as it's read, once it's kept, and as each of
-// several audits queues its links.
+// several audits queues its links or takes up the ones that a slow page has held.
 table Bulk     | audits: Int | memory: Setting {
   links        | 1           | "200M"
   shared_links | 30          | "200M"
+  held_links   | 6           | "200M"
   sections     | 1           | "200M"
   attributes   | 1           | "100M"
   nesting      | 1           | "100M"
@@ -184,13 +185,16 @@ table Bulk     | audits: Int | memory: Setting {
 
 // Each page has links that no other has, so there's always another.
 fn bulky_page(bulk: Bulk, request: Int) -> Text {
-  "<a href={request}>" + match bulk {
+  bulk_html = match bulk {
     :links | :shared_links => numbered(399_999, i => "<a href={request}-{i}>")
+    :held_links => numbered(100_000, i => "<a href=//other.edu#{i}>")
     :sections => numbered(550_000, i => "<br id={i}>")
     :attributes => "<p" + numbered(1_150_000, i => " {i}") + ">"
     :nesting => "<i>".repeat(2_700_000)
     :names => numbered(900_000, i => "<a{i}>")
   }
+
+  bulk_html + "<a href={request}>"
 }
 
 fn large_pages_end_only_their_own_audits(port: net.Port, bulk: Bulk) {
