@@ -133,6 +133,15 @@ pub fn Audit.pages_needed(self) -> Int { @answers.size + @waiting.size }
 // How many pages have had their links checked, or queued for that.
 pub fn Audit.site_pages(self) -> Int { @pages.count((_, has_queued) => has_queued) }
 
+// How many checks `learn` would queue again for this URL, and how many `stop` would.
+pub fn Audit.checks_held_by(self, url: Str) -> Int { @waiting.get(url)?.size else 0 }
+
+pub fn Audit.checks_held(self) -> Int {
+  var count = 0
+  for _, held_up in @waiting { count += held_up.size }
+  count
+}
+
 // Does nothing unless the audit is waiting for this URL.
 pub fn Audit.learn(edit self, url: Str, take answer: Answer) {
   claim @pages_needed() == old @pages_needed() and @stopped_by == old @stopped_by

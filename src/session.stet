@@ -30,7 +30,7 @@ data Run {
   deadline: MonotonicTime,
   broken: Int = 0,
   unchecked: Int = 0,
-  // the links on the pages that it has been given since it last had nothing to do
+  // The links that it has been given to check since it last had nothing to do.
   backlog: Int = 0,
 }
 
@@ -178,13 +178,31 @@ fn Session.collect_answers(edit self) {
   for delivery in take deliveries {
     if not @runs.has(delivery.audit) { continue }
     if delivery.answer is some(given) and (has_room or given is not :page(_)) {
-      edit run = @runs[delivery.audit]
-      if given is :page(contents) { run.backlog += contents.hrefs.size }
-      run.audit.learn(delivery.url, given)
+      @learn(delivery.audit, delivery.url, given)
     } else {
       @stop(delivery.audit, :memory)
     }
   }
+}
+
+fn Session.learn(edit self, id: AuditId, url: Str, given: Answer) {
+  new_links = if given is :page(contents) { contents.hrefs.size } else { 0 }
+  if @take_on_links(id, new_links + @runs[id].audit.checks_held_by(url)) {
+    @runs[id].audit.learn(url, given)
+  }
+}
+
+// Adds to an audit's backlog, and returns whether there's room to queue it all. If there isn't, the
+// audit ends at once, since even a stopped one queues its links in order to report them.
+fn Session.take_on_links(edit self, id: AuditId, count: Int) -> Bool {
+  @runs[id].backlog += count
+  backlog = @runs[id].backlog
+  if backlog <= steps_per_turn or upkeep.make_room_to_queue(backlog * queued_link_size) {
+    return true
+  }
+
+  @finish(id, Ending { outcome: :out_of_memory })
+  false
 }
 
 // The caller is sent just the requests that the exchange gives it, each once. So what's proved of
@@ -221,12 +239,8 @@ fn Session.send_fetch(edit self, url: Str) {
 fn Session.take_turn(edit self, id: AuditId) -> Bool {
   if Clock.monotonic() >= @runs[id].deadline { @stop(id, :time) }
 
-  // Even a stopped audit queues its links, to report them. With no room for that, it just ends.
-  backlog = @runs[id].backlog
-  if backlog > steps_per_turn and not upkeep.make_room_to_queue(backlog * queued_link_size) {
-    @finish(id, Ending { outcome: :out_of_memory })
-    return false
-  }
+  // Other audits may have taken its room since its last turn.
+  if not @runs.has(id) or not @take_on_links(id, 0) { return false }
 
   output_limit = @output.size + output_per_turn
   var needed = List<Text>(), is_busy = true
@@ -263,6 +277,7 @@ fn Session.take_turn(edit self, id: AuditId) -> Bool {
 
 // The audit leaves the exchange at once, so that nothing is requested for it while it winds up.
 fn Session.stop(edit self, id: AuditId, cutoff: Cutoff) {
+  if not @take_on_links(id, @runs[id].audit.checks_held()) { return }
   @runs[id].audit.stop(cutoff)
   upkeep.remove_audit(id)
 }
