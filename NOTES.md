@@ -16,7 +16,7 @@ None.
 10. Nothing that a fresh audit reports rests on a request that went out before its call.
 
 ## Other rules
-- Nothing in a `<template>` is a link. Each refresh on a page counts, whatever its delay. A frame or a refresh with a blank address is no link.
+- Nothing in a `<template>` is a link. Each refresh on a page counts, whatever its delay. One that comes before the page's `<base>` ignores that, as in a browser, and so does any link there that's written the same way. A frame or a refresh with a blank address is no link.
 - Any scheme of one letter is taken for a drive. A redirect to a drive or to `file:` is unchecked, like any redirect off the web, and so is a relative link on a page whose `<base>` is there.
 - An href that's written twice on a page is reported once.
 - URLs are the same page if they differ only in fragment, user, default port, dot segments, or the case of their scheme and host. Percent escapes and queries are compared as written. A user and password are never passed on.

@@ -90,7 +90,6 @@ Links to `mailto:`, `tel:`, `sms:`, `javascript:` and `data:` are passed over wi
 - `www.` makes a different host, and so a different site.
 - An SVG's `xlink:href`, an `<iframe>`, images and scripts aren't checked.
 - An audit plays no cookies, scripts or character sets. So a redirect loop that a cookie would end, and a section that a script adds, are called broken. A query's accented letters are sent as UTF-8, where a browser would use an older page's own encoding.
-- A refresh starts from its page's `<base>` like any link, though a browser ignores a `<base>` that comes after it.
 - Pages that don't fit in memory end the audits that need them, and leave the connection open. But the lines that are arriving need room too, at up to four times their size, so a `STET_MEMORY` that's too small for those can still lose a connection.
 - A redirect with no Location is broken, though a browser shows its body.
 - An `<svg>` or `<math>` that isn't closed ends with the element around it, as in a browser. But no tree is built, so elements that a browser adds, closes or reopens by itself aren't followed, as with the `<b>` in `<p><b></p><svg></b>`, or HTML that's left open in a `<foreignObject>`. Where such HTML decides whether a picture has ended, an `<a>` in a script's text can be taken for a link, or later links be missed.

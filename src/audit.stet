@@ -458,7 +458,7 @@ fn Audit.final_ending(self) -> Ending {
 
 fn Audit.target_of(self, link: Link) -> address.Target {
   contents = @contents(link.page)
-  address.resolve(contents.base, contents.hrefs[link.index])
+  contents.resolve(contents.hrefs[link.index])
 }
 
 fn Audit.is_page(self, url: Str) -> Bool { @answers.get(url) is some(:page(_)) }

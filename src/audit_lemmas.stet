@@ -10,7 +10,7 @@ proof fn fate_stays(earlier: Map<Text, Answer>, later: Map<Text, Answer>, page: 
 
   if earlier.get(page) is some(:page(contents))
       and contents.hrefs.get(index) is some(href)
-      and address.resolve(contents.base, href) is :web(start) {
+      and contents.resolve(href) is :web(start) {
     trace.verdict_stays(earlier, later, start.url, start.section else "", 20)
   }
 }

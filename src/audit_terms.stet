@@ -43,7 +43,7 @@ spec fn Audit.bears_out(self, finding: Finding) -> Bool {
 spec fn Audit.judges_fairly(self, finding: Finding) -> Bool {
   some(:page(contents)) = @answers.get(finding.page) else return false
   is_broken = answer.is_failing(finding.problem.reason)
-  match address.resolve(contents.base, finding.href) {
+  match contents.resolve(finding.href) {
     :not_web => false
     :malformed | :local_file => is_broken and finding.trail.is_empty()
     :unsupported => not is_broken and finding.trail.is_empty()
@@ -69,7 +69,7 @@ spec fn fate_of(answers: Map<Text, Answer>, page: Text, index: Int) -> Fate {
 
   some(:page(contents)) = answers.get(page) else return :other(none)
   href = contents.hrefs.get(index) else return :other(none)
-  match address.resolve(contents.base, href) {
+  match contents.resolve(href) {
     :not_web | :unsupported => :other(none)
     :malformed | :local_file => :to_report(href, true, none)
     :web(start) => {

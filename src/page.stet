@@ -12,18 +12,37 @@ pub data Page {
   base: Text?,        // where relative links start from, unless the page's <base> is unusable
   hrefs: List<Text>,  // in the page's order, without repeats
   sections: Set<Text>,
+  early: Early,
 }
+
+// A browser follows a refresh as soon as it reads it, so those that come before any <base> start
+// from the page's own URL.
+pub data Early { url: Text, hrefs: Set<Text> }
 
 pub fn parse(url: Str, source: Str) -> Page {
   var hrefs = Set<Text>(), sections = Set<Text>(), base_href: Text? = none
+  var early = Early { url, hrefs: Set() }
   each_element(source, (tag, is_foreign) => {
     if tag.get("id") is some(id) { sections.add(id) }
     if tag.name == "a" and tag.get("name") is some(name) { sections.add(name) }
-    if link_of(tag, is_foreign) is some(href) { hrefs.add(href) }
+    if link_of(tag, is_foreign) is some(href) {
+      hrefs.add(href)
+      if tag.name == "meta" and base_href is none { early.hrefs.add(href) }
+    }
+
     if tag.name == "base" and not is_foreign and base_href is none { base_href = tag.get("href") }
   })
 
-  Page { base: base_of(url, base_href else ""), hrefs: hrefs.into_list(), sections }
+  Page { base: base_of(url, base_href else ""), hrefs: hrefs.into_list(), sections, early }
+}
+
+// Where one of the page's links leads.
+pub fn Page.resolve(self, href: Text) -> address.Target {
+  if @early.hrefs.has(href) {
+    address.resolve(@early.url, href)
+  } else {
+    address.resolve(@base, href)
+  }
 }
 
 // The address that an element takes a visitor to, as it's written.

@@ -35,6 +35,15 @@ test base_in {
   `<svg><base href="/"></svg>`     => "https://uni.edu/art/"
 }
 
+test "a refresh only starts from a base that comes before it" {
+  meta = "<meta http-equiv=refresh content='0;{each("a", "url=a")}'>"
+  page =
+    parse("https://uni.edu/art/", "{meta}<frame src=b><base href=/law/>{meta.replace("a'", "c'")}")
+  urls =
+    page.hrefs.filter_map(href => if page.resolve(href) is :web(to) { copy to.url } else { none })
+  expect urls == ["https://uni.edu/art/a", "https://uni.edu/law/b", "https://uni.edu/law/c"]
+}
+
 fn is_section(fragment: Str) -> Bool {
   source = `<h2 id="Fees"><a name="old"><p id="café 1"><p id="a%20b"><input name="query">`
   parse("https://uni.edu/", source + `<p id="5% é"><!-- <p id="gone"> -->`).has_section(fragment)
