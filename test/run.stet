@@ -179,7 +179,7 @@ table Bulk     | audits: Int | memory: Setting {
   held_links   | 6           | "200M"
   sections     | 1           | "200M"
   attributes   | 1           | "100M"
-  nesting      | 1           | "100M"
+  nesting      | 1           | "60M"
   names        | 1           | "100M"
 }
 
