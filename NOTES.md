@@ -10,10 +10,13 @@ None.
 4. A timeout is reported as unchecked, and never as broken.
 5. Every broken link names a page that really contains it.
 6. The click path to a broken link starts at the home page, can really be clicked, and is the shortest that the audit knows.
-7. An audit that says it's complete has reported each broken link on the pages that it could read, once for each page.
+7. An audit that says it's complete has reported each broken link on the pages whose links it checked, once for each page, apart from those that it counts as skipped. Those pages are all of the site's that it could reach and read.
 8. A link that a browser can follow is never called broken, apart from the limits that README.md gives.
 9. A request only waits while its host is at its limit, every connection that needs it is, or an earlier request for its URL is outstanding.
 10. Nothing that a fresh audit reports rests on a request that went out before its call.
+11. An audit never needs more of a part's URLs than that part allows, even by way of redirects.
+12. A URL that one audit skips is still checked for any other that needs it, and requested once.
+13. No pattern holds up the server.
 
 ## Other rules
 - Nothing in a `<template>` is a link. Each refresh on a page counts, whatever its delay. One that comes before the page's `<base>` ignores that, as in a browser, and so does any link there that's written the same way. A frame or a refresh with a blank address is no link.
@@ -24,6 +27,10 @@ None.
 - A host's limit goes by its name, whatever the scheme or port. Connections take turns at it, and each one's requests there go out in the order that they were needed.
 - A site takes in both http and https. Click paths stay inside it, and name each page by where its redirects end.
 - `site_pages` leaves out a page that's `max_clicks` away, even one with no links. It counts a page whose links were still being checked when the audit was stopped or canceled.
+- A `match` loses one leading scheme, and only in lower case. It isn't tidied as an address is, so `UNI.edu/*`, `uni.edu:443/*` and `*://uni.edu/*` are accepted, and fit none of uni.edu's URLs.
+- An empty `parts` is the same as none, and a part's `max_pages` or `links` that's null is the same as one that's left out.
+- A link is only skipped by a part that's already full. If the audit's own budget runs out first, the links to the part's other URLs are unchecked.
+- A page that's `max_clicks` away and has links makes the outcome `out_of_clicks`, even if they would all have been skipped. They aren't counted in `skipped`.
 - A report isn't corrected if a shorter path turns up later.
 - A section's name is case-sensitive, and is matched as in a browser, so `#café` finds both `café` and `caf%C3%A9`. `#` and `#top` always exist.
 - A plain audit uses any answer that another one used while both were running, even a timeout. One that starts after all of a page's users have ended asks again.
