@@ -7,6 +7,7 @@ import ./address { Address }
 import ./answer { Answer, Problem, Reason }
 import ./clicks { ClickMap }
 import ./page { Page }
+import ./parts { Parts, part_of }
 import ./site { Site }
 import ./trace { Trace }
 
@@ -59,6 +60,7 @@ pub type Audit {
   site: Site,
   is_site_given: Bool,
   budget: Budget,
+  pub readonly parts: Parts,
   answers: Map<Text, Answer> = Map(),
   waiting: Map<Text, List<Check>> = Map(),  // the URLs that are needed, and what each holds up
 
@@ -119,12 +121,24 @@ pub type Audit {
   }
 
 // Unless `site_url` is given, the site is the folder of `home` and that of where it redirects to.
-pub fn Audit.new(home: Str, site_url: Text?, budget: Budget) -> Audit {
+pub fn Audit.new(
+  home: Str,
+  site_url: Text?,
+  budget: Budget,
+  take parts: Parts = Parts.empty(),
+) -> Audit {
   claim result.home == home and result.budget == budget and result.pages_needed() == 0
   claim result.has_queued_near_pages() and result.reported.is_empty()
 
   site = Site(site_url else home)
-  Audit { home, site, is_site_given: site_url is not none, budget, to_check: Deque.of([:home]) }
+  Audit {
+    home,
+    site,
+    is_site_given: site_url is not none,
+    budget,
+    parts,
+    to_check: Deque.of([:home]),
+  }
 }
 
 // How much of `Budget.pages` has been spent.
@@ -264,6 +278,7 @@ fn Audit.check_home(edit self) -> Step {
     or @ending.outcome is not :complete
     or any _, held_up in @waiting { held_up.has(:home) }
 
+  // The URLs on the way are in no part, and cost nothing later, since they've been needed by then.
   // A redirect may name a section, but all that matters of a home page is that it's there.
   found = trace.follow(@answers, Address { url: @home })
   if @is_page(found.url) {
@@ -310,7 +325,20 @@ fn Audit.check_link(edit self, link: Link) -> Step {
       }
 
       if found.verdict is :unanswered {
-        cutoff = @refusal_of(found.url) else return @wait_for(found.url, :link(link))
+        if @waiting.has(found.url) { return @wait_for(found.url, :link(link)) }
+
+        // A full part comes before the audit's own limits.
+        part = part_of(@parts.list, found.url)
+        if part is some(full) and @parts.is_full(full) {
+          @parts.count_skip(full)
+          return :working
+        }
+
+        cutoff = @cutoff() else {
+          if part is some(open) { @parts.count_page(open) }
+          return @wait_for(found.url, :link(link))
+        }
+
         @ending.outcome = cutoff.outcome
       }
 

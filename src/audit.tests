@@ -1,5 +1,6 @@
 import random
 import ./answer
+import ./parts { Part, Tally }
 import ./small_web { Place, Scope, home_of, place_at, url_of }
 
 const art = "https://uni.edu/art/"
@@ -140,6 +141,58 @@ test "a site takes in where its home has moved to, unless the caller named it" {
   _ = audit.run()
   audit.learn("https://art.edu/a", linking("", "b"))
   expect audit.run() == [if is_named { "complete" } else { "need ./b" }]
+}
+
+// The audit has one part, which is the URLs that begin with `cal`.
+fn rationed(max_pages: Int, budget: Budget = roomy) -> Audit {
+  parts = Parts.of([Part { pattern: art + "cal*", max_pages }]) else panic("the part is valid")
+  var audit = Audit(art, none, budget, parts)
+  expect audit.run() == ["need ./"]
+  audit
+}
+
+test "a full part still has the links to the URLs that it allowed checked" {
+  var audit = rationed(1)
+  expect audit.after("", linking("", "cal1 cal2 cal1#x cal2#x cal2 a"))
+    == ["need ./cal1", "need ./a"]
+  expect audit.after("cal1", linking("cal1", "")) == ["./ has cal1#x: missing_section"]
+  expect audit.after("a", linking("a", "cal1#y cal2"))
+    == ["./ > ./a has cal1#y: missing_section", "complete"]
+  expect audit.parts.tallies == [Tally { pages: 1, skipped: 3 }]
+}
+
+test "each redirect inside a part spends one of its pages" {
+  var audit = rationed(2)
+  _ = audit.after("", linking("", "cal1"))
+  expect audit.after("cal1", redirect("cal2")) == ["need ./cal2"]
+  expect audit.after("cal2", redirect("cal3")) == ["complete"]
+  expect audit.parts.tallies == [Tally { pages: 2, skipped: 1 }]
+}
+
+test "a stopped audit still skips the links of a full part" {
+  cutoff = each(Cutoff.time, Cutoff.memory)
+  var audit = rationed(1)
+  _ = audit.after("", linking("", "cal1 a"))
+  audit.learn(art + "a", linking("a", "cal2"))
+  audit.stop(cutoff)
+  expect audit.run() == ["./ has cal1: {cutoff.reason.name}", cutoff.outcome.name]
+  expect audit.parts.tallies == [Tally { pages: 1, skipped: 1 }]
+}
+
+test "a part with room left spends none on a URL that the audit's budget refuses" {
+  var audit = rationed(2, Budget { pages: 2, clicks: 10 })
+  expect audit.after("", linking("", "cal1 cal2 cal3"))
+    == ["need ./cal1", "./ has cal2: out_of_pages", "./ has cal3: out_of_pages"]
+  expect audit.parts.tallies == [Tally { pages: 1, skipped: 0 }]
+}
+
+test "links to the home page and its redirects are checked, whatever part they match" {
+  var audit = rationed(0)
+  _ = audit.after("", redirect("cal1"))
+  _ = audit.after("cal1", redirect("cal2"))
+  expect audit.after("cal2", linking("cal2", "cal1#x cal2 cal3"))
+    == ["./cal2 has cal1#x: missing_section", "complete"]
+  expect audit.parts.tallies == [Tally { pages: 0, skipped: 1 }]
 }
 
 test "each path is the shortest that the answers so far allow, in whatever order they come" (

@@ -532,3 +532,234 @@ test "a shutdown doesn't wait for a running audit, and tells its caller" with sc
     expect gist(receive("office")) == ["error shutting_down"]
   })
 }
+
+const calendar = `"match":"uni.edu/art/cal?*"`
+const no_days = `{` + calendar + `,"max_pages":0}`
+
+// `parts` is what goes between the list's brackets, and `more` is any other fields.
+fn with_parts(parts: Str, more: Str = "", name: Str = "art", home: Str = "/art/") -> Text {
+  "\{\"type\":\"audit\",\"audit\":\"{name}\",\"home\":\"https://uni.edu{home}\","
+    + "\"parts\":[{parts}]{more}}"
+}
+
+// The links on each page of a department with an endless calendar. Other pages are missing.
+fn calendar_links(place: Str) -> Text? {
+  match place {
+    "/art/" => "cal?d=1 staff"
+    "/art/staff" => "typo cal?d=1 cal?d=9"
+    else => "?d={(try (try place.strip_prefix("/art/cal?d=")).to_int()) + 1} gone"
+  }
+}
+
+// What a caller has been told, with https://uni.edu left out.
+data Told {
+  open: List<(Int, Text)> = [],
+  requested: List<Text> = [],
+  reports: List<Text> = [],       // each as "AUDIT: PATH has HREF"
+  done: Map<Text, Text> = Map(),  // each audit's last line, from its outcome on
+}
+
+fn Told.after(edit self, line: Str) {
+  for reply in send("office", line) {
+    message = json.parse(reply.replace("https://uni.edu", ""))
+    match message.at("type").text() {
+      "fetch" => {
+        @open.push((message.at("request").int(), message.at("url").text()))
+        @requested.push(message.at("url").text())
+      }
+      "broken" => {
+        path = message.at("path").decode<List<Text>>().join(" ")
+        @reports.push("{message.at("audit").text()}: {path} has {message.at("href").text()}")
+      }
+      "done" => @done[message.at("audit").text()] = reply.cut_text(`"outcome":`).1 else ""
+      else => panic("unexpected: {reply}")
+    }
+  }
+}
+
+// Answers the open request at this position. /art/old redirects to the calendar's first day.
+fn Told.answer(edit self, position: Int, links_on: fn(Str) -> Text?) {
+  (request, place) = @open.remove(position)
+  @after(
+    if place == "/art/old" {
+      `{"type":"page","status":301,"location":"cal?d=1","request":` + "{request}}"
+    } else if links_on(place) is some(hrefs) {
+      page(request, hrefs)
+    } else {
+      status(request, 404)
+    }
+  )
+}
+
+fn told_of(call: Str, links_on: fn(Str) -> Text?) -> Told {
+  var told = Told {}
+  told.after(call)
+  while not told.open.is_empty() { told.answer(0, links_on) }
+  told
+}
+
+// The end of a complete audit's last line. Each part is its `match` field, `pages` and `skipped`.
+fn complete(pages: Int, site_pages: Int, broken: Int, parts: [(Str, Int, Int)]) -> Text {
+  counts = parts.map(part => "\{{part.0},\"pages\":{part.1},\"skipped\":{part.2}}").join(",")
+  "\"complete\",\"pages\":{pages},\"site_pages\":{site_pages},\"broken\":{broken},"
+    + "\"unchecked\":0,\"parts\":[{counts}]}"
+}
+
+test "a part with no pages is left out, even by an audit that has spent its own" with scenarios {
+  with_server(() => {
+    told = told_of(with_parts(no_days, each("", `,"max_pages":3`)), calendar_links)
+    expect told.requested == ["/art/", "/art/staff", "/art/typo"]
+    expect told.reports == ["art: /art/ /art/staff has typo"]
+    expect told.done["art"]
+      == `"complete","pages":3,"site_pages":2,"broken":1,"unchecked":0,`
+        + `"parts":[{"match":"uni.edu/art/cal?*","pages":0,"skipped":3}]}`
+  })
+}
+
+test "a calendar gets just its ration, in whatever order the answers come" with scenarios {
+  with_server(() => {
+    var told = Told {}
+    told.after(with_parts(`{` + calendar + `,"max_pages":3}`))
+    while not told.open.is_empty() { told.answer(each(0..told.open.size), calendar_links) }
+
+    days = told.requested.filter(place => place.starts_with("/art/cal?"))
+    expect days.size == 3 and told.reports.has("art: /art/ /art/staff has typo")
+    expect days.all(day => told.reports.any(report => report.ends_with("{day} has gone")))
+    expect told.done["art"] == complete(7, 5, 4, [(calendar, 3, 2)])
+  })
+}
+
+test "what one audit skips is checked for another, and requested once" with scenarios {
+  with_server(() => {
+    var calls = [
+      with_parts(no_days, name: "one"),
+      `{"type":"audit","audit":"two","home":"https://uni.edu/art/","max_clicks":2}`,
+    ]
+    if each(false, true) { calls.reverse() }
+
+    var told = Told {}
+    told.after(calls[0])
+    if each(false, true) {
+      while told.open.find_where(request => request.1 != "/art/typo") is some(position) {
+        told.answer(position, calendar_links)
+      }
+    }
+
+    told.after(calls[1])
+    while not told.open.is_empty() { told.answer(0, calendar_links) }
+
+    expect told.requested.size == 7 and Set.of(told.requested).size == 7
+    expect told.reports.sorted() == [
+      "one: /art/ /art/staff has typo",
+      "two: /art/ /art/cal?d=1 has gone",
+      "two: /art/ /art/staff has typo",
+    ]
+    expect told.done["one"] == complete(3, 2, 1, [(calendar, 0, 3)])
+    expect told.done["two"] == `"out_of_clicks","pages":7,"site_pages":3,"broken":2,"unchecked":0}`
+  })
+}
+
+test "a link that's redirected into a full part is skipped" with scenarios {
+  with_server(() => {
+    told = told_of(with_parts(no_days), _ => "old")
+    expect told.requested == ["/art/", "/art/old"] and told.reports == []
+    expect told.done["art"] == complete(2, 1, 0, [(calendar, 0, 1)])
+  })
+}
+
+test "where a home redirects to is in no part" with scenarios {
+  with_server(() => {
+    told = told_of(with_parts(no_days, home: "/art/old"), calendar_links)
+    expect told.requested == ["/art/old", "/art/cal?d=1", "/art/gone"]
+    expect told.reports == ["art: /art/cal?d=1 has gone"]
+    expect told.done["art"] == complete(3, 1, 1, [(calendar, 0, 1)])
+  })
+}
+
+test "a part with only a match is an exception to later ones" with scenarios {
+  with_server(() => {
+    parts = `{"match":"*d=9"},{"match":"*/cal?*","max_pages":0}`
+    told = told_of(with_parts(parts), calendar_links)
+    expect told.requested.filter(place => place.contains("cal")) == ["/art/cal?d=9"]
+    expect told.reports
+      == ["art: /art/ /art/staff has typo", "art: /art/ /art/staff /art/cal?d=9 has gone"]
+    expect told.done["art"]
+      == complete(5, 3, 2, [(`"match":"*d=9"`, 1, 0), (`"match":"*/cal?*"`, 0, 3)])
+  })
+}
+
+test "an audit's parts are counted however it ends, and an empty list has no counts"
+    with scenarios {
+  with_server(() => {
+    (parts, counts) = each(
+      (`{"match":"http://*"}`, `,"parts":[{"match":"http://*","pages":0,"skipped":0}]`),
+      ("", ""),
+    )
+    _ = send("office", with_parts(parts))
+    [done] = send("office", each(cancel("art"), status(1, 404))) else panic("one line")
+    expect done.ends_with(`"unchecked":0` + counts + "}")
+  })
+}
+
+test "bad parts refuse just their call, and a pattern of many stars is quick" with scenarios {
+  with_server(() => {
+    for parts in [
+      `{"match":""}`,
+      `{"match":"https://"}`,
+      `{"match":"/art/cal*"}`,
+      `{"match":"*#top"}`,
+      `{"match":"*/café"}`,
+      `{"match":"*","max_pages":-1}`,
+      `{"match":"*"},{"match":"*","max_pages":100001}`,
+      List.filled(101, no_days).join(","),
+    ] {
+      expect gist(send("office", with_parts(parts))) == ["refused art bad_parts"]
+    }
+
+    stars = "\"match\":\"{"*a".repeat(200)}*b\""
+    name = "a".repeat(8000)
+    told = told_of(with_parts("\{{stars},\"max_pages\":0}"), place => if place == "/art/" {
+      name
+    } else {
+      none
+    })
+
+    expect told.requested == ["/art/", "/art/{name}"]
+    expect told.done["art"] == complete(2, 1, 1, [(stars, 0, 0)])
+  })
+}
+
+test "a call may have 100 parts of 100,000 pages" with scenarios {
+  with_server(() => {
+    parts = List.filled(100, `{"match":"*","max_pages":100000}`).join(",")
+    expect gist(send("office", with_parts(parts))) == ["fetch 1 uni.edu/art/"]
+  })
+}
+
+test "the older refusals come before bad parts" with scenarios {
+  with_server(() => {
+    _ = send("office", audit("law"))
+    (call, refusal) = each(
+      (with_parts(`{"match":""}`, name: "law"), "law name_in_use"),
+      (with_parts(`{"match":""}`, `,"max_pages":0`), "art bad_budget"),
+      (with_parts(`{"match":""}`, home: ":port/"), "art bad_home"),
+      (with_parts(`{"match":""}`, `,"site":"/"`), "art bad_site"),
+    )
+    expect gist(send("office", call)) == ["refused {refusal}"]
+  })
+}
+
+test "a part with a wrong type or an unknown field is a bad message" with scenarios {
+  with_server(() => {
+    part = each(
+      `"*"`,
+      `{}`,
+      `{"match":1}`,
+      `{"pattern":"*"}`,
+      `{"match":"*","max_pages":"1"}`,
+      `{"match":"*","max_pages":1.5}`,
+      `{"match":"*","max_clicks":1}`,
+    )
+    expect gist(send("office", with_parts(part))) == ["error bad_message"]
+  })
+}

@@ -3,6 +3,7 @@
 import json { Json }
 import ./answer { Failure, Reason, is_failing }
 import ./audit { Finding, Outcome }
+import ./parts { Part, Parts }
 
 pub const max_line_size = 8 << 20
 
@@ -21,6 +22,7 @@ pub data Call {
   max_pages: Int = 5000,
   max_clicks: Int = 20,
   max_seconds: Int = 3600,
+  parts: List<Part> = [],
 }
 
 pub data Cancel { audit: AuditName }
@@ -67,11 +69,15 @@ pub data Done {
   site_pages: Int,
   broken: Int,
   unchecked: Int,
+  parts: List<PartCounts>?,
 }
+
+pub data PartCounts { pattern: Text, pages: Int, skipped: Int }
+pub PartCounts is Json { pattern as "match" }
 
 // An audit that wasn't started.
 pub data Refused { audit: AuditName, reason: Refusal }
-pub type Refusal = bad_home | bad_site | bad_budget | name_in_use | too_many_audits
+pub type Refusal = bad_home | bad_site | bad_budget | bad_parts | name_in_use | too_many_audits
 
 // The last message on a connection that the server closes.
 pub data Goodbye { reason: GoodbyeReason, detail: Text? = none }
@@ -91,6 +97,16 @@ pub fn report(audit: AuditName, take finding: Finding) -> FromServer {
   Finding { page, href, trail, problem, path } = take finding
   body = Report { audit, page, href, reason: problem.reason, status: problem.status, trail, path }
   if problem.reason.is_broken { :broken(body) } else { :unchecked(body) }
+}
+
+// It's none for an audit without parts.
+pub fn counts_of(parts: Parts) -> List<PartCounts>? {
+  if parts.list.is_empty() { return none }
+  List.filled_by(parts.list.size, at => PartCounts {
+    pattern: parts.list[at].pattern,
+    pages: parts.tallies[at].pages,
+    skipped: parts.tallies[at].skipped,
+  })
 }
 
 // This is strict, so that a misspelled field doesn't go unnoticed.

@@ -7,6 +7,7 @@ import ./answer { Answer }
 import ./audit { Audit, Budget, Cutoff, Ending, Finding }
 import ./exchange { Exchange, Shared }
 import ./inboxes { AuditId, CallerId }
+import ./parts { Parts }
 import ./protocol {
   AuditName, Call, Done, Expired, Fetch, FromCaller, FromServer, Refusal, Refused, Response,
 }
@@ -83,11 +84,12 @@ fn Session.start(edit self, call: Call) fails Refusal {
   home = absolute_url(call.home) else fail :bad_home
   var site: Text? = none
   if call.site is some(given) { site = absolute_url(given) else fail :bad_site }
+  parts = Parts.of(call.parts) else fail :bad_parts
 
   budget = Budget { pages: call.max_pages, clicks: call.max_clicks }
   id = shared_state.change(Shared, (state, _) => state.add_audit(@caller, call.fresh))
   deadline = Clock.monotonic() + Duration.from_seconds(call.max_seconds)
-  @runs[id] = Run { name: call.audit, audit: Audit(home, site, budget), deadline }
+  @runs[id] = Run { name: call.audit, audit: Audit(home, site, budget, parts), deadline }
 }
 
 fn Session.id_of(self, name: Str) -> AuditId? {
@@ -300,5 +302,6 @@ fn Session.finish(edit self, id: AuditId, ending: Ending) {
     site_pages: run.audit.site_pages(),
     broken: run.broken,
     unchecked: run.unchecked,
+    parts: protocol.counts_of(run.audit.parts),
   }))
 }

@@ -1,0 +1,41 @@
+// The parts of the web that a call singles out, and what its audit has spent on each.
+import json { Json }
+import ./pattern
+
+const max_parts = 100
+const max_ration = 100_000
+
+// As the call gives it. The ranges are checked later, so that a wrong one refuses just this audit.
+pub data Part { pattern: Text, max_pages: Int? = none }
+pub Part is Json { pattern as "match" }
+
+// How many of a part's URLs the audit has needed, and how many links the part has stopped.
+pub data Tally { pages: Size = 0, skipped: Size = 0 }
+
+pub type Parts { pub readonly list: List<Part>, pub readonly tallies: List<Tally> }
+
+pub fn Parts.empty() -> Parts { Parts { list: [], tallies: [] } }
+
+// It's none if the call has to be refused.
+pub fn Parts.of(list: [Part]) -> Parts? {
+  if list.size > max_parts or not list.all(is_valid) { return none }
+  Parts { list, tallies: List.filled(list.size, Tally {}) }
+}
+
+fn is_valid(part: Part) -> Bool {
+  pattern.is_valid(part.pattern)
+    and (part.max_pages is not some(ration) or 0 <= ration <= max_ration)
+}
+
+// The position of the part that the URL is in.
+pub fn part_of(list: [Part], url: Str) -> Size? {
+  list.find_where(part => pattern.matches(part.pattern, url))
+}
+
+pub fn Parts.is_full(self, part: Size) -> Bool {
+  @list[part].max_pages is some(ration) and @tallies[part].pages >= ration
+}
+
+pub fn Parts.count_page(edit self, part: Size) { @tallies[part].pages += 1 }
+
+pub fn Parts.count_skip(edit self, part: Size) { @tallies[part].skipped += 1 }
