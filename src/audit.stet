@@ -7,7 +7,7 @@ import ./address { Address }
 import ./answer { Answer, Problem, Reason }
 import ./clicks { ClickMap }
 import ./page { Page }
-import ./parts { Parts, part_of }
+import ./parts { Parts, part_of, takes_in }
 import ./site { Site }
 import ./trace { Trace }
 
@@ -389,7 +389,7 @@ fn Audit.add_click(edit self, from: Size, url: Str) {
 
       @queue_links(page)
     }
-  } else if @site.has(url) {
+  } else if takes_in(@parts.list, url) else @site.has(url) {
     @pages[url] = false
     @queue_links(@clicks.add_page(from))
   }

@@ -616,6 +616,51 @@ test "a part with no pages is left out, even by an audit that has spent its own"
   })
 }
 
+test "a part without links has its pages checked, but not entered" with scenarios {
+  with_server(() => {
+    told = told_of(with_parts(`{` + calendar + `,"links":false}`), calendar_links)
+    expect told.requested == ["/art/", "/art/cal?d=1", "/art/staff", "/art/typo", "/art/cal?d=9"]
+    expect told.reports == ["art: /art/ /art/staff has typo"]
+    expect told.done["art"] == complete(5, 2, 1, [(calendar, 2, 0)])
+  })
+}
+
+test "a part with links takes in pages outside the site's folder" with scenarios {
+  with_server(() => {
+    www = `"match":"https://www.uni.edu/art/*"`
+    told = told_of(with_parts(`{` + www + `,"links":true}`), place => match place {
+      "/art/" => "https://www.uni.edu/art/a /law/"
+      "https://www.uni.edu/art/a" | "/law/" => "gone"
+      else => none
+    })
+
+    expect told.reports == ["art: /art/ https://www.uni.edu/art/a has gone"]
+    expect told.done["art"] == complete(4, 2, 1, [(www, 2, 0)])
+  })
+}
+
+test "a page is in the site or not by where its redirects end" with scenarios {
+  with_server(() => {
+    (pattern, site_pages) = each((`"match":"*/old"`, 2), (calendar, 1))
+    told = told_of(with_parts(`{` + pattern + `,"links":false}`), place => if place == "/art/" {
+      "old"
+    } else {
+      ""
+    })
+
+    expect told.done["art"] == complete(3, site_pages, 0, [(pattern, 1, 0)])
+  })
+}
+
+test "a single page is rechecked by a part that has everything else" with scenarios {
+  with_server(() => {
+    call = with_parts(`{"match":"*","links":false}`, `,"fresh":true`, home: "/art/staff")
+    told = told_of(call, calendar_links)
+    expect told.reports == ["art: /art/staff has typo"]
+    expect told.done["art"] == complete(4, 1, 1, [(`"match":"*"`, 3, 0)])
+  })
+}
+
 test "a calendar gets just its ration, in whatever order the answers come" with scenarios {
   with_server(() => {
     var told = Told {}
@@ -758,6 +803,7 @@ test "a part with a wrong type or an unknown field is a bad message" with scenar
       `{"pattern":"*"}`,
       `{"match":"*","max_pages":"1"}`,
       `{"match":"*","max_pages":1.5}`,
+      `{"match":"*","links":"false"}`,
       `{"match":"*","max_clicks":1}`,
     )
     expect gist(send("office", with_parts(part))) == ["error bad_message"]

@@ -6,7 +6,8 @@ const max_parts = 100
 const max_ration = 100_000
 
 // As the call gives it. The ranges are checked later, so that a wrong one refuses just this audit.
-pub data Part { pattern: Text, max_pages: Int? = none }
+// `links` says whether its pages are in the site.
+pub data Part { pattern: Text, max_pages: Int? = none, links: Bool? = none }
 pub Part is Json { pattern as "match" }
 
 // How many of a part's URLs the audit has needed, and how many links the part has stopped.
@@ -31,6 +32,9 @@ fn is_valid(part: Part) -> Bool {
 pub fn part_of(list: [Part], url: Str) -> Size? {
   list.find_where(part => pattern.matches(part.pattern, url))
 }
+
+// Whether the page at this URL is in the site. It's none if that's left to the site's folder.
+pub fn takes_in(list: [Part], url: Str) -> Bool? { list[try part_of(list, url)].links }
 
 pub fn Parts.is_full(self, part: Size) -> Bool {
   @list[part].max_pages is some(ration) and @tallies[part].pages >= ration
