@@ -219,7 +219,7 @@ test "each path is the shortest that the answers so far allow, in whatever order
           :moved(to) => redirect(url_of(to))
           :gone => not_found()
           :slow => answer.of_failure(:timeout)
-          :unknown => panic("a generated web has no such place")
+          :unknown | :skipped => panic("a generated web has no such place")
         })
       }
       :ended(_) => break

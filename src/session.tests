@@ -4,6 +4,7 @@ import json
 import random
 import runtime
 import ./exchange { Limits }
+import ./parts { Part }
 import ./protocol { Cancel, NoResponse, Report, Response }
 import ./sharing { Sharing }
 import ./small_web { Scope, Web, home_of, place_at, url_of }
@@ -36,7 +37,11 @@ type World {
 
 fn World.start_audit(edit self, edit rng: random.Rng) {
   (caller, site) = (rng.below(caller_count), rng.below(small_web.site_count))
-  scope = Scope { site, is_site_given: rng.chance(0.3) }
+  var scope = Scope { site, is_site_given: rng.chance(0.3) }
+  for _ in 0..if rng.chance(0.5) { rng.between(1, 3) } else { 0 } {
+    scope.parts.push(small_web.generate_part(edit rng, site))
+  }
+
   call = Call {
     audit: "{@audits.size}",
     home: url_of(home_of(site)),
@@ -45,6 +50,11 @@ fn World.start_audit(edit self, edit rng: random.Rng) {
     max_pages: if rng.chance(0.3) { rng.between(1, 8) } else { small_web.place_count },
     max_clicks: if rng.chance(0.3) { rng.between(1, 3) } else { 20 },
     max_seconds: if rng.chance(0.3) { rng.between(1, 60) } else { 86_400 },
+    parts: scope.parts.map(part => Part {
+      pattern: small_web.pattern_of(part.region),
+      max_pages: part.max_pages,
+      links: part.links,
+    }),
   }
 
   @sessions[caller].handle(:audit(call))
@@ -62,7 +72,7 @@ fn World.answer(edit self, position: Int) {
     :moved(to) => :page(Response { request, status: 302, location: url_of(to) })
     :gone => :page(Response { request, status: 404 })
     :slow => :failed(NoResponse { request, reason: :timeout })
-    :unknown => panic("a generated web has no such place")
+    :unknown | :skipped => panic("a generated web has no such place")
   })
 
   @sharing.settle(place, @web.places[place])
@@ -194,10 +204,14 @@ fn World.check_blame(self, number: Int, word: Str) {
   if word == "out_of_time" { expect Clock.monotonic() >= deadline }
 }
 
+fn World.web_seen_by(self, number: Int) -> Web {
+  @sharing.web_seen_by(number).rationed(@audits[number].scope, @sharing.needs_of(number))
+}
+
 fn World.check_report(edit self, kind: Str, report: Report) {
   number = number_of(report.audit)
   expect @sharing.is_running(number)
-  seen = @sharing.web_seen_by(number)
+  seen = @web_seen_by(number)
   Audited { scope, call, .. } = copy @audits[number]
 
   path = report.path.map(url => place_at(url))
@@ -215,7 +229,7 @@ fn World.check_done(edit self, done: Done) {
   expect @sharing.is_running(number)
   @sharing.end(number)
   if Clock.monotonic() >= @audits[number].deadline { @excuse_outstanding() }
-  seen = @sharing.web_seen_by(number)
+  seen = @web_seen_by(number)
   Audited { scope, call, reports, .. } = @audits[number]
 
   needs = @sharing.needs_of(number)
@@ -225,6 +239,7 @@ fn World.check_done(edit self, done: Done) {
   expect done.broken + done.unchecked == reports.size
   site_pages = seen.pages_to_check(scope, call.max_clicks).size
   expect done.site_pages <= site_pages
+  @check_parts(done)
   if done.outcome is :canceled { return }
 
   expect done.site_pages == site_pages
@@ -233,6 +248,22 @@ fn World.check_done(edit self, done: Done) {
     == seen.outcome(scope, call.max_clicks)
   for word in words { @check_blame(number, word) }
   expect reports == seen.reports(scope, call.max_clicks)
+}
+
+fn World.check_parts(self, done: Done) {
+  number = number_of(done.audit)
+  Audited { scope, call, .. } = @audits[number]
+  expect (done.parts is none) == call.parts.is_empty()
+  counts = done.parts else return
+  expect counts.map(part => part.pattern) == call.parts.map(part => part.pattern)
+
+  seen = @web_seen_by(number)
+  for at, part in counts {
+    expect part.pages == seen.pages_in(scope, at, @sharing.needs_of(number))
+    if scope.parts[at].max_pages is some(ration) { expect part.pages <= ration }
+    skipped = seen.skipped_by(scope, call.max_clicks, at)
+    expect part.skipped == skipped or (done.outcome is :canceled and part.skipped < skipped)
+  }
 }
 
 fn World.is_over(self) -> Bool {

@@ -15,11 +15,17 @@ pub type Place =
   | gone
   | slow
   | unknown  // An audit has had no answer for it.
+  | skipped  // An audit may not ask for it, since its part is full.
 
 pub data Web { places: List<Place> }
 
+// The places that a part's pattern fits.
+pub type Region = place(Int) | site(Int) | host(Text) | everywhere
+
+pub data Part { region: Region, max_pages: Int?, links: Bool? }
+
 // What an audit is to cover. Unless its site is given, that takes in where its home redirects to.
-pub data Scope { site: Int, is_site_given: Bool = false }
+pub data Scope { site: Int, is_site_given: Bool = false, parts: List<Part> = [] }
 
 pub fn home_of(site: Int) -> Int { site * places_per_site }
 
@@ -34,6 +40,20 @@ pub fn url_of(place: Int) -> Text { "https://{host_of(place)}/site{site_of(place
 
 pub fn place_at(url: Str) -> Int {
   List.filled_by(place_count, url_of).find(url) else panic("{url} isn't on this web")
+}
+
+pub table pattern_of(region: Region) -> Text {
+  :place(place) => "*/{place}.html"
+  :site(site)   => "*.edu/site{site}/*"
+  :host(host)   => "http://{host}/*"
+  :everywhere   => "*"
+}
+
+table is_in(region: Region, place: Int) -> Bool {
+  :place(only) | _ => place == only
+  :site(site)  | _ => site_of(place) == site
+  :host(host)  | _ => host_of(place) == host
+  :everywhere  | _ => true
 }
 
 pub fn href_of(from: Int, link: Link) -> Text {
@@ -67,6 +87,16 @@ pub fn generate_place(edit rng: random.Rng, place: Int) -> Place {
 
       :html(links, rng.chance(0.5))
     }
+  }
+}
+
+pub fn generate_part(edit rng: random.Rng, site: Int) -> Part {
+  place = near(edit rng, home_of(site))
+  regions: List<Region> = [:place(place), :site(site_of(place)), :host(host_of(place)), :everywhere]
+  Part {
+    region: regions[rng.below(regions.size)],
+    max_pages: if rng.chance(0.7) { rng.below(4) } else { none },
+    links: if rng.chance(0.5) { rng.chance(0.7) } else { none },
   }
 }
 
@@ -116,6 +146,39 @@ fn Web.home_fault(self, site: Int) -> Text? {
   (try @fault_in(Link { to: home_of(site), is_to_section: false })).1
 }
 
+// The position of the part that a place is in.
+fn Web.part_of(self, scope: Scope, place: Int) -> Int? {
+  if @trail(home_of(scope.site)).has(place) { return none }
+  scope.parts.find_where(part => is_in(part.region, place))
+}
+
+// How many of the places that an audit has needed are in this part.
+pub fn Web.pages_in(self, scope: Scope, part: Int, needs: Set<Int>) -> Int {
+  needs.count(place => @part_of(scope, place) == part)
+}
+
+// The web, to an audit that has needed these places.
+pub fn Web.rationed(self, scope: Scope, needs: Set<Int>) -> Web {
+  places = List.filled_by(place_count, place => {
+    is_skipped = not needs.has(place)
+      and @part_of(scope, place) is some(part)
+      and scope.parts[part].max_pages == @pages_in(scope, part, needs)
+    if is_skipped { :skipped } else { @places[place] }
+  })
+
+  Web { places }
+}
+
+// How many links this part stops.
+pub fn Web.skipped_by(self, scope: Scope, max_clicks: Int, part: Int) -> Int {
+  stopped = @links_to_check(scope, max_clicks).filter(
+    ((_, link)) => @landing(link.to) is some(end)
+      and @places[end] is :skipped
+      and @part_of(scope, end) == part
+  )
+  Set.of(stopped.map(((page, link)) => (page, href_of(page, link)))).size
+}
+
 // The fewest clicks to each of a site's pages, without leaving the site.
 pub fn Web.clicks(self, scope: Scope) -> Map<Int, Int> {
   home = @home_page(scope.site) else return Map()
@@ -123,8 +186,12 @@ pub fn Web.clicks(self, scope: Scope) -> Map<Int, Int> {
   for round in 0..place_count {
     for from in clicks.filter((_, count) => count == round).keys() {
       for to in 0..place_count {
-        is_in_site =
+        var is_in_site =
           site_of(to) == scope.site or (site_of(to) == site_of(home) and not scope.is_site_given)
+        if @part_of(scope, to) is some(part) and scope.parts[part].links is some(links) {
+          is_in_site = links
+        }
+
         if is_in_site
             and @places[to] is :html(_, _)
             and not clicks.has(to)
