@@ -22,6 +22,10 @@ const max_seconds = 24 * 60 * 60
 const steps_per_turn = 1000
 const output_per_turn = 16 << 10
 
+// Matching a long URL against many patterns can take as long as hundreds of other steps. So an
+// audit with parts has its turns timed too.
+const time_per_turn = 2ms
+
 // The most bytes that a link takes in an audit's queues, which is while one doubles in size.
 const queued_link_size = 72
 
@@ -245,6 +249,8 @@ fn Session.take_turn(edit self, id: AuditId) -> Bool {
   if not @runs.has(id) or not @take_on_links(id, 0) { return false }
 
   output_limit = @output.size + output_per_turn
+  has_parts = not @runs[id].audit.parts.list.is_empty()
+  time_limit = if has_parts { Clock.monotonic() + time_per_turn } else { none }
   var needed = List<Text>(), is_busy = true
   for _ in 0..steps_per_turn {
     match @runs[id].audit.step() {
@@ -262,6 +268,7 @@ fn Session.take_turn(edit self, id: AuditId) -> Bool {
     }
 
     if not is_busy or @output.size >= output_limit { break }
+    if time_limit is some(limit) and Clock.monotonic() >= limit { break }
   }
 
   if needed.is_empty() { return is_busy }

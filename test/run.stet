@@ -1,6 +1,6 @@
 // Runs the built server, for what a simulation can't show: real sockets, speed and memory.
 import exec
-import json
+import json { Json }
 import net
 import settings
 import streams
@@ -20,8 +20,11 @@ data Heard {
   ended_at: MonotonicTime? = none,
 }
 
+data Part { pattern: Text, max_pages: Int = 0 }
+Part is Json { pattern as "match" }
+
 // The call is sent twice, so that the second one's refusal shows when the audit has started.
-fn call(port: net.Port, host: Str) -> net.Conn {
+fn call(port: net.Port, host: Str, parts: [Part] = []) -> net.Conn {
   socket = net.connect("127.0.0.1", port)
   line = json.object()
     .put("type", "audit")
@@ -29,6 +32,7 @@ fn call(port: net.Port, host: Str) -> net.Conn {
     .put("home", "https://{host}/0")
     .put("site", "https://{host}/")
     .put("max_pages", 100_000)
+    .put("parts", parts)
     .finish()
   socket.add("{line}\n{line}\n")
   socket
@@ -109,6 +113,46 @@ fn an_endless_site_spends_the_largest_budget(port: net.Port) {
   check(heard.last.contains(`"outcome":"out_of_pages"`), "a spent budget, and not {heard.last}")
   check(heard.urls.size == 100_000, "exactly the budget's requests")
   check(heard.broken == 0 and heard.unchecked == 400_001, "the other links to be unchecked")
+}
+
+fn an_endless_site_spends_the_largest_ration(port: net.Port) {
+  parts = [Part { pattern: "endless.edu/*", max_pages: 99_999 }]
+  heard = play_caller(call(port, "endless.edu", parts), endless_site)
+  check(heard.last.contains(`"outcome":"complete"`), "a complete audit, and not {heard.last}")
+  check(heard.urls.size == 100_000, "exactly the home page and the ration to be requested")
+  check(heard.unchecked == 0 and heard.last.contains(`"skipped":400001`), "the rest to be skipped")
+}
+
+fn a_pattern_of_many_stars_is_quick(port: net.Port) {
+  name = "a".repeat(8000)
+  start = Clock.monotonic()
+  socket = call(port, "stars.edu", [Part { pattern: "*a".repeat(200) + "*b" }])
+  heard = play_caller(socket, url => if url.ends_with("/0") { links_to([name]) } else { none })
+  check(heard.urls.last() == "https://stars.edu/{name}", "the long name to be requested")
+  check(Clock.monotonic() - start < 1s, "that to take under a second")
+}
+
+// The first audit has fewer links than a turn has steps, and each is tried on 100 costly patterns.
+fn costly_patterns_hold_up_no_other_audit(port: net.Port) {
+  parts = List.filled(99, Part { pattern: "*a".repeat(248) + "*b*" }) + [Part { pattern: "*" }]
+  html = "<base href='/{"a".repeat(8000)}/'>" + numbered(900, i => "<a href={i}>")
+  socket = call(port, "costly.edu", parts)
+  socket.add(call_line("other", "https://other.edu/"))
+
+  var fetches = 0, ended = List<Text>(), lines = streams.LineReader.new_fail_fast(1 << 20)
+  while ended.size < 2 and socket.next_line(edit lines) {
+    message = json.parse(lines.line())
+    match message.at("type").text() {
+      "fetch" => {
+        fetches += 1
+        if fetches == 2 { socket.add("{page_line(1, html)}\n{page_line(2, "")}\n") }
+      }
+      "done" => ended.push(message.at("audit").text())
+      else => {}
+    }
+  }
+
+  check(ended == ["other", "a"], "the other audit to end first, and not {ended}")
 }
 
 fn a_line_can_be_as_long_as_the_limit(port: net.Port) {
@@ -226,6 +270,9 @@ fn main() {
   with_server("2G", port => {
     departments_share_their_pages(port)
     an_endless_site_spends_the_largest_budget(port)
+    an_endless_site_spends_the_largest_ration(port)
+    a_pattern_of_many_stars_is_quick(port)
+    costly_patterns_hold_up_no_other_audit(port)
     a_line_can_be_as_long_as_the_limit(port)
     deep_nesting_takes_no_longer_than_other_html(port)
   })
