@@ -7,7 +7,7 @@ import ./address { Address }
 import ./answer { Answer, Problem, Reason }
 import ./clicks { ClickMap }
 import ./page { Page }
-import ./parts { Parts, part_of, takes_in }
+import ./parts { Parts, first_match, part_of, takes_in }
 import ./site { Site }
 import ./trace { Trace }
 
@@ -76,6 +76,8 @@ pub type Audit {
   claim @answers.size + @waiting.size <= @budget.pages
   claim every url, _ in @waiting { not @answers.has(url) }
   claim every method { @budget == old @budget and @home == old @home }
+  claim every method { @parts.list == old @parts.list }
+  claim every pub method except [step] { identical(@parts, old @parts) }
 
   // The click map starts where home leads, and has only links that are really on its pages.
   claim @clicks.size() == max(@pages.size, 1)
@@ -129,6 +131,7 @@ pub fn Audit.new(
 ) -> Audit {
   claim result.home == home and result.budget == budget and result.pages_needed() == 0
   claim result.has_queued_near_pages() and result.reported.is_empty()
+  claim identical(result.parts, old parts)
 
   site = Site(site_url else home)
   Audit {
@@ -216,6 +219,14 @@ pub fn Audit.step(edit self) -> Step {
 
   claim every url: Text {
     if (old self).has_needed(url) { @has_needed(url) }
+  }
+
+  // It's counted against its part too, unless the home address leads to it. `Parts` keeps that
+  // count within the part's ration.
+  claim every part in 0..@parts.list.size {
+    @parts.tallies[part].pages
+      == (old @parts).tallies[part].pages
+        + if result is :need(url) and @is_in_part(url, part) { 1 } else { 0 }
   }
 
   claim @stopped_by == old @stopped_by and identical(@answers, old @answers)
@@ -330,15 +341,11 @@ fn Audit.check_link(edit self, link: Link) -> Step {
         // A full part comes before the audit's own limits.
         part = part_of(@parts.list, found.url)
         if part is some(full) and @parts.is_full(full) {
-          @parts.count_skip(full)
+          @parts.count_skip(full, link.page, link.index)
           return :working
         }
 
-        cutoff = @cutoff() else {
-          if part is some(open) { @parts.count_page(open) }
-          return @wait_for(found.url, :link(link))
-        }
-
+        cutoff = @cutoff() else return @wait_for(found.url, :link(link), part)
         @ending.outcome = cutoff.outcome
       }
 
@@ -356,9 +363,11 @@ fn Audit.refusal_of(self, url: Str) -> Cutoff? {
   if @waiting.has(url) { none } else { @cutoff() }
 }
 
-// Holds a check until the URL is answered.
-fn Audit.wait_for(edit self, url: Str, check: Check) -> Step {
+// Holds a check until the URL is answered. A URL that's new is counted against its `part`.
+fn Audit.wait_for(edit self, url: Str, check: Check, part: Size? = none) -> Step {
   proved require not @answers.has(url) and @refusal_of(url) is none and is_queued(@pages, check)
+  proved require part is not some(open) or (open < @parts.list.size and not @parts.is_full(open))
+  proved require @pages.is_empty() or @waiting.has(url) or part == first_match(@parts.list, url)
 
   if edit @waiting.get(url) is some(held_up) {
     held_up.push(check)
@@ -366,6 +375,7 @@ fn Audit.wait_for(edit self, url: Str, check: Check) -> Step {
   }
 
   @waiting[url] = [check]
+  if part is some(open) { @parts.count_page(open) }
   :need(url)
 }
 

@@ -75,7 +75,7 @@ proof fn page_is_covered(audit: Audit, url: Text) {
   if audit.pages.position(url) is some(page) and audit.answers.get(url) is some(:page(contents)) {
     prove every index in 0..contents.hrefs.size {
       match fate_of(audit.answers, url, index) {
-        :awaits(_) => false
+        :awaits(further) => audit.parts.has_skipped(page, index, further)
         :to_report(href, is_broken, _) => audit.reported.has((url, href, is_broken))
         :other(_) => true
       }

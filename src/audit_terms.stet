@@ -25,6 +25,11 @@ spec fn Audit.is_click_path(self, path: [Text]) -> Bool {
 
 spec fn Audit.has_needed(self, url: Text) -> Bool { @answers.has(url) or @waiting.has(url) }
 
+// For a URL that has no answer yet. The URLs that the home address leads to are in no part.
+spec fn Audit.is_in_part(self, url: Text, part: Int) -> Bool {
+  trace.landing(@answers, @home, 20) != url and first_match(@parts.list, url) == part
+}
+
 // Whether the finding's page was answered with HTML that has the link, and a timeout at the end of
 // its trail is reported as one.
 spec fn Audit.bears_out(self, finding: Finding) -> Bool {
@@ -94,8 +99,9 @@ spec fn Audit.has_seen_to(self, link: Link) -> Bool {
     :awaits(url) => if @waiting.get(url) is some(held_up) {
       held_up.has(:link(link))
     } else {
-      (@stopped_by is not none or @answers.size + @waiting.size >= @budget.pages)
-        and @ending.outcome is not :complete
+      @parts.has_skipped(link.page, link.index, url)
+        or ((@stopped_by is not none or @answers.size + @waiting.size >= @budget.pages)
+          and @ending.outcome is not :complete)
     }
     :to_report(href, is_broken, to) => (@to_report.items().has(link)
         or @reported.has((page, href, is_broken)))
@@ -107,14 +113,14 @@ spec fn Audit.has_seen_to(self, link: Link) -> Bool {
 // Whether the click map has this link, if it's to a page of the site.
 spec fn Audit.has_mapped(self, from: Int, to: Text?) -> Bool {
   to is not some(url)
-    or not is_on_site(@site, url)
+    or not is_on_site(@site, @parts.list, url)
     or (@pages.position(url) is some(number) and @clicks.has_link(from, number))
 }
 
-spec fn is_on_site(site: Site, url: Text) -> Bool {
+spec fn is_on_site(site: Site, list: [parts.Part], url: Text) -> Bool {
   opaque
 
-  url.size <= Size.max_items() and site.has(url)
+  url.size <= Size.max_items() and (takes_in(list, url) else site.has(url))
 }
 
 // Whether the page's links have been queued, if it has any.
@@ -125,7 +131,7 @@ spec fn Audit.has_queued_links_of(self, page: Int) -> Bool {
 
 // Whether this is a click path that stays inside the site.
 spec fn Audit.is_site_path(self, path: [Text]) -> Bool {
-  @is_click_path(path) and every at in 1..path.size { is_on_site(@site, path[at]) }
+  @is_click_path(path) and every at in 1..path.size { is_on_site(@site, @parts.list, path[at]) }
 }
 
 // Whether no way of clicking to the page, by the answers so far, has fewer pages than this.
@@ -142,11 +148,12 @@ spec fn Audit.has_queued_near_pages(self) -> Bool {
 }
 
 // Whether each of the page's links has been followed to its end, and reported if it's broken or has
-// timed out.
+// timed out, or else has been skipped.
 spec fn Audit.has_covered(self, page: Text) -> Bool {
   @answers.get(page) is some(:page(contents)) and every index in 0..contents.hrefs.size {
     match fate_of(@answers, page, index) {
-      :awaits(_) => false
+      :awaits(url) =>
+        @pages.position(page) is some(number) and @parts.has_skipped(number, index, url)
       :to_report(href, is_broken, _) => @reported.has((page, href, is_broken))
       :other(_) => true
     }

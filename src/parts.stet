@@ -13,12 +13,46 @@ pub Part is Json { pattern as "match" }
 // How many of a part's URLs the audit has needed, and how many links the part has stopped.
 pub data Tally { pages: Size = 0, skipped: Size = 0 }
 
-pub type Parts { pub readonly list: List<Part>, pub readonly tallies: List<Tally> }
+// A link that a part stopped, by its page's number and its position on that page.
+data Skip { part: Size, page: Size, index: Size }
+
+pub type Parts {
+  pub readonly list: List<Part>,
+  pub readonly tallies: List<Tally>,
+  skips: ProofOnly<List<Skip>> = proof_only([]),
+}
+  claim @tallies.size == @list.size
+  claim every part in 0..@list.size {
+    if @list[part].max_pages is some(ration) { @tallies[part].pages <= ration }
+  }
+
+  claim every part, tally in @tallies { tally.skipped == @skips.count(skip => skip.part == part) }
+
+// The position of the first part whose pattern fits the URL.
+pub spec fn first_match(list: [Part], url: Text) -> Int? {
+  opaque
+
+  claim if result is some(part) { 0 <= part < list.size }
+
+  if url.size > Size.max_items() { return none }
+  list.find_where(part => pattern.matches(part.pattern, url))
+}
+
+// Whether the URL's part has given out all of its pages, and has counted this link as skipped.
+pub spec fn Parts.has_skipped(self, page: Size, index: Size, url: Text) -> Bool {
+  first_match(@list, url) is some(part)
+    and @list[part].max_pages == @tallies[part].pages
+    and @skips.has(Skip { part, page, index })
+}
 
 pub fn Parts.empty() -> Parts { Parts { list: [], tallies: [] } }
 
 // It's none if the call has to be refused.
 pub fn Parts.of(list: [Part]) -> Parts? {
+  claim if result is some(parts) {
+    parts.list == list and every tally in parts.tallies { tally == Tally {} }
+  }
+
   if list.size > max_parts or not list.all(is_valid) { return none }
   Parts { list, tallies: List.filled(list.size, Tally {}) }
 }
@@ -30,6 +64,8 @@ fn is_valid(part: Part) -> Bool {
 
 // The position of the part that the URL is in.
 pub fn part_of(list: [Part], url: Str) -> Size? {
+  claim result == first_match(list, url)
+
   list.find_where(part => pattern.matches(part.pattern, url))
 }
 
@@ -40,6 +76,13 @@ pub fn Parts.is_full(self, part: Size) -> Bool {
   @list[part].max_pages is some(ration) and @tallies[part].pages >= ration
 }
 
-pub fn Parts.count_page(edit self, part: Size) { @tallies[part].pages += 1 }
+pub fn Parts.count_page(edit self, part: Size) {
+  proved require part < @list.size and not @is_full(part)
 
-pub fn Parts.count_skip(edit self, part: Size) { @tallies[part].skipped += 1 }
+  @tallies[part].pages += 1
+}
+
+pub fn Parts.count_skip(edit self, part: Size, page: Size, index: Size) {
+  @tallies[part].skipped += 1
+  @skips = proof_only(@skips + [Skip { part, page, index }])
+}
