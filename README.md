@@ -35,7 +35,7 @@ Each message is a JSON object on one line of UTF-8, and `type` says which it is.
 
 | The caller sends | Fields | |
 |-|-|-|
-| `audit` | `audit`, `home`, `site?`, `fresh?`, `max_pages?`, `max_clicks?`, `max_seconds?` | Starts an audit. `audit` is your name for it, of 1 to 200 bytes. |
+| `audit` | `audit`, `home`, `site?`, `fresh?`, `max_pages?`, `max_clicks?`, `max_seconds?`, `parts?` | Starts an audit. `audit` is your name for it, of 1 to 200 bytes. |
 | `page` | `request`, `status`, `location?`, `html?` | The HTTP response to a `fetch`. Don't follow redirects, but pass on the Location header. Include `html` only if the body is HTML. In either, half of a surrogate pair reads as U+FFFD. |
 | `failed` | `request`, `reason` | There's no response. The reason is `timeout`, `unreachable` (no such host, a refused connection, a bad certificate) or `declined` (robots.txt, too large to send, trouble at your own end). |
 | `cancel` | `audit` | Ends an audit at once. |
@@ -45,15 +45,15 @@ Each message is a JSON object on one line of UTF-8, and `type` says which it is.
 | `fetch` | `request`, `url` | Answer it even if your audit has since ended, as another may need it. |
 | `expired` | `request` | The answer took too long, and counts as a timeout. Stop fetching, since the host's next request may now go out. |
 | `broken`, `unchecked` | `audit`, `page`, `href`, `reason`, `status?`, `trail`, `path` | `page` has a link written as `href`. `trail` is the URL that it names, and then each redirect's target. `path` is the pages from home to `page`. |
-| `done` | `audit`, `outcome`, `reason?`, `status?`, `pages`, `site_pages`, `broken`, `unchecked` | The audit's last message, with its counts. `pages` is the URLs that it needed, and `site_pages` the pages whose links it checked. |
-| `refused` | `audit`, `reason` | The call started nothing: `bad_home`, `bad_site`, `bad_budget`, `name_in_use` or `too_many_audits`. |
+| `done` | `audit`, `outcome`, `reason?`, `status?`, `pages`, `site_pages`, `broken`, `unchecked`, `parts?` | The audit's last message, with its counts. `pages` is the URLs that it needed, and `site_pages` the pages whose links it checked. |
+| `refused` | `audit`, `reason` | The call started nothing: `bad_home`, `bad_site`, `bad_budget`, `bad_parts`, `name_in_use` or `too_many_audits`. |
 | `error` | `reason`, `detail?` | The connection closes: `bad_message`, `too_long`, `idle`, `full` or `shutting_down`. |
 
 **To check a repair,** call with `"fresh":true`. A plain audit may be given the page as another running audit got it, however long ago. A fresh one uses no answer, not even a timeout, whose request went out before its call. If such a request is still outstanding, the new one goes out when that has ended. Other audits keep the answers that they have, and those that come to the page later get the newest.
 
 **A link** is the `href` of an `<a>` or an `<area>`, the `src` of a `<frame>`, or the address in a `<meta http-equiv="refresh">`. Each is one click, and a report's `href` is just the address, as it's written.
 
-**The site** is the pages whose links are checked. Other pages are only checked for being there, and for their sections. It's the folder that `home` heads, which is /art/ for /art, /art/ and /art/index.html, and likewise the folder that `home` redirects to. If that's wrong, as for a home at /art/welcome, give the folder's URL as `site`.
+**The site** is the pages whose links are checked. Other pages are only checked for being there, and for their sections. It's the folder that `home` heads, which is /art/ for /art, /art/ and /art/index.html, and likewise the folder that `home` redirects to. If that's wrong, as for a home at /art/welcome, give the folder's URL as `site`. To add pages to the site or take them out, use parts.
 
 | Budget | Default | At most | |
 |-|-|-|-|
@@ -61,7 +61,7 @@ Each message is a JSON object on one line of UTF-8, and `type` says which it is.
 | `max_clicks` | 20 | 100 | how far from home it goes. A page that far away is checked, but its links aren't. |
 | `max_seconds` | 3,600 | 86,400 | how long it waits for pages. It then reports the links still open as unchecked. |
 
-**An outcome** is `complete` if every link on the site's pages that could be read has been tried. Otherwise it's `out_of_pages`, `out_of_clicks`, `out_of_time`, `out_of_memory` (the server's), `canceled` or `no_home`. With `no_home`, `reason` says what was wrong with the home page, and is left out if that just isn't HTML.
+**An outcome** is `complete` if every link on the site's pages that could be read has been tried, or skipped by a part. Otherwise it's `out_of_pages`, `out_of_clicks`, `out_of_time`, `out_of_memory` (the server's), `canceled` or `no_home`. With `no_home`, `reason` says what was wrong with the home page, and is left out if that just isn't HTML.
 
 **A low `site_pages`** means that the site was hardly entered, so `complete` with nothing broken is no all-clear. Its home may redirect to a sign-in page, or have a menu that only a script makes. Or its pages may be outside the site: under `www.` when the home isn't, on the host that a refresh or a frame leads to, or beside a home such as /art/welcome with no `site` given.
 
@@ -84,10 +84,32 @@ Each message is a JSON object on one line of UTF-8, and `type` says which it is.
 
 Links to `mailto:`, `tel:`, `sms:`, `javascript:` and `data:` are passed over without a report.
 
+## Parts
+An audit's `parts` leave out, ration or take in parts of the web. There may be up to 100. A URL is in the first that matches it, and only that one, so a part with nothing but a `match` is an exception to later ones. The home address, and each URL that it redirects to, are in no part.
+
+| A part's field | |
+|-|-|
+| `match` | Has to fit the whole URL as a `fetch` gives it, query included. A leading `http://` or `https://` is ignored on both. `*` stands for any run of characters, even none, and every other character for itself, in the same case. |
+| `max_pages?` | How many of its URLs the audit may need, from 0 to 100,000. They go to the first that it comes to, counting redirects and shared answers, and come out of its own `max_pages` too. |
+| `links?` | Whether its pages are in the site, by the URL where their redirects end. If it's left out, the site's folder decides. Either way, a page is only reached by links. |
+
+| To | `parts` |
+|-|-|
+| Ration a calendar | `[{"match":"uni.edu/art/cal?*","max_pages":50}]` |
+| Check only a site's internal links | `[{"match":"uni.edu/art/*"},{"match":"*","max_pages":0}]` |
+| Recheck a single page | `[{"match":"*","links":false}]`, with that page as `home`, and `"fresh":true` |
+| Take in the same folder under `www.` | `[{"match":"www.uni.edu/art/*","links":true}]` |
+
+**A link is skipped** if it needs a further URL of a full part, directly or after redirects. It gets no report, even if another audit has the answer or this one has run out of pages, time or memory, and the audit can still be `complete`. A link to a URL that the audit already needs is checked as usual.
+
+If the call has any parts, its `done` lists them in order, as in `"parts":[{"match":"uni.edu/art/cal?*","pages":50,"skipped":12}]`. `pages` is how many of the part's URLs the audit needed. `skipped` is the links that it stopped, once for each page and href, and they aren't counted in `broken` or `unchecked`.
+
+A call is refused as `bad_parts`, if no other refusal applies, when it has over 100 parts or a `max_pages` out of range. So is one with a `match` that, apart from its scheme, is empty, is over 500 bytes, starts with `/`, or has a space, a `#` or anything but printable ASCII.
+
 ## Limits
 - All callers are trusted alike, and a page that one fetched is used in the others' audits. Links can name private addresses such as `localhost`, and it's for the caller to decline those.
 - One caller's failure counts for all. A `declined` or an expired request is shared like any answer, so a caller that's stuck can end another's audit as `no_home`.
-- `www.` makes a different host, and so a different site.
+- `www.` makes a different host, and so a different site, unless a part takes it in.
 - An SVG's `xlink:href`, an `<iframe>`, images and scripts aren't checked.
 - An audit plays no cookies, scripts or character sets. So a redirect loop that a cookie would end, and a section that a script adds, are called broken. A query's accented letters are sent as UTF-8, where a browser would use an older page's own encoding.
 - Pages that don't fit in memory end the audits that need them, and leave the connection open. But the lines that are arriving need room too, at up to four times their size, so a `STET_MEMORY` that's too small for those can still lose a connection.
@@ -106,6 +128,7 @@ These hold of every call that returns. None of them says that a page is ever req
 
 **Budgets**
 - An audit never needs more URLs than its budget of pages, never needs one twice, and needs none once it has been stopped.
+- Apart from the URLs that its home address leads to, each URL that it needs is counted against that URL's part, even after redirects, and no part's count exceeds its `max_pages`. Whether a pattern fits a URL is only tested.
 - It only checks links on pages that are within its budget of clicks. Stopping it when its time is up is only tested.
 - Following a link's redirects always ends, after 20 at most.
 
@@ -114,10 +137,11 @@ These hold of every call that returns. None of them says that a page is ever req
 - It says `broken` just if that address is invalid or a local file's, or ends in a clear error, an unreachable host, a bad redirect, a missing section, a loop or a 21st redirect.
 - A caller's `timeout`, a 408 and a 504 count as timeouts, and a report whose trail ends in one says `unchecked`. That an unanswered request expires is only tested.
 - Its `path` starts where home leads and ends at `page`, and each page in it has a link that leads to the next. No path through the site's known pages is shorter.
-- An audit only ends as `complete` once it has followed every link on the site's pages that can be reached from home, and has a report for each that's broken or has timed out. That each is sent to the caller, and just once, is only tested.
+- An audit only ends as `complete` once it has followed every link on the site's pages that can be reached from home, and has a report for each that's broken or has timed out. The exception is a link that needs a further URL of a full part, and which that part has counted as skipped. That each report is sent to the caller, and that a link is reported or counted just once, is only tested.
+- Skipping a link changes none of the audit's answers. That another audit still has that URL checked is only tested.
 - An audit never gives up as `no_home` on a home address that leads to a page of HTML.
 
-The proofs about reports take four jobs as given, which are only tested: finding a page's links and sections in its HTML, resolving an href, matching a fragment to a section, and deciding which URLs are in the site. Apart from a timeout's, a report's exact `reason` and `status` are only tested too, and so are the counts in `done`, and that an audit doesn't say `out_of_pages`, `out_of_clicks` or the like without cause.
+The proofs about reports take four jobs as given, which are only tested: finding a page's links and sections in its HTML, resolving an href, matching a fragment to a section, and deciding which URLs are in the site or in a part. Apart from a timeout's, a report's exact `reason` and `status` are only tested too, and so are the counts in `done`, and that an audit doesn't say `out_of_pages`, `out_of_clicks` or the like without cause.
 
 ## What's checked at run time
 The proofs rely on these checks, each of which would close one connection if a bug broke it.
@@ -127,12 +151,13 @@ The proofs rely on these checks, each of which would close one connection if a b
 
 ## What's only tested
 Everything else.
-- Several callers audit random webs in random orders. Audits are fresh or plain, start at any time, run out of time, and are canceled or disconnected. Requests expire, homes redirect and pages change. Each request, report and outcome is compared with a plain model, and no request may wait unless a limit holds it back.
+- Several callers audit random webs in random orders. Audits are fresh or plain, have parts or none, start at any time, run out of time, and are canceled or disconnected. Requests expire, homes redirect and pages change. Each request, report and outcome is compared with a plain model, and no request may wait unless a limit holds it back.
 - test/browser.sh has the built server audit about 100,000 generated links and fragments, and compares them with Node's URL parser, which follows the browsers' standard. It's skipped on a machine without `nodejs`.
+- Every pattern of up to six stars and letters, with two letters to choose from, is compared with a plain search.
 - The protocol, timeouts and shutdown are tested on a simulated network.
-- test/run.stet runs the built server with 40 departments, the largest budget, the longest line, and too little memory for many small pages or a few huge ones.
+- test/run.stet runs the built server with 40 departments, the largest budget and ration, costly patterns, the longest line, and too little memory for many small pages or a few huge ones.
 
 ## The code
-- **address**, **authority**, **page**, **nesting**, **refresh**, **answer** and **trace** judge one link, and **site**, **clicks** and **audit** crawl one site. None of them waits or does any input or output. **audit_terms** and **audit_lemmas** are for the audit's proofs.
+- **address**, **authority**, **page**, **nesting**, **refresh**, **answer** and **trace** judge one link, and **site**, **pattern**, **parts**, **clicks** and **audit** crawl one site. None of them waits or does any input or output. **audit_terms** and **audit_lemmas** are for the audit's proofs.
 - **exchange** is the state that connections share, with **answer_store** for the answers, **hosts**, **host** and **rota** for the hosts' lines, **inboxes** for what each caller is to collect, and **upkeep** to clear it up. **exchange_terms** is for its proofs, and **lines** wraps a library's queue for the proofs.
 - **session** runs one caller's audits, **protocol** has the messages, and **connection** reads and writes them.

@@ -661,6 +661,16 @@ test "a single page is rechecked by a part that has everything else" with scenar
   })
 }
 
+test "only a site's internal links are checked if everything else has no pages" with scenarios {
+  with_server(() => {
+    call = with_parts(`{"match":"uni.edu/art/*"},{"match":"*","max_pages":0}`)
+    told = told_of(call, place => if place == "/art/" { "typo /law/ //lib.edu" } else { none })
+    expect told.requested == ["/art/", "/art/typo"] and told.reports == ["art: /art/ has typo"]
+    expect told.done["art"]
+      == complete(2, 1, 1, [(`"match":"uni.edu/art/*"`, 1, 0), (`"match":"*"`, 0, 2)])
+  })
+}
+
 test "a calendar gets just its ration, in whatever order the answers come" with scenarios {
   with_server(() => {
     var told = Told {}
