@@ -17,11 +17,16 @@ None.
 11. An audit never needs more of a part's URLs than that part allows, even by way of redirects.
 12. A URL that one audit skips is still checked for any other that needs it, and requested once.
 13. No pattern holds up the server.
+14. An audit without `assets` needs and reports nothing because of an asset, even if it shares pages with one that has it.
+15. An audit with `assets` that says it's complete has reported each broken asset on the pages whose links it checked, apart from those that it counts as skipped.
 
 ## Other rules
 - Nothing in a `<template>` is a link. Each refresh on a page counts, whatever its delay. One that comes before the page's `<base>` ignores that, as in a browser, and so does any link there that's written the same way. A frame or a refresh with a blank address is no link.
 - Any scheme of one letter is taken for a drive. A redirect to a drive or to `file:` is unchecked, like any redirect off the web, and so is a relative link on a page whose `<base>` is there.
-- An href that's written twice on a page is reported once.
+- An address that's written twice on a page is reported once, whichever elements have it.
+- An asset is no click. If it turns out to be a page of the site, that page is only entered if a link leads there too.
+- A page's links are checked before its assets, so they're first to get what's left of a budget or a ration.
+- An asset starts from the page's `<base>` as a link does, even if it comes before that. A `<script>` or a `<link>` that's SVG's or MathML's is no asset.
 - URLs are the same page if they differ only in fragment, user, default port, dot segments, or the case of their scheme and host. Percent escapes and queries are compared as written. A user and password are never passed on.
 - An address is read as the WHATWG URL Standard has browsers read it, so `127.1` is the host `127.0.0.1`, and a stray `%` is requested as it stands. A `home` or a `site` needs its `//`.
 - A host's limit goes by its name, whatever the scheme or port. Connections take turns at it, and each one's requests there go out in the order that they were needed.
@@ -30,7 +35,7 @@ None.
 - A `match` loses one leading scheme, and only in lower case. It isn't tidied as an address is, so `UNI.edu/*`, `uni.edu:443/*` and `*://uni.edu/*` are accepted, and fit none of uni.edu's URLs.
 - An empty `parts` is the same as none, and a part's `max_pages` or `links` that's null is the same as one that's left out.
 - A link is only skipped by a part that's already full. If the audit's own budget runs out first, the links to the part's other URLs are unchecked.
-- A page that's `max_clicks` away and has links makes the outcome `out_of_clicks`, even if they would all have been skipped. They aren't counted in `skipped`.
+- A page that's `max_clicks` away and has links, or assets that the audit would check, makes the outcome `out_of_clicks`, even if they would all have been skipped or passed over. They aren't counted in `skipped`.
 - A report isn't corrected if a shorter path turns up later.
 - A section's name is case-sensitive, and is matched as in a browser, so `#café` finds both `café` and `caf%C3%A9`. `#` and `#top` always exist.
 - A plain audit uses any answer that another one used while both were running, even a timeout. One that starts after all of a page's users have ended asks again.
@@ -41,4 +46,4 @@ None.
 - A message with an unknown field is a `bad_message`, and so is one with half of a surrogate pair anywhere but in `html` or `location`.
 - A connection with no audit and no request is closed after a minute of silence.
 - An audit that wants or gets another page while the server is using 60% of its memory limit ends as `out_of_memory`, even if that's its home page. So does each audit that's waiting for a page that there's no room to read, and that answer isn't kept. Answers of ended audits are dropped first, so those pages may be requested again.
-- An audit with over a thousand links in hand ends as `out_of_memory` at once, and doesn't report the rest, if queuing them could take the server to 68% of its limit.
+- An audit with over a thousand links and assets in hand ends as `out_of_memory` at once, and doesn't report the rest, if queuing them could take the server to 68% of its limit.
