@@ -419,7 +419,7 @@ fn Audit.queue_links(edit self, page: Size) {
   }
 
   if @pages.value_at(page) or @clicks.clicks_to(page) >= @budget.clicks { return }
-  link_count = @contents(page).hrefs.size
+  link_count = @contents(page).link_count
   @pages.value_at(page) = true
   for index in 0..link_count {
     invariant (old @to_check).items().is_prefix_of(@to_check.items())
@@ -487,7 +487,7 @@ fn Audit.final_ending(self) -> Ending {
 
   if @ending.outcome is not :complete { return @ending }
   for page in 0..@pages.size {
-    is_cut_off = not @pages.value_at(page) and not @contents(page).hrefs.is_empty()
+    is_cut_off = not @pages.value_at(page) and @contents(page).link_count > 0
     if is_cut_off { return Ending { outcome: :out_of_clicks } }
   }
 

@@ -1,4 +1,4 @@
-// Finds the links and the named sections in a page of HTML.
+// Finds the links, the assets and the named sections in a page of HTML.
 import html { Tag }
 import ./address
 import ./nesting { Nesting }
@@ -7,13 +7,14 @@ import ./refresh
 const kept_in_fragment = ascii_set_where(c => ' ' < c < 0x7f and c is not '"' | '<' | '>' | '`')
 
 // The hrefs are kept as they were written. That's how a report names them, and a resolved link can
-// be hundreds of times larger.
+// be hundreds of times larger. Every audit of a page shares one Page, so it always has the assets.
 pub data Page {
   base: Text?,        // where relative links start from, unless the page's <base> is unusable
-  hrefs: List<Text>,  // in the page's order, without repeats
+  hrefs: List<Text>,  // the links and then the assets, each in the page's order, without repeats
+  link_count: Size,   // An address that's both is among the links.
   sections: Set<Text>,
   early: Early,
-}
+} where link_count <= hrefs.size
 
 // A browser follows a refresh as soon as it reads it, so those that come before any <base> start
 // from the page's own URL.
@@ -21,7 +22,7 @@ pub data Early { url: Text, hrefs: Set<Text> }
 
 pub fn parse(url: Str, source: Str) -> Page {
   var hrefs = Set<Text>(), sections = Set<Text>(), base_href: Text? = none
-  var early = Early { url, hrefs: Set() }
+  var early = Early { url, hrefs: Set() }, assets = Set<Text>()
   each_element(source, (tag, is_foreign) => {
     if tag.get("id") is some(id) { sections.add(id) }
     if tag.name == "a" and tag.get("name") is some(name) { sections.add(name) }
@@ -30,13 +31,17 @@ pub fn parse(url: Str, source: Str) -> Page {
       if tag.name == "meta" and base_href is none { early.hrefs.add(href) }
     }
 
+    if not is_foreign and asset_of(tag) is some(href) { assets.add(href) }
     if tag.name == "base" and not is_foreign and base_href is none { base_href = tag.get("href") }
   })
 
-  Page { base: base_of(url, base_href else ""), hrefs: hrefs.into_list(), sections, early }
+  link_count = hrefs.size
+  for asset in take assets.into_list() { hrefs.put(asset) }
+  base = base_of(url, base_href else "")
+  Page { base, hrefs: hrefs.into_list(), link_count, sections, early }
 }
 
-// Where one of the page's links leads.
+// Where one of the page's links or assets leads.
 pub fn Page.resolve(self, href: Text) -> address.Target {
   if @early.hrefs.has(href) {
     address.resolve(@early.url, href)
@@ -54,6 +59,25 @@ fn link_of(tag: Tag, is_foreign: Bool) -> Str? {
       refresh.address_in(try tag.get("content"))
     else => none
   }
+}
+
+// The address of the picture, script or stylesheet that an HTML element loads, as it's written.
+fn asset_of(tag: Tag) -> Str? {
+  href = try match tag.name {
+    "img" | "script" => tag.get("src")
+    "link" if tag.get("rel") is some(rel) and names_stylesheet(rel) => tag.get("href")
+    else => none
+  }
+
+  if href.is_blank() { return none }
+
+  // A data: address holds a whole file and is never reported, so only its scheme is worth keeping.
+  scheme = href.trim_start().first_bytes(5)
+  if scheme.equals_no_case_ascii("data:") { scheme } else { href }
+}
+
+fn names_stylesheet(rel: Str) -> Bool {
+  rel.words().any(word => word.equals_no_case_ascii("stylesheet"))
 }
 
 // Calls `visit` with each element's start tag, and whether the element is SVG's or MathML's. The

@@ -1,4 +1,7 @@
-fn hrefs_in(source: Str) -> Text { parse("https://uni.edu/art/", source).hrefs.join(" ") }
+fn hrefs_in(source: Str) -> Text {
+  page = parse("https://uni.edu/art/", source)
+  page.hrefs[..page.link_count].join(" ")
+}
 
 test hrefs_in {
   `<a href="a">A</a> <A HREF=b> <area href='c'>`                     => "a b c"
@@ -23,6 +26,47 @@ test hrefs_in {
   `<meta name=refresh content="0;a"><meta http-equiv=expires content="0;b">`  => ""
   `<meta http-equiv=refresh><meta http-equiv=refresh content=30>`             => ""
   `<template><meta http-equiv=refresh content="0;a"><frame src=b></template>` => ""
+}
+
+fn assets_in(source: Str) -> Text {
+  page = parse("https://uni.edu/art/", source)
+  page.hrefs[page.link_count..].join(" ")
+}
+
+test assets_in {
+  `<img src=a><SCRIPT SRC="b"></script><link href=c rel=stylesheet>`            => "a b c"
+  `<img src=b><img src=a><script src=b></script><img src="?c&amp;d">`           => "b a ?c&d"
+  `<img src=a><a href=a><a href=b><img src=b><img src=c>`                       => "c"
+  `<LINK REL="Alternate StyleSheet" HREF=a><link rel="stylesheet&#9;x" href=b>` => "a b"
+  `<link rel=stylesheets href=a><link rel="x,stylesheet" href=b><link href=c>`  => ""
+  `<link rel=icon href=a><link rel=preload as=style href=b>`                    => ""
+  `<img href=a><link rel=stylesheet src=b><script href=c></script>`             => ""
+  `<img><img src><img src=" "><link rel=stylesheet href="&#10;">`               => ""
+  `<img srcset="a 2x"><video src=b poster=c><source src=d><iframe src=e>`       => ""
+  `<style>@import "a";</style><p style="background: url(b)">`                   => ""
+  `<template><img src=a><script src=b></script></template><img src=c>`          => "c"
+  `<!-- <img src=a> --><script src=b>write("<img src=c>")</script>`             => "b"
+  `<noscript><img src=a></noscript><picture><img src=b></picture>`              => "a b"
+  `<svg><script src=a /><link rel=stylesheet href=b /><img src=c>`              => "c"
+  `<svg><foreignObject><script src=a></script>`                                 => "a"
+  `<img src="data:,x"><img src=" data:,y"><img src=data.png><img src=dataé>`    => "data: data.png dataé"
+}
+
+test "assets change nothing about a page's links, whatever addresses they share" {
+  links: List<Text> = [
+    "<meta http-equiv=refresh content='0;a'>",
+    "<a href=b>",
+    "<base href=/law/>",
+    "<a href=c>",
+  ]
+  href = each("a", "b", "c", "d")
+  asset =
+    each("<img src={href}>", "<script src={href}></script>", "<link rel=stylesheet href={href}>")
+  at = each(0..=links.size)
+  page = parse("https://uni.edu/art/", links[..at].join("") + asset + links[at..].join(""))
+  plain = parse("https://uni.edu/art/", links.join(""))
+  expect page == Page { ..plain, hrefs: plain.hrefs + if href == "d" { ["d"] } else { [] } }
+  expect page.resolve("d") is :web(to) and to.url == "https://uni.edu/law/d"
 }
 
 fn base_in(source: Str) -> Text? { parse("https://uni.edu/art/", source).base }

@@ -192,7 +192,7 @@ fn Session.collect_answers(edit self) {
 }
 
 fn Session.learn(edit self, id: AuditId, url: Str, given: Answer) {
-  new_links = if given is :page(contents) { contents.hrefs.size } else { 0 }
+  new_links = if given is :page(contents) { contents.link_count } else { 0 }
   if @take_on_links(id, new_links + @runs[id].audit.checks_held_by(url)) {
     @runs[id].audit.learn(url, given)
   }
