@@ -21,7 +21,7 @@ None.
 15. An audit with `assets` that says it's complete has reported each broken asset on the pages whose links it checked, apart from those that it counts as skipped.
 
 ## Other rules
-- Nothing in a `<template>` is a link. Each refresh on a page counts, whatever its delay. One that comes before the page's `<base>` ignores that, as in a browser, and so does any link there that's written the same way. A frame or a refresh with a blank address is no link.
+- Nothing in a `<template>` is a link. Each refresh on a page counts, whatever its delay. One that comes before the page's `<base>` ignores that, as in a browser, and so does any link or asset there that's written the same way. A frame or a refresh with a blank address is no link.
 - Any scheme of one letter is taken for a drive. A redirect to a drive or to `file:` is unchecked, like any redirect off the web, and so is a relative link on a page whose `<base>` is there.
 - An address that's written twice on a page is reported once, whichever elements have it.
 - An asset is no click. If it turns out to be a page of the site, that page is only entered if a link leads there too.

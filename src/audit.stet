@@ -15,7 +15,7 @@ import ./trace { Trace }
 // are checked on the pages that are fewer than `clicks` clicks from home.
 pub data Budget { pages: Size, clicks: Size }
 
-// A link that's broken or unchecked.
+// A link or an asset that's broken or unchecked.
 pub data Finding {
   page: Text,
   href: Text,
@@ -51,7 +51,8 @@ pub type Step =
   | waiting  // Nothing more can happen before the next `learn`.
   | ended(Ending)
 
-// A page's number in the ClickMap, and the position of one of its hrefs.
+// A page's number in the ClickMap, and the position of one of its hrefs. An asset is checked as a
+// Link too, and only differs in that it's no click.
 data Link { page: Size, index: Size }
 type Check = home | link(Link)
 
@@ -59,6 +60,7 @@ pub type Audit {
   home: Text,
   site: Site,
   is_site_given: Bool,
+  checks_assets: Bool,
   budget: Budget,
   pub readonly parts: Parts,
   answers: Map<Text, Answer> = Map(),
@@ -128,6 +130,7 @@ pub fn Audit.new(
   site_url: Text?,
   budget: Budget,
   take parts: Parts = Parts.empty(),
+  checks_assets: Bool = false,
 ) -> Audit {
   claim result.home == home and result.budget == budget and result.pages_needed() == 0
   claim result.has_queued_near_pages() and result.reported.is_empty()
@@ -138,6 +141,7 @@ pub fn Audit.new(
     home,
     site,
     is_site_given: site_url is not none,
+    checks_assets,
     budget,
     parts,
     to_check: Deque.of([:home]),
@@ -149,6 +153,11 @@ pub fn Audit.pages_needed(self) -> Int { @answers.size + @waiting.size }
 
 // How many pages have had their links checked, or queued for that.
 pub fn Audit.site_pages(self) -> Int { @pages.count((_, has_queued) => has_queued) }
+
+// How many of a page's hrefs the audit checks, from the first on, if the page is in its site.
+pub fn Audit.checks_on(self, contents: Page) -> Size {
+  if @checks_assets { contents.hrefs.size } else { contents.link_count }
+}
 
 // How many checks `learn` would queue again for this URL, and how many `stop` would.
 pub fn Audit.checks_held_by(self, url: Str) -> Int { @waiting.get(url)?.size else 0 }
@@ -349,8 +358,8 @@ fn Audit.check_link(edit self, link: Link) -> Step {
         @ending.outcome = cutoff.outcome
       }
 
-      // A link to a missing section still leads to its page.
-      if @is_page(found.url) { @add_click(link.page, found.url) }
+      // A link to a missing section still leads to its page, but nobody can click on an asset.
+      if @is_page(found.url) and not @is_asset(link) { @add_click(link.page, found.url) }
       if found.verdict is not :works { @to_report.push_back(link) }
     }
   }
@@ -419,7 +428,7 @@ fn Audit.queue_links(edit self, page: Size) {
   }
 
   if @pages.value_at(page) or @clicks.clicks_to(page) >= @budget.clicks { return }
-  link_count = @contents(page).link_count
+  link_count = @checks_on(@contents(page))
   @pages.value_at(page) = true
   for index in 0..link_count {
     invariant (old @to_check).items().is_prefix_of(@to_check.items())
@@ -487,7 +496,7 @@ fn Audit.final_ending(self) -> Ending {
 
   if @ending.outcome is not :complete { return @ending }
   for page in 0..@pages.size {
-    is_cut_off = not @pages.value_at(page) and @contents(page).link_count > 0
+    is_cut_off = not @pages.value_at(page) and @checks_on(@contents(page)) > 0
     if is_cut_off { return Ending { outcome: :out_of_clicks } }
   }
 
@@ -498,6 +507,8 @@ fn Audit.target_of(self, link: Link) -> address.Target {
   contents = @contents(link.page)
   contents.resolve(contents.hrefs[link.index])
 }
+
+fn Audit.is_asset(self, link: Link) -> Bool { link.index >= @contents(link.page).link_count }
 
 fn Audit.is_page(self, url: Str) -> Bool { @answers.get(url) is some(:page(_)) }
 

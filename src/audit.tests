@@ -195,6 +195,53 @@ test "links to the home page and its redirects are checked, whatever part they m
   expect audit.parts.tallies == [Tally { pages: 0, skipped: 1 }]
 }
 
+fn holding(html: Str) -> Answer { answer.of_response(art, 200, none, html) }
+
+fn checking_assets(budget: Budget = roomy) -> Audit {
+  var audit = Audit(art, none, budget, checks_assets: true)
+  expect audit.run() == ["need ./"]
+  audit
+}
+
+test "an asset that's a page of the site is judged as a link is, but isn't entered" {
+  var audit = checking_assets()
+  expect audit.after("", holding("<img src=a><img src=a#x>")) == ["need ./a"]
+  expect audit.after("a", holding("<a href=b><img src=c>"))
+    == ["./ has a#x: missing_section", "complete"]
+  expect audit.site_pages() == 1
+}
+
+test "an asset is no shortcut to a page that links lead to" {
+  var audit = checking_assets()
+  expect audit.after("", holding("<img src=b><a href=a>")) == ["need ./a", "need ./b"]
+  expect audit.after("b", holding("<img src=gone>")) == []
+  expect audit.after("a", linking("a", "b")) == ["need ./gone"]
+  expect audit.after("gone", not_found()) == ["./ > ./a > ./b has gone: http_error", "complete"]
+}
+
+test "an address that's an asset and also a link is a click, whichever comes first" {
+  var audit = checking_assets()
+  expect audit.after("", holding(each("<img src=a><a href=a>", "<a href=a><img src=a>")))
+    == ["need ./a"]
+  expect audit.after("a", linking("a", "b")) == ["need ./b"]
+}
+
+test "a page's links get the last of the budget before its assets do" {
+  var audit = checking_assets(Budget { pages: 2, clicks: 10 })
+  expect audit.after("", holding("<img src=a><a href=b>")) == ["need ./b", "./ has a: out_of_pages"]
+}
+
+test "a data: address counts on a page that's too deep as a link's does, and a blank one doesn't" {
+  (html, outcome) = each(
+    ("<a href=data:,x>", "out_of_clicks"),
+    ("<img src=data:,x>", "out_of_clicks"),
+    ("<img src=' '>", "complete"),
+  )
+  var audit = checking_assets(Budget { pages: 100, clicks: 1 })
+  _ = audit.after("", linking("", "a"))
+  expect audit.after("a", holding(html)) == [outcome]
+}
+
 test "each path is the shortest that the answers so far allow, in whatever order they come" (
   seed: u64,
 ) {

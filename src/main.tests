@@ -556,6 +556,7 @@ data Told {
   open: List<(Int, Text)> = [],
   requested: List<Text> = [],
   reports: List<Text> = [],       // each as "AUDIT: PATH has HREF"
+  faults: List<Text> = [],        // the same reports, each as "TYPE REASON STATUS: TRAIL"
   done: Map<Text, Text> = Map(),  // each audit's last line, from its outcome on
 }
 
@@ -567,14 +568,21 @@ fn Told.after(edit self, line: Str) {
         @open.push((message.at("request").int(), message.at("url").text()))
         @requested.push(message.at("url").text())
       }
-      "broken" => {
+      "broken" | "unchecked" => {
         path = message.at("path").decode<List<Text>>().join(" ")
         @reports.push("{message.at("audit").text()}: {path} has {message.at("href").text()}")
+        @faults.push(fault_in(message))
       }
       "done" => @done[message.at("audit").text()] = reply.cut_text(`"outcome":`).1 else ""
       else => panic("unexpected: {reply}")
     }
   }
+}
+
+fn fault_in(report: json.Doc) -> Text {
+  code = if report.at("status").as_int() is some(number) { " {number}" } else { "" }
+  trail = report.at("trail").decode<List<Text>>().join(" ")
+  "{report.at("type").text()} {report.at("reason").text()}{code}: {trail}"
 }
 
 // Answers the open request at this position. /art/old redirects to the calendar's first day.
@@ -817,5 +825,180 @@ test "a part with a wrong type or an unknown field is a bad message" with scenar
       `{"match":"*","max_clicks":1}`,
     )
     expect gist(send("office", with_parts(part))) == ["error bad_message"]
+  })
+}
+
+const with_assets = `,"assets":true`
+
+// `more` is any other fields.
+fn art_call(more: Str, name: Str = "art") -> Text {
+  "\{\"type\":\"audit\",\"audit\":\"{name}\",\"home\":\"https://uni.edu/art/\"{more}}"
+}
+
+// The answer to a request on a site whose menu script and dean's photo are gone.
+fn art_site(request: Int, place: Str) -> Text {
+  match place {
+    "/art/" => page_of(
+      request,
+      "<link rel=stylesheet href='/site.css'><script src=menu.js></script><img src=logo.png>"
+        + "<a href=staff>Staff</a>",
+    )
+    "/art/staff" => page_of(request, "<img src=logo.png><img src=dean.jpg>")
+    "/site.css" | "/art/logo.png" => status(request, 200)
+    else => status(request, 404)
+  }
+}
+
+fn Told.answer_from(edit self, position: Int, site: fn(Int, Str) -> Text) {
+  (request, place) = @open.remove(position)
+  @after(site(request, place))
+}
+
+fn told_on(call: Str, site: fn(Int, Str) -> Text) -> Told {
+  var told = Told {}
+  told.after(call)
+  while not told.open.is_empty() { told.answer_from(0, site) }
+  told
+}
+
+// The end of the last line of an audit without parts.
+fn ended(outcome: Str, pages: Int, site_pages: Int, broken: Int, unchecked: Int) -> Text {
+  "\"{outcome}\",\"pages\":{pages},\"site_pages\":{site_pages},\"broken\":{broken},"
+    + "\"unchecked\":{unchecked}}"
+}
+
+const art_places: List<Text> = [
+  "/art/", "/art/dean.jpg", "/art/logo.png", "/art/menu.js", "/art/staff", "/site.css",
+]
+
+const missing_assets: List<Text> = ["art: /art/ has menu.js", "art: /art/ /art/staff has dean.jpg"]
+
+test "an audit with assets reports a missing script and picture" with scenarios {
+  with_server(() => {
+    told = told_on(art_call(with_assets), art_site)
+    expect told.requested.sorted() == art_places and told.reports == missing_assets
+    expect told.faults
+      == ["broken http_error 404: /art/menu.js", "broken http_error 404: /art/dean.jpg"]
+    expect told.done["art"] == ended("complete", 6, 2, 2, 0)
+  })
+}
+
+test "an audit checks no assets unless it's asked to" with scenarios {
+  with_server(() => {
+    told = told_on(art_call(each("", `,"assets":false`)), art_site)
+    expect told.requested == ["/art/", "/art/staff"] and told.reports == []
+    expect told.done["art"] == ended("complete", 2, 2, 0, 0)
+  })
+}
+
+test "a wrong type for assets is a bad message" with scenarios {
+  with_server(() => {
+    call = art_call(`,"assets":` + each(`"yes"`, "1", "null", "[]"))
+    expect gist(send("office", call)) == ["error bad_message"]
+  })
+}
+
+test "audits with and without assets share pages, and each ends as it would alone" with scenarios {
+  with_server(() => {
+    var calls = [art_call(with_assets), art_call("", name: "plain")], told = Told {}
+    if each(false, true) { calls.reverse() }
+    told.after(calls[0])
+    told.answer_from(0, art_site)
+    told.after(calls[1])
+    while not told.open.is_empty() { told.answer_from(each(0..told.open.size), art_site) }
+
+    expect told.requested.sorted() == art_places
+    expect told.reports.sorted() == missing_assets.sorted()
+    expect told.done["art"] == ended("complete", 6, 2, 2, 0)
+    expect told.done["plain"] == ended("complete", 2, 2, 0, 0)
+  })
+}
+
+test "an asset is followed through redirects, and reported on each page that has it"
+    with scenarios {
+  with_server(() => {
+    told = told_on(art_call(with_assets), (request, place) => match place {
+      "/art/logo.png" =>
+        `{"type":"page","status":301,"location":"/img/logo.png","request":` + "{request}}"
+      "/img/logo.png" => `{"type":"failed","reason":"timeout","request":` + "{request}}"
+      else => art_site(request, place)
+    })
+
+    expect told.reports
+      == missing_assets + ["art: /art/ has logo.png", "art: /art/ /art/staff has logo.png"]
+    expect told.faults[2..]
+      == List<Text>.filled(2, "unchecked timeout: /art/logo.png /img/logo.png")
+    expect told.done["art"] == ended("complete", 7, 2, 2, 2)
+  })
+}
+
+test "a full part skips an asset on each page that has it" with scenarios {
+  with_server(() => {
+    told = told_on(with_parts(`{"match":"*.png","max_pages":0}`, with_assets), art_site)
+    expect not told.requested.has("/art/logo.png") and told.reports == missing_assets
+    expect told.done["art"] == complete(5, 2, 2, [(`"match":"*.png"`, 0, 2)])
+  })
+}
+
+test "assets that are past the budget of pages are unchecked" with scenarios {
+  with_server(() => {
+    told = told_on(art_call(with_assets + `,"max_pages":1`), art_site)
+    expect told.reports
+      == ["staff", "/site.css", "menu.js", "logo.png"].map(href => "art: /art/ has {href}")
+    expect told.faults.all(fault => fault.starts_with("unchecked out_of_pages:"))
+    expect told.done["art"] == ended("out_of_pages", 1, 1, 0, 4)
+  })
+}
+
+test "a page that's too deep doesn't have its assets checked, and the outcome says so"
+    with scenarios {
+  with_server(() => {
+    told = told_on(art_call(with_assets + `,"max_clicks":1`), art_site)
+    expect not told.requested.has("/art/dean.jpg") and told.reports == ["art: /art/ has menu.js"]
+    expect told.done["art"] == ended("out_of_clicks", 5, 1, 1, 0)
+  })
+}
+
+test "assets on a page that's too deep don't matter to an audit without them" with scenarios {
+  with_server(() => {
+    told = told_on(art_call(`,"max_clicks":1`), art_site)
+    expect told.done["art"] == ended("complete", 2, 1, 0, 0)
+  })
+}
+
+test "an address is reported once whichever elements have it, and not all are assets"
+    with scenarios {
+  with_server(() => {
+    html = `<a href=\"big.jpg\"><img src=\"big.jpg\"></a>`
+      + `<LINK REL=\"Alternate StyleSheet\" HREF=\"dark.css\">`
+      + `<img src=\"C:\\me.jpg\"><img src=\" \"><img src=\"data:,x\"><img srcset=\"a.png 2x\">`
+      + `<link rel=\"preconnect\" href=\"https://fonts.example\">`
+      + `<template><img src=\"t.png\"></template>`
+    told = told_on(art_call(with_assets), (request, place) => match place {
+      "/art/" => page_of(request, html)
+      else => status(request, 404)
+    })
+
+    expect told.requested == ["/art/", "/art/big.jpg", "/art/dark.css"]
+    expect told.reports == [`C:\me.jpg`, "big.jpg", "dark.css"].map(href => "art: /art/ has {href}")
+    expect told.faults == [
+      "broken bad_address: ",
+      "broken http_error 404: /art/big.jpg",
+      "broken http_error 404: /art/dark.css",
+    ]
+    expect told.done["art"] == ended("complete", 3, 1, 3, 0)
+  })
+}
+
+test "another site's assets aren't checked" with scenarios {
+  with_server(() => {
+    told = told_on(art_call(with_assets), (request, place) => match place {
+      "/art/" => page(request, "/law/")
+      "/law/" => page_of(request, "<img src=gone.png>")
+      else => status(request, 404)
+    })
+
+    expect told.requested == ["/art/", "/law/"] and told.reports == []
+    expect told.done["art"] == ended("complete", 2, 1, 0, 0)
   })
 }

@@ -19,6 +19,7 @@ pub data Call {
   home: Text,
   site: Text? = none,
   fresh: Bool = false,
+  assets: Bool = false,
   max_pages: Int = 5000,
   max_clicks: Int = 20,
   max_seconds: Int = 3600,

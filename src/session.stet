@@ -93,7 +93,8 @@ fn Session.start(edit self, call: Call) fails Refusal {
   budget = Budget { pages: call.max_pages, clicks: call.max_clicks }
   id = shared_state.change(Shared, (state, _) => state.add_audit(@caller, call.fresh))
   deadline = Clock.monotonic() + Duration.from_seconds(call.max_seconds)
-  @runs[id] = Run { name: call.audit, audit: Audit(home, site, budget, parts), deadline }
+  crawl = Audit(home, site, budget, parts, checks_assets: call.assets)
+  @runs[id] = Run { name: call.audit, audit: crawl, deadline }
 }
 
 fn Session.id_of(self, name: Str) -> AuditId? {
@@ -192,7 +193,7 @@ fn Session.collect_answers(edit self) {
 }
 
 fn Session.learn(edit self, id: AuditId, url: Str, given: Answer) {
-  new_links = if given is :page(contents) { contents.link_count } else { 0 }
+  new_links = if given is :page(contents) { @runs[id].audit.checks_on(contents) } else { 0 }
   if @take_on_links(id, new_links + @runs[id].audit.checks_held_by(url)) {
     @runs[id].audit.learn(url, given)
   }
