@@ -244,10 +244,11 @@ test "a data: address counts on a page that's too deep as a link's does, and a b
 
 test "each path is the shortest that the answers so far allow, in whatever order they come" (
   seed: u64,
+  checks_assets: Bool,
 ) {
   var rng = random.new(seed), known = Map<Int, Place>(), needed = List<Text>()
   web = small_web.generate(edit rng)
-  var audit = Audit(url_of(home_of(0)), none, roomy)
+  var audit = Audit(url_of(home_of(0)), none, roomy, checks_assets: checks_assets)
   loop {
     match audit.step() {
       :need(url) => needed.push(url)

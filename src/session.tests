@@ -37,7 +37,7 @@ type World {
 
 fn World.start_audit(edit self, edit rng: random.Rng) {
   (caller, site) = (rng.below(caller_count), rng.below(small_web.site_count))
-  var scope = Scope { site, is_site_given: rng.chance(0.3) }
+  var scope = Scope { site, is_site_given: rng.chance(0.3), has_assets: rng.chance(0.5) }
   for _ in 0..if rng.chance(0.5) { rng.between(1, 3) } else { 0 } {
     scope.parts.push(small_web.generate_part(edit rng, site))
   }
@@ -47,6 +47,7 @@ fn World.start_audit(edit self, edit rng: random.Rng) {
     home: url_of(home_of(site)),
     site: if scope.is_site_given { url_of(home_of(site)) } else { none },
     fresh: rng.chance(0.4),
+    assets: scope.has_assets,
     max_pages: if rng.chance(0.3) { rng.between(1, 8) } else { small_web.place_count },
     max_clicks: if rng.chance(0.3) { rng.between(1, 3) } else { 20 },
     max_seconds: if rng.chance(0.3) { rng.between(1, 60) } else { 86_400 },

@@ -6,8 +6,11 @@ pub const site_count = 3
 const places_per_site = 6
 pub const place_count = site_count * places_per_site
 
+// How a page names an address. All but an anchor are assets.
+pub type Element = anchor | picture | script | stylesheet
+
 // Every page that has a section calls it "fees".
-pub data Link { to: Int, is_to_section: Bool }
+pub data Link { to: Int, is_to_section: Bool, element: Element = :anchor }
 
 pub type Place =
   | html(links: List<Link>, has_section: Bool)
@@ -25,7 +28,12 @@ pub type Region = place(Int) | site(Int) | host(Text) | everywhere
 pub data Part { region: Region, max_pages: Int?, links: Bool? }
 
 // What an audit is to cover. Unless its site is given, that takes in where its home redirects to.
-pub data Scope { site: Int, is_site_given: Bool = false, parts: List<Part> = [] }
+pub data Scope {
+  site: Int,
+  is_site_given: Bool = false,
+  parts: List<Part> = [],
+  has_assets: Bool = false,
+}
 
 pub fn home_of(site: Int) -> Int { site * places_per_site }
 
@@ -61,9 +69,16 @@ pub fn href_of(from: Int, link: Link) -> Text {
   if link.is_to_section { "{url}#fees" } else { url }
 }
 
+table tag_of(element: Element, href: Str) -> Text {
+  :anchor     | _ => "<a href='{href}'>more</a>"
+  :picture    | _ => "<img src='{href}'>"
+  :script     | _ => "<script src='{href}'></script>"
+  :stylesheet | _ => "<link rel=stylesheet href='{href}'>"
+}
+
 pub fn html_of(place: Int, links: [Link], has_section: Bool) -> Text {
-  anchors = links.map(link => "<a href='{href_of(place, link)}'>more</a>").join(" ")
-  if has_section { "<h2 id=fees>Fees</h2>{anchors}" } else { anchors }
+  tags = links.map(link => tag_of(link.element, href_of(place, link))).join(" ")
+  if has_section { "<h2 id=fees>Fees</h2>{tags}" } else { tags }
 }
 
 pub fn generate(edit rng: random.Rng) -> Web {
@@ -81,13 +96,22 @@ pub fn generate_place(edit rng: random.Rng, place: Int) -> Place {
     4 => :slow
     else => {
       var links = List<Link>()
-      for _ in 0..rng.between(1, 4) {
-        links.push(Link { to: near(edit rng, place), is_to_section: rng.chance(0.3) })
+      for _ in 0..if rng.chance(0.1) { 0 } else { rng.between(1, 4) } {
+        links.push(generate_link(edit rng, place, :anchor))
       }
 
+      for element in [Element.picture, Element.script, Element.stylesheet] {
+        if rng.chance(0.4) { links.push(generate_link(edit rng, place, element)) }
+      }
+
+      rng.shuffle(edit links)
       :html(links, rng.chance(0.5))
     }
   }
+}
+
+fn generate_link(edit rng: random.Rng, place: Int, element: Element) -> Link {
+  Link { to: near(edit rng, place), is_to_section: rng.chance(0.3), element }
 }
 
 pub fn generate_part(edit rng: random.Rng, site: Int) -> Part {
@@ -131,8 +155,13 @@ fn Web.links_on(self, place: Int) -> List<Link> {
   if @places[place] is :html(links, _) { links } else { [] }
 }
 
+// The links and assets that an audit checks, if it checks this page.
+fn Web.checks_on(self, scope: Scope, place: Int) -> List<Link> {
+  @links_on(place).filter(link => link.element is :anchor or scope.has_assets)
+}
+
 pub fn Web.can_click(self, from: Int, to: Int) -> Bool {
-  @links_on(from).any(link => @landing(link.to) == to)
+  @links_on(from).any(link => link.element is :anchor and @landing(link.to) == to)
 }
 
 // The page that a site's home address leads to, if any.
@@ -211,7 +240,7 @@ pub fn Web.pages_to_check(self, scope: Scope, max_clicks: Int) -> List<Int> {
 
 fn Web.links_to_check(self, scope: Scope, max_clicks: Int) -> List<(Int, Link)> {
   pages = @pages_to_check(scope, max_clicks)
-  pages.flat_map(page => @links_on(page).map(link => (page, link)))
+  pages.flat_map(page => @checks_on(scope, page).map(link => (page, link)))
 }
 
 // What an audit should report, each as "KIND PAGE HREF REASON TRAIL".
@@ -236,7 +265,12 @@ pub fn Web.wanted(self, scope: Scope, max_clicks: Int) -> Set<Int> {
 pub fn Web.outcome(self, scope: Scope, max_clicks: Int) -> Text {
   if @home_fault(scope.site) is some(reason) { return "no_home {reason}" }
   if @wanted(scope, max_clicks).any(place => @places[place] is :unknown) { return "cut_off" }
-  if @clicks(scope).any((_, clicks) => clicks >= max_clicks) { "out_of_clicks" } else { "complete" }
+  too_deep = @clicks(scope).filter((_, clicks) => clicks >= max_clicks).keys()
+  if too_deep.all(page => @checks_on(scope, page).is_empty()) {
+    "complete"
+  } else {
+    "out_of_clicks"
+  }
 }
 
 fn Web.fault_in(self, link: Link) -> (Text, Text)? {
