@@ -78,7 +78,9 @@ pub type Audit {
   claim @answers.size + @waiting.size <= @budget.pages
   claim every url, _ in @waiting { not @answers.has(url) }
   claim every method { @budget == old @budget and @home == old @home }
-  claim every method { @parts.list == old @parts.list }
+  claim every method {
+    @parts.list == old @parts.list and @checks_assets == old @checks_assets
+  }
   claim every pub method except [step] { identical(@parts, old @parts) }
 
   // The click map starts where home leads, and has only links that are really on its pages.
@@ -93,15 +95,16 @@ pub type Audit {
     }
   }
 
-  // Links are only checked on pages that are within the budget of clicks.
+  // Links are only checked on pages that are within the budget of clicks, and so are assets, by an
+  // audit that was asked to.
   claim every page in 0..@pages.size {
     if @pages.value_at(page) { @clicks.clicks_to(page) < @budget.clicks }
   }
-  claim every check in @to_check { is_queued(@pages, check) }
+  claim every check in @to_check { @is_queued(check) }
   claim every _, held_up in @waiting {
-    every check in held_up { is_queued(@pages, check) }
+    every check in held_up { @is_queued(check) }
   }
-  claim every link in @to_report { is_queued(@pages, :link(link)) }
+  claim every link in @to_report { @is_queued(:link(link)) }
 
   // Every page within that budget has had its links queued. That starts out true, and only the
   // private methods see it otherwise.
@@ -112,7 +115,7 @@ pub type Audit {
   // No link is forgotten, and nor is the home page.
   claim every url, _ in @pages { @answers.get(url) is some(:page(_)) }
   claim every link: Link {
-    if is_queued(@pages, :link(link)) { @to_check.items().has(:link(link)) or @has_seen_to(link) }
+    if @is_queued(:link(link)) { @to_check.items().has(:link(link)) or @has_seen_to(link) }
   }
   claim if @pages.is_empty() and @ending.outcome is :complete {
     @to_check.items().has(:home) or any _, held_up in @waiting { held_up.has(:home) }
@@ -134,7 +137,7 @@ pub fn Audit.new(
 ) -> Audit {
   claim result.home == home and result.budget == budget and result.pages_needed() == 0
   claim result.has_queued_near_pages() and result.reported.is_empty()
-  claim identical(result.parts, old parts)
+  claim identical(result.parts, old parts) and result.checks_assets == checks_assets
 
   site = Site(site_url else home)
   Audit {
@@ -230,6 +233,9 @@ pub fn Audit.step(edit self) -> Step {
     if (old self).has_needed(url) { @has_needed(url) }
   }
 
+  // Nothing is needed without cause, so an asset costs nothing to an audit that doesn't check it.
+  claim if result is :need(url) { (old self).has_cause_to_need(url) }
+
   // It's counted against its part too, unless the home address leads to it. `Parts` keeps that
   // count within the part's ration.
   claim every part in 0..@parts.list.size {
@@ -291,6 +297,7 @@ pub fn Audit.step(edit self) -> Step {
 
 fn Audit.check_home(edit self) -> Step {
   require @pages.is_empty()
+  claim @has_only_spent(old self, result)
   claim if @has_home_page() { not @pages.is_empty() and @ending == old @ending }
   claim @has_queued_near_pages()
   claim (old @to_check).items().is_prefix_of(@to_check.items())
@@ -327,9 +334,11 @@ fn Audit.check_home(edit self) -> Step {
 }
 
 fn Audit.check_link(edit self, link: Link) -> Step {
-  proved require is_queued(@pages, :link(link))
+  proved require @is_queued(:link(link))
   claim if (old self).has_queued_near_pages() { @has_queued_near_pages() }
   claim (old @to_check).items().is_prefix_of(@to_check.items()) and @has_seen_to(link)
+  claim @has_only_spent(old self, result)
+  claim if @ending.outcome is :no_home { old @ending.outcome is :no_home }
 
   match @target_of(link) {
     :not_web => {}
@@ -337,7 +346,7 @@ fn Audit.check_link(edit self, link: Link) -> Step {
     :web(start) => {
       found = trace.follow(@answers, start)
       spec fate = fate_of(@answers, @pages.key_at(link.page), link.index)
-      spec to = if @answers.get(found.url) is some(:page(_)) { some(found.url) } else { none }
+      spec to = if @is_page(found.url) and not @is_asset(link) { some(found.url) } else { none }
       prove match fate {
         :awaits(url) => url == found.url and found.verdict is :unanswered
         :to_report(_, _, target) => target == to and found.verdict is :problem(_)
@@ -374,7 +383,7 @@ fn Audit.refusal_of(self, url: Str) -> Cutoff? {
 
 // Holds a check until the URL is answered. A URL that's new is counted against its `part`.
 fn Audit.wait_for(edit self, url: Str, check: Check, part: Size? = none) -> Step {
-  proved require not @answers.has(url) and @refusal_of(url) is none and is_queued(@pages, check)
+  proved require not @answers.has(url) and @refusal_of(url) is none and @is_queued(check)
   proved require part is not some(open) or (open < @parts.list.size and not @parts.is_full(open))
   proved require @pages.is_empty() or @waiting.has(url) or part == first_match(@parts.list, url)
 
@@ -439,12 +448,6 @@ fn Audit.queue_links(edit self, page: Size) {
 
   // The page's links are all in the queue, and nothing has changed for any other link.
   prove every link: Link {
-    if link.page == page and link.index >= link_count {
-      fate_of(@answers, @pages.key_at(page), link.index) == :other(none)
-    }
-  }
-
-  prove every link: Link {
     if link.page == page and link.index < link_count { @to_check.items().has(:link(link)) }
   }
 
@@ -456,6 +459,7 @@ fn Audit.queue_links(edit self, page: Size) {
 
 // Traces the link again, since a queue of whole findings could be far larger than their pages.
 fn Audit.finding_for(self, link: Link) -> Finding {
+  proved require @is_queued(:link(link))
   claim @bears_out(result) and @judges_fairly(result) and @is_click_path(result.path)
   claim result.page == @pages.key_at(link.page)
   claim if fate_of(@answers, result.page, link.index) is :to_report(href, is_broken, _) {

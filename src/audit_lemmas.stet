@@ -56,7 +56,7 @@ proof fn path_is_mapped(audit: Audit, path: [Text]) {
     to = path[path.size - 1]
     if audit.pages.position(from) is some(page)
         and audit.answers.get(from) is some(:page(contents)) {
-      prove every index in 0..contents.hrefs.size {
+      prove every index in 0..contents.link_count {
         if fate_of(audit.answers, from, index).leads_to(to) { audit.has_mapped(page, to) }
       } by {
         prove audit.has_seen_to(Link { page, index })
@@ -73,7 +73,7 @@ proof fn page_is_covered(audit: Audit, url: Text) {
   claim audit.has_covered(url)
 
   if audit.pages.position(url) is some(page) and audit.answers.get(url) is some(:page(contents)) {
-    prove every index in 0..contents.hrefs.size {
+    prove every index in 0..hrefs_for(contents, audit.checks_assets).size {
       match fate_of(audit.answers, url, index) {
         :awaits(further) => audit.parts.has_skipped(page, index, further)
         :to_report(href, is_broken, _) => audit.reported.has((url, href, is_broken))

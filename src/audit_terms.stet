@@ -1,14 +1,24 @@
 // The terms that the claims about an Audit are written in.
 part of audit
 
-spec fn is_queued(pages: Map<Text, Bool>, check: Check) -> Bool {
-  check is not :link(link) or (link.page < pages.size and pages.value_at(link.page))
+// The hrefs that an audit answers for on a page: its links, and its assets if they were asked for.
+spec fn hrefs_for(contents: Page, checks_assets: Bool) -> [Text] {
+  if checks_assets { contents.hrefs[..] } else { contents.hrefs[..contents.link_count] }
+}
+
+// Whether it's one of those hrefs, on a page whose links have been queued.
+spec fn Audit.is_queued(self, check: Check) -> Bool {
+  check is not :link(link)
+    or (link.page < @pages.size
+      and @pages.value_at(link.page)
+      and @answers.get(@pages.key_at(link.page)) is some(:page(contents))
+      and link.index < hrefs_for(contents, @checks_assets).size)
 }
 
 // Whether the page at `from` has a link that leads to the page at `to`, after any redirects.
 spec fn can_click(answers: Map<Text, Answer>, from: Text, to: Text) -> Bool {
   answers.get(from) is some(:page(contents))
-    and any index in 0..contents.hrefs.size { fate_of(answers, from, index).leads_to(to) }
+    and any index in 0..contents.link_count { fate_of(answers, from, index).leads_to(to) }
 }
 
 // Whether the answers so far lead from the home address to a page of HTML.
@@ -25,16 +35,43 @@ spec fn Audit.is_click_path(self, path: [Text]) -> Bool {
 
 spec fn Audit.has_needed(self, url: Text) -> Bool { @answers.has(url) or @waiting.has(url) }
 
+// Whether the answers so far lead to this unanswered URL, from the home address or from an href
+// that the audit is to check.
+spec fn Audit.has_cause_to_need(self, url: Text) -> Bool {
+  opaque
+
+  trace.landing(@answers, @home, 20) == url or any link: Link {
+    @is_queued(:link(link))
+      and fate_of(@answers, @pages.key_at(link.page), link.index) == :awaits(url)
+  }
+}
+
 // For a URL that has no answer yet. The URLs that the home address leads to are in no part.
 spec fn Audit.is_in_part(self, url: Text, part: Int) -> Bool {
   trace.landing(@answers, @home, 20) != url and first_match(@parts.list, url) == part
 }
 
-// Whether the finding's page was answered with HTML that has the link, and a timeout at the end of
-// its trail is reported as one.
+// Whether a check took this step from `earlier`, and needed and counted just the URL that it names.
+spec fn Audit.has_only_spent(self, earlier: Audit, step: Step) -> Bool {
+  step is :need(_) | :working
+    and (step is not :need(url) or earlier.has_cause_to_need(url))
+    and @pages_needed() == earlier.pages_needed() + (if step is :need(_) { 1 } else { 0 })
+    and (every url: Text {
+      @has_needed(url) == (earlier.has_needed(url) or (step is :need(needed) and needed == url))
+    })
+    and @parts.list.size == earlier.parts.list.size
+    and every part in 0..@parts.list.size {
+      @parts.tallies[part].pages
+        == earlier.parts.tallies[part].pages
+          + if step is :need(url) and @is_in_part(url, part) { 1 } else { 0 }
+    }
+}
+
+// Whether the finding's page was answered with HTML that has the link, or the asset if the audit
+// checks those, and a timeout at the end of its trail is reported as one.
 spec fn Audit.bears_out(self, finding: Finding) -> Bool {
   @answers.get(finding.page) is some(:page(contents))
-    and contents.hrefs.has(finding.href)
+    and hrefs_for(contents, @checks_assets).has(finding.href)
     and finding.path.last() == finding.page
     and if finding.trail.last() is some(end)
         and @answers.get(end) is some(last)
@@ -59,7 +96,7 @@ spec fn Audit.judges_fairly(self, finding: Finding) -> Bool {
 }
 
 // What the answers so far say of a link. One that's broken or has timed out is to be reported. `to`
-// is the HTML page that it leads to, if any.
+// is the HTML page that a click on it leads to, and so is none for an asset.
 spec type Fate = awaits(Text) | to_report(href: Text, is_broken: Bool, to: Text?) | other(to: Text?)
 
 spec fn Fate.leads_to(self, page: Text) -> Bool {
@@ -80,7 +117,8 @@ spec fn fate_of(answers: Map<Text, Answer>, page: Text, index: Int) -> Fate {
     :web(start) => {
       end = trace.landing(answers, start.url, 20)
       if end is some(url) and not answers.has(url) { return :awaits(url) }
-      to = if end is some(url) and answers.get(url) is some(:page(_)) { end } else { none }
+      is_to_page = end is some(url) and answers.get(url) is some(:page(_))
+      to = if is_to_page and index < contents.link_count { end } else { none }
       if trace.lets_down(answers, start.url, start.section else "", 20) {
         :to_report(href, true, to)
       } else if end is some(url) and answers.get(url) is some(last) and answer.is_timeout(last) {
@@ -126,7 +164,8 @@ spec fn is_on_site(site: Site, list: [parts.Part], url: Text) -> Bool {
 // Whether the page's links have been queued, if it has any.
 spec fn Audit.has_queued_links_of(self, page: Int) -> Bool {
   @pages.value_at(page)
-    or (@answers.get(@pages.key_at(page)) is some(:page(contents)) and contents.hrefs.is_empty())
+    or (@answers.get(@pages.key_at(page)) is some(:page(contents))
+      and hrefs_for(contents, @checks_assets).is_empty())
 }
 
 // Whether this is a click path that stays inside the site.
@@ -147,17 +186,18 @@ spec fn Audit.has_queued_near_pages(self) -> Bool {
   }
 }
 
-// Whether each of the page's links has been followed to its end, and reported if it's broken or has
-// timed out, or else has been skipped.
+// Whether each of the page's links, and each asset if the audit checks those, has been followed to
+// its end, and reported if it's broken or has timed out, or else has been skipped.
 spec fn Audit.has_covered(self, page: Text) -> Bool {
-  @answers.get(page) is some(:page(contents)) and every index in 0..contents.hrefs.size {
-    match fate_of(@answers, page, index) {
-      :awaits(url) =>
-        @pages.position(page) is some(number) and @parts.has_skipped(number, index, url)
-      :to_report(href, is_broken, _) => @reported.has((page, href, is_broken))
-      :other(_) => true
+  @answers.get(page) is some(:page(contents))
+    and every index in 0..hrefs_for(contents, @checks_assets).size {
+      match fate_of(@answers, page, index) {
+        :awaits(url) =>
+          @pages.position(page) is some(number) and @parts.has_skipped(number, index, url)
+        :to_report(href, is_broken, _) => @reported.has((page, href, is_broken))
+        :other(_) => true
+      }
     }
-  }
 }
 
 // Whether the audit has had a home page, and has covered every page that's linked from there.
