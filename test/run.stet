@@ -24,7 +24,7 @@ data Part { pattern: Text, max_pages: Int = 0 }
 Part is Json { pattern as "match" }
 
 // The call is sent twice, so that the second one's refusal shows when the audit has started.
-fn call(port: net.Port, host: Str, parts: [Part] = []) -> net.Conn {
+fn call(port: net.Port, host: Str, parts: [Part] = [], assets: Bool = false) -> net.Conn {
   socket = net.connect("127.0.0.1", port)
   line = json.object()
     .put("type", "audit")
@@ -33,6 +33,7 @@ fn call(port: net.Port, host: Str, parts: [Part] = []) -> net.Conn {
     .put("site", "https://{host}/")
     .put("max_pages", 100_000)
     .put("parts", parts)
+    .put("assets", assets)
     .finish()
   socket.add("{line}\n{line}\n")
   socket
@@ -165,6 +166,29 @@ fn a_line_can_be_as_long_as_the_limit(port: net.Port) {
   check(too_large.last.contains(`"reason":"too_long"`), "a refusal, and not {too_large.last}")
 }
 
+fn the_longest_line_can_be_all_assets(port: net.Port) {
+  html = numbered(500_000, i => "<img src={i}>").pad_end(max_line_size - page_line(1, "").size)
+  plain = play_caller(call(port, "plain.edu"), _ => html)
+  check(plain.urls.size == 1 and plain.last.contains(`"complete"`), "no asset to be requested")
+
+  // The first picture is the page itself.
+  socket = call(port, "gallery.edu", assets: true)
+  heard = play_caller(socket, url => if url.ends_with("/0") { html } else { none })
+  check(heard.urls.size == 100_000, "exactly the budget's requests")
+  check(heard.broken == 99_999 and heard.unchecked == 400_000, "a report for each other picture")
+}
+
+// Together the pictures are larger than the server's memory.
+fn inline_pictures_take_no_room(port: net.Port) {
+  picture = "<img src='data:image/png;base64,{"A".repeat(1 << 20)}'>"
+  heard = play_caller(call(port, "inline.edu"), url => {
+    children = children_of(try number_in(url)).filter(child => child < 250)
+    picture + links_to(children.map(child => "{child}"))
+  })
+
+  check(heard.last.contains(`"outcome":"complete"`), "a complete audit, and not {heard.last}")
+}
+
 // Each end tag has an element to close, far below, but a browser ignores it.
 fn deep_nesting_takes_no_longer_than_other_html(port: net.Port) {
   html = "<span><div>" + "<i>".repeat(1_000_000) + "</span>".repeat(700_000) + links_to(["#a"])
@@ -182,16 +206,22 @@ fn a_full_server_stops_an_audit_and_recovers(port: net.Port) {
   check(after.last.contains(`"outcome":"complete"`), "a complete audit, and not {after.last}")
 }
 
-fn call_line(name: Str, home: Str) -> Text {
-  json.object().put("type", "audit").put("audit", name).put("home", home).finish() + "\n"
+fn call_line(name: Str, home: Str, assets: Bool = false) -> Text {
+  start = json.object().put("type", "audit").put("audit", name).put("home", home)
+  start.put("assets", assets).finish() + "\n"
 }
 
 // Runs audits of uni.edu, where `page` gives the HTML for each request's number. An audit of
 // other.edu runs beside them, and is answered once they've ended. Returns each one's outcome.
-fn outcomes_beside_another(port: net.Port, audits: Int, page: fn(Int) -> Text) -> List<Text> {
+fn outcomes_beside_another(
+  port: net.Port,
+  audits: Int,
+  assets: Bool,
+  page: fn(Int) -> Text,
+) -> List<Text> {
   socket = net.connect("127.0.0.1", port)
   socket.add(call_line("other", "https://other.edu/"))
-  for i in 0..audits { socket.add(call_line("{i}", "https://uni.edu/art/")) }
+  for i in 0..audits { socket.add(call_line("{i}", "https://uni.edu/art/", assets)) }
 
   var outcomes = List<Text>(), lines = streams.LineReader.new_fail_fast(1 << 20)
   while outcomes.size <= audits and socket.next_line(edit lines) {
@@ -220,6 +250,7 @@ fn numbered(count: Int, piece: fn(Int) -> Text) -> Text { List.filled_by(count, 
 table Bulk     | audits: Int | memory: Setting {
   links        | 1           | "200M"
   shared_links | 30          | "200M"
+  assets       | 30          | "200M"
   held_links   | 6           | "200M"
   sections     | 1           | "200M"
   attributes   | 1           | "100M"
@@ -231,6 +262,7 @@ table Bulk     | audits: Int | memory: Setting {
 fn bulky_page(bulk: Bulk, request: Int) -> Text {
   bulk_html = match bulk {
     :links | :shared_links => numbered(399_999, i => "<a href={request}-{i}>")
+    :assets => numbered(399_999, i => "<img src={request}-{i}>")
     :held_links => numbered(100_000, i => "<a href=//other.edu#{i}>")
     :sections => numbered(550_000, i => "<br id={i}>")
     :attributes => "<p" + numbered(1_150_000, i => " {i}") + ">"
@@ -242,7 +274,12 @@ fn bulky_page(bulk: Bulk, request: Int) -> Text {
 }
 
 fn large_pages_end_only_their_own_audits(port: net.Port, bulk: Bulk) {
-  outcomes = outcomes_beside_another(port, bulk.audits, request => bulky_page(bulk, request))
+  outcomes = outcomes_beside_another(
+    port,
+    bulk.audits,
+    bulk is :assets,
+    request => bulky_page(bulk, request),
+  )
   check(
     outcomes == List<Text>.filled(bulk.audits, "out_of_memory") + ["complete"],
     "{bulk.name} to stop just their own audits, and not {outcomes}",
@@ -274,10 +311,12 @@ fn main() {
     a_pattern_of_many_stars_is_quick(port)
     costly_patterns_hold_up_no_other_audit(port)
     a_line_can_be_as_long_as_the_limit(port)
+    the_longest_line_can_be_all_assets(port)
     deep_nesting_takes_no_longer_than_other_html(port)
   })
 
   with_server("200M", a_full_server_stops_an_audit_and_recovers)
+  with_server("200M", inline_pictures_take_no_room)
   for bulk in Bulk.all {
     with_server(bulk.memory, port => large_pages_end_only_their_own_audits(port, bulk))
   }
