@@ -35,10 +35,10 @@ pub fn parse(url: Str, source: Str) -> Page {
     if tag.name == "base" and not is_foreign and base_href is none { base_href = tag.get("href") }
   })
 
+  assets.remove_all(hrefs)
   link_count = hrefs.size
-  for asset in take assets.into_list() { hrefs.put(asset) }
   base = base_of(url, base_href else "")
-  Page { base, hrefs: hrefs.into_list(), link_count, sections, early }
+  Page { base, hrefs: hrefs.into_list() + assets.into_list(), link_count, sections, early }
 }
 
 // Where one of the page's links or assets leads.
