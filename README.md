@@ -1,6 +1,6 @@
 # Link audits by callback
 
-A TCP server that audits departments' web sites for broken links. It never fetches anything: each audit is a call, and the server asks its caller for the pages. It finds the links, resolves them, follows redirects and checks that named sections exist. Broken links stream back as they're found, each with the shortest known click path from the home page. Running audits share their answers, on any connection, so a page is requested once.
+A TCP server that audits departments' web sites for broken links. It never fetches anything: each audit is a call, and the server asks its caller for the pages. It finds the links, resolves them, follows redirects and checks that named sections exist. If asked, it checks pictures, stylesheets and scripts too. Broken links stream back as they're found, each with the shortest known click path from the home page. Running audits share their answers, on any connection, so a page is requested once.
 
     stet build
     tmp/main --listen 127.0.0.1:7400
@@ -35,7 +35,7 @@ Each message is a JSON object on one line of UTF-8, and `type` says which it is.
 
 | The caller sends | Fields | |
 |-|-|-|
-| `audit` | `audit`, `home`, `site?`, `fresh?`, `max_pages?`, `max_clicks?`, `max_seconds?`, `parts?` | Starts an audit. `audit` is your name for it, of 1 to 200 bytes. |
+| `audit` | `audit`, `home`, `site?`, `fresh?`, `assets?`, `max_pages?`, `max_clicks?`, `max_seconds?`, `parts?` | Starts an audit. `audit` is your name for it, of 1 to 200 bytes. |
 | `page` | `request`, `status`, `location?`, `html?` | The HTTP response to a `fetch`. Don't follow redirects, but pass on the Location header. Include `html` only if the body is HTML. In either, half of a surrogate pair reads as U+FFFD. |
 | `failed` | `request`, `reason` | There's no response. The reason is `timeout`, `unreachable` (no such host, a refused connection, a bad certificate) or `declined` (robots.txt, too large to send, trouble at your own end). |
 | `cancel` | `audit` | Ends an audit at once. |
@@ -44,7 +44,7 @@ Each message is a JSON object on one line of UTF-8, and `type` says which it is.
 |-|-|-|
 | `fetch` | `request`, `url` | Answer it even if your audit has since ended, as another may need it. |
 | `expired` | `request` | The answer took too long, and counts as a timeout. Stop fetching, since the host's next request may now go out. |
-| `broken`, `unchecked` | `audit`, `page`, `href`, `reason`, `status?`, `trail`, `path` | `page` has a link written as `href`. `trail` is the URL that it names, and then each redirect's target. `path` is the pages from home to `page`. |
+| `broken`, `unchecked` | `audit`, `page`, `href`, `reason`, `status?`, `trail`, `path` | `page` has a link or an asset written as `href`. `trail` is the URL that it names, and then each redirect's target. `path` is the pages from home to `page`. |
 | `done` | `audit`, `outcome`, `reason?`, `status?`, `pages`, `site_pages`, `broken`, `unchecked`, `parts?` | The audit's last message, with its counts. `pages` is the URLs that it needed, and `site_pages` the pages whose links it checked. |
 | `refused` | `audit`, `reason` | The call started nothing: `bad_home`, `bad_site`, `bad_budget`, `bad_parts`, `name_in_use` or `too_many_audits`. |
 | `error` | `reason`, `detail?` | The connection closes: `bad_message`, `too_long`, `idle`, `full` or `shutting_down`. |
@@ -53,12 +53,14 @@ Each message is a JSON object on one line of UTF-8, and `type` says which it is.
 
 **A link** is the `href` of an `<a>` or an `<area>`, the `src` of a `<frame>`, or the address in a `<meta http-equiv="refresh">`. Each is one click, and a report's `href` is just the address, as it's written.
 
+**To find missing pictures, stylesheets and scripts,** call with `"assets":true`. The audit then also checks the *assets* of each page whose links it checks: the `src` of an `<img>` or a `<script>`, and the `href` of a `<link>` whose `rel` has the word `stylesheet`, in any case. A blank address is no asset, and nor is anything in a `<template>`. An asset is resolved, requested, judged, reported and counted just as a link is, so what this page says of links goes for assets too, except that an asset is no click. An address is reported once for each page, whichever elements have it.
+
 **The site** is the pages whose links are checked. Other pages are only checked for being there, and for their sections. It's the folder that `home` heads, which is /art/ for /art, /art/ and /art/index.html, and likewise the folder that `home` redirects to. If that's wrong, as for a home at /art/welcome, give the folder's URL as `site`. To add pages to the site or take them out, use parts.
 
 | Budget | Default | At most | |
 |-|-|-|-|
-| `max_pages` | 5,000 | 100,000 | URLs that the audit needs, including redirects, other sites' pages and shared answers |
-| `max_clicks` | 20 | 100 | how far from home it goes. A page that far away is checked, but its links aren't. |
+| `max_pages` | 5,000 | 100,000 | URLs that the audit needs, including redirects, assets, other sites' pages and shared answers |
+| `max_clicks` | 20 | 100 | how far from home it goes. A page that far away is checked, but its links and assets aren't. |
 | `max_seconds` | 3,600 | 86,400 | how long it waits for pages. It then reports the links still open as unchecked. |
 
 **An outcome** is `complete` if every link on the site's pages that could be read has been tried, or skipped by a part. Otherwise it's `out_of_pages`, `out_of_clicks`, `out_of_time`, `out_of_memory` (the server's), `canceled` or `no_home`. With `no_home`, `reason` says what was wrong with the home page, and is left out if that just isn't HTML.
@@ -110,7 +112,9 @@ A call is refused as `bad_parts`, if no other refusal applies, when it has over 
 - All callers are trusted alike, and a page that one fetched is used in the others' audits. Links can name private addresses such as `localhost`, and it's for the caller to decline those.
 - One caller's failure counts for all. A `declined` or an expired request is shared like any answer, so a caller that's stuck can end another's audit as `no_home`.
 - `www.` makes a different host, and so a different site, unless a part takes it in.
-- An SVG's `xlink:href`, an `<iframe>`, images and scripts aren't checked.
+- Even with `assets`, other kinds of `<link>`, `srcset`, iframes, video, the addresses inside a stylesheet and an SVG's `xlink:href` aren't checked.
+- An asset is only checked for being there, so a picture's address that answers with a page of HTML passes. It starts from the page's `<base>` even if it comes before that, which isn't valid HTML, and where a browser may use the page's own URL.
+- A page's asset addresses take memory even if no audit has `assets`, since one that does may come to share the page. Each takes about as much as a link, and a `data:` address isn't kept.
 - An audit plays no cookies, scripts or character sets. So a redirect loop that a cookie would end, and a section that a script adds, are called broken. A query's accented letters are sent as UTF-8, where a browser would use an older page's own encoding.
 - Pages that don't fit in memory end the audits that need them, and leave the connection open. But the lines that are arriving need room too, at up to four times their size, so a `STET_MEMORY` that's too small for those can still lose a connection.
 - A redirect with no Location is broken, though a browser shows its body.
@@ -129,19 +133,20 @@ These hold of every call that returns. None of them says that a page is ever req
 **Budgets**
 - An audit never needs more URLs than its budget of pages, never needs one twice, and needs none once it has been stopped.
 - Apart from the URLs that its home address leads to, each URL that it needs is counted against that URL's part, even after redirects, and no part's count exceeds its `max_pages`. Whether a pattern fits a URL is only tested.
-- It only checks links on pages that are within its budget of clicks. Stopping it when its time is up is only tested.
+- It only needs a URL that its home address leads to, or a link on a page whose links it checks, or with `assets` an asset there. So an audit without `assets` needs nothing for one, whoever shares its pages.
+- It only checks links and assets on pages that are within its budget of clicks. Stopping it when its time is up is only tested.
 - Following a link's redirects always ends, after 20 at most.
 
 **Reports,** by the answers that the audit was given
-- A report's `href` is among the links that were found on its `page`. Its `trail` starts at the address that the href names there, and each step is a redirect.
+- A report's `href` is among the links that were found on its `page`, or with `assets`, among its links and assets. Its `trail` starts at the address that the href names there, and each step is a redirect.
 - It says `broken` just if that address is invalid or a local file's, or ends in a clear error, an unreachable host, a bad redirect, a missing section, a loop or a 21st redirect.
 - A caller's `timeout`, a 408 and a 504 count as timeouts, and a report whose trail ends in one says `unchecked`. That an unanswered request expires is only tested.
-- Its `path` starts where home leads and ends at `page`, and each page in it has a link that leads to the next. No path through the site's known pages is shorter.
-- An audit only ends as `complete` once it has followed every link on the site's pages that can be reached from home, and has a report for each that's broken or has timed out. The exception is a link that needs a further URL of a full part, and which that part has counted as skipped. That each report is sent to the caller, and that a link is reported or counted just once, is only tested.
+- Its `path` starts where home leads and ends at `page`, and each page in it has a link, and no mere asset, that leads to the next. No path through the site's known pages is shorter.
+- An audit only ends as `complete` once it has followed every link, and with `assets` every asset, on the site's pages that can be reached from home, and has a report for each that's broken or has timed out. The exception is one that needs a further URL of a full part, and which that part has counted as skipped. That each report is sent to the caller, and that a link is reported or counted just once, is only tested.
 - Skipping a link changes none of the audit's answers. That another audit still has that URL checked is only tested.
 - An audit never gives up as `no_home` on a home address that leads to a page of HTML.
 
-The proofs about reports take four jobs as given, which are only tested: finding a page's links and sections in its HTML, resolving an href, matching a fragment to a section, and deciding which URLs are in the site or in a part. Apart from a timeout's, a report's exact `reason` and `status` are only tested too, and so are the counts in `done`, and that an audit doesn't say `out_of_pages`, `out_of_clicks` or the like without cause.
+The proofs about needs and reports take four jobs as given, which are only tested: finding a page's links, assets and sections in its HTML, resolving an href, matching a fragment to a section, and deciding which URLs are in the site or in a part. That a call's `assets` reaches its audit is only tested. Apart from a timeout's, a report's exact `reason` and `status` are only tested too, and so are the counts in `done`, and that an audit doesn't say `out_of_pages`, `out_of_clicks` or the like without cause.
 
 ## What's checked at run time
 The proofs rely on these checks, each of which would close one connection if a bug broke it.
@@ -151,11 +156,11 @@ The proofs rely on these checks, each of which would close one connection if a b
 
 ## What's only tested
 Everything else.
-- Several callers audit random webs in random orders. Audits are fresh or plain, have parts or none, start at any time, run out of time, and are canceled or disconnected. Requests expire, homes redirect and pages change. Each request, report and outcome is compared with a plain model, and no request may wait unless a limit holds it back.
+- Several callers audit random webs in random orders. Audits are fresh or plain, have parts or none, check assets or don't, start at any time, run out of time, and are canceled or disconnected. Requests expire, homes redirect and pages change. Each request, report and outcome is compared with a plain model, and no request may wait unless a limit holds it back.
 - test/browser.sh has the built server audit about 100,000 generated links and fragments, and compares them with Node's URL parser, which follows the browsers' standard. It's skipped on a machine without `nodejs`.
 - Every pattern of up to six stars and letters, with two letters to choose from, is compared with a plain search.
 - The protocol, timeouts and shutdown are tested on a simulated network.
-- test/run.stet runs the built server with 40 departments, the largest budget and ration, costly patterns, the longest line, and too little memory for many small pages or a few huge ones.
+- test/run.stet runs the built server with 40 departments, the largest budget and ration, costly patterns, the longest line, half a million pictures on a page, and too little memory for many small pages or a few huge ones.
 
 ## The code
 - **address**, **authority**, **page**, **nesting**, **refresh**, **answer** and **trace** judge one link, and **site**, **pattern**, **parts**, **clicks** and **audit** crawl one site. None of them waits or does any input or output. **audit_terms** and **audit_lemmas** are for the audit's proofs.
