@@ -71,18 +71,6 @@ proof fn page_is_covered(audit: Audit, url: Text) {
   require audit.ending.outcome is :complete
   require audit.pages.position(url) is some(page) and audit.has_queued_links_of(page)
   claim audit.has_covered(url)
-
-  if audit.pages.position(url) is some(page) and audit.answers.get(url) is some(:page(contents)) {
-    prove every index in 0..hrefs_for(contents, audit.checks_assets).size {
-      match fate_of(audit.answers, url, index) {
-        :awaits(further) => audit.parts.has_skipped(page, index, further)
-        :to_report(href, is_broken, _) => audit.reported.has((url, href, is_broken))
-        :other(_) => true
-      }
-    } by {
-      prove audit.has_seen_to(Link { page, index })
-    }
-  }
 }
 
 proof fn site_is_covered(audit: Audit) {
