@@ -121,32 +121,40 @@ A call is refused as `bad_parts`, if no other refusal applies, when it has over 
 - An `<svg>` or `<math>` that isn't closed ends with the element around it, as in a browser. But no tree is built, so elements that a browser adds, closes or reopens by itself aren't followed, as with the `<b>` in `<p><b></p><svg></b>`, or HTML that's left open in a `<foreignObject>`. Where such HTML decides whether a picture has ended, an `<a>` in a script's text can be taken for a link, or later links be missed.
 
 ## What's proved
-These hold of every call that returns. None of them says that a page is ever requested, or that an audit ever ends, so that's only tested.
+The proofs cover the code that decides what to request and what to report. They rely on these jobs, which are only tested:
+- Passing things along: a call's fields and the server's options to that code, each audit's needs and its end to the state that connections share, each answer to the audits that need it, and reports and `done` to the caller.
+- Taking a response with HTML for a page, and one with a good Location for a redirect.
+- Finding a page's links, assets and sections, resolving an href, matching a fragment to a section, and reading the host's name from a URL.
+- Deciding which URLs are in the site or in a part, and checking links only on the site's pages.
+- Getting things done, and on time: that a page is ever requested, that an audit ends, that it stops at `max_seconds`, and that a request expires just when its caller is late.
 
 **Requests**
-- A page is never requested while a request for it is outstanding on any connection. Nor is it once it has been answered, while an audit that uses the answer is running, except for a fresh audit that was called after that request went out. An answer is used by each audit that was waiting for it and isn't such a fresh one. A request can also end with no answer, if its caller leaves or the server has no room for the page. That a connection tells the shared state what its audits need and when they end is only tested, and so is reusing the answers of audits that have ended.
-- A fresh audit is never given an answer, or a failure, whose request was given out before that audit was added to the shared state. That a call's `fresh` gets there is only tested, and so is which answer a plain audit gets when a newer one is on its way.
-- The requests that are outstanding for one host, over all callers, never exceed its limit. Reading the host's name from a URL, and the limit for each caller, are only tested.
-- When a URL leaves a host's line, or its request ends, every other URL there stays waiting or outstanding as it was. Whose turn comes next is only tested.
-- The `fetch` messages that a caller is sent are just those requests, each once, and an answer is filed under the URL of its request. One audit's lack of pages, time or memory is never filed as an answer. That an answer reaches each audit that needs it is only tested.
+- A page is never requested while a request for it is outstanding on any connection. A request ends when it's answered or expires, when its caller leaves, or when the server has no room for the page.
+- Each audit that was waiting for an answer uses it, and the page isn't requested again while any audit that uses it is running. The exception to both is a fresh audit that was called after the request went out. Reusing the answers of audits that have ended is only tested.
+- A fresh audit is never given an answer, or a failure, whose request went out before the server took up its call. Which answer a plain audit gets when a newer one is on its way is only tested.
+- The requests that are outstanding for one host, over all callers, never exceed its limit. The limit for each caller is only tested.
+- When one URL stops waiting for its host, or its request ends, no other URL there is dropped. Whose turn comes next is only tested.
+- Each of these requests is sent as one `fetch`, and there are no others. An answer is filed under the URL of its request.
+- One audit's lack of pages, time or memory is never shared with others as a page's answer.
 
 **Budgets**
-- An audit never needs more URLs than its budget of pages, never needs one twice, and needs none once it has been stopped.
-- Apart from the URLs that its home address leads to, each URL that it needs is counted against that URL's part, even after redirects, and no part's count exceeds its `max_pages`. Whether a pattern fits a URL is only tested.
-- It only needs a URL that its home address leads to, or a link on a page whose links it checks, or with `assets` an asset there. So an audit without `assets` needs nothing for one, whoever shares its pages.
-- It only checks links and assets on pages that are within its budget of clicks. Stopping it when its time is up is only tested.
+- An audit never needs more URLs than its `max_pages`, never needs one twice, and needs none once it has been stopped.
+- Each URL that it needs is counted against that URL's part, even after redirects, and no part's count exceeds its `max_pages`. The URLs that the home address leads to are in no part.
+- It only needs a URL that its home address leads to, or that a link leads to from a page whose links it checks. Assets count as links here only if it has `assets`, whoever shares its pages.
+- It only checks links and assets on pages that are fewer than `max_clicks` from home.
 - Following a link's redirects always ends, after 20 at most.
 
-**Reports,** by the answers that the audit was given
-- A report's `href` is among the links that were found on its `page`, or with `assets`, among its links and assets. Its `trail` starts at the address that the href names there, and each step is a redirect.
-- It says `broken` just if that address is invalid or a local file's, or ends in a clear error, an unreachable host, a bad redirect, a missing section, a loop or a 21st redirect.
-- A caller's `timeout`, a 408 and a 504 count as timeouts, and a report whose trail ends in one says `unchecked`. That an unanswered request expires is only tested.
-- Its `path` starts where home leads and ends at `page`, and each page in it has a link, and no mere asset, that leads to the next. No path through the site's known pages is shorter.
-- An audit only ends as `complete` once it has followed every link, and with `assets` every asset, on the site's pages that can be reached from home, and has a report for each that's broken or has timed out. The exception is one that needs a further URL of a full part, and which that part has counted as skipped. That each report is sent to the caller, and that a link is reported or counted just once, is only tested.
-- Skipping a link changes none of the audit's answers. That another audit still has that URL checked is only tested.
-- An audit never gives up as `no_home` on a home address that leads to a page of HTML.
+**Reports,** going by the answers that the audit was given
+- A report's `href` is one of the links that were found on its `page`, or with `assets`, one of its links or assets. Its `trail` starts at the address that the href names there, and each step is a redirect.
+- A report says `broken` just if that address is invalid or a local file's, or ends in a clear error, an unreachable host, a bad redirect, a missing section, a loop or a 21st redirect.
+- A caller's `timeout`, a 408 and a 504 count as timeouts. A report whose trail ends in one says `unchecked`, with the reason `timeout`. Any other exact `reason` or `status` is only tested.
+- Its `path` starts where home leads and ends at `page`. Each page in it has a link to the next, and an asset doesn't count as one. No path through the site's known pages is shorter.
+- Skipping a link doesn't change what the audit knows of any URL. That another audit still has that URL checked is only tested.
 
-The proofs about needs and reports take four jobs as given, which are only tested: finding a page's links, assets and sections in its HTML, resolving an href, matching a fragment to a section, and deciding which URLs are in the site or in a part. That a call's `assets` reaches its audit is only tested. Apart from a timeout's, a report's exact `reason` and `status` are only tested too, and so are the counts in `done`, and that an audit doesn't say `out_of_pages`, `out_of_clicks` or the like without cause.
+**Outcomes,** going by those answers too
+- An audit that ends as `complete` has covered every page of the site that can be reached from home. Each link there, and with `assets` each asset, has been reported if it's broken or has timed out, unless a full part has counted it as skipped. That the other unchecked links are reported, and that none is reported or counted twice, is only tested.
+- **That an audit which runs out of time or memory isn't called `complete` is only tested,** since the proof above counts a page that was given up on as answered. The counts in `done` are only tested too, and so is that an audit doesn't say `out_of_pages`, `out_of_clicks` or the like without cause.
+- An audit never ends as `no_home` if its home address leads to a page of HTML.
 
 ## What's checked at run time
 The proofs rely on these checks, each of which would close one connection if a bug broke it.
