@@ -1,10 +1,9 @@
 // Runs the built server, for what a simulation can't show: real sockets, speed and memory.
-import exec
 import json { Json }
 import net
-import settings
 import streams
 import tasks
+import ./harness { call_line, check, links_to, numbered, page_line, with_server }
 
 const departments = 40
 const pages_each = 250
@@ -62,14 +61,6 @@ fn play_caller(socket: net.Conn, web: fn(Str) -> Text?) -> Heard {
   heard
 }
 
-fn page_line(request: Int, html: Text?) -> Text {
-  start = json.object().put("type", "page").put("request", request)
-  if html is some(source) { return start.put("status", 200).put("html", source).finish() }
-  start.put("status", 404).finish()
-}
-
-fn links_to(hrefs: [Text]) -> Text { hrefs.map(href => "<a href='{href}'>").join("") }
-
 // Pages are numbered from the home page's 0, and each links to the five below it in a tree.
 fn number_in(url: Str) -> Int? { (try url.cut_last('/').1).to_int() }
 
@@ -85,10 +76,6 @@ fn university(url: Str) -> Text? {
 
 fn endless_site(url: Str) -> Text? {
   links_to(children_of(try number_in(url)).map(child => "{child}"))
-}
-
-fn check(holds: Bool, what: Str) {
-  if not holds { panic("expected {what}") }
 }
 
 fn departments_share_their_pages(port: net.Port) {
@@ -206,11 +193,6 @@ fn a_full_server_stops_an_audit_and_recovers(port: net.Port) {
   check(after.last.contains(`"outcome":"complete"`), "a complete audit, and not {after.last}")
 }
 
-fn call_line(name: Str, home: Str, assets: Bool = false) -> Text {
-  start = json.object().put("type", "audit").put("audit", name).put("home", home)
-  start.put("assets", assets).finish() + "\n"
-}
-
 // Runs audits of uni.edu, where `page` gives the HTML for each request's number. An audit of
 // other.edu runs beside them, and is answered once they've ended. Returns each one's outcome.
 fn outcomes_beside_another(
@@ -242,8 +224,6 @@ fn outcomes_beside_another(
   check(outcomes.size > audits, "the connection to stay open until each audit had ended")
   outcomes
 }
-
-fn numbered(count: Int, piece: fn(Int) -> Text) -> Text { List.filled_by(count, piece).join("") }
 
 // The ways that under 8 MiB of HTML can fill memory: as it's read, once it's kept, and as each of
 // several audits queues its links or takes up the ones that a slow page has held.
@@ -284,23 +264,6 @@ fn large_pages_end_only_their_own_audits(port: net.Port, bulk: Bulk) {
     outcomes == List<Text>.filled(bulk.audits, "out_of_memory") + ["complete"],
     "{bulk.name} to stop just their own audits, and not {outcomes}",
   )
-}
-
-fn with_server<E>(memory: Setting, scenario: fn(net.Port) fails E) {
-  program = Env.get("PROGRAM") else panic("PROGRAM isn't set")
-  port = settings.port("PORT") else panic("PORT isn't set")
-  command = exec.any_program(program, ["--listen", "127.0.0.1:{port}"])
-  start = exec.Start {
-    output: :pipe,
-    error: :inherit,
-    settings: [exec.EnvVar { name: "STET_MEMORY", value: memory }],
-  }
-
-  :started(server) = exec.start(command, start) else panic("the server didn't start")
-  if Exec.stream(server, :output)?.next() is none { panic("the server didn't start") }
-
-  scenario(port)
-  check(exec.stop(server, :term, 10s) is :exited(0), "the server to stop cleanly")
 }
 
 fn main() {
