@@ -1,7 +1,9 @@
 // These tests run the real main on a simulated network and clock, and play its callers.
 import json
 import tasks
-import server/scenarios { checkpoint, close, send_sigterm, wait, write_bytes }
+import server/scenarios {
+  checkpoint, close, main_host, send_sigterm, wait, write_bytes, write_bytes_until,
+}
 
 fn with_server(scenario: fn()) {
   scenarios.run(
@@ -1000,5 +1002,68 @@ test "another site's assets aren't checked" with scenarios {
 
     expect told.requested == ["/art/", "/law/"] and told.reports == []
     expect told.done["art"] == ended("complete", 2, 1, 0, 0)
+  })
+}
+
+fn with_timeout(timeout: Str, scenario: fn()) {
+  scenarios.run(main, settings: ["--listen", "127.0.0.1:8090", "--timeout", timeout], scenario)
+}
+
+// Sends the text, and returns the gist of what arrives until a line has `ending` in it.
+fn hear_until(caller: Str, text: Str, ending: Str, limit: Duration) -> List<Text> {
+  reply = write_bytes_until(caller, text, limit, so_far => so_far.bytes().contains(ending))
+  gist(reply.bytes().utf8_lossy().lines().map(line => copy line))
+}
+
+// What a caller does about a request, as soon as it has read it.
+table Conduct | html_size: Int? {
+  silent      | none
+  small_page  | 10
+  medium_page | 40_000
+  large_page  | 300_000
+}
+
+type Seconds = Int where 0 <= it <= 20
+
+// Work takes no time in a scene, so the server is frozen instead.
+test "however long the server is busy, just the requests that weren't answered expire" (
+  conducts: [Conduct; 4],
+  busy_after: Seconds,
+  busy_for: Seconds,
+) with scenarios {
+  with_timeout("5s", () => {
+    expect send("a", numbered(4, i => audit("o{i}") + "\n").trim()).size == 4
+    wait(Duration.from_ms(100 * busy_after))
+    main_host().pause(Duration.from_seconds(busy_for))
+
+    var answers = "", expected = List<Text>()
+    for i, conduct in conducts {
+      if conduct.html_size is some(size) {
+        answers.add(page_of(i + 1, "x".repeat(size)) + "\n")
+        expected.push("done o{i} complete")
+      } else {
+        expected += ["expired {i + 1}", "done o{i} no_home timeout"]
+      }
+    }
+
+    heard = hear_until("a", answers, "nothing has this", Duration.from_seconds(busy_for + 6))
+    expect heard.sorted() == expected.sorted()
+  })
+}
+
+fn numbered(count: Int, piece: fn(Int) -> Text) -> Text { List.filled_by(count, piece).join("") }
+
+test "an answer that trickles in to a quiet server expires on time" with scenarios {
+  with_timeout("1s", () => {
+    piece = "x".repeat(each(1, 1000, 64_000))
+    start = checkpoint().at
+    _ = send("a", department("art"))
+    var heard = write_bytes("a", `{"type":"page","request":1,"status":200,"html":"`, 0s).bytes()
+    while heard.is_empty() and checkpoint().at - start < 3000 {
+      heard = write_bytes("a", piece, 100ms).bytes()
+    }
+
+    expect heard.starts_with(`{"type":"expired","request":1}`)
+    expect 1000 <= checkpoint().at - start <= 1300
   })
 }
