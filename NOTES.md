@@ -19,6 +19,7 @@ None.
 13. No pattern holds up the server.
 14. An audit without `assets` needs and reports nothing because of an asset, even if it shares pages with one that has it.
 15. An audit with `assets` that says it's complete has reported each broken asset on the pages whose links it checked, apart from those that it counts as skipped.
+16. A caller that reads and answers promptly is never told that its request expired, however busy the server is.
 
 ## Other rules
 - Nothing in a `<template>` is a link. Each refresh on a page counts, whatever its delay. One that comes before the page's `<base>` ignores that, as in a browser, and so does any link or asset there that's written the same way. A frame or a refresh with a blank address is no link.
@@ -42,6 +43,7 @@ None.
 - An audit that comes to a page takes the answer of the newest request to have gone out, and waits for it if it's outstanding. So a plain audit gets the old answer while a fresh one's request is still in line, or if that request's caller leaves.
 - A request that had to wait for an earlier one of the same URL then joins the back of its line.
 - A request goes to a caller that needs it. If that caller disconnects, or takes over a minute to read one batch of messages and is dropped, its audits end and its open requests go to other callers.
+- Time in which the server was behind with a caller's input, by 32 KiB or more, isn't counted against that caller's requests. It counts after all once the caller has answered a request that went out a whole timeout later, or has sent over 32 MiB that answers no outstanding request.
 - An answer to a request that isn't outstanding on that connection is ignored, and so is a cancel of an audit that isn't running.
 - A message with an unknown field is a `bad_message`, and so is one with half of a surrogate pair anywhere but in `html` or `location`.
 - A connection with no audit and no request is closed after a minute of silence.

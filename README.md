@@ -9,7 +9,7 @@ A TCP server that audits departments' web sites for broken links. It never fetch
 |-|-|-|
 | `--per-host N` | 4 | requests outstanding for one host, over all callers |
 | `--per-caller N` | 32 | requests outstanding on one connection |
-| `--timeout TIME` | 30s | how long a caller has to answer a request |
+| `--timeout TIME` | 30s | how long a caller has to answer a request, not counting time that the server keeps it from writing |
 
 There's no sign-in, so listen only where every caller is trusted. Nothing is saved. `STET_MEMORY=4G` limits the server's memory, and 40 callers that all need the same 80,000 pages at once take about 2 GB.
 
@@ -169,8 +169,9 @@ Everything else.
 - Every pattern of up to six stars and letters, with two letters to choose from, is compared with a plain search.
 - The protocol, timeouts and shutdown are tested on a simulated network.
 - test/run.stet runs the built server with 40 departments, the largest budget and ration, costly patterns, the longest line, half a million pictures on a page, and too little memory for many small pages or a few huge ones.
+- test/timing.stet has callers answer the built server while 200 audits keep it busy.
 
 ## The code
 - **address**, **authority**, **page**, **nesting**, **refresh**, **answer** and **trace** judge one link, and **site**, **pattern**, **parts**, **clicks** and **audit** crawl one site. None of them waits or does any input or output. **audit_terms** and **audit_lemmas** are for the audit's proofs.
 - **exchange** is the state that connections share, with **answer_store** for the answers, **hosts**, **host** and **rota** for the hosts' lines, **inboxes** for what each caller is to collect, and **upkeep** to clear it up. **exchange_terms** is for its proofs, and **lines** wraps a library's queue for the proofs.
-- **session** runs one caller's audits, **protocol** has the messages, and **connection** reads and writes them.
+- **session** runs one caller's audits, **timers** says when its requests expire, **protocol** has the messages, and **connection** reads and writes them.

@@ -34,6 +34,12 @@ pub type Status = Int where 100 <= it <= 999
 pub data Response { request: Int, status: Status, location: Text? = none, html: Text? = none }
 pub data NoResponse { request: Int, reason: Failure }
 
+pub table request_answered_by(message: FromCaller) -> Int? {
+  :page(response)         => response.request
+  :failed(failure)        => failure.request
+  :audit(_) or :cancel(_) => none
+}
+
 pub type FromServer =
   | fetch(Fetch)
   | expired(Expired)

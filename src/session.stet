@@ -11,6 +11,7 @@ import ./parts { Parts }
 import ./protocol {
   AuditName, Call, Done, Expired, Fetch, FromCaller, FromServer, Refusal, Refused, Response,
 }
+import ./timers { Timer, Timers }
 import ./upkeep
 
 const max_audits = 256
@@ -39,12 +40,12 @@ data Run {
   backlog: Int = 0,
 }
 
-data Request { url: Text, deadline: MonotonicTime }
+data Request { url: Text, timer: Timer }
 
 // However the connection ends, even in a panic, its Session is dropped and that runs the cleanup.
 pub unique type Session {
   pub readonly caller: CallerId,
-  timeout: Duration,
+  timers: Timers,
   runs: Map<AuditId, Run> = Map(),
   requests: Map<Int, Request> = Map(),
   last_request: Int = 0,
@@ -52,7 +53,8 @@ pub unique type Session {
 } cleanup upkeep.remove_caller(caller)
 
 pub fn Session.new(timeout: Duration) -> Session {
-  Session { caller: shared_state.change(Shared, (state, _) => state.add_caller()), timeout }
+  caller = shared_state.change(Shared, (state, _) => state.add_caller())
+  Session { caller, timers: Timers(timeout) }
 }
 
 pub fn Session.take_output(edit self) -> Text { replace(edit @output, "") }
@@ -63,7 +65,18 @@ fn Session.say(edit self, message: FromServer) {
   @output.add(protocol.encode(message))
 }
 
-pub fn Session.handle(edit self, message: FromCaller) {
+pub fn Session.handle_line(edit self, line: [u8]) {
+  message = protocol.decode(line)
+  if protocol.request_answered_by(message) is some(number) and @requests.get(number) is some(open) {
+    @timers.note_answer(open.timer)
+  } else {
+    @timers.note_noise(line.size)
+  }
+
+  @handle(message)
+}
+
+fn Session.handle(edit self, message: FromCaller) {
   match message {
     :audit(call) => @start(call) catch reason {
       @say(:refused(Refused { audit: call.audit, reason }))
@@ -153,11 +166,21 @@ pub fn Session.has_news(self) -> Bool {
 
 // When `advance` next has to be called, even if nothing arrives. It's none for an idle session.
 pub fn Session.next_deadline(self) -> MonotonicTime? {
-  (@requests.map((_, request) => request.deadline) + @runs.map((_, run) => run.deadline)).min()
+  expiries = @requests.map((_, request) => @timers.deadline(request.timer))
+  (expiries + @runs.map((_, run) => run.deadline)).min()
 }
 
-fn Session.expire_requests(edit self, now: MonotonicTime) {
-  for request in @requests.filter((_, each) => each.deadline <= now).keys().sorted() {
+pub fn Session.is_asking(self) -> Bool { not @requests.is_empty() }
+
+// The server may have kept the caller from writing between these times, apart from `waited`.
+pub fn Session.excuse(edit self, from: MonotonicTime, to: MonotonicTime, waited: Duration) {
+  for _, edit request in @requests { request.timer.excuse(from, to, waited) }
+}
+
+// The caller's input has to have been handled up to `now`, or the time since excused.
+pub fn Session.expire_requests(edit self, now: MonotonicTime) {
+  late = @requests.filter((_, each) => @timers.deadline(each.timer) <= now)
+  for request in late.keys().sorted() {
     @say(:expired(Expired { request }))
     @settle(request, answer.of_failure(:timeout))
   }
@@ -165,7 +188,6 @@ fn Session.expire_requests(edit self, now: MonotonicTime) {
 
 // Gives each audit a turn, and returns whether any has more to do at once.
 pub fn Session.advance(edit self) -> Bool {
-  @expire_requests(Clock.monotonic())
   @collect_answers()
 
   var is_busy = false
@@ -238,7 +260,7 @@ fn Session.send_fetch(edit self, url: Str) {
   claim @output == old @output + protocol.encode(:fetch(Fetch { request: @last_request, url }))
 
   @last_request += 1
-  @requests[@last_request] = Request { url, deadline: Clock.monotonic() + @timeout }
+  @requests[@last_request] = Request { url, timer: @timers.start(Clock.monotonic()) }
   @output.add(protocol.encode(:fetch(Fetch { request: @last_request, url })))
 }
 

@@ -114,6 +114,7 @@ fn World.cancel(edit self, number: Int) {
 
 fn World.advance(edit self, caller: Int) {
   turns = @sessions[caller].runs.keys()
+  @sessions[caller].expire_requests(Clock.monotonic())
   _ = @sessions[caller].advance()
   @check_output(caller, @sessions[caller].take_output(), turns)
 
@@ -421,4 +422,44 @@ test "a caller can run only so many audits at once" with Shared = exchange.new(f
 
   expect session.take_output()
     == `{"type":"refused","audit":"256","reason":"too_many_audits"}` + "\n"
+}
+
+// Half a minute passes, in which the server doesn't read all that the caller has to send.
+fn Session.fall_behind(edit self) {
+  start = Clock.monotonic()
+  _ = tasks.sleep(30s)
+  @excuse(start, Clock.monotonic(), 0s)
+}
+
+fn Session.has_expiry(edit self, request: Int) -> Bool {
+  @expire_requests(Clock.monotonic())
+  _ = @advance()
+  @take_output().contains(protocol.encode(:expired(Expired { request })))
+}
+
+fn gone(request: Int) -> Text {
+  json.encode<FromCaller>(:page(Response { request, status: 404 }))
+}
+
+test "a late request isn't excused once the caller has answered one that went out after its time"
+    with Shared = exchange.new(fixed_limits) {
+  var session = session_with_links(4)
+  session.fall_behind()
+  session.handle_line(gone(3))
+  expect not session.has_expiry(2)
+
+  session.handle_line(gone(5))
+  expect session.has_expiry(2)
+}
+
+test "a late request isn't excused for ever by lines that answer nothing"
+    with Shared = exchange.new(fixed_limits) {
+  var session = session_with_links(1)
+  session.fall_behind()
+  longest = gone(99).pad_end(protocol.max_line_size)
+  for _ in 0..4 { session.handle_line(longest) }
+  expect not session.has_expiry(2)
+
+  session.handle_line(gone(99))
+  expect session.has_expiry(2)
 }

@@ -79,7 +79,7 @@ fn only_an_unanswered_request_expires(port: net.Port, size: Int, is_busy_for_oth
 fn main() {
   for (size, is_busy_for_others) in [(100_000, false), (1_000_000, false), (1_000_000, true)] {
     with_server(
-      "4G",
+      "8G",
       timeout: "2s",
       port => only_an_unanswered_request_expires(port, size, is_busy_for_others),
     )
