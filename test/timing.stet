@@ -76,7 +76,86 @@ fn only_an_unanswered_request_expires(port: net.Port, size: Int, is_busy_for_oth
   _ = take others
 }
 
+// What a caller was told up to the end of its audit. `counts` is that line from its outcome on.
+data Heard { urls: List<Text> = [], expired: Int = 0, counts: Text = "" }
+
+fn Caller.play(edit self) -> Heard {
+  var heard = Heard {}
+  while heard.counts.is_empty() {
+    message = @next()
+    match message.at("type").text() {
+      "fetch" => {
+        heard.urls.push(message.at("url").text())
+        @answer(message, "<p>")
+      }
+      "expired" => heard.expired += 1
+      "done" => heard.counts = @lines.line().utf8_lossy().cut_text(`"outcome":`).1 else "none"
+      else => {}
+    }
+  }
+
+  heard
+}
+
+fn Heard.check_complete(self, pages: Int, site_pages: Int, broken: Int, expired: Int) {
+  expected = "\"complete\",\"pages\":{pages},\"site_pages\":{site_pages},\"broken\":{broken},"
+    + "\"unchecked\":{expired}}"
+  check(@counts == expected, "{expected}, and not {@counts}")
+  check(@expired == expired, "{expired} requests to expire, and not {@expired}")
+}
+
+fn law_call(max_seconds: Int) -> Text {
+  `{"type":"audit","audit":"law","home":"https://uni.edu/law/","max_seconds":` + "{max_seconds}}\n"
+}
+
+// Its home page has this many links to uni.edu, and far more reports than a socket holds.
+fn start_wordy_audit(port: net.Port, links: Int) -> Caller {
+  var caller = Caller(port)
+  caller.socket.add(call_line("art", "https://art.edu/"))
+  html = numbered(links, i => "<a href=//uni.edu/x{i}>") + numbered(100_000, i => "<a href=#s{i}>")
+  caller.answer(caller.next(), html)
+  caller
+}
+
+fn a_paused_caller_takes_no_place_at_a_host(port: net.Port) {
+  var law = Caller(port)
+  law.socket.add(law_call(20))
+  law.answer(law.next(), numbered(50, i => "<a href=p{i}>") + "<a href=/x0>")
+  held = List.filled_by(4, _ => law.next())
+  var paused = start_wordy_audit(port, 10)
+  _ = tasks.sleep(1500ms)
+
+  for fetch in held { law.answer(fetch, "<p>") }
+  heard = law.play()
+  heard.check_complete(pages: 52, site_pages: 51, broken: 0, expired: 0)
+  check(heard.urls.has("https://uni.edu/x0"), "the shared page to go to the caller that reads")
+
+  later = paused.play()
+  later.check_complete(pages: 11, site_pages: 1, broken: 100_000, expired: 0)
+  check(later.urls == List.filled_by(9, i => "https://uni.edu/x{i + 1}"), "the others, in order")
+}
+
+fn a_paused_callers_requests_expire(port: net.Port) {
+  start = Clock.monotonic()
+  var paused = start_wordy_audit(port, 4), fetches = 0
+  while fetches < 4 {
+    if paused.next().at("type").text() == "fetch" { fetches += 1 }
+  }
+
+  _ = tasks.sleep(1s)
+  var law = Caller(port)
+  law.socket.add(law_call(8))
+  fetch = law.next()
+  check(fetch.at("type").text() == "fetch", "a request, and not {law.lines.line().utf8_lossy()}")
+  check(Clock.monotonic() - start >= 2s, "the host to be full until the first requests expired")
+  law.answer(fetch, "<p>")
+  law.play().check_complete(pages: 1, site_pages: 1, broken: 0, expired: 0)
+  paused.play().check_complete(pages: 5, site_pages: 1, broken: 100_000, expired: 4)
+}
+
 fn main() {
+  with_server("2G", timeout: "5s", a_paused_caller_takes_no_place_at_a_host)
+  with_server("2G", timeout: "2s", a_paused_callers_requests_expire)
   for (size, is_busy_for_others) in [(100_000, false), (1_000_000, false), (1_000_000, true)] {
     with_server(
       "8G",
