@@ -1067,3 +1067,95 @@ test "an answer that trickles in to a quiet server expires on time" with scenari
     expect 1000 <= checkpoint().at - start <= 1300
   })
 }
+
+// Sends a line, and reads no more than the first thing to arrive.
+fn send_and_pause(caller: Str, line: Str) -> List<u8> {
+  write_bytes_until(caller, "{line}\n", 100ms, _ => true).bytes()
+}
+
+// All that a caller has read. It answers each request at once, with a page that has no links.
+data Transcript { text: List<u8>, longest_silence: Int = 0 }
+
+fn Transcript.lines(self) -> List<Text> { @text.utf8_lossy().lines().map(line => copy line) }
+
+fn read_to_the_end(caller: Str, first_words: Str, read_already: [u8] = []) -> Transcript {
+  var transcript = Transcript { text: read_already }, answers = copy first_words, handled = 0
+  loop {
+    while transcript.text[handled..].find('\n') is some(size) {
+      line = transcript.text[handled..handled + size]
+      handled += size + 1
+      if line.starts_with(`{"type":"done"`) { return transcript }
+      if line.starts_with(`{"type":"fetch"`) {
+        answers.add(page(json.parse(line).at("request").int(), "") + "\n")
+      }
+    }
+
+    start = checkpoint().at
+    arrived = write_bytes_until(caller, answers, 20s, reply => not reply.bytes().is_empty()).bytes()
+    expect not arrived.is_empty()
+    transcript.longest_silence = max(transcript.longest_silence, checkpoint().at - start)
+    transcript.text.extend(arrived)
+    answers.clear()
+  }
+}
+
+const simulated_socket_size = 64 << 10
+
+type LinkCount = Int where 0 <= it <= 12
+type HundredsOfSections = Int where 0 <= it <= 12
+
+// What the paused caller does before it stops reading. Long addresses let its socket fill up among
+// its requests, and not just among its reports.
+data Pausing {
+  links: LinkCount,
+  has_long_addresses: Bool,
+  sections: HundredsOfSections,
+  has_sections_first: Bool,
+  finds_host_full: Bool,
+}
+
+test "a caller that pauses keeps another waiting for no longer than the timeout" (pausing: Pausing)
+    with scenarios {
+  with_timeout("5s", () => {
+    padding = if pausing.has_long_addresses { "x".repeat(8000) } else { "" }
+    links = numbered(pausing.links, i => "//uni.edu/x{i}{padding} ")
+    sections = numbered(100 * pausing.sections, i => "#s{i} ")
+    law_home = page(1, numbered(12, i => "p{i} ") + "/x0{padding}") + "\n"
+
+    _ = send("law", department("law"))
+    _ = send("art", audit("art"))
+    var law_answers = copy law_home
+    if pausing.finds_host_full {
+      expect exchange_text("law", law_home).size == 4
+      law_answers = numbered(4, i => page(i + 2, "") + "\n")
+    }
+
+    hrefs = if pausing.has_sections_first { sections + links } else { links + sections }
+    read_early = send_and_pause("art", page(1, hrefs))
+    wait(1s)
+    law = read_to_the_end("law", law_answers)
+    expect law.longest_silence <= 5100 and gist(law.lines()).last() == "done law complete"
+
+    // Each URL is requested once, and only a request that expired leaves its link unchecked.
+    art_lines = read_to_the_end("art", "", read_early).lines()
+    art = gist(art_lines)
+    expect art.last() == "done art complete"
+    expect art.count(line => line.starts_with("broken")) == 100 * pausing.sections
+    expect art.count(line => line.starts_with("unchecked"))
+      == art.count(line => line.starts_with("expired"))
+    urls = (art + gist(law.lines()))
+      .filter(line => line.starts_with("fetch"))
+      .map(line => copy line.cut_last(' ').1 else "")
+    expect Set.of(urls).size == urls.size
+
+    // A request that the socket had no room for hasn't expired.
+    var position = 0
+    for at, line in art {
+      if line.starts_with("fetch") and position >= read_early.size + simulated_socket_size {
+        expect not art.has("expired {line.words().get(1) else ""}")
+      }
+
+      position += art_lines[at].size + 1
+    }
+  })
+}
