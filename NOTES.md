@@ -12,7 +12,7 @@ None.
 6. The click path to a broken link starts at the home page, can really be clicked, and is the shortest that the audit knows.
 7. An audit that says it's complete has reported each broken link on the pages whose links it checked, once for each page, apart from those that it counts as skipped. Those pages are all of the site's that it could reach and read.
 8. A link that a browser can follow is never called broken, apart from the limits that README.md gives.
-9. A request only waits while its host is at its limit, every connection that needs it is, or an earlier request for its URL is outstanding.
+9. A request only waits while its host is at its limit, every connection that needs it is at its own or isn't reading, or an earlier request for its URL is outstanding.
 10. Nothing that a fresh audit reports rests on a request that went out before its call.
 11. An audit never needs more of a part's URLs than that part allows, even by way of redirects.
 12. A URL that one audit skips is still checked for any other that needs it, and requested once.
@@ -20,6 +20,7 @@ None.
 14. An audit without `assets` needs and reports nothing because of an asset, even if it shares pages with one that has it.
 15. An audit with `assets` that says it's complete has reported each broken asset on the pages whose links it checked, apart from those that it counts as skipped.
 16. A caller that reads and answers promptly is never told that its request expired, however busy the server is.
+17. A caller that stops reading keeps a place at a host, or a page that another needs, for no longer than the timeout.
 
 ## Other rules
 - Nothing in a `<template>` is a link. Each refresh on a page counts, whatever its delay. One that comes before the page's `<base>` ignores that, as in a browser, and so does any link or asset there that's written the same way. A frame or a refresh with a blank address is no link.
@@ -42,6 +43,7 @@ None.
 - A plain audit uses any answer that another one used while both were running, even a timeout. One that starts after all of a page's users have ended asks again.
 - An audit that comes to a page takes the answer of the newest request to have gone out, and waits for it if it's outstanding. So a plain audit gets the old answer while a fresh one's request is still in line, or if that request's caller leaves.
 - A request that had to wait for an earlier one of the same URL then joins the back of its line.
+- A caller counts as not reading while its socket takes no more. Its audits then wait, but its messages are still handled, until 32 MiB of replies are waiting, and its requests still expire. A request counts as sent once its line has begun to go out, and one that hasn't goes back to the front of that caller's line.
 - A request goes to a caller that needs it. If that caller disconnects, or takes over a minute to read one batch of messages and is dropped, its audits end and its open requests go to other callers.
 - Time in which the server was behind with a caller's input, by 32 KiB or more, isn't counted against that caller's requests. It counts after all once the caller has answered a request that went out a whole timeout later, or has sent over 32 MiB that answers no outstanding request.
 - An answer to a request that isn't outstanding on that connection is ignored, and so is a cancel of an audit that isn't running.

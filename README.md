@@ -49,6 +49,8 @@ Each message is a JSON object on one line of UTF-8, and `type` says which it is.
 | `refused` | `audit`, `reason` | The call started nothing: `bad_home`, `bad_site`, `bad_budget`, `bad_parts`, `name_in_use` or `too_many_audits`. |
 | `error` | `reason`, `detail?` | The connection closes: `bad_message`, `too_long`, `idle`, `full` or `shutting_down`. |
 
+**A caller that pauses in reading** gets no new requests once its socket is full, and others may fetch those pages meanwhile. The requests that it has been sent expire as usual. The rest are no timeouts, and go out when it reads again. After a minute it's dropped.
+
 **To check a repair,** call with `"fresh":true`. A plain audit may be given the page as another running audit got it, however long ago. A fresh one uses no answer, not even a timeout, whose request went out before its call. If such a request is still outstanding, the new one goes out when that has ended. Other audits keep the answers that they have, and those that come to the page later get the newest.
 
 **A link** is the `href` of an `<a>` or an `<area>`, the `src` of a `<frame>`, or the address in a `<meta http-equiv="refresh">`. Each is one click, and a report's `href` is just the address, as it's written.
@@ -129,12 +131,12 @@ The proofs cover the code that decides what to request and what to report. They 
 - Getting things done, and on time: that a page is ever requested, that an audit ends, that it stops at `max_seconds`, and that a request expires just when its caller is late.
 
 **Requests**
-- A page is never requested while a request for it is outstanding on any connection. A request ends when it's answered or expires, when its caller leaves, or when the server has no room for the page.
+- A page is never requested while a request for it is outstanding on any connection. A request ends when it's answered or expires, when its caller leaves, when the server has no room for the page, or when it's taken back because it couldn't be sent. That only unsent requests are taken back is only tested.
 - Each audit that was waiting for an answer uses it, and the page isn't requested again while any audit that uses it is running. The exception to both is a fresh audit that was called after the request went out. Reusing the answers of audits that have ended is only tested.
 - A fresh audit is never given an answer, or a failure, whose request went out before the server took up its call. Which answer a plain audit gets when a newer one is on its way is only tested.
 - The requests that are outstanding for one host, over all callers, never exceed its limit. The limit for each caller is only tested.
 - When one URL stops waiting for its host, or its request ends, no other URL there is dropped. Whose turn comes next is only tested.
-- Each of these requests is sent as one `fetch`, and there are no others. An answer is filed under the URL of its request.
+- Each of these requests is put in its caller's output as one `fetch`, and there are no others. An answer is filed under the URL of its request.
 - One audit's lack of pages, time or memory is never shared with others as a page's answer.
 
 **Budgets**
@@ -164,12 +166,12 @@ The proofs rely on these checks, each of which would close one connection if a b
 
 ## What's only tested
 Everything else.
-- Several callers audit random webs in random orders. Audits are fresh or plain, have parts or none, check assets or don't, start at any time, run out of time, and are canceled or disconnected. Requests expire, homes redirect and pages change. Each request, report and outcome is compared with a plain model, and no request may wait unless a limit holds it back.
+- Several callers audit random webs in random orders. Audits are fresh or plain, have parts or none, check assets or don't, start at any time, run out of time, and are canceled or disconnected. Callers pause in reading, requests expire, homes redirect and pages change. Each request, report and outcome is compared with a plain model, and no request may wait unless a limit holds it back.
 - test/browser.sh has the built server audit about 100,000 generated links and fragments, and compares them with Node's URL parser, which follows the browsers' standard. It's skipped on a machine without `nodejs`.
 - Every pattern of up to six stars and letters, with two letters to choose from, is compared with a plain search.
-- The protocol, timeouts and shutdown are tested on a simulated network.
+- The protocol, timeouts and shutdown are tested on a simulated network, where the server is also frozen, and callers stop reading, at random points.
 - test/run.stet runs the built server with 40 departments, the largest budget and ration, costly patterns, the longest line, half a million pictures on a page, and too little memory for many small pages or a few huge ones.
-- test/timing.stet has callers answer the built server while 200 audits keep it busy.
+- test/timing.stet has callers answer the built server while 200 audits keep it busy, and while another has 100,000 reports that it isn't reading.
 
 ## The code
 - **address**, **authority**, **page**, **nesting**, **refresh**, **answer** and **trace** judge one link, and **site**, **pattern**, **parts**, **clicks** and **audit** crawl one site. None of them waits or does any input or output. **audit_terms** and **audit_lemmas** are for the audit's proofs.

@@ -37,34 +37,60 @@ data Intake {
 }
 
 pub fn serve(edit connection: listener.Connection, timeout: Duration) {
-  var session = Session(timeout), intake = Intake { caught_up_at: Clock.monotonic() }
-  loop {
-    // A bad line closes the connection, since the caller may be speaking some other protocol.
-    ending = receive(edit connection, edit session, edit intake) catch json.Error(e) {
-      goodbye = protocol.encode(:error(Goodbye { reason: :bad_message, detail: "{e}" }))
-      return connection.send(session.take_output() + goodbye)
+  var session = Session(timeout), goodbye = "", ending: listener.EndReason? = none
+  converse(edit connection, edit session, timeout) catch e {
+    match e {
+      // A bad line closes the connection, since the caller may be speaking some other protocol.
+      json.Error(fault) =>
+        goodbye = protocol.encode(:error(Goodbye { reason: :bad_message, detail: "{fault}" }))
+      listener.EndReason(reason) => ending = reason
     }
+  }
 
+  // The session ends first, so that it holds nothing while this waits for the caller to read.
+  rest = concat([session.unsent(), goodbye])
+  _ = take session
+  if not rest.is_empty() and ending is not some(:aborted) {
+    connection.send(rest)
+    connection.flush()
+    connection.mark_idle()
+  }
+
+  if ending is some(reason) { fail reason }
+}
+
+// No write waits here, so answers are handled and requests expire whether or not the caller reads.
+fn converse(edit connection: listener.Connection, edit session: Session, timeout: Duration) {
+  var intake = Intake { caught_up_at: Clock.monotonic() }, drop_at: MonotonicTime? = none
+  loop {
+    ending = receive(edit connection, edit session, edit intake)
     session.expire_requests(intake.caught_up_at)
     is_busy = session.advance()
-    size_before = connection.buffered_size()
-    has_more_input = send_output(edit connection, session.take_output())
+    has_sent = send_output(connection.socket, edit session)
     connection.mark_idle()
     if ending is some(reason) { fail reason }
     if listener.is_draining() { fail listener.EndReason.draining }
 
-    start = Clock.monotonic()
-    deadline = if is_busy or has_more_input { start } else { session.next_deadline() }
-    var limit = deadline.map(time => max(time - start, 0s)) else options.idle_timeout
+    now = Clock.monotonic()
+    drop_at = if session.is_stalled { drop_at else now + options.write_timeout } else { none }
+    if drop_at is some(time) and now >= time and not has_sent { fail listener.EndReason.aborted }
+
+    deadlines = [drop_at else (if is_busy { now } else { none }), session.next_deadline()]
+    deadline = deadlines.filter_map(time => time).min()
+    var limit = deadline.map(time => max(time - now, 0s)) else options.idle_timeout
     if session.is_asking() { limit = min(limit, intake.longest_wait(timeout)) }
-    event = connection.wait_for_more_input_or(
-      exchange.doorbell(session.caller),
-      limit,
-      () => session.has_news(),
-    )
-    intake.waited = min(Clock.monotonic() - start, limit)
+
+    size_before = connection.buffered_size()
+    if session.is_stalled {
+      wait_for_socket(connection.socket, session, limit)
+    } else {
+      doorbell = exchange.doorbell(session.caller)
+      event = connection.wait_for_more_input_or(doorbell, limit, () => session.has_news())
+      if deadline is none and event is :timed_out { fail listener.EndReason.idle }
+    }
+
+    intake.waited = min(Clock.monotonic() - now, limit)
     intake.bytes = connection.buffered_size() - size_before
-    if deadline is none and event is :timed_out { fail listener.EndReason.idle }
   }
 }
 
@@ -84,7 +110,8 @@ fn receive(
   loop {
     handle_lines(edit connection, edit session)
     now = Clock.monotonic()
-    if intake.bytes >= input_per_round or Net.peek(connection.socket) is :quiet { break }
+    if intake.bytes >= input_per_round or not takes_input(session) { break }
+    if Net.peek(connection.socket) is :quiet { break }
 
     size_before = connection.buffered_size()
     connection.fill_buffer() catch reason {
@@ -114,17 +141,28 @@ fn handle_lines(edit connection: listener.Connection, edit session: Session) {
   }
 }
 
-// Goes on reading, since the caller may be stuck writing a large page, and returns whether anything
-// came. The time limit is on the whole write: other audits may be waiting for this caller's
-// requests to expire, and that can't happen meanwhile.
-fn send_output(edit connection: listener.Connection, output: Str) -> Bool {
-  size_before = connection.buffered_size()
-  tasks.limit_waits(
-    options.write_timeout,
-    () => connection.send_while_reading(output, 4 * max_line_size),
-  )
-  connection.buffered_size() > size_before
+// Writes as much as the socket takes at once, and returns whether that was anything.
+fn send_output(socket: net.ConnId, edit session: Session) -> Bool {
+  var has_sent = false
+  while session.is_stalled or not session.unsent().is_empty() {
+    :sent(count) = Net.write_some(socket, session.unsent()) else fail listener.EndReason.aborted
+    if count > 0 { has_sent = true }
+    session.mark_sent(count)
+    if session.is_stalled { break }
+  }
+
+  has_sent
 }
+
+// Waits until the socket has room for output, or has input that's wanted.
+fn wait_for_socket(socket: net.ConnId, session: Session, limit: Duration) {
+  to_read: List<net.ConnId> = if takes_input(session) { [socket] } else { [] }
+  _ = tasks.limit_waits(limit, () => Net.wait_for_any(to_read, [socket]))
+  if tasks.is_canceled() { fail listener.EndReason.draining }
+}
+
+// A caller may write much before it reads, but the replies to that can't pile up without end.
+fn takes_input(session: Session) -> Bool { session.unsent().size < 4 * max_line_size }
 
 pub fn send_goodbye(socket: net.Conn, ending: listener.EndReason) {
   reason: GoodbyeReason = match ending {

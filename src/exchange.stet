@@ -71,10 +71,13 @@ pub type Exchange {
 
   // A page is requested once. `take_requests` only gives out a URL that isn't outstanding and that
   // some audit has no answer for, and these say how it can come to be so again. An answer lasts
-  // while any audit uses it, and a request until it ends or its caller leaves.
+  // while any audit uses it, and a request until it ends, its caller leaves or it proves
+  // unsendable.
   claim every pub method except [remove_audit] { @answers.keeps_users_of(old @answers) }
   claim every pub method except [remove_audit, discard] { @keeps_needs_of(old self) }
-  claim every pub method except [settle, discard, remove_caller] { @keeps_requests_of(old self) }
+  claim every pub method except [settle, discard, remove_caller, stall] {
+    @keeps_requests_of(old self)
+  }
 
   // No request is outstanding but those that `take_requests` has returned.
   claim every pub method except [take_requests] { (old self).keeps_requests_of(self) }
@@ -158,6 +161,36 @@ pub fn Exchange.remove_caller(edit self, edit tx: Tx, caller: CallerId) -> Progr
   :more_to_do
 }
 
+// The caller has stopped taking what's sent to it, so it gets no place at a host until `resume`. It
+// gives back the places that it can't use: those of the `unsent` requests, and of any yet to be
+// taken.
+pub fn Exchange.stall(edit self, edit tx: Tx, caller: CallerId, unsent: [Text]) {
+  claim every each: CallerId, url: Text {
+    @is_asking(each, url)
+      == ((old self).is_asking(each, url) and not (each == caller and unsent.has(url)))
+  }
+
+  @inboxes.set_stalled(caller, true)
+  urls = unsent + @inboxes.untaken_requests(caller)
+  for at, url in urls {
+    invariant @answers.keeps_users_of(old @answers) and @answers.has_only_answers_of(old @answers)
+    invariant every each: CallerId, other: Text {
+      @is_asking(each, other)
+        == ((old self).is_asking(each, other) and not (each == caller and urls[..at].has(other)))
+    }
+
+    @inboxes.withdraw(caller, url)
+    @end_request(edit tx, caller, url)
+  }
+
+  for url in reverse urls { @hosts.put_first(caller, url) }
+}
+
+pub fn Exchange.resume(edit self, edit tx: Tx, caller: CallerId) {
+  @inboxes.set_stalled(caller, false)
+  @fill_room_of(edit tx, caller)
+}
+
 pub fn Exchange.add_audit(edit self, caller: CallerId, is_fresh: Bool) -> AuditId {
   claim Int(result) > old @last_id and Int(result) == @last_id
 
@@ -234,12 +267,17 @@ fn Exchange.has_room(self, caller: CallerId) -> Bool {
 fn Exchange.fill_room(edit self, edit tx: Tx, caller: CallerId, url: Str) {
   claim @has_only_admitted(old self)
 
+  @fill_room_of(edit tx, caller)
+  @offer_place(edit tx, hosts.host_of(url))
+}
+
+fn Exchange.fill_room_of(edit self, edit tx: Tx, caller: CallerId) {
+  claim @has_only_admitted(old self)
+
   while @has_room(caller) {
     host = @hosts.next_open_to(caller) else break
     @offer_place(edit tx, host)
   }
-
-  @offer_place(edit tx, hosts.host_of(url))
 }
 
 // Frees the place of a request that its caller no longer has, whether or not it was answered. The

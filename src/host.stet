@@ -32,6 +32,12 @@ pub fn Host.join_line(edit self, caller: CallerId, url: Str) {
   @rota.add(caller, url)
 }
 
+pub fn Host.put_first(edit self, caller: CallerId, url: Str) {
+  claim identical(@outstanding, old @outstanding) and identical(@waiting, old @waiting)
+
+  @rota.put_first(caller, url)
+}
+
 // The URL goes on waiting, but isn't to be given to this caller.
 pub fn Host.excuse(edit self, caller: CallerId, url: Str) {
   claim identical(@outstanding, old @outstanding) and identical(@waiting, old @waiting)

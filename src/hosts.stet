@@ -104,6 +104,13 @@ pub fn Hosts.join_line(edit self, caller: CallerId, url: Str) {
   @rounds.get_or_insert(caller, KeyQueue()).push_back(name)
 }
 
+// Moves the URL to the front of this caller's line, if it's there.
+pub fn Hosts.put_first(edit self, caller: CallerId, url: Str) {
+  claim @has_places_of(old self)
+
+  if edit @by_name.get_to_edit(host_of(url)) is some(host) { host.put_first(caller, url) }
+}
+
 // Takes a URL that's waiting or admitted out of this caller's line, if it's there.
 pub fn Hosts.excuse(edit self, caller: CallerId, url: Str) {
   claim @has_places_of(old self)

@@ -14,6 +14,7 @@ data Inbox {
   deliveries: Queue<Delivery> = Queue(),
   to_request: KeyQueue<Text> = KeyQueue(),
   requested: KeyQueue<Text> = KeyQueue(),  // taken, and not yet settled
+  is_stalled: Bool = false,
 }
 
 pub type Inboxes { by_caller: Table<CallerId, Inbox> = Table() }
@@ -109,14 +110,41 @@ pub fn Inboxes.add_request(edit self, caller: CallerId, url: Str) {
   @by_caller.at_to_edit(caller).to_request.push_back(url)
 }
 
-// Whether the caller has fewer than `limit` requests, counting those that it has yet to take.
+pub fn Inboxes.set_stalled(edit self, caller: CallerId, is_stalled: Bool) {
+  claim @has_stages_of(old self)
+
+  @by_caller.at_to_edit(caller).is_stalled = is_stalled
+}
+
+// Whether the caller is reading, and has fewer than `limit` requests, counting those that it has
+// yet to take.
 pub fn Inboxes.has_room(self, caller: CallerId, limit: Size) -> Bool {
   inbox = @by_caller.at(caller)
-  inbox.to_request.size() + inbox.requested.size() < limit
+  not inbox.is_stalled and inbox.to_request.size() + inbox.requested.size() < limit
 }
 
 pub fn Inboxes.has_requests(self, caller: CallerId) -> Bool {
   not @by_caller.at(caller).to_request.is_empty()
+}
+
+pub fn Inboxes.untaken_requests(self, caller: CallerId) -> List<Text> {
+  claim every url in result { @stage_of(caller, url) is :to_request }
+
+  @by_caller.at(caller).to_request.keys()
+}
+
+// Takes away one of the caller's requests, whether or not it has been taken.
+pub fn Inboxes.withdraw(edit self, caller: CallerId, url: Str) {
+  claim (old self).stage_of(caller, url) is not :absent
+  claim @has_moved(old self, caller, url, :absent)
+
+  edit inbox = @by_caller.at_to_edit(caller)
+  if not inbox.to_request.has(url) and not inbox.requested.has(url) {
+    panic("only a request that the caller has is withdrawn")
+  }
+
+  inbox.to_request.remove(url)
+  inbox.requested.remove(url)
 }
 
 pub fn Inboxes.pop_request(edit self, caller: CallerId) -> Text {

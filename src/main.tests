@@ -1,5 +1,6 @@
 // These tests run the real main on a simulated network and clock, and play its callers.
 import json
+import net
 import tasks
 import server/scenarios {
   checkpoint, close, main_host, send_sigterm, wait, write_bytes, write_bytes_until,
@@ -462,7 +463,7 @@ test "half a line doesn't keep a request from expiring" with scenarios {
 }
 
 test "a caller that stops reading is dropped, and another takes over its requests" with scenarios {
-  with_server(() => {
+  with_timeout("2m", () => {
     _ = send("a", audit("art"))
     _ = send("b", audit("law"))
     sections = List.filled_by(1000, i => "//law.edu#{i}").join(" ")
@@ -470,7 +471,9 @@ test "a caller that stops reading is dropped, and another takes over its request
 
     // This gives the first caller a thousand broken links, which it never reads.
     expect send("b", page(1, "//lib.edu")) == []
-    wait(61s)
+    wait(57s)
+    expect receive("b") == []
+    wait(2s)
     expect gist(receive("b")) == ["fetch 2 lib.edu/"]
   })
 }
@@ -1068,35 +1071,54 @@ test "an answer that trickles in to a quiet server expires on time" with scenari
   })
 }
 
-// Sends a line, and reads no more than the first thing to arrive.
-fn send_and_pause(caller: Str, line: Str) -> List<u8> {
-  write_bytes_until(caller, "{line}\n", 100ms, _ => true).bytes()
+// A caller that only reads when it's told to. `send` can't play one that pauses, since it goes on
+// reading for as long as anything comes.
+unique type Caller {
+  socket: net.Conn,
+  unfinished: List<u8> = [],
+  lines: List<Text> = [],
+  longest_silence: Duration = 0s,
 }
 
-// All that a caller has read. It answers each request at once, with a page that has no links.
-data Transcript { text: List<u8>, longest_silence: Int = 0 }
+fn Caller.new() -> Caller { Caller { socket: net.connect("127.0.0.1", scenarios.port) } }
 
-fn Transcript.lines(self) -> List<Text> { @text.utf8_lossy().lines().map(line => copy line) }
+fn Caller.say(self, line: Str) { @socket.add("{line}\n") }
 
-fn read_to_the_end(caller: Str, first_words: Str, read_already: [u8] = []) -> Transcript {
-  var transcript = Transcript { text: read_already }, answers = copy first_words, handled = 0
+fn Caller.next_line(edit self) -> Text {
+  start = Clock.monotonic()
   loop {
-    while transcript.text[handled..].find('\n') is some(size) {
-      line = transcript.text[handled..handled + size]
-      handled += size + 1
-      if line.starts_with(`{"type":"done"`) { return transcript }
-      if line.starts_with(`{"type":"fetch"`) {
-        answers.add(page(json.parse(line).at("request").int(), "") + "\n")
-      }
+    if @unfinished.find('\n') is some(size) {
+      line = @unfinished[..size].utf8_lossy()
+      @unfinished.remove_range(0, size + 1)
+      @lines.push(line)
+      @longest_silence = max(@longest_silence, Clock.monotonic() - start)
+      return line
     }
 
-    start = checkpoint().at
-    arrived = write_bytes_until(caller, answers, 20s, reply => not reply.bytes().is_empty()).bytes()
-    expect not arrived.is_empty()
-    transcript.longest_silence = max(transcript.longest_silence, checkpoint().at - start)
-    transcript.text.extend(arrived)
-    answers.clear()
+    expect tasks.limit_waits(20s, () => Net.read(@socket, edit @unfinished, 4096)) is :ok(_)
   }
+}
+
+// Reads up to a `done` or an `error`, and answers each request with a page that has no links.
+fn Caller.play(edit self) -> List<Text> {
+  loop {
+    message = json.parse(@next_line())
+    match message.at("type").text() {
+      "fetch" => @say(page(message.at("request").int(), ""))
+      "done" | "error" => return gist(@lines)
+      else => {}
+    }
+  }
+}
+
+// Calls the audit, answers its home page with these links, and stops reading.
+fn paused_after(call: Str, hrefs: Str) -> Caller {
+  var caller = Caller()
+  caller.say(call)
+  _ = caller.next_line()
+  caller.say(page(1, hrefs))
+  wait(1s)
+  caller
 }
 
 const simulated_socket_size = 64 << 10
@@ -1120,42 +1142,93 @@ test "a caller that pauses keeps another waiting for no longer than the timeout"
     padding = if pausing.has_long_addresses { "x".repeat(8000) } else { "" }
     links = numbered(pausing.links, i => "//uni.edu/x{i}{padding} ")
     sections = numbered(100 * pausing.sections, i => "#s{i} ")
-    law_home = page(1, numbered(12, i => "p{i} ") + "/x0{padding}") + "\n"
-
-    _ = send("law", department("law"))
-    _ = send("art", audit("art"))
-    var law_answers = copy law_home
-    if pausing.finds_host_full {
-      expect exchange_text("law", law_home).size == 4
-      law_answers = numbered(4, i => page(i + 2, "") + "\n")
-    }
-
     hrefs = if pausing.has_sections_first { sections + links } else { links + sections }
-    read_early = send_and_pause("art", page(1, hrefs))
-    wait(1s)
-    law = read_to_the_end("law", law_answers)
-    expect law.longest_silence <= 5100 and gist(law.lines()).last() == "done law complete"
+    law_home = page(1, numbered(12, i => "p{i} ") + "/x0{padding}")
+
+    var reading = Caller()
+    reading.say(department("law"))
+    _ = reading.next_line()
+    if pausing.finds_host_full { reading.say(law_home) }
+    var paused = paused_after(audit("art"), hrefs)
+    if not pausing.finds_host_full { reading.say(law_home) }
+
+    law = reading.play()
+    expect reading.longest_silence <= 5100ms and law.last() == "done law complete"
+    expect not law.any(line => line.starts_with("expired"))
 
     // Each URL is requested once, and only a request that expired leaves its link unchecked.
-    art_lines = read_to_the_end("art", "", read_early).lines()
-    art = gist(art_lines)
+    art = paused.play()
     expect art.last() == "done art complete"
     expect art.count(line => line.starts_with("broken")) == 100 * pausing.sections
     expect art.count(line => line.starts_with("unchecked"))
       == art.count(line => line.starts_with("expired"))
-    urls = (art + gist(law.lines()))
+    urls = (art + law)
       .filter(line => line.starts_with("fetch"))
       .map(line => copy line.cut_last(' ').1 else "")
     expect Set.of(urls).size == urls.size
 
     // A request that the socket had no room for hasn't expired.
     var position = 0
-    for at, line in art {
-      if line.starts_with("fetch") and position >= read_early.size + simulated_socket_size {
-        expect not art.has("expired {line.words().get(1) else ""}")
+    for at in 1..art.size {
+      if art[at].starts_with("fetch") and position >= simulated_socket_size {
+        expect not art.has("expired {art[at].words().get(1) else ""}")
       }
 
-      position += art_lines[at].size + 1
+      position += paused.lines[at].size + 1
     }
+  })
+}
+
+test "requests that don't fit in the socket go out in their order once the caller reads"
+    with scenarios {
+  scenarios.run(main, settings: ["--listen", "127.0.0.1:8090", "--per-host", "20"], () => {
+    places = List.filled_by(30, i => "uni.edu/{i}/{"x".repeat(8000)}")
+    var paused = paused_after(audit("art"), numbered(30, i => "//{places[i]} "))
+    wait(40s)
+
+    // Nine lines had begun to go out.
+    art = paused.play()
+    expect art.filter(line => line.starts_with("fetch"))[1..]
+      == List.filled_by(30, i => "fetch {i + 2} {places[i]}")
+    expect art.filter(line => line.starts_with("expired"))
+      == List.filled_by(9, i => "expired {i + 2}")
+  })
+}
+
+// The caller has a request for lib.edu, and more reports than its socket holds.
+fn paused_with_a_request() -> Caller {
+  paused_after(audit("art"), "//lib.edu " + numbered(1000, i => "#s{i} "))
+}
+
+test "an answer counts at once, even from a caller that isn't reading" with scenarios {
+  with_timeout("5s", () => {
+    paused = paused_with_a_request()
+    expect send("b", audit("lib")) == []
+    paused.say(page(2, ""))
+    expect gist(receive("b")) == ["done lib complete"]
+  })
+}
+
+test "a caller that isn't reading holds nothing while it waits to be told of a bad line"
+    with scenarios {
+  with_timeout("30s", () => {
+    var paused = paused_with_a_request()
+    expect send("b", audit("lib")) == []
+    paused.say("hello")
+    expect gist(receive("b")) == ["fetch 1 lib.edu/"]
+    expect paused.play().last() == "error bad_message"
+  })
+}
+
+test "a shutdown ends with whole lines, for a caller that was behind with its reading"
+    with scenarios {
+  with_timeout("30s", () => {
+    var paused = paused_with_a_request()
+    (lines, _) = tasks.all(() => {
+      _ = tasks.sleep(500ms)
+      paused.play()
+    }, send_sigterm)
+
+    expect lines.last() == "error shutting_down"
   })
 }

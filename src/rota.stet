@@ -23,6 +23,14 @@ pub fn Rota.add(edit self, caller: CallerId, url: Str) {
 }
 
 // Does nothing unless the URL is in the caller's line.
+pub fn Rota.put_first(edit self, caller: CallerId, url: Str) {
+  if @lines.get(caller)?.has(url) != true { return }
+  edit line = @lines.at_to_edit(caller)
+  line.remove(url)
+  line.push_front(url)
+}
+
+// Does nothing unless the URL is in the caller's line.
 pub fn Rota.remove(edit self, caller: CallerId, url: Str) {
   if @lines.get(caller)?.has(url) != true { return }
   edit line = @lines.at_to_edit(caller)

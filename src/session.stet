@@ -50,6 +50,14 @@ pub unique type Session {
   requests: Map<Int, Request> = Map(),
   last_request: Int = 0,
   output: Text = "",
+  sent: Size = 0,  // how much of the output the connection has taken
+
+  // Where the newest requests start in the output. They end it, and go no further than the next
+  // `mark_sent`.
+  fetch_starts: List<Size> = [],
+
+  // While the connection takes no more, the audits wait, and the caller gets no new requests.
+  pub readonly is_stalled: Bool = false,
 } cleanup upkeep.remove_caller(caller)
 
 pub fn Session.new(timeout: Duration) -> Session {
@@ -57,7 +65,41 @@ pub fn Session.new(timeout: Duration) -> Session {
   Session { caller, timers: Timers(timeout) }
 }
 
-pub fn Session.take_output(edit self) -> Text { replace(edit @output, "") }
+pub fn Session.unsent(self) -> [u8] { @output.bytes[@sent..] }
+
+// The connection was offered all that was unsent, and took this much. There may be more after this.
+pub fn Session.mark_sent(edit self, count: Size) {
+  @sent += count
+  if @sent < @output.size { return @stall() }
+
+  @output = ""
+  @sent = 0
+  @fetch_starts.clear()
+  if @is_stalled {
+    @is_stalled = false
+    shared_state.change(Shared, (state, tx) => state.resume(edit tx, @caller))
+
+    // These go ahead of more reports, or a caller that's only a little slow might never get any.
+    @send_requests()
+  }
+}
+
+// Takes back each request whose line hasn't begun to go out, so that it holds no place at its host.
+fn Session.stall(edit self) {
+  if @is_stalled { return }
+  @is_stalled = true
+
+  var unsent = List<Text>()
+  while @fetch_starts.pop() is some(start) and start >= @sent {
+    unsent.push(@requests.swap_remove(@last_request)?.url else panic("it has only just been made"))
+    @last_request -= 1
+    @output.truncate(start)
+  }
+
+  @fetch_starts.clear()
+  unsent.reverse()
+  shared_state.change(Shared, (state, tx) => state.stall(edit tx, @caller, unsent))
+}
 
 fn Session.say(edit self, message: FromServer) {
   proved require message is not :fetch(_)  // Only `send_fetch` sends one.
@@ -164,9 +206,10 @@ pub fn Session.has_news(self) -> Bool {
   shared_state.read(Shared, state => state.has_deliveries(@caller) or state.has_requests(@caller))
 }
 
-// When `advance` next has to be called, even if nothing arrives. It's none for an idle session.
+// When a request or an audit next runs out of time. It's none for an idle session.
 pub fn Session.next_deadline(self) -> MonotonicTime? {
   expiries = @requests.map((_, request) => @timers.deadline(request.timer))
+  if @is_stalled { return expiries.min() }
   (expiries + @runs.map((_, run) => run.deadline)).min()
 }
 
@@ -186,8 +229,9 @@ pub fn Session.expire_requests(edit self, now: MonotonicTime) {
   }
 }
 
-// Gives each audit a turn, and returns whether any has more to do at once.
+// Gives each audit a turn, and returns whether any may have more to do.
 pub fn Session.advance(edit self) -> Bool {
+  if @is_stalled { return true }
   @collect_answers()
 
   var is_busy = false
@@ -261,6 +305,7 @@ fn Session.send_fetch(edit self, url: Str) {
 
   @last_request += 1
   @requests[@last_request] = Request { url, timer: @timers.start(Clock.monotonic()) }
+  @fetch_starts.push(@output.size)
   @output.add(protocol.encode(:fetch(Fetch { request: @last_request, url })))
 }
 

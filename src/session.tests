@@ -13,6 +13,16 @@ const request_timeout = 30s
 const caller_count = 3
 const audit_count = 6
 
+// Reads all that the session has to send.
+fn Session.take_output(edit self) -> Text {
+  var output = List<u8>()
+  loop {
+    output.extend(@unsent())
+    @mark_sent(@unsent().size)
+    if @unsent().is_empty() { return output.utf8_lossy() }
+  }
+}
+
 // An audit's name is its position in `World.audits`.
 data Audited {
   caller: Int,
@@ -33,6 +43,28 @@ type World {
   expired: List<Fetching> = [],
   requested: Set<Int> = Set(),  // since the last audit started
   sharing: Sharing = Sharing(),
+  sockets: List<Socket> = List.filled(caller_count, Socket {}),
+}
+
+// `room` is the bytes that still fit, if the caller has stopped reading. `checked` is how much of
+// its session's unsent output has been compared with the models.
+data Socket { room: Int? = none, checked: Int = 0 }
+
+// Sends what fits, and returns all the new output that the caller is going to get.
+fn World.collect_output(edit self, caller: Int) -> Text {
+  edit session = @sessions[caller]
+  edit socket = @sockets[caller]
+  var output = List<u8>()
+  loop {
+    count = min(session.unsent().size, socket.room else session.unsent().size)
+    socket.room = socket.room.map(room => room - count)
+    output.extend(session.unsent()[..count])
+    session.mark_sent(count)
+    if session.is_stalled or session.unsent().is_empty() { break }
+  }
+
+  output.extend(session.unsent())
+  output[replace(edit socket.checked, session.unsent().size)..].utf8_lossy()
 }
 
 fn World.start_audit(edit self, edit rng: random.Rng) {
@@ -94,6 +126,7 @@ fn World.excuse_outstanding(edit self) {
 // The caller disconnects, and a new one takes its place.
 fn World.replace_caller(edit self, caller: Int) {
   @sessions[caller] = Session(request_timeout)
+  @sockets[caller] = Socket {}
   @excuse_outstanding()
   @expired.retain(each => each.caller != caller)
   for number, audited in @audits {
@@ -108,19 +141,22 @@ fn World.cancel(edit self, number: Int) {
   Audited { caller, call, .. } = copy @audits[number]
   @sessions[caller].handle(:cancel(Cancel { audit: call.audit }))
   @excuse_outstanding()
-  @check_output(caller, @sessions[caller].take_output())
+  @check_output(caller, @collect_output(caller))
   expect not @sharing.is_running(number)
 }
 
 fn World.advance(edit self, caller: Int) {
+  was_stalled = @sessions[caller].is_stalled
   turns = @sessions[caller].runs.keys()
   @sessions[caller].expire_requests(Clock.monotonic())
   _ = @sessions[caller].advance()
-  @check_output(caller, @sessions[caller].take_output(), turns)
+  @check_output(caller, @collect_output(caller), turns)
 
   // Nothing of this caller's outlasts its time.
   now = Clock.monotonic()
   expect @fetching.all(each => each.caller != caller or now < each.deadline)
+  if was_stalled { return }
+
   for number, audited in @audits {
     if audited.caller == caller and @sharing.is_running(number) { expect now < audited.deadline }
   }
@@ -170,12 +206,12 @@ fn World.load_at_host_of(self, place: Int) -> Int {
 
 fn World.load_of(self, caller: Int) -> Int { @fetching.count(each => each.caller == caller) }
 
-// Once the server has caught up, only a limit that's been reached may keep a request from going
-// out.
+// Once the server has caught up, only a limit that's been reached, or a caller that isn't reading,
+// may keep a request from going out.
 fn World.catch_up(edit self) {
   loop {
     for caller in 0..caller_count { @advance(caller) }
-    if not @sessions.any(session => session.has_news()) { break }
+    if not @sessions.any(session => session.has_news() and not session.is_stalled) { break }
   }
 
   for place in 0..small_web.place_count {
@@ -183,6 +219,7 @@ fn World.catch_up(edit self) {
     for number in @sharing.waiting_for(place) {
       expect @load_at_host_of(place) == @limits.per_host
         or @load_of(@audits[number].caller) == @limits.per_caller
+        or @sessions[@audits[number].caller].is_stalled
     }
   }
 }
@@ -281,7 +318,14 @@ table Pace | starts: Int {
 
 type SmallLimit = Int where 1 <= it <= 3
 
-fn play(seed: u64, limits: Limits, pace: Pace, has_quitters: Bool, has_delays: Bool) {
+fn play(
+  seed: u64,
+  limits: Limits,
+  pace: Pace,
+  has_quitters: Bool,
+  has_delays: Bool,
+  has_pauses: Bool,
+) {
   var rng = random.new(seed)
   var world = World {
     limits,
@@ -307,6 +351,8 @@ fn play(seed: u64, limits: Limits, pace: Pace, has_quitters: Bool, has_delays: B
       30..=33 if has_delays => _ = tasks.sleep(Duration.from_seconds(rng.between(1, 15)))
       34..=36 if not world.expired.is_empty() => world.answer_late(rng.below(world.expired.size))
       37..=40 => world.catch_up()
+      41 | 42 if has_pauses => world.sockets[rng.below(caller_count)].room = rng.below(300)
+      43 | 44 if has_pauses => world.sockets[rng.below(caller_count)].room = none
       else => world.advance(rng.below(caller_count))
     }
   }
@@ -321,8 +367,9 @@ test "audits that overlap in any way agree with the model, and leave nothing beh
   pace: Pace,
   has_quitters: Bool,
   has_delays: Bool,
+  has_pauses: Bool,
 ) with Shared = exchange.new(Limits { per_host, per_caller }) {
-  play(seed, Limits { per_host, per_caller }, pace, has_quitters, has_delays)
+  play(seed, Limits { per_host, per_caller }, pace, has_quitters, has_delays, has_pauses)
   expect shared_state.read(Shared, state => exchange.is_empty(state))
 }
 
