@@ -1077,7 +1077,7 @@ unique type Caller {
   socket: net.Conn,
   unfinished: List<u8> = [],
   lines: List<Text> = [],
-  longest_silence: Duration = 0s,
+  longest_wait: Duration = 0s,  // for a request, or for the end
 }
 
 fn Caller.new() -> Caller { Caller { socket: net.connect("127.0.0.1", scenarios.port) } }
@@ -1085,13 +1085,11 @@ fn Caller.new() -> Caller { Caller { socket: net.connect("127.0.0.1", scenarios.
 fn Caller.say(self, line: Str) { @socket.add("{line}\n") }
 
 fn Caller.next_line(edit self) -> Text {
-  start = Clock.monotonic()
   loop {
     if @unfinished.find('\n') is some(size) {
       line = @unfinished[..size].utf8_lossy()
       @unfinished.remove_range(0, size + 1)
       @lines.push(line)
-      @longest_silence = max(@longest_silence, Clock.monotonic() - start)
       return line
     }
 
@@ -1101,10 +1099,15 @@ fn Caller.next_line(edit self) -> Text {
 
 // Reads up to a `done` or an `error`, and answers each request with a page that has no links.
 fn Caller.play(edit self) -> List<Text> {
+  var since = Clock.monotonic()
   loop {
     message = json.parse(@next_line())
+    @longest_wait = max(@longest_wait, Clock.monotonic() - since)
     match message.at("type").text() {
-      "fetch" => @say(page(message.at("request").int(), ""))
+      "fetch" => {
+        @say(page(message.at("request").int(), ""))
+        since = Clock.monotonic()
+      }
       "done" | "error" => return gist(@lines)
       else => {}
     }
@@ -1123,6 +1126,7 @@ fn paused_after(call: Str, hrefs: Str) -> Caller {
 
 const simulated_socket_size = 64 << 10
 
+type PerHost = Int where 1 <= it <= 4
 type LinkCount = Int where 0 <= it <= 12
 type HundredsOfSections = Int where 0 <= it <= 12
 
@@ -1136,47 +1140,53 @@ data Pausing {
   finds_host_full: Bool,
 }
 
-test "a caller that pauses keeps another waiting for no longer than the timeout" (pausing: Pausing)
-    with scenarios {
-  with_timeout("5s", () => {
-    padding = if pausing.has_long_addresses { "x".repeat(8000) } else { "" }
-    links = numbered(pausing.links, i => "//uni.edu/x{i}{padding} ")
-    sections = numbered(100 * pausing.sections, i => "#s{i} ")
-    hrefs = if pausing.has_sections_first { sections + links } else { links + sections }
-    law_home = page(1, numbered(12, i => "p{i} ") + "/x0{padding}")
+test "a caller that pauses keeps another waiting for no longer than the timeout" (
+  pausing: Pausing,
+  per_host: PerHost,
+) with scenarios {
+  scenarios.run(
+    main,
+    settings: ["--listen", "127.0.0.1:8090", "--timeout", "5s", "--per-host", "{per_host}"],
+    () => {
+      padding = if pausing.has_long_addresses { "x".repeat(8000) } else { "" }
+      links = numbered(pausing.links, i => "//uni.edu/x{i}{padding} ")
+      sections = numbered(100 * pausing.sections, i => "#s{i} ")
+      hrefs = if pausing.has_sections_first { sections + links } else { links + sections }
+      law_home = page(1, numbered(12, i => "p{i} ") + "/x0{padding}")
 
-    var reading = Caller()
-    reading.say(department("law"))
-    _ = reading.next_line()
-    if pausing.finds_host_full { reading.say(law_home) }
-    var paused = paused_after(audit("art"), hrefs)
-    if not pausing.finds_host_full { reading.say(law_home) }
+      var reading = Caller()
+      reading.say(department("law"))
+      _ = reading.next_line()
+      if pausing.finds_host_full { reading.say(law_home) }
+      var paused = paused_after(audit("art"), hrefs)
+      if not pausing.finds_host_full { reading.say(law_home) }
 
-    law = reading.play()
-    expect reading.longest_silence <= 5100ms and law.last() == "done law complete"
-    expect not law.any(line => line.starts_with("expired"))
+      law = reading.play()
+      expect reading.longest_wait <= 5100ms and law.last() == "done law complete"
+      expect not law.any(line => line.starts_with("expired"))
 
-    // Each URL is requested once, and only a request that expired leaves its link unchecked.
-    art = paused.play()
-    expect art.last() == "done art complete"
-    expect art.count(line => line.starts_with("broken")) == 100 * pausing.sections
-    expect art.count(line => line.starts_with("unchecked"))
-      == art.count(line => line.starts_with("expired"))
-    urls = (art + law)
-      .filter(line => line.starts_with("fetch"))
-      .map(line => copy line.cut_last(' ').1 else "")
-    expect Set.of(urls).size == urls.size
+      // Each URL is requested once, and only a request that expired leaves its link unchecked.
+      art = paused.play()
+      expect art.last() == "done art complete"
+      expect art.count(line => line.starts_with("broken")) == 100 * pausing.sections
+      expect art.count(line => line.starts_with("unchecked"))
+        == art.count(line => line.starts_with("expired"))
+      urls = (art + law)
+        .filter(line => line.starts_with("fetch"))
+        .map(line => copy line.cut_last(' ').1 else "")
+      expect Set.of(urls).size == urls.size
 
-    // A request that the socket had no room for hasn't expired.
-    var position = 0
-    for at in 1..art.size {
-      if art[at].starts_with("fetch") and position >= simulated_socket_size {
-        expect not art.has("expired {art[at].words().get(1) else ""}")
+      // A request that the socket had no room for hasn't expired.
+      var position = 0
+      for at in 1..art.size {
+        if art[at].starts_with("fetch") and position >= simulated_socket_size {
+          expect not art.has("expired {art[at].words().get(1) else ""}")
+        }
+
+        position += paused.lines[at].size + 1
       }
-
-      position += paused.lines[at].size + 1
-    }
-  })
+    },
+  )
 }
 
 test "requests that don't fit in the socket go out in their order once the caller reads"
@@ -1230,5 +1240,16 @@ test "a shutdown ends with whole lines, for a caller that was behind with its re
     }, send_sigterm)
 
     expect lines.last() == "error shutting_down"
+  })
+}
+
+test "a caller whose request expires doesn't get that place again ahead of one that's waiting"
+    with scenarios {
+  scenarios.run(main, settings: ["--listen", "127.0.0.1:8090", "--per-host", "1"], () => {
+    _ = send("a", audit("art"))
+    expect gist(send("a", page(1, "//law.edu/1 //law.edu/2"))) == ["fetch 2 law.edu/1"]
+    expect send("b", audit("law")) == []
+    wait(29s)
+    expect gist(receive("b")) == ["fetch 1 law.edu/"]
   })
 }
