@@ -191,6 +191,10 @@ pub fn Exchange.resume(edit self, edit tx: Tx, caller: CallerId) {
   @fill_room_of(edit tx, caller)
 }
 
+// For a request that's about to expire. Its caller may have stopped reading, and mustn't take the
+// place for a second timeout while others wait.
+pub fn Exchange.give_way(edit self, caller: CallerId, url: Str) { @hosts.put_last(caller, url) }
+
 pub fn Exchange.add_audit(edit self, caller: CallerId, is_fresh: Bool) -> AuditId {
   claim Int(result) > old @last_id and Int(result) == @last_id
 

@@ -38,6 +38,12 @@ pub fn Host.put_first(edit self, caller: CallerId, url: Str) {
   @rota.put_first(caller, url)
 }
 
+pub fn Host.put_last(edit self, caller: CallerId) {
+  claim identical(@outstanding, old @outstanding) and identical(@waiting, old @waiting)
+
+  @rota.put_last(caller)
+}
+
 // The URL goes on waiting, but isn't to be given to this caller.
 pub fn Host.excuse(edit self, caller: CallerId, url: Str) {
   claim identical(@outstanding, old @outstanding) and identical(@waiting, old @waiting)

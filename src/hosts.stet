@@ -111,6 +111,13 @@ pub fn Hosts.put_first(edit self, caller: CallerId, url: Str) {
   if edit @by_name.get_to_edit(host_of(url)) is some(host) { host.put_first(caller, url) }
 }
 
+// The caller's next turn at this admitted URL's host comes after everyone else's.
+pub fn Hosts.put_last(edit self, caller: CallerId, url: Str) {
+  claim @has_places_of(old self)
+
+  @by_name.at_to_edit(host_of(url)).put_last(caller)
+}
+
 // Takes a URL that's waiting or admitted out of this caller's line, if it's there.
 pub fn Hosts.excuse(edit self, caller: CallerId, url: Str) {
   claim @has_places_of(old self)

@@ -50,11 +50,17 @@ pub fn Rota.next_caller(self, has_room: fn(CallerId) -> Bool) -> CallerId? {
   @turns.first_where(has_room)
 }
 
+// The caller's next turn comes after everyone else's.
+pub fn Rota.put_last(edit self, caller: CallerId) {
+  if not @lines.has(caller) { return }
+  @turns.retain(other => other != caller)
+  @turns.push(caller)
+}
+
 // Ends the caller's turn, and returns the URL that it has needed longest.
 pub fn Rota.serve(edit self, caller: CallerId) -> Text {
   url = @lines.at(caller).first() else panic("no line is empty")
-  @turns.retain(other => other != caller)
-  @turns.push(caller)
+  @put_last(caller)
   @remove_from_all(url)
   url
 }

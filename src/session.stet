@@ -225,6 +225,7 @@ pub fn Session.expire_requests(edit self, now: MonotonicTime) {
   late = @requests.filter((_, each) => @timers.deadline(each.timer) <= now)
   for request in late.keys().sorted() {
     @say(:expired(Expired { request }))
+    shared_state.change(Shared, (state, _) => state.give_way(@caller, late[request].url))
     @settle(request, answer.of_failure(:timeout))
   }
 }
