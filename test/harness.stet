@@ -3,6 +3,7 @@ import exec
 import json
 import net
 import settings
+import streams
 
 pub fn with_server<E>(memory: Setting, timeout: Setting = "30s", scenario: fn(net.Port) fails E) {
   program = Env.get("PROGRAM") else panic("PROGRAM isn't set")
@@ -20,6 +21,24 @@ pub fn with_server<E>(memory: Setting, timeout: Setting = "30s", scenario: fn(ne
 
   scenario(port)
   check(exec.stop(server, :term, 10s) is :exited(0), "the server to stop cleanly")
+}
+
+pub unique type Caller { pub socket: net.Conn, pub lines: streams.LineReader }
+
+pub fn Caller.new(port: net.Port) -> Caller {
+  Caller {
+    socket: net.connect("127.0.0.1", port),
+    lines: streams.LineReader.new_fail_fast(1 << 20),
+  }
+}
+
+pub fn Caller.next(edit self) -> json.Doc {
+  check(@socket.next_line(edit @lines), "the connection to stay open")
+  json.parse(@lines.line())
+}
+
+pub fn Caller.answer(self, fetch: json.Doc, html: Text?) {
+  @socket.add(page_line(fetch.at("request").int(), html) + "\n")
 }
 
 pub fn call_line(name: Str, home: Str, assets: Bool = false) -> Text {

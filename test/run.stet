@@ -3,7 +3,7 @@ import json { Json }
 import net
 import streams
 import tasks
-import ./harness { call_line, check, links_to, numbered, page_line, with_server }
+import ./harness { Caller, call_line, check, links_to, numbered, page_line, with_server }
 
 const departments = 40
 const pages_each = 250
@@ -266,6 +266,30 @@ fn large_pages_end_only_their_own_audits(port: net.Port, bulk: Bulk) {
   )
 }
 
+// Two audits lead to the same 3,000 pages, whose 1,200,000 links neither checks. The first is kept
+// running by a request that's answered last.
+fn unchecked_links_take_no_room(port: net.Port) {
+  home = numbered(3000, i => "<a href=/law/{i}>") + "<a href=gone>"
+  shared_page = numbered(400, i => "<a href=/n/{i}>")
+  counts = `"outcome":"complete","pages":3002,"site_pages":1,"broken":1,"unchecked":0`
+
+  var art = Caller(port)
+  art.socket.add(call_line("art", "https://uni.edu/art/"))
+  art.answer(art.next(), home)
+  for _ in 0..3000 { art.answer(art.next(), shared_page) }
+  held = art.next()
+
+  music = net.connect("127.0.0.1", port)
+  music.add(call_line("music", "https://uni.edu/music/"))
+  heard = play_caller(music, url => if url.ends_with("/") { home } else { none })
+  check(heard.last.contains(counts), "{counts}, and not {heard.last}")
+  check(heard.urls == ["https://uni.edu/music/", "https://uni.edu/music/gone"], "two requests")
+
+  art.answer(held, none)
+  last = play_caller(take art.socket, _ => none).last
+  check(last.contains(counts), "{counts} of the first audit, and not {last}")
+}
+
 fn main() {
   with_server("2G", port => {
     departments_share_their_pages(port)
@@ -280,6 +304,7 @@ fn main() {
 
   with_server("200M", a_full_server_stops_an_audit_and_recovers)
   with_server("200M", inline_pictures_take_no_room)
+  with_server("200M", unchecked_links_take_no_room)
   for bulk in Bulk.all {
     with_server(bulk.memory, port => large_pages_end_only_their_own_audits(port, bulk))
   }

@@ -1,27 +1,7 @@
 // Runs the built server, for what becomes of requests when it's busy or a caller isn't reading.
-import json
 import net
-import streams
 import tasks
-import ./harness { call_line, check, numbered, page_line, with_server }
-
-unique type Caller { socket: net.Conn, lines: streams.LineReader }
-
-fn Caller.new(port: net.Port) -> Caller {
-  Caller {
-    socket: net.connect("127.0.0.1", port),
-    lines: streams.LineReader.new_fail_fast(1 << 20),
-  }
-}
-
-fn Caller.next(edit self) -> json.Doc {
-  check(@socket.next_line(edit @lines), "the connection to stay open")
-  json.parse(@lines.line())
-}
-
-fn Caller.answer(self, fetch: json.Doc, html: Text?) {
-  @socket.add(page_line(fetch.at("request").int(), html) + "\n")
-}
+import ./harness { Caller, call_line, check, numbered, page_line, with_server }
 
 const art = "https://uni.edu/art/"
 const art_pages = 1000
@@ -79,17 +59,17 @@ fn only_an_unanswered_request_expires(port: net.Port, size: Int, is_busy_for_oth
 // What a caller was told up to the end of its audit. `counts` is that line from its outcome on.
 data Heard { urls: List<Text> = [], expired: Int = 0, counts: Text = "" }
 
-fn Caller.play(edit self) -> Heard {
+fn play(edit caller: Caller) -> Heard {
   var heard = Heard {}
   while heard.counts.is_empty() {
-    message = @next()
+    message = caller.next()
     match message.at("type").text() {
       "fetch" => {
         heard.urls.push(message.at("url").text())
-        @answer(message, "<p>")
+        caller.answer(message, "<p>")
       }
       "expired" => heard.expired += 1
-      "done" => heard.counts = @lines.line().utf8_lossy().cut_text(`"outcome":`).1 else "none"
+      "done" => heard.counts = caller.lines.line().utf8_lossy().cut_text(`"outcome":`).1 else "none"
       else => {}
     }
   }
@@ -126,11 +106,11 @@ fn a_paused_caller_takes_no_place_at_a_host(port: net.Port) {
   _ = tasks.sleep(1500ms)
 
   for fetch in held { law.answer(fetch, "<p>") }
-  heard = law.play()
+  heard = play(edit law)
   heard.check_complete(pages: 52, site_pages: 51, broken: 0, expired: 0)
   check(heard.urls.has("https://uni.edu/x0"), "the shared page to go to the caller that reads")
 
-  later = paused.play()
+  later = play(edit paused)
   later.check_complete(pages: 11, site_pages: 1, broken: 100_000, expired: 0)
   check(later.urls == List.filled_by(9, i => "https://uni.edu/x{i + 1}"), "the others, in order")
 }
@@ -149,8 +129,8 @@ fn a_paused_callers_requests_expire(port: net.Port) {
   check(fetch.at("type").text() == "fetch", "a request, and not {law.lines.line().utf8_lossy()}")
   check(Clock.monotonic() - start >= 2s, "the host to be full until the first requests expired")
   law.answer(fetch, "<p>")
-  law.play().check_complete(pages: 1, site_pages: 1, broken: 0, expired: 0)
-  paused.play().check_complete(pages: 5, site_pages: 1, broken: 100_000, expired: 4)
+  play(edit law).check_complete(pages: 1, site_pages: 1, broken: 0, expired: 0)
+  play(edit paused).check_complete(pages: 5, site_pages: 1, broken: 100_000, expired: 4)
 }
 
 fn main() {
