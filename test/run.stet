@@ -231,6 +231,7 @@ table Bulk     | audits: Int | memory: Setting {
   links        | 1           | "200M"
   shared_links | 30          | "200M"
   assets       | 30          | "200M"
+  late_links   | 30          | "200M"
   held_links   | 6           | "200M"
   sections     | 1           | "200M"
   attributes   | 1           | "100M"
@@ -243,6 +244,14 @@ fn bulky_page(bulk: Bulk, request: Int) -> Text {
   bulk_html = match bulk {
     :links | :shared_links => numbered(399_999, i => "<a href={request}-{i}>")
     :assets => numbered(399_999, i => "<img src={request}-{i}>")
+    // The large page comes as an asset, and is only entered when the fifth request's page links to
+    // it.
+    :late_links => match request {
+      2 => return "<img src=large><a href=first>"
+      3 => return "<a href=second>"
+      5 => return "<a href=large>"
+      else => numbered(399_999, i => "<a href={request}-{i}>")
+    }
     :held_links => numbered(100_000, i => "<a href=//other.edu#{i}>")
     :sections => numbered(550_000, i => "<br id={i}>")
     :attributes => "<p" + numbered(1_150_000, i => " {i}") + ">"
@@ -257,7 +266,7 @@ fn large_pages_end_only_their_own_audits(port: net.Port, bulk: Bulk) {
   outcomes = outcomes_beside_another(
     port,
     bulk.audits,
-    bulk is :assets,
+    bulk is :assets | :late_links,
     request => bulky_page(bulk, request),
   )
   check(
@@ -266,28 +275,42 @@ fn large_pages_end_only_their_own_audits(port: net.Port, bulk: Bulk) {
   )
 }
 
+// The reasons for an audit not to check the links on a page that it's given. `fields` go in its
+// call.
+table Unentered | outcome: Str    | fields: Str {
+  other_site    | "complete"      | ""
+  left_out      | "complete"      | `,"site":"https://uni.edu/","parts":[{"match":"*/law/*","links":false}]`
+  too_deep      | "out_of_clicks" | `,"site":"https://uni.edu/","max_clicks":1`
+  only_an_asset | "complete"      | `,"site":"https://uni.edu/","assets":true`
+}
+
+fn department_call(name: Str, fields: Str) -> Text {
+  "\{\"type\":\"audit\",\"audit\":\"{name}\",\"home\":\"https://uni.edu/{name}/\"{fields}}\n"
+}
+
 // Two audits lead to the same 3,000 pages, whose 1,200,000 links neither checks. The first is kept
 // running by a request that's answered last.
-fn unchecked_links_take_no_room(port: net.Port) {
-  home = numbered(3000, i => "<a href=/law/{i}>") + "<a href=gone>"
+fn unchecked_links_take_no_room(port: net.Port, why: Unentered) {
+  start = if why is :only_an_asset { "img src" } else { "a href" }
+  home = numbered(3000, i => "<{start}=/law/{i}>") + "<{start}=gone>"
   shared_page = numbered(400, i => "<a href=/n/{i}>")
-  counts = `"outcome":"complete","pages":3002,"site_pages":1,"broken":1,"unchecked":0`
+  counts = "\"{why.outcome}\",\"pages\":3002,\"site_pages\":1,\"broken\":1,\"unchecked\":0"
 
   var art = Caller(port)
-  art.socket.add(call_line("art", "https://uni.edu/art/"))
+  art.socket.add(department_call("art", why.fields))
   art.answer(art.next(), home)
   for _ in 0..3000 { art.answer(art.next(), shared_page) }
   held = art.next()
 
   music = net.connect("127.0.0.1", port)
-  music.add(call_line("music", "https://uni.edu/music/"))
+  music.add(department_call("music", why.fields))
   heard = play_caller(music, url => if url.ends_with("/") { home } else { none })
-  check(heard.last.contains(counts), "{counts}, and not {heard.last}")
+  check(heard.last.contains(counts), "{counts} for {why.name}, and not {heard.last}")
   check(heard.urls == ["https://uni.edu/music/", "https://uni.edu/music/gone"], "two requests")
 
   art.answer(held, none)
   last = play_caller(take art.socket, _ => none).last
-  check(last.contains(counts), "{counts} of the first audit, and not {last}")
+  check(last.contains(counts), "{counts} of the first audit for {why.name}, and not {last}")
 }
 
 fn main() {
@@ -304,7 +327,10 @@ fn main() {
 
   with_server("200M", a_full_server_stops_an_audit_and_recovers)
   with_server("200M", inline_pictures_take_no_room)
-  with_server("200M", unchecked_links_take_no_room)
+  for why in Unentered.all {
+    with_server("200M", port => unchecked_links_take_no_room(port, why))
+  }
+
   for bulk in Bulk.all {
     with_server(bulk.memory, port => large_pages_end_only_their_own_audits(port, bulk))
   }
