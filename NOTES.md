@@ -21,6 +21,7 @@ None.
 15. An audit with `assets` that says it's complete has reported each broken asset on the pages whose links it checked, apart from those that it counts as skipped.
 16. A caller that reads and answers promptly is never told that its request expired, however busy the server is.
 17. A caller that stops reading keeps a place at a host, or a page that another needs, for no longer than the timeout.
+18. Sharing pages whose links an audit doesn't check never ends it as `out_of_memory` while the server has room.
 
 ## Other rules
 - Nothing in a `<template>` is a link. Each refresh on a page counts, whatever its delay. One that comes before the page's `<base>` ignores that, as in a browser, and so does any link or asset there that's written the same way. A frame or a refresh with a blank address is no link.
@@ -50,4 +51,4 @@ None.
 - A message with an unknown field is a `bad_message`, and so is one with half of a surrogate pair anywhere but in `html` or `location`.
 - A connection with no audit and no request is closed after a minute of silence.
 - An audit that wants or gets another page while the server is using 60% of its memory limit ends as `out_of_memory`, even if that's its home page. So does each audit that's waiting for a page that there's no room to read, and that answer isn't kept. Answers of ended audits are dropped first, so those pages may be requested again.
-- An audit with over a thousand links and assets in hand ends as `out_of_memory` at once, and doesn't report the rest, if queuing them could take the server to 68% of its limit.
+- An audit with over a thousand links and assets in hand ends as `out_of_memory` at once, and doesn't report the rest, if queuing them could take the server to 68% of its limit. A page's links are only in hand once the audit enters that page.

@@ -170,7 +170,7 @@ Everything else.
 - test/browser.sh has the built server audit about 100,000 generated links and fragments, and compares them with Node's URL parser, which follows the browsers' standard. It's skipped on a machine without `nodejs`.
 - Every pattern of up to six stars and letters, with two letters to choose from, is compared with a plain search.
 - The protocol, timeouts and shutdown are tested on a simulated network, where the server is also frozen, and callers stop reading, at random points.
-- test/run.stet runs the built server with 40 departments, the largest budget and ration, costly patterns, the longest line, half a million pictures on a page, and too little memory for many small pages or a few huge ones.
+- test/run.stet runs the built server with 40 departments, the largest budget and ration, costly patterns, the longest line, half a million pictures on a page, and too little memory for many small pages or a few huge ones. It also has an audit share a million links that it won't check, in a small server.
 - test/timing.stet has callers answer the built server while 200 audits keep it busy, and while another has 100,000 reports that it isn't reading.
 
 ## The code

@@ -66,9 +66,10 @@ pub type Audit {
   answers: Map<Text, Answer> = Map(),
   waiting: Map<Text, List<Check>> = Map(),  // the URLs that are needed, and what each holds up
 
-  // The site's pages, in the order of their numbers, and whether their links have been queued.
+  // The site's pages, in the order of their numbers, and whether their links are to be checked.
   pages: Map<Text, Bool> = Map(),
   clicks: ClickMap = ClickMap(),
+  to_enter: Deque<Size> = Deque(),  // the pages whose links have yet to join `to_check`
   to_check: Deque<Check>,
   to_report: Deque<Link> = Deque(),
   stopped_by: Cutoff? = none,
@@ -100,6 +101,7 @@ pub type Audit {
   claim every page in 0..@pages.size {
     if @pages.value_at(page) { @clicks.clicks_to(page) < @budget.clicks }
   }
+  claim every page in @to_enter { page < @pages.size and @pages.value_at(page) }
   claim every check in @to_check { @is_queued(check) }
   claim every _, held_up in @waiting {
     every check in held_up { @is_queued(check) }
@@ -115,7 +117,9 @@ pub type Audit {
   // No link is forgotten, and nor is the home page.
   claim every url, _ in @pages { @answers.get(url) is some(:page(_)) }
   claim every link: Link {
-    if @is_queued(:link(link)) { @to_check.items().has(:link(link)) or @has_seen_to(link) }
+    if @is_queued(:link(link)) {
+      @to_enter.items().has(link.page) or @to_check.items().has(:link(link)) or @has_seen_to(link)
+    }
   }
   claim if @pages.is_empty() and @ending.outcome is :complete {
     @to_check.items().has(:home) or any _, held_up in @waiting { held_up.has(:home) }
@@ -158,8 +162,16 @@ pub fn Audit.pages_needed(self) -> Int { @answers.size + @waiting.size }
 pub fn Audit.site_pages(self) -> Int { @pages.count((_, has_queued) => has_queued) }
 
 // How many of a page's hrefs the audit checks, from the first on, if the page is in its site.
-pub fn Audit.checks_on(self, contents: Page) -> Size {
+fn Audit.checks_on(self, contents: Page) -> Size {
   if @checks_assets { contents.hrefs.size } else { contents.link_count }
+}
+
+// How many links and assets are queued, to be checked or reported.
+pub fn Audit.backlog(self) -> Int { @to_check.size + @to_report.size }
+
+// How many the next `step` adds to that, so that its owner can first see that there's room.
+pub fn Audit.checks_to_come(self) -> Size {
+  if @to_enter.first() is some(page) { @checks_on(@contents(page)) } else { 0 }
 }
 
 // How many checks `learn` would queue again for this URL, and how many `stop` would.
@@ -233,6 +245,9 @@ pub fn Audit.step(edit self) -> Step {
     if (old self).has_needed(url) { @has_needed(url) }
   }
 
+  // No page's links are queued unannounced.
+  claim @backlog() <= (old self).backlog() + (old self).checks_to_come()
+
   // Nothing is needed without cause, so an asset costs nothing to an audit that doesn't check it.
   claim if result is :need(url) { (old self).has_cause_to_need(url) }
 
@@ -267,6 +282,12 @@ pub fn Audit.step(edit self) -> Step {
   claim @reported
     == old @reported + if result is :found(finding) { [record_of(finding)] } else { [] }
 
+  if @to_enter.first() is some(page) {
+    @queue_links(page)
+    _ = @to_enter.pop_front()
+    return :working
+  }
+
   // A check or a report leaves its queue last, so that the type's claims hold while it's worked on.
   if @to_check.first() is some(check) {
     step = match check {
@@ -300,7 +321,7 @@ fn Audit.check_home(edit self) -> Step {
   claim @has_only_spent(old self, result)
   claim if @has_home_page() { not @pages.is_empty() and @ending == old @ending }
   claim @has_queued_near_pages()
-  claim (old @to_check).items().is_prefix_of(@to_check.items())
+  claim identical(@to_check, old @to_check) and identical(@to_report, old @to_report)
   claim not @pages.is_empty()
     or @ending.outcome is not :complete
     or any _, held_up in @waiting { held_up.has(:home) }
@@ -311,7 +332,7 @@ fn Audit.check_home(edit self) -> Step {
   if @is_page(found.url) {
     if not @is_site_given { @site.add_folder_of(found.url) }
     @pages[found.url] = false
-    @queue_links(0)
+    @enter(0)
     return :working
   }
 
@@ -336,7 +357,8 @@ fn Audit.check_home(edit self) -> Step {
 fn Audit.check_link(edit self, link: Link) -> Step {
   proved require @is_queued(:link(link))
   claim if (old self).has_queued_near_pages() { @has_queued_near_pages() }
-  claim (old @to_check).items().is_prefix_of(@to_check.items()) and @has_seen_to(link)
+  claim identical(@to_check, old @to_check) and @has_seen_to(link)
+  claim @to_report.size <= old @to_report.size + 1
   claim @has_only_spent(old self, result)
   claim if @ending.outcome is :no_home { old @ending.outcome is :no_home }
 
@@ -403,8 +425,7 @@ fn Audit.add_click(edit self, from: Size, url: Str) {
   claim if (old self).has_queued_near_pages() { @has_queued_near_pages() }
   claim from < @pages.size and @pages.value_at(from) and @has_mapped(from, url)
   claim @pages.key_at(from) == (old @pages).key_at(from)
-  claim (old @to_check).items().is_prefix_of(@to_check.items())
-  claim identical(self, Audit { ..old self, pages: @pages, clicks: @clicks, to_check: @to_check })
+  claim identical(self, Audit { ..old self, pages: @pages, clicks: @clicks, to_enter: @to_enter })
 
   if @pages.position(url) is some(known) {
     closer = @clicks.add_link(from, known)
@@ -415,18 +436,17 @@ fn Audit.add_click(edit self, from: Size, url: Str) {
         }
       }
 
-      @queue_links(page)
+      @enter(page)
     }
   } else if takes_in(@parts.list, url) else @site.has(url) {
     @pages[url] = false
-    @queue_links(@clicks.add_page(from))
+    @enter(@clicks.add_page(from))
   }
 }
 
-// Queues a page's links, the first time that it's near enough to home.
-fn Audit.queue_links(edit self, page: Size) {
-  claim (old @to_check).items().is_prefix_of(@to_check.items())
-  claim identical(self, Audit { ..old self, pages: @pages, to_check: @to_check })
+// Takes on a page's links, the first time that it's near enough to home.
+fn Audit.enter(edit self, page: Size) {
+  claim identical(self, Audit { ..old self, pages: @pages, to_enter: @to_enter })
   claim @pages.size == old @pages.size
   claim every url: Text { @pages.position(url) == (old @pages).position(url) }
   claim every other in 0..@pages.size {
@@ -437,8 +457,22 @@ fn Audit.queue_links(edit self, page: Size) {
   }
 
   if @pages.value_at(page) or @clicks.clicks_to(page) >= @budget.clicks { return }
-  link_count = @checks_on(@contents(page))
   @pages.value_at(page) = true
+  @to_enter.push_back(page)
+  prove every link: Link {
+    if link.page < @pages.size and (old self).has_seen_to(link) { @has_seen_to(link) }
+  }
+}
+
+fn Audit.queue_links(edit self, page: Size) {
+  proved require page < @pages.size and @pages.value_at(page)
+  claim identical(self, Audit { ..old self, to_check: @to_check })
+  claim @to_check.size == old @to_check.size + @checks_on(@contents(page))
+  claim every link: Link {
+    if link.page == page and @is_queued(:link(link)) { @to_check.items().has(:link(link)) }
+  }
+
+  link_count = @checks_on(@contents(page))
   for index in 0..link_count {
     invariant (old @to_check).items().is_prefix_of(@to_check.items())
     invariant every done in 0..index { @to_check.items().has(:link(Link { page, index: done })) }
@@ -452,9 +486,6 @@ fn Audit.queue_links(edit self, page: Size) {
   }
 
   prove every check in (old @to_check).items() { @to_check.items().has(check) }
-  prove every link: Link {
-    if link.page < @pages.size and (old self).has_seen_to(link) { @has_seen_to(link) }
-  }
 }
 
 // Traces the link again, since a queue of whole findings could be far larger than their pages.

@@ -42,7 +42,7 @@ proof fn other_fates_stay(
 
 // With nothing left to check, the map has each path through the pages whose links were queued.
 proof fn path_is_mapped(audit: Audit, path: [Text]) {
-  require audit.to_check.is_empty() and not audit.pages.is_empty() and audit.is_site_path(path)
+  require audit.has_no_checks_left() and not audit.pages.is_empty() and audit.is_site_path(path)
   require every page in 0..audit.pages.size {
     if audit.clicks.clicks_to(page) < path.size - 1 { audit.has_queued_links_of(page) }
   }
@@ -67,14 +67,14 @@ proof fn path_is_mapped(audit: Audit, path: [Text]) {
 
 // Once an audit has nothing left to do, it has covered each page that it has read.
 proof fn page_is_covered(audit: Audit, url: Text) {
-  require audit.to_check.is_empty() and audit.to_report.is_empty() and audit.waiting.is_empty()
+  require audit.has_no_checks_left() and audit.to_report.is_empty() and audit.waiting.is_empty()
   require audit.ending.outcome is :complete
   require audit.pages.position(url) is some(page) and audit.has_queued_links_of(page)
   claim audit.has_covered(url)
 }
 
 proof fn site_is_covered(audit: Audit) {
-  require audit.to_check.is_empty() and audit.to_report.is_empty() and audit.waiting.is_empty()
+  require audit.has_no_checks_left() and audit.to_report.is_empty() and audit.waiting.is_empty()
   require audit.ending.outcome is :complete
   require every page in 0..audit.pages.size { audit.has_queued_links_of(page) }
   claim audit.has_covered_site()
@@ -89,7 +89,7 @@ proof fn site_is_covered(audit: Audit) {
 
 // A shorter path would be within the budget of clicks, and so would be in the map.
 proof fn no_path_is_shorter(audit: Audit, page: Size) {
-  require audit.to_check.is_empty() and page < audit.pages.size and audit.pages.value_at(page)
+  require audit.has_no_checks_left() and page < audit.pages.size and audit.pages.value_at(page)
   claim if audit.has_queued_near_pages() {
     audit.is_shortest(audit.clicks.clicks_to(page) + 1, audit.pages.key_at(page))
   }

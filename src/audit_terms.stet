@@ -15,6 +15,8 @@ spec fn Audit.is_queued(self, check: Check) -> Bool {
       and link.index < hrefs_for(contents, @checks_assets).size)
 }
 
+spec fn Audit.has_no_checks_left(self) -> Bool { @to_enter.is_empty() and @to_check.is_empty() }
+
 // Whether the page at `from` has a link that leads to the page at `to`, after any redirects.
 spec fn can_click(answers: Map<Text, Answer>, from: Text, to: Text) -> Bool {
   answers.get(from) is some(:page(contents))

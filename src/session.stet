@@ -36,8 +36,6 @@ data Run {
   deadline: MonotonicTime,
   broken: Int = 0,
   unchecked: Int = 0,
-  // The links that it has been given to check since it last had nothing to do.
-  backlog: Int = 0,
 }
 
 data Request { url: Text, timer: Timer }
@@ -260,17 +258,13 @@ fn Session.collect_answers(edit self) {
 }
 
 fn Session.learn(edit self, id: AuditId, url: Str, given: Answer) {
-  new_links = if given is :page(contents) { @runs[id].audit.checks_on(contents) } else { 0 }
-  if @take_on_links(id, new_links + @runs[id].audit.checks_held_by(url)) {
-    @runs[id].audit.learn(url, given)
-  }
+  if @take_on_links(id, @runs[id].audit.checks_held_by(url)) { @runs[id].audit.learn(url, given) }
 }
 
-// Adds to an audit's backlog, and returns whether there's room to queue it all. If there isn't, the
-// audit ends at once, since even a stopped one queues its links in order to report them.
+// Returns whether there's room to queue an audit's backlog and this many more links. If there
+// isn't, the audit ends at once, since even a stopped one queues its links in order to report them.
 fn Session.take_on_links(edit self, id: AuditId, count: Int) -> Bool {
-  @runs[id].backlog += count
-  backlog = @runs[id].backlog
+  backlog = @runs[id].audit.backlog() + count
   if backlog <= steps_per_turn or upkeep.make_room_to_queue(backlog * queued_link_size) {
     return true
   }
@@ -322,14 +316,14 @@ fn Session.take_turn(edit self, id: AuditId) -> Bool {
   time_limit = if has_parts { Clock.monotonic() + time_per_turn } else { none }
   var needed = List<Text>(), is_busy = true
   for _ in 0..steps_per_turn {
+    new_links = @runs[id].audit.checks_to_come()
+    if new_links > 0 and not @take_on_links(id, new_links) { return false }
+
     match @runs[id].audit.step() {
       :need(url) => needed.push(url)
       :found(finding) => @report(id, finding)
       :working => {}
-      :waiting => {
-        is_busy = false
-        @runs[id].backlog = 0
-      }
+      :waiting => is_busy = false
       :ended(ending) => {
         @finish(id, ending)
         return false
