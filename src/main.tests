@@ -1253,3 +1253,35 @@ test "a caller whose request expires doesn't get that place again ahead of one t
     expect gist(receive("b")) == ["fetch 1 law.edu/"]
   })
 }
+
+// Audits a site whose home page has these links, where each staff page links to `gone`.
+fn told_of_staff(home: Str, hrefs: Str) -> Told {
+  call = json.object().put("type", "audit").put("audit", "art").put("home", "https://uni.edu{home}")
+  told_of(call.finish(), place => match place {
+    _ if place.ends_with("/") => hrefs
+    _ if place.ends_with("staff") => "gone"
+    else => none
+  })
+}
+
+test "a page is in the site however it escapes the folder's name" with scenarios {
+  with_server(() => {
+    (home, requested, folder) = each(
+      ("/künste/", "/k%C3%BCnste/", "/k%c3%bcnste/"),
+      ("/~art/", "/~art/", "/%7Eart/"),
+      ("/%7eart/", "/%7eart/", "/~art/"),
+    )
+    told = told_of_staff(home, "{folder}staff")
+    expect told.requested == [requested, "{folder}staff", "{folder}gone"]
+    expect told.reports == ["art: {requested} {folder}staff has gone"]
+    expect told.faults == ["broken http_error 404: {folder}gone"]
+    expect told.done["art"] == ended("complete", 3, 2, 1, 0)
+  })
+}
+
+test "a folder in another case is another folder, and an escaped slash is no slash" with scenarios {
+  with_server(() => {
+    told = told_of_staff("/art/", "/Art/staff /art%2Fstaff")
+    expect told.done["art"] == ended("complete", 3, 1, 0, 0)
+  })
+}
