@@ -30,7 +30,7 @@ None.
 - An asset is no click. If it turns out to be a page of the site, that page is only entered if a link leads there too.
 - A page's links are checked before its assets, so they're first to get what's left of a budget or a ration.
 - An asset starts from the page's `<base>` as a link does, even if it comes before that. A `<script>` or a `<link>` that's SVG's or MathML's is no asset.
-- URLs are the same page if they differ only in fragment, user, default port, dot segments, or the case of their scheme and host. Percent escapes and queries are compared as written. A user and password are never passed on.
+- URLs are the same page if they differ only in fragment, user, default port, dot segments, or the case of their scheme and host. Percent escapes and queries are compared as written, except in deciding whether a URL is in the site's folder. So a page that's linked under two spellings is requested and checked twice. A user and password are never passed on.
 - An address is read as the WHATWG URL Standard has browsers read it, so `127.1` is the host `127.0.0.1`, and a stray `%` is requested as it stands. A `home` or a `site` needs its `//`.
 - A host's limit goes by its name, whatever the scheme or port. Connections take turns at it, and each one's requests there go out in the order that they were needed. One whose request expires there goes behind the others.
 - A site takes in both http and https. Click paths stay inside it, and name each page by where its redirects end.

@@ -57,7 +57,7 @@ Each message is a JSON object on one line of UTF-8, and `type` says which it is.
 
 **To find missing pictures, stylesheets and scripts,** call with `"assets":true`. The audit then also checks the *assets* of each page whose links it checks: the `src` of an `<img>` or a `<script>`, and the `href` of a `<link>` whose `rel` has the word `stylesheet`, in any case. A blank address is no asset, and nor is anything in a `<template>`. An asset is resolved, requested, judged, reported and counted just as a link is, so what this page says of links goes for assets too, except that an asset is no click. An address is reported once for each page, whichever elements have it.
 
-**The site** is the pages whose links are checked. Other pages are only checked for being there, and for their sections. It's the folder that `home` heads, which is /art/ for /art, /art/ and /art/index.html, and likewise the folder that `home` redirects to. If that's wrong, as for a home at /art/welcome, give the folder's URL as `site`. To add pages to the site or take them out, use parts.
+**The site** is the pages whose links are checked. Other pages are only checked for being there, and for their sections. It's the folder that `home` heads, which is /art/ for /art, /art/ and /art/index.html, and likewise the folder that `home` redirects to. If that's wrong, as for a home at /art/welcome, give the folder's URL as `site`. In a folder's name, the case of an escape's hex digits doesn't matter, and an escaped ASCII letter, digit, `-`, `.`, `_` or `~` is that character, but `%2F` is no slash. To add pages to the site or take them out, use parts.
 
 | Budget | Default | At most | |
 |-|-|-|-|
@@ -67,7 +67,7 @@ Each message is a JSON object on one line of UTF-8, and `type` says which it is.
 
 **An outcome** is `complete` if every link on the site's pages that could be read has been tried, or skipped by a part. Otherwise it's `out_of_pages`, `out_of_clicks`, `out_of_time`, `out_of_memory` (the server's), `canceled` or `no_home`. With `no_home`, `reason` says what was wrong with the home page, and is left out if that just isn't HTML.
 
-**A low `site_pages`** means that the site was hardly entered, so `complete` with nothing broken is no all-clear. Its home may redirect to a sign-in page, or have a menu that only a script makes. Or its pages may be outside the site: under `www.` when the home isn't, on the host that a refresh or a frame leads to, or beside a home such as /art/welcome with no `site` given.
+**A low `site_pages`** means that the site was hardly entered, so `complete` with nothing broken is no all-clear. Its home may redirect to a sign-in page, or have a menu that only a script makes. Or its pages may be outside the site: under `www.` when the home isn't, under /Art/ when the home is /art/, on the host that a refresh or a frame leads to, or beside a home such as /art/welcome with no `site` given.
 
 | A broken link's reason | |
 |-|-|

@@ -5,6 +5,9 @@ const page_extensions: List<Text> = [
   "htm", "html", "shtml", "xhtml", "php", "asp", "aspx", "jsp", "cfm", "cgi",
 ]
 
+const unreserved =
+  ascii_set_where(c => c is 'a'..='z' | 'A'..='Z' | '0'..='9' | '-' | '.' | '_' | '~')
+
 // Each folder is a host and a path that ends in a slash.
 pub type Site { folders: List<Text> }
 
@@ -26,7 +29,24 @@ pub fn Site.has(self, url: Str) -> Bool {
   @folders.any(folder => place.starts_with(folder))
 }
 
-fn host_and_path(url: Str) -> Str {
+fn host_and_path(url: Str) -> Text {
   (address, _) = url.cut('?')
-  address.trim_prefix("https://").trim_prefix("http://")
+  with_usual_escapes(address.trim_prefix("https://").trim_prefix("http://"))
+}
+
+// Gives a path one spelling. Only unreserved characters are unescaped, so %2F is still no slash.
+fn with_usual_escapes(path: Str) -> Text {
+  (start, rest) = path.cut('%')
+  var usual = copy start
+  for piece in (rest else return usual).split('%') {
+    hex = piece.first_bytes(2)
+    if hex.size == 2 and hex.parse_digits(16) is some(code) {
+      usual.add(if unreserved.has(u8(code)) { "{Char(u8(code))}" } else { "%{hex.upper_ascii()}" })
+      usual.add(piece[2..])
+    } else {
+      usual.add("%{piece}")
+    }
+  }
+
+  usual
 }
