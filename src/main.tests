@@ -1285,3 +1285,39 @@ test "a folder in another case is another folder, and an escaped slash is no sla
     expect told.done["art"] == ended("complete", 3, 1, 0, 0)
   })
 }
+
+// Audits /art/, which has this HTML. The places in `files` are there too.
+fn told_of_html(more: Str, html: Str, files: [Text] = []) -> Told {
+  told_on(art_call(more), (request, place) => match place {
+    "/art/" => page_of(request, html)
+    else => status(request, if files.has(place) { 200 } else { 404 })
+  })
+}
+
+test "an asset that comes before the base starts from the page's own URL" with scenarios {
+  with_server(() => {
+    html = "<link rel=stylesheet href=s.css><script src=m.js></script><img src=q>"
+      + "<base href=/law/><img src=p.png><img src=m.js><a href=q>"
+    files: List<Text> = ["/art/s.css", "/law/p.png", "/law/q"]
+    told = told_of_html(with_assets, html, files)
+    expect told.requested.sorted() == ["/art/", "/art/m.js", "/art/s.css", "/law/p.png", "/law/q"]
+    expect told.reports == ["art: /art/ has m.js"]
+    expect told.faults == ["broken http_error 404: /art/m.js"]
+    expect told.done["art"] == ended("complete", 5, 1, 1, 0)
+
+    plain = told_of_html("", html, files)
+    expect plain.requested == ["/art/", "/law/q"] and plain.reports == []
+  })
+}
+
+test "an image is a picture, unless it's SVG's" with scenarios {
+  with_server(() => {
+    html = "<image src=old.gif><svg><image src=in.gif /></svg>"
+    told = told_of_html(with_assets, html)
+    expect told.requested == ["/art/", "/art/old.gif"]
+    expect told.reports == ["art: /art/ has old.gif"]
+    expect told.faults == ["broken http_error 404: /art/old.gif"]
+    expect told.done["art"] == ended("complete", 2, 1, 1, 0)
+    expect told_of_html("", html).requested == ["/art/"]
+  })
+}
