@@ -176,3 +176,54 @@ test "a picture goes on past an end tag that a browser doesn't end it with" {
   )
   expect hrefs_in("{start}<title/></svg><a href=a>") == "a"
 }
+
+type Role = link | refresh | asset | base | nothing
+
+// Each has its address in place of the @.
+table Piece     | role: Role | html: Str {
+  anchor        | :link      | "<a href=@>"
+  frame         | :link      | "<frame src=@>"
+  meta_refresh  | :refresh   | "<meta http-equiv=refresh content='0;@'>"
+  img           | :asset     | "<img src=@>"
+  image         | :asset     | "<IMAGE src=@>"
+  image_in_html | :asset     | "<svg><foreignObject><image src=@></foreignObject></svg>"
+  svg_image     | :nothing   | "<svg><image src=@ /></svg>"
+  math_image    | :nothing   | "<math><image src=@ /></math>"
+  script        | :asset     | "<script src=@></script>"
+  stylesheet    | :asset     | "<link rel=stylesheet href=@>"
+  base          | :base      | "<base href=/@/>"
+  bare_base     | :nothing   | "<base target=@>"
+  svg_base      | :nothing   | "<svg><base href=/@/ /></svg>"
+  unused_base   | :nothing   | "<template><base href=/@/></template>"
+}
+
+type Name = a | b | c
+
+test "each address is found once, and starts from where a browser starts it" (
+  pieces: List<(Piece, Name)>,
+) {
+  // A browser loads an asset, or follows a refresh, as soon as it has read it.
+  var base: Text? = none, links = Map<Text, Text?>(), assets = Map<Text, Text>()
+  for (piece, written) in pieces {
+    name = written.name
+    match piece.role {
+      :link => _ = links.get_or_insert(name, none)
+      :refresh => if base is none {
+        links[name] = "art"
+      } else {
+        _ = links.get_or_insert(name, none)
+      }
+      :asset => _ = assets.get_or_insert(name, base else "art")
+      :base => if base is none { base = name }
+      :nothing => {}
+    }
+  }
+
+  expected = links.map((name, folder) => "{folder else base else "art"}/{name}")
+    + assets.filter((name, _) => not links.has(name)).map((name, folder) => "{folder}/{name}")
+  source = pieces.map(((piece, written)) => piece.html.replace("@", written.name)).join("")
+  page = parse("https://uni.edu/art/", source)
+  expect page.link_count == links.size
+  expect page.hrefs.map(href => page.resolve(href))
+    == expected.map(path => address.resolve(none, "https://uni.edu/{path}"))
+}
