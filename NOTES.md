@@ -26,10 +26,9 @@ None.
 ## Other rules
 - Nothing in a `<template>` is a link. Each refresh on a page counts, whatever its delay. One that comes before the page's `<base>` ignores that, as in a browser, and so does any link or asset there that's written the same way. A frame or a refresh with a blank address is no link.
 - Any scheme of one letter is taken for a drive. A redirect to a drive or to `file:` is unchecked, like any redirect off the web, and so is a relative link on a page whose `<base>` is there.
-- An address that's written twice on a page is reported once, whichever elements have it.
 - An asset is no click. If it turns out to be a page of the site, that page is only entered if a link leads there too.
 - A page's links are checked before its assets, so they're first to get what's left of a budget or a ration.
-- An asset starts from the page's `<base>` as a link does, even if it comes before that. A `<script>` or a `<link>` that's SVG's or MathML's is no asset.
+- An `<image>`, a `<script>` or a `<link>` that's SVG's or MathML's is no asset.
 - URLs are the same page if they differ only in fragment, user, default port, dot segments, or the case of their scheme and host. Percent escapes and queries are compared as written, except in deciding whether a URL is in the site's folder. So a page that's linked under two spellings is requested and checked twice. A user and password are never passed on.
 - An address is read as the WHATWG URL Standard has browsers read it, so `127.1` is the host `127.0.0.1`, and a stray `%` is requested as it stands. A `home` or a `site` needs its `//`.
 - A host's limit goes by its name, whatever the scheme or port. Connections take turns at it, and each one's requests there go out in the order that they were needed. One whose request expires there goes behind the others.

@@ -55,7 +55,7 @@ Each message is a JSON object on one line of UTF-8, and `type` says which it is.
 
 **A link** is the `href` of an `<a>` or an `<area>`, the `src` of a `<frame>`, or the address in a `<meta http-equiv="refresh">`. Each is one click, and a report's `href` is just the address, as it's written.
 
-**To find missing pictures, stylesheets and scripts,** call with `"assets":true`. The audit then also checks the *assets* of each page whose links it checks: the `src` of an `<img>` or a `<script>`, and the `href` of a `<link>` whose `rel` has the word `stylesheet`, in any case. A blank address is no asset, and nor is anything in a `<template>`. An asset is resolved, requested, judged, reported and counted just as a link is, so what this page says of links goes for assets too, except that an asset is no click. An address is reported once for each page, whichever elements have it.
+**To find missing pictures, stylesheets and scripts,** call with `"assets":true`. The audit then also checks the *assets* of each page whose links it checks: the `src` of an `<img>`, an HTML `<image>` or a `<script>`, and the `href` of a `<link>` whose `rel` has the word `stylesheet`, in any case. A blank address is no asset, and nor is anything in a `<template>`. An asset is resolved, requested, judged, reported and counted just as a link is, so what this page says of links goes for assets too, except that an asset is no click, and one that comes before the page's `<base>` starts from the page's own URL. An address is reported once for each page, whichever elements have it.
 
 **The site** is the pages whose links are checked. Other pages are only checked for being there, and for their sections. It's the folder that `home` heads, which is /art/ for /art, /art/ and /art/index.html, and likewise the folder that `home` redirects to. If that's wrong, as for a home at /art/welcome, give the folder's URL as `site`. In a folder's name, the case of an escape's hex digits doesn't matter, and an escaped ASCII letter, digit, `-`, `.`, `_` or `~` is that character, but `%2F` is no slash. To add pages to the site or take them out, use parts.
 
@@ -115,7 +115,8 @@ A call is refused as `bad_parts`, if no other refusal applies, when it has over 
 - One caller's failure counts for all. A `declined` or an expired request is shared like any answer, so a caller that's stuck can end another's audit as `no_home`.
 - `www.` makes a different host, and so a different site, unless a part takes it in.
 - Even with `assets`, other kinds of `<link>`, `srcset`, iframes, video, the addresses inside a stylesheet and an SVG's `xlink:href` aren't checked.
-- An asset is only checked for being there, so a picture's address that answers with a page of HTML passes. It starts from the page's `<base>` even if it comes before that, which isn't valid HTML, and where a browser may use the page's own URL.
+- An asset is only checked for being there, so a picture's address that answers with a page of HTML passes.
+- An address that's written twice on a page is checked once: as the link if it's also a link, and otherwise where it first appears. So if it's on both sides of a `<base>`, only one of its two URLs is checked.
 - A page's asset addresses take memory even if no audit has `assets`, since one that does may come to share the page. Each takes about as much as a link, and a `data:` address isn't kept.
 - An audit plays no cookies, scripts or character sets. So a redirect loop that a cookie would end, and a section that a script adds, are called broken. A query's accented letters are sent as UTF-8, where a browser would use an older page's own encoding.
 - Pages that don't fit in memory end the audits that need them, and leave the connection open. But the lines that are arriving need room too, at up to four times their size, so a `STET_MEMORY` that's too small for those can still lose a connection.

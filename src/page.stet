@@ -16,13 +16,13 @@ pub data Page {
   early: Early,
 } where link_count <= hrefs.size
 
-// A browser follows a refresh as soon as it reads it, so those that come before any <base> start
-// from the page's own URL.
+// A browser follows a refresh or loads an asset as soon as it reads it, so those that come before
+// the <base> start from the page's own URL. On a page that has none, assets needn't be listed.
 pub data Early { url: Text, hrefs: Set<Text> }
 
 pub fn parse(url: Str, source: Str) -> Page {
   var hrefs = Set<Text>(), sections = Set<Text>(), base_href: Text? = none
-  var early = Early { url, hrefs: Set() }, assets = Set<Text>()
+  var early = Early { url, hrefs: Set() }, assets = Set<Text>(), assets_before_base = 0
   each_element(source, (tag, is_foreign) => {
     if tag.get("id") is some(id) { sections.add(id) }
     if tag.name == "a" and tag.get("name") is some(name) { sections.add(name) }
@@ -32,8 +32,15 @@ pub fn parse(url: Str, source: Str) -> Page {
     }
 
     if not is_foreign and asset_of(tag) is some(href) { assets.add(href) }
-    if tag.name == "base" and not is_foreign and base_href is none { base_href = tag.get("href") }
+    if tag.name == "base" and not is_foreign and base_href is none {
+      base_href = tag.get("href")
+      if base_href is not none { assets_before_base = assets.size }
+    }
   })
+
+  for at in 0..assets_before_base {
+    if not hrefs.has(assets.key_at(at)) { early.hrefs.add(assets.key_at(at)) }
+  }
 
   assets.remove_all(hrefs)
   link_count = hrefs.size
@@ -64,7 +71,7 @@ fn link_of(tag: Tag, is_foreign: Bool) -> Str? {
 // The address of the picture, script or stylesheet that an HTML element loads, as it's written.
 fn asset_of(tag: Tag) -> Str? {
   href = try match tag.name {
-    "img" | "script" => tag.get("src")
+    "img" | "image" | "script" => tag.get("src")
     "link" if tag.get("rel") is some(rel) and names_stylesheet(rel) => tag.get("href")
     else => none
   }
