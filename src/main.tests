@@ -1205,6 +1205,16 @@ test "requests that don't fit in the socket go out in their order once the calle
   })
 }
 
+test "a request whose line was cut short doesn't expire while the server is too busy to finish it"
+    with scenarios {
+  with_timeout("5s", () => {
+    var caller = paused_after(audit("art"), numbered(30, i => "//{i}.edu/{"x".repeat(8000)} "))
+    main_host().pause(10s)
+    lines = caller.play()
+    expect lines.size == 32 and lines.last() == "done art complete"
+  })
+}
+
 // The caller has a request for lib.edu, and more reports than its socket holds.
 fn paused_with_a_request() -> Caller {
   paused_after(audit("art"), "//lib.edu " + numbered(1000, i => "#s{i} "))
