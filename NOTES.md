@@ -43,7 +43,7 @@ None.
 - A plain audit uses any answer that another one used while both were running, even a timeout. One that starts after all of a page's users have ended asks again.
 - An audit that comes to a page takes the answer of the newest request to have gone out, and waits for it if it's outstanding. So a plain audit gets the old answer while a fresh one's request is still in line, or if that request's caller leaves.
 - A request that had to wait for an earlier one of the same URL then joins the back of its line.
-- A caller counts as not reading while its socket takes no more. Its audits then wait, but its messages are still handled, until 32 MiB of replies are waiting, and its requests still expire. A request counts as sent once its line has begun to go out, and one that hasn't goes back to the front of that caller's line.
+- A caller counts as not reading while its socket takes no more. Its audits then wait, but its messages are still handled, until 32 MiB of replies are waiting, and its requests still expire. A request whose line hasn't begun to go out goes back to the front of that caller's line. One whose line is cut short can't be taken back, so it expires unless the caller reads on in time, and its timeout then starts afresh.
 - A request goes to a caller that needs it. If that caller disconnects, or takes over a minute to read one batch of messages and is dropped, its audits end and its open requests go to other callers.
 - Time in which the server was behind with a caller's input, by 32 KiB or more, isn't counted against that caller's requests. It counts after all once the caller has answered a request that went out a whole timeout later, or has sent over 32 MiB that answers no outstanding request.
 - An answer to a request that isn't outstanding on that connection is ignored, and so is a cancel of an audit that isn't running.

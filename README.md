@@ -161,7 +161,7 @@ The proofs cover the code that decides what to request and what to report. They 
 
 ## What's checked at run time
 The proofs rely on these checks, each of which would close one connection if a bug broke it.
-- Only a request that's outstanding on a connection is settled there, and it has a record of when it went out.
+- Only a request that's outstanding on a connection is settled there, and it has a record of when it went out. Only one that the connection has is taken back.
 - The first URL in a library's queue is in that queue, and the one whose turn has come at a host is still waiting there.
 - An audit takes up its home page once, and a link that it's about to report hasn't turned out to work.
 

@@ -64,16 +64,26 @@ fn converse(edit connection: listener.Connection, edit session: Session, timeout
   var intake = Intake { caught_up_at: Clock.monotonic() }, drop_at: MonotonicTime? = none
   loop {
     ending = receive(edit connection, edit session, edit intake)
+
+    // A write is finished first, since the caller may be waiting for the end of a request.
+    if drop_at is some(time) {
+      has_sent = send_output(connection.socket, edit session)
+      if not session.is_stalled {
+        drop_at = none
+      } else if not has_sent and Clock.monotonic() >= time {
+        fail listener.EndReason.aborted
+      }
+    }
+
     session.expire_requests(intake.caught_up_at)
     is_busy = session.advance()
-    has_sent = send_output(connection.socket, edit session)
+    if not session.is_stalled { _ = send_output(connection.socket, edit session) }
     connection.mark_idle()
     if ending is some(reason) { fail reason }
     if listener.is_draining() { fail listener.EndReason.draining }
 
     now = Clock.monotonic()
-    drop_at = if session.is_stalled { drop_at else now + options.write_timeout } else { none }
-    if drop_at is some(time) and now >= time and not has_sent { fail listener.EndReason.aborted }
+    if session.is_stalled and drop_at is none { drop_at = now + options.write_timeout }
 
     deadlines = [drop_at else (if is_busy { now } else { none }), session.next_deadline()]
     deadline = deadlines.filter_map(time => time).min()

@@ -56,6 +56,7 @@ pub unique type Session {
 
   // While the connection takes no more, the audits wait, and the caller gets no new requests.
   pub readonly is_stalled: Bool = false,
+  cut_request: Int? = none,  // the one whose line has only partly gone out
 } cleanup upkeep.remove_caller(caller)
 
 pub fn Session.new(timeout: Duration) -> Session {
@@ -75,6 +76,10 @@ pub fn Session.mark_sent(edit self, count: Size) {
   @fetch_starts.clear()
   if @is_stalled {
     @is_stalled = false
+    if @cut_request.take() is some(number) and edit @requests.get(number) is some(request) {
+      request.timer = @timers.start(Clock.monotonic())
+    }
+
     shared_state.change(Shared, (state, tx) => state.resume(edit tx, @caller))
 
     // These go ahead of more reports, or a caller that's only a little slow might never get any.
@@ -88,12 +93,14 @@ fn Session.stall(edit self) {
   @is_stalled = true
 
   var unsent = List<Text>()
-  while @fetch_starts.pop() is some(start) and start >= @sent {
+  while @fetch_starts.last() is some(start) and start >= @sent {
+    _ = @fetch_starts.pop()
     unsent.push(@requests.swap_remove(@last_request)?.url else panic("it has only just been made"))
     @last_request -= 1
     @output.truncate(start)
   }
 
+  if not @fetch_starts.is_empty() and @sent < @output.size { @cut_request = @last_request }
   @fetch_starts.clear()
   unsent.reverse()
   shared_state.change(Shared, (state, tx) => state.stall(edit tx, @caller, unsent))
@@ -228,9 +235,9 @@ pub fn Session.expire_requests(edit self, now: MonotonicTime) {
   }
 }
 
-// Gives each audit a turn, and returns whether any may have more to do.
+// Gives each audit a turn, and returns whether any has more to do at once.
 pub fn Session.advance(edit self) -> Bool {
-  if @is_stalled { return true }
+  if @is_stalled { return false }
   @collect_answers()
 
   var is_busy = false

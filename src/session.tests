@@ -47,8 +47,9 @@ type World {
 }
 
 // `room` is the bytes that still fit, if the caller has stopped reading. `checked` is how much of
-// its session's unsent output has been compared with the models.
-data Socket { room: Int? = none, checked: Int = 0 }
+// its session's unsent output has been compared with the models, and `cut` is a request that's
+// there.
+data Socket { room: Int? = none, checked: Int = 0, cut: Int? = none }
 
 // Sends what fits, and returns all the new output that the caller is going to get.
 fn World.collect_output(edit self, caller: Int) -> Text {
@@ -59,6 +60,14 @@ fn World.collect_output(edit self, caller: Int) -> Text {
     count = min(session.unsent().size, socket.room else session.unsent().size)
     socket.room = socket.room.map(room => room - count)
     output.extend(session.unsent()[..count])
+    if count == session.unsent().size and socket.cut.take() is some(request) {
+      for edit each in @fetching {
+        if each.caller == caller and each.request == request {
+          each.deadline = Clock.monotonic() + request_timeout
+        }
+      }
+    }
+
     session.mark_sent(count)
     if session.is_stalled or session.unsent().is_empty() { break }
   }
@@ -175,6 +184,10 @@ fn World.check_output(edit self, caller: Int, output: Str, turns: List<AuditId> 
       :expired(expired) => @check_expiry(caller, expired.request)
       :refused(_) | :error(_) => panic("unexpected: {output}")
     }
+  }
+
+  if messages.last() is some(:fetch(last)) and not @sessions[caller].unsent().is_empty() {
+    @sockets[caller].cut = last.request
   }
 
   for id in turns {
