@@ -30,10 +30,8 @@ const input_per_round = max_line_size
 data Intake {
   caught_up_at: MonotonicTime,  // when the last round of reading ended
   was_behind: Bool = false,     // whether the caller may have been waiting for that round
-
-  // Since then.
-  bytes: Int = 0,
-  waited: Duration = 0s,
+  bytes: Int = 0,               // what has been read since then
+  waited: Duration = 0s,        // how much of the time since then the server was ready to read
 }
 
 pub fn serve(edit connection: listener.Connection, timeout: Duration) {
@@ -84,24 +82,40 @@ fn converse(edit connection: listener.Connection, edit session: Session, timeout
 
     now = Clock.monotonic()
     if session.is_stalled and drop_at is none { drop_at = now + options.write_timeout }
-
-    deadlines = [drop_at else (if is_busy { now } else { none }), session.next_deadline()]
+    deadlines = [
+      if is_busy and not session.is_stalled { now } else { drop_at },
+      session.next_deadline(),
+    ]
     deadline = deadlines.filter_map(time => time).min()
     var limit = deadline.map(time => max(time - now, 0s)) else options.idle_timeout
     if session.is_asking() { limit = min(limit, intake.longest_wait(timeout)) }
 
-    size_before = connection.buffered_size()
-    if session.is_stalled {
-      wait_for_socket(connection.socket, session, limit)
-    } else {
-      doorbell = exchange.doorbell(session.caller)
-      event = connection.wait_for_more_input_or(doorbell, limit, () => session.has_news())
-      if deadline is none and event is :timed_out { fail listener.EndReason.idle }
-    }
-
-    intake.waited = min(Clock.monotonic() - now, limit)
-    intake.bytes = connection.buffered_size() - size_before
+    has_timed_out = wait(edit connection, session, edit intake, limit)
+    if deadline is none and has_timed_out { fail listener.EndReason.idle }
   }
+}
+
+// Waits for input, and for news or else for room to write. Returns whether none came.
+fn wait(
+  edit connection: listener.Connection,
+  session: Session,
+  edit intake: Intake,
+  limit: Duration,
+) -> Bool {
+  (start, size_before) = (Clock.monotonic(), connection.buffered_size())
+  has_timed_out = if session.is_stalled {
+    to_read: List<net.ConnId> = if takes_input(session) { [connection.socket] } else { [] }
+    event = tasks.limit_waits(limit, () => Net.wait_for_any(to_read, [connection.socket]))
+    if tasks.is_canceled() { fail listener.EndReason.draining }
+    event is not :ready(_)
+  } else {
+    doorbell = exchange.doorbell(session.caller)
+    connection.wait_for_more_input_or(doorbell, limit, () => session.has_news()) is :timed_out
+  }
+
+  intake.waited = min(Clock.monotonic() - start, limit)
+  intake.bytes = connection.buffered_size() - size_before
+  has_timed_out
 }
 
 // A busy server only knows that it's late for input by how far a wait overruns, so waits are short.
@@ -162,13 +176,6 @@ fn send_output(socket: net.ConnId, edit session: Session) -> Bool {
   }
 
   has_sent
-}
-
-// Waits until the socket has room for output, or has input that's wanted.
-fn wait_for_socket(socket: net.ConnId, session: Session, limit: Duration) {
-  to_read: List<net.ConnId> = if takes_input(session) { [socket] } else { [] }
-  _ = tasks.limit_waits(limit, () => Net.wait_for_any(to_read, [socket]))
-  if tasks.is_canceled() { fail listener.EndReason.draining }
 }
 
 // A caller may write much before it reads, but the replies to that can't pile up without end.

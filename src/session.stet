@@ -50,8 +50,8 @@ pub unique type Session {
   output: Text = "",
   sent: Size = 0,  // how much of the output the connection has taken
 
-  // Where the newest requests start in the output. They end it, and go no further than the next
-  // `mark_sent`.
+  // Where each request that's been made since the last `mark_sent` starts in the output. Nothing
+  // else comes after them there.
   fetch_starts: List<Size> = [],
 
   // While the connection takes no more, the audits wait, and the caller gets no new requests.
