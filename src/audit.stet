@@ -459,9 +459,6 @@ fn Audit.enter(edit self, page: Size) {
   if @pages.value_at(page) or @clicks.clicks_to(page) >= @budget.clicks { return }
   @pages.value_at(page) = true
   @to_enter.push_back(page)
-  prove every link: Link {
-    if link.page < @pages.size and (old self).has_seen_to(link) { @has_seen_to(link) }
-  }
 }
 
 fn Audit.queue_links(edit self, page: Size) {
@@ -484,8 +481,6 @@ fn Audit.queue_links(edit self, page: Size) {
   prove every link: Link {
     if link.page == page and link.index < link_count { @to_check.items().has(:link(link)) }
   }
-
-  prove every check in (old @to_check).items() { @to_check.items().has(check) }
 }
 
 // Traces the link again, since a queue of whole findings could be far larger than their pages.

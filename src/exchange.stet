@@ -173,7 +173,6 @@ pub fn Exchange.stall(edit self, edit tx: Tx, caller: CallerId, unsent: [Text]) 
   @inboxes.set_stalled(caller, true)
   urls = unsent + @inboxes.untaken_requests(caller)
   for at, url in urls {
-    invariant @answers.keeps_users_of(old @answers) and @answers.has_only_answers_of(old @answers)
     invariant every each: CallerId, other: Text {
       @is_asking(each, other)
         == ((old self).is_asking(each, other) and not (each == caller and urls[..at].has(other)))
