@@ -65,17 +65,17 @@ fn converse(edit connection: listener.Connection, edit session: Session, timeout
 
     // A write is finished first, since the caller may be waiting for the end of a request.
     if drop_at is some(time) {
-      has_sent = send_output(connection.socket, edit session)
-      if not session.is_stalled {
-        drop_at = none
-      } else if not has_sent and Clock.monotonic() >= time {
+      if is_writable(connection.socket) {
+        send_output(connection.socket, edit session)
+        if not session.is_stalled { drop_at = none }
+      } else if Clock.monotonic() >= time {
         fail listener.EndReason.aborted
       }
     }
 
     session.expire_requests(intake.caught_up_at)
     is_busy = session.advance()
-    if not session.is_stalled { _ = send_output(connection.socket, edit session) }
+    if not session.is_stalled { send_output(connection.socket, edit session) }
     connection.mark_idle()
     if ending is some(reason) { fail reason }
     if listener.is_draining() { fail listener.EndReason.draining }
@@ -165,17 +165,18 @@ fn handle_lines(edit connection: listener.Connection, edit session: Session) {
   }
 }
 
-// Writes as much as the socket takes at once, and returns whether that was anything.
-fn send_output(socket: net.ConnId, edit session: Session) -> Bool {
-  var has_sent = false
+// Writes as much as the socket takes at once.
+fn send_output(socket: net.ConnId, edit session: Session) {
   while session.is_stalled or not session.unsent().is_empty() {
     :sent(count) = Net.write_some(socket, session.unsent()) else fail listener.EndReason.aborted
-    if count > 0 { has_sent = true }
     session.mark_sent(count)
-    if session.is_stalled { break }
+    if session.is_stalled { return }
   }
+}
 
-  has_sent
+// A full socket may later take a little more though nothing was read, so trying a write can't tell.
+fn is_writable(socket: net.ConnId) -> Bool {
+  tasks.limit_waits(1ms, () => Net.wait_for_any([], [socket])) is :ready(_)
 }
 
 // A caller may write much before it reads, but the replies to that can't pile up without end.
