@@ -28,7 +28,7 @@ const input_per_round = max_line_size
 
 // How the server has been keeping up with the caller's writes.
 data Intake {
-  caught_up_at: MonotonicTime,  // when the last round of reading ended
+  caught_up_at: MonotonicTime,  // when the last round stopped reading
   was_behind: Bool = false,     // whether the caller may have been waiting for that round
   bytes: Int = 0,               // what has been read since then
   waited: Duration = 0s,        // how much of the time since then the server was ready to read
@@ -123,7 +123,7 @@ fn Intake.longest_wait(self, timeout: Duration) -> Duration {
   if @was_behind { 1ms } else { max(timeout / 32, 1ms) }
 }
 
-// Handles the input until there's no more, and excuses the caller if it may have been held up.
+// Handles the input that has arrived, and excuses the caller if it may have been held up.
 // Returns why the input has ended, if it has, so that the last of it can still be acted on.
 fn receive(
   edit connection: listener.Connection,
@@ -132,10 +132,11 @@ fn receive(
 ) -> listener.EndReason? {
   var ending: listener.EndReason? = none, now = intake.caught_up_at
   loop {
-    handle_lines(edit connection, edit session)
+    // What comes while these lines are handled can wait, so that the caller has requests meanwhile.
     now = Clock.monotonic()
-    if intake.bytes >= input_per_round or not takes_input(session) { break }
-    if Net.peek(connection.socket) is :quiet { break }
+    is_last = Net.peek(connection.socket) is :quiet or intake.bytes >= input_per_round
+    handle_lines(edit connection, edit session)
+    if is_last or not takes_input(session) { break }
 
     size_before = connection.buffered_size()
     connection.fill_buffer() catch reason {
