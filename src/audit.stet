@@ -477,7 +477,7 @@ fn Audit.queue_links(edit self, page: Size) {
     @to_check.push_back(:link(Link { page, index }))
   }
 
-  // The page's links are all in the queue, and nothing has changed for any other link.
+  // The page's links are all in the queue.
   prove every link: Link {
     if link.page == page and link.index < link_count { @to_check.items().has(:link(link)) }
   }
