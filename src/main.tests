@@ -1,103 +1,29 @@
 // These tests run the real main on a simulated network and clock, and play its callers.
-import json
-import net
 import tasks
 import server/scenarios {
   checkpoint, close, main_host, send_sigterm, wait, write_bytes, write_bytes_until,
 }
+import ./scenes/callers { Caller, Told, lines_in, receive, send, told_of }
+import ./scenes/messages { audit, cancel, ended, failed, gist, links, numbered, page, response }
 
-fn with_server(scenario: fn()) {
-  scenarios.run(
-    main,
-    settings: ["--listen", "127.0.0.1:8090", "--per-host", "2", "--per-caller", "4"],
-    scenario,
-  )
-}
-
-// Sends a line on the named connection, and returns the lines that arrive within a second.
-fn send(caller: Str, line: Str) -> List<Text> { exchange_text(caller, "{line}\n") }
-
-fn receive(caller: Str) -> List<Text> { exchange_text(caller, "") }
-
-fn exchange_text(caller: Str, text: Str) -> List<Text> {
-  write_bytes(caller, text, 1s).bytes().utf8_lossy().lines().map(each => copy each)
-}
-
-// The audit's home is https://NAME.edu/.
-fn audit(name: Str) -> Text {
-  "\{\"type\":\"audit\",\"audit\":\"{name}\",\"home\":\"https://{name}.edu/\"}"
-}
-
-fn cancel(name: Str) -> Text {
-  json.object().put("type", "cancel").put("audit", name).finish()
-}
-
-fn page(request: Int, hrefs: Str) -> Text {
-  html = hrefs.words().map(href => "<a href='{href}'>").join("")
-  json.object()
-    .put("type", "page")
-    .put("request", request)
-    .put("status", 200)
-    .put("html", html)
-    .finish()
-}
-
-fn status(request: Int, code: Int) -> Text {
-  json.object().put("type", "page").put("request", request).put("status", code).finish()
-}
-
-// `html` is put in the JSON as it's given, so it can have escapes.
-fn page_of(request: Int, html: Str) -> Text {
-  `{"type":"page","status":200,"request":` + "{request},\"html\":\"{html}\"}"
-}
-
-// The audit's home is https://uni.edu/FOLDER/.
-fn department(folder: Str) -> Text {
-  json.object()
-    .put("type", "audit")
-    .put("audit", folder)
-    .put("home", "https://uni.edu/{folder}/")
-    .finish()
-}
-
-fn art_again(name: Str, fresh: Bool) -> Text {
-  json.object()
-    .put("type", "audit")
-    .put("audit", name)
-    .put("home", "https://uni.edu/art/")
-    .put("fresh", fresh)
-    .finish()
-}
-
-// Shortens each line to its main values, such as "fetch 1 art.edu/" or "done art complete".
-fn gist(lines: [Text]) -> List<Text> {
-  lines.map(line => {
-    message = json.parse(line)
-    var words = List<Text>()
-    for name in ["type", "request", "url", "audit", "href", "outcome", "reason"] {
-      if message.at(name).as_text() is some(text) { words.push(text.replace("https://", "")) }
-      if message.at(name).as_int() is some(number) { words.push("{number}") }
-    }
-
-    words.join(" ")
-  })
+pub fn with_server(options: Str = "--per-host 2 --per-caller 4", scenario: fn()) {
+  scenarios.run(main, settings: "--listen 127.0.0.1:8090 {options}".words().list(), scenario)
 }
 
 test "an audit asks for pages, and streams what's wrong with their links" with scenarios {
   with_server(() => {
     expect send("office", `{"type":"audit","audit":"art","home":"HTTPS://Art.edu"}`)
       == [`{"type":"fetch","request":1,"url":"https://art.edu/"}`]
-    expect gist(send("office", page(1, "staff //slow.org")))
+    expect gist(send("office", links(1, "staff //slow.org")))
       == ["fetch 2 art.edu/staff", "fetch 3 slow.org/"]
-    expect gist(send("office", page(2, "old"))) == ["fetch 4 art.edu/old"]
-    expect gist(send("office", `{"type":"page","request":4,"status":301,"location":"/new"}`))
-      == ["fetch 5 art.edu/new"]
-    expect send("office", status(5, 404)) == [
+    expect gist(send("office", links(2, "old"))) == ["fetch 4 art.edu/old"]
+    expect gist(send("office", response(4, 301, "/new"))) == ["fetch 5 art.edu/new"]
+    expect send("office", response(5, 404)) == [
       `{"type":"broken","audit":"art","page":"https://art.edu/staff","href":"old",`
         + `"reason":"http_error","status":404,"trail":["https://art.edu/old","https://art.edu/new"],`
         + `"path":["https://art.edu/","https://art.edu/staff"]}`,
     ]
-    expect send("office", `{"type":"failed","request":3,"reason":"timeout"}`) == [
+    expect send("office", failed(3, "timeout")) == [
       `{"type":"unchecked","audit":"art","page":"https://art.edu/","href":"//slow.org",`
         + `"reason":"timeout","trail":["https://slow.org/"],"path":["https://art.edu/"]}`,
       `{"type":"done","audit":"art","outcome":"complete","pages":5,"site_pages":2,`
@@ -109,20 +35,19 @@ test "an audit asks for pages, and streams what's wrong with their links" with s
 test "a host that can't be reached is broken, and what wasn't tried is unchecked" with scenarios {
   with_server(() => {
     _ = send("office", audit("art"))
-    expect gist(send("office", page(1, "//gone.org //shy.org //münchen.de")))
+    expect gist(send("office", links(1, "//gone.org //shy.org //münchen.de")))
       == ["unchecked art //münchen.de unsupported_address", "fetch 2 gone.org/", "fetch 3 shy.org/"]
-    expect gist(send("office", `{"type":"failed","request":2,"reason":"unreachable"}`))
-      == ["broken art //gone.org unreachable"]
-    expect gist(send("office", `{"type":"failed","request":3,"reason":"declined"}`))
+    expect gist(send("office", failed(2, "unreachable"))) == ["broken art //gone.org unreachable"]
+    expect gist(send("office", failed(3, "declined")))
       == ["unchecked art //shy.org declined", "done art complete"]
   })
 }
 
 test "a link to a file is broken, and one with an unknown scheme is unchecked" with scenarios {
   with_server(() => {
-    _ = send("office", department("art"))
+    _ = send("office", audit("art", "/art/"))
     hrefs = `FILE:///C:/cv.pdf C:\cv.pdf htp://uni.edu/law/ ftp://uni.edu/pub`
-    lines = send("office", page(1, "{hrefs} mailto:art@uni.edu javascript://"))
+    lines = send("office", links(1, "{hrefs} mailto:art@uni.edu javascript://"))
     expect gist(lines) == [
       "broken art FILE:///C:/cv.pdf bad_address",
       `broken art C:\cv.pdf bad_address`,
@@ -135,19 +60,18 @@ test "a link to a file is broken, and one with an unknown scheme is unchecked" w
   })
 }
 
-const refresh_to_new = `<meta http-equiv=\"Refresh\" content=\"0; URL='new/'\">`
+const refresh_to_new = `<meta http-equiv="Refresh" content="0; URL='new/'">`
 
 test "a refresh and a frame are links of one click each" with scenarios {
   with_server(() => {
-    _ = send("office", department("art"))
-    expect gist(send("office", page_of(1, refresh_to_new))) == ["fetch 2 uni.edu/art/new/"]
-    expect gist(send("office", page_of(2, "<frameset><frame src=menu.html></frameset>")))
+    _ = send("office", audit("art", "/art/"))
+    expect gist(send("office", page(1, refresh_to_new))) == ["fetch 2 uni.edu/art/new/"]
+    expect gist(send("office", page(2, "<frameset><frame src=menu.html></frameset>")))
       == ["fetch 3 uni.edu/art/new/menu.html"]
-    expect gist(
-      send("office", page_of(3, "<meta http-equiv=refresh content=30><a href=gone>x</a>"))
-    ) == ["fetch 4 uni.edu/art/new/gone"]
+    expect gist(send("office", page(3, "<meta http-equiv=refresh content=30><a href=gone>x</a>")))
+      == ["fetch 4 uni.edu/art/new/gone"]
 
-    lines = send("office", status(4, 404))
+    lines = send("office", response(4, 404))
     expect gist(lines) == ["broken art gone http_error", "done art complete"]
     expect lines[0].replace("https://uni.edu", "")
       .ends_with(`"path":["/art/","/art/new/","/art/new/menu.html"]}`)
@@ -157,9 +81,9 @@ test "a refresh and a frame are links of one click each" with scenarios {
 
 test "a refresh that leads nowhere is reported by its address" with scenarios {
   with_server(() => {
-    _ = send("office", department("art"))
-    _ = send("office", page_of(1, refresh_to_new))
-    lines = send("office", status(2, 404))
+    _ = send("office", audit("art", "/art/"))
+    _ = send("office", page(1, refresh_to_new))
+    lines = send("office", response(2, 404))
     expect gist(lines) == ["broken art new/ http_error", "done art complete"]
     expect lines[0].contains(`"page":"https://uni.edu/art/",`)
   })
@@ -167,12 +91,9 @@ test "a refresh that leads nowhere is reported by its address" with scenarios {
 
 test "an audit that only reaches a sign-in page counts one page of the site" with scenarios {
   with_server(() => {
-    _ = send("office", department("art"))
-    _ = send(
-      "office",
-      `{"type":"page","request":1,"status":302,"location":"https://sso.uni.edu/login"}`,
-    )
-    expect send("office", page(2, "")) == [
+    _ = send("office", audit("art", "/art/"))
+    _ = send("office", response(1, 302, "https://sso.uni.edu/login"))
+    expect send("office", links(2, "")) == [
       `{"type":"done","audit":"art","outcome":"complete","pages":2,"site_pages":1,`
         + `"broken":0,"unchecked":0}`,
     ]
@@ -182,7 +103,7 @@ test "an audit that only reaches a sign-in page counts one page of the site" wit
 test "a missing home page ends the audit, and says why" with scenarios {
   with_server(() => {
     _ = send("office", audit("art"))
-    expect send("office", status(1, 404)) == [
+    expect send("office", response(1, 404)) == [
       `{"type":"done","audit":"art","outcome":"no_home","reason":"http_error","status":404,`
         + `"pages":1,"site_pages":0,"broken":0,"unchecked":0}`,
     ]
@@ -193,12 +114,12 @@ test "a page is requested once for audits on different connections" with scenari
   with_server(() => {
     _ = send("a", audit("art"))
     _ = send("b", audit("law"))
-    expect gist(send("a", page(1, "//lib.edu"))) == ["fetch 2 lib.edu/"]
-    expect send("b", page(1, "//lib.edu //art.edu")) == []
+    expect gist(send("a", links(1, "//lib.edu"))) == ["fetch 2 lib.edu/"]
+    expect send("b", links(1, "//lib.edu //art.edu")) == []
 
     // Only the caller that was asked can answer.
-    expect send("b", page(2, "")) == []
-    expect gist(send("a", status(2, 404)))
+    expect send("b", links(2, "")) == []
+    expect gist(send("a", response(2, 404)))
       == ["broken art //lib.edu http_error", "done art complete"]
     expect gist(receive("b")) == ["broken law //lib.edu http_error", "done law complete"]
   })
@@ -209,48 +130,51 @@ test "an audit uses the answers of one that ran beside it, but a later one asks 
   with_server(() => {
     _ = send("a", audit("art"))
     _ = send("b", audit("law"))
-    _ = send("a", page(1, "//lib.edu"))
-    expect gist(send("a", status(2, 404)))
+    _ = send("a", links(1, "//lib.edu"))
+    expect gist(send("a", response(2, 404)))
       == ["broken art //lib.edu http_error", "done art complete"]
 
     expect gist(send("a", audit("art"))) == ["fetch 3 art.edu/"]
-    expect gist(send("b", page(1, "//lib.edu")))
+    expect gist(send("b", links(1, "//lib.edu")))
       == ["broken law //lib.edu http_error", "done law complete"]
   })
 }
 
 // The audit of /law/ is left running, and has an answer for /art/ that links to `typo`.
 fn hold_old_art_page() {
-  _ = send("law", department("law"))
-  expect gist(send("law", page(1, "/art/ slow")))
+  _ = send("law", audit("law", "/law/"))
+  expect gist(send("law", links(1, "/art/ slow")))
     == ["fetch 2 uni.edu/art/", "fetch 3 uni.edu/law/slow"]
-  expect send("law", page(2, "typo")) == []
+  expect send("law", links(2, "typo")) == []
 }
 
 test "a fresh audit sees a repair that another's old page hides, and so do later ones"
     with scenarios {
   with_server(() => {
     hold_old_art_page()
-    expect gist(send("art", department("art"))) == ["fetch 1 uni.edu/art/typo"]
-    expect gist(send("art", status(1, 404))) == ["broken art typo http_error", "done art complete"]
+    expect gist(send("art", audit("art", "/art/"))) == ["fetch 1 uni.edu/art/typo"]
+    expect gist(send("art", response(1, 404)))
+      == ["broken art typo http_error", "done art complete"]
 
-    expect gist(send("art", art_again("art", fresh: true))) == ["fetch 2 uni.edu/art/"]
+    expect gist(send("art", audit("art", "/art/", more: `"fresh":true`)))
+      == ["fetch 2 uni.edu/art/"]
     all_clear = `{"type":"done","audit":"art","outcome":"complete","pages":1,"site_pages":1,`
       + `"broken":0,"unchecked":0}`
-    expect send("art", page_of(2, "<p>Art")) == [all_clear]
-    expect send("art", art_again("art", fresh: false)) == [all_clear]
+    expect send("art", page(2, "<p>Art")) == [all_clear]
+    expect send("art", audit("art", "/art/", more: `"fresh":false`)) == [all_clear]
   })
 }
 
 test "fresh audits wait for an earlier request to end, and then share one" with scenarios {
   with_server(() => {
-    _ = send("a", art_again("one", fresh: false))
-    expect send("a", art_again("two", fresh: true)) == []
-    expect send("a", art_again("three", fresh: true)) == []
+    _ = send("a", audit("one", "/art/", more: `"fresh":false`))
+    expect send("a", audit("two", "/art/", more: `"fresh":true`)) == []
+    expect send("a", audit("three", "/art/", more: `"fresh":true`)) == []
     if each(true, false) {
-      expect gist(send("a", page(1, "typo")))
+      expect gist(send("a", links(1, "typo")))
         == ["fetch 2 uni.edu/art/", "fetch 3 uni.edu/art/typo"]
-      expect gist(send("a", status(3, 404))) == ["broken one typo http_error", "done one complete"]
+      expect gist(send("a", response(3, 404)))
+        == ["broken one typo http_error", "done one complete"]
     } else {
       wait(28s)
       lines = receive("a")
@@ -258,7 +182,7 @@ test "fresh audits wait for an earlier request to end, and then share one" with 
       expect lines[1].contains(`"site_pages":0`)
     }
 
-    expect gist(send("a", page_of(2, "<p>Art"))).sorted()
+    expect gist(send("a", page(2, "<p>Art"))).sorted()
       == ["done three complete", "done two complete"]
   })
 }
@@ -267,10 +191,10 @@ test "a plain audit waits for a newer answer, and has the old one if that never 
     with scenarios {
   with_server(() => {
     hold_old_art_page()
-    _ = send("a", art_again("fresh", fresh: true))
-    expect send("b", department("art")) == []
+    _ = send("a", audit("fresh", "/art/", more: `"fresh":true`))
+    expect send("b", audit("art", "/art/")) == []
     if each(true, false) {
-      _ = send("a", page(1, ""))
+      _ = send("a", links(1, ""))
       expect gist(receive("b")) == ["done art complete"]
     } else {
       close("a")
@@ -292,7 +216,7 @@ test "what a caller leaves unanswered is asked of another that needs it" with sc
     expect send("b", audit("art")) == []
     close("a")
     expect gist(receive("b")) == ["fetch 1 art.edu/"]
-    expect gist(send("b", page(1, ""))) == ["done art complete"]
+    expect gist(send("b", links(1, ""))) == ["done art complete"]
   })
 }
 
@@ -302,7 +226,7 @@ test "a canceled audit ends at once, and its request still serves the others" wi
     _ = send("b", audit("art"))
     expect gist(send("a", cancel("art"))) == ["done art canceled"]
     expect send("a", cancel("art")) == [] and receive("b") == []
-    expect send("a", page(1, "news")) == []
+    expect send("a", links(1, "news")) == []
     expect gist(receive("b")) == ["fetch 1 art.edu/news"]
   })
 }
@@ -311,7 +235,7 @@ test "an answer that no audit is left to need is dropped" with scenarios {
   with_server(() => {
     _ = send("a", audit("art"))
     _ = send("a", cancel("art"))
-    expect send("a", status(1, 404)) == []
+    expect send("a", response(1, 404)) == []
     expect gist(send("a", audit("art"))) == ["fetch 2 art.edu/"]
   })
 }
@@ -321,13 +245,13 @@ test "a host's limit covers all callers, schemes and ports, and holds up no othe
   with_server(() => {
     _ = send("a", audit("art"))
     _ = send("b", audit("law"))
-    expect gist(send("a", page(1, "//lib.edu/1 http://LIB.edu:81/2 //lib.edu./3 //gym.edu")))
+    expect gist(send("a", links(1, "//lib.edu/1 http://LIB.edu:81/2 //lib.edu./3 //gym.edu")))
       == ["fetch 2 lib.edu/1", "fetch 3 http://lib.edu:81/2", "fetch 4 gym.edu/"]
-    expect send("b", page(1, "//lib.edu/4")) == []
+    expect send("b", links(1, "//lib.edu/4")) == []
 
-    expect gist(send("a", status(3, 200))) == ["fetch 5 lib.edu./3"]
-    expect send("a", status(3, 200)) == [] and receive("b") == []  // A repeat frees nothing.
-    expect send("a", status(2, 200)) == []
+    expect gist(send("a", response(3, 200))) == ["fetch 5 lib.edu./3"]
+    expect send("a", response(3, 200)) == [] and receive("b") == []  // A repeat frees nothing.
+    expect send("a", response(2, 200)) == []
     expect gist(receive("b")) == ["fetch 2 lib.edu/4"]
   })
 }
@@ -337,7 +261,7 @@ test "callers that need one host at once stay within its limit" with scenarios {
     for i in 0..3 { _ = send("caller-{i}", audit("site{i}")) }
     replies = simulate(
       only: [],
-      () => tasks.map_index(3, i => send("caller-{i}", page(1, "//lib.edu/{i}"))),
+      () => tasks.map_index(3, i => send("caller-{i}", links(1, "//lib.edu/{i}"))),
     )
     expect replies.sum(lines => lines.size) == 2
   })
@@ -346,8 +270,8 @@ test "callers that need one host at once stay within its limit" with scenarios {
 test "a caller is asked for only so many pages at a time" with scenarios {
   with_server(() => {
     _ = send("a", audit("art"))
-    expect send("a", page(1, "//a.org //b.org //c.org //d.org //e.org //f.org")).size == 4
-    expect gist(send("a", status(4, 200))) == ["fetch 6 e.org/"]
+    expect send("a", links(1, "//a.org //b.org //c.org //d.org //e.org //f.org")).size == 4
+    expect gist(send("a", response(4, 200))) == ["fetch 6 e.org/"]
   })
 }
 
@@ -355,7 +279,7 @@ test "a caller that's busy with slow hosts keeps nobody from another host" with 
   with_server(() => {
     _ = send("a", audit("art"))
     slow = "//a.org //b.org //c.org //d.org"
-    expect send("a", page(1, "{slow} //law.edu/1 //law.edu/2 //gym.edu")).size == 4
+    expect send("a", links(1, "{slow} //law.edu/1 //law.edu/2 //gym.edu")).size == 4
     expect gist(send("b", audit("law"))) == ["fetch 1 law.edu/"]
     expect gist(send("b", audit("gym"))) == ["fetch 2 gym.edu/"]
   })
@@ -364,10 +288,10 @@ test "a caller that's busy with slow hosts keeps nobody from another host" with 
 test "callers take turns at a host, however long one's line is" with scenarios {
   with_server(() => {
     _ = send("a", audit("art"))
-    expect send("a", page(1, List.filled_by(9, i => "//law.edu/{i}").join(" "))).size == 2
+    expect send("a", links(1, List.filled_by(9, i => "//law.edu/{i}").join(" "))).size == 2
     expect send("b", audit("law")) == []
-    expect gist(send("a", status(2, 200))) == ["fetch 4 law.edu/2"]
-    expect send("a", status(3, 200)) == []
+    expect gist(send("a", response(2, 200))) == ["fetch 4 law.edu/2"]
+    expect send("a", response(3, 200)) == []
     expect gist(receive("b")) == ["fetch 1 law.edu/"]
   })
 }
@@ -376,9 +300,9 @@ test "a caller's hosts take turns, however long one's line is" with scenarios {
   with_server(() => {
     _ = send("a", audit("art"))
     long_line = List.filled_by(9, i => "//lib.edu/{i}").join(" ")
-    expect send("a", page(1, "{long_line} //a.org //b.org //c.org")).size == 4
-    expect gist(send("a", status(2, 200))) == ["fetch 6 lib.edu/2"]
-    expect gist(send("a", status(3, 200))) == ["fetch 7 c.org/"]
+    expect send("a", links(1, "{long_line} //a.org //b.org //c.org")).size == 4
+    expect gist(send("a", response(2, 200))) == ["fetch 6 lib.edu/2"]
+    expect gist(send("a", response(3, 200))) == ["fetch 7 c.org/"]
   })
 }
 
@@ -386,20 +310,20 @@ test "a canceled audit's requests keep their places, but its waiting ones are dr
     with scenarios {
   with_server(() => {
     _ = send("a", audit("art"))
-    _ = send("a", page(1, "//law.edu/1 //law.edu/2 //law.edu/3"))
+    _ = send("a", links(1, "//law.edu/1 //law.edu/2 //law.edu/3"))
     _ = send("a", cancel("art"))
     expect send("b", audit("law")) == []
-    expect send("a", status(2, 200)) == []
+    expect send("a", response(2, 200)) == []
     expect gist(receive("b")) == ["fetch 1 law.edu/"]
   })
 }
 
 test "a canceled audit's page leaves the line at its host, and the others stay" with scenarios {
-  scenarios.run(main, settings: ["--listen", "127.0.0.1:8090", "--per-caller", "1"], () => {
+  with_server(options: "--per-caller 1", () => {
     expect gist(send("a", audit("other"))) == ["fetch 1 other.edu/"]
-    expect send("a", department("art")) == [] and send("a", department("law")) == []
+    expect send("a", audit("art", "/art/")) == [] and send("a", audit("law", "/law/")) == []
     expect gist(send("a", cancel("art"))) == ["done art canceled"]
-    expect gist(send("a", page(1, ""))) == ["done other complete", "fetch 2 uni.edu/law/"]
+    expect gist(send("a", links(1, ""))) == ["done other complete", "fetch 2 uni.edu/law/"]
   })
 }
 
@@ -408,8 +332,8 @@ test "a request that isn't answered in time is unchecked for every audit, and fr
   with_server(() => {
     _ = send("a", audit("art"))
     _ = send("b", audit("law"))
-    _ = send("a", page(1, "//lib.edu/1 //lib.edu/2 //lib.edu/3"))
-    _ = send("b", page(1, "//lib.edu/1"))
+    _ = send("a", links(1, "//lib.edu/1 //lib.edu/2 //lib.edu/3"))
+    _ = send("b", links(1, "//lib.edu/1"))
     wait(27s)
     expect receive("a") == []
     wait(2s)
@@ -422,22 +346,22 @@ test "a request that isn't answered in time is unchecked for every audit, and fr
     ]
     expect gist(receive("b")) == ["unchecked law //lib.edu/1 timeout", "done law complete"]
 
-    expect send("a", status(2, 404)) == []
-    expect gist(send("a", status(4, 200))) == ["done art complete"]
+    expect send("a", response(2, 404)) == []
+    expect gist(send("a", response(4, 200))) == ["done art complete"]
   })
 }
 
 test "an audit ends when its time is up, and the ones that share its pages go on" with scenarios {
   with_server(() => {
-    _ = send("a", `{"type":"audit","audit":"quick","home":"https://art.edu/","max_seconds":10}`)
+    _ = send("a", audit("art", more: `"max_seconds":10`))
     _ = send("b", audit("law"))
-    expect gist(send("a", page(1, "slow"))) == ["fetch 2 art.edu/slow"]
-    expect send("b", page(1, "//art.edu/slow")) == []
+    expect gist(send("a", links(1, "slow"))) == ["fetch 2 art.edu/slow"]
+    expect send("b", links(1, "//art.edu/slow")) == []
     wait(7s)
     expect receive("a") == []
-    expect gist(receive("a")) == ["unchecked quick slow out_of_time", "done quick out_of_time"]
+    expect gist(receive("a")) == ["unchecked art slow out_of_time", "done art out_of_time"]
 
-    expect send("a", status(2, 404)) == []
+    expect send("a", response(2, 404)) == []
     expect gist(receive("b")) == ["broken law //art.edu/slow http_error", "done law complete"]
   })
 }
@@ -445,7 +369,7 @@ test "an audit ends when its time is up, and the ones that share its pages go on
 test "a caller with nothing running is dropped after a minute" with scenarios {
   with_server(() => {
     _ = send("a", audit("art"))
-    _ = send("a", page(1, ""))
+    _ = send("a", links(1, ""))
     wait(58s)
     expect receive("a") == []
     wait(1s)
@@ -456,21 +380,21 @@ test "a caller with nothing running is dropped after a minute" with scenarios {
 test "half a line doesn't keep a request from expiring" with scenarios {
   with_server(() => {
     _ = send("a", audit("art"))
-    _ = exchange_text("a", `{"type":"page",`)
+    _ = write_bytes("a", `{"type":"page",`, 1s)
     wait(29s)
     expect gist(receive("a")) == ["expired 1", "done art no_home timeout"]
   })
 }
 
 test "a caller that stops reading is dropped, and another takes over its requests" with scenarios {
-  with_timeout("2m", () => {
+  with_server(options: "--timeout 2m", () => {
     _ = send("a", audit("art"))
     _ = send("b", audit("law"))
     sections = List.filled_by(1000, i => "//law.edu#{i}").join(" ")
-    expect gist(send("a", page(1, "//lib.edu {sections}"))) == ["fetch 2 lib.edu/"]
+    expect gist(send("a", links(1, "//lib.edu {sections}"))) == ["fetch 2 lib.edu/"]
 
     // This gives the first caller a thousand broken links, which it never reads.
-    expect send("b", page(1, "//lib.edu")) == []
+    expect send("b", links(1, "//lib.edu")) == []
     wait(57s)
     expect receive("b") == []
     wait(2s)
@@ -492,13 +416,13 @@ test "a refused call leaves the connection's other audits running" with scenario
       (`"audit":"law","home":"https://law.edu/","max_seconds":0`, "law bad_budget"),
     )
     expect gist(send("office", `{"type":"audit",` + fields + "}")) == ["refused {refusal}"]
-    expect gist(send("office", page(1, ""))) == ["done art complete"]
+    expect gist(send("office", links(1, ""))) == ["done art complete"]
   })
 }
 
 test "a line that isn't a message closes the connection" with scenarios {
   with_server(() => {
-    line = each("hello", `{"type":"audit","audit":"art"}`, `{"type":"fetch"}`, status(1, 7), "")
+    line = each("hello", `{"type":"audit","audit":"art"}`, `{"type":"fetch"}`, response(1, 7), "")
     reply = write_bytes("office", "{line}\n", 1s)
     expect reply.bytes().starts_with(`{"type":"error","reason":"bad_message","detail":`)
     expect reply.is_closed()
@@ -507,22 +431,22 @@ test "a line that isn't a message closes the connection" with scenarios {
 
 test "half a surrogate pair in a page ends no audit" with scenarios {
   with_server(() => {
-    _ = send("office", department("art"))
-    _ = send("office", department("law"))
-    expect gist(send("office", page_of(1, `<p>caf\udce9</p><a href=gone>x</a>`)))
-      == ["fetch 3 uni.edu/art/gone"]
-    expect gist(send("office", page_of(2, "<p>Law"))) == ["done law complete"]
-    expect gist(send("office", status(3, 404)))
+    _ = send("office", audit("art", "/art/"))
+    _ = send("office", audit("law", "/law/"))
+    line = `{"type":"page","request":1,"status":200,"html":"<p>caf\udce9</p><a href=gone>x</a>"}`
+    expect gist(send("office", line)) == ["fetch 3 uni.edu/art/gone"]
+    expect gist(send("office", page(2, "<p>Law"))) == ["done law complete"]
+    expect gist(send("office", response(3, 404)))
       == ["broken art gone http_error", "done art complete"]
   })
 }
 
 test "a script's text is no link, even after an SVG that wasn't closed" with scenarios {
   with_server(() => {
-    _ = send("office", department("art"))
-    html = `<div><svg><path d=\"M0 0\"></div><script>s=\"<a href=nope>\"</script><a href=gone>x</a>`
-    expect gist(send("office", page_of(1, html))) == ["fetch 2 uni.edu/art/gone"]
-    expect gist(send("office", status(2, 404)))
+    _ = send("office", audit("art", "/art/"))
+    html = `<div><svg><path d="M0 0"></div><script>s="<a href=nope>"</script><a href=gone>x</a>`
+    expect gist(send("office", page(1, html))) == ["fetch 2 uni.edu/art/gone"]
+    expect gist(send("office", response(2, 404)))
       == ["broken art gone http_error", "done art complete"]
   })
 }
@@ -541,86 +465,19 @@ test "a shutdown doesn't wait for a running audit, and tells its caller" with sc
 const calendar = `"match":"uni.edu/art/cal?*"`
 const no_days = `{` + calendar + `,"max_pages":0}`
 
-// `parts` is what goes between the list's brackets, and `more` is any other fields.
-fn with_parts(parts: Str, more: Str = "", name: Str = "art", home: Str = "/art/") -> Text {
-  "\{\"type\":\"audit\",\"audit\":\"{name}\",\"home\":\"https://uni.edu{home}\","
-    + "\"parts\":[{parts}]{more}}"
-}
-
-// The links on each page of a department with an endless calendar. Other pages are missing.
-fn calendar_links(place: Str) -> Text? {
+// A department with an endless calendar.
+fn calendar_site(request: Int, place: Str) -> Text? {
   match place {
-    "/art/" => "cal?d=1 staff"
-    "/art/staff" => "typo cal?d=1 cal?d=9"
-    else => "?d={(try (try place.strip_prefix("/art/cal?d=")).to_int()) + 1} gone"
+    "/art/" => links(request, "cal?d=1 staff")
+    "/art/staff" => links(request, "typo cal?d=1 cal?d=9")
+    "/art/old" => response(request, 301, "cal?d=1")
+    else => links(request, "?d={(try (try place.strip_prefix("/art/cal?d=")).to_int()) + 1} gone")
   }
-}
-
-// What a caller has been told, with https://uni.edu left out.
-data Told {
-  open: List<(Int, Text)> = [],
-  requested: List<Text> = [],
-  reports: List<Text> = [],       // each as "AUDIT: PATH has HREF"
-  faults: List<Text> = [],        // the same reports, each as "TYPE REASON STATUS: TRAIL"
-  done: Map<Text, Text> = Map(),  // each audit's last line, from its outcome on
-}
-
-fn Told.after(edit self, line: Str) {
-  for reply in send("office", line) {
-    message = json.parse(reply.replace("https://uni.edu", ""))
-    match message.at("type").text() {
-      "fetch" => {
-        @open.push((message.at("request").int(), message.at("url").text()))
-        @requested.push(message.at("url").text())
-      }
-      "broken" | "unchecked" => {
-        path = message.at("path").decode<List<Text>>().join(" ")
-        @reports.push("{message.at("audit").text()}: {path} has {message.at("href").text()}")
-        @faults.push(fault_in(message))
-      }
-      "done" => @done[message.at("audit").text()] = reply.cut_text(`"outcome":`).1 else ""
-      else => panic("unexpected: {reply}")
-    }
-  }
-}
-
-fn fault_in(report: json.Doc) -> Text {
-  code = if report.at("status").as_int() is some(number) { " {number}" } else { "" }
-  trail = report.at("trail").decode<List<Text>>().join(" ")
-  "{report.at("type").text()} {report.at("reason").text()}{code}: {trail}"
-}
-
-// Answers the open request at this position. /art/old redirects to the calendar's first day.
-fn Told.answer(edit self, position: Int, links_on: fn(Str) -> Text?) {
-  (request, place) = @open.remove(position)
-  @after(
-    if place == "/art/old" {
-      `{"type":"page","status":301,"location":"cal?d=1","request":` + "{request}}"
-    } else if links_on(place) is some(hrefs) {
-      page(request, hrefs)
-    } else {
-      status(request, 404)
-    }
-  )
-}
-
-fn told_of(call: Str, links_on: fn(Str) -> Text?) -> Told {
-  var told = Told {}
-  told.after(call)
-  while not told.open.is_empty() { told.answer(0, links_on) }
-  told
-}
-
-// The end of a complete audit's last line. Each part is its `match` field, `pages` and `skipped`.
-fn complete(pages: Int, site_pages: Int, broken: Int, parts: [(Str, Int, Int)]) -> Text {
-  counts = parts.map(part => "\{{part.0},\"pages\":{part.1},\"skipped\":{part.2}}").join(",")
-  "\"complete\",\"pages\":{pages},\"site_pages\":{site_pages},\"broken\":{broken},"
-    + "\"unchecked\":0,\"parts\":[{counts}]}"
 }
 
 test "a part with no pages is left out, even by an audit that has spent its own" with scenarios {
   with_server(() => {
-    told = told_of(with_parts(no_days, each("", `,"max_pages":3`)), calendar_links)
+    told = told_of(audit("art", "/art/", no_days, more: each("", `"max_pages":3`)), calendar_site)
     expect told.requested == ["/art/", "/art/staff", "/art/typo"]
     expect told.reports == ["art: /art/ /art/staff has typo"]
     expect told.done["art"]
@@ -631,90 +488,93 @@ test "a part with no pages is left out, even by an audit that has spent its own"
 
 test "a part without links has its pages checked, but not entered" with scenarios {
   with_server(() => {
-    told = told_of(with_parts(`{` + calendar + `,"links":false}`), calendar_links)
+    told = told_of(audit("art", "/art/", `{` + calendar + `,"links":false}`), calendar_site)
     expect told.requested == ["/art/", "/art/cal?d=1", "/art/staff", "/art/typo", "/art/cal?d=9"]
     expect told.reports == ["art: /art/ /art/staff has typo"]
-    expect told.done["art"] == complete(5, 2, 1, [(calendar, 2, 0)])
+    expect told.done["art"] == ended("complete", 5, 2, 1, 0, [(calendar, 2, 0)])
   })
 }
 
 test "a part with links takes in pages outside the site's folder" with scenarios {
   with_server(() => {
     www = `"match":"https://www.uni.edu/art/*"`
-    told = told_of(with_parts(`{` + www + `,"links":true}`), place => match place {
-      "/art/" => "https://www.uni.edu/art/a /law/"
-      "https://www.uni.edu/art/a" | "/law/" => "gone"
+    call = audit("art", "/art/", `{` + www + `,"links":true}`)
+    told = told_of(call, (request, place) => match place {
+      "/art/" => links(request, "https://www.uni.edu/art/a /law/")
+      "https://www.uni.edu/art/a" | "/law/" => links(request, "gone")
       else => none
     })
 
     expect told.reports == ["art: /art/ https://www.uni.edu/art/a has gone"]
-    expect told.done["art"] == complete(4, 2, 1, [(www, 2, 0)])
+    expect told.done["art"] == ended("complete", 4, 2, 1, 0, [(www, 2, 0)])
   })
 }
 
 test "a page is in the site or not by where its redirects end" with scenarios {
   with_server(() => {
     (pattern, site_pages) = each((`"match":"*/old"`, 2), (calendar, 1))
-    told = told_of(with_parts(`{` + pattern + `,"links":false}`), place => if place == "/art/" {
-      "old"
-    } else {
-      ""
+    call = audit("art", "/art/", `{` + pattern + `,"links":false}`)
+    told = told_of(call, (request, place) => match place {
+      "/art/" => links(request, "old")
+      "/art/old" => calendar_site(request, place)
+      else => links(request, "")
     })
 
-    expect told.done["art"] == complete(3, site_pages, 0, [(pattern, 1, 0)])
+    expect told.done["art"] == ended("complete", 3, site_pages, 0, 0, [(pattern, 1, 0)])
   })
 }
 
 test "a single page is rechecked by a part that has everything else" with scenarios {
   with_server(() => {
-    call = with_parts(`{"match":"*","links":false}`, `,"fresh":true`, home: "/art/staff")
-    told = told_of(call, calendar_links)
+    call = audit("art", "/art/staff", `{"match":"*","links":false}`, more: `"fresh":true`)
+    told = told_of(call, calendar_site)
     expect told.reports == ["art: /art/staff has typo"]
-    expect told.done["art"] == complete(4, 1, 1, [(`"match":"*"`, 3, 0)])
+    expect told.done["art"] == ended("complete", 4, 1, 1, 0, [(`"match":"*"`, 3, 0)])
   })
 }
 
 test "only a site's internal links are checked if everything else has no pages" with scenarios {
   with_server(() => {
-    call = with_parts(`{"match":"uni.edu/art/*"},{"match":"*","max_pages":0}`)
-    told = told_of(call, place => if place == "/art/" { "typo /law/ //lib.edu" } else { none })
+    call = audit("art", "/art/", `{"match":"uni.edu/art/*"},{"match":"*","max_pages":0}`)
+    told = told_of(call, (request, place) => match place {
+      "/art/" => links(request, "typo /law/ //lib.edu")
+      else => none
+    })
+
     expect told.requested == ["/art/", "/art/typo"] and told.reports == ["art: /art/ has typo"]
     expect told.done["art"]
-      == complete(2, 1, 1, [(`"match":"uni.edu/art/*"`, 1, 0), (`"match":"*"`, 0, 2)])
+      == ended("complete", 2, 1, 1, 0, [(`"match":"uni.edu/art/*"`, 1, 0), (`"match":"*"`, 0, 2)])
   })
 }
 
 test "a calendar gets just its ration, in whatever order the answers come" with scenarios {
   with_server(() => {
     var told = Told {}
-    told.after(with_parts(`{` + calendar + `,"max_pages":3}`))
-    while not told.open.is_empty() { told.answer(each(0..told.open.size), calendar_links) }
+    told.after(audit("art", "/art/", `{` + calendar + `,"max_pages":3}`))
+    while not told.open.is_empty() { told.answer(each(0..told.open.size), calendar_site) }
 
     days = told.requested.filter(place => place.starts_with("/art/cal?"))
     expect days.size == 3 and told.reports.has("art: /art/ /art/staff has typo")
     expect days.all(day => told.reports.any(report => report.ends_with("{day} has gone")))
-    expect told.done["art"] == complete(7, 5, 4, [(calendar, 3, 2)])
+    expect told.done["art"] == ended("complete", 7, 5, 4, 0, [(calendar, 3, 2)])
   })
 }
 
 test "what one audit skips is checked for another, and requested once" with scenarios {
   with_server(() => {
-    var calls = [
-      with_parts(no_days, name: "one"),
-      `{"type":"audit","audit":"two","home":"https://uni.edu/art/","max_clicks":2}`,
-    ]
+    var calls = [audit("one", "/art/", no_days), audit("two", "/art/", more: `"max_clicks":2`)]
     if each(false, true) { calls.reverse() }
 
     var told = Told {}
     told.after(calls[0])
     if each(false, true) {
       while told.open.find_where(request => request.1 != "/art/typo") is some(position) {
-        told.answer(position, calendar_links)
+        told.answer(position, calendar_site)
       }
     }
 
     told.after(calls[1])
-    while not told.open.is_empty() { told.answer(0, calendar_links) }
+    while not told.open.is_empty() { told.answer(0, calendar_site) }
 
     expect told.requested.size == 7 and Set.of(told.requested).size == 7
     expect told.reports.sorted() == [
@@ -722,37 +582,41 @@ test "what one audit skips is checked for another, and requested once" with scen
       "two: /art/ /art/cal?d=1 has gone",
       "two: /art/ /art/staff has typo",
     ]
-    expect told.done["one"] == complete(3, 2, 1, [(calendar, 0, 3)])
+    expect told.done["one"] == ended("complete", 3, 2, 1, 0, [(calendar, 0, 3)])
     expect told.done["two"] == `"out_of_clicks","pages":7,"site_pages":3,"broken":2,"unchecked":0}`
   })
 }
 
 test "a link that's redirected into a full part is skipped" with scenarios {
   with_server(() => {
-    told = told_of(with_parts(no_days), _ => "old")
+    told = told_of(audit("art", "/art/", no_days), (request, place) => match place {
+      "/art/old" => calendar_site(request, place)
+      else => links(request, "old")
+    })
+
     expect told.requested == ["/art/", "/art/old"] and told.reports == []
-    expect told.done["art"] == complete(2, 1, 0, [(calendar, 0, 1)])
+    expect told.done["art"] == ended("complete", 2, 1, 0, 0, [(calendar, 0, 1)])
   })
 }
 
 test "where a home redirects to is in no part" with scenarios {
   with_server(() => {
-    told = told_of(with_parts(no_days, home: "/art/old"), calendar_links)
+    told = told_of(audit("art", "/art/old", no_days), calendar_site)
     expect told.requested == ["/art/old", "/art/cal?d=1", "/art/gone"]
     expect told.reports == ["art: /art/cal?d=1 has gone"]
-    expect told.done["art"] == complete(3, 1, 1, [(calendar, 0, 1)])
+    expect told.done["art"] == ended("complete", 3, 1, 1, 0, [(calendar, 0, 1)])
   })
 }
 
 test "a part with only a match is an exception to later ones" with scenarios {
   with_server(() => {
     parts = `{"match":"*d=9"},{"match":"*/cal?*","max_pages":0}`
-    told = told_of(with_parts(parts), calendar_links)
+    told = told_of(audit("art", "/art/", parts), calendar_site)
     expect told.requested.filter(place => place.contains("cal")) == ["/art/cal?d=9"]
     expect told.reports
       == ["art: /art/ /art/staff has typo", "art: /art/ /art/staff /art/cal?d=9 has gone"]
     expect told.done["art"]
-      == complete(5, 3, 2, [(`"match":"*d=9"`, 1, 0), (`"match":"*/cal?*"`, 0, 3)])
+      == ended("complete", 5, 3, 2, 0, [(`"match":"*d=9"`, 1, 0), (`"match":"*/cal?*"`, 0, 3)])
   })
 }
 
@@ -763,8 +627,8 @@ test "an audit's parts are counted however it ends, and an empty list has no cou
       (`{"match":"http://*"}`, `,"parts":[{"match":"http://*","pages":0,"skipped":0}]`),
       ("", ""),
     )
-    _ = send("office", with_parts(parts))
-    [done] = send("office", each(cancel("art"), status(1, 404))) else panic("one line")
+    _ = send("office", audit("art", "/art/", parts))
+    [done] = send("office", each(cancel("art"), response(1, 404))) else panic("one line")
     expect done.ends_with(`"unchecked":0` + counts + "}")
   })
 }
@@ -781,26 +645,26 @@ test "bad parts refuse just their call, and a pattern of many stars is quick" wi
       `{"match":"*"},{"match":"*","max_pages":100001}`,
       List.filled(101, no_days).join(","),
     ] {
-      expect gist(send("office", with_parts(parts))) == ["refused art bad_parts"]
+      expect gist(send("office", audit("art", "/art/", parts))) == ["refused art bad_parts"]
     }
 
     stars = "\"match\":\"{"*a".repeat(200)}*b\""
     name = "a".repeat(8000)
-    told = told_of(with_parts("\{{stars},\"max_pages\":0}"), place => if place == "/art/" {
-      name
-    } else {
-      none
+    call = audit("art", "/art/", "\{{stars},\"max_pages\":0}")
+    told = told_of(call, (request, place) => match place {
+      "/art/" => links(request, name)
+      else => none
     })
 
     expect told.requested == ["/art/", "/art/{name}"]
-    expect told.done["art"] == complete(2, 1, 1, [(stars, 0, 0)])
+    expect told.done["art"] == ended("complete", 2, 1, 1, 0, [(stars, 0, 0)])
   })
 }
 
 test "a call may have 100 parts of 100,000 pages" with scenarios {
   with_server(() => {
     parts = List.filled(100, `{"match":"*","max_pages":100000}`).join(",")
-    expect gist(send("office", with_parts(parts))) == ["fetch 1 uni.edu/art/"]
+    expect gist(send("office", audit("art", "/art/", parts))) == ["fetch 1 uni.edu/art/"]
   })
 }
 
@@ -808,10 +672,10 @@ test "the older refusals come before bad parts" with scenarios {
   with_server(() => {
     _ = send("office", audit("law"))
     (call, refusal) = each(
-      (with_parts(`{"match":""}`, name: "law"), "law name_in_use"),
-      (with_parts(`{"match":""}`, `,"max_pages":0`), "art bad_budget"),
-      (with_parts(`{"match":""}`, home: ":port/"), "art bad_home"),
-      (with_parts(`{"match":""}`, `,"site":"/"`), "art bad_site"),
+      (audit("law", "/art/", `{"match":""}`), "law name_in_use"),
+      (audit("art", "/art/", `{"match":""}`, more: `"max_pages":0`), "art bad_budget"),
+      (audit("art", ":port/", `{"match":""}`), "art bad_home"),
+      (audit("art", "/art/", `{"match":""}`, more: `"site":"/"`), "art bad_site"),
     )
     expect gist(send("office", call)) == ["refused {refusal}"]
   })
@@ -829,47 +693,32 @@ test "a part with a wrong type or an unknown field is a bad message" with scenar
       `{"match":"*","links":"false"}`,
       `{"match":"*","max_clicks":1}`,
     )
-    expect gist(send("office", with_parts(part))) == ["error bad_message"]
+    expect gist(send("office", audit("art", "/art/", part))) == ["error bad_message"]
   })
 }
 
-const with_assets = `,"assets":true`
+const with_assets = `"assets":true`
+const assets_call = audit("art", "/art/", more: with_assets)
+const plain_call = audit("art", "/art/")
 
-// `more` is any other fields.
-fn art_call(more: Str, name: Str = "art") -> Text {
-  "\{\"type\":\"audit\",\"audit\":\"{name}\",\"home\":\"https://uni.edu/art/\"{more}}"
-}
-
-// The answer to a request on a site whose menu script and dean's photo are gone.
-fn art_site(request: Int, place: Str) -> Text {
+// A site whose menu script and dean's photo are gone.
+fn art_site(request: Int, place: Str) -> Text? {
   match place {
-    "/art/" => page_of(
+    "/art/" => page(
       request,
       "<link rel=stylesheet href='/site.css'><script src=menu.js></script><img src=logo.png>"
         + "<a href=staff>Staff</a>",
     )
-    "/art/staff" => page_of(request, "<img src=logo.png><img src=dean.jpg>")
-    "/site.css" | "/art/logo.png" => status(request, 200)
-    else => status(request, 404)
+    "/art/staff" => page(request, "<img src=logo.png><img src=dean.jpg>")
+    "/site.css" | "/art/logo.png" => response(request, 200)
+    else => none
   }
 }
 
-fn Told.answer_from(edit self, position: Int, site: fn(Int, Str) -> Text) {
-  (request, place) = @open.remove(position)
-  @after(site(request, place))
-}
-
-fn told_on(call: Str, site: fn(Int, Str) -> Text) -> Told {
-  var told = Told {}
-  told.after(call)
-  while not told.open.is_empty() { told.answer_from(0, site) }
-  told
-}
-
-// The end of the last line of an audit without parts.
-fn ended(outcome: Str, pages: Int, site_pages: Int, broken: Int, unchecked: Int) -> Text {
-  "\"{outcome}\",\"pages\":{pages},\"site_pages\":{site_pages},\"broken\":{broken},"
-    + "\"unchecked\":{unchecked}}"
+// A site whose only page is /art/, which has this HTML. The places in `files` are there too.
+fn one_page_site(request: Int, place: Str, html: Str, files: [Text] = []) -> Text? {
+  if place == "/art/" { return page(request, html) }
+  if files.has(place) { response(request, 200) } else { none }
 }
 
 const art_places: List<Text> = [
@@ -880,7 +729,7 @@ const missing_assets: List<Text> = ["art: /art/ has menu.js", "art: /art/ /art/s
 
 test "an audit with assets reports a missing script and picture" with scenarios {
   with_server(() => {
-    told = told_on(art_call(with_assets), art_site)
+    told = told_of(assets_call, art_site)
     expect told.requested.sorted() == art_places and told.reports == missing_assets
     expect told.faults
       == ["broken http_error 404: /art/menu.js", "broken http_error 404: /art/dean.jpg"]
@@ -890,7 +739,7 @@ test "an audit with assets reports a missing script and picture" with scenarios 
 
 test "an audit checks no assets unless it's asked to" with scenarios {
   with_server(() => {
-    told = told_on(art_call(each("", `,"assets":false`)), art_site)
+    told = told_of(audit("art", "/art/", more: each("", `"assets":false`)), art_site)
     expect told.requested == ["/art/", "/art/staff"] and told.reports == []
     expect told.done["art"] == ended("complete", 2, 2, 0, 0)
   })
@@ -898,19 +747,19 @@ test "an audit checks no assets unless it's asked to" with scenarios {
 
 test "a wrong type for assets is a bad message" with scenarios {
   with_server(() => {
-    call = art_call(`,"assets":` + each(`"yes"`, "1", "null", "[]"))
+    call = audit("art", "/art/", more: `"assets":` + each(`"yes"`, "1", "null", "[]"))
     expect gist(send("office", call)) == ["error bad_message"]
   })
 }
 
 test "audits with and without assets share pages, and each ends as it would alone" with scenarios {
   with_server(() => {
-    var calls = [art_call(with_assets), art_call("", name: "plain")], told = Told {}
+    var calls = [assets_call, audit("plain", "/art/")], told = Told {}
     if each(false, true) { calls.reverse() }
     told.after(calls[0])
-    told.answer_from(0, art_site)
+    told.answer(0, art_site)
     told.after(calls[1])
-    while not told.open.is_empty() { told.answer_from(each(0..told.open.size), art_site) }
+    while not told.open.is_empty() { told.answer(each(0..told.open.size), art_site) }
 
     expect told.requested.sorted() == art_places
     expect told.reports.sorted() == missing_assets.sorted()
@@ -922,10 +771,9 @@ test "audits with and without assets share pages, and each ends as it would alon
 test "an asset is followed through redirects, and reported on each page that has it"
     with scenarios {
   with_server(() => {
-    told = told_on(art_call(with_assets), (request, place) => match place {
-      "/art/logo.png" =>
-        `{"type":"page","status":301,"location":"/img/logo.png","request":` + "{request}}"
-      "/img/logo.png" => `{"type":"failed","reason":"timeout","request":` + "{request}}"
+    told = told_of(assets_call, (request, place) => match place {
+      "/art/logo.png" => response(request, 301, "/img/logo.png")
+      "/img/logo.png" => failed(request, "timeout")
       else => art_site(request, place)
     })
 
@@ -939,15 +787,16 @@ test "an asset is followed through redirects, and reported on each page that has
 
 test "a full part skips an asset on each page that has it" with scenarios {
   with_server(() => {
-    told = told_on(with_parts(`{"match":"*.png","max_pages":0}`, with_assets), art_site)
+    call = audit("art", "/art/", `{"match":"*.png","max_pages":0}`, more: with_assets)
+    told = told_of(call, art_site)
     expect not told.requested.has("/art/logo.png") and told.reports == missing_assets
-    expect told.done["art"] == complete(5, 2, 2, [(`"match":"*.png"`, 0, 2)])
+    expect told.done["art"] == ended("complete", 5, 2, 2, 0, [(`"match":"*.png"`, 0, 2)])
   })
 }
 
 test "assets that are past the budget of pages are unchecked" with scenarios {
   with_server(() => {
-    told = told_on(art_call(with_assets + `,"max_pages":1`), art_site)
+    told = told_of(audit("art", "/art/", more: with_assets + `,"max_pages":1`), art_site)
     expect told.reports
       == ["staff", "/site.css", "menu.js", "logo.png"].map(href => "art: /art/ has {href}")
     expect told.faults.all(fault => fault.starts_with("unchecked out_of_pages:"))
@@ -958,7 +807,7 @@ test "assets that are past the budget of pages are unchecked" with scenarios {
 test "a page that's too deep doesn't have its assets checked, and the outcome says so"
     with scenarios {
   with_server(() => {
-    told = told_on(art_call(with_assets + `,"max_clicks":1`), art_site)
+    told = told_of(audit("art", "/art/", more: with_assets + `,"max_clicks":1`), art_site)
     expect not told.requested.has("/art/dean.jpg") and told.reports == ["art: /art/ has menu.js"]
     expect told.done["art"] == ended("out_of_clicks", 5, 1, 1, 0)
   })
@@ -966,7 +815,7 @@ test "a page that's too deep doesn't have its assets checked, and the outcome sa
 
 test "assets on a page that's too deep don't matter to an audit without them" with scenarios {
   with_server(() => {
-    told = told_on(art_call(`,"max_clicks":1`), art_site)
+    told = told_of(audit("art", "/art/", more: `"max_clicks":1`), art_site)
     expect told.done["art"] == ended("complete", 2, 1, 0, 0)
   })
 }
@@ -974,16 +823,12 @@ test "assets on a page that's too deep don't matter to an audit without them" wi
 test "an address is reported once whichever elements have it, and not all are assets"
     with scenarios {
   with_server(() => {
-    html = `<a href=\"big.jpg\"><img src=\"big.jpg\"></a>`
-      + `<LINK REL=\"Alternate StyleSheet\" HREF=\"dark.css\">`
-      + `<img src=\"C:\\me.jpg\"><img src=\" \"><img src=\"data:,x\"><img srcset=\"a.png 2x\">`
-      + `<link rel=\"preconnect\" href=\"https://fonts.example\">`
-      + `<template><img src=\"t.png\"></template>`
-    told = told_on(art_call(with_assets), (request, place) => match place {
-      "/art/" => page_of(request, html)
-      else => status(request, 404)
-    })
-
+    html = `<a href="big.jpg"><img src="big.jpg"></a>`
+      + `<LINK REL="Alternate StyleSheet" HREF="dark.css">`
+      + `<img src="C:\me.jpg"><img src=" "><img src="data:,x"><img srcset="a.png 2x">`
+      + `<link rel="preconnect" href="https://fonts.example">`
+      + `<template><img src="t.png"></template>`
+    told = told_of(assets_call, (request, place) => one_page_site(request, place, html))
     expect told.requested == ["/art/", "/art/big.jpg", "/art/dark.css"]
     expect told.reports == [`C:\me.jpg`, "big.jpg", "dark.css"].map(href => "art: /art/ has {href}")
     expect told.faults == [
@@ -997,25 +842,15 @@ test "an address is reported once whichever elements have it, and not all are as
 
 test "another site's assets aren't checked" with scenarios {
   with_server(() => {
-    told = told_on(art_call(with_assets), (request, place) => match place {
-      "/art/" => page(request, "/law/")
-      "/law/" => page_of(request, "<img src=gone.png>")
-      else => status(request, 404)
+    told = told_of(assets_call, (request, place) => match place {
+      "/art/" => links(request, "/law/")
+      "/law/" => page(request, "<img src=gone.png>")
+      else => none
     })
 
     expect told.requested == ["/art/", "/law/"] and told.reports == []
     expect told.done["art"] == ended("complete", 2, 1, 0, 0)
   })
-}
-
-fn with_timeout(timeout: Str, scenario: fn()) {
-  scenarios.run(main, settings: ["--listen", "127.0.0.1:8090", "--timeout", timeout], scenario)
-}
-
-// Sends the text, and returns the gist of what arrives until a line has `ending` in it.
-fn hear_until(caller: Str, text: Str, ending: Str, limit: Duration) -> List<Text> {
-  reply = write_bytes_until(caller, text, limit, so_far => so_far.bytes().contains(ending))
-  gist(reply.bytes().utf8_lossy().lines().map(line => copy line))
 }
 
 // What a caller does about a request, as soon as it has read it.
@@ -1034,7 +869,7 @@ test "however long the server is busy, just the requests that weren't answered e
   busy_after: Seconds,
   busy_for: Seconds,
 ) with scenarios {
-  with_timeout("5s", () => {
+  with_server(options: "--timeout 5s", () => {
     expect send("a", numbered(4, i => audit("o{i}") + "\n").trim()).size == 4
     wait(Duration.from_ms(100 * busy_after))
     main_host().pause(Duration.from_seconds(busy_for))
@@ -1042,25 +877,23 @@ test "however long the server is busy, just the requests that weren't answered e
     var answers = "", expected = List<Text>()
     for i, conduct in conducts {
       if conduct.html_size is some(size) {
-        answers.add(page_of(i + 1, "x".repeat(size)) + "\n")
+        answers.add(page(i + 1, "x".repeat(size)) + "\n")
         expected.push("done o{i} complete")
       } else {
         expected += ["expired {i + 1}", "done o{i} no_home timeout"]
       }
     }
 
-    heard = hear_until("a", answers, "nothing has this", Duration.from_seconds(busy_for + 6))
-    expect heard.sorted() == expected.sorted()
+    heard = write_bytes_until("a", answers, Duration.from_seconds(busy_for + 6), _ => false)
+    expect gist(lines_in(heard)).sorted() == expected.sorted()
   })
 }
 
-fn numbered(count: Int, piece: fn(Int) -> Text) -> Text { List.filled_by(count, piece).join("") }
-
 test "an answer that trickles in to a quiet server expires on time" with scenarios {
-  with_timeout("1s", () => {
+  with_server(options: "--timeout 1s", () => {
     piece = "x".repeat(each(1, 1000, 64_000))
     start = checkpoint().at
-    _ = send("a", department("art"))
+    _ = send("a", audit("art", "/art/"))
     var heard = write_bytes("a", `{"type":"page","request":1,"status":200,"html":"`, 0s).bytes()
     while heard.is_empty() and checkpoint().at - start < 3000 {
       heard = write_bytes("a", piece, 100ms).bytes()
@@ -1071,55 +904,12 @@ test "an answer that trickles in to a quiet server expires on time" with scenari
   })
 }
 
-// A caller that only reads when it's told to. `send` can't play one that pauses, since it goes on
-// reading for as long as anything comes.
-unique type Caller {
-  socket: net.Conn,
-  unfinished: List<u8> = [],
-  lines: List<Text> = [],
-  longest_wait: Duration = 0s,  // for a request, or for the end
-}
-
-fn Caller.new() -> Caller { Caller { socket: net.connect("127.0.0.1", scenarios.port) } }
-
-fn Caller.say(self, line: Str) { @socket.add("{line}\n") }
-
-fn Caller.next_line(edit self) -> Text {
-  loop {
-    if @unfinished.find('\n') is some(size) {
-      line = @unfinished[..size].utf8_lossy()
-      @unfinished.remove_range(0, size + 1)
-      @lines.push(line)
-      return line
-    }
-
-    expect tasks.limit_waits(20s, () => Net.read(@socket, edit @unfinished, 4096)) is :ok(_)
-  }
-}
-
-// Reads up to a `done` or an `error`, and answers each request with a page that has no links.
-fn Caller.play(edit self) -> List<Text> {
-  var since = Clock.monotonic()
-  loop {
-    message = json.parse(@next_line())
-    @longest_wait = max(@longest_wait, Clock.monotonic() - since)
-    match message.at("type").text() {
-      "fetch" => {
-        @say(page(message.at("request").int(), ""))
-        since = Clock.monotonic()
-      }
-      "done" | "error" => return gist(@lines)
-      else => {}
-    }
-  }
-}
-
 // Calls the audit, answers its home page with these links, and stops reading.
 fn paused_after(call: Str, hrefs: Str) -> Caller {
   var caller = Caller()
   caller.say(call)
   _ = caller.next_line()
-  caller.say(page(1, hrefs))
+  caller.say(links(1, hrefs))
   wait(1s)
   caller
 }
@@ -1144,54 +934,50 @@ test "a caller that pauses keeps another waiting for no longer than the timeout"
   pausing: Pausing,
   per_host: PerHost,
 ) with scenarios {
-  scenarios.run(
-    main,
-    settings: ["--listen", "127.0.0.1:8090", "--timeout", "5s", "--per-host", "{per_host}"],
-    () => {
-      padding = if pausing.has_long_addresses { "x".repeat(8000) } else { "" }
-      links = numbered(pausing.links, i => "//uni.edu/x{i}{padding} ")
-      sections = numbered(100 * pausing.sections, i => "#s{i} ")
-      hrefs = if pausing.has_sections_first { sections + links } else { links + sections }
-      law_home = page(1, numbered(12, i => "p{i} ") + "/x0{padding}")
+  with_server(options: "--timeout 5s --per-host {per_host}", () => {
+    padding = if pausing.has_long_addresses { "x".repeat(8000) } else { "" }
+    addresses = numbered(pausing.links, i => "//uni.edu/x{i}{padding} ")
+    sections = numbered(100 * pausing.sections, i => "#s{i} ")
+    hrefs = if pausing.has_sections_first { sections + addresses } else { addresses + sections }
+    law_home = links(1, numbered(12, i => "p{i} ") + "/x0{padding}")
 
-      var reading = Caller()
-      reading.say(department("law"))
-      _ = reading.next_line()
-      if pausing.finds_host_full { reading.say(law_home) }
-      var paused = paused_after(audit("art"), hrefs)
-      if not pausing.finds_host_full { reading.say(law_home) }
+    var reading = Caller()
+    reading.say(audit("law", "/law/"))
+    _ = reading.next_line()
+    if pausing.finds_host_full { reading.say(law_home) }
+    var paused = paused_after(audit("art"), hrefs)
+    if not pausing.finds_host_full { reading.say(law_home) }
 
-      law = reading.play()
-      expect reading.longest_wait <= 5100ms and law.last() == "done law complete"
-      expect not law.any(line => line.starts_with("expired"))
+    law = reading.play()
+    expect reading.longest_wait <= 5100ms and law.last() == "done law complete"
+    expect not law.any(line => line.starts_with("expired"))
 
-      // Each URL is requested once, and only a request that expired leaves its link unchecked.
-      art = paused.play()
-      expect art.last() == "done art complete"
-      expect art.count(line => line.starts_with("broken")) == 100 * pausing.sections
-      expect art.count(line => line.starts_with("unchecked"))
-        == art.count(line => line.starts_with("expired"))
-      urls = (art + law)
-        .filter(line => line.starts_with("fetch"))
-        .map(line => copy line.cut_last(' ').1 else "")
-      expect Set.of(urls).size == urls.size
+    // Each URL is requested once, and only a request that expired leaves its link unchecked.
+    art = paused.play()
+    expect art.last() == "done art complete"
+    expect art.count(line => line.starts_with("broken")) == 100 * pausing.sections
+    expect art.count(line => line.starts_with("unchecked"))
+      == art.count(line => line.starts_with("expired"))
+    urls = (art + law)
+      .filter(line => line.starts_with("fetch"))
+      .map(line => copy line.cut_last(' ').1 else "")
+    expect Set.of(urls).size == urls.size
 
-      // A request that the socket had no room for hasn't expired.
-      var position = 0
-      for at in 1..art.size {
-        if art[at].starts_with("fetch") and position >= simulated_socket_size {
-          expect not art.has("expired {art[at].words().get(1) else ""}")
-        }
-
-        position += paused.lines[at].size + 1
+    // A request that the socket had no room for hasn't expired.
+    var position = 0
+    for at in 1..art.size {
+      if art[at].starts_with("fetch") and position >= simulated_socket_size {
+        expect not art.has("expired {art[at].words().get(1) else ""}")
       }
-    },
-  )
+
+      position += paused.lines[at].size + 1
+    }
+  })
 }
 
 test "requests that don't fit in the socket go out in their order once the caller reads"
     with scenarios {
-  scenarios.run(main, settings: ["--listen", "127.0.0.1:8090", "--per-host", "20"], () => {
+  with_server(options: "--per-host 20", () => {
     places = List.filled_by(30, i => "uni.edu/{i}/{"x".repeat(8000)}")
     var paused = paused_after(audit("art"), numbered(30, i => "//{places[i]} "))
     wait(40s)
@@ -1207,7 +993,7 @@ test "requests that don't fit in the socket go out in their order once the calle
 
 test "a request whose line was cut short doesn't expire while the server is too busy to finish it"
     with scenarios {
-  with_timeout("5s", () => {
+  with_server(options: "--timeout 5s", () => {
     var caller = paused_after(audit("art"), numbered(30, i => "//{i}.edu/{"x".repeat(8000)} "))
     main_host().pause(10s)
     lines = caller.play()
@@ -1221,17 +1007,17 @@ fn paused_with_a_request() -> Caller {
 }
 
 test "an answer counts at once, even from a caller that isn't reading" with scenarios {
-  with_timeout("5s", () => {
+  with_server(options: "--timeout 5s", () => {
     paused = paused_with_a_request()
     expect send("b", audit("lib")) == []
-    paused.say(page(2, ""))
+    paused.say(links(2, ""))
     expect gist(receive("b")) == ["done lib complete"]
   })
 }
 
 test "a caller that isn't reading holds nothing while it waits to be told of a bad line"
     with scenarios {
-  with_timeout("30s", () => {
+  with_server(options: "--timeout 30s", () => {
     var paused = paused_with_a_request()
     expect send("b", audit("lib")) == []
     paused.say("hello")
@@ -1242,7 +1028,7 @@ test "a caller that isn't reading holds nothing while it waits to be told of a b
 
 test "a shutdown ends with whole lines, for a caller that was behind with its reading"
     with scenarios {
-  with_timeout("30s", () => {
+  with_server(options: "--timeout 30s", () => {
     var paused = paused_with_a_request()
     (lines, _) = tasks.all(() => {
       _ = tasks.sleep(500ms)
@@ -1255,23 +1041,19 @@ test "a shutdown ends with whole lines, for a caller that was behind with its re
 
 test "a caller whose request expires doesn't get that place again ahead of one that's waiting"
     with scenarios {
-  scenarios.run(main, settings: ["--listen", "127.0.0.1:8090", "--per-host", "1"], () => {
+  with_server(options: "--per-host 1", () => {
     _ = send("a", audit("art"))
-    expect gist(send("a", page(1, "//law.edu/1 //law.edu/2"))) == ["fetch 2 law.edu/1"]
+    expect gist(send("a", links(1, "//law.edu/1 //law.edu/2"))) == ["fetch 2 law.edu/1"]
     expect send("b", audit("law")) == []
     wait(29s)
     expect gist(receive("b")) == ["fetch 1 law.edu/"]
   })
 }
 
-// Audits a site whose home page has these links, where each staff page links to `gone`.
-fn told_of_staff(home: Str, hrefs: Str) -> Told {
-  call = json.object().put("type", "audit").put("audit", "art").put("home", "https://uni.edu{home}")
-  told_of(call.finish(), place => match place {
-    _ if place.ends_with("/") => hrefs
-    _ if place.ends_with("staff") => "gone"
-    else => none
-  })
+// A site whose home page has these links, where each staff page links to `gone`.
+fn staff_site(request: Int, place: Str, hrefs: Str) -> Text? {
+  if place.ends_with("/") { return links(request, hrefs) }
+  if place.ends_with("staff") { links(request, "gone") } else { none }
 }
 
 test "a page is in the site however it escapes the folder's name" with scenarios {
@@ -1281,7 +1063,8 @@ test "a page is in the site however it escapes the folder's name" with scenarios
       ("/~art/", "/~art/", "/%7Eart/"),
       ("/%7eart/", "/%7eart/", "/~art/"),
     )
-    told = told_of_staff(home, "{folder}staff")
+    hrefs = "{folder}staff"
+    told = told_of(audit("art", home), (request, place) => staff_site(request, place, hrefs))
     expect told.requested == [requested, "{folder}staff", "{folder}gone"]
     expect told.reports == ["art: {requested} {folder}staff has gone"]
     expect told.faults == ["broken http_error 404: {folder}gone"]
@@ -1291,16 +1074,9 @@ test "a page is in the site however it escapes the folder's name" with scenarios
 
 test "a folder in another case is another folder, and an escaped slash is no slash" with scenarios {
   with_server(() => {
-    told = told_of_staff("/art/", "/Art/staff /art%2Fstaff")
+    hrefs = "/Art/staff /art%2Fstaff"
+    told = told_of(audit("art", "/art/"), (request, place) => staff_site(request, place, hrefs))
     expect told.done["art"] == ended("complete", 3, 1, 0, 0)
-  })
-}
-
-// Audits /art/, which has this HTML. The places in `files` are there too.
-fn told_of_html(more: Str, html: Str, files: [Text] = []) -> Told {
-  told_on(art_call(more), (request, place) => match place {
-    "/art/" => page_of(request, html)
-    else => status(request, if files.has(place) { 200 } else { 404 })
   })
 }
 
@@ -1309,13 +1085,13 @@ test "an asset that comes before the base starts from the page's own URL" with s
     html = "<link rel=stylesheet href=s.css><script src=m.js></script><img src=q>"
       + "<base href=/law/><img src=p.png><img src=m.js><a href=q>"
     files: List<Text> = ["/art/s.css", "/law/p.png", "/law/q"]
-    told = told_of_html(with_assets, html, files)
+    told = told_of(assets_call, (request, place) => one_page_site(request, place, html, files))
     expect told.requested.sorted() == ["/art/", "/art/m.js", "/art/s.css", "/law/p.png", "/law/q"]
     expect told.reports == ["art: /art/ has m.js"]
     expect told.faults == ["broken http_error 404: /art/m.js"]
     expect told.done["art"] == ended("complete", 5, 1, 1, 0)
 
-    plain = told_of_html("", html, files)
+    plain = told_of(plain_call, (request, place) => one_page_site(request, place, html, files))
     expect plain.requested == ["/art/", "/law/q"] and plain.reports == []
   })
 }
@@ -1323,11 +1099,12 @@ test "an asset that comes before the base starts from the page's own URL" with s
 test "an image is a picture, unless it's SVG's" with scenarios {
   with_server(() => {
     html = "<image src=old.gif><svg><image src=in.gif /></svg>"
-    told = told_of_html(with_assets, html)
+    told = told_of(assets_call, (request, place) => one_page_site(request, place, html))
     expect told.requested == ["/art/", "/art/old.gif"]
     expect told.reports == ["art: /art/ has old.gif"]
     expect told.faults == ["broken http_error 404: /art/old.gif"]
     expect told.done["art"] == ended("complete", 2, 1, 1, 0)
-    expect told_of_html("", html).requested == ["/art/"]
+    plain = told_of(plain_call, (request, place) => one_page_site(request, place, html))
+    expect plain.requested == ["/art/"]
   })
 }
