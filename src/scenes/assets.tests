@@ -188,3 +188,24 @@ test "an image is a picture, unless it's SVG's" with scenarios {
     expect plain.requested == ["/art/"]
   })
 }
+
+test "a base that's a local file leaves unchecked just the addresses that start from it"
+    with scenarios {
+  with_server(() => {
+    html = `<img src=p.png><base href="file:///C:/site/"><img src=q.png><a href=b>`
+      + `<a href=https://uni.edu/law/>`
+    told = told_of(assets_call, (request, place) => match place {
+      "/art/" => page(request, html)
+      "/law/" => page(request, "<p>")
+      else => none
+    })
+
+    expect told.reports == ["b", "q.png", "p.png"].map(href => "art: /art/ has {href}")
+    expect told.faults == [
+      "unchecked unsupported_address: ",
+      "unchecked unsupported_address: ",
+      "broken http_error 404: /art/p.png",
+    ]
+    expect told.done["art"] == ended("complete", 3, 1, 1, 2)
+  })
+}

@@ -1,8 +1,8 @@
 // Which links an audit finds, and what it says of them.
 import server/scenarios
 import ../main { with_server }
-import ./callers { send }
-import ./messages { audit, failed, gist, links, page, response }
+import ./callers { send, told_of }
+import ./messages { audit, ended, failed, gist, links, page, response }
 
 const refresh_to_new = `<meta http-equiv="Refresh" content="0; URL='new/'">`
 
@@ -68,5 +68,52 @@ test "a script's text is no link, even after an SVG that wasn't closed" with sce
     expect gist(send("office", page(1, html))) == ["fetch 2 uni.edu/art/gone"]
     expect gist(send("office", response(2, 404)))
       == ["broken art gone http_error", "done art complete"]
+  })
+}
+
+test "a script that's closed as in XHTML hides what follows it" with scenarios {
+  with_server(() => {
+    _ = send("office", audit("art", "/art/"))
+    [done] =
+      send("office", page(1, `<script src="/m.js"/><a href="gone">x</a>`)) else panic("one line")
+    expect done.ends_with(ended("complete", 1, 1, 0, 0))
+
+    _ = send("office", audit("art", "/art/"))
+    expect gist(send("office", page(2, `<script src="/m.js"></script><a href="gone">x</a>`)))
+      == ["fetch 3 uni.edu/art/gone"]
+    expect gist(send("office", response(3, 404)))
+      == ["broken art gone http_error", "done art complete"]
+  })
+}
+
+test "a section behind a redirect to a sign-in page is broken, and behind a 401 it's unchecked"
+    with scenarios {
+  with_server(() => {
+    (status, location, fault) = each(
+      (302, some("https://login.uni.edu/"), "broken missing_section: /hr/ https://login.uni.edu/"),
+      (401, none, "unchecked unclear_status 401: /hr/"),
+    )
+    told = told_of(audit("art", "/art/"), (request, place) => match place {
+      "/art/" => links(request, "/hr/#leave")
+      "/hr/" => response(request, status, location)
+      "https://login.uni.edu/" => page(request, "<form>")
+      else => none
+    })
+
+    expect told.reports == ["art: /art/ has /hr/#leave"] and told.faults == [fault]
+  })
+}
+
+test "a refresh is only followed from a page of the site" with scenarios {
+  with_server(() => {
+    told = told_of(audit("art", "/art/"), (request, place) => match place {
+      "/art/" => links(request, "/law/old old")
+      "/law/old" | "/art/old" => page(request, `<meta http-equiv=refresh content="0;url=gone">`)
+      else => none
+    })
+
+    expect told.requested == ["/art/", "/law/old", "/art/old", "/art/gone"]
+    expect told.reports == ["art: /art/ /art/old has gone"]
+    expect told.done["art"] == ended("complete", 4, 2, 1, 0)
   })
 }

@@ -2,7 +2,7 @@
 import server/scenarios
 import ../main { with_server }
 import ./callers { Told, send, told_of }
-import ./messages { audit, cancel, ended, gist, links, response }
+import ./messages { audit, cancel, ended, gist, links, page, response }
 
 const calendar = `"match":"uni.edu/art/cal?*"`
 const no_days = `{` + calendar + `,"max_pages":0}`
@@ -236,5 +236,32 @@ test "a part with a wrong type or an unknown field is a bad message" with scenar
       `{"match":"*","max_clicks":1}`,
     )
     expect gist(send("office", audit("art", "/art/", part))) == ["error bad_message"]
+  })
+}
+
+test "a pattern only fits a URL that's escaped as the pattern is" with scenarios {
+  with_server(() => {
+    folder = `"match":"uni.edu/~art/*"`
+    call = audit("art", "/~art/", `{` + folder + `,"max_pages":0}`)
+    told = told_of(call, (request, place) => match place {
+      "/~art/" => links(request, "/~art/a /%7Eart/a /%7eart/a")
+      else => page(request, "<p>")
+    })
+
+    expect told.requested == ["/~art/", "/%7Eart/a", "/%7eart/a"]
+    expect told.done["art"] == ended("complete", 3, 3, 0, 0, [(folder, 0, 1)])
+  })
+}
+
+test "a part's null is the same as a field that's left out" with scenarios {
+  with_server(() => {
+    call = audit("art", "/art/", `{"match":"*","max_pages":null,"links":null}`)
+    told = told_of(call, (request, place) => match place {
+      "/art/" => links(request, "b")
+      "/art/b" => links(request, "gone")
+      else => none
+    })
+
+    expect told.done["art"] == ended("complete", 3, 2, 1, 0, [(`"match":"*"`, 2, 0)])
   })
 }

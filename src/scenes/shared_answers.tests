@@ -3,7 +3,7 @@ import tasks
 import server/scenarios { close, wait }
 import ../main { with_server }
 import ./callers { receive, send }
-import ./messages { audit, cancel, gist, links, page, response }
+import ./messages { audit, cancel, ended, gist, links, page, response }
 
 // The audit of /law/ is left running, and has an answer for /art/ that links to `typo`.
 fn hold_old_art_page() {
@@ -40,6 +40,24 @@ test "an audit uses the answers of one that ran beside it, but a later one asks 
     expect gist(send("a", audit("art"))) == ["fetch 3 art.edu/"]
     expect gist(send("b", links(1, "//lib.edu")))
       == ["broken law //lib.edu http_error", "done law complete"]
+  })
+}
+
+test "a later audit that asks again and ends early leaves no answer for one that ran before it"
+    with scenarios {
+  with_server(() => {
+    expect gist(send("office", audit("B", "/b/"))) == ["fetch 1 uni.edu/b/"]
+    expect gist(send("office", audit("A", "/x/"))) == ["fetch 2 uni.edu/x/"]
+    expect gist(send("office", page(2, "<p>"))) == ["done A complete"]
+    if each(true, false) {
+      expect gist(send("office", audit("C", "/x/"))) == ["fetch 3 uni.edu/x/"]
+      expect gist(send("office", cancel("C"))) == ["done C canceled"]
+      expect send("office", page(3, "<p>")) == []
+      expect gist(send("office", page(1, "<a href=/x/>"))) == ["fetch 4 uni.edu/x/"]
+    } else {
+      [done] = send("office", page(1, "<a href=/x/>")) else panic("one line")
+      expect done.ends_with(ended("complete", 2, 1, 0, 0))
+    }
   })
 }
 

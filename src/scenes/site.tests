@@ -54,3 +54,26 @@ test "a folder in another case is another folder, and an escaped slash is no sla
     expect told.done["art"] == ended("complete", 3, 1, 0, 0)
   })
 }
+
+test "a home is only a page in its folder if it has a known ending, or else needs a site"
+    with scenarios {
+  with_server(() => {
+    (home, more, is_in_site) = each(
+      ("/art/index.CFM", "", true),
+      ("/art/index.phtml", "", false),
+      ("/art/index.phtml", `"site":"https://uni.edu/art/"`, true),
+    )
+    told = told_of(audit("art", home, more: more), (request, place) => match place {
+      _ if place == home => links(request, "b")
+      "/art/b" => links(request, "gone")
+      else => none
+    })
+
+    if is_in_site {
+      expect told.faults == ["broken http_error 404: /art/gone"]
+      expect told.done["art"] == ended("complete", 3, 2, 1, 0)
+    } else {
+      expect told.done["art"] == ended("complete", 2, 1, 0, 0)
+    }
+  })
+}
