@@ -67,7 +67,7 @@ fn converse(edit connection: listener.Connection, edit session: Session, timeout
     if drop_at is some(time) {
       if is_writable(connection.socket) {
         send_output(connection.socket, edit session)
-        if not session.is_stalled { drop_at = none }
+        if not session.is_stalled() { drop_at = none }
       } else if Clock.monotonic() >= time {
         fail listener.EndReason.aborted
       }
@@ -75,15 +75,15 @@ fn converse(edit connection: listener.Connection, edit session: Session, timeout
 
     session.expire_requests(intake.caught_up_at)
     is_busy = session.advance()
-    if not session.is_stalled { send_output(connection.socket, edit session) }
+    if not session.is_stalled() { send_output(connection.socket, edit session) }
     connection.mark_idle()
     if ending is some(reason) { fail reason }
     if listener.is_draining() { fail listener.EndReason.draining }
 
     now = Clock.monotonic()
-    if session.is_stalled and drop_at is none { drop_at = now + options.write_timeout }
+    if session.is_stalled() and drop_at is none { drop_at = now + options.write_timeout }
     deadlines = [
-      if is_busy and not session.is_stalled { now } else { drop_at },
+      if is_busy and not session.is_stalled() { now } else { drop_at },
       session.next_deadline(),
     ]
     deadline = deadlines.filter_map(time => time).min()
@@ -103,7 +103,7 @@ fn wait(
   limit: Duration,
 ) -> Bool {
   (start, size_before) = (Clock.monotonic(), connection.buffered_size())
-  has_timed_out = if session.is_stalled {
+  has_timed_out = if session.is_stalled() {
     to_read: List<net.ConnId> = if takes_input(session) { [connection.socket] } else { [] }
     event = tasks.limit_waits(limit, () => Net.wait_for_any(to_read, [connection.socket]))
     if tasks.is_canceled() { fail listener.EndReason.draining }
@@ -168,11 +168,10 @@ fn handle_lines(edit connection: listener.Connection, edit session: Session) {
 
 // Writes as much as the socket takes at once.
 fn send_output(socket: net.ConnId, edit session: Session) {
-  while session.is_stalled or not session.unsent().is_empty() {
-    :sent(count) = Net.write_some(socket, session.unsent()) else fail listener.EndReason.aborted
-    session.mark_sent(count)
-    if session.is_stalled { return }
-  }
+  session.send_output(bytes => {
+    :sent(count) = Net.write_some(socket, bytes) else fail listener.EndReason.aborted
+    count
+  })
 }
 
 // A full socket may later take a little more though nothing was read, so trying a write can't tell.

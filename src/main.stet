@@ -10,10 +10,12 @@ import server/listener
 import ./connection
 import ./exchange { Limits, RequestCount, Shared }
 import ./inboxes
+import ./output
 import ./session
 
 // Callers are asked for pages in just one place, which has claims of its own.
 claim never uses session.Session.send_fetch except [session.Session.send_requests]
+claim never uses output.Output.add_fetch except [session.Session.send_fetch]
 claim never uses exchange.Exchange.take_requests except [session.Session.send_requests]
 
 // Likewise, audits are given answers in just one place.

@@ -7,10 +7,9 @@ import ./answer { Answer }
 import ./audit { Audit, Budget, Cutoff, Ending, Finding }
 import ./exchange { Exchange, Shared }
 import ./inboxes { AuditId, CallerId }
+import ./output { Output }
 import ./parts { Parts }
-import ./protocol {
-  AuditName, Call, Done, Expired, Fetch, FromCaller, FromServer, Refusal, Refused, Response,
-}
+import ./protocol { AuditName, Call, Done, Expired, Fetch, FromCaller, Refusal, Refused, Response }
 import ./timers { Timer, Timers }
 import ./upkeep
 
@@ -46,17 +45,7 @@ pub unique type Session {
   timers: Timers,
   runs: Map<AuditId, Run> = Map(),
   requests: Map<Int, Request> = Map(),
-  last_request: Int = 0,
-  output: Text = "",
-  sent: Size = 0,  // how much of the output the connection has taken
-
-  // Where each request that's been made since the last `mark_sent` starts in the output. Nothing
-  // else comes after them there.
-  fetch_starts: List<Size> = [],
-
-  // While the connection takes no more, the audits wait, and the caller gets no new requests.
-  pub readonly is_stalled: Bool = false,
-  cut_request: Int? = none,  // the one whose line has only partly gone out
+  output: Output = Output(),
 } cleanup upkeep.remove_caller(caller)
 
 pub fn Session.new(timeout: Duration) -> Session {
@@ -64,52 +53,40 @@ pub fn Session.new(timeout: Duration) -> Session {
   Session { caller, timers: Timers(timeout) }
 }
 
-pub fn Session.unsent(self) -> [u8] { @output.bytes[@sent..] }
+pub fn Session.unsent(self) -> [u8] { @output.unsent() }
 
-// The connection was offered all that was unsent, and took this much. There may be more after this.
-pub fn Session.mark_sent(edit self, count: Size) {
-  @sent += count
-  if @sent < @output.size { return @stall() }
+// While the socket takes no more, the audits wait, and the caller gets no new requests.
+pub fn Session.is_stalled(self) -> Bool { @output.is_stalled() }
 
-  @output = ""
-  @sent = 0
-  @fetch_starts.clear()
-  if @is_stalled {
-    @is_stalled = false
-    if @cut_request.take() is some(number) and edit @requests.get(number) is some(request) {
-      request.timer = @timers.start(Clock.monotonic())
-    }
-
-    shared_state.change(Shared, (state, tx) => state.resume(edit tx, @caller))
-
-    // These go ahead of more reports, or a caller that's only a little slow might never get any.
-    @send_requests()
+// Offers the output to `write`, which says how much of it the socket took.
+pub fn Session.send_output<E>(edit self, write: fn([u8]) -> Size fails E) {
+  if @is_stalled() {
+    if not @output.flush(write) { return }
+    @resume()
   }
+
+  if not @unsent().is_empty() and not @output.flush(write) { @stall() }
 }
 
-// Takes back each request whose line hasn't begun to go out, so that it holds no place at its host.
+// Gives back the requests that haven't begun to go out, so that they hold no places at their hosts.
 fn Session.stall(edit self) {
-  if @is_stalled { return }
-  @is_stalled = true
-
-  var unsent = List<Text>()
-  while @fetch_starts.last() is some(start) and start >= @sent {
-    _ = @fetch_starts.pop()
-    unsent.push(@requests.swap_remove(@last_request)?.url else panic("it has only just been made"))
-    @last_request -= 1
-    @output.truncate(start)
+  var urls = List<Text>()
+  for request in @output.stall() {
+    urls.push(@requests.swap_remove(request)?.url else panic("it has only just been made"))
   }
 
-  if not @fetch_starts.is_empty() and @sent < @output.size { @cut_request = @last_request }
-  @fetch_starts.clear()
-  unsent.reverse()
-  shared_state.change(Shared, (state, tx) => state.stall(edit tx, @caller, unsent))
+  shared_state.change(Shared, (state, tx) => state.stall(edit tx, @caller, urls))
 }
 
-fn Session.say(edit self, message: FromServer) {
-  proved require message is not :fetch(_)  // Only `send_fetch` sends one.
+fn Session.resume(edit self) {
+  if @output.resume() is some(cut) and edit @requests.get(cut) is some(request) {
+    request.timer = @timers.start(Clock.monotonic())
+  }
 
-  @output.add(protocol.encode(message))
+  shared_state.change(Shared, (state, tx) => state.resume(edit tx, @caller))
+
+  // These go ahead of more reports, or a caller that's only a little slow might never get any.
+  @send_requests()
 }
 
 pub fn Session.handle_line(edit self, line: [u8]) {
@@ -126,7 +103,7 @@ pub fn Session.handle_line(edit self, line: [u8]) {
 fn Session.handle(edit self, message: FromCaller) {
   match message {
     :audit(call) => @start(call) catch reason {
-      @say(:refused(Refused { audit: call.audit, reason }))
+      @output.say(:refused(Refused { audit: call.audit, reason }))
     }
     :cancel(cancel) => if @id_of(cancel.audit) is some(id) {
       @finish(id, Ending { outcome: :canceled })
@@ -214,7 +191,7 @@ pub fn Session.has_news(self) -> Bool {
 // When a request or an audit next runs out of time. It's none for an idle session.
 pub fn Session.next_deadline(self) -> MonotonicTime? {
   expiries = @requests.map((_, request) => @timers.deadline(request.timer))
-  if @is_stalled { return expiries.min() }
+  if @is_stalled() { return expiries.min() }
   (expiries + @runs.map((_, run) => run.deadline)).min()
 }
 
@@ -229,7 +206,7 @@ pub fn Session.excuse(edit self, from: MonotonicTime, to: MonotonicTime, waited:
 pub fn Session.expire_requests(edit self, now: MonotonicTime) {
   late = @requests.filter((_, each) => @timers.deadline(each.timer) <= now)
   for request in late.keys().sorted() {
-    @say(:expired(Expired { request }))
+    @output.say(:expired(Expired { request }))
     shared_state.change(Shared, (state, _) => state.give_way(@caller, late[request].url))
     @settle(request, answer.of_failure(:timeout))
   }
@@ -237,7 +214,7 @@ pub fn Session.expire_requests(edit self, now: MonotonicTime) {
 
 // Gives each audit a turn, and returns whether any has more to do at once.
 pub fn Session.advance(edit self) -> Bool {
-  if @is_stalled { return false }
+  if @is_stalled() { return false }
   @collect_answers()
 
   var is_busy = false
@@ -302,13 +279,12 @@ fn take_requests(caller: CallerId) -> List<Text> {
 }
 
 fn Session.send_fetch(edit self, url: Str) {
-  claim @last_request == old @last_request + 1 and @requests.get(@last_request)?.url == url
-  claim @output == old @output + protocol.encode(:fetch(Fetch { request: @last_request, url }))
+  spec number = (old @output).last_request + 1
+  claim @output.last_request == number and @requests.get(number)?.url == url
+  claim @output.text == (old @output).text + protocol.encode(:fetch(Fetch { request: number, url }))
 
-  @last_request += 1
-  @requests[@last_request] = Request { url, timer: @timers.start(Clock.monotonic()) }
-  @fetch_starts.push(@output.size)
-  @output.add(protocol.encode(:fetch(Fetch { request: @last_request, url })))
+  request = @output.add_fetch(url)
+  @requests[request] = Request { url, timer: @timers.start(Clock.monotonic()) }
 }
 
 // Returns whether the audit was stopped with more to do.
@@ -318,7 +294,7 @@ fn Session.take_turn(edit self, id: AuditId) -> Bool {
   // Other audits may have taken its room since its last turn.
   if not @runs.has(id) or not @take_on_links(id, 0) { return false }
 
-  output_limit = @output.size + output_per_turn
+  output_limit = @output.text.size + output_per_turn
   has_parts = not @runs[id].audit.parts.list.is_empty()
   time_limit = if has_parts { Clock.monotonic() + time_per_turn } else { none }
   var needed = List<Text>(), is_busy = true
@@ -337,7 +313,7 @@ fn Session.take_turn(edit self, id: AuditId) -> Bool {
       }
     }
 
-    if not is_busy or @output.size >= output_limit { break }
+    if not is_busy or @output.text.size >= output_limit { break }
     if time_limit is some(limit) and Clock.monotonic() >= limit { break }
   }
 
@@ -364,13 +340,13 @@ fn Session.stop(edit self, id: AuditId, cutoff: Cutoff) {
 fn Session.report(edit self, id: AuditId, take finding: Finding) {
   edit run = @runs[id]
   if finding.problem.reason.is_broken { run.broken += 1 } else { run.unchecked += 1 }
-  @say(protocol.report(run.name, finding))
+  @output.say(protocol.report(run.name, finding))
 }
 
 fn Session.finish(edit self, id: AuditId, ending: Ending) {
   run = @runs.swap_remove(id) else panic("only a running audit finishes")
   upkeep.remove_audit(id)
-  @say(:done(Done {
+  @output.say(:done(Done {
     audit: run.name,
     outcome: ending.outcome,
     reason: ending.home_problem?.reason,

@@ -5,7 +5,7 @@ import random
 import runtime
 import ./exchange { Limits }
 import ./parts { Part }
-import ./protocol { Cancel, NoResponse, Report, Response }
+import ./protocol { Cancel, FromServer, NoResponse, Report, Response }
 import ./sharing { Sharing }
 import ./small_web { Scope, Web, home_of, place_at, url_of }
 
@@ -16,11 +16,12 @@ const audit_count = 6
 // Reads all that the session has to send.
 fn Session.take_output(edit self) -> Text {
   var output = List<u8>()
-  loop {
-    output.extend(@unsent())
-    @mark_sent(@unsent().size)
-    if @unsent().is_empty() { return output.utf8_lossy() }
-  }
+  @send_output(bytes => {
+    output.extend(bytes)
+    bytes.size
+  })
+
+  output.utf8_lossy()
 }
 
 // An audit's name is its position in `World.audits`.
@@ -56,11 +57,11 @@ fn World.collect_output(edit self, caller: Int) -> Text {
   edit session = @sessions[caller]
   edit socket = @sockets[caller]
   var output = List<u8>()
-  loop {
-    count = min(session.unsent().size, socket.room else session.unsent().size)
+  session.send_output(bytes => {
+    count = min(bytes.size, socket.room else bytes.size)
     socket.room = socket.room.map(room => room - count)
-    output.extend(session.unsent()[..count])
-    if count == session.unsent().size and socket.cut.take() is some(request) {
+    output.extend(bytes[..count])
+    if count == bytes.size and socket.cut.take() is some(request) {
       for edit each in @fetching {
         if each.caller == caller and each.request == request {
           each.deadline = Clock.monotonic() + request_timeout
@@ -68,9 +69,8 @@ fn World.collect_output(edit self, caller: Int) -> Text {
       }
     }
 
-    session.mark_sent(count)
-    if session.is_stalled or session.unsent().is_empty() { break }
-  }
+    count
+  })
 
   output.extend(session.unsent())
   output[replace(edit socket.checked, session.unsent().size)..].utf8_lossy()
@@ -155,7 +155,7 @@ fn World.cancel(edit self, number: Int) {
 }
 
 fn World.advance(edit self, caller: Int) {
-  was_stalled = @sessions[caller].is_stalled
+  was_stalled = @sessions[caller].is_stalled()
   turns = @sessions[caller].runs.keys()
   @sessions[caller].expire_requests(Clock.monotonic())
   _ = @sessions[caller].advance()
@@ -224,7 +224,7 @@ fn World.load_of(self, caller: Int) -> Int { @fetching.count(each => each.caller
 fn World.catch_up(edit self) {
   loop {
     for caller in 0..caller_count { @advance(caller) }
-    if not @sessions.any(session => session.has_news() and not session.is_stalled) { break }
+    if not @sessions.any(session => session.has_news() and not session.is_stalled()) { break }
   }
 
   for place in 0..small_web.place_count {
@@ -232,7 +232,7 @@ fn World.catch_up(edit self) {
     for number in @sharing.waiting_for(place) {
       expect @load_at_host_of(place) == @limits.per_host
         or @load_of(@audits[number].caller) == @limits.per_caller
-        or @sessions[@audits[number].caller].is_stalled
+        or @sessions[@audits[number].caller].is_stalled()
     }
   }
 }
