@@ -6,6 +6,7 @@ import server/listener
 import ./exchange
 import ./protocol { Goodbye, GoodbyeReason, max_line_size }
 import ./session { Session }
+import ./timers { Intake }
 
 pub const options: listener.Options = listener.Options {
   files_per_connection: 0,
@@ -20,23 +21,12 @@ pub const options: listener.Options = listener.Options {
   limits: tasks.Limits { cpu: :per_slice(10s) },
 }
 
-// A caller can always write this much before it has to wait for the server to read.
-const socket_room = 32 << 10
-
 // What's read before the audits get their turns, if the caller has that much to send.
 const input_per_round = max_line_size
 
-// How the server has been keeping up with the caller's writes.
-data Intake {
-  caught_up_at: MonotonicTime,  // when the last round stopped reading
-  was_behind: Bool = false,     // whether the caller may have been waiting for that round
-  bytes: Int = 0,               // what has been read since then
-  waited: Duration = 0s,        // how much of the time since then the server was ready to read
-}
-
 pub fn serve(edit connection: listener.Connection, timeout: Duration) {
   var session = Session(timeout), goodbye = "", ending: listener.EndReason? = none
-  converse(edit connection, edit session, timeout) catch e {
+  converse(edit connection, edit session) catch e {
     match e {
       // A bad line closes the connection, since the caller may be speaking some other protocol.
       json.Error(fault) =>
@@ -58,8 +48,8 @@ pub fn serve(edit connection: listener.Connection, timeout: Duration) {
 }
 
 // No write waits here, so answers are handled and requests expire whether or not the caller reads.
-fn converse(edit connection: listener.Connection, edit session: Session, timeout: Duration) {
-  var intake = Intake { caught_up_at: Clock.monotonic() }, drop_at: MonotonicTime? = none
+fn converse(edit connection: listener.Connection, edit session: Session) {
+  var intake = Intake {}, drop_at: MonotonicTime? = none
   loop {
     ending = receive(edit connection, edit session, edit intake)
 
@@ -73,7 +63,7 @@ fn converse(edit connection: listener.Connection, edit session: Session, timeout
       }
     }
 
-    session.expire_requests(intake.caught_up_at)
+    session.expire_requests()
     is_busy = session.advance()
     if not session.is_stalled() { send_output(connection.socket, edit session) }
     connection.mark_idle()
@@ -84,11 +74,10 @@ fn converse(edit connection: listener.Connection, edit session: Session, timeout
     if session.is_stalled() and drop_at is none { drop_at = now + options.write_timeout }
     deadlines = [
       if is_busy and not session.is_stalled() { now } else { drop_at },
-      session.next_deadline(),
+      session.next_round_by(now),
     ]
     deadline = deadlines.filter_map(time => time).min()
-    var limit = deadline.map(time => max(time - now, 0s)) else options.idle_timeout
-    if session.is_asking() { limit = min(limit, intake.longest_wait(timeout)) }
+    limit = deadline.map(time => max(time - now, 0s)) else options.idle_timeout
 
     has_timed_out = wait(edit connection, session, edit intake, limit)
     if deadline is none and has_timed_out { fail listener.EndReason.idle }
@@ -113,27 +102,25 @@ fn wait(
     connection.wait_for_more_input_or(doorbell, limit, () => session.has_news()) is :timed_out
   }
 
-  intake.waited = min(Clock.monotonic() - start, limit)
-  intake.bytes = connection.buffered_size() - size_before
+  intake = Intake {
+    wait_limit: limit,
+    wait_took: Clock.monotonic() - start,
+    bytes: connection.buffered_size() - size_before,
+  }
+
   has_timed_out
 }
 
-// A busy server only knows that it's late for input by how far a wait overruns, so waits are short.
-fn Intake.longest_wait(self, timeout: Duration) -> Duration {
-  if @was_behind { 1ms } else { max(timeout / 32, 1ms) }
-}
-
-// Handles the input that has arrived, and excuses the caller if it may have been held up.
-// Returns why the input has ended, if it has, so that the last of it can still be acted on.
+// Handles the input that has arrived, and adds it to what the wait took in. Returns why the input
+// has ended, if it has, so that the last of it can still be acted on.
 fn receive(
   edit connection: listener.Connection,
   edit session: Session,
   edit intake: Intake,
 ) -> listener.EndReason? {
-  var ending: listener.EndReason? = none, now = intake.caught_up_at
+  var ending: listener.EndReason? = none, now = Clock.monotonic()
   loop {
     // What comes while these lines are handled can wait, so that the caller has requests meanwhile.
-    now = Clock.monotonic()
     is_last = Net.peek(connection.socket) is :quiet or intake.bytes >= input_per_round
     handle_lines(edit connection, edit session)
     if is_last or not takes_input(session) { break }
@@ -145,11 +132,10 @@ fn receive(
     }
 
     intake.bytes += connection.buffered_size() - size_before
+    now = Clock.monotonic()
   }
 
-  was_behind = intake.bytes >= socket_room
-  if was_behind { session.excuse(intake.caught_up_at, now, intake.waited) }
-  intake = Intake { caught_up_at: now, was_behind }
+  session.note_round(intake, now)
   ending
 }
 

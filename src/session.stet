@@ -10,7 +10,7 @@ import ./inboxes { AuditId, CallerId }
 import ./output { Output }
 import ./parts { Parts }
 import ./protocol { AuditName, Call, Done, Expired, Fetch, FromCaller, Refusal, Refused, Response }
-import ./timers { Timer, Timers }
+import ./timers { Intake, Timers }
 import ./upkeep
 
 const max_audits = 256
@@ -37,20 +37,18 @@ data Run {
   unchecked: Int = 0,
 }
 
-data Request { url: Text, timer: Timer }
-
 // However the connection ends, even in a panic, its Session is dropped and that runs the cleanup.
 pub unique type Session {
   pub readonly caller: CallerId,
-  timers: Timers,
   runs: Map<AuditId, Run> = Map(),
-  requests: Map<Int, Request> = Map(),
+  requests: Map<Int, Text> = Map(),  // the URL of each one that's outstanding
+  timers: Timers,
   output: Output = Output(),
 } cleanup upkeep.remove_caller(caller)
 
 pub fn Session.new(timeout: Duration) -> Session {
   caller = shared_state.change(Shared, (state, _) => state.add_caller())
-  Session { caller, timers: Timers(timeout) }
+  Session { caller, timers: Timers(timeout, Clock.monotonic()) }
 }
 
 pub fn Session.unsent(self) -> [u8] { @output.unsent() }
@@ -72,16 +70,14 @@ pub fn Session.send_output<E>(edit self, write: fn([u8]) -> Size fails E) {
 fn Session.stall(edit self) {
   var urls = List<Text>()
   for request in @output.stall() {
-    urls.push(@requests.swap_remove(request)?.url else panic("it has only just been made"))
+    urls.push(@close_request(request) else panic("it has only just been made"))
   }
 
   shared_state.change(Shared, (state, tx) => state.stall(edit tx, @caller, urls))
 }
 
 fn Session.resume(edit self) {
-  if @output.resume() is some(cut) and edit @requests.get(cut) is some(request) {
-    request.timer = @timers.start(Clock.monotonic())
-  }
+  if @output.resume() is some(cut) and @requests.has(cut) { @timers.start(cut, Clock.monotonic()) }
 
   shared_state.change(Shared, (state, tx) => state.resume(edit tx, @caller))
 
@@ -91,12 +87,7 @@ fn Session.resume(edit self) {
 
 pub fn Session.handle_line(edit self, line: [u8]) {
   message = protocol.decode(line)
-  if protocol.request_answered_by(message) is some(number) and @requests.get(number) is some(open) {
-    @timers.note_answer(open.timer)
-  } else {
-    @timers.note_noise(line.size)
-  }
-
+  @timers.note_line(line.size, protocol.request_answered_by(message))
   @handle(message)
 }
 
@@ -108,7 +99,7 @@ fn Session.handle(edit self, message: FromCaller) {
     :cancel(cancel) => if @id_of(cancel.audit) is some(id) {
       @finish(id, Ending { outcome: :canceled })
     }
-    :page(response) => if @requests.get(response.request)?.url is some(url) {
+    :page(response) => if @requests.get(response.request) is some(url) {
       @read_response(url, response)
     }
     :failed(failure) => @settle(failure.request, answer.of_failure(failure.reason))
@@ -169,18 +160,24 @@ fn Session.read_response(edit self, url: Str, response: Response) {
 fn Session.settle(edit self, request: Int, given: Answer?) {
   proved require given is not some(real) or not answer.is_stand_in(real)
   claim before Exchange.settle(_, _, caller, url, _) {
-    caller == old @caller and (old @requests).get(request)?.url == url
+    caller == old @caller and (old @requests).get(request) == url
   }
 
   claim before Exchange.discard(_, _, caller, url) {
-    caller == old @caller and (old @requests).get(request)?.url == url
+    caller == old @caller and (old @requests).get(request) == url
   }
 
-  url = @requests.swap_remove(request)?.url else return
+  url = @close_request(request) else return
   shared_state.change(Shared, (state, tx) => match given {
     some(real) => state.settle(edit tx, @caller, url, real)
     none => state.discard(edit tx, @caller, url)
   })
+}
+
+// Returns the request's URL, if it was outstanding.
+fn Session.close_request(edit self, request: Int) -> Text? {
+  @timers.stop(request)
+  @requests.swap_remove(request)
 }
 
 // Whether the exchange has something for `advance` to collect.
@@ -188,26 +185,22 @@ pub fn Session.has_news(self) -> Bool {
   shared_state.read(Shared, state => state.has_deliveries(@caller) or state.has_requests(@caller))
 }
 
-// When a request or an audit next runs out of time. It's none for an idle session.
-pub fn Session.next_deadline(self) -> MonotonicTime? {
-  expiries = @requests.map((_, request) => @timers.deadline(request.timer))
-  if @is_stalled() { return expiries.min() }
-  (expiries + @runs.map((_, run) => run.deadline)).min()
+// When a request or an audit next needs a round of the connection. It's none for an idle session.
+pub fn Session.next_round_by(self, now: MonotonicTime) -> MonotonicTime? {
+  for_requests = @timers.next_round_by(now)
+  if @is_stalled() { return for_requests }
+  [for_requests, @runs.map((_, run) => run.deadline).min()].filter_map(time => time).min()
 }
 
-pub fn Session.is_asking(self) -> Bool { not @requests.is_empty() }
-
-// The server may have kept the caller from writing between these times, apart from `waited`.
-pub fn Session.excuse(edit self, from: MonotonicTime, to: MonotonicTime, waited: Duration) {
-  for _, edit request in @requests { request.timer.excuse(from, to, waited) }
+// The connection has handled the caller's input up to `now`.
+pub fn Session.note_round(edit self, intake: Intake, now: MonotonicTime) {
+  @timers.note_round(intake, now)
 }
 
-// The caller's input has to have been handled up to `now`, or the time since excused.
-pub fn Session.expire_requests(edit self, now: MonotonicTime) {
-  late = @requests.filter((_, each) => @timers.deadline(each.timer) <= now)
-  for request in late.keys().sorted() {
+pub fn Session.expire_requests(edit self) {
+  for request in @timers.late_requests() {
     @output.say(:expired(Expired { request }))
-    shared_state.change(Shared, (state, _) => state.give_way(@caller, late[request].url))
+    shared_state.change(Shared, (state, _) => state.give_way(@caller, @requests[request]))
     @settle(request, answer.of_failure(:timeout))
   }
 }
@@ -280,11 +273,12 @@ fn take_requests(caller: CallerId) -> List<Text> {
 
 fn Session.send_fetch(edit self, url: Str) {
   spec number = (old @output).last_request + 1
-  claim @output.last_request == number and @requests.get(number)?.url == url
+  claim @output.last_request == number and @requests.get(number) == url
   claim @output.text == (old @output).text + protocol.encode(:fetch(Fetch { request: number, url }))
 
   request = @output.add_fetch(url)
-  @requests[request] = Request { url, timer: @timers.start(Clock.monotonic()) }
+  @requests[request] = url
+  @timers.start(request, Clock.monotonic())
 }
 
 // Returns whether the audit was stopped with more to do.

@@ -24,6 +24,12 @@ fn Session.take_output(edit self) -> Text {
   output.utf8_lossy()
 }
 
+// A round of the connection has found the server up to date with its input.
+fn Session.expire_by_now(edit self) {
+  @note_round(Intake {}, Clock.monotonic())
+  @expire_requests()
+}
+
 // An audit's name is its position in `World.audits`.
 data Audited {
   caller: Int,
@@ -157,7 +163,7 @@ fn World.cancel(edit self, number: Int) {
 fn World.advance(edit self, caller: Int) {
   was_stalled = @sessions[caller].is_stalled()
   turns = @sessions[caller].runs.keys()
-  @sessions[caller].expire_requests(Clock.monotonic())
+  @sessions[caller].expire_by_now()
   _ = @sessions[caller].advance()
   @check_output(caller, @collect_output(caller), turns)
 
@@ -486,13 +492,12 @@ test "a caller can run only so many audits at once" with Shared = exchange.new(f
 
 // Half a minute passes, in which the server doesn't read all that the caller has to send.
 fn Session.fall_behind(edit self) {
-  start = Clock.monotonic()
   _ = tasks.sleep(30s)
-  @excuse(start, Clock.monotonic(), 0s)
+  @note_round(Intake { bytes: protocol.max_line_size }, Clock.monotonic())
 }
 
 fn Session.has_expiry(edit self, request: Int) -> Bool {
-  @expire_requests(Clock.monotonic())
+  @expire_by_now()
   _ = @advance()
   @take_output().contains(protocol.encode(:expired(Expired { request })))
 }
