@@ -24,6 +24,10 @@ pub const options: listener.Options = listener.Options {
 // What's read before the audits get their turns, if the caller has that much to send.
 const input_per_round = max_line_size
 
+// A caller may write much before it reads, but no more of that is handled once it has this much
+// output waiting.
+const max_unsent = 32 << 20
+
 pub fn serve(edit connection: listener.Connection, timeout: Duration) {
   var session = Session(timeout), goodbye = "", ending: listener.EndReason? = none
   converse(edit connection, edit session) catch e {
@@ -49,66 +53,21 @@ pub fn serve(edit connection: listener.Connection, timeout: Duration) {
 
 // No write waits here, so answers are handled and requests expire whether or not the caller reads.
 fn converse(edit connection: listener.Connection, edit session: Session) {
-  var intake = Intake {}, drop_at: MonotonicTime? = none
+  var writer = Writer { socket: connection.socket }, intake = Intake {}
   loop {
     ending = receive(edit connection, edit session, edit intake)
 
     // A write is finished first, since the caller may be waiting for the end of a request.
-    if drop_at is some(time) {
-      if is_writable(connection.socket) {
-        send_output(connection.socket, edit session)
-        if not session.is_stalled() { drop_at = none }
-      } else if Clock.monotonic() >= time {
-        fail listener.EndReason.aborted
-      }
-    }
-
+    writer.resume_or_drop(edit session)
     session.expire_requests()
     is_busy = session.advance()
-    if not session.is_stalled() { send_output(connection.socket, edit session) }
+    if not session.is_stalled() { writer.send(edit session) }
+
     connection.mark_idle()
     if ending is some(reason) { fail reason }
     if listener.is_draining() { fail listener.EndReason.draining }
-
-    now = Clock.monotonic()
-    if session.is_stalled() and drop_at is none { drop_at = now + options.write_timeout }
-    deadlines = [
-      if is_busy and not session.is_stalled() { now } else { drop_at },
-      session.next_round_by(now),
-    ]
-    deadline = deadlines.filter_map(time => time).min()
-    limit = deadline.map(time => max(time - now, 0s)) else options.idle_timeout
-
-    has_timed_out = wait(edit connection, session, edit intake, limit)
-    if deadline is none and has_timed_out { fail listener.EndReason.idle }
+    intake = wait(edit connection, session, time_to_next_round(session, is_busy, writer.drop_at))
   }
-}
-
-// Waits for input, and for news or else for room to write. Returns whether none came.
-fn wait(
-  edit connection: listener.Connection,
-  session: Session,
-  edit intake: Intake,
-  limit: Duration,
-) -> Bool {
-  (start, size_before) = (Clock.monotonic(), connection.buffered_size())
-  has_timed_out = if session.is_stalled() {
-    to_read: List<net.ConnId> = if takes_input(session) { [connection.socket] } else { [] }
-    event = tasks.limit_waits(limit, () => Net.wait_for_any(to_read, [connection.socket]))
-    if tasks.is_canceled() { fail listener.EndReason.draining }
-    event is not :ready(_)
-  } else {
-    doorbell = exchange.doorbell(session.caller)
-    connection.wait_for_more_input_or(doorbell, limit, () => session.has_news()) is :timed_out
-  }
-
-  intake = Intake {
-    wait_limit: limit,
-    wait_took: Clock.monotonic() - start,
-    bytes: connection.buffered_size() - size_before,
-  }
-
-  has_timed_out
 }
 
 // Handles the input that has arrived, and adds it to what the wait took in. Returns why the input
@@ -139,6 +98,8 @@ fn receive(
   ending
 }
 
+fn takes_input(session: Session) -> Bool { session.unsent().size < max_unsent }
+
 // Handles each whole line that has arrived, and leaves the rest of the input buffered.
 fn handle_lines(edit connection: listener.Connection, edit session: Session) {
   loop {
@@ -152,12 +113,28 @@ fn handle_lines(edit connection: listener.Connection, edit session: Session) {
   }
 }
 
+// While the session is stalled, `drop_at` is when its caller will have taken too long to read.
+type Writer { socket: net.ConnId, drop_at: MonotonicTime? = none }
+
 // Writes as much as the socket takes at once.
-fn send_output(socket: net.ConnId, edit session: Session) {
+fn Writer.send(edit self, edit session: Session) {
   session.send_output(bytes => {
-    :sent(count) = Net.write_some(socket, bytes) else fail listener.EndReason.aborted
+    :sent(count) = Net.write_some(@socket, bytes) else fail listener.EndReason.aborted
     count
   })
+
+  if not session.is_stalled() {
+    @drop_at = none
+  } else if @drop_at is none {
+    @drop_at = Clock.monotonic() + options.write_timeout
+  }
+}
+
+// Does nothing unless the session is stalled.
+fn Writer.resume_or_drop(edit self, edit session: Session) {
+  drop_at = @drop_at else return
+  if is_writable(@socket) { return @send(edit session) }
+  if Clock.monotonic() >= drop_at { fail listener.EndReason.aborted }
 }
 
 // A full socket may later take a little more though nothing was read, so trying a write can't tell.
@@ -165,8 +142,35 @@ fn is_writable(socket: net.ConnId) -> Bool {
   tasks.limit_waits(1ms, () => Net.wait_for_any([], [socket])) is :ready(_)
 }
 
-// A caller may write much before it reads, but the replies to that can't pile up without end.
-fn takes_input(session: Session) -> Bool { session.unsent().size < 4 * max_line_size }
+// How long the next round can wait if nothing comes. It's none for an idle connection.
+fn time_to_next_round(session: Session, is_busy: Bool, drop_at: MonotonicTime?) -> Duration? {
+  if is_busy and not session.is_stalled() { return 0s }
+  now = Clock.monotonic()
+  due = try [drop_at, session.next_round_by(now)].filter_map(time => time).min()
+  max(due - now, 0s)
+}
+
+// Waits for input, and for news or else for room to write. Returns the start of the next round's
+// intake, or fails if an idle connection stays silent.
+fn wait(edit connection: listener.Connection, session: Session, due_in: Duration?) -> Intake {
+  limit = due_in else options.idle_timeout
+  (start, size_before) = (Clock.monotonic(), connection.buffered_size())
+  if session.is_stalled() {
+    to_read: List<net.ConnId> = if takes_input(session) { [connection.socket] } else { [] }
+    _ = tasks.limit_waits(limit, () => Net.wait_for_any(to_read, [connection.socket]))
+    if tasks.is_canceled() { fail listener.EndReason.draining }
+  } else {
+    doorbell = exchange.doorbell(session.caller)
+    event = connection.wait_for_more_input_or(doorbell, limit, () => session.has_news())
+    if event is :timed_out and due_in is none { fail listener.EndReason.idle }
+  }
+
+  Intake {
+    wait_limit: limit,
+    wait_took: Clock.monotonic() - start,
+    bytes: connection.buffered_size() - size_before,
+  }
+}
 
 pub fn send_goodbye(socket: net.Conn, ending: listener.EndReason) {
   reason: GoodbyeReason = match ending {
