@@ -51,6 +51,9 @@ pub type Step =
   | waiting  // Nothing more can happen before the next `learn`.
   | ended(Ending)
 
+// The calls that can add to an audit's backlog.
+pub type Work = learn(url: Str) | stop | step
+
 // A page's number in the ClickMap, and the position of one of its hrefs. An asset is checked as a
 // Link too, and only differs in that it's no click.
 data Link { page: Size, index: Size }
@@ -169,18 +172,17 @@ fn Audit.checks_on(self, contents: Page) -> Size {
 // How many links and assets are queued, to be checked or reported.
 pub fn Audit.backlog(self) -> Int { @to_check.size + @to_report.size }
 
-// How many the next `step` adds to that, so that its owner can first see that there's room.
-pub fn Audit.checks_to_come(self) -> Size {
-  if @to_enter.first() is some(page) { @checks_on(@contents(page)) } else { 0 }
-}
-
-// How many checks `learn` would queue again for this URL, and how many `stop` would.
-pub fn Audit.checks_held_by(self, url: Str) -> Int { @waiting.get(url)?.size else 0 }
-
-pub fn Audit.checks_held(self) -> Int {
-  var count = 0
-  for _, held_up in @waiting { count += held_up.size }
-  count
+// How many this call would add to that, so that the audit's owner can first see that there's room.
+pub fn Audit.checks_queued_by(self, work: Work) -> Int {
+  match work {
+    :learn(url) => @waiting.get(url)?.size else 0
+    :stop => {
+      var count = 0
+      for _, held_up in @waiting { count += held_up.size }
+      count
+    }
+    :step => if @to_enter.first() is some(page) { @checks_on(@contents(page)) } else { 0 }
+  }
 }
 
 // Does nothing unless the audit is waiting for this URL.
@@ -246,7 +248,7 @@ pub fn Audit.step(edit self) -> Step {
   }
 
   // No page's links are queued unannounced.
-  claim @backlog() <= (old self).backlog() + (old self).checks_to_come()
+  claim @backlog() <= (old self).backlog() + (old self).checks_queued_by(:step)
 
   // Nothing is needed without cause, so an asset costs nothing to an audit that doesn't check it.
   claim if result is :need(url) { (old self).has_cause_to_need(url) }

@@ -2,40 +2,18 @@
 // only advance as fast as it reads what they find.
 import shared_state
 import tasks
-import ./address
 import ./answer { Answer }
-import ./audit { Audit, Budget, Cutoff, Ending, Finding }
+import ./audit { Ending }
+import ./audit_run { NoRoom, Run }
 import ./exchange { Exchange, Shared }
 import ./inboxes { AuditId, CallerId }
 import ./output { Output }
-import ./parts { Parts }
-import ./protocol { AuditName, Call, Done, Expired, Fetch, FromCaller, Refusal, Refused, Response }
+import ./protocol { Call, Expired, Fetch, FromCaller, Refusal, Refused, Response }
 import ./timers { Intake, Timers }
 import ./upkeep
 
 const max_audits = 256
-const max_pages = 100_000
-const max_clicks = 100
-const max_seconds = 24 * 60 * 60
-
-// What one audit may do before the others get a turn, and the output is sent.
-const steps_per_turn = 1000
-const output_per_turn = 16 << 10
-
-// Matching a long URL against many patterns can take as long as hundreds of other steps. So an
-// audit with parts has its turns timed too.
-const time_per_turn = 2ms
-
-// The most bytes that a link takes in an audit's queues, which is while one doubles in size.
-const queued_link_size = 72
-
-data Run {
-  name: AuditName,
-  audit: Audit,
-  deadline: MonotonicTime,
-  broken: Int = 0,
-  unchecked: Int = 0,
-}
+const out_of_memory = Ending { outcome: :out_of_memory }
 
 // However the connection ends, even in a panic, its Session is dropped and that runs the cleanup.
 pub unique type Session {
@@ -78,7 +56,6 @@ fn Session.stall(edit self) {
 
 fn Session.resume(edit self) {
   if @output.resume() is some(cut) and @requests.has(cut) { @timers.start(cut, Clock.monotonic()) }
-
   shared_state.change(Shared, (state, tx) => state.resume(edit tx, @caller))
 
   // These go ahead of more reports, or a caller that's only a little slow might never get any.
@@ -109,28 +86,12 @@ fn Session.handle(edit self, message: FromCaller) {
 fn Session.start(edit self, call: Call) fails Refusal {
   if @id_of(call.audit) is not none { fail :name_in_use }
   if @runs.size >= max_audits { fail :too_many_audits }
-  if not 1 <= call.max_pages <= max_pages { fail :bad_budget }
-  if not 1 <= call.max_clicks <= max_clicks { fail :bad_budget }
-  if not 1 <= call.max_seconds <= max_seconds { fail :bad_budget }
-
-  home = absolute_url(call.home) else fail :bad_home
-  var site: Text? = none
-  if call.site is some(given) { site = absolute_url(given) else fail :bad_site }
-  parts = Parts.of(call.parts) else fail :bad_parts
-
-  budget = Budget { pages: call.max_pages, clicks: call.max_clicks }
-  id = shared_state.change(Shared, (state, _) => state.add_audit(@caller, call.fresh))
-  deadline = Clock.monotonic() + Duration.from_seconds(call.max_seconds)
-  crawl = Audit(home, site, budget, parts, checks_assets: call.assets)
-  @runs[id] = Run { name: call.audit, audit: crawl, deadline }
+  run = Run.start(@caller, call)
+  @runs[run.id] = run
 }
 
 fn Session.id_of(self, name: Str) -> AuditId? {
   @runs.keys().first_where(id => @runs[id].name == name)
-}
-
-fn absolute_url(text: Str) -> Text? {
-  if address.resolve(none, text) is :web(found) { found.url } else { none }
 }
 
 // Reading a page can take many times its size, so that's done where running out of memory stops
@@ -212,7 +173,13 @@ pub fn Session.advance(edit self) -> Bool {
 
   var is_busy = false
   for id in @runs.keys() {
-    if @take_turn(id) { is_busy = true }
+    turn = @runs[id].take_turn(edit @output) catch NoRoom {} { :ended(out_of_memory) }
+    match turn {
+      :busy => is_busy = true
+      :waiting => {}
+      :ended(ending) => @finish(id, ending)
+    }
+
     _ = tasks.yield_now()
   }
 
@@ -220,34 +187,19 @@ pub fn Session.advance(edit self) -> Bool {
   is_busy
 }
 
-// An audit that has no room for a page is stopped, which frees the pages that only it was holding.
 fn Session.collect_answers(edit self) {
   deliveries = shared_state.change(Shared, (state, _) => state.take_deliveries(@caller))
   has_room = deliveries.all(delivery => delivery.answer is not some(:page(_))) or upkeep.make_room()
   for delivery in take deliveries {
-    if not @runs.has(delivery.audit) { continue }
-    if delivery.answer is some(given) and (has_room or given is not :page(_)) {
-      @learn(delivery.audit, delivery.url, given)
-    } else {
-      @stop(delivery.audit, :memory)
-    }
+    edit run = @runs.get(delivery.audit) else continue
+    given = if has_room or delivery.answer is not some(:page(_)) { delivery.answer } else { none }
+    run.receive(delivery.url, given) catch NoRoom {} { @finish(delivery.audit, out_of_memory) }
   }
 }
 
-fn Session.learn(edit self, id: AuditId, url: Str, given: Answer) {
-  if @take_on_links(id, @runs[id].audit.checks_held_by(url)) { @runs[id].audit.learn(url, given) }
-}
-
-// Returns whether there's room to queue an audit's backlog and this many more links. If there
-// isn't, the audit ends at once, since even a stopped one queues its links in order to report them.
-fn Session.take_on_links(edit self, id: AuditId, count: Int) -> Bool {
-  backlog = @runs[id].audit.backlog() + count
-  if backlog <= steps_per_turn or upkeep.make_room_to_queue(backlog * queued_link_size) {
-    return true
-  }
-
-  @finish(id, Ending { outcome: :out_of_memory })
-  false
+fn Session.finish(edit self, id: AuditId, ending: Ending) {
+  run = @runs.swap_remove(id) else panic("only a running audit finishes")
+  @output.say(:done(run.finish(ending)))
 }
 
 // The caller is sent just the requests that the exchange gives it, each once. So what's proved of
@@ -279,76 +231,4 @@ fn Session.send_fetch(edit self, url: Str) {
   request = @output.add_fetch(url)
   @requests[request] = url
   @timers.start(request, Clock.monotonic())
-}
-
-// Returns whether the audit was stopped with more to do.
-fn Session.take_turn(edit self, id: AuditId) -> Bool {
-  if Clock.monotonic() >= @runs[id].deadline { @stop(id, :time) }
-
-  // Other audits may have taken its room since its last turn.
-  if not @runs.has(id) or not @take_on_links(id, 0) { return false }
-
-  output_limit = @output.text.size + output_per_turn
-  has_parts = not @runs[id].audit.parts.list.is_empty()
-  time_limit = if has_parts { Clock.monotonic() + time_per_turn } else { none }
-  var needed = List<Text>(), is_busy = true
-  for _ in 0..steps_per_turn {
-    new_links = @runs[id].audit.checks_to_come()
-    if new_links > 0 and not @take_on_links(id, new_links) { return false }
-
-    match @runs[id].audit.step() {
-      :need(url) => needed.push(url)
-      :found(finding) => @report(id, finding)
-      :working => {}
-      :waiting => is_busy = false
-      :ended(ending) => {
-        @finish(id, ending)
-        return false
-      }
-    }
-
-    if not is_busy or @output.text.size >= output_limit { break }
-    if time_limit is some(limit) and Clock.monotonic() >= limit { break }
-  }
-
-  if needed.is_empty() { return is_busy }
-  if not upkeep.make_room() {
-    @stop(id, :memory)
-    return true
-  }
-
-  shared_state.change(Shared, (state, tx) => {
-    for url in needed { state.need(edit tx, id, url) }
-  })
-
-  is_busy
-}
-
-// The audit leaves the exchange at once, so that nothing is requested for it while it winds up.
-fn Session.stop(edit self, id: AuditId, cutoff: Cutoff) {
-  if not @take_on_links(id, @runs[id].audit.checks_held()) { return }
-  @runs[id].audit.stop(cutoff)
-  upkeep.remove_audit(id)
-}
-
-fn Session.report(edit self, id: AuditId, take finding: Finding) {
-  edit run = @runs[id]
-  if finding.problem.reason.is_broken { run.broken += 1 } else { run.unchecked += 1 }
-  @output.say(protocol.report(run.name, finding))
-}
-
-fn Session.finish(edit self, id: AuditId, ending: Ending) {
-  run = @runs.swap_remove(id) else panic("only a running audit finishes")
-  upkeep.remove_audit(id)
-  @output.say(:done(Done {
-    audit: run.name,
-    outcome: ending.outcome,
-    reason: ending.home_problem?.reason,
-    status: ending.home_problem?.status,
-    pages: run.audit.pages_needed(),
-    site_pages: run.audit.site_pages(),
-    broken: run.broken,
-    unchecked: run.unchecked,
-    parts: protocol.counts_of(run.audit.parts),
-  }))
 }

@@ -5,7 +5,7 @@ import random
 import runtime
 import ./exchange { Limits }
 import ./parts { Part }
-import ./protocol { Cancel, FromServer, NoResponse, Report, Response }
+import ./protocol { Cancel, Done, FromServer, NoResponse, Report, Response }
 import ./sharing { Sharing }
 import ./small_web { Scope, Web, home_of, place_at, url_of }
 
@@ -430,6 +430,18 @@ test "an audit that needs or gets a page while memory is short says so"
     session.take_output().lines().map(line => json.decode<FromServer>(line)) else panic("two lines")
   expect report is :unchecked(Report { reason: :out_of_memory, .. })
   expect done is :done(Done { outcome: :out_of_memory, .. })
+}
+
+test "an audit that's short of memory only reports its open links if it has a thousand or fewer"
+    with Shared = exchange.new(fixed_limits) {
+  (count, reports) = each((1000, 1000), (1001, 0))
+  var session = session_with_links(count)
+  runtime.simulate_memory_shortage(true)
+  session.handle(:page(Response { request: 2, status: 200, html: "" }))
+  while session.advance() {}
+  messages = session.take_output().lines().map(line => json.decode<FromServer>(line))
+  expect messages.size == reports + 1
+  expect messages.last() is some(:done(Done { outcome: :out_of_memory, .. }))
 }
 
 test "an audit that starts once memory has recovered isn't told that it's short"
