@@ -54,10 +54,14 @@ pub type Step =
 // The calls that can add to an audit's backlog.
 pub type Work = learn(url: Str) | stop | step
 
-// A page's number in the ClickMap, and the position of one of its hrefs. An asset is checked as a
-// Link too, and only differs in that it's no click.
-data Link { page: Size, index: Size }
-type Check = home | link(Link)
+// A link or an asset, by its page's number in the ClickMap and its position among that page's
+// hrefs. Both are checked alike, but an asset is no click.
+data Reference { page: Size, index: Size }
+type Check = home | reference(Reference)
+
+// A page is entered once it's known to be near enough to home. The audit then answers for its
+// references, though they may not be in `to_check` yet.
+data SitePage { is_entered: Bool = false }
 
 pub type Audit {
   home: Text,
@@ -68,13 +72,12 @@ pub type Audit {
   pub readonly parts: Parts,
   answers: Map<Text, Answer> = Map(),
   waiting: Map<Text, List<Check>> = Map(),  // the URLs that are needed, and what each holds up
-
-  // The site's pages, in the order of their numbers, and whether their links are to be checked.
-  pages: Map<Text, Bool> = Map(),
+  pages: Map<Text, SitePage> = Map(),       // in the order of their numbers
   clicks: ClickMap = ClickMap(),
-  to_enter: Deque<Size> = Deque(),  // the pages whose links have yet to join `to_check`
+  // the entered pages whose references have yet to join `to_check`
+  to_queue: Deque<Size> = Deque(),
   to_check: Deque<Check>,
-  to_report: Deque<Link> = Deque(),
+  to_report: Deque<Reference> = Deque(),
   stopped_by: Cutoff? = none,
   ending: Ending = Ending { outcome: :complete },
   reported: ProofOnly<List<(Text, Text, Bool)>> = proof_only([]),  // by `record_of`
@@ -99,29 +102,30 @@ pub type Audit {
     }
   }
 
-  // Links are only checked on pages that are within the budget of clicks, and so are assets, by an
-  // audit that was asked to.
+  // Only pages within the budget of clicks are entered, and only their references are checked.
   claim every page in 0..@pages.size {
-    if @pages.value_at(page) { @clicks.clicks_to(page) < @budget.clicks }
+    if @pages.value_at(page).is_entered { @clicks.clicks_to(page) < @budget.clicks }
   }
-  claim every page in @to_enter { page < @pages.size and @pages.value_at(page) }
-  claim every check in @to_check { @is_queued(check) }
+  claim every page in @to_queue { page < @pages.size and @pages.value_at(page).is_entered }
+  claim every check in @to_check { @is_in_scope(check) }
   claim every _, held_up in @waiting {
-    every check in held_up { @is_queued(check) }
+    every check in held_up { @is_in_scope(check) }
   }
-  claim every link in @to_report { @is_queued(:link(link)) }
+  claim every reference in @to_report { @is_in_scope(:reference(reference)) }
 
-  // Every page within that budget has had its links queued. That starts out true, and only the
+  // Every page within that budget has been entered. That starts out true, and only the
   // private methods see it otherwise.
   claim every pub method {
-    if (old self).has_queued_near_pages() { @has_queued_near_pages() }
+    if (old self).has_entered_near_pages() { @has_entered_near_pages() }
   }
 
-  // No link is forgotten, and nor is the home page.
+  // No reference is forgotten, and nor is the home page.
   claim every url, _ in @pages { @answers.get(url) is some(:page(_)) }
-  claim every link: Link {
-    if @is_queued(:link(link)) {
-      @to_enter.items().has(link.page) or @to_check.items().has(:link(link)) or @has_seen_to(link)
+  claim every reference: Reference {
+    if @is_in_scope(:reference(reference)) {
+      @to_queue.items().has(reference.page)
+        or @to_check.items().has(:reference(reference))
+        or @has_seen_to(reference)
     }
   }
   claim if @pages.is_empty() and @ending.outcome is :complete {
@@ -143,7 +147,7 @@ pub fn Audit.new(
   checks_assets: Bool = false,
 ) -> Audit {
   claim result.home == home and result.budget == budget and result.pages_needed() == 0
-  claim result.has_queued_near_pages() and result.reported.is_empty()
+  claim result.has_entered_near_pages() and result.reported.is_empty()
   claim identical(result.parts, old parts) and result.checks_assets == checks_assets
 
   site = Site(site_url else home)
@@ -161,15 +165,15 @@ pub fn Audit.new(
 // How much of `Budget.pages` has been spent.
 pub fn Audit.pages_needed(self) -> Int { @answers.size + @waiting.size }
 
-// How many pages have had their links checked, or queued for that.
-pub fn Audit.site_pages(self) -> Int { @pages.count((_, has_queued) => has_queued) }
+// How many pages have been entered.
+pub fn Audit.site_pages(self) -> Int { @pages.count((_, page) => page.is_entered) }
 
 // How many of a page's hrefs the audit checks, from the first on, if the page is in its site.
 fn Audit.checks_on(self, contents: Page) -> Size {
   if @checks_assets { contents.hrefs.size } else { contents.link_count }
 }
 
-// How many links and assets are queued, to be checked or reported.
+// How many references are queued, to be checked or reported.
 pub fn Audit.backlog(self) -> Int { @to_check.size + @to_report.size }
 
 // How many this call would add to that, so that the audit's owner can first see that there's room.
@@ -181,7 +185,7 @@ pub fn Audit.checks_queued_by(self, work: Work) -> Int {
       for _, held_up in @waiting { count += held_up.size }
       count
     }
-    :step => if @to_enter.first() is some(page) { @checks_on(@contents(page)) } else { 0 }
+    :step => if @to_queue.first() is some(page) { @checks_on(@contents(page)) } else { 0 }
   }
 }
 
@@ -234,7 +238,7 @@ fn Audit.cutoff(self) -> Cutoff? {
   if @stopped_by is none and @pages_needed() >= @budget.pages { :pages } else { @stopped_by }
 }
 
-// Does one link's worth of work. Checks come before reports, so that a report's path takes in
+// Does one reference's worth of work. Checks come before reports, so that a report's path takes in
 // everything that the audit has learned.
 pub fn Audit.step(edit self) -> Step {
   // Each need is for a new URL and is counted, and a stopped audit has none.
@@ -247,7 +251,7 @@ pub fn Audit.step(edit self) -> Step {
     if (old self).has_needed(url) { @has_needed(url) }
   }
 
-  // No page's links are queued unannounced.
+  // No page's references are queued unannounced.
   claim @backlog() <= (old self).backlog() + (old self).checks_queued_by(:step)
 
   // Nothing is needed without cause, so an asset costs nothing to an audit that doesn't check it.
@@ -268,14 +272,14 @@ pub fn Audit.step(edit self) -> Step {
     @bears_out(finding) and @judges_fairly(finding) and @is_click_path(finding.path)
   }
 
-  claim if result is :found(finding) and (old self).has_queued_near_pages() {
+  claim if result is :found(finding) and (old self).has_entered_near_pages() {
     @is_shortest(finding.path.size, finding.page)
   }
 
   claim if result is :found(finding) { finding.path.size <= @budget.clicks }
 
-  claim before Audit.check_link(audit, link) {
-    audit.clicks.clicks_to(link.page) < audit.budget.clicks
+  claim before Audit.check_reference(audit, reference) {
+    audit.clicks.clicks_to(reference.page) < audit.budget.clicks
   }
 
   claim if result is :ended(ending) and ending.outcome is :complete { @has_covered_site() }
@@ -284,9 +288,9 @@ pub fn Audit.step(edit self) -> Step {
   claim @reported
     == old @reported + if result is :found(finding) { [record_of(finding)] } else { [] }
 
-  if @to_enter.first() is some(page) {
-    @queue_links(page)
-    _ = @to_enter.pop_front()
+  if @to_queue.first() is some(page) {
+    @queue_references(page)
+    _ = @to_queue.pop_front()
     return :working
   }
 
@@ -294,18 +298,18 @@ pub fn Audit.step(edit self) -> Step {
   if @to_check.first() is some(check) {
     step = match check {
       :home => @check_home()
-      :link(link) => @check_link(link)
+      :reference(reference) => @check_reference(reference)
     }
 
     _ = @to_check.pop_front()
     return step
   }
 
-  if @to_report.first() is some(link) {
-    finding = @finding_for(link)
+  if @to_report.first() is some(reference) {
+    finding = @finding_for(reference)
     @reported = proof_only(@reported + [record_of(finding)])
     _ = @to_report.pop_front()
-    proof no_path_is_shorter(self, link.page)
+    proof no_path_is_shorter(self, reference.page)
     return :found(finding)
   }
 
@@ -322,7 +326,7 @@ fn Audit.check_home(edit self) -> Step {
   require @pages.is_empty()
   claim @has_only_spent(old self, result)
   claim if @has_home_page() { not @pages.is_empty() and @ending == old @ending }
-  claim @has_queued_near_pages()
+  claim @has_entered_near_pages()
   claim identical(@to_check, old @to_check) and identical(@to_report, old @to_report)
   claim not @pages.is_empty()
     or @ending.outcome is not :complete
@@ -333,7 +337,7 @@ fn Audit.check_home(edit self) -> Step {
   found = trace.follow(@answers, Address { url: @home })
   if @is_page(found.url) {
     if not @is_site_given { @site.add_folder_of(found.url) }
-    @pages[found.url] = false
+    @pages[found.url] = SitePage {}
     @enter(0)
     return :working
   }
@@ -356,21 +360,26 @@ fn Audit.check_home(edit self) -> Step {
   :working
 }
 
-fn Audit.check_link(edit self, link: Link) -> Step {
-  proved require @is_queued(:link(link))
-  claim if (old self).has_queued_near_pages() { @has_queued_near_pages() }
-  claim identical(@to_check, old @to_check) and @has_seen_to(link)
+fn Audit.check_reference(edit self, reference: Reference) -> Step {
+  proved require @is_in_scope(:reference(reference))
+  claim if (old self).has_entered_near_pages() { @has_entered_near_pages() }
+  claim identical(@to_check, old @to_check) and @has_seen_to(reference)
   claim @to_report.size <= old @to_report.size + 1
   claim @has_only_spent(old self, result)
   claim if @ending.outcome is :no_home { old @ending.outcome is :no_home }
 
-  match @target_of(link) {
+  match @target_of(reference) {
     :not_web => {}
-    :malformed | :local_file | :unsupported => @to_report.push_back(link)
+    :malformed | :local_file | :unsupported => @to_report.push_back(reference)
     :web(start) => {
       found = trace.follow(@answers, start)
-      spec fate = fate_of(@answers, @pages.key_at(link.page), link.index)
-      spec to = if @is_page(found.url) and not @is_asset(link) { some(found.url) } else { none }
+      spec fate = fate_of(@answers, @pages.key_at(reference.page), reference.index)
+      spec to = if @is_page(found.url) and not @is_asset(reference) {
+        some(found.url)
+      } else {
+        none
+      }
+
       prove match fate {
         :awaits(url) => url == found.url and found.verdict is :unanswered
         :to_report(_, _, target) => target == to and found.verdict is :problem(_)
@@ -378,22 +387,22 @@ fn Audit.check_link(edit self, link: Link) -> Step {
       }
 
       if found.verdict is :unanswered {
-        if @waiting.has(found.url) { return @wait_for(found.url, :link(link)) }
+        if @waiting.has(found.url) { return @wait_for(found.url, :reference(reference)) }
 
         // A full part comes before the audit's own limits.
         part = part_of(@parts.list, found.url)
         if part is some(full) and @parts.is_full(full) {
-          @parts.count_skip(full, link.page, link.index)
+          @parts.count_skip(full, reference.page, reference.index)
           return :working
         }
 
-        cutoff = @cutoff() else return @wait_for(found.url, :link(link), part)
+        cutoff = @cutoff() else return @wait_for(found.url, :reference(reference), part)
         @ending.outcome = cutoff.outcome
       }
 
       // A link to a missing section still leads to its page, but nobody can click on an asset.
-      if @is_page(found.url) and not @is_asset(link) { @add_click(link.page, found.url) }
-      if found.verdict is not :works { @to_report.push_back(link) }
+      if @is_page(found.url) and not @is_asset(reference) { @add_click(reference.page, found.url) }
+      if found.verdict is not :works { @to_report.push_back(reference) }
     }
   }
 
@@ -407,7 +416,7 @@ fn Audit.refusal_of(self, url: Str) -> Cutoff? {
 
 // Holds a check until the URL is answered. A URL that's new is counted against its `part`.
 fn Audit.wait_for(edit self, url: Str, check: Check, part: Size? = none) -> Step {
-  proved require not @answers.has(url) and @refusal_of(url) is none and @is_queued(check)
+  proved require not @answers.has(url) and @refusal_of(url) is none and @is_in_scope(check)
   proved require part is not some(open) or (open < @parts.list.size and not @parts.is_full(open))
   proved require @pages.is_empty() or @waiting.has(url) or part == first_match(@parts.list, url)
 
@@ -423,84 +432,90 @@ fn Audit.wait_for(edit self, url: Str, check: Check, part: Size? = none) -> Step
 
 fn Audit.add_click(edit self, from: Size, url: Str) {
   proved require from < @pages.size and can_click(@answers, @pages.key_at(from), url)
-  proved require @pages.value_at(from)
-  claim if (old self).has_queued_near_pages() { @has_queued_near_pages() }
-  claim from < @pages.size and @pages.value_at(from) and @has_mapped(from, url)
+  proved require @pages.value_at(from).is_entered
+  claim if (old self).has_entered_near_pages() { @has_entered_near_pages() }
+  claim from < @pages.size and @pages.value_at(from).is_entered and @has_mapped(from, url)
   claim @pages.key_at(from) == (old @pages).key_at(from)
-  claim identical(self, Audit { ..old self, pages: @pages, clicks: @clicks, to_enter: @to_enter })
+  claim identical(self, Audit { ..old self, pages: @pages, clicks: @clicks, to_queue: @to_queue })
 
   if @pages.position(url) is some(known) {
     closer = @clicks.add_link(from, known)
     for at, page in closer {
       invariant every each in 0..@pages.size {
-        if (old self).has_queued_near_pages() and @clicks.clicks_to(each) < @budget.clicks {
-          @pages.value_at(each) or closer[at..].has(each)
+        if (old self).has_entered_near_pages() and @clicks.clicks_to(each) < @budget.clicks {
+          @pages.value_at(each).is_entered or closer[at..].has(each)
         }
       }
 
       @enter(page)
     }
   } else if takes_in(@parts.list, url) else @site.has(url) {
-    @pages[url] = false
+    @pages[url] = SitePage {}
     @enter(@clicks.add_page(from))
   }
 }
 
-// Takes on a page's links, the first time that it's near enough to home.
+// Takes on a page's references, the first time that it's near enough to home.
 fn Audit.enter(edit self, page: Size) {
-  claim identical(self, Audit { ..old self, pages: @pages, to_enter: @to_enter })
+  claim identical(self, Audit { ..old self, pages: @pages, to_queue: @to_queue })
   claim @pages.size == old @pages.size
   claim every url: Text { @pages.position(url) == (old @pages).position(url) }
   claim every other in 0..@pages.size {
     @pages.key_at(other) == (old @pages).key_at(other)
-      and @pages.value_at(other)
-        == ((old @pages).value_at(other)
+      and @pages.value_at(other).is_entered
+        == ((old @pages).value_at(other).is_entered
           or (other == page and @clicks.clicks_to(page) < @budget.clicks))
   }
 
-  if @pages.value_at(page) or @clicks.clicks_to(page) >= @budget.clicks { return }
-  @pages.value_at(page) = true
-  @to_enter.push_back(page)
+  if @pages.value_at(page).is_entered or @clicks.clicks_to(page) >= @budget.clicks { return }
+  @pages.value_at(page).is_entered = true
+  @to_queue.push_back(page)
 }
 
-fn Audit.queue_links(edit self, page: Size) {
-  proved require page < @pages.size and @pages.value_at(page)
+fn Audit.queue_references(edit self, page: Size) {
+  proved require page < @pages.size and @pages.value_at(page).is_entered
   claim identical(self, Audit { ..old self, to_check: @to_check })
   claim @to_check.size == old @to_check.size + @checks_on(@contents(page))
-  claim every link: Link {
-    if link.page == page and @is_queued(:link(link)) { @to_check.items().has(:link(link)) }
+  claim every reference: Reference {
+    if reference.page == page and @is_in_scope(:reference(reference)) {
+      @to_check.items().has(:reference(reference))
+    }
   }
 
-  link_count = @checks_on(@contents(page))
-  for index in 0..link_count {
+  count = @checks_on(@contents(page))
+  for index in 0..count {
     invariant (old @to_check).items().is_prefix_of(@to_check.items())
-    invariant every done in 0..index { @to_check.items().has(:link(Link { page, index: done })) }
+    invariant every done in 0..index {
+      @to_check.items().has(:reference(Reference { page, index: done }))
+    }
 
-    @to_check.push_back(:link(Link { page, index }))
+    @to_check.push_back(:reference(Reference { page, index }))
   }
 
-  // The page's links are all in the queue.
-  prove every link: Link {
-    if link.page == page and link.index < link_count { @to_check.items().has(:link(link)) }
+  // The page's references are all in the queue.
+  prove every reference: Reference {
+    if reference.page == page and reference.index < count {
+      @to_check.items().has(:reference(reference))
+    }
   }
 }
 
-// Traces the link again, since a queue of whole findings could be far larger than their pages.
-fn Audit.finding_for(self, link: Link) -> Finding {
-  proved require @is_queued(:link(link))
+// Traces the reference again, since a queue of whole findings could be far larger than their pages.
+fn Audit.finding_for(self, reference: Reference) -> Finding {
+  proved require @is_in_scope(:reference(reference))
   claim @bears_out(result) and @judges_fairly(result) and @is_click_path(result.path)
-  claim result.page == @pages.key_at(link.page)
-  claim if fate_of(@answers, result.page, link.index) is :to_report(href, is_broken, _) {
+  claim result.page == @pages.key_at(reference.page)
+  claim if fate_of(@answers, result.page, reference.index) is :to_report(href, is_broken, _) {
     record_of(result) == (result.page, href, is_broken)
   }
 
-  claim result.path.size <= @clicks.clicks_to(link.page) + 1
+  claim result.path.size <= @clicks.clicks_to(reference.page) + 1
 
   var trail = List<Text>()
-  problem = match @target_of(link) {
+  problem = match @target_of(reference) {
     :malformed | :local_file => Problem { reason: :bad_address }
     :unsupported => Problem { reason: :unsupported_address }
-    :not_web => panic("such a link is never reported")
+    :not_web => panic("such a reference is never reported")
     :web(start) => {
       found = trace.follow(@answers, start)
       trail = found.via + [found.url]
@@ -513,34 +528,36 @@ fn Audit.finding_for(self, link: Link) -> Finding {
   }
 
   Finding {
-    page: @pages.key_at(link.page),
-    href: @contents(link.page).hrefs[link.index],
+    page: @pages.key_at(reference.page),
+    href: @contents(reference.page).hrefs[reference.index],
     trail,
     problem,
-    path: @clicks.path_to(link.page).map(page => copy @pages.key_at(page)),
+    path: @clicks.path_to(reference.page).map(page => copy @pages.key_at(page)),
   }
 }
 
 fn Audit.final_ending(self) -> Ending {
   claim if result.outcome is :complete {
-    @ending.outcome is :complete and every page in 0..@pages.size { @has_queued_links_of(page) }
+    @ending.outcome is :complete and every page in 0..@pages.size { @is_entered_or_empty(page) }
   }
 
   if @ending.outcome is not :complete { return @ending }
   for page in 0..@pages.size {
-    is_cut_off = not @pages.value_at(page) and @checks_on(@contents(page)) > 0
+    is_cut_off = not @pages.value_at(page).is_entered and @checks_on(@contents(page)) > 0
     if is_cut_off { return Ending { outcome: :out_of_clicks } }
   }
 
   @ending
 }
 
-fn Audit.target_of(self, link: Link) -> address.Target {
-  contents = @contents(link.page)
-  contents.resolve(contents.hrefs[link.index])
+fn Audit.target_of(self, reference: Reference) -> address.Target {
+  contents = @contents(reference.page)
+  contents.resolve(contents.hrefs[reference.index])
 }
 
-fn Audit.is_asset(self, link: Link) -> Bool { link.index >= @contents(link.page).link_count }
+fn Audit.is_asset(self, reference: Reference) -> Bool {
+  reference.index >= @contents(reference.page).link_count
+}
 
 fn Audit.is_page(self, url: Str) -> Bool { @answers.get(url) is some(:page(_)) }
 

@@ -15,7 +15,7 @@ proof fn fate_stays(earlier: Map<Text, Answer>, later: Map<Text, Answer>, page: 
   }
 }
 
-// A new answer only changes the links that were waiting for it.
+// A new answer only changes the references that were waiting for it.
 proof fn other_fates_stay(
   earlier: Map<Text, Answer>,
   later: Map<Text, Answer>,
@@ -40,11 +40,11 @@ proof fn other_fates_stay(
   trace.verdict_stays(earlier, later, home, "", 20)
 }
 
-// With nothing left to check, the map has each path through the pages whose links were queued.
+// With nothing left to check, the map has each path through the pages that were entered.
 proof fn path_is_mapped(audit: Audit, path: [Text]) {
   require audit.has_no_checks_left() and not audit.pages.is_empty() and audit.is_site_path(path)
   require every page in 0..audit.pages.size {
-    if audit.clicks.clicks_to(page) < path.size - 1 { audit.has_queued_links_of(page) }
+    if audit.clicks.clicks_to(page) < path.size - 1 { audit.is_entered_or_empty(page) }
   }
 
   claim audit.pages.position(path[path.size - 1]) is some(page)
@@ -59,7 +59,7 @@ proof fn path_is_mapped(audit: Audit, path: [Text]) {
       prove every index in 0..contents.link_count {
         if fate_of(audit.answers, from, index).leads_to(to) { audit.has_mapped(page, to) }
       } by {
-        prove audit.has_seen_to(Link { page, index })
+        prove audit.has_seen_to(Reference { page, index })
       }
     }
   }
@@ -69,14 +69,14 @@ proof fn path_is_mapped(audit: Audit, path: [Text]) {
 proof fn page_is_covered(audit: Audit, url: Text) {
   require audit.has_no_checks_left() and audit.to_report.is_empty() and audit.waiting.is_empty()
   require audit.ending.outcome is :complete
-  require audit.pages.position(url) is some(page) and audit.has_queued_links_of(page)
+  require audit.pages.position(url) is some(page) and audit.is_entered_or_empty(page)
   claim audit.has_covered(url)
 }
 
 proof fn site_is_covered(audit: Audit) {
   require audit.has_no_checks_left() and audit.to_report.is_empty() and audit.waiting.is_empty()
   require audit.ending.outcome is :complete
-  require every page in 0..audit.pages.size { audit.has_queued_links_of(page) }
+  require every page in 0..audit.pages.size { audit.is_entered_or_empty(page) }
   claim audit.has_covered_site()
 
   prove every path: List<Text> {
@@ -89,13 +89,15 @@ proof fn site_is_covered(audit: Audit) {
 
 // A shorter path would be within the budget of clicks, and so would be in the map.
 proof fn no_path_is_shorter(audit: Audit, page: Size) {
-  require audit.has_no_checks_left() and page < audit.pages.size and audit.pages.value_at(page)
-  claim if audit.has_queued_near_pages() {
+  require audit.has_no_checks_left()
+    and page < audit.pages.size
+    and audit.pages.value_at(page).is_entered
+  claim if audit.has_entered_near_pages() {
     audit.is_shortest(audit.clicks.clicks_to(page) + 1, audit.pages.key_at(page))
   }
 
   prove every path: List<Text> {
-    if audit.has_queued_near_pages()
+    if audit.has_entered_near_pages()
         and audit.is_site_path(path)
         and path[path.size - 1] == audit.pages.key_at(page)
         and path.size <= audit.budget.clicks {

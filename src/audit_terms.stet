@@ -6,16 +6,16 @@ spec fn hrefs_for(contents: Page, checks_assets: Bool) -> [Text] {
   if checks_assets { contents.hrefs[..] } else { contents.hrefs[..contents.link_count] }
 }
 
-// Whether it's one of those hrefs, on a page whose links have been queued.
-spec fn Audit.is_queued(self, check: Check) -> Bool {
-  check is not :link(link)
-    or (link.page < @pages.size
-      and @pages.value_at(link.page)
-      and @answers.get(@pages.key_at(link.page)) is some(:page(contents))
-      and link.index < hrefs_for(contents, @checks_assets).size)
+// Whether it's one of those hrefs, on a page that has been entered.
+spec fn Audit.is_in_scope(self, check: Check) -> Bool {
+  check is not :reference(reference)
+    or (reference.page < @pages.size
+      and @pages.value_at(reference.page).is_entered
+      and @answers.get(@pages.key_at(reference.page)) is some(:page(contents))
+      and reference.index < hrefs_for(contents, @checks_assets).size)
 }
 
-spec fn Audit.has_no_checks_left(self) -> Bool { @to_enter.is_empty() and @to_check.is_empty() }
+spec fn Audit.has_no_checks_left(self) -> Bool { @to_queue.is_empty() and @to_check.is_empty() }
 
 // Whether the page at `from` has a link that leads to the page at `to`, after any redirects.
 spec fn can_click(answers: Map<Text, Answer>, from: Text, to: Text) -> Bool {
@@ -42,9 +42,9 @@ spec fn Audit.has_needed(self, url: Text) -> Bool { @answers.has(url) or @waitin
 spec fn Audit.has_cause_to_need(self, url: Text) -> Bool {
   opaque
 
-  trace.landing(@answers, @home, 20) == url or any link: Link {
-    @is_queued(:link(link))
-      and fate_of(@answers, @pages.key_at(link.page), link.index) == :awaits(url)
+  trace.landing(@answers, @home, 20) == url or any reference: Reference {
+    @is_in_scope(:reference(reference))
+      and fate_of(@answers, @pages.key_at(reference.page), reference.index) == :awaits(url)
   }
 }
 
@@ -97,15 +97,15 @@ spec fn Audit.judges_fairly(self, finding: Finding) -> Bool {
   }
 }
 
-// What the answers so far say of a link. One that's broken or has timed out is to be reported. `to`
-// is the HTML page that a click on it leads to, and so is none for an asset.
+// What the answers so far say of a reference. One that's broken or has timed out is to be reported.
+// `to` is the HTML page that a click on it leads to, and so is none for an asset.
 spec type Fate = awaits(Text) | to_report(href: Text, is_broken: Bool, to: Text?) | other(to: Text?)
 
 spec fn Fate.leads_to(self, page: Text) -> Bool {
   self is :to_report(_, _, to) | :other(to) and to == page
 }
 
-// The fate of the link at this position on this page.
+// The fate of the reference at this position on this page.
 spec fn fate_of(answers: Map<Text, Answer>, page: Text, index: Int) -> Fate {
   opaque
 
@@ -132,21 +132,21 @@ spec fn fate_of(answers: Map<Text, Answer>, page: Text, index: Int) -> Fate {
   }
 }
 
-// Whether the audit has done all that it can for this link, until more answers come.
-spec fn Audit.has_seen_to(self, link: Link) -> Bool {
-  page = @pages.key_at(link.page)
-  match fate_of(@answers, page, link.index) {
+// Whether the audit has done all that it can for this reference, until more answers come.
+spec fn Audit.has_seen_to(self, reference: Reference) -> Bool {
+  page = @pages.key_at(reference.page)
+  match fate_of(@answers, page, reference.index) {
     :awaits(url) => if @waiting.get(url) is some(held_up) {
-      held_up.has(:link(link))
+      held_up.has(:reference(reference))
     } else {
-      @parts.has_skipped(link.page, link.index, url)
+      @parts.has_skipped(reference.page, reference.index, url)
         or ((@stopped_by is not none or @answers.size + @waiting.size >= @budget.pages)
           and @ending.outcome is not :complete)
     }
-    :to_report(href, is_broken, to) => (@to_report.items().has(link)
+    :to_report(href, is_broken, to) => (@to_report.items().has(reference)
         or @reported.has((page, href, is_broken)))
-      and @has_mapped(link.page, to)
-    :other(to) => @has_mapped(link.page, to)
+      and @has_mapped(reference.page, to)
+    :other(to) => @has_mapped(reference.page, to)
   }
 }
 
@@ -163,9 +163,9 @@ spec fn is_on_site(site: Site, list: [parts.Part], url: Text) -> Bool {
   url.size <= Size.max_items() and (takes_in(list, url) else site.has(url))
 }
 
-// Whether the page's links have been queued, if it has any.
-spec fn Audit.has_queued_links_of(self, page: Int) -> Bool {
-  @pages.value_at(page)
+// Whether the page has been entered, or has no hrefs that the audit would answer for.
+spec fn Audit.is_entered_or_empty(self, page: Int) -> Bool {
+  @pages.value_at(page).is_entered
     or (@answers.get(@pages.key_at(page)) is some(:page(contents))
       and hrefs_for(contents, @checks_assets).is_empty())
 }
@@ -182,9 +182,9 @@ spec fn Audit.is_shortest(self, size: Int, page: Text) -> Bool {
   }
 }
 
-spec fn Audit.has_queued_near_pages(self) -> Bool {
+spec fn Audit.has_entered_near_pages(self) -> Bool {
   every page in 0..@pages.size {
-    if @clicks.clicks_to(page) < @budget.clicks { @pages.value_at(page) }
+    if @clicks.clicks_to(page) < @budget.clicks { @pages.value_at(page).is_entered }
   }
 }
 
