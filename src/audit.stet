@@ -74,8 +74,7 @@ pub type Audit {
   waiting: Map<Text, List<Check>> = Map(),  // the URLs that are needed, and what each holds up
   pages: Map<Text, SitePage> = Map(),       // in the order of their numbers
   clicks: ClickMap = ClickMap(),
-  // the entered pages whose references have yet to join `to_check`
-  to_queue: Deque<Size> = Deque(),
+  to_queue: Deque<Size> = Deque(),  // entered pages whose references aren't in `to_check` yet
   to_check: Deque<Check>,
   to_report: Deque<Reference> = Deque(),
   stopped_by: Cutoff? = none,
@@ -387,16 +386,15 @@ fn Audit.check_reference(edit self, reference: Reference) -> Step {
       }
 
       if found.verdict is :unanswered {
-        if @waiting.has(found.url) { return @wait_for(found.url, :reference(reference)) }
-
         // A full part comes before the audit's own limits.
-        part = part_of(@parts.list, found.url)
+        part = @part_to_charge(found.url)
         if part is some(full) and @parts.is_full(full) {
           @parts.count_skip(full, reference.page, reference.index)
           return :working
         }
 
-        cutoff = @cutoff() else return @wait_for(found.url, :reference(reference), part)
+        check = Check.reference(reference)
+        cutoff = @refusal_of(found.url) else return @wait_for(found.url, check, part)
         @ending.outcome = cutoff.outcome
       }
 
@@ -409,9 +407,15 @@ fn Audit.check_reference(edit self, reference: Reference) -> Step {
   :working
 }
 
+// The part that this unanswered URL would be counted against. One that's awaited already has been.
+fn Audit.part_to_charge(self, url: Str) -> Size? {
+  if @waiting.has(url) { none } else { part_of(@parts.list, url) }
+}
+
 // Why the audit can't wait for this unanswered URL, if it can't.
 fn Audit.refusal_of(self, url: Str) -> Cutoff? {
-  if @waiting.has(url) { none } else { @cutoff() }
+  cutoff = try @cutoff()
+  if @waiting.has(url) { none } else { cutoff }
 }
 
 // Holds a check until the URL is answered. A URL that's new is counted against its `part`.
