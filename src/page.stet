@@ -17,35 +17,44 @@ pub data Page {
 } where link_count <= hrefs.size
 
 // A browser follows a refresh or loads an asset as soon as it reads it, so those that come before
-// the <base> start from the page's own URL. On a page that has none, assets needn't be listed.
+// the <base> start from the page's own URL. On a page that has none, they needn't be listed.
 pub data Early { url: Text, hrefs: Set<Text> }
 
+// What an element's address is for. The address is as it's written.
+type Use = link(Str) | refresh(Str) | asset(Str) | base(Str)
+
+// A page's first <base>, and the refreshes and assets that came before it.
+data Base { href: Text = "", refreshes: Set<Text> = Set(), assets: Set<Text> = Set() }
+
 pub fn parse(url: Str, source: Str) -> Page {
-  var hrefs = Set<Text>(), sections = Set<Text>(), base_href: Text? = none
-  var early = Early { url, hrefs: Set() }, assets = Set<Text>(), assets_before_base = 0
+  var links = Set<Text>(), refreshes = Set<Text>(), assets = Set<Text>(), sections = Set<Text>()
+  var first_base: Base? = none
   each_element(source, (tag, is_foreign) => {
     if tag.get("id") is some(id) { sections.add(id) }
     if tag.name == "a" and tag.get("name") is some(name) { sections.add(name) }
-    if link_of(tag, is_foreign) is some(href) {
-      hrefs.add(href)
-      if tag.name == "meta" and base_href is none { early.hrefs.add(href) }
-    }
-
-    if not is_foreign and asset_of(tag) is some(href) { assets.add(href) }
-    if tag.name == "base" and not is_foreign and base_href is none {
-      base_href = tag.get("href")
-      if base_href is not none { assets_before_base = assets.size }
+    match use_of(tag, is_foreign) else return {
+      :link(href) => links.add(href)
+      :refresh(href) => {
+        links.add(href)
+        refreshes.add(href)
+      }
+      :asset(href) => assets.add(href)
+      :base(href) => if first_base is none { first_base = Base { href, refreshes, assets } }
     }
   })
 
-  for at in 0..assets_before_base {
-    if not hrefs.has(assets.key_at(at)) { early.hrefs.add(assets.key_at(at)) }
+  // An asset that's also a link is only checked as the link.
+  var base = first_base else Base {}
+  assets.remove_all(links)
+  base.assets.remove_all(links)
+  link_count = links.size
+  Page {
+    base: base_of(url, base.href),
+    hrefs: links.into_list() + assets.into_list(),
+    link_count,
+    sections,
+    early: Early { url, hrefs: base.assets.union(base.refreshes) },
   }
-
-  assets.remove_all(hrefs)
-  link_count = hrefs.size
-  base = base_of(url, base_href else "")
-  Page { base, hrefs: hrefs.into_list() + assets.into_list(), link_count, sections, early }
 }
 
 // Where one of the page's links or assets leads.
@@ -57,30 +66,26 @@ pub fn Page.resolve(self, href: Text) -> address.Target {
   }
 }
 
-// The address that an element takes a visitor to, as it's written.
-fn link_of(tag: Tag, is_foreign: Bool) -> Str? {
+fn use_of(tag: Tag, is_foreign: Bool) -> Use? {
   match tag.name {
-    "a" | "area" => tag.get("href")
-    "frame" if not is_foreign and tag.get("src") is some(src) and not src.is_blank() => src
+    "a" | "area" => :link(try tag.get("href"))
     "meta" if tag.get("http-equiv") is some(header) and header.equals_no_case_ascii("refresh") =>
-      refresh.address_in(try tag.get("content"))
+      :refresh(try refresh.address_in(try tag.get("content")))
+    _ if is_foreign => none
+    "frame" if tag.get("src") is some(src) and not src.is_blank() => :link(src)
+    "img" | "image" | "script" => asset_at(try tag.get("src"))
+    "link" if tag.get("rel") is some(rel) and names_stylesheet(rel) => asset_at(try tag.get("href"))
+    "base" => :base(try tag.get("href"))
     else => none
   }
 }
 
-// The address of the picture, script or stylesheet that an HTML element loads, as it's written.
-fn asset_of(tag: Tag) -> Str? {
-  href = try match tag.name {
-    "img" | "image" | "script" => tag.get("src")
-    "link" if tag.get("rel") is some(rel) and names_stylesheet(rel) => tag.get("href")
-    else => none
-  }
-
+fn asset_at(href: Str) -> Use? {
   if href.is_blank() { return none }
 
   // A data: address holds a whole file and is never reported, so only its scheme is worth keeping.
   scheme = href.trim_start().first_bytes(5)
-  if scheme.equals_no_case_ascii("data:") { scheme } else { href }
+  :asset(if scheme.equals_no_case_ascii("data:") { scheme } else { href })
 }
 
 fn names_stylesheet(rel: Str) -> Bool {
