@@ -63,9 +63,14 @@ fn off_the_web(scheme: Str) -> Target {
 
 // The name that a URL from `resolve` counts under, for the limit on each host's requests.
 pub fn host_of(url: Str) -> Text {
-  place = origin_of(url).trim_prefix("https://").trim_prefix("http://")
+  place = without_scheme(origin_of(url))
   (name, _) = if place.ends_with("]") { (place, none) } else { place.cut_last(':') }
   if name == "." { name } else { name.trim_suffix(".") }
+}
+
+// Removes one leading "https://" or "http://", in lower case as `resolve` writes it.
+pub fn without_scheme(text: Str) -> Str {
+  text.strip_prefix("https://") else text.trim_prefix("http://")
 }
 
 // Browsers ignore spaces and controls around an href, and tabs and line breaks anywhere in it.

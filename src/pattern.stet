@@ -1,5 +1,6 @@
 // A part's `match`, which picks out URLs. In it, `*` stands for any run of characters, and every
 // other character for itself.
+import ./address { without_scheme }
 
 const max_size = 500
 
@@ -30,8 +31,4 @@ pub fn matches(pattern: Str, url: Str) -> Bool {
   for piece in middle.split('*') { rest = rest.cut_text(piece).1 else return false }
 
   true
-}
-
-fn without_scheme(text: Str) -> Str {
-  text.strip_prefix("https://") else text.trim_prefix("http://")
 }

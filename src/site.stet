@@ -1,5 +1,6 @@
 // Which pages belong to a department, and so have their own links checked. Departments often share
 // a host, so a site is a folder and everything below it, over either http or https.
+import ./address { without_scheme }
 
 const page_extensions: List<Text> = [
   "htm", "html", "shtml", "xhtml", "php", "asp", "aspx", "jsp", "cfm", "cgi",
@@ -30,8 +31,8 @@ pub fn Site.has(self, url: Str) -> Bool {
 }
 
 fn host_and_path(url: Str) -> Text {
-  (address, _) = url.cut('?')
-  with_usual_escapes(address.trim_prefix("https://").trim_prefix("http://"))
+  (before_query, _) = url.cut('?')
+  with_usual_escapes(without_scheme(before_query))
 }
 
 // Gives a path one spelling. Only unreserved characters are unescaped, so %2F is still no slash.
