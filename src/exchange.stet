@@ -182,7 +182,7 @@ pub fn Exchange.stall(edit self, edit tx: Tx, caller: CallerId, unsent: [Text]) 
     @end_request(edit tx, caller, url)
   }
 
-  for url in reverse urls { @hosts.put_first(caller, url) }
+  for url in reverse urls { @hosts.move_to_front(caller, url) }
 }
 
 pub fn Exchange.resume(edit self, edit tx: Tx, caller: CallerId) {
@@ -192,7 +192,7 @@ pub fn Exchange.resume(edit self, edit tx: Tx, caller: CallerId) {
 
 // For a request that's about to expire. Its caller may have stopped reading, and mustn't take the
 // place for a second timeout while others wait.
-pub fn Exchange.give_way(edit self, caller: CallerId, url: Str) { @hosts.put_last(caller, url) }
+pub fn Exchange.give_way(edit self, caller: CallerId, url: Str) { @hosts.give_way(caller, url) }
 
 pub fn Exchange.add_audit(edit self, caller: CallerId, is_fresh: Bool) -> AuditId {
   claim Int(result) > old @last_id and Int(result) == @last_id
@@ -393,7 +393,7 @@ pub fn Exchange.remove_audit(edit self, audit: AuditId, keeps_spares: Bool) -> P
 // The URL leaves its host's line with the last audit to wait for it.
 fn Exchange.stop_waiting(edit self, audit: AuditId, caller: CallerId, url: Str) {
   @waits.at_to_edit(url).readers.retain(reader => reader.audit != audit)
-  if not @is_wanted_by(caller, url) { @hosts.excuse(caller, url) }
+  if not @is_wanted_by(caller, url) { @hosts.leave_line_of(caller, url) }
   if @waits.at(url).readers.is_empty() and @hosts.leave_line(url) { @waits.remove(url) }
 }
 

@@ -32,20 +32,20 @@ pub fn Host.join_line(edit self, caller: CallerId, url: Str) {
   @rota.add(caller, url)
 }
 
-pub fn Host.put_first(edit self, caller: CallerId, url: Str) {
+pub fn Host.move_to_front(edit self, caller: CallerId, url: Str) {
   claim identical(@outstanding, old @outstanding) and identical(@waiting, old @waiting)
 
-  @rota.put_first(caller, url)
+  @rota.move_to_front(caller, url)
 }
 
-pub fn Host.put_last(edit self, caller: CallerId) {
+pub fn Host.give_way(edit self, caller: CallerId) {
   claim identical(@outstanding, old @outstanding) and identical(@waiting, old @waiting)
 
-  @rota.put_last(caller)
+  @rota.give_way(caller)
 }
 
 // The URL goes on waiting, but isn't to be given to this caller.
-pub fn Host.excuse(edit self, caller: CallerId, url: Str) {
+pub fn Host.leave_line_of(edit self, caller: CallerId, url: Str) {
   claim identical(@outstanding, old @outstanding) and identical(@waiting, old @waiting)
 
   @rota.remove(caller, url)

@@ -105,24 +105,24 @@ pub fn Hosts.join_line(edit self, caller: CallerId, url: Str) {
 }
 
 // Moves the URL to the front of this caller's line, if it's there.
-pub fn Hosts.put_first(edit self, caller: CallerId, url: Str) {
+pub fn Hosts.move_to_front(edit self, caller: CallerId, url: Str) {
   claim @has_places_of(old self)
 
-  if edit @by_name.get_to_edit(host_of(url)) is some(host) { host.put_first(caller, url) }
+  if edit @by_name.get_to_edit(host_of(url)) is some(host) { host.move_to_front(caller, url) }
 }
 
 // The caller's next turn at this admitted URL's host comes after everyone else's.
-pub fn Hosts.put_last(edit self, caller: CallerId, url: Str) {
+pub fn Hosts.give_way(edit self, caller: CallerId, url: Str) {
   claim @has_places_of(old self)
 
-  @by_name.at_to_edit(host_of(url)).put_last(caller)
+  @by_name.at_to_edit(host_of(url)).give_way(caller)
 }
 
 // Takes a URL that's waiting or admitted out of this caller's line, if it's there.
-pub fn Hosts.excuse(edit self, caller: CallerId, url: Str) {
+pub fn Hosts.leave_line_of(edit self, caller: CallerId, url: Str) {
   claim @has_places_of(old self)
 
-  @by_name.at_to_edit(host_of(url)).excuse(caller, url)
+  @by_name.at_to_edit(host_of(url)).leave_line_of(caller, url)
 }
 
 // Returns false, and does nothing, if the URL isn't waiting.

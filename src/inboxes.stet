@@ -2,7 +2,7 @@
 // and URLs to request.
 import shared_state { KeyQueue, Queue, Table, Visitor }
 import ./answer { Answer }
-import ./lines
+import ./key_queue
 
 pub type CallerId = distinct Int
 pub type AuditId = distinct Int  // A later audit has a greater one.
@@ -98,7 +98,7 @@ pub fn Inboxes.wind_down(edit self, caller: CallerId) -> Text? {
   }
 
   edit inbox = try @by_caller.get_to_edit(caller)
-  url = lines.pop_front(edit inbox.requested) else lines.pop_front(edit inbox.to_request)
+  url = key_queue.pop_front(edit inbox.requested) else key_queue.pop_front(edit inbox.to_request)
   if url is none { @by_caller.remove(caller) }
   url
 }
@@ -151,7 +151,7 @@ pub fn Inboxes.pop_request(edit self, caller: CallerId) -> Text {
   claim (old self).stage_of(caller, result) is :to_request
   claim @has_moved(old self, caller, result, :absent)
 
-  lines.pop_front(edit @by_caller.at_to_edit(caller).to_request) else panic("it has a request")
+  key_queue.pop_front(edit @by_caller.at_to_edit(caller).to_request) else panic("it has a request")
 }
 
 pub fn Inboxes.mark_requested(edit self, caller: CallerId, url: Str) {

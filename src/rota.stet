@@ -23,7 +23,7 @@ pub fn Rota.add(edit self, caller: CallerId, url: Str) {
 }
 
 // Does nothing unless the URL is in the caller's line.
-pub fn Rota.put_first(edit self, caller: CallerId, url: Str) {
+pub fn Rota.move_to_front(edit self, caller: CallerId, url: Str) {
   if @lines.get(caller)?.has(url) != true { return }
   edit line = @lines.at_to_edit(caller)
   line.remove(url)
@@ -51,7 +51,7 @@ pub fn Rota.next_caller(self, has_room: fn(CallerId) -> Bool) -> CallerId? {
 }
 
 // The caller's next turn comes after everyone else's.
-pub fn Rota.put_last(edit self, caller: CallerId) {
+pub fn Rota.give_way(edit self, caller: CallerId) {
   if not @lines.has(caller) { return }
   @turns.retain(other => other != caller)
   @turns.push(caller)
@@ -60,7 +60,7 @@ pub fn Rota.put_last(edit self, caller: CallerId) {
 // Ends the caller's turn, and returns the URL that it has needed longest.
 pub fn Rota.serve(edit self, caller: CallerId) -> Text {
   url = @lines.at(caller).first() else panic("no line is empty")
-  @put_last(caller)
+  @give_way(caller)
   @remove_from_all(url)
   url
 }

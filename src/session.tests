@@ -133,8 +133,8 @@ fn World.answer_late(edit self, position: Int) {
 }
 
 // When an audit is abandoned, an outstanding request may be lost or left with nobody to need it.
-// Until another audit starts, that's the only excuse for requesting a page again.
-fn World.excuse_outstanding(edit self) {
+// Until another audit starts, that's the only reason for requesting a page again.
+fn World.allow_repeats_of_outstanding(edit self) {
   for each in @fetching { @requested.swap_remove(each.place) }
 }
 
@@ -142,7 +142,7 @@ fn World.excuse_outstanding(edit self) {
 fn World.replace_caller(edit self, caller: Int) {
   @sessions[caller] = Session(request_timeout)
   @sockets[caller] = Socket {}
-  @excuse_outstanding()
+  @allow_repeats_of_outstanding()
   @expired.retain(each => each.caller != caller)
   for number, audited in @audits {
     if audited.caller == caller and @sharing.is_running(number) { @sharing.end(number) }
@@ -155,7 +155,7 @@ fn World.replace_caller(edit self, caller: Int) {
 fn World.cancel(edit self, number: Int) {
   Audited { caller, call, .. } = copy @audits[number]
   @sessions[caller].handle(:cancel(Cancel { audit: call.audit }))
-  @excuse_outstanding()
+  @allow_repeats_of_outstanding()
   @check_output(caller, @collect_output(caller))
   expect not @sharing.is_running(number)
 }
@@ -286,7 +286,7 @@ fn World.check_done(edit self, done: Done) {
   number = number_of(done.audit)
   expect @sharing.is_running(number)
   @sharing.end(number)
-  if Clock.monotonic() >= @audits[number].deadline { @excuse_outstanding() }
+  if Clock.monotonic() >= @audits[number].deadline { @allow_repeats_of_outstanding() }
   seen = @web_seen_by(number)
   Audited { scope, call, reports, .. } = @audits[number]
 
