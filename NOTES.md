@@ -47,7 +47,7 @@ None.
 - Time in which the server was behind with a caller's input, by 32 KiB or more, isn't counted against that caller's requests. It counts after all once the caller has answered a request that went out a whole timeout later, or has sent over 32 MiB that answers no outstanding request.
 
 **Connections**
-- While a caller's socket takes no more, its audits wait, but its messages are still handled, until 32 MiB of replies are waiting. The minute after which it's dropped is the time that it takes to read one batch of messages.
+- While a caller's socket takes no more, its audits wait, but its messages are still handled, until 32 MiB of replies are waiting. It's dropped if it takes over a minute to read one batch of messages.
 - A request whose line is cut short by a full socket can't be taken back. It expires unless the caller reads on in time, and its timeout then starts afresh.
 - An answer to a request that isn't outstanding on that connection is ignored, and so is a cancel of an audit that isn't running.
 - A message with an unknown field is a `bad_message`, and so is one with half of a surrogate pair anywhere but in `html` or `location`.
