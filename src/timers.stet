@@ -13,8 +13,8 @@ const socket_room = 32 << 10
 const max_noise = 4 * max_line_size
 
 // A server that gets busy during a wait can only tell by how far the wait overruns, so the time up
-// to its limit is never excused. Short waits keep that to about 3% of the timeout. Once the server
-// is behind, it would be lost again in every round, so then they're as short as can be.
+// to the wait's limit is never excused. Short waits keep that loss to about 3% of the timeout. A
+// server that's behind could cause it in every round, so then its waits are as short as can be.
 const waits_per_timeout = 32
 const shortest_wait = 1ms
 
